@@ -1,0 +1,15 @@
+# Notes
+
+## Open questions
+SPEC.md leaves these open. Each has the answer that the package gives today.
+- **What does a length look like?** The caller picks one of six prefixes. A length counts only the bytes after its prefix, so a format whose length counts the prefix too isn't supported.
+- **What is a record's key?** The caller says, as with a list's `sort`, `sort_by` and `sort_with`.
+- **What counts as a byte moved?** Each copy of a record's byte, so one that goes to the scratch area and back counts twice. It measures work, and not how many bytes end up somewhere new.
+
+## Rules that must always hold
+1. I get back every record that I passed in, byte for byte, in a buffer of the same length, even if my comparison fails or contradicts itself.
+2. The records come back in order, and those with equal keys keep the order that they had.
+3. If a length runs past the end, I'm told where, and not one byte has moved.
+4. It sorts with whatever scratch area I can spare, even if my records are larger than that.
+5. It never takes memory from the heap.
+6. The count of bytes moved is honest: it's zero just when my buffer was already sorted, and never less than the number of bytes that changed.
