@@ -1,0 +1,82 @@
+// Finds where records begin and end. A record is a length and then that many bytes, its payload.
+
+import leb128
+
+// How a record's length is written. `le` is little-endian, `be` is big-endian, and `varint` is
+// LEB128, as in protobuf. `width` is the fewest bytes that the length can take.
+pub table Prefix | width: Size {
+  byte           | 1
+  le16           | 2
+  be16           | 2
+  le32           | 4
+  be32           | 4
+  varint         | 1
+}
+
+// Each case has the offset at which the bad record starts.
+pub type Malformed =
+  | bad_prefix(Size)  // The buffer ends inside the length, or it's a varint of over 64 bits.
+  | overrun(Size)     // The length is more than the bytes that follow it.
+
+Malformed is Shown {
+  fn text(self) -> Text {
+    match self {
+      :bad_prefix(offset) => "the record at byte {offset} has no readable length"
+      :overrun(offset) => "the record at byte {offset} runs past the end of the buffer"
+    }
+  }
+}
+
+// Checks that the buffer is whole records from end to end, which the rest of the package assumes.
+pub fn validate(buffer: [u8], prefix: Prefix) fails Malformed {
+  claim fails == (not is_packed(buffer, prefix, 0))
+  claim never panics
+  claim terminates
+
+  var start: Size = 0
+  while start < buffer.size {
+    invariant is_packed(buffer, prefix, start) == is_packed(buffer, prefix, 0)
+
+    (payload, length) = read_prefix(buffer, prefix, start) else fail :bad_prefix(start)
+    if length > u64(buffer.size - payload) { fail :overrun(start) }
+    start = payload + Int(length)
+  }
+}
+
+// Returns where the payload of the record at `start` begins, and the length that it's said to have.
+inline fn read_prefix(buffer: [u8], prefix: Prefix, start: Size) -> (Size, u64)? {
+  require start < buffer.size
+
+  match prefix {
+    :byte => (start + 1, u64(buffer[start]))
+    :le16 => (start + 2, u64(try buffer.le16(start)))
+    :be16 => (start + 2, u64(try buffer.be16(start)))
+    :le32 => (start + 4, u64(try buffer.le32(start)))
+    :be32 => (start + 4, u64(try buffer.be32(start)))
+    :varint => {
+      var at: Int = start
+      length = try leb128.read(buffer, edit at)
+      (at, length)
+    }
+  }
+}
+
+// Whether the bytes from `start` on are whole records, with nothing left over.
+pub spec fn is_packed(bytes: [u8], prefix: Prefix, start: Int) -> Bool {
+  decreases max(0, bytes.size - start)
+
+  if start < 0 or start >= bytes.size { return start == bytes.size }
+  rest = bytes[start..]
+  if rest.size < prefix.width { return false }
+  if prefix is :varint and leb128.end(rest, 0) == 0 { return false }
+  size = match prefix {
+    :byte => 1 + rest[0]
+    :le16 => 2 + rest[0] + 0x100 * rest[1]
+    :be16 => 2 + rest[1] + 0x100 * rest[0]
+    :le32 => 4 + rest[0] + 0x100 * rest[1] + 0x1_0000 * rest[2] + 0x100_0000 * rest[3]
+    :be32 => 4 + rest[3] + 0x100 * rest[2] + 0x1_0000 * rest[1] + 0x100_0000 * rest[0]
+    :varint => leb128.end(rest, 0) + leb128.first(rest)
+  }
+
+  is_packed(bytes, prefix, start + size)
+}
