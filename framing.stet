@@ -27,6 +27,28 @@ Malformed is Shown {
   }
 }
 
+// A record's offsets in its buffer. Its prefix is at start..payload.
+pub data Record { start: Int, payload: Int, end: Int }
+
+pub inline fn Record.size(self) -> Int { @end - @start }
+
+pub inline fn Record.payload_in(self, buffer: [u8]) -> [u8] { buffer[@payload..@end] }
+
+// Reads the record that begins at `start`, in a buffer that has been validated.
+pub inline fn record_at(buffer: [u8], prefix: Prefix, start: Int) -> Record {
+  (payload, length) = read_prefix(buffer, prefix, start) else panic("the buffer was validated")
+  Record { start, payload, end: payload + Int(length) }
+}
+
+// Finds the record that holds the byte at `target`, by walking from the one that begins at `start`.
+pub fn record_around(buffer: [u8], prefix: Prefix, start: Int, target: Int) -> Record {
+  require start <= target < buffer.size
+
+  var record = record_at(buffer, prefix, start)
+  while record.end <= target { record = record_at(buffer, prefix, record.end) }
+  record
+}
+
 // Checks that the buffer is whole records from end to end, which the rest of the package assumes.
 pub fn validate(buffer: [u8], prefix: Prefix) fails Malformed {
   claim fails == (not is_packed(buffer, prefix, 0))

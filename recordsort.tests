@@ -1,0 +1,57 @@
+import ./model { pack }
+
+fn packed(words: Str) -> List<u8> { pack(words.split(' ').map(word => word.bytes.list()), :byte) }
+
+test "sort compares whole payloads, and not their lengths" {
+  var buffer = packed("pear fig  figs apple"), scratch = [u8(0); 512]
+  _ = sort(edit buffer, :byte, edit scratch)
+  expect buffer == packed(" apple fig figs pear")
+}
+
+test "sort agrees with sorting a list" (payloads: List<List<u8>>) {
+  var buffer = pack(payloads, :varint), scratch = [u8(0); 512]
+  _ = sort(edit buffer, :varint, edit scratch)
+  expect buffer == pack(payloads.sorted(), :varint)
+}
+
+test "a key can be a number or a part of the payload, and ties keep their order" {
+  var buffer = packed("pear fig plum apple kiwi"), scratch = [u8(0); 512]
+  _ = sort_by(edit buffer, :byte, edit scratch, payload => payload.size)
+  expect buffer == packed("fig pear plum kiwi apple")
+  _ = sort_by(edit buffer, :byte, edit scratch, payload => payload[1..2])
+  expect buffer == packed("pear fig kiwi plum apple")
+}
+
+test "sort_with can sort downward, and only touches the slice that it's given" {
+  var message = concat(["head", packed("a ccc bb"), "tail"]), scratch = [u8(0); 512]
+  _ = sort_with(edit message[4..13], :byte, edit scratch, (a, b) => b.less(a))
+  expect message == concat(["head", packed("ccc bb a"), "tail"])
+}
+
+test "an empty buffer is sorted already" {
+  var buffer = List<u8>(), scratch = List<u8>()
+  expect sort(edit buffer, each(Prefix.all), edit scratch) == 0
+}
+
+test "a length that runs past the end is reported before anything is compared or moved" {
+  original = packed("c b a") + [5, 'x']
+  var buffer = copy original, scratch = [u8(7); 512], comparisons = 0
+  expect sort_with(edit buffer, :byte, edit scratch, (a, b) => {
+    comparisons += 1
+    a.less(b)
+  }) fails Malformed.overrun(6)
+
+  expect buffer == original and scratch == [7; 512] and comparisons == 0
+}
+
+data NoKey {}
+
+test "a key's own failure reaches the caller" {
+  var buffer = packed("bb a"), scratch = [u8(0); 512]
+  expect sort_by(
+    edit buffer,
+    :byte,
+    edit scratch,
+    payload => payload.be16(0) else fail NoKey {},
+  ) fails NoKey {}
+}

@@ -1,0 +1,91 @@
+import random
+import ./model { first_byte, pack, random_payloads, sorted_by_first_byte, unpack }
+
+type Count = Int where 0 <= it <= 120
+type MaxSize = Int where 0 <= it <= 160
+type Keys = Int where 1 <= it <= 256
+type ScratchSize = Int where 0 <= it <= 700
+
+// Sorts by first bytes, checks the buffer and the count against the model, and returns the count.
+fn checked_sort(payloads: [List<u8>], prefix: Prefix, scratch_size: Size) -> Int {
+  original = pack(payloads, prefix)
+  var buffer = copy original, scratch = List.filled(scratch_size, u8(0xff))
+  moved = sort_records(edit buffer, prefix, edit scratch, (a, b) => first_byte(a) < first_byte(b))
+  expect buffer == pack(sorted_by_first_byte(payloads), prefix)
+  expect (moved == 0) == (buffer == original)
+  expect moved >= List.filled_by(buffer.size, i => Int(buffer[i] != original[i])).sum()
+  moved
+}
+
+test "it agrees with sorting a list" (
+  payloads: List<List<u8>>,
+  prefix: Prefix,
+  scratch_size: ScratchSize,
+) {
+  _ = checked_sort(payloads.map(payload => payload.first_items(255).list()), prefix, scratch_size)
+}
+
+test "it agrees on more records, with few or many ties" (
+  seed: u64,
+  count: Count,
+  max_size: MaxSize,
+  keys: Keys,
+  prefix: Prefix,
+  scratch_size: ScratchSize,
+) {
+  _ = checked_sort(random_payloads(seed, count, max_size, keys), prefix, scratch_size)
+}
+
+test "every order of five records with three keys" {
+  scratch_size = each(0, 5, 24, 100)
+  sizes = [2, 9, 3, 2, 6]
+  for digits in 0..3.pow(5) {
+    payloads =
+      List.filled_by(5, i => [u8(digits / 3.pow(i) % 3)].list() + List.filled(sizes[i], u8(i)))
+    _ = checked_sort(payloads, :byte, scratch_size)
+  }
+}
+
+test "records far larger than the scratch area, among small ones" {
+  var payloads = random_payloads(1, 100, 12, 20)
+  for index, at in [0, 17, 18, 60, 99] {
+    payloads[at] = List.filled_by(3000 + at, i => u8.wrap(19 - 4 * index + i))
+  }
+
+  _ = checked_sort(payloads, each(Prefix.be16, :le32, :varint), each(0, 1, 64, 1000))
+}
+
+test "records that are sorted, reversed, or sorted but for one" {
+  scratch_size = each(0, 64, 1000)
+  sorted = sorted_by_first_byte(random_payloads(2, 300, 20, 256))
+  expect checked_sort(sorted, :le16, scratch_size) == 0
+  _ = checked_sort(sorted.reversed(), :le16, scratch_size)
+  _ = checked_sort(sorted + [sorted[100]], :le16, scratch_size)
+  _ = checked_sort([sorted[200]].list() + sorted, :le16, scratch_size)
+}
+
+data GaveUp {}
+
+test "no record is lost if the comparison answers at random, or fails" (
+  seed: u64,
+  count: Count,
+  max_size: MaxSize,
+  prefix: Prefix,
+  scratch_size: ScratchSize,
+) {
+  payloads = random_payloads(seed, count, max_size, 256)
+  var buffer = pack(payloads, prefix), scratch = List.filled(scratch_size, u8(0xff))
+  var rng = random.new(seed)
+  var calls_left = rng.below(8 * count + 1)
+  yes_in_four = rng.below(5)
+  _ = sort_records(edit buffer, prefix, edit scratch, (a, b) => {
+    expect payloads.any(payload => payload == a) and payloads.any(payload => payload == b)
+    if calls_left == 0 { fail GaveUp {} }
+    calls_left -= 1
+    rng.below(4) < yes_in_four
+  }) catch GaveUp(_) {
+    0
+  }
+
+  expect unpack(buffer, prefix).sorted() == payloads.sorted()
+}
