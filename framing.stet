@@ -49,6 +49,19 @@ pub fn record_around(buffer: [u8], prefix: Prefix, start: Int, target: Int) -> R
   record
 }
 
+// Short records are copied as this many bytes, which is faster than branching on their sizes.
+const short_copy = 64
+
+// Copies `size` bytes from the start of one slice to the start of another. It may overwrite the
+// bytes after those too.
+pub inline fn copy_record(from: [u8], edit to: [u8], size: Int) {
+  if size <= short_copy and from.size >= short_copy and to.size >= short_copy {
+    to[..short_copy].copy_from(from[..short_copy])
+  } else {
+    to[..size].copy_from(from[..size])
+  }
+}
+
 // Checks that the buffer is whole records from end to end, which the rest of the package assumes.
 pub fn validate(buffer: [u8], prefix: Prefix) fails Malformed {
   claim fails == (not is_packed(buffer, prefix, 0))

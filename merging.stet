@@ -1,7 +1,11 @@
 // Merges two sorted runs of records that lie side by side.
 
 import ./framing { Prefix, Record, record_around }
+import ./short_merge { merge_through_scratch }
 import ./rotation { rotate }
+
+// A merge of up to this many times the scratch area is faster through that than by more rotations.
+const short_merge_ratio = 8
 
 // Where a run is divided. The records before `low_end` go before the pivot, and those from
 // `high_start` on go after it. Between the two is the pivot itself, or nothing in the other run.
@@ -21,6 +25,9 @@ pub fn merge<E>(
   before: fn([u8], [u8]) -> Bool fails E,
 ) -> Int fails E {
   if middle == 0 or middle == bytes.size { return 0 }
+  if bytes.size <= short_merge_ratio * scratch.size {
+    return merge_through_scratch(edit bytes, middle, prefix, edit scratch, before)
+  }
 
   (left, right) = find_cuts(bytes[..middle], bytes[middle..], prefix, before)
   crossing = middle - left.low_end
