@@ -2,9 +2,7 @@
 
 import ./framing { Prefix, record_at }
 import ./merging { merge }
-
-// The first `size` bytes are sorted records, and `moved` bytes were copied to make them so.
-data Run { size: Int, moved: Int }
+import ./stretch { Run, sort_stretch }
 
 // Sorts all the records, and returns how many bytes it copied.
 pub fn sort_records<E>(
@@ -14,24 +12,42 @@ pub fn sort_records<E>(
   before: fn([u8], [u8]) -> Bool fails E,
 ) -> Int fails E {
   if buffer.is_empty() { return 0 }
-  sort_run(edit buffer, buffer.size, prefix, edit scratch, before).moved
+  in_order = size_in_order(buffer, prefix, before)
+  sort_run(edit buffer, buffer.size, in_order, prefix, edit scratch, before).moved
 }
 
-// Sorts the records that start before `goal`. Halving by bytes balances the merges with no need to
+// Returns the size of the sorted run that the buffer begins with.
+fn size_in_order<E>(buffer: [u8], prefix: Prefix, before: fn([u8], [u8]) -> Bool fails E) -> Int
+    fails E {
+  var last = record_at(buffer, prefix, 0)
+  while last.end < buffer.size {
+    next = record_at(buffer, prefix, last.end)
+    if before(next.payload_in(buffer), last.payload_in(buffer)) { break }
+    last = next
+  }
+
+  last.end
+}
+
+// Sorts at least the records that start before `goal`, given that the first `in_order` bytes are a
+// sorted run already. Halving by bytes balances the merges with no need to
 // count records, and the first half's size says where the second starts.
 fn sort_run<E>(
   edit bytes: [u8],
   goal: Int,
+  in_order: Int,
   prefix: Prefix,
   edit scratch: [u8],
   before: fn([u8], [u8]) -> Bool fails E,
 ) -> Run fails E {
-  first = record_at(bytes, prefix, 0)
-  if first.end >= goal { return Run { size: first.end, moved: 0 } }
+  if in_order >= goal { return Run { size: in_order, moved: 0 } }
+  if sort_stretch(edit bytes, goal, prefix, edit scratch, before) is some(run) { return run }
 
-  left = sort_run(edit bytes, goal / 2, prefix, edit scratch, before)
+  left = sort_run(edit bytes, goal / 2, in_order, prefix, edit scratch, before)
   if left.size >= goal { return left }
-  right = sort_run(edit bytes[left.size..], goal - left.size, prefix, edit scratch, before)
+  first_size = record_at(bytes, prefix, left.size).size()
+  right =
+    sort_run(edit bytes[left.size..], goal - left.size, first_size, prefix, edit scratch, before)
   size = left.size + right.size
   merged = merge(edit bytes[..size], left.size, prefix, edit scratch, before)
   Run { size, moved: left.moved + right.moved + merged }

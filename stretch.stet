@@ -1,0 +1,98 @@
+// Sorts a stretch of records that's small enough for the scratch area to hold it and its index.
+//
+// The index has each record's offset, and comes first in the scratch area. The space after it is
+// used to merge the index, and then to gather the records in their new order.
+
+import ./framing { Prefix, copy_record, record_at }
+
+const entry_size = 4
+
+// A longer stretch would fall out of the cache. This also keeps its offsets within 32 bits.
+const max_stretch = 1 << 20
+
+// The first `size` bytes are sorted records, and `moved` bytes were copied to make them so.
+pub data Run { size: Int, moved: Int }
+
+// Sorts the records that start before `goal`, or returns none if the scratch area is too small.
+pub fn sort_stretch<E>(
+  edit bytes: [u8],
+  goal: Int,
+  prefix: Prefix,
+  edit scratch: [u8],
+  before: fn([u8], [u8]) -> Bool fails E,
+) -> Run? fails E {
+  if goal > min(scratch.size, max_stretch) { return none }
+
+  var size = 0, index_size = 0
+  while size < goal {
+    end = record_at(bytes, prefix, size).end
+    next_index_size = index_size + entry_size
+    if next_index_size + max(next_index_size, end) > scratch.size { return none }
+    scratch.store_le32(index_size, u32(size))
+    index_size = next_index_size
+    size = end
+  }
+
+  sort_index(edit scratch[..index_size], edit scratch[index_size..][..index_size], (a, b) => {
+    before(
+      record_at(bytes, prefix, a).payload_in(bytes),
+      record_at(bytes, prefix, b).payload_in(bytes),
+    )
+  })
+
+  gather(bytes, prefix, scratch[..index_size], edit scratch[index_size..])
+  bytes[..size].copy_from(scratch[index_size..][..size])
+  Run { size, moved: 2 * size }
+}
+
+// A bottom-up merge sort, whose passes go back and forth between the index and the spare space.
+fn sort_index<E>(edit index: [u8], edit spare: [u8], before: fn(Int, Int) -> Bool fails E) fails E {
+  var width = entry_size
+  while width < index.size {
+    merge_pass(index, edit spare, width, before)
+    if 2 * width >= index.size { return index.copy_from(spare) }
+    merge_pass(spare, edit index, 2 * width, before)
+    width *= 4
+  }
+}
+
+// Merges each pair of neighboring runs, which are `width` bytes long.
+fn merge_pass<E>(from: [u8], edit to: [u8], width: Int, before: fn(Int, Int) -> Bool fails E)
+    fails E {
+  var start = 0
+  while start < from.size {
+    end = min(start + 2 * width, from.size)
+    merge_entries(from[start..end], min(width, end - start), edit to[start..end], before)
+    start = end
+  }
+}
+
+inline fn merge_entries<E>(
+  from: [u8],
+  middle: Int,
+  edit to: [u8],
+  before: fn(Int, Int) -> Bool fails E,
+) fails E {
+  var left = 0, right = middle, filled = 0
+  while left < middle and right < from.size {
+    a = from.load_le32(left)
+    b = from.load_le32(right)
+    is_right = before(b, a)
+    to.store_le32(filled, if is_right { b } else { a })
+    filled += entry_size
+    left += entry_size * Int(not is_right)
+    right += entry_size * Int(is_right)
+  }
+
+  rest = if left < middle { from[left..middle] } else { from[right..] }
+  to[filled..].copy_from(rest)
+}
+
+fn gather(bytes: [u8], prefix: Prefix, index: [u8], edit to: [u8]) {
+  var filled = 0
+  for at in 0..index.size by entry_size {
+    record = record_at(bytes, prefix, index.load_le32(at))
+    copy_record(bytes[record.start..], edit to[filled..], record.size())
+    filled += record.size()
+  }
+}
