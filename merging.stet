@@ -1,22 +1,28 @@
 // Merges two sorted runs of records that lie side by side.
 
-import ./framing { Prefix, Record, record_around }
-import ./short_merge { merge_through_scratch }
+import ./framing { Prefix, Record, record_around, record_at }
+import ./marks { Marks, mark_size, no_marks, write_marks }
 import ./rotation { rotate }
+import ./short_merge { merge_through_scratch }
 
 // A merge of up to this many times the scratch area is faster through that than by more rotations.
 const short_merge_ratio = 8
+
+// A list of marks may take one part in this many of the scratch area that's free.
+const marks_share = 8
+
+// A shorter list doesn't repay the walk that makes it, and a longer one gains nothing more.
+const min_marks = 16
+const max_marks = 4096
+
+// What's known of the two runs that a slice holds.
+data Runs { middle: Int, left_marks: Marks, right_marks: Marks }
 
 // Where a run is divided. The records before `low_end` go before the pivot, and those from
 // `high_start` on go after it. Between the two is the pivot itself, or nothing in the other run.
 data Cut { low_end: Int, high_start: Int }
 
 // Merges bytes[..middle] with bytes[middle..], and returns how many bytes it copied.
-//
-// It takes a pivot from the middle of the longer run, and rotates the left run's high records past
-// the right run's low ones. That puts the pivot in its place, with a smaller merge on each side.
-// Each of those has at most half of the longer run, so the recursion is shallow whatever `before`
-// answers.
 pub fn merge<E>(
   edit bytes: [u8],
   middle: Int,
@@ -24,46 +30,128 @@ pub fn merge<E>(
   edit scratch: [u8],
   before: fn([u8], [u8]) -> Bool fails E,
 ) -> Int fails E {
-  if middle == 0 or middle == bytes.size { return 0 }
+  runs = Runs { middle, left_marks: no_marks(), right_marks: no_marks() }
+  merge_runs(edit bytes, runs, prefix, edit scratch, before)
+}
+
+fn merge_runs<E>(
+  edit bytes: [u8],
+  runs: Runs,
+  prefix: Prefix,
+  edit scratch: [u8],
+  before: fn([u8], [u8]) -> Bool fails E,
+) -> Int fails E {
+  if runs.middle == 0 or runs.middle == bytes.size { return 0 }
   if bytes.size <= short_merge_ratio * scratch.size {
-    return merge_through_scratch(edit bytes, middle, prefix, edit scratch, before)
+    return merge_through_scratch(edit bytes, runs.middle, prefix, edit scratch, before)
   }
 
-  (left, right) = find_cuts(bytes[..middle], bytes[middle..], prefix, before)
-  crossing = middle - left.low_end
-  var moved = rotate(edit bytes[left.low_end..middle + right.high_start], crossing, edit scratch)
+  table_size = mark_size * marks_wanted(bytes.size, runs.left_marks, scratch.size)
+  if table_size == 0 {
+    return split_and_merge(edit bytes, runs, prefix, edit scratch, before)
+  }
 
-  low_end = left.low_end + right.low_end
-  high_start = left.high_start + right.high_start
-  moved += merge(edit bytes[..low_end], left.low_end, prefix, edit scratch, before)
-  moved + merge(edit bytes[high_start..], middle - left.high_start, prefix, edit scratch, before)
+  // Any earlier list stays where it is, since the merge that made it has other pieces to come.
+  scratch.edit_split(table_size, (edit table, edit free) => {
+    spacing = write_marks(bytes, prefix, edit table)
+    marks = Marks(table, spacing)
+    marked = Runs { middle: runs.middle, left_marks: marks, right_marks: marks.skip(runs.middle) }
+    split_and_merge(edit bytes, marked, prefix, edit free, before)
+  })
+}
+
+// Returns how many new marks a merge should make. It makes none while it has enough from a larger
+// merge, if it will only be split once or twice more, or if there's no room.
+fn marks_wanted(size: Int, marks: Marks, scratch_size: Int) -> Int {
+  if marks.count_in(size) >= 4 or size <= 4 * short_merge_ratio * scratch_size { return 0 }
+  count = min(scratch_size / marks_share / mark_size, max_marks)
+  if count >= min_marks { count } else { 0 }
+}
+
+// Takes a pivot from the middle of the longer run, and rotates the left run's high records past the
+// right run's low ones. That puts the pivot in its place, with a smaller merge on each side. Each
+// of those has at most half of the longer run, so the recursion is shallow whatever `before`
+// answers.
+fn split_and_merge<E>(
+  edit bytes: [u8],
+  runs: Runs,
+  prefix: Prefix,
+  edit scratch: [u8],
+  before: fn([u8], [u8]) -> Bool fails E,
+) -> Int fails E {
+  (left, right) = find_cuts(bytes, runs, prefix, before)
+  crossing = runs.middle - left.low_end
+  var moved =
+    rotate(edit bytes[left.low_end..runs.middle + right.high_start], crossing, edit scratch)
+
+  low = Runs { ..runs, middle: left.low_end }
+  high = Runs {
+    middle: runs.middle - left.high_start,
+    left_marks: runs.left_marks.skip(left.high_start),
+    right_marks: runs.right_marks.skip(right.high_start),
+  }
+
+  moved += merge_runs(edit bytes[..left.low_end + right.low_end], low, prefix, edit scratch, before)
+  moved + merge_runs(
+    edit bytes[left.high_start + right.high_start..],
+    high,
+    prefix,
+    edit scratch,
+    before,
+  )
 }
 
 // Chooses a pivot, and cuts both runs at it. A record that ties with the pivot stays on its own
 // run's side of it, which keeps the sort stable.
 fn find_cuts<E>(
-  left: [u8],
-  right: [u8],
+  bytes: [u8],
+  runs: Runs,
   prefix: Prefix,
   before: fn([u8], [u8]) -> Bool fails E,
 ) -> (Cut, Cut) fails E {
+  left = bytes[..runs.middle]
+  right = bytes[runs.middle..]
   if left.size >= right.size {
-    pivot = record_around(left, prefix, 0, left.size / 2)
-    (cut_around(pivot), search(right, prefix, payload => before(payload, pivot.payload_in(left))))
+    pivot = middle_record(left, runs.left_marks, prefix)
+    cut = search(
+      right,
+      runs.right_marks,
+      prefix,
+      payload => before(payload, pivot.payload_in(left)),
+    )
+    (cut_around(pivot), cut)
   } else {
-    pivot = record_around(right, prefix, 0, right.size / 2)
-    cut = search(left, prefix, payload => not before(pivot.payload_in(right), payload))
+    pivot = middle_record(right, runs.right_marks, prefix)
+    cut = search(
+      left,
+      runs.left_marks,
+      prefix,
+      payload => not before(pivot.payload_in(right), payload),
+    )
     (cut, cut_around(pivot))
   }
 }
 
+fn middle_record(run: [u8], marks: Marks, prefix: Prefix) -> Record {
+  record_around(run, prefix, marks.boundary_before(run.size / 2), run.size / 2)
+}
+
 fn cut_around(pivot: Record) -> Cut { Cut { low_end: pivot.start, high_start: pivot.end } }
 
-// Finds where a run's low records end, by a binary search over its bytes.
-fn search<E>(run: [u8], prefix: Prefix, is_low: fn([u8]) -> Bool fails E) -> Cut fails E {
+// Finds where a run's low records end, by a binary search over its bytes. It only walks once
+// there are no marks left to try.
+fn search<E>(run: [u8], marks: Marks, prefix: Prefix, is_low: fn([u8]) -> Bool fails E) -> Cut
+    fails E {
   var low = 0, high = run.size
   while low < high {
-    record = record_around(run, prefix, low, low + (high - low) / 2)
+    target = low + (high - low) / 2
+    marked = marks.boundary_before(target)
+    record = if marked > low {
+      record_at(run, prefix, marked)
+    } else {
+      record_around(run, prefix, low, target)
+    }
+
     if is_low(record.payload_in(run)) { low = record.end } else { high = record.start }
   }
 

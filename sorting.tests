@@ -89,3 +89,18 @@ test "no record is lost if the comparison answers at random, or fails" (
 
   expect unpack(buffer, prefix).sorted() == payloads.sorted()
 }
+
+// With 2 KiB of scratch, a merge of over 64 KiB makes 32 marks. The pieces of one of over 450 KiB
+// run out of those, and make lists of their own.
+test "merges that are long enough for two lists of marks" {
+  var payloads = random_payloads(4, 2500, 500, each(3, 256))
+  payloads[1000] = List.filled(70_000, u8(1))
+  _ = checked_sort(payloads, :varint, 2048)
+}
+
+test "no record is lost in a long merge if the comparison answers at random" {
+  payloads = random_payloads(5, 1000, 200, 256)
+  var buffer = pack(payloads, :be16), scratch = List.filled(1024, u8(0xff)), rng = random.new(5)
+  _ = sort_records(edit buffer, :be16, edit scratch, (_, _) => rng.below(2) == 0)
+  expect unpack(buffer, :be16).sorted() == payloads.sorted()
+}
