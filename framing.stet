@@ -45,7 +45,11 @@ pub fn record_around(buffer: [u8], prefix: Prefix, start: Int, target: Int) -> R
   require start <= target < buffer.size
 
   var record = record_at(buffer, prefix, start)
-  while record.end <= target { record = record_at(buffer, prefix, record.end) }
+  while record.end <= target {
+    buffer.prefetch(record.end + 1024)
+    record = record_at(buffer, prefix, record.end)
+  }
+
   record
 }
 

@@ -67,25 +67,64 @@ fn merge_pass<E>(from: [u8], edit to: [u8], width: Int, before: fn(Int, Int) -> 
   }
 }
 
+// Merges from both ends at once, since each comparison has to wait for the one before it and the
+// two ends don't wait for each other. Neither end can use up a run in as many steps as the shorter
+// has.
 inline fn merge_entries<E>(
   from: [u8],
   middle: Int,
   edit to: [u8],
   before: fn(Int, Int) -> Bool fails E,
 ) fails E {
-  var left = 0, right = middle, filled = 0
-  while left < middle and right < from.size {
-    a = from.load_le32(left)
-    b = from.load_le32(right)
-    is_right = before(b, a)
-    to.store_le32(filled, if is_right { b } else { a })
-    filled += entry_size
-    left += entry_size * Int(not is_right)
-    right += entry_size * Int(is_right)
+  var left = 0, left_end = middle, right = middle, right_end = from.size
+  shorter = min(middle, from.size - middle)
+  for done in 0..shorter by entry_size {
+    to.store_le32(done, take_first(from, edit left, edit right, before))
+    to.store_le32(
+      to.size - entry_size - done,
+      take_last(from, edit left_end, edit right_end, before),
+    )
   }
 
-  rest = if left < middle { from[left..middle] } else { from[right..] }
-  to[filled..].copy_from(rest)
+  // If `before` contradicts itself, both ends may have taken one entry, and so lost another.
+  if left > left_end or right > right_end { return to.copy_from(from) }
+
+  var filled = shorter
+  while left < left_end and right < right_end {
+    to.store_le32(filled, take_first(from, edit left, edit right, before))
+    filled += entry_size
+  }
+
+  rest = if left < left_end { from[left..left_end] } else { from[right..right_end] }
+  to[filled..to.size - shorter].copy_from(rest)
+}
+
+inline fn take_first<E>(
+  from: [u8],
+  edit left: Int,
+  edit right: Int,
+  before: fn(Int, Int) -> Bool fails E,
+) -> u32 fails E {
+  a = from.load_le32(left)
+  b = from.load_le32(right)
+  is_right = before(b, a)
+  left += entry_size * Int(not is_right)
+  right += entry_size * Int(is_right)
+  if is_right { b } else { a }
+}
+
+inline fn take_last<E>(
+  from: [u8],
+  edit left_end: Int,
+  edit right_end: Int,
+  before: fn(Int, Int) -> Bool fails E,
+) -> u32 fails E {
+  a = from.load_le32(left_end - entry_size)
+  b = from.load_le32(right_end - entry_size)
+  is_left = before(b, a)
+  left_end -= entry_size * Int(is_left)
+  right_end -= entry_size * Int(not is_left)
+  if is_left { a } else { b }
 }
 
 fn gather(bytes: [u8], prefix: Prefix, index: [u8], edit to: [u8]) {
