@@ -40,13 +40,16 @@ pub inline fn record_at(buffer: [u8], prefix: Prefix, start: Int) -> Record {
   Record { start, payload, end: payload + Int(length) }
 }
 
+// A walk waits for each length before it can read the next, so it asks for memory this far ahead.
+const prefetch_distance = 4096
+
 // Finds the record that holds the byte at `target`, by walking from the one that begins at `start`.
 pub fn record_around(buffer: [u8], prefix: Prefix, start: Int, target: Int) -> Record {
   require start <= target < buffer.size
 
   var record = record_at(buffer, prefix, start)
   while record.end <= target {
-    buffer.prefetch(record.end + 1024)
+    buffer.prefetch(record.end + prefetch_distance)
     record = record_at(buffer, prefix, record.end)
   }
 

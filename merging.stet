@@ -6,10 +6,10 @@ import ./rotation { rotate }
 import ./short_merge { merge_through_scratch }
 
 // A merge of up to this many times the scratch area is faster through that than by more rotations.
-const short_merge_ratio = 8
+const short_merge_ratio = 16
 
 // A list of marks may take one part in this many of the scratch area that's free.
-const marks_share = 8
+const marks_share = 4
 
 // A shorter list doesn't repay the walk that makes it, and a longer one gains nothing more.
 const min_marks = 16
@@ -61,9 +61,9 @@ fn merge_runs<E>(
 }
 
 // Returns how many new marks a merge should make. It makes none while it has enough from a larger
-// merge, if it will only be split once or twice more, or if there's no room.
+// merge, if it will only be split once more, or if there's no room.
 fn marks_wanted(size: Int, marks: Marks, scratch_size: Int) -> Int {
-  if marks.count_in(size) >= 4 or size <= 4 * short_merge_ratio * scratch_size { return 0 }
+  if marks.count_in(size) >= 4 or size <= 2 * short_merge_ratio * scratch_size { return 0 }
   count = min(scratch_size / marks_share / mark_size, max_marks)
   if count >= min_marks { count } else { 0 }
 }
@@ -138,13 +138,13 @@ fn middle_record(run: [u8], marks: Marks, prefix: Prefix) -> Record {
 
 fn cut_around(pivot: Record) -> Cut { Cut { low_end: pivot.start, high_start: pivot.end } }
 
-// Finds where a run's low records end, by a binary search over its bytes. It only walks once
-// there are no marks left to try.
+// Finds where a run's low records end, and only walks once there are no marks left to try. It
+// probes a quarter of the way along and not half, since a walk that goes too far is wasted.
 fn search<E>(run: [u8], marks: Marks, prefix: Prefix, is_low: fn([u8]) -> Bool fails E) -> Cut
     fails E {
   var low = 0, high = run.size
   while low < high {
-    target = low + (high - low) / 2
+    target = low + (high - low) / 4
     marked = marks.boundary_before(target)
     record = if marked > low {
       record_at(run, prefix, marked)

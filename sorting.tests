@@ -90,12 +90,12 @@ test "no record is lost if the comparison answers at random, or fails" (
   expect unpack(buffer, prefix).sorted() == payloads.sorted()
 }
 
-// With 2 KiB of scratch, a merge of over 64 KiB makes 32 marks. The pieces of one of over 450 KiB
+// With 1 KiB of scratch, a merge of over 32 KiB makes 32 marks. The pieces of one of over 200 KiB
 // run out of those, and make lists of their own.
 test "merges that are long enough for two lists of marks" {
   var payloads = random_payloads(4, 2500, 500, each(3, 256))
   payloads[1000] = List.filled(70_000, u8(1))
-  _ = checked_sort(payloads, :varint, 2048)
+  _ = checked_sort(payloads, :varint, 1024)
 }
 
 test "no record is lost in a long merge if the comparison answers at random" {
