@@ -1,4 +1,4 @@
-import ./model { pack }
+import ./model { first_byte, pack, random_payloads, sorted_by_first_byte }
 
 fn packed(words: Str) -> List<u8> { pack(words.split(' ').map(word => word.bytes.list()), :byte) }
 
@@ -26,6 +26,13 @@ test "sort_with can sort downward, and only touches the slice that it's given" {
   var message = concat(["head", packed("a ccc bb"), "tail"]), scratch = [u8(0); 512]
   _ = sort_with(edit message[4..13], :byte, edit scratch, (a, b) => b.less(a))
   expect message == concat(["head", packed("ccc bb a"), "tail"])
+}
+
+test "any scratch area will do, even for records that are larger" {
+  payloads = random_payloads(1, 60, 600, 10)
+  var buffer = pack(payloads, :le16), scratch = List.filled(each(0, 1, 255, 256, 257), u8(0))
+  _ = sort_by(edit buffer, :le16, edit scratch, payload => first_byte(payload))
+  expect buffer == pack(sorted_by_first_byte(payloads), :le16)
 }
 
 test "an empty buffer is sorted already" {
