@@ -47,6 +47,8 @@ fn merge_runs<E>(
   }
 
   table_size = mark_size * marks_wanted(bytes.size, runs.left_marks, scratch.size)
+
+  // allow(may-not-terminate): Each split halves the longer run, whatever `before` answers.
   if table_size == 0 {
     return split_and_merge(edit bytes, runs, prefix, edit scratch, before)
   }

@@ -7,7 +7,7 @@
 
 pub module
 
-import ./framing
+import ./framing { is_packed }
 import ./sorting
 
 pub type Prefix = framing.Prefix
@@ -19,6 +19,10 @@ const spare_scratch_size = 256
 
 // Sorts by whole payloads, a byte at a time. A payload goes before any longer one that it begins.
 pub fn sort(edit buffer: [u8], prefix: Prefix, edit scratch: [u8]) -> Int fails Malformed {
+  claim fails == (not is_packed(old buffer, prefix, 0))
+  claim if fails { buffer == old buffer }
+  claim never allocates
+
   sort_with(edit buffer, prefix, edit scratch, (a, b) => a.less(b))
 }
 
@@ -29,6 +33,8 @@ pub fn sort_by<K: Ordered, E>(
   edit scratch: [u8],
   key: fn([u8]) -> K fails E,
 ) -> Int fails Malformed | E {
+  claim if not is_packed(old buffer, prefix, 0) { fails and buffer == old buffer }
+
   sort_with(edit buffer, prefix, edit scratch, (a, b) => key(a) < key(b))
 }
 
@@ -40,6 +46,8 @@ pub fn sort_with<E>(
   edit scratch: [u8],
   before: fn([u8], [u8]) -> Bool fails E,
 ) -> Int fails Malformed | E {
+  claim if not is_packed(old buffer, prefix, 0) { fails and buffer == old buffer }
+
   framing.validate(buffer, prefix)
   var spare = [u8(0); spare_scratch_size]
   edit area = if scratch.size >= spare.size { scratch } else { spare[..] }

@@ -43,6 +43,7 @@ fn sort_run<E>(
   if in_order >= goal { return Run { size: in_order, moved: 0 } }
   if sort_stretch(edit bytes, goal, prefix, edit scratch, before) is some(run) { return run }
 
+  // allow(may-not-terminate): Each half's goal is at most half of this one's, rounded up.
   left = sort_run(edit bytes, goal / 2, in_order, prefix, edit scratch, before)
   if left.size >= goal { return left }
   first_size = record_at(bytes, prefix, left.size).size()

@@ -64,6 +64,11 @@ test "records that are sorted, reversed, or sorted but for one" {
   _ = checked_sort([sorted[200]].list() + sorted, :le16, scratch_size)
 }
 
+test "the count adds up both halves and their merge" {
+  // Each half swaps two records of two bytes, and the merge swaps one more pair.
+  expect checked_sort([['c'], ['a'], ['d'], ['b']], :byte, 0) == 12
+}
+
 data GaveUp {}
 
 test "no record is lost if the comparison answers at random, or fails" (
