@@ -4,7 +4,7 @@ import ./model { first_byte, pack, sorted_by_first_byte }
 fn checked_merge(left: Str, right: Str, scratch_size: Size) -> Int {
   payloads = "{left} {right}".words().map(word => word.bytes.list())
   var bytes = pack(payloads, :byte), scratch = List.filled(scratch_size, u8(0xff))
-  middle = left.size + 1
+  middle = pack(payloads[..left.words().count()], :byte).size
   moved = merge_through_scratch(edit bytes, middle, :byte, edit scratch, (a, b) => {
     first_byte(a) < first_byte(b)
   })
@@ -14,6 +14,7 @@ fn checked_merge(left: Str, right: Str, scratch_size: Size) -> Int {
 }
 
 test checked_merge {
+  "", "a b", 9        => 0
   "a1 b1", "b2 c2", 9 => 0   // A tie doesn't cross.
   "a c e", "b d f", 9 => 16  // b, c, d and e go out and back.
   "a c e", "b d f", 4 => 18  // The same in two batches, so e also slides once.
