@@ -11,5 +11,9 @@ SPEC.md leaves these open. Each has the answer that the package gives today.
 2. The records come back in order, and those with equal keys keep the order that they had.
 3. If a length runs past the end, I'm told where, and not one byte has moved.
 4. It sorts with whatever scratch area I can spare, even if my records are larger than that.
-5. It never takes memory from the heap.
+5. It never takes memory from the heap, unless my own key or comparison does.
 6. The count of bytes moved is honest: it's zero just when my buffer was already sorted, and never less than the number of bytes that changed.
+
+## Other rules
+- A varint may be padded with zeros to as many as ten bytes, and keeps its padding. One that's longer, or has over 64 bits, is a `:bad_prefix`.
+- If several records are damaged, the first is the one that's reported.

@@ -1,2 +1,61 @@
 # recordsort
-A Stet package that sorts length-prefixed records inside their own packed buffer.
+A Stet package that sorts length-prefixed records inside their own packed buffer. It's for when there's no room for an index or a second copy. The sort is stable, uses no heap, and works with whatever scratch area you can spare, even if some records are larger than that.
+
+Add it with `stet add DIR local/recordsort`, where DIR is this folder.
+
+```stet
+import local/recordsort
+
+fn main() {
+  // Each record is a one-byte length and then its payload.
+  var buffer = concat([[4], "pear", [3], "fig", [5], "apple"])
+  var scratch = [u8(0); 4096]
+
+  moved = recordsort.sort(edit buffer, :byte, edit scratch)
+  Console.print("{buffer[1..6].utf8_lossy()} is first, and {moved} bytes were moved")
+}
+```
+That prints `apple is first, and 30 bytes were moved`. demo/main.stet sorts by a key and handles a damaged buffer. Build it with `stet build demo/main.stet -o tmp/demo`.
+
+| Call | It sorts by |
+|-|-|
+| `sort(edit buffer, prefix, edit scratch)` | Whole payloads, a byte at a time |
+| `sort_by(edit buffer, prefix, edit scratch, key)` | `key(payload)`, such as a number or a slice of the payload. It's worked out for each comparison, so keep it cheap |
+| `sort_with(edit buffer, prefix, edit scratch, before)` | `before(a, b)`, which says whether payload a goes strictly before b |
+
+- **`prefix`** is `:byte`, `:le16`, `:be16`, `:le32`, `:be32` or `:varint` (LEB128). A length counts the payload alone, and may be 0.
+- **`scratch`** may be any size, and is overwritten. Below 256 bytes, the sort uses 256 bytes of stack instead. Its other use of the stack grows with the logarithm of the buffer's size.
+- **The result** is the number of bytes moved. Every copy counts, so a byte that goes to the scratch area and back counts twice. It's 0 just when the buffer was sorted already.
+- **A damaged buffer** fails with `Malformed` before anything is compared or moved. That's `:overrun(offset)` if a length runs past the end, or `:bad_prefix(offset)` if it can't be read. The offset is where that record starts.
+- **If `key` or `before` fails,** so does the sort, with the same failure. The buffer then has all of its records, in no particular order. The same goes for the buffer if `before` contradicts itself.
+
+## How it works
+1. One walk checks every length (framing.stet).
+2. The buffer is halved (sorting.stet) until a stretch and an index of it fit in the scratch area, where it's sorted (stretch.stet).
+3. Two sorted runs are merged by cutting both at a pivot record (merging.stet), and rotating the two inner pieces past one another (rotation.stet). That leaves two smaller merges. Short ones are finished in batches through the scratch area (short_merge.stet).
+4. Records can only be found by walking forward. So with 512 bytes of scratch or more, a long merge keeps a sparse list of boundaries there, and searches that first (marks.stet).
+
+Each byte is moved on the order of log²(buffer ÷ scratch) times. These are the times for 64 MiB of records in random order, with four-byte keys, on one core of a Xeon:
+
+| Memory besides the buffer | Payloads of 4 to 56 bytes | Of 4 to 500 bytes | Moves for each byte |
+|-|-:|-:|-:|
+| No scratch | 1,050 ms | 490 ms | 144 to 178 |
+| 4 KiB | 490 ms | 290 ms | 120 |
+| 64 KiB | 370 ms | 220 ms | 65 |
+| 1 MiB | 320 ms | 160 ms | 29 |
+| Over 64 MiB, for an ordinary sort with an index and a second buffer | 160 ms | 40 ms | 1 |
+
+To measure your own machine, run `stet build bench/main.stet -o tmp/bench && tmp/bench 64`.
+
+## What's proved
+- `sort` fails just when the buffer isn't whole records from end to end, and then the buffer is unchanged.
+- `sort_by` and `sort_with` also fail on such a buffer, and leave it unchanged. That's proved for the keys and comparisons that this project passes them.
+- The check of the lengths always ends, and no bytes can make it panic.
+- `sort` never allocates. The other two run the same code, along with your function.
+
+## What's only tested
+The sorting itself isn't proved, and its indexes and sums are checked at run time.
+- The order, the order of ties and each record's bytes are compared with sorting a list, for every prefix, for scratch areas from none upward, and for records far larger than those. test/large.sh does so on 16 MiB.
+- A comparison that fails or answers at random loses no record.
+- The count of bytes moved matches cases worked by hand, and is never below the number of bytes that changed.
+- A failure has the right case and offset, wherever the buffer is cut.

@@ -14,7 +14,7 @@ pub type Prefix = framing.Prefix
 pub type Malformed = framing.Malformed
 
 // A scratch area that's smaller than this is replaced by one on the stack. It makes a sort with no
-// scratch about four times as fast.
+// scratch up to four times as fast.
 const spare_scratch_size = 256
 
 // Sorts by whole payloads, a byte at a time. A payload goes before any longer one that it begins.

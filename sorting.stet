@@ -30,8 +30,8 @@ fn size_in_order<E>(buffer: [u8], prefix: Prefix, before: fn([u8], [u8]) -> Bool
 }
 
 // Sorts at least the records that start before `goal`, given that the first `in_order` bytes are a
-// sorted run already. Halving by bytes balances the merges with no need to
-// count records, and the first half's size says where the second starts.
+// sorted run already. Halving by bytes balances the merges with no need to count records, and the
+// first half's size says where the second starts.
 fn sort_run<E>(
   edit bytes: [u8],
   goal: Int,
