@@ -77,6 +77,7 @@ pub fn validate(buffer: [u8], prefix: Prefix) fails Malformed {
 
   var start: Size = 0
   while start < buffer.size {
+    // The records so far are whole, so the answer depends only on the rest.
     invariant is_packed(buffer, prefix, start) == is_packed(buffer, prefix, 0)
 
     (payload, length) = read_prefix(buffer, prefix, start) else fail :bad_prefix(start)
