@@ -1,4 +1,5 @@
-// Finds where records begin and end. A record is a length and then that many bytes, its payload.
+// Checks that a buffer holds whole records. A record is a length and then that many bytes, its
+// payload.
 
 import leb128
 
@@ -27,50 +28,11 @@ Malformed is Shown {
   }
 }
 
-// A record's offsets in its buffer. Its prefix is at start..payload.
-pub data Record { start: Int, payload: Int, end: Int }
-
-pub inline fn Record.size(self) -> Int { @end - @start }
-
-pub inline fn Record.payload_in(self, buffer: [u8]) -> [u8] { buffer[@payload..@end] }
-
-// Reads the record that begins at `start`, in a buffer that has been validated.
-pub inline fn record_at(buffer: [u8], prefix: Prefix, start: Int) -> Record {
-  (payload, length) = read_prefix(buffer, prefix, start) else panic("the buffer was validated")
-  Record { start, payload, end: payload + Int(length) }
-}
-
 // A walk waits for each length before it can read the next, so it asks for memory this far ahead.
-const prefetch_distance = 4096
-
-// Finds the record that holds the byte at `target`, by walking from the one that begins at `start`.
-pub fn record_around(buffer: [u8], prefix: Prefix, start: Int, target: Int) -> Record {
-  require start <= target < buffer.size
-
-  var record = record_at(buffer, prefix, start)
-  while record.end <= target {
-    buffer.prefetch(record.end + prefetch_distance)
-    record = record_at(buffer, prefix, record.end)
-  }
-
-  record
-}
-
-// Short records are copied as this many bytes, which is faster than branching on their sizes.
-const short_copy = 64
-
-// Copies `size` bytes from the start of one slice to the start of another. It may overwrite the
-// bytes after those too.
-pub inline fn copy_record(from: [u8], edit to: [u8], size: Int) {
-  if size <= short_copy and from.size >= short_copy and to.size >= short_copy {
-    to[..short_copy].copy_from(from[..short_copy])
-  } else {
-    to[..size].copy_from(from[..size])
-  }
-}
+pub const prefetch_distance = 4096
 
 // Checks that the buffer is whole records from end to end, which the rest of the package assumes.
-pub fn validate(buffer: [u8], prefix: Prefix) fails Malformed {
+pub inline fn validate(buffer: [u8], prefix: Prefix) fails Malformed {
   claim fails == (not is_packed(buffer, prefix, 0))
   claim never panics
   claim terminates
@@ -80,6 +42,7 @@ pub fn validate(buffer: [u8], prefix: Prefix) fails Malformed {
     // The records so far are whole, so the answer depends only on the rest.
     invariant is_packed(buffer, prefix, start) == is_packed(buffer, prefix, 0)
 
+    buffer.prefetch(start + prefetch_distance)
     (payload, length) = read_prefix(buffer, prefix, start) else fail :bad_prefix(start)
     if length > u64(buffer.size - payload) { fail :overrun(start) }
     start = payload + Int(length)

@@ -4,7 +4,7 @@
 // i * spacing. Rotations move the pieces of a run, but never change the inside of one, so a piece
 // can go on using the same list if it remembers where it came from.
 
-import ./framing { Prefix, record_around }
+import ./records { Format, record_around }
 
 pub const mark_size = 8
 
@@ -14,13 +14,13 @@ pub type Marks { table: [u8], spacing: Int, origin: Int }
 pub fn no_marks() -> Marks { Marks([], Int.max_value()) }
 
 // Fills the table with marks that are spread evenly over the records, and returns their spacing.
-pub fn write_marks(bytes: [u8], prefix: Prefix, edit table: [u8]) -> Int {
+pub fn write_marks(bytes: [u8], format: any Format, edit table: [u8]) -> Int {
   require bytes.size > 0, table.size >= mark_size
 
   spacing = bytes.size.ceil_div(table.size / mark_size)
   var start = 0
   for i in 0..bytes.size.ceil_div(spacing) {
-    start = record_around(bytes, prefix, start, i * spacing).start
+    start = record_around(bytes, format, start, i * spacing).start
     table.store_le64(i * mark_size, u64(start))
   }
 

@@ -1,6 +1,6 @@
 // Merges two sorted runs of records that lie side by side.
 
-import ./framing { Prefix, Record, record_around, record_at }
+import ./records { Format, Record, record_around, record_at }
 import ./marks { Marks, mark_size, no_marks, write_marks }
 import ./rotation { rotate }
 import ./short_merge { merge_through_scratch }
@@ -26,39 +26,39 @@ data Cut { low_end: Int, high_start: Int }
 pub fn merge<E>(
   edit bytes: [u8],
   middle: Int,
-  prefix: Prefix,
+  format: any Format,
   edit scratch: [u8],
   before: fn([u8], [u8]) -> Bool fails E,
 ) -> Int fails E {
   runs = Runs { middle, left_marks: no_marks(), right_marks: no_marks() }
-  merge_runs(edit bytes, runs, prefix, edit scratch, before)
+  merge_runs(edit bytes, runs, format, edit scratch, before)
 }
 
 fn merge_runs<E>(
   edit bytes: [u8],
   runs: Runs,
-  prefix: Prefix,
+  format: any Format,
   edit scratch: [u8],
   before: fn([u8], [u8]) -> Bool fails E,
 ) -> Int fails E {
   if runs.middle == 0 or runs.middle == bytes.size { return 0 }
   if bytes.size <= short_merge_ratio * scratch.size {
-    return merge_through_scratch(edit bytes, runs.middle, prefix, edit scratch, before)
+    return merge_through_scratch(edit bytes, runs.middle, format, edit scratch, before)
   }
 
   table_size = mark_size * marks_wanted(bytes.size, runs.left_marks, scratch.size)
 
   // allow(may-not-terminate): Each split halves the longer run, whatever `before` answers.
   if table_size == 0 {
-    return split_and_merge(edit bytes, runs, prefix, edit scratch, before)
+    return split_and_merge(edit bytes, runs, format, edit scratch, before)
   }
 
   // Any earlier list stays where it is, since the merge that made it has other pieces to come.
   scratch.edit_split(table_size, (edit table, edit free) => {
-    spacing = write_marks(bytes, prefix, edit table)
+    spacing = write_marks(bytes, format, edit table)
     marks = Marks(table, spacing)
     marked = Runs { middle: runs.middle, left_marks: marks, right_marks: marks.skip(runs.middle) }
-    split_and_merge(edit bytes, marked, prefix, edit free, before)
+    split_and_merge(edit bytes, marked, format, edit free, before)
   })
 }
 
@@ -77,11 +77,11 @@ fn marks_wanted(size: Int, marks: Marks, scratch_size: Int) -> Int {
 fn split_and_merge<E>(
   edit bytes: [u8],
   runs: Runs,
-  prefix: Prefix,
+  format: any Format,
   edit scratch: [u8],
   before: fn([u8], [u8]) -> Bool fails E,
 ) -> Int fails E {
-  (left, right) = find_cuts(bytes, runs, prefix, before)
+  (left, right) = find_cuts(bytes, runs, format, before)
   crossing = runs.middle - left.low_end
   var moved =
     rotate(edit bytes[left.low_end..runs.middle + right.high_start], crossing, edit scratch)
@@ -93,11 +93,11 @@ fn split_and_merge<E>(
     right_marks: runs.right_marks.skip(right.high_start),
   }
 
-  moved += merge_runs(edit bytes[..left.low_end + right.low_end], low, prefix, edit scratch, before)
+  moved += merge_runs(edit bytes[..left.low_end + right.low_end], low, format, edit scratch, before)
   moved + merge_runs(
     edit bytes[left.high_start + right.high_start..],
     high,
-    prefix,
+    format,
     edit scratch,
     before,
   )
@@ -108,53 +108,43 @@ fn split_and_merge<E>(
 fn find_cuts<E>(
   bytes: [u8],
   runs: Runs,
-  prefix: Prefix,
+  format: any Format,
   before: fn([u8], [u8]) -> Bool fails E,
 ) -> (Cut, Cut) fails E {
   left = bytes[..runs.middle]
   right = bytes[runs.middle..]
   if left.size >= right.size {
-    pivot = middle_record(left, runs.left_marks, prefix)
-    cut = search(
-      right,
-      runs.right_marks,
-      prefix,
-      payload => before(payload, pivot.payload_in(left)),
-    )
+    pivot = middle_record(left, runs.left_marks, format)
+    cut = search(right, runs.right_marks, format, payload => before(payload, pivot.payload()))
     (cut_around(pivot), cut)
   } else {
-    pivot = middle_record(right, runs.right_marks, prefix)
-    cut = search(
-      left,
-      runs.left_marks,
-      prefix,
-      payload => not before(pivot.payload_in(right), payload),
-    )
+    pivot = middle_record(right, runs.right_marks, format)
+    cut = search(left, runs.left_marks, format, payload => not before(pivot.payload(), payload))
     (cut, cut_around(pivot))
   }
 }
 
-fn middle_record(run: [u8], marks: Marks, prefix: Prefix) -> Record {
-  record_around(run, prefix, marks.boundary_before(run.size / 2), run.size / 2)
+fn middle_record(run: [u8], marks: Marks, format: any Format) -> Record {
+  record_around(run, format, marks.boundary_before(run.size / 2), run.size / 2)
 }
 
-fn cut_around(pivot: Record) -> Cut { Cut { low_end: pivot.start, high_start: pivot.end } }
+fn cut_around(pivot: Record) -> Cut { Cut { low_end: pivot.start, high_start: pivot.end() } }
 
 // Finds where a run's low records end, and only walks once there are no marks left to try. It
 // probes a quarter of the way along and not half, since a walk that goes too far is wasted.
-fn search<E>(run: [u8], marks: Marks, prefix: Prefix, is_low: fn([u8]) -> Bool fails E) -> Cut
+fn search<E>(run: [u8], marks: Marks, format: any Format, is_low: fn([u8]) -> Bool fails E) -> Cut
     fails E {
   var low = 0, high = run.size
   while low < high {
     target = low + (high - low) / 4
     marked = marks.boundary_before(target)
     record = if marked > low {
-      record_at(run, prefix, marked)
+      record_at(run, format, marked)
     } else {
-      record_around(run, prefix, low, target)
+      record_around(run, format, low, target)
     }
 
-    if is_low(record.payload_in(run)) { low = record.end } else { high = record.start }
+    if is_low(record.payload()) { low = record.end() } else { high = record.start }
   }
 
   Cut { low_end: low, high_start: low }

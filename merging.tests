@@ -1,11 +1,12 @@
 import ./model { pack }
+import ./records { Byte }
 
 // Merges two runs of one-letter records by rotations alone, checks the order, and returns the
 // count.
 fn checked_merge(left: Str, right: Str) -> Int {
   payloads = concat([left, right]).map(letter => [letter].list())
   var bytes = pack(payloads, :byte), scratch = List<u8>()
-  moved = merge(edit bytes, 2 * left.size, :byte, edit scratch, (a, b) => a < b)
+  moved = merge(edit bytes, 2 * left.size, Byte {}, edit scratch, (a, b) => a < b)
   expect bytes == pack(payloads.sorted(), :byte)
   moved
 }

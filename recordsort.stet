@@ -18,7 +18,7 @@ pub type Malformed = framing.Malformed
 const spare_scratch_size = 256
 
 // Sorts by whole payloads, a byte at a time. A payload goes before any longer one that it begins.
-pub fn sort(edit buffer: [u8], prefix: Prefix, edit scratch: [u8]) -> Int fails Malformed {
+pub inline fn sort(edit buffer: [u8], prefix: Prefix, edit scratch: [u8]) -> Int fails Malformed {
   claim fails == (not is_packed(old buffer, prefix, 0))
   claim if fails { buffer == old buffer }
   claim never allocates
@@ -27,7 +27,7 @@ pub fn sort(edit buffer: [u8], prefix: Prefix, edit scratch: [u8]) -> Int fails 
 }
 
 // Sorts by a key, which is worked out from the payload for each comparison.
-pub fn sort_by<K: Ordered, E>(
+pub inline fn sort_by<K: Ordered, E>(
   edit buffer: [u8],
   prefix: Prefix,
   edit scratch: [u8],
@@ -40,7 +40,7 @@ pub fn sort_by<K: Ordered, E>(
 
 // Sorts by a function that says whether one payload goes strictly before another. If that fails or
 // contradicts itself, the buffer still has all of its records, in no particular order.
-pub fn sort_with<E>(
+pub inline fn sort_with<E>(
   edit buffer: [u8],
   prefix: Prefix,
   edit scratch: [u8],

@@ -1,6 +1,6 @@
 // Merges runs that are at most a few times as long as the scratch area, with no searching.
 
-import ./framing { Prefix, copy_record, record_at }
+import ./records { Format, copy_record, record_at }
 import ./rotation { rotate }
 
 // Merges bytes[..middle] with bytes[middle..], and returns how many bytes it copied.
@@ -11,25 +11,26 @@ import ./rotation { rotate }
 pub fn merge_through_scratch<E>(
   edit bytes: [u8],
   middle: Int,
-  prefix: Prefix,
+  format: any Format,
   edit scratch: [u8],
   before: fn([u8], [u8]) -> Bool fails E,
 ) -> Int fails E {
   // What remains of the runs is left..right and right..bytes.size.
   var left = 0, right = middle, moved = 0
   while left < right < bytes.size {
-    head = record_at(bytes, prefix, right)
-    waiting = record_at(bytes, prefix, left)
-    if not before(head.payload_in(bytes), waiting.payload_in(bytes)) {
-      left = waiting.end
-    } else if head.size() > scratch.size {
-      moved += rotate(edit bytes[left..head.end], right - left, edit scratch)
-      left += head.size()
-      right = head.end
+    head = record_at(bytes, format, right)
+    size = head.size()
+    waiting = record_at(bytes, format, left)
+    if not before(head.payload(), waiting.payload()) {
+      left = waiting.end()
+    } else if size > scratch.size {
+      moved += rotate(edit bytes[left..right + size], right - left, edit scratch)
+      left += size
+      right += size
     } else {
-      scratch[..head.size()].copy_from(bytes[right..head.end])
+      scratch[..size].copy_from(bytes[right..right + size])
       (next_left, next_right) =
-        fill_batch(bytes, left, right, head.end, prefix, edit scratch[head.size()..], before)
+        fill_batch(bytes, left, right, right + size, format, edit scratch[size..], before)
       batch_size = (next_left - left) + (next_right - right)
       remaining = right - next_left
       bytes.copy_items(next_left, left + batch_size, remaining)
@@ -50,22 +51,22 @@ fn fill_batch<E>(
   left_start: Int,
   left_end: Int,
   right_start: Int,
-  prefix: Prefix,
+  format: any Format,
   edit batch: [u8],
   before: fn([u8], [u8]) -> Bool fails E,
 ) -> (Int, Int) fails E {
   var left = left_start, right = right_start, filled = 0
   while left < left_end and right < bytes.size {
-    a = record_at(bytes, prefix, left)
-    b = record_at(bytes, prefix, right)
-    is_right = before(b.payload_in(bytes), a.payload_in(bytes))
+    a = record_at(bytes, format, left)
+    b = record_at(bytes, format, right)
+    is_right = before(b.payload(), a.payload())
     start = if is_right { right } else { left }
     size = if is_right { b.size() } else { a.size() }
     if size > batch.size - filled { break }
     copy_record(bytes[start..], edit batch[filled..], size)
     filled += size
-    left = if is_right { left } else { a.end }
-    right = if is_right { b.end } else { right }
+    left = if is_right { left } else { a.end() }
+    right = if is_right { b.end() } else { right }
   }
 
   (left, right)

@@ -1,11 +1,12 @@
 import ./model { first_byte, pack, sorted_by_first_byte }
+import ./records { Byte }
 
 // Merges two runs of words by their first letters, checks the order, and returns the count.
 fn checked_merge(left: Str, right: Str, scratch_size: Size) -> Int {
   payloads = "{left} {right}".words().map(word => word.bytes.list())
   var bytes = pack(payloads, :byte), scratch = List.filled(scratch_size, u8(0xff))
   middle = pack(payloads[..left.words().count()], :byte).size
-  moved = merge_through_scratch(edit bytes, middle, :byte, edit scratch, (a, b) => {
+  moved = merge_through_scratch(edit bytes, middle, Byte {}, edit scratch, (a, b) => {
     first_byte(a) < first_byte(b)
   })
 

@@ -3,7 +3,7 @@
 // The index has each record's offset, and comes first in the scratch area. The space after it is
 // used to merge the index, and then to gather the records in their new order.
 
-import ./framing { Prefix, copy_record, record_at }
+import ./records { Format, copy_record, record_at }
 
 const entry_size = 4
 
@@ -17,7 +17,7 @@ pub data Run { size: Int, moved: Int }
 pub fn sort_stretch<E>(
   edit bytes: [u8],
   goal: Int,
-  prefix: Prefix,
+  format: any Format,
   edit scratch: [u8],
   before: fn([u8], [u8]) -> Bool fails E,
 ) -> Run? fails E {
@@ -25,7 +25,7 @@ pub fn sort_stretch<E>(
 
   var size = 0, index_size = 0
   while size < goal {
-    end = record_at(bytes, prefix, size).end
+    end = record_at(bytes, format, size).end()
     next_index_size = index_size + entry_size
     if next_index_size + max(next_index_size, end) > scratch.size { return none }
     scratch.store_le32(index_size, u32(size))
@@ -34,13 +34,10 @@ pub fn sort_stretch<E>(
   }
 
   sort_index(edit scratch[..index_size], edit scratch[index_size..][..index_size], (a, b) => {
-    before(
-      record_at(bytes, prefix, a).payload_in(bytes),
-      record_at(bytes, prefix, b).payload_in(bytes),
-    )
+    before(record_at(bytes, format, a).payload(), record_at(bytes, format, b).payload())
   })
 
-  gather(bytes, prefix, scratch[..index_size], edit scratch[index_size..])
+  gather(bytes, format, scratch[..index_size], edit scratch[index_size..])
   bytes[..size].copy_from(scratch[index_size..][..size])
   Run { size, moved: 2 * size }
 }
@@ -127,10 +124,10 @@ inline fn take_last<E>(
   if is_left { a } else { b }
 }
 
-fn gather(bytes: [u8], prefix: Prefix, index: [u8], edit to: [u8]) {
+fn gather(bytes: [u8], format: any Format, index: [u8], edit to: [u8]) {
   var filled = 0
   for at in 0..index.size by entry_size {
-    record = record_at(bytes, prefix, index.load_le32(at))
+    record = record_at(bytes, format, index.load_le32(at))
     copy_record(bytes[record.start..], edit to[filled..], record.size())
     filled += record.size()
   }
