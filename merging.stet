@@ -43,7 +43,8 @@ fn merge_runs<E>(
 ) -> Int fails E {
   if runs.middle == 0 or runs.middle == bytes.size { return 0 }
   if bytes.size <= short_merge_ratio * scratch.size {
-    return merge_through_scratch(edit bytes, runs.middle, format, edit scratch, before)
+    whole = short_merge.Runs { start: 0, middle: runs.middle, end: bytes.size }
+    return merge_through_scratch(edit bytes, whole, format, edit scratch, before)
   }
 
   table_size = mark_size * marks_wanted(bytes.size, runs.left_marks, scratch.size)

@@ -8,6 +8,10 @@ import ./framing { prefetch_distance }
 pub trait Format {
   // Returns where the payload of the record at `start` begins, and its length.
   read(self, bytes: [u8], start: Int) -> (Size, Size)
+
+  // The same for a record at 0. If that's longer than `short_size`, so is the answer, but it may
+  // be wrong.
+  read_short(self, bytes: [u8]) -> (Size, Size) { @read(bytes, 0) }
 }
 
 pub data Byte {}
@@ -44,6 +48,8 @@ pub Varint is Format {
     hint.cold_path()
     read_long_varint(bytes, start)
   }
+
+  fn read_short(self, bytes: [u8]) -> (Size, Size) { (1, bytes[0]) }
 }
 
 fn read_long_varint(bytes: [u8], start: Int) -> (Size, Size) {
@@ -63,6 +69,17 @@ pub inline fn Record.payload(self) -> [u8] { @source[@body..@end()] }
 pub inline fn record_at(source: [u8], format: any Format, start: Int) -> Record {
   (body, length) = format.read(source, start)
   Record { source, start, body, length }
+}
+
+// A record of up to this size is copied as this many bytes, which is faster than branching on it.
+pub const short_size = 128
+
+// Returns the record that begins `window`, unless it's longer than that.
+pub inline fn short_record_at(window: [u8], format: any Format) -> Record? {
+  require window.size == short_size
+
+  (body, length) = format.read_short(window)
+  if body + length <= short_size { Record { source: window, start: 0, body, length } } else { none }
 }
 
 // Finds the record that holds the byte at `target`, by walking from the one that begins at `start`.

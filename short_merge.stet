@@ -1,73 +1,177 @@
-// Merges runs that are at most a few times as long as the scratch area, with no searching.
+// Merges two runs of which one is at most a few times as long as the scratch area.
+//
+// Part of one run is held in the scratch area, which opens a gap ahead of the other run. The merged
+// records are written straight into that gap. Whatever is still held goes back into the buffer
+// before any return, so a comparison that fails loses nothing.
 
-import ./records { Format, copy_record, record_at }
+import ./records { Format, Record, record_at, short_record_at, short_size }
 import ./rotation { rotate }
 
-// Merges bytes[..middle] with bytes[middle..], and returns how many bytes it copied.
-//
-// Each round merges a batch of records into the scratch area, slides what remains of the left run
-// over the gap that the right run's records left, and copies the batch in ahead of it. Nothing is
-// compared while a record is out of the buffer, so a comparison that fails loses nothing.
+const prefetch_distance = 512
+
+// Two sorted runs, at start..middle and middle..end.
+pub data Runs { start: Int, middle: Int, end: Int }
+
+// How far a merge has come. `held` is the next record in the scratch area, `next` is the next one
+// in the buffer, and the gap before that is as long as what's still held.
+data Cursor { held: Int, next: Int }
+
+// Merges the runs, and returns how many bytes it copied.
 pub fn merge_through_scratch<E>(
   edit bytes: [u8],
-  middle: Int,
+  runs: Runs,
   format: any Format,
   edit scratch: [u8],
   before: fn([u8], [u8]) -> Bool fails E,
 ) -> Int fails E {
-  // What remains of the runs is left..right and right..bytes.size.
-  var left = 0, right = middle, moved = 0
-  while left < right < bytes.size {
-    head = record_at(bytes, format, right)
+  var rest = runs, moved = 0
+  while rest.start < rest.middle < rest.end {
+    head = record_at(bytes, format, rest.middle)
+    waiting = record_at(bytes, format, rest.start)
     size = head.size()
-    waiting = record_at(bytes, format, left)
     if not before(head.payload(), waiting.payload()) {
-      left = waiting.end()
-    } else if size > scratch.size {
-      moved += rotate(edit bytes[left..right + size], right - left, edit scratch)
-      left += size
-      right += size
+      rest.start = waiting.end()
+    } else if rest.middle - rest.start <= scratch.size {
+      return moved + merge_holding_left(edit bytes, rest, format, edit scratch, before)
+    } else if size + short_size <= scratch.size {
+      moved += merge_holding_right(edit bytes, edit rest, format, edit scratch, before)
     } else {
-      scratch[..size].copy_from(bytes[right..right + size])
-      (next_left, next_right) =
-        fill_batch(bytes, left, right, right + size, format, edit scratch[size..], before)
-      batch_size = (next_left - left) + (next_right - right)
-      remaining = right - next_left
-      bytes.copy_items(next_left, left + batch_size, remaining)
-      bytes[left..left + batch_size].copy_from(scratch[..batch_size])
-      moved += 2 * batch_size + remaining
-      left += batch_size
-      right = next_right
+      moved += rotate(
+        edit bytes[rest.start..rest.middle + size],
+        rest.middle - rest.start,
+        edit scratch,
+      )
+      rest.start += size
+      rest.middle += size
     }
   }
 
   moved
 }
 
-// Merges bytes[left_start..left_end] and bytes[right_start..] into `batch`, until a record doesn't
-// fit or a run ends. Returns where each run's remaining records start.
-fn fill_batch<E>(
-  bytes: [u8],
-  left_start: Int,
-  left_end: Int,
-  right_start: Int,
+// Holds the whole of the left run.
+fn merge_holding_left<E>(
+  edit bytes: [u8],
+  runs: Runs,
   format: any Format,
-  edit batch: [u8],
+  edit scratch: [u8],
   before: fn([u8], [u8]) -> Bool fails E,
-) -> (Int, Int) fails E {
-  var left = left_start, right = right_start, filled = 0
-  while left < left_end and right < bytes.size {
-    a = record_at(bytes, format, left)
-    b = record_at(bytes, format, right)
-    is_right = before(b.payload(), a.payload())
-    start = if is_right { right } else { left }
-    size = if is_right { b.size() } else { a.size() }
-    if size > batch.size - filled { break }
-    copy_record(bytes[start..], edit batch[filled..], size)
-    filled += size
-    left = if is_right { left } else { a.end() }
-    right = if is_right { b.end() } else { right }
+) -> Int fails E {
+  size = runs.middle - runs.start
+  scratch[..size].copy_from(bytes[runs.start..runs.middle])
+  var at = Cursor { held: 0, next: runs.middle }
+  fill_gap(edit bytes, edit at, runs.end, scratch[..size], size, format, (held, next) => {
+    not before(next.payload(), held.payload())
+  }) catch failure {
+    bytes[at.next - (size - at.held)..at.next].copy_from(scratch[at.held..size])
+    fail failure
   }
 
-  (left, right)
+  bytes[at.next - (size - at.held)..at.next].copy_from(scratch[at.held..size])
+  size + (at.next - runs.start)
+}
+
+// Holds the right run a batch at a time, and slides the left run over the place that each batch
+// came from. A batch may end inside a record. It stops when a run ends or a record is too large to
+// hold, and leaves `runs` as what's still to be merged.
+fn merge_holding_right<E>(
+  edit bytes: [u8],
+  edit runs: Runs,
+  format: any Format,
+  edit scratch: [u8],
+  before: fn([u8], [u8]) -> Bool fails E,
+) -> Int fails E {
+  var at = Cursor { held: 0, next: runs.start }, left_end = runs.middle, size = 0, moved = 0
+  loop {
+    kept = size - at.held
+    batch = min(scratch.size - kept, runs.end - left_end)
+    scratch.copy_items(at.held, 0, kept)
+    scratch[kept..kept + batch].copy_from(bytes[left_end..left_end + batch])
+    bytes.copy_items(at.next, at.next + batch, left_end - at.next)
+    size = kept + batch
+    moved += size + (left_end - at.next)
+    at = Cursor { held: 0, next: at.next + batch }
+    left_end += batch
+
+    // Stopping short of the batch's end keeps the gap wide enough for the fast copy, and never
+    // leaves half of a prefix to be read.
+    stop = if left_end == runs.end { size } else { size - short_size }
+    fill_gap(edit bytes, edit at, left_end, scratch[..size], stop, format, (held, next) => {
+      before(held.payload(), next.payload())
+    }) catch failure {
+      _ = put_back(edit bytes[..left_end], at.next, scratch[at.held..size])
+      fail failure
+    }
+
+    if at.next == left_end or left_end == runs.end or at.held == 0 { break }
+  }
+
+  kept = size - at.held
+  moved += (at.next - kept - runs.start)
+    + put_back(edit bytes[..left_end], at.next, scratch[at.held..size])
+  runs = Runs { start: at.next - kept, middle: left_end - kept, end: runs.end }
+  moved
+}
+
+// Slides bytes[next..] down over the gap and puts `held` after them, where it rejoins the rest of
+// the right run. Returns how many bytes it copied.
+fn put_back(edit bytes: [u8], next: Int, held: [u8]) -> Int {
+  if held.is_empty() { return 0 }
+  bytes.copy_items(next, next - held.size, bytes.size - next)
+  bytes[bytes.size - held.size..].copy_from(held)
+  bytes.size - next + held.size
+}
+
+// Merges the held records that start before `stop` with the buffer's that start before `end`, until
+// either run out or a held one is incomplete.
+simd fn fill_gap<E>(
+  edit bytes: [u8],
+  edit at: Cursor,
+  end: Int,
+  held: [u8],
+  stop: Int,
+  format: any Format,
+  is_held_first: fn(Record, Record) -> Bool fails E,
+) fails E {
+  fast_stop = min(stop, held.size - short_size + 1)
+  fast_end = min(end, bytes.size - short_size + 1)
+  loop {
+    // This loop has no branch that depends on the order. It copies `short_size` bytes for every
+    // record, and the surplus lands in the gap.
+    var from_held: Size = at.held, next: Size = at.next
+    while from_held < fast_stop and next < fast_end {
+      a = short_record_at(held[from_held..][..short_size], format) else break
+      b = short_record_at(bytes[next..][..short_size], format) else break
+      held.prefetch(from_held + prefetch_distance)
+      bytes.prefetch(next + prefetch_distance)
+      is_held = is_held_first(a, b) catch failure {
+        at = Cursor { held: from_held, next }
+        fail failure
+      }
+
+      to = next - (held.size - from_held)
+      source = if is_held { a.source } else { b.source }
+      from_held = if is_held { from_held + a.size() } else { from_held }
+      next = if is_held { next } else { next + b.size() }
+      var row = [u8(0); short_size]
+      for k in 0..short_size { row[k] = source[k] }
+      edit target = bytes[to..][..short_size]
+      for k in 0..short_size { target[k] = row[k] }
+    }
+
+    at = Cursor { held: from_held, next }
+    if at.held >= stop or at.next >= end { return }
+    a = record_at(held, format, at.held)
+    b = record_at(bytes, format, at.next)
+    if a.end() > held.size { return }
+    to = at.next - (held.size - at.held)
+    if is_held_first(a, b) {
+      bytes[to..to + a.size()].copy_from(held[at.held..a.end()])
+      at.held += a.size()
+    } else {
+      size = b.size()
+      bytes.copy_items(at.next, to, size)
+      at.next += size
+    }
+  }
 }
