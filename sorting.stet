@@ -1,9 +1,14 @@
 // The merge sort itself, on a buffer that has been validated.
 
-import ./framing { Prefix }
+import ./framing { Prefix, prefetch_distance }
 import ./merging { merge }
 import ./records { Be16, Be32, Byte, Format, Le16, Le32, Varint, record_at }
-import ./stretch { Run, sort_stretch }
+import ./stretch { sort_stretch, stretch_limit }
+
+// The records at start..end are sorted.
+data Run { start: Int, end: Int }
+
+fn Run.center(self) -> Int { @start + (@end - @start) / 2 }
 
 // Sorts all the records, and returns how many bytes it copied. Since it's inlined, a caller whose
 // prefix is a constant gets only the code for that one.
@@ -24,50 +29,74 @@ pub inline fn sort_records<E>(
 }
 
 fn sort_in_format<E>(
-  edit buffer: [u8],
+  edit bytes: [u8],
   format: any Format,
   edit scratch: [u8],
   before: fn([u8], [u8]) -> Bool fails E,
 ) -> Int fails E {
-  if buffer.is_empty() { return 0 }
-  in_order = size_in_order(buffer, format, before)
-  sort_run(edit buffer, buffer.size, in_order, format, edit scratch, before).moved
+  var run = Run { start: 0, end: 0 }
+  moved = make_next_run(edit bytes, edit run, format, edit scratch, before)
+  if run.end == bytes.size { return moved }
+  moved + sort_span(edit bytes, edit run, 0, bytes.size, format, edit scratch, before)
 }
 
-// Returns the size of the sorted run that the buffer begins with.
-fn size_in_order<E>(buffer: [u8], format: any Format, before: fn([u8], [u8]) -> Bool fails E) -> Int
+// Merges all the runs whose centers are in low..high, of which `run` is the first, and leaves `run`
+// as the one after them. Halving the span balances the merges, however long each run turns out to
+// be (as in powersort).
+fn sort_span<E>(
+  edit bytes: [u8],
+  edit run: Run,
+  low: Int,
+  high: Int,
+  format: any Format,
+  edit scratch: [u8],
+  before: fn([u8], [u8]) -> Bool fails E,
+) -> Int fails E {
+  if run.center() >= high { return 0 }
+  if run.end >= high {
+    return make_next_run(edit bytes, edit run, format, edit scratch, before)
+  }
+
+  start = run.start
+  half = low + (high - low) / 2
+
+  // allow(may-not-terminate): Each span is half of this one, and a span of one byte isn't split.
+  var moved = sort_span(edit bytes, edit run, low, half, format, edit scratch, before)
+  middle = run.start
+  moved += sort_span(edit bytes, edit run, half, high, format, edit scratch, before)
+  moved + merge(edit bytes[start..run.start], middle - start, format, edit scratch, before)
+}
+
+// Moves `run` on to the next one, and returns how many bytes it copied. That's the records that are
+// in order already if there are enough of them, and otherwise a stretch that it sorts. After the
+// last run comes an empty one.
+fn make_next_run<E>(
+  edit bytes: [u8],
+  edit run: Run,
+  format: any Format,
+  edit scratch: [u8],
+  before: fn([u8], [u8]) -> Bool fails E,
+) -> Int fails E {
+  start = run.end
+  in_order = size_in_order(bytes[start..], format, before)
+  run = Run { start, end: start + in_order }
+  if run.end == bytes.size or in_order >= stretch_limit(scratch.size) / 2 { return 0 }
+  size = sort_stretch(edit bytes[start..], in_order, format, edit scratch, before) else return 0
+  run.end = start + size
+  2 * size
+}
+
+// Returns the size of the sorted run that the records begin with.
+fn size_in_order<E>(bytes: [u8], format: any Format, before: fn([u8], [u8]) -> Bool fails E) -> Int
     fails E {
-  var last = record_at(buffer, format, 0)
-  while last.end() < buffer.size {
-    next = record_at(buffer, format, last.end())
+  if bytes.is_empty() { return 0 }
+  var last = record_at(bytes, format, 0)
+  while last.end() < bytes.size {
+    bytes.prefetch(last.end() + prefetch_distance)
+    next = record_at(bytes, format, last.end())
     if before(next.payload(), last.payload()) { break }
     last = next
   }
 
   last.end()
-}
-
-// Sorts at least the records that start before `goal`, given that the first `in_order` bytes are a
-// sorted run already. Halving by bytes balances the merges with no need to count records, and the
-// first half's size says where the second starts.
-fn sort_run<E>(
-  edit bytes: [u8],
-  goal: Int,
-  in_order: Int,
-  format: any Format,
-  edit scratch: [u8],
-  before: fn([u8], [u8]) -> Bool fails E,
-) -> Run fails E {
-  if in_order >= goal { return Run { size: in_order, moved: 0 } }
-  if sort_stretch(edit bytes, goal, format, edit scratch, before) is some(run) { return run }
-
-  // allow(may-not-terminate): Each half's goal is at most half of this one's, rounded up.
-  left = sort_run(edit bytes, goal / 2, in_order, format, edit scratch, before)
-  if left.size >= goal { return left }
-  first_size = record_at(bytes, format, left.size).size()
-  right =
-    sort_run(edit bytes[left.size..], goal - left.size, first_size, format, edit scratch, before)
-  size = left.size + right.size
-  merged = merge(edit bytes[..size], left.size, format, edit scratch, before)
-  Run { size, moved: left.moved + right.moved + merged }
 }

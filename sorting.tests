@@ -69,6 +69,15 @@ test "the count adds up both halves and their merge" {
   expect checked_sort([['c'], ['a'], ['d'], ['b']], :byte, 0) == 12
 }
 
+test "sorted batches that lie end to end" {
+  var payloads = List<List<u8>>()
+  for batch in 0..each(2, 3, 8) {
+    payloads.append(sorted_by_first_byte(random_payloads(u64(batch), 30 + 10 * batch, 40, 256)))
+  }
+
+  _ = checked_sort(payloads, :le32, each(0, 200, 1000))
+}
+
 data GaveUp {}
 
 test "no record is lost if the comparison answers at random, or fails" (

@@ -3,6 +3,7 @@
 // The index has each record's offset, and comes first in the scratch area. The space after it is
 // used to merge the index, and then to gather the records in their new order.
 
+import ./framing { prefetch_distance }
 import ./records { Format, copy_record, record_at }
 
 const entry_size = 4
@@ -10,28 +11,30 @@ const entry_size = 4
 // A longer stretch would fall out of the cache. This also keeps its offsets within 32 bits.
 const max_stretch = 1 << 20
 
-// The first `size` bytes are sorted records, and `moved` bytes were copied to make them so.
-pub data Run { size: Int, moved: Int }
+pub fn stretch_limit(scratch_size: Int) -> Int { min(scratch_size, max_stretch) }
 
-// Sorts the records that start before `goal`, or returns none if the scratch area is too small.
+// Sorts as many of the first records as the scratch area can take, and returns their size. Each
+// byte is copied twice. It returns none if they're all among the first `in_order` bytes.
 pub fn sort_stretch<E>(
   edit bytes: [u8],
-  goal: Int,
+  in_order: Int,
   format: any Format,
   edit scratch: [u8],
   before: fn([u8], [u8]) -> Bool fails E,
-) -> Run? fails E {
-  if goal > min(scratch.size, max_stretch) { return none }
-
+) -> Int? fails E {
+  limit = stretch_limit(scratch.size)
   var size = 0, index_size = 0
-  while size < goal {
+  while size < bytes.size {
+    bytes.prefetch(size + prefetch_distance)
     end = record_at(bytes, format, size).end()
     next_index_size = index_size + entry_size
-    if next_index_size + max(next_index_size, end) > scratch.size { return none }
+    if next_index_size + max(next_index_size, end) > limit { break }
     scratch.store_le32(index_size, u32(size))
     index_size = next_index_size
     size = end
   }
+
+  if size <= in_order { return none }
 
   sort_index(edit scratch[..index_size], edit scratch[index_size..][..index_size], (a, b) => {
     before(record_at(bytes, format, a).payload(), record_at(bytes, format, b).payload())
@@ -39,7 +42,7 @@ pub fn sort_stretch<E>(
 
   gather(bytes, format, scratch[..index_size], edit scratch[index_size..])
   bytes[..size].copy_from(scratch[index_size..][..size])
-  Run { size, moved: 2 * size }
+  size
 }
 
 // A bottom-up merge sort, whose passes go back and forth between the index and the spare space.

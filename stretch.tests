@@ -1,21 +1,25 @@
 import ./model { pack, random_payloads }
 import ./records { Byte }
 
-test "a stretch needs room for its records and four bytes each, and moves each byte twice" {
-  payloads = random_payloads(3, each(2..40), 30, 256).map(payload => payload + [0, 0, 0])
+test "a stretch needs room for its records and four bytes each" {
+  payloads = random_payloads(3, each(3..40), 30, 256).map(payload => payload + [0, 0, 0])
   original = pack(payloads, :byte)
   needed = original.size + 4 * payloads.size
   var bytes = copy original, scratch = List.filled(needed, u8(0xff))
 
-  expect sort_stretch(edit bytes, bytes.size, Byte {}, edit scratch[1..], (a, b) => a < b) is none
-  expect bytes == original
-  run = sort_stretch(edit bytes, bytes.size, Byte {}, edit scratch, (a, b) => a < b)
-  expect run == Run { size: original.size, moved: 2 * original.size }
+  last = payloads.size - 1
+  all_but_last = pack(payloads[..last].sorted(), :byte)
+  expect sort_stretch(edit bytes, 0, Byte {}, edit scratch[1..], (a, b) => a < b)
+    == all_but_last.size
+  expect bytes == all_but_last + pack(payloads[last..], :byte)
+  expect sort_stretch(edit bytes, 0, Byte {}, edit scratch, (a, b) => a < b) == original.size
   expect bytes == pack(payloads.sorted(), :byte)
 }
 
-test "a stretch takes the record that crosses its goal, and leaves the later ones" {
-  var bytes: List<u8> = [1, 'c', 2, 'b', 'b', 1, 'a'], scratch = [u8(0); 200]
-  run = sort_stretch(edit bytes, 3, Byte {}, edit scratch, (a, b) => a < b)
-  expect run?.size == 5 and bytes == [2, 'b', 'b', 1, 'c', 1, 'a']
+test "a stretch is left alone unless it reaches past the records that are in order" {
+  var bytes: List<u8> = [1, 'b', 2, 'c', 'c', 1, 'a'], scratch = [u8(0); 24]
+  expect sort_stretch(edit bytes, 5, Byte {}, edit scratch[1..], (a, b) => a < b) is none
+  expect bytes == [1, 'b', 2, 'c', 'c', 1, 'a']
+  expect sort_stretch(edit bytes, 5, Byte {}, edit scratch, (a, b) => a < b) == 7
+  expect bytes == [1, 'a', 1, 'b', 2, 'c', 'c']
 }
