@@ -1,152 +1,178 @@
 // Merges two sorted runs of records that lie side by side.
 
-import ./records { Format, Record, record_around, record_at }
-import ./marks { Marks, mark_size, no_marks, write_marks }
+import hint
+import ./marks {
+  align_marks, mark_at, mark_count, mark_size, marks_before, rotate_marks, walk_marks,
+}
+import ./records { Format, Record, record_at }
 import ./rotation { rotate }
-import ./short_merge { merge_through_scratch }
+import ./short_merge { Runs, merge_through_scratch }
 
-// A merge of up to this many times the scratch area is faster through that than by more rotations.
-const short_merge_ratio = 16
+// A run of up to this many times the scratch area is merged faster through that than by rotations.
+const short_run_ratio = 8
 
-// A list of marks may take one part in this many of the scratch area that's free.
-const marks_share = 4
+// A long merge with fewer marks than this makes a list of its own, with `own_marks` in it.
+const min_marks = 4
+const own_marks = 32
 
-// A shorter list doesn't repay the walk that makes it, and a longer one gains nothing more.
-const min_marks = 16
-const max_marks = 4096
+// Where two runs are divided. Every record before the cuts goes before every record after them.
+data Cuts { left: Int, right: Int }
 
-// What's known of the two runs that a slice holds.
-data Runs { middle: Int, left_marks: Marks, right_marks: Marks }
-
-// Where a run is divided. The records before `low_end` go before the pivot, and those from
-// `high_start` on go after it. Between the two is the pivot itself, or nothing in the other run.
-data Cut { low_end: Int, high_start: Int }
-
-// Merges bytes[..middle] with bytes[middle..], and returns how many bytes it copied.
+// Merges the runs, keeps their marks at records, and returns how many bytes it copied.
+//
+// A long merge cuts both runs, and rotates the left run's high records past the right run's low
+// ones, which leaves two smaller merges. It recurses into the smaller of those, so it stays shallow
+// whatever `before` answers.
 pub fn merge<E>(
   edit bytes: [u8],
+  runs: Runs,
+  edit marks: [u8],
+  format: any Format,
+  edit scratch: [u8],
+  before: fn([u8], [u8]) -> Bool fails E,
+  are_marks_new: Bool = false,
+) -> Int fails E {
+  short_run = short_run_ratio * scratch.size
+  var rest = runs, first = 0, last = marks.size, moved = 0
+  while rest.start < rest.middle < rest.end {
+    edit own = marks[first..last]
+    shorter = min(rest.middle - rest.start, rest.end - rest.middle)
+    may_remark = shorter > 2 * short_run and not (are_marks_new and rest == runs)
+    can_cut = shorter > short_run and (mark_count(own) >= min_marks or not may_remark)
+    cuts = (if can_cut { find_cuts(bytes, rest, own, format, before) } else { none }) else {
+      // allow(may-not-terminate): New marks are used for a cut before any more are made.
+      if may_remark {
+        return moved
+          + merge_with_new_marks(edit bytes, rest, edit own, format, edit scratch, before)
+      }
+
+      return moved + merge_through_scratch(edit bytes, rest, edit own, format, edit scratch, before)
+    }
+
+    moved += rotate_between(edit bytes, cuts, rest.middle, edit own, edit scratch)
+    split = cuts.left + (cuts.right - rest.middle)
+    low = Runs { start: rest.start, middle: cuts.left, end: split }
+    high = Runs { start: split, middle: cuts.right, end: rest.end }
+    low_marks = mark_size * marks_before(own, split)
+    if split - rest.start <= rest.end - split {
+      moved += merge(edit bytes, low, edit own[..low_marks], format, edit scratch, before)
+      rest = high
+      first += low_marks
+    } else {
+      moved += merge(edit bytes, high, edit own[low_marks..], format, edit scratch, before)
+      rest = low
+      last = first + low_marks
+    }
+  }
+
+  moved
+}
+
+// Merges runs that are too long for the marks that they have.
+fn merge_with_new_marks<E>(
+  edit bytes: [u8],
+  runs: Runs,
+  edit marks: [u8],
+  format: any Format,
+  edit scratch: [u8],
+  before: fn([u8], [u8]) -> Bool fails E,
+) -> Int fails E {
+  hint.no_inline()  // Otherwise every level of the recursion would have the list in its frame.
+  var room = [u8(0); own_marks * mark_size]
+  count = walk_marks(bytes[..runs.end], runs.start, format, edit room)
+  edit own = room[..count * mark_size]
+  moved = merge(edit bytes, runs, edit own, format, edit scratch, before, are_marks_new: true)
+  align_marks(edit marks, runs.start, own)
+  moved
+}
+
+// Rotates the bytes between the cuts about `middle`, along with their marks.
+fn rotate_between(
+  edit bytes: [u8],
+  cuts: Cuts,
   middle: Int,
-  format: any Format,
+  edit marks: [u8],
   edit scratch: [u8],
-  before: fn([u8], [u8]) -> Bool fails E,
-) -> Int fails E {
-  runs = Runs { middle, left_marks: no_marks(), right_marks: no_marks() }
-  merge_runs(edit bytes, runs, format, edit scratch, before)
+) -> Int {
+  (left, right) = (middle - cuts.left, cuts.right - middle)
+  if left == 0 or right == 0 { return 0 }
+  edit crossing =
+    marks[mark_size * marks_before(marks, cuts.left)..mark_size * marks_before(marks, cuts.right)]
+  rotate_marks(edit crossing, marks_before(crossing, middle), right, left, edit scratch)
+  rotate(edit bytes[cuts.left..cuts.right], left, edit scratch)
 }
 
-fn merge_runs<E>(
-  edit bytes: [u8],
-  runs: Runs,
+// A search through one run. The records before `low` are below the cut, and `next` is the following
+// mark, or else the run's end.
+data Search { low: Int, next: Int, end: Int, index: Int }
+
+inline fn Search.new(marks: [u8], index: Int, start: Int, end: Int) -> Search {
+  var search = Search { low: start, next: start, end, index }
+  search.advance(marks)
+  search
+}
+
+inline fn Search.has_mark(self) -> Bool { @next < @end }
+
+inline fn Search.advance(edit self, marks: [u8]) {
+  @low = @next
+  while @index < mark_count(marks) and mark_at(marks, @index) <= @low { @index += 1 }
+  @next = if @index < mark_count(marks) { min(mark_at(marks, @index), @end) } else { @end }
+}
+
+// Walks on as far as the next mark, and returns the first record that isn't low.
+inline fn Search.finish<E>(
+  self,
+  bytes: [u8],
   format: any Format,
-  edit scratch: [u8],
-  before: fn([u8], [u8]) -> Bool fails E,
+  is_low: fn(Record) -> Bool fails E,
 ) -> Int fails E {
-  if runs.middle == 0 or runs.middle == bytes.size { return 0 }
-  if bytes.size <= short_merge_ratio * scratch.size {
-    whole = short_merge.Runs { start: 0, middle: runs.middle, end: bytes.size }
-    return merge_through_scratch(edit bytes, whole, format, edit scratch, before)
+  var at = @low
+  while at < @next {
+    bytes.prefetch(at + 1024)
+    record = record_at(bytes, format, at)
+    if not is_low(record) { break }
+    at = record.end()
   }
 
-  table_size = mark_size * marks_wanted(bytes.size, runs.left_marks, scratch.size)
-
-  // allow(may-not-terminate): Each split halves the longer run, whatever `before` answers.
-  if table_size == 0 {
-    return split_and_merge(edit bytes, runs, format, edit scratch, before)
-  }
-
-  // Any earlier list stays where it is, since the merge that made it has other pieces to come.
-  scratch.edit_split(table_size, (edit table, edit free) => {
-    spacing = write_marks(bytes, format, edit table)
-    marks = Marks(table, spacing)
-    marked = Runs { middle: runs.middle, left_marks: marks, right_marks: marks.skip(runs.middle) }
-    split_and_merge(edit bytes, marked, format, edit free, before)
-  })
+  at
 }
 
-// Returns how many new marks a merge should make. It makes none while it has enough from a larger
-// merge, if it will only be split once more, or if there's no room.
-fn marks_wanted(size: Int, marks: Marks, scratch_size: Int) -> Int {
-  if marks.count_in(size) >= 4 or size <= 2 * short_merge_ratio * scratch_size { return 0 }
-  count = min(scratch_size / marks_share / mark_size, max_marks)
-  if count >= min_marks { count } else { 0 }
-}
-
-// Takes a pivot from the middle of the longer run, and rotates the left run's high records past the
-// right run's low ones. That puts the pivot in its place, with a smaller merge on each side. Each
-// of those has at most half of the longer run, so the recursion is shallow whatever `before`
-// answers.
-fn split_and_merge<E>(
-  edit bytes: [u8],
-  runs: Runs,
-  format: any Format,
-  edit scratch: [u8],
-  before: fn([u8], [u8]) -> Bool fails E,
-) -> Int fails E {
-  (left, right) = find_cuts(bytes, runs, format, before)
-  crossing = runs.middle - left.low_end
-  var moved =
-    rotate(edit bytes[left.low_end..runs.middle + right.high_start], crossing, edit scratch)
-
-  low = Runs { ..runs, middle: left.low_end }
-  high = Runs {
-    middle: runs.middle - left.high_start,
-    left_marks: runs.left_marks.skip(left.high_start),
-    right_marks: runs.right_marks.skip(right.high_start),
-  }
-
-  moved += merge_runs(edit bytes[..left.low_end + right.low_end], low, format, edit scratch, before)
-  moved + merge_runs(
-    edit bytes[left.high_start + right.high_start..],
-    high,
-    format,
-    edit scratch,
-    before,
-  )
-}
-
-// Chooses a pivot, and cuts both runs at it. A record that ties with the pivot stays on its own
-// run's side of it, which keeps the sort stable.
+// Cuts both runs at a marked record, the pivot, or returns none if no mark is inside a run.
+//
+// It goes through the marked records in their merged order, until about as many bytes are low as
+// the left run has. The two ranges that have to cross are then nearly the same size, which is the
+// cheapest rotation. A tie stays on its own run's side of the pivot, which keeps the sort stable.
 fn find_cuts<E>(
   bytes: [u8],
   runs: Runs,
+  marks: [u8],
   format: any Format,
   before: fn([u8], [u8]) -> Bool fails E,
-) -> (Cut, Cut) fails E {
-  left = bytes[..runs.middle]
-  right = bytes[runs.middle..]
-  if left.size >= right.size {
-    pivot = middle_record(left, runs.left_marks, format)
-    cut = search(right, runs.right_marks, format, payload => before(payload, pivot.payload()))
-    (cut_around(pivot), cut)
-  } else {
-    pivot = middle_record(right, runs.right_marks, format)
-    cut = search(left, runs.left_marks, format, payload => not before(pivot.payload(), payload))
-    (cut, cut_around(pivot))
-  }
-}
+) -> Cuts? fails E {
+  var left = Search(marks, 0, runs.start, runs.middle)
+  var right = Search(marks, marks_before(marks, runs.middle), runs.middle, runs.end)
+  while left.has_mark() or right.has_mark() {
+    is_far_enough = right.next - runs.middle >= runs.middle - left.next
+    is_right = not left.has_mark()
+      or (right.has_mark()
+        and before(
+          record_at(bytes, format, right.next).payload(),
+          record_at(bytes, format, left.next).payload(),
+        ))
 
-fn middle_record(run: [u8], marks: Marks, format: any Format) -> Record {
-  record_around(run, format, marks.boundary_before(run.size / 2), run.size / 2)
-}
-
-fn cut_around(pivot: Record) -> Cut { Cut { low_end: pivot.start, high_start: pivot.end() } }
-
-// Finds where a run's low records end, and only walks once there are no marks left to try. It
-// probes a quarter of the way along and not half, since a walk that goes too far is wasted.
-fn search<E>(run: [u8], marks: Marks, format: any Format, is_low: fn([u8]) -> Bool fails E) -> Cut
-    fails E {
-  var low = 0, high = run.size
-  while low < high {
-    target = low + (high - low) / 4
-    marked = marks.boundary_before(target)
-    record = if marked > low {
-      record_at(run, format, marked)
-    } else {
-      record_around(run, format, low, target)
+    if is_right { right.advance(marks) } else { left.advance(marks) }
+    if not is_far_enough and (left.has_mark() or right.has_mark()) { continue }
+    if is_right {
+      pivot = record_at(bytes, format, right.low)
+      cut = left.finish(bytes, format, record => not before(pivot.payload(), record.payload()))
+      return Cuts { left: cut, right: right.low }
     }
 
-    if is_low(record.payload()) { low = record.end() } else { high = record.start }
+    pivot = record_at(bytes, format, left.low)
+    cut = right.finish(bytes, format, record => before(record.payload(), pivot.payload()))
+    return Cuts { left: left.low, right: cut }
   }
 
-  Cut { low_end: low, high_start: low }
+  none
 }

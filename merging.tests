@@ -1,27 +1,49 @@
-import ./model { pack }
-import ./records { Byte }
+import ./model {
+  first_byte, marks_of, offsets_of, pack, random_payloads, record_starts, sorted_by_first_byte,
+}
+import ./records { Le16 }
 
-// Merges two runs of one-letter records by rotations alone, checks the order, and returns the
-// count.
-fn checked_merge(left: Str, right: Str) -> Int {
-  payloads = concat([left, right]).map(letter => [letter].list())
-  var bytes = pack(payloads, :byte), scratch = List<u8>()
-  moved = merge(edit bytes, 2 * left.size, Byte {}, edit scratch, (a, b) => a < b)
-  expect bytes == pack(payloads.sorted(), :byte)
+// Merges two runs that have the given marks, checks the order and the marks, and returns the count.
+fn checked_merge(left: [List<u8>], right: [List<u8>], marked: [Int], scratch_size: Size) -> Int {
+  var bytes = pack(left + right, :le16), scratch = List.filled(scratch_size, u8(0xff))
+  old_starts = record_starts(bytes, :le16)
+  var marks = marks_of(marked.map(index => old_starts[index]))
+  runs = Runs { start: 0, middle: pack(left, :le16).size, end: bytes.size }
+  moved = merge(edit bytes, runs, edit marks, Le16 {}, edit scratch, (a, b) => {
+    first_byte(a) < first_byte(b)
+  })
+
+  expect bytes == pack(sorted_by_first_byte(left + right), :le16)
+  starts = record_starts(bytes, :le16)
+  expect offsets_of(marks).is_sorted() and offsets_of(marks).all(mark => starts.has(mark))
   moved
 }
 
-// Each record has two bytes, so swapping a pair of them counts four.
-test checked_merge {
-  "ab", "bc"  => 0
-  "bd", "ac"  => 12  // d passes a and c, and then b passes a in the low merge.
-  "ace", "bd" => 12  // b passes c and e, and then e passes d in the high merge.
+// Merges two runs of one-letter records by rotations alone.
+fn merge_letters(left: Str, right: Str) -> Int {
+  checked_merge(left.bytes.map(c => [c].list()), right.bytes.map(c => [c].list()), [], 0)
 }
 
-test marks_wanted {
-  1 << 20, no_marks(), 4096         => 128
-  1 << 20, no_marks(), 511          => 0    // There's no room.
-  100_000, no_marks(), 4096         => 0    // One split will do.
-  1 << 20, Marks([], 1 << 16), 4096 => 0    // It has 16 already.
-  1 << 20, Marks([], 1 << 19), 4096 => 128  // Two are too few.
+// Each record has three bytes, so swapping a pair of them counts six.
+test merge_letters {
+  "ab", "bc"  => 0
+  "bd", "ac"  => 18  // Three pairs are out of order, and each is swapped.
+  "ace", "bd" => 18
+}
+
+type Count = Int where 1 <= it <= 60
+type ScratchSize = Int where 0 <= it <= 300
+
+test "any marks will do, and they end up at records" (
+  seed: u64,
+  left_count: Count,
+  right_count: Count,
+  marked: List<u8>,
+  scratch_size: ScratchSize,
+) {
+  keys = each(3, 256)
+  left = sorted_by_first_byte(random_payloads(seed, left_count, 150, keys))
+  right = sorted_by_first_byte(random_payloads(~seed, right_count, 150, keys))
+  indexes = marked.map(index => Int(index) % (left_count + right_count)).sorted()
+  _ = checked_merge(left, right, indexes, scratch_size)
 }

@@ -54,6 +54,24 @@ pub fn unpack(buffer: [u8], prefix: Prefix) -> List<List<u8>> {
   payloads
 }
 
+// Returns where each record starts, in what `pack` wrote.
+pub fn record_starts(buffer: [u8], prefix: Prefix) -> List<Int> {
+  var starts = List<Int>(), at = 0
+  for payload in unpack(buffer, prefix) {
+    starts.push(at)
+    at += pack([payload], prefix).size
+  }
+
+  starts
+}
+
+// These convert a list of marks to bytes and back.
+pub fn marks_of(offsets: [Int]) -> List<u8> {
+  offsets.flat_map(offset => u64(offset).le_bytes().list())
+}
+
+pub fn offsets_of(marks: [u8]) -> List<Int> { marks.load_le64s(offset => Int(offset)) }
+
 // Most tests sort by the first byte alone, so that the others show whether ties kept their order.
 pub fn first_byte(payload: [u8]) -> Int {
   if payload.is_empty() { -1 } else { Int(payload[0]) }

@@ -13,10 +13,6 @@ import ./sorting
 pub type Prefix = framing.Prefix
 pub type Malformed = framing.Malformed
 
-// A scratch area that's smaller than this is replaced by one on the stack. It makes a sort with no
-// scratch up to four times as fast.
-const spare_scratch_size = 256
-
 // Sorts by whole payloads, a byte at a time. A payload goes before any longer one that it begins.
 pub inline fn sort(edit buffer: [u8], prefix: Prefix, edit scratch: [u8]) -> Int fails Malformed {
   claim fails == (not is_packed(old buffer, prefix, 0))
@@ -49,7 +45,5 @@ pub inline fn sort_with<E>(
   claim if not is_packed(old buffer, prefix, 0) { fails and buffer == old buffer }
 
   framing.validate(buffer, prefix)
-  var spare = [u8(0); spare_scratch_size]
-  edit area = if scratch.size >= spare.size { scratch } else { spare[..] }
-  sorting.sort_records(edit buffer, prefix, edit area, before)
+  sorting.sort_records(edit buffer, prefix, edit scratch, before)
 }

@@ -4,6 +4,7 @@
 // records are written straight into that gap. Whatever is still held goes back into the buffer
 // before any return, so a comparison that fails loses nothing.
 
+import ./marks { Marker, mark_at, mark_count, mark_size }
 import ./records { Format, Record, record_at, short_record_at, short_size }
 import ./rotation { rotate }
 
@@ -16,25 +17,56 @@ pub data Runs { start: Int, middle: Int, end: Int }
 // in the buffer, and the gap before that is as long as what's still held.
 data Cursor { held: Int, next: Int }
 
-// Merges the runs, and returns how many bytes it copied.
+// Merges the runs, keeps their marks at records, and returns how many bytes it copied.
 pub fn merge_through_scratch<E>(
   edit bytes: [u8],
   runs: Runs,
+  edit all_marks: [u8],
   format: any Format,
   edit scratch: [u8],
   before: fn([u8], [u8]) -> Bool fails E,
 ) -> Int fails E {
   var rest = runs, moved = 0
+  if not (rest.start < rest.middle < rest.end) { return 0 }
+
+  // The marks show how much of the left run can be passed without a walk.
+  var passed = 0
+  while passed < mark_count(all_marks) and mark_at(all_marks, passed) < rest.middle {
+    marked = record_at(bytes, format, mark_at(all_marks, passed))
+    if before(record_at(bytes, format, rest.middle).payload(), marked.payload()) { break }
+    rest.start = marked.end()
+    passed += 1
+  }
+
+  edit marks = all_marks[passed * mark_size..]
+  var marker = Marker(marks, rest.start, rest.end)
   while rest.start < rest.middle < rest.end {
+    marker.reach(edit marks, rest.start)
     head = record_at(bytes, format, rest.middle)
     waiting = record_at(bytes, format, rest.start)
     size = head.size()
     if not before(head.payload(), waiting.payload()) {
       rest.start = waiting.end()
     } else if rest.middle - rest.start <= scratch.size {
-      return moved + merge_holding_left(edit bytes, rest, format, edit scratch, before)
+      moved += merge_holding_left(
+        edit bytes,
+        edit rest,
+        edit marker,
+        edit marks,
+        format,
+        edit scratch,
+        before,
+      )
     } else if size + short_size <= scratch.size {
-      moved += merge_holding_right(edit bytes, edit rest, format, edit scratch, before)
+      moved += merge_holding_right(
+        edit bytes,
+        edit rest,
+        edit marker,
+        edit marks,
+        format,
+        edit scratch,
+        before,
+      )
     } else {
       moved += rotate(
         edit bytes[rest.start..rest.middle + size],
@@ -46,13 +78,21 @@ pub fn merge_through_scratch<E>(
     }
   }
 
+  if rest.start == rest.middle {
+    marker.finish_unmoved(edit marks, rest.start)
+  } else {
+    marker.finish_moved(edit marks, rest.start, bytes, format)
+  }
+
   moved
 }
 
-// Holds the whole of the left run.
+// Holds the whole of the left run, and leaves `runs` as what's left of one of them.
 fn merge_holding_left<E>(
   edit bytes: [u8],
-  runs: Runs,
+  edit runs: Runs,
+  edit marker: Marker,
+  edit marks: [u8],
   format: any Format,
   edit scratch: [u8],
   before: fn([u8], [u8]) -> Bool fails E,
@@ -60,15 +100,25 @@ fn merge_holding_left<E>(
   size = runs.middle - runs.start
   scratch[..size].copy_from(bytes[runs.start..runs.middle])
   var at = Cursor { held: 0, next: runs.middle }
-  fill_gap(edit bytes, edit at, runs.end, scratch[..size], size, format, (held, next) => {
-    not before(next.payload(), held.payload())
-  }) catch failure {
+  fill_gap(
+    edit bytes,
+    edit at,
+    runs.end,
+    scratch[..size],
+    size,
+    edit marker,
+    edit marks,
+    format,
+    (held, next) => { not before(next.payload(), held.payload()) },
+  ) catch failure {
     bytes[at.next - (size - at.held)..at.next].copy_from(scratch[at.held..size])
     fail failure
   }
 
-  bytes[at.next - (size - at.held)..at.next].copy_from(scratch[at.held..size])
-  size + (at.next - runs.start)
+  moved = size + (at.next - runs.start)
+  runs = Runs { start: at.next - (size - at.held), middle: at.next, end: runs.end }
+  bytes[runs.start..runs.middle].copy_from(scratch[at.held..size])
+  moved
 }
 
 // Holds the right run a batch at a time, and slides the left run over the place that each batch
@@ -77,6 +127,8 @@ fn merge_holding_left<E>(
 fn merge_holding_right<E>(
   edit bytes: [u8],
   edit runs: Runs,
+  edit marker: Marker,
+  edit marks: [u8],
   format: any Format,
   edit scratch: [u8],
   before: fn([u8], [u8]) -> Bool fails E,
@@ -96,9 +148,17 @@ fn merge_holding_right<E>(
     // Stopping short of the batch's end keeps the gap wide enough for the fast copy, and never
     // leaves half of a prefix to be read.
     stop = if left_end == runs.end { size } else { size - short_size }
-    fill_gap(edit bytes, edit at, left_end, scratch[..size], stop, format, (held, next) => {
-      before(held.payload(), next.payload())
-    }) catch failure {
+    fill_gap(
+      edit bytes,
+      edit at,
+      left_end,
+      scratch[..size],
+      stop,
+      edit marker,
+      edit marks,
+      format,
+      (held, next) => { before(held.payload(), next.payload()) },
+    ) catch failure {
       _ = put_back(edit bytes[..left_end], at.next, scratch[at.held..size])
       fail failure
     }
@@ -130,6 +190,8 @@ simd fn fill_gap<E>(
   end: Int,
   held: [u8],
   stop: Int,
+  edit marker: Marker,
+  edit marks: [u8],
   format: any Format,
   is_held_first: fn(Record, Record) -> Bool fails E,
 ) fails E {
@@ -138,8 +200,11 @@ simd fn fill_gap<E>(
   loop {
     // This loop has no branch that depends on the order. It copies `short_size` bytes for every
     // record, and the surplus lands in the gap.
+    due = marker.due
     var from_held: Size = at.held, next: Size = at.next
     while from_held < fast_stop and next < fast_end {
+      to = next - (held.size - from_held)
+      if to >= due { break }
       a = short_record_at(held[from_held..][..short_size], format) else break
       b = short_record_at(bytes[next..][..short_size], format) else break
       held.prefetch(from_held + prefetch_distance)
@@ -149,7 +214,6 @@ simd fn fill_gap<E>(
         fail failure
       }
 
-      to = next - (held.size - from_held)
       source = if is_held { a.source } else { b.source }
       from_held = if is_held { from_held + a.size() } else { from_held }
       next = if is_held { next } else { next + b.size() }
@@ -161,10 +225,15 @@ simd fn fill_gap<E>(
 
     at = Cursor { held: from_held, next }
     if at.held >= stop or at.next >= end { return }
+    to = at.next - (held.size - at.held)
+    if to >= due {
+      marker.reach(edit marks, to)
+      continue
+    }
+
     a = record_at(held, format, at.held)
     b = record_at(bytes, format, at.next)
     if a.end() > held.size { return }
-    to = at.next - (held.size - at.held)
     if is_held_first(a, b) {
       bytes[to..to + a.size()].copy_from(held[at.held..a.end()])
       at.held += a.size()

@@ -5,9 +5,10 @@ import ./records { Byte, Varint }
 fn checked_merge(left: Str, right: Str, scratch_size: Size) -> Int {
   payloads = "{left} {right}".words().map(word => word.bytes.list())
   var bytes = pack(payloads, :byte), scratch = List.filled(scratch_size, u8(0xff))
+  var marks = List<u8>()
   middle = pack(payloads[..left.words().count()], :byte).size
   runs = Runs { start: 0, middle, end: bytes.size }
-  moved = merge_through_scratch(edit bytes, runs, Byte {}, edit scratch, (a, b) => {
+  moved = merge_through_scratch(edit bytes, runs, edit marks, Byte {}, edit scratch, (a, b) => {
     first_byte(a) < first_byte(b)
   })
 
@@ -34,10 +35,10 @@ test "a merge in many batches is right, and loses nothing wherever its compariso
   right = sorted_by_first_byte(random_payloads(2, 30, max_size, 20))
   original = pack(left + right, :varint)
   runs = Runs { start: 0, middle: pack(left, :varint).size, end: original.size }
-  var scratch = [u8(0xff); 300], allowed = 0
+  var scratch = [u8(0xff); 300], marks = List<u8>(), allowed = 0
   loop {
     var bytes = copy original, calls = 0
-    _ = merge_through_scratch(edit bytes, runs, Varint {}, edit scratch, (a, b) => {
+    _ = merge_through_scratch(edit bytes, runs, edit marks, Varint {}, edit scratch, (a, b) => {
       calls += 1
       if calls > allowed { fail GaveUp {} }
       first_byte(a) < first_byte(b)

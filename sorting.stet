@@ -1,12 +1,27 @@
 // The merge sort itself, on a buffer that has been validated.
 
 import ./framing { Prefix, prefetch_distance }
+import ./marks { Marker, mark_count, mark_size, spread_marks }
 import ./merging { merge }
 import ./records { Be16, Be32, Byte, Format, Le16, Le32, Varint, record_at }
+import ./short_merge { Runs }
 import ./stretch { sort_stretch, stretch_limit }
 
-// The records at start..end are sorted.
-data Run { start: Int, end: Int }
+// The list of marks takes one part in this many of the scratch area, unless the spare bytes are
+// more.
+const marks_share = 8
+
+// Marks that are closer than this, or more than these, cost more to keep than they save.
+const min_mark_spacing = 1024
+const max_marks = 4096
+
+// A scratch area that's smaller than this is replaced by one on the stack, which otherwise has the
+// marks. It makes a sort with no scratch up to four times as fast.
+const spare_size = 256
+
+// The records at start..end are sorted, and their marks begin at byte `marks_start` of the list.
+// `marker` has set those, and no later ones.
+data Run { start: Int, end: Int, marks_start: Int, marker: Marker }
 
 fn Run.center(self) -> Int { @start + (@end - @start) / 2 }
 
@@ -34,10 +49,30 @@ fn sort_in_format<E>(
   edit scratch: [u8],
   before: fn([u8], [u8]) -> Bool fails E,
 ) -> Int fails E {
-  var run = Run { start: 0, end: 0 }
-  moved = make_next_run(edit bytes, edit run, format, edit scratch, before)
+  var spare = [u8(0); spare_size]
+  share = min(scratch.size / marks_share, mark_size * min(bytes.size / min_mark_spacing, max_marks))
+  if scratch.size < spare_size {
+    sort_with_room(edit bytes, edit scratch, format, edit spare, before)
+  } else if share <= spare_size {
+    sort_with_room(edit bytes, edit spare, format, edit scratch, before)
+  } else {
+    sort_with_room(edit bytes, edit scratch[..share], format, edit scratch[share..], before)
+  }
+}
+
+fn sort_with_room<E>(
+  edit bytes: [u8],
+  edit room: [u8],
+  format: any Format,
+  edit scratch: [u8],
+  before: fn([u8], [u8]) -> Bool fails E,
+) -> Int fails E {
+  edit marks = room[..mark_size * min(mark_count(room), bytes.size / min_mark_spacing)]
+  spread_marks(edit marks, bytes.size)
+  var run = Run { start: 0, end: 0, marks_start: 0, marker: Marker(marks, 0, bytes.size) }
+  moved = make_next_run(edit bytes, edit run, edit marks, format, edit scratch, before)
   if run.end == bytes.size { return moved }
-  moved + sort_span(edit bytes, edit run, 0, bytes.size, format, edit scratch, before)
+  moved + sort_span(edit bytes, edit run, 0, bytes.size, edit marks, format, edit scratch, before)
 }
 
 // Merges all the runs whose centers are in low..high, of which `run` is the first, and leaves `run`
@@ -48,23 +83,32 @@ fn sort_span<E>(
   edit run: Run,
   low: Int,
   high: Int,
+  edit marks: [u8],
   format: any Format,
   edit scratch: [u8],
   before: fn([u8], [u8]) -> Bool fails E,
 ) -> Int fails E {
   if run.center() >= high { return 0 }
   if run.end >= high {
-    return make_next_run(edit bytes, edit run, format, edit scratch, before)
+    return make_next_run(edit bytes, edit run, edit marks, format, edit scratch, before)
   }
 
-  start = run.start
+  (start, marks_start) = (run.start, run.marks_start)
   half = low + (high - low) / 2
 
   // allow(may-not-terminate): Each span is half of this one, and a span of one byte isn't split.
-  var moved = sort_span(edit bytes, edit run, low, half, format, edit scratch, before)
+  var moved = sort_span(edit bytes, edit run, low, half, edit marks, format, edit scratch, before)
   middle = run.start
-  moved += sort_span(edit bytes, edit run, half, high, format, edit scratch, before)
-  moved + merge(edit bytes[start..run.start], middle - start, format, edit scratch, before)
+  moved += sort_span(edit bytes, edit run, half, high, edit marks, format, edit scratch, before)
+  runs = Runs { start, middle, end: run.start }
+  moved + merge(
+    edit bytes,
+    runs,
+    edit marks[marks_start..run.marks_start],
+    format,
+    edit scratch,
+    before,
+  )
 }
 
 // Moves `run` on to the next one, and returns how many bytes it copied. That's the records that are
@@ -73,25 +117,51 @@ fn sort_span<E>(
 fn make_next_run<E>(
   edit bytes: [u8],
   edit run: Run,
+  edit marks: [u8],
   format: any Format,
   edit scratch: [u8],
   before: fn([u8], [u8]) -> Bool fails E,
 ) -> Int fails E {
   start = run.end
-  in_order = size_in_order(bytes[start..], format, before)
-  run = Run { start, end: start + in_order }
-  if run.end == bytes.size or in_order >= stretch_limit(scratch.size) / 2 { return 0 }
-  size = sort_stretch(edit bytes[start..], in_order, format, edit scratch, before) else return 0
-  run.end = start + size
-  2 * size
+  var marker = run.marker
+  end = end_of_order(bytes, start, edit marker, edit marks, format, before)
+  run.start = start
+  run.marks_start = mark_size * run.marker.index
+  if end < bytes.size and end - start < stretch_limit(scratch.size) / 2 {
+    if sort_stretch(
+      edit bytes,
+      start,
+      end - start,
+      edit run.marker,
+      edit marks,
+      format,
+      edit scratch,
+      before,
+    ) is some(size) {
+      run.end = start + size
+      return 2 * size
+    }
+  }
+
+  run.end = end
+  run.marker = marker
+  0
 }
 
-// Returns the size of the sorted run that the records begin with.
-fn size_in_order<E>(bytes: [u8], format: any Format, before: fn([u8], [u8]) -> Bool fails E) -> Int
-    fails E {
-  if bytes.is_empty() { return 0 }
-  var last = record_at(bytes, format, 0)
-  while last.end() < bytes.size {
+// Returns where the records from `start` on stop being in order, and marks them that far.
+fn end_of_order<E>(
+  bytes: [u8],
+  start: Int,
+  edit marker: Marker,
+  edit marks: [u8],
+  format: any Format,
+  before: fn([u8], [u8]) -> Bool fails E,
+) -> Int fails E {
+  if start == bytes.size { return start }
+  var last = record_at(bytes, format, start)
+  loop {
+    marker.reach(edit marks, last.start)
+    if last.end() == bytes.size { break }
     bytes.prefetch(last.end() + prefetch_distance)
     next = record_at(bytes, format, last.end())
     if before(next.payload(), last.payload()) { break }

@@ -65,8 +65,10 @@ test "records that are sorted, reversed, or sorted but for one" {
 }
 
 test "the count adds up both halves and their merge" {
-  // Each half swaps two records of two bytes, and the merge swaps one more pair.
-  expect checked_sort([['c'], ['a'], ['d'], ['b']], :byte, 0) == 12
+  // Only two records of 100 bytes fit in a stretch, and they go out and back. In the merge, so does
+  // c, while b moves down.
+  payloads = "cadb".bytes.map(letter => List.filled(99, letter))
+  expect checked_sort(payloads, :byte, 0) == 400 + 400 + 300
 }
 
 test "sorted batches that lie end to end" {
@@ -104,8 +106,8 @@ test "no record is lost if the comparison answers at random, or fails" (
   expect unpack(buffer, prefix).sorted() == payloads.sorted()
 }
 
-// With 1 KiB of scratch, a merge of over 32 KiB makes 32 marks. The pieces of one of over 200 KiB
-// run out of those, and make lists of their own.
+// With 1 KiB of scratch there are 32 marks. A merge of 32 to 80 KiB has too few of those, and makes
+// a list of its own.
 test "merges that are long enough for two lists of marks" {
   var payloads = random_payloads(4, 2500, 500, each(3, 256))
   payloads[1000] = List.filled(70_000, u8(1))

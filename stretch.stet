@@ -4,6 +4,7 @@
 // used to merge the index, and then to gather the records in their new order.
 
 import ./framing { prefetch_distance }
+import ./marks { Marker }
 import ./records { Format, copy_record, record_at }
 
 const entry_size = 4
@@ -13,15 +14,19 @@ const max_stretch = 1 << 20
 
 pub fn stretch_limit(scratch_size: Int) -> Int { min(scratch_size, max_stretch) }
 
-// Sorts as many of the first records as the scratch area can take, and returns their size. Each
+// Sorts as many records from `start` as the scratch area can take, and returns their size. Each
 // byte is copied twice. It returns none if they're all among the first `in_order` bytes.
 pub fn sort_stretch<E>(
-  edit bytes: [u8],
+  edit buffer: [u8],
+  start: Int,
   in_order: Int,
+  edit marker: Marker,
+  edit marks: [u8],
   format: any Format,
   edit scratch: [u8],
   before: fn([u8], [u8]) -> Bool fails E,
 ) -> Int? fails E {
+  edit bytes = buffer[start..]
   limit = stretch_limit(scratch.size)
   var size = 0, index_size = 0
   while size < bytes.size {
@@ -40,7 +45,13 @@ pub fn sort_stretch<E>(
     before(record_at(bytes, format, a).payload(), record_at(bytes, format, b).payload())
   })
 
-  gather(bytes, format, scratch[..index_size], edit scratch[index_size..])
+  gather(
+    bytes,
+    format,
+    scratch[..index_size],
+    edit scratch[index_size..],
+    offset => marker.reach(edit marks, start + offset),
+  )
   bytes[..size].copy_from(scratch[index_size..][..size])
   size
 }
@@ -127,10 +138,11 @@ inline fn take_last<E>(
   if is_left { a } else { b }
 }
 
-fn gather(bytes: [u8], format: any Format, index: [u8], edit to: [u8]) {
+fn gather(bytes: [u8], format: any Format, index: [u8], edit to: [u8], note_start: fn(Int)) {
   var filled = 0
   for at in 0..index.size by entry_size {
     record = record_at(bytes, format, index.load_le32(at))
+    note_start(filled)
     copy_record(bytes[record.start..], edit to[filled..], record.size())
     filled += record.size()
   }
