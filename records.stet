@@ -95,14 +95,11 @@ pub fn record_around(buffer: [u8], format: any Format, start: Int, target: Int) 
   record
 }
 
-// Short records are copied as this many bytes, which is faster than branching on their sizes.
-const short_copy = 64
-
 // Copies `size` bytes from the start of one slice to the start of another. It may overwrite the
 // bytes after those too.
 pub inline fn copy_record(from: [u8], edit to: [u8], size: Int) {
-  if size <= short_copy and from.size >= short_copy and to.size >= short_copy {
-    to[..short_copy].copy_from(from[..short_copy])
+  if size <= short_size and from.size >= short_size and to.size >= short_size {
+    to[..short_size].copy_from(from[..short_size])
   } else {
     to[..size].copy_from(from[..size])
   }

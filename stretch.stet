@@ -4,10 +4,9 @@
 // used to merge the index, and then to gather the records in their new order.
 
 import ./framing { prefetch_distance }
+import ./index_sort { entry_size, sort_index }
 import ./marks { Marker }
 import ./records { Format, copy_record, record_at }
-
-const entry_size = 4
 
 // A longer stretch would fall out of the cache. This also keeps its offsets within 32 bits.
 const max_stretch = 1 << 20
@@ -41,9 +40,13 @@ pub fn sort_stretch<E>(
 
   if size <= in_order { return none }
 
-  sort_index(edit scratch[..index_size], edit scratch[index_size..][..index_size], (a, b) => {
-    before(record_at(bytes, format, a).payload(), record_at(bytes, format, b).payload())
-  })
+  sort_index(
+    edit scratch[..index_size],
+    edit scratch[index_size..][..index_size],
+    bytes,
+    format,
+    before,
+  )
 
   gather(
     bytes,
@@ -56,89 +59,7 @@ pub fn sort_stretch<E>(
   size
 }
 
-// A bottom-up merge sort, whose passes go back and forth between the index and the spare space.
-fn sort_index<E>(edit index: [u8], edit spare: [u8], before: fn(Int, Int) -> Bool fails E) fails E {
-  var width = entry_size
-  while width < index.size {
-    merge_pass(index, edit spare, width, before)
-    if 2 * width >= index.size { return index.copy_from(spare) }
-    merge_pass(spare, edit index, 2 * width, before)
-    width *= 4
-  }
-}
-
-// Merges each pair of neighboring runs, which are `width` bytes long.
-fn merge_pass<E>(from: [u8], edit to: [u8], width: Int, before: fn(Int, Int) -> Bool fails E)
-    fails E {
-  var start = 0
-  while start < from.size {
-    end = min(start + 2 * width, from.size)
-    merge_entries(from[start..end], min(width, end - start), edit to[start..end], before)
-    start = end
-  }
-}
-
-// Merges from both ends at once, since each comparison has to wait for the one before it and the
-// two ends don't wait for each other. Neither end can use up a run in as many steps as the shorter
-// has.
-inline fn merge_entries<E>(
-  from: [u8],
-  middle: Int,
-  edit to: [u8],
-  before: fn(Int, Int) -> Bool fails E,
-) fails E {
-  var left = 0, left_end = middle, right = middle, right_end = from.size
-  shorter = min(middle, from.size - middle)
-  for done in 0..shorter by entry_size {
-    to.store_le32(done, take_first(from, edit left, edit right, before))
-    to.store_le32(
-      to.size - entry_size - done,
-      take_last(from, edit left_end, edit right_end, before),
-    )
-  }
-
-  // If `before` contradicts itself, both ends may have taken one entry, and so lost another.
-  if left > left_end or right > right_end { return to.copy_from(from) }
-
-  var filled = shorter
-  while left < left_end and right < right_end {
-    to.store_le32(filled, take_first(from, edit left, edit right, before))
-    filled += entry_size
-  }
-
-  rest = if left < left_end { from[left..left_end] } else { from[right..right_end] }
-  to[filled..to.size - shorter].copy_from(rest)
-}
-
-inline fn take_first<E>(
-  from: [u8],
-  edit left: Int,
-  edit right: Int,
-  before: fn(Int, Int) -> Bool fails E,
-) -> u32 fails E {
-  a = from.load_le32(left)
-  b = from.load_le32(right)
-  is_right = before(b, a)
-  left += entry_size * Int(not is_right)
-  right += entry_size * Int(is_right)
-  if is_right { b } else { a }
-}
-
-inline fn take_last<E>(
-  from: [u8],
-  edit left_end: Int,
-  edit right_end: Int,
-  before: fn(Int, Int) -> Bool fails E,
-) -> u32 fails E {
-  a = from.load_le32(left_end - entry_size)
-  b = from.load_le32(right_end - entry_size)
-  is_left = before(b, a)
-  left_end -= entry_size * Int(is_left)
-  right_end -= entry_size * Int(not is_left)
-  if is_left { a } else { b }
-}
-
-fn gather(bytes: [u8], format: any Format, index: [u8], edit to: [u8], note_start: fn(Int)) {
+simd fn gather(bytes: [u8], format: any Format, index: [u8], edit to: [u8], note_start: fn(Int)) {
   var filled = 0
   for at in 0..index.size by entry_size {
     record = record_at(bytes, format, index.load_le32(at))
