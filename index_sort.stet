@@ -1,7 +1,7 @@
 // Sorts an index of records, whose entries are their offsets.
 
 import hint
-import ./records { Format, record_at }
+import ./records { Format, Record, record_at }
 
 pub const entry_size = 4
 
@@ -20,7 +20,7 @@ pub simd fn sort_index<E>(
   edit spare: [u8],
   bytes: [u8],
   format: any Format,
-  before: fn([u8], [u8]) -> Bool fails E,
+  before: fn(Record, Record) -> Bool fails E,
 ) fails E {
   require index.size == spare.size
 
@@ -43,17 +43,18 @@ inline fn sort_group<E>(
   edit group: [u8],
   bytes: [u8],
   format: any Format,
-  before: fn([u8], [u8]) -> Bool fails E,
+  before: fn(Record, Record) -> Bool fails E,
 ) fails E {
   count = group.size / entry_size
-  var entries = [u32(0); group_size], payloads = [bytes; group_size], places = [0; group_size]
+  first = record_at(bytes, format, group.load_le32(0))
+  var entries = [u32(0); group_size], records = [first; group_size], places = [0; group_size]
   for j in 0..group_size {
     if j == count { break }
     entries[j] = group.load_le32(j * entry_size)
-    payloads[j] = record_at(bytes, format, entries[j]).payload()
+    records[j] = record_at(bytes, format, entries[j])
     places[j] = j
     for i in 0..j {
-      is_before = Int(before(payloads[j], payloads[i]))
+      is_before = Int(before(records[j], records[i]))
       places[i] += is_before
       places[j] -= is_before
     }
@@ -80,14 +81,14 @@ simd fn merge_pass<E>(
   width: Int,
   bytes: [u8],
   format: any Format,
-  before: fn([u8], [u8]) -> Bool fails E,
+  before: fn(Record, Record) -> Bool fails E,
 ) fails E {
   hint.no_inline()
   var start = 0
   while start < from.size {
     end = min(start + 2 * width, from.size)
     merge_entries(from[start..end], min(width, end - start), edit to[start..end], (a, b) => {
-      before(record_at(bytes, format, a).payload(), record_at(bytes, format, b).payload())
+      before(record_at(bytes, format, a), record_at(bytes, format, b))
     })
 
     start = end

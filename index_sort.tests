@@ -7,7 +7,7 @@ fn sorted_numbers(keys: [u8], before: fn([u8], [u8]) -> Bool) -> List<Int> {
   bytes = pack(keys.map(key => [key].list()), :byte)
   var index = List.filled_by(keys.size, i => u32(2 * i).le_bytes().list()).flatten()
   var spare = List.filled(index.size, u8(0xff))
-  sort_index(edit index, edit spare, bytes, Byte {}, before)
+  sort_index(edit index, edit spare, bytes, Byte {}, (a, b) => before(a.payload(), b.payload()))
   index.load_le32s(offset => Int(offset) / 2)
 }
 

@@ -29,7 +29,7 @@ pub fn merge<E>(
   edit marks: [u8],
   format: any Format,
   edit scratch: [u8],
-  before: fn([u8], [u8]) -> Bool fails E,
+  before: fn(Record, Record) -> Bool fails E,
   are_marks_new: Bool = false,
 ) -> Int fails E {
   short_run = short_run_ratio * scratch.size
@@ -75,7 +75,7 @@ fn merge_with_new_marks<E>(
   edit marks: [u8],
   format: any Format,
   edit scratch: [u8],
-  before: fn([u8], [u8]) -> Bool fails E,
+  before: fn(Record, Record) -> Bool fails E,
 ) -> Int fails E {
   hint.no_inline()  // Otherwise every level of the recursion would have the list in its frame.
   var room = [u8(0); own_marks * mark_size]
@@ -148,7 +148,7 @@ fn find_cuts<E>(
   runs: Runs,
   marks: [u8],
   format: any Format,
-  before: fn([u8], [u8]) -> Bool fails E,
+  before: fn(Record, Record) -> Bool fails E,
 ) -> Cuts? fails E {
   var left = Search(marks, 0, runs.start, runs.middle)
   var right = Search(marks, marks_before(marks, runs.middle), runs.middle, runs.end)
@@ -156,21 +156,18 @@ fn find_cuts<E>(
     is_far_enough = right.next - runs.middle >= runs.middle - left.next
     is_right = not left.has_mark()
       or (right.has_mark()
-        and before(
-          record_at(bytes, format, right.next).payload(),
-          record_at(bytes, format, left.next).payload(),
-        ))
+        and before(record_at(bytes, format, right.next), record_at(bytes, format, left.next)))
 
     if is_right { right.advance(marks) } else { left.advance(marks) }
     if not is_far_enough and (left.has_mark() or right.has_mark()) { continue }
     if is_right {
       pivot = record_at(bytes, format, right.low)
-      cut = left.finish(bytes, format, record => not before(pivot.payload(), record.payload()))
+      cut = left.finish(bytes, format, record => not before(pivot, record))
       return Cuts { left: cut, right: right.low }
     }
 
     pivot = record_at(bytes, format, left.low)
-    cut = right.finish(bytes, format, record => before(record.payload(), pivot.payload()))
+    cut = right.finish(bytes, format, record => before(record, pivot))
     return Cuts { left: left.low, right: cut }
   }
 

@@ -10,7 +10,7 @@ fn checked_merge(left: [List<u8>], right: [List<u8>], marked: [Int], scratch_siz
   var marks = marks_of(marked.map(index => old_starts[index]))
   runs = Runs { start: 0, middle: pack(left, :le16).size, end: bytes.size }
   moved = merge(edit bytes, runs, edit marks, Le16 {}, edit scratch, (a, b) => {
-    first_byte(a) < first_byte(b)
+    first_byte(a.payload()) < first_byte(b.payload())
   })
 
   expect bytes == pack(sorted_by_first_byte(left + right), :le16)

@@ -7,6 +7,7 @@
 
 pub module
 
+import ./byte_order { is_payload_less }
 import ./framing { is_packed }
 import ./sorting
 
@@ -19,7 +20,8 @@ pub inline fn sort(edit buffer: [u8], prefix: Prefix, edit scratch: [u8]) -> Int
   claim if fails { buffer == old buffer }
   claim never allocates
 
-  sort_with(edit buffer, prefix, edit scratch, (a, b) => a.less(b))
+  framing.validate(buffer, prefix)
+  sorting.sort_records(edit buffer, prefix, edit scratch, (a, b) => is_payload_less(a, b))
 }
 
 // Sorts by a key, which is worked out from the payload for each comparison.
@@ -45,5 +47,10 @@ pub inline fn sort_with<E>(
   claim if not is_packed(old buffer, prefix, 0) { fails and buffer == old buffer }
 
   framing.validate(buffer, prefix)
-  sorting.sort_records(edit buffer, prefix, edit scratch, before)
+  sorting.sort_records(
+    edit buffer,
+    prefix,
+    edit scratch,
+    (a, b) => before(a.payload(), b.payload()),
+  )
 }

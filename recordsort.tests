@@ -14,6 +14,17 @@ test "sort agrees with sorting a list" (payloads: List<List<u8>>) {
   expect buffer == pack(payloads.sorted(), :varint)
 }
 
+test "sort merges payloads that begin alike, for more than a row or less" {
+  topics = "hall3/temp hall3/te hall30 {"plant/hall3/".repeat(4)}".words().list()
+  payloads = random_payloads(6, 400, each(2, 150), 3)
+    .map(payload => { concat([topics[payload.size % topics.size], payload]) })
+
+  prefix = each(Prefix.all)
+  var buffer = pack(payloads, prefix), scratch = List.filled(each(0, 4096), u8(0))
+  _ = sort(edit buffer, prefix, edit scratch)
+  expect buffer == pack(payloads.sorted(), prefix)
+}
+
 test "a key can be a number or a part of the payload, and ties keep their order" {
   var buffer = packed("pear fig plum apple kiwi"), scratch = [u8(0); 512]
   _ = sort_by(edit buffer, :byte, edit scratch, payload => payload.size)

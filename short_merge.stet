@@ -24,7 +24,7 @@ pub fn merge_through_scratch<E>(
   edit all_marks: [u8],
   format: any Format,
   edit scratch: [u8],
-  before: fn([u8], [u8]) -> Bool fails E,
+  before: fn(Record, Record) -> Bool fails E,
 ) -> Int fails E {
   var rest = runs, moved = 0
   if not (rest.start < rest.middle < rest.end) { return 0 }
@@ -33,7 +33,7 @@ pub fn merge_through_scratch<E>(
   var passed = 0
   while passed < mark_count(all_marks) and mark_at(all_marks, passed) < rest.middle {
     marked = record_at(bytes, format, mark_at(all_marks, passed))
-    if before(record_at(bytes, format, rest.middle).payload(), marked.payload()) { break }
+    if before(record_at(bytes, format, rest.middle), marked) { break }
     rest.start = marked.end()
     passed += 1
   }
@@ -45,7 +45,7 @@ pub fn merge_through_scratch<E>(
     head = record_at(bytes, format, rest.middle)
     waiting = record_at(bytes, format, rest.start)
     size = head.size()
-    if not before(head.payload(), waiting.payload()) {
+    if not before(head, waiting) {
       rest.start = waiting.end()
     } else if rest.middle - rest.start <= scratch.size {
       moved += merge_holding_left(
@@ -95,7 +95,7 @@ fn merge_holding_left<E>(
   edit marks: [u8],
   format: any Format,
   edit scratch: [u8],
-  before: fn([u8], [u8]) -> Bool fails E,
+  before: fn(Record, Record) -> Bool fails E,
 ) -> Int fails E {
   size = runs.middle - runs.start
   scratch[..size].copy_from(bytes[runs.start..runs.middle])
@@ -109,7 +109,7 @@ fn merge_holding_left<E>(
     edit marker,
     edit marks,
     format,
-    (held, next) => { not before(next.payload(), held.payload()) },
+    (held, next) => { not before(next, held) },
   ) catch failure {
     bytes[at.next - (size - at.held)..at.next].copy_from(scratch[at.held..size])
     fail failure
@@ -131,7 +131,7 @@ fn merge_holding_right<E>(
   edit marks: [u8],
   format: any Format,
   edit scratch: [u8],
-  before: fn([u8], [u8]) -> Bool fails E,
+  before: fn(Record, Record) -> Bool fails E,
 ) -> Int fails E {
   var at = Cursor { held: 0, next: runs.start }, left_end = runs.middle, size = 0, moved = 0
   loop {
@@ -157,7 +157,7 @@ fn merge_holding_right<E>(
       edit marker,
       edit marks,
       format,
-      (held, next) => { before(held.payload(), next.payload()) },
+      before,
     ) catch failure {
       _ = put_back(edit bytes[..left_end], at.next, scratch[at.held..size])
       fail failure

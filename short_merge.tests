@@ -9,7 +9,7 @@ fn checked_merge(left: Str, right: Str, scratch_size: Size) -> Int {
   middle = pack(payloads[..left.words().count()], :byte).size
   runs = Runs { start: 0, middle, end: bytes.size }
   moved = merge_through_scratch(edit bytes, runs, edit marks, Byte {}, edit scratch, (a, b) => {
-    first_byte(a) < first_byte(b)
+    first_byte(a.payload()) < first_byte(b.payload())
   })
 
   expect bytes == pack(sorted_by_first_byte(payloads), :byte)
@@ -41,7 +41,7 @@ test "a merge in many batches is right, and loses nothing wherever its compariso
     _ = merge_through_scratch(edit bytes, runs, edit marks, Varint {}, edit scratch, (a, b) => {
       calls += 1
       if calls > allowed { fail GaveUp {} }
-      first_byte(a) < first_byte(b)
+      first_byte(a.payload()) < first_byte(b.payload())
     }) catch GaveUp(_) {
       expect unpack(bytes, :varint).sorted() == (left + right).sorted()
       allowed += 1

@@ -3,7 +3,7 @@
 import ./framing { Prefix, prefetch_distance }
 import ./marks { Marker, mark_count, mark_size, spread_marks }
 import ./merging { merge }
-import ./records { Be16, Be32, Byte, Format, Le16, Le32, Varint, record_at }
+import ./records { Be16, Be32, Byte, Format, Le16, Le32, Record, Varint, record_at }
 import ./short_merge { Runs }
 import ./stretch { sort_stretch, stretch_limit }
 
@@ -31,7 +31,7 @@ pub inline fn sort_records<E>(
   edit buffer: [u8],
   prefix: Prefix,
   edit scratch: [u8],
-  before: fn([u8], [u8]) -> Bool fails E,
+  before: fn(Record, Record) -> Bool fails E,
 ) -> Int fails E {
   match prefix {
     :byte => sort_in_format(edit buffer, Byte {}, edit scratch, before)
@@ -47,7 +47,7 @@ fn sort_in_format<E>(
   edit bytes: [u8],
   format: any Format,
   edit scratch: [u8],
-  before: fn([u8], [u8]) -> Bool fails E,
+  before: fn(Record, Record) -> Bool fails E,
 ) -> Int fails E {
   var spare = [u8(0); spare_size]
   share = min(scratch.size / marks_share, mark_size * min(bytes.size / min_mark_spacing, max_marks))
@@ -65,7 +65,7 @@ fn sort_with_room<E>(
   edit room: [u8],
   format: any Format,
   edit scratch: [u8],
-  before: fn([u8], [u8]) -> Bool fails E,
+  before: fn(Record, Record) -> Bool fails E,
 ) -> Int fails E {
   edit marks = room[..mark_size * min(mark_count(room), bytes.size / min_mark_spacing)]
   spread_marks(edit marks, bytes.size)
@@ -86,7 +86,7 @@ fn sort_span<E>(
   edit marks: [u8],
   format: any Format,
   edit scratch: [u8],
-  before: fn([u8], [u8]) -> Bool fails E,
+  before: fn(Record, Record) -> Bool fails E,
 ) -> Int fails E {
   if run.center() >= high { return 0 }
   if run.end >= high {
@@ -120,7 +120,7 @@ fn make_next_run<E>(
   edit marks: [u8],
   format: any Format,
   edit scratch: [u8],
-  before: fn([u8], [u8]) -> Bool fails E,
+  before: fn(Record, Record) -> Bool fails E,
 ) -> Int fails E {
   start = run.end
   var marker = run.marker
@@ -155,7 +155,7 @@ fn end_of_order<E>(
   edit marker: Marker,
   edit marks: [u8],
   format: any Format,
-  before: fn([u8], [u8]) -> Bool fails E,
+  before: fn(Record, Record) -> Bool fails E,
 ) -> Int fails E {
   if start == bytes.size { return start }
   var last = record_at(bytes, format, start)
@@ -164,7 +164,7 @@ fn end_of_order<E>(
     if last.end() == bytes.size { break }
     bytes.prefetch(last.end() + prefetch_distance)
     next = record_at(bytes, format, last.end())
-    if before(next.payload(), last.payload()) { break }
+    if before(next, last) { break }
     last = next
   }
 

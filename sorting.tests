@@ -10,7 +10,12 @@ type ScratchSize = Int where 0 <= it <= 700
 fn checked_sort(payloads: [List<u8>], prefix: Prefix, scratch_size: Size) -> Int {
   original = pack(payloads, prefix)
   var buffer = copy original, scratch = List.filled(scratch_size, u8(0xff))
-  moved = sort_records(edit buffer, prefix, edit scratch, (a, b) => first_byte(a) < first_byte(b))
+  moved = sort_records(
+    edit buffer,
+    prefix,
+    edit scratch,
+    (a, b) => first_byte(a.payload()) < first_byte(b.payload()),
+  )
   expect buffer == pack(sorted_by_first_byte(payloads), prefix)
   expect (moved == 0) == (buffer == original)
   expect moved >= List.filled_by(buffer.size, i => Int(buffer[i] != original[i])).sum()
@@ -95,7 +100,8 @@ test "no record is lost if the comparison answers at random, or fails" (
   var calls_left = rng.below(8 * count + 1)
   yes_in_four = rng.below(5)
   _ = sort_records(edit buffer, prefix, edit scratch, (a, b) => {
-    expect payloads.any(payload => payload == a) and payloads.any(payload => payload == b)
+    expect payloads.any(payload => payload == a.payload())
+      and payloads.any(payload => payload == b.payload())
     if calls_left == 0 { fail GaveUp {} }
     calls_left -= 1
     rng.below(4) < yes_in_four

@@ -6,7 +6,7 @@
 import ./framing { prefetch_distance }
 import ./index_sort { entry_size, sort_index }
 import ./marks { Marker }
-import ./records { Format, copy_record, record_at }
+import ./records { Format, Record, copy_record, record_at }
 
 // A longer stretch would fall out of the cache. This also keeps its offsets within 32 bits.
 const max_stretch = 1 << 20
@@ -23,7 +23,7 @@ pub fn sort_stretch<E>(
   edit marks: [u8],
   format: any Format,
   edit scratch: [u8],
-  before: fn([u8], [u8]) -> Bool fails E,
+  before: fn(Record, Record) -> Bool fails E,
 ) -> Int? fails E {
   edit bytes = buffer[start..]
   limit = stretch_limit(scratch.size)

@@ -11,7 +11,7 @@ fn sort_start(edit bytes: [u8], in_order: Int, edit scratch: [u8]) -> Int? {
     edit marks,
     Byte {},
     edit scratch,
-    (a, b) => a < b,
+    (a, b) => a.payload() < b.payload(),
   )
 }
 
