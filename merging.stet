@@ -8,8 +8,9 @@ import ./records { Format, Record, record_at }
 import ./rotation { rotate }
 import ./short_merge { Runs, merge_through_scratch }
 
-// A run of up to this many times the scratch area is merged faster through that than by rotations.
-const short_run_ratio = 8
+// A run of up to this size is merged faster through the scratch area than by more rotations. It's
+// relatively more for a small area, where finding a cut costs as much as several slides.
+fn short_run_size(scratch_size: Size) -> Int { min(12 * scratch_size, 4 * scratch_size + 4096) }
 
 // A long merge with fewer marks than this makes a list of its own, with `own_marks` in it.
 const min_marks = 4
@@ -32,7 +33,7 @@ pub fn merge<E>(
   before: fn(Record, Record) -> Bool fails E,
   are_marks_new: Bool = false,
 ) -> Int fails E {
-  short_run = short_run_ratio * scratch.size
+  short_run = short_run_size(scratch.size)
   var rest = runs, first = 0, last = marks.size, moved = 0
   while rest.start < rest.middle < rest.end {
     edit own = marks[first..last]
