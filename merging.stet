@@ -154,7 +154,9 @@ fn find_cuts<E>(
   var left = Search(marks, 0, runs.start, runs.middle)
   var right = Search(marks, marks_before(marks, runs.middle), runs.middle, runs.end)
   while left.has_mark() or right.has_mark() {
-    is_far_enough = right.next - runs.middle >= runs.middle - left.next
+    // The second test keeps a huge record from being rotated past the right run a mark at a time.
+    crossing = right.next - runs.middle
+    is_far_enough = crossing >= runs.middle - left.next and 2 * crossing >= runs.middle - left.low
     is_right = not left.has_mark()
       or (right.has_mark()
         and before(record_at(bytes, format, right.next), record_at(bytes, format, left.next)))

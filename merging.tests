@@ -31,6 +31,13 @@ test merge_letters {
   "ace", "bd" => 18
 }
 
+test "a huge record that goes last isn't moved again for each mark that it passes" {
+  huge = List.filled(60_000, u8(0xff))
+  right = sorted_by_first_byte(random_payloads(1, 600, 100, 200))
+  marked = List.filled_by(30, i => 10 + 20 * i)
+  expect checked_merge([huge], right, marked, 2048) < 4 * huge.size
+}
+
 type Count = Int where 1 <= it <= 60
 type ScratchSize = Int where 0 <= it <= 300
 

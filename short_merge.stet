@@ -8,8 +8,6 @@ import ./marks { Marker, mark_at, mark_count, mark_size }
 import ./records { Format, Record, record_at, short_record_at, short_size }
 import ./rotation { rotate }
 
-const prefetch_distance = 512
-
 // Two sorted runs, at start..middle and middle..end.
 pub data Runs { start: Int, middle: Int, end: Int }
 
@@ -207,8 +205,6 @@ simd fn fill_gap<E>(
       if to >= due { break }
       a = short_record_at(held[from_held..][..short_size], format) else break
       b = short_record_at(bytes[next..][..short_size], format) else break
-      held.prefetch(from_held + prefetch_distance)
-      bytes.prefetch(next + prefetch_distance)
       is_held = is_held_first(a, b) catch failure {
         at = Cursor { held: from_held, next }
         fail failure
