@@ -9,7 +9,7 @@ import ./stretch { sort_stretch, stretch_limit }
 
 // The list of marks takes one part in this many of the scratch area, unless the spare bytes are
 // more.
-const marks_share = 8
+const marks_share = 4
 
 // Marks that are closer than this, or more than these, cost more to keep than they save.
 const min_mark_spacing = 1024
