@@ -51,8 +51,12 @@ pub fn walk_marks(bytes: [u8], start: Int, format: any Format, edit marks: [u8])
   mark_count(marks)
 }
 
-// Moves each mark back to the nearest of `known`, or to `start`.
-pub fn align_marks(edit marks: [u8], start: Int, known: [u8]) {
+// Moves each mark back to the nearest of `known`, which are in start..end, or else to `start`.
+pub fn align_marks(edit marks: [u8], start: Size, end: Size, known: [u8]) {
+  require every i in 0..known.size / mark_size {
+    u64(start) <= known.load_le64(i * mark_size) < u64(end)
+  }
+
   for i in 0..mark_count(marks) {
     count = marks_before(known, mark_at(marks, i) + 1)
     set_mark(edit marks, i, if count == 0 { start } else { mark_at(known, count - 1) })

@@ -37,7 +37,7 @@ test "marks follow a rotation" {
 
 test "marks are aligned with another list" {
   var marks = marks_of([12, 20, 39])
-  align_marks(edit marks, 10, marks_of([20, 30, 40]))
+  align_marks(edit marks, 10, 50, marks_of([20, 30, 40]))
   expect offsets_of(marks) == [10, 20, 30]
 }
 

@@ -83,7 +83,7 @@ fn merge_with_new_marks<E>(
   count = walk_marks(bytes[..runs.end], runs.start, format, edit room)
   edit own = room[..count * mark_size]
   moved = merge(edit bytes, runs, edit own, format, edit scratch, before, are_marks_new: true)
-  align_marks(edit marks, runs.start, own)
+  align_marks(edit marks, runs.start, runs.end, own)
   moved
 }
 

@@ -1,7 +1,14 @@
+import random
 import ./model {
   first_byte, marks_of, offsets_of, pack, random_payloads, record_starts, sorted_by_first_byte,
+  unpack,
 }
 import ./records { Le16 }
+
+fn expect_at_records(marks: [u8], bytes: [u8]) {
+  starts = record_starts(bytes, :le16)
+  expect offsets_of(marks).is_sorted() and offsets_of(marks).all(mark => starts.has(mark))
+}
 
 // Merges two runs that have the given marks, checks the order and the marks, and returns the count.
 fn checked_merge(left: [List<u8>], right: [List<u8>], marked: [Int], scratch_size: Size) -> Int {
@@ -14,8 +21,7 @@ fn checked_merge(left: [List<u8>], right: [List<u8>], marked: [Int], scratch_siz
   })
 
   expect bytes == pack(sorted_by_first_byte(left + right), :le16)
-  starts = record_starts(bytes, :le16)
-  expect offsets_of(marks).is_sorted() and offsets_of(marks).all(mark => starts.has(mark))
+  expect_at_records(marks, bytes)
   moved
 }
 
@@ -53,4 +59,30 @@ test "any marks will do, and they end up at records" (
   right = sorted_by_first_byte(random_payloads(~seed, right_count, 150, keys))
   indexes = marked.map(index => Int(index) % (left_count + right_count)).sorted()
   _ = checked_merge(left, right, indexes, scratch_size)
+}
+
+test "no record or mark is lost if the comparison answers at random" (
+  seed: u64,
+  left_count: Count,
+  right_count: Count,
+  marked: List<u8>,
+  scratch_size: ScratchSize,
+) {
+  payloads = random_payloads(seed, left_count + right_count, 200, 256)
+  var bytes = pack(payloads, :le16), scratch = List.filled(scratch_size, u8(0xff))
+  old_starts = record_starts(bytes, :le16)
+  var marks = marks_of(marked.map(index => old_starts[Int(index) % payloads.size]).sorted())
+  var rng = random.new(seed)
+  yes_in_four = rng.below(5)
+  runs = Runs { start: 0, middle: old_starts[left_count], end: bytes.size }
+  _ = merge(
+    edit bytes,
+    runs,
+    edit marks,
+    Le16 {},
+    edit scratch,
+    (_, _) => rng.below(4) < yes_in_four,
+  )
+  expect unpack(bytes, :le16).sorted() == payloads.sorted()
+  expect_at_records(marks, bytes)
 }

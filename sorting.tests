@@ -42,8 +42,9 @@ test "it agrees on more records, with few or many ties" (
 }
 
 test "every order of five records with three keys" {
-  scratch_size = each(0, 5, 24, 100)
-  sizes = [2, 9, 3, 2, 6]
+  // The larger records don't all fit in one stretch, and some don't fit in the scratch area.
+  (scale, scratch_size) = each((1, 0), (12, 5), (28, 24), (28, 100), (28, 400))
+  sizes = [2, 9, 3, 2, 6].map(size => scale * size)
   for digits in 0..3.pow(5) {
     payloads =
       List.filled_by(5, i => [u8(digits / 3.pow(i) % 3)].list() + List.filled(sizes[i], u8(i)))
@@ -118,6 +119,10 @@ test "merges that are long enough for two lists of marks" {
   var payloads = random_payloads(4, 2500, 500, each(3, 256))
   payloads[1000] = List.filled(70_000, u8(1))
   _ = checked_sort(payloads, :varint, 1024)
+}
+
+test "a scratch area that's large enough to share with the marks" {
+  _ = checked_sort(random_payloads(7, 2000, 140, each(4, 256)), :be32, each(1028, 3001))
 }
 
 test "no record is lost in a long merge if the comparison answers at random" {
