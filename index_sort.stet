@@ -97,7 +97,7 @@ simd fn merge_pass<E>(
 
 // Merges from both ends at once, since each comparison has to wait for the one before it and the
 // two ends don't wait for each other. Neither end can use up a run in as many steps as the shorter
-// has.
+// has. Between rounds of steps, it takes any block that goes before the other run's first entry.
 inline fn merge_entries<E>(
   from: [u8],
   middle: Size,

@@ -16,6 +16,9 @@ fn short_run_size(scratch_size: Size) -> Int { min(12 * scratch_size, 4 * scratc
 const min_marks = 4
 const own_marks = 32
 
+// A search usually stops soon, so it asks for memory less far ahead than other walks do.
+const search_prefetch_distance = 1024
+
 // Where two runs are divided. Every record before the cuts goes before every record after them.
 data Cuts { left: Int, right: Int }
 
@@ -23,7 +26,7 @@ data Cuts { left: Int, right: Int }
 //
 // A long merge cuts both runs, and rotates the left run's high records past the right run's low
 // ones, which leaves two smaller merges. It recurses into the smaller of those, so it stays shallow
-// whatever `before` answers.
+// whatever `before` answers. If `are_marks_new`, it makes no others before its first cut.
 pub fn merge<E>(
   edit bytes: [u8],
   runs: Runs,
@@ -130,7 +133,7 @@ inline fn Search.finish<E>(
 ) -> Int fails E {
   var at = @low
   while at < @next {
-    bytes.prefetch(at + 1024)
+    bytes.prefetch(at + search_prefetch_distance)
     record = record_at(bytes, format, at)
     if not is_low(record) { break }
     at = record.end()

@@ -5,6 +5,7 @@ import leb128
 import ./framing { prefetch_distance }
 
 // A Prefix as a type, so that the sort is compiled for each one and never has to test for it.
+// Each type reads the Prefix of the same name.
 pub trait Format {
   // Returns where the payload of the record at `start` begins, and its length.
   read(self, bytes: [u8], start: Int) -> (Size, Size)

@@ -16,7 +16,7 @@ const min_mark_spacing = 1024
 const max_marks = 4096
 
 // A scratch area that's smaller than this is replaced by one on the stack, which otherwise has the
-// marks. It makes a sort with no scratch up to four times as fast.
+// marks. With less than this, every merge would be split down to single records.
 const spare_size = 256
 
 // The records at start..end are sorted, and their marks begin at byte `marks_start` of the list.
