@@ -24,38 +24,54 @@ That prints `apple is first, and 30 bytes were moved`. demo/main.stet sorts by a
 | `sort_with(edit buffer, prefix, edit scratch, before)` | `before(a, b)`, which says whether payload a goes strictly before b |
 
 - **`prefix`** is `:byte`, `:le16`, `:be16`, `:le32`, `:be32` or `:varint` (LEB128). A length counts the payload alone, and may be 0.
-- **`scratch`** may be any size, and is overwritten. Below 256 bytes, the sort uses 256 bytes of stack instead. Its other use of the stack grows with the logarithm of the buffer's size.
+- **`scratch`** may be any size, and is overwritten. Below 256 bytes, the sort works in 256 bytes of stack instead. Its other use of the stack grows with the logarithm of the buffer's size.
 - **The result** is the number of bytes moved. Every copy counts, so a byte that goes to the scratch area and back counts twice. It's 0 just when the buffer was sorted already.
 - **A damaged buffer** fails with `Malformed` before anything is compared or moved. That's `:overrun(offset)` if a length runs past the end, or `:bad_prefix(offset)` if it can't be read. The offset is where that record starts.
 - **If `key` or `before` fails,** so does the sort, with the same failure. The buffer then has all of its records, in no particular order. The same goes for the buffer if `before` contradicts itself.
 
 ## How it works
 1. One walk checks every length (framing.stet).
-2. The buffer is halved (sorting.stet) until a stretch and an index of it fit in the scratch area, where it's sorted (stretch.stet).
-3. Two sorted runs are merged by cutting both at a pivot record (merging.stet), and rotating the two inner pieces past one another (rotation.stet). That leaves two smaller merges. Short ones are finished in batches through the scratch area (short_merge.stet).
-4. Records can only be found by walking forward. So with 512 bytes of scratch or more, a long merge keeps a sparse list of boundaries there, and searches that first (marks.stet).
+2. The buffer is divided into sorted runs (sorting.stet). A run is either records that are in order already, or a stretch that fits in the scratch area with an index of it, and is sorted there (stretch.stet, index_sort.stet).
+3. Two runs are merged by cutting both at a pivot record (merging.stet), and rotating the two inner pieces past one another (rotation.stet). That leaves two smaller merges. Short ones are finished through the scratch area (short_merge.stet).
+4. Records can only be found by walking forward. So the sort keeps a sparse list of boundaries, and searches that first (marks.stet). It takes up to a quarter of a scratch area of over 1 KiB, and otherwise 256 bytes of stack.
 
-Each byte is moved on the order of log²(buffer ÷ scratch) times. These are the times for 64 MiB of records in random order, with four-byte keys, on one core of a Xeon:
+The sort is compiled for each prefix and comparison (records.stet), so a constant `prefix` keeps your program smaller. Each call in your source adds some seconds to a first build.
+
+## Speed
+Each byte is moved on the order of log²(buffer ÷ scratch) times. All of these times are for one core of a busy, shared Xeon, and a quiet one takes about a third less.
+
+These are message buffers, where most payloads have 8 to 120 bytes and a few have up to 60 KiB:
+
+| Key | 256 of 64 KiB, with 512 bytes of scratch | 16 of 1 MiB, with 4 KiB | One of 32 MiB, with 64 KiB |
+|-|-:|-:|-:|
+| A random id | 53 ms | 37 ms | 151 ms |
+| A priority with four values | 38 ms | 23 ms | 91 ms |
+| A timestamp, nearly in order | 23 ms | 19 ms | 55 ms |
+| A timestamp, in eight sorted batches | 21 ms | 18 ms | 66 ms |
+| The whole payload, which begins with a topic | 63 ms | 76 ms | 181 ms |
+
+Those sorts use under 4 KiB of stack. And this is 64 MiB of records in random order, with four-byte keys:
 
 | Memory besides the buffer | Payloads of 4 to 56 bytes | Of 4 to 500 bytes | Moves for each byte |
 |-|-:|-:|-:|
-| No scratch | 1,050 ms | 490 ms | 144 to 178 |
-| 4 KiB | 490 ms | 290 ms | 120 |
-| 64 KiB | 370 ms | 220 ms | 65 |
-| 1 MiB | 320 ms | 160 ms | 29 |
-| Over 64 MiB, for an ordinary sort with an index and a second buffer | 160 ms | 40 ms | 1 |
+| No scratch | 1,430 ms | 1,170 ms | 170 to 193 |
+| 4 KiB | 750 ms | 680 ms | 100 |
+| 64 KiB | 480 ms | 370 ms | 45 |
+| 1 MiB | 630 ms | 320 ms | 20 |
+| Over 64 MiB, for an ordinary sort with an index and a second buffer | 510 ms | 140 ms | 1 |
 
-To measure your own machine, run `stet build bench/main.stet -o tmp/bench && tmp/bench 64`.
+To measure your own machine, run `stet build bench/messages.stet -o tmp/messages && tmp/messages 5` for the first table, and `stet build bench/main.stet -o tmp/bench && tmp/bench 64` for the second.
 
 ## What's proved
 - `sort` fails just when the buffer isn't whole records from end to end, and then the buffer is unchanged.
 - `sort_by` and `sort_with` also fail on such a buffer, and leave it unchanged. That's proved for the keys and comparisons that this project passes them.
 - The check of the lengths always ends, and no bytes can make it panic.
-- `sort` never allocates. The other two run the same code, along with your function.
+- `sort` never allocates. The other two run the same sort, with your function as its comparison.
 
 ## What's only tested
 The sorting itself isn't proved, and its indexes and sums are checked at run time.
-- The order, the order of ties and each record's bytes are compared with sorting a list, for every prefix, for scratch areas from none upward, and for records far larger than those. test/large.sh does so on 16 MiB.
+- The order, the order of ties and each record's bytes are compared with sorting a list, for every prefix, for scratch areas from none upward, and for records far larger than those. test/large.sh and test/messages.sh do so on up to 32 MiB, in an optimized build.
+- `sort` compares 32 bytes at a time (byte_order.stet), which is checked against comparing two slices.
 - A comparison that fails or answers at random loses no record.
 - The count of bytes moved matches cases worked by hand, and is never below the number of bytes that changed.
 - A failure has the right case and offset, wherever the buffer is cut.
