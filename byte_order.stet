@@ -1,6 +1,5 @@
 // Compares whole payloads, a byte at a time, as `sort` does.
 
-import hint
 import masks { bitmask_x32 }
 import ./records { Record }
 
@@ -13,7 +12,6 @@ const row_size = 32
 // longer than a row and begin alike, no branch depends on their bytes or their lengths.
 pub inline fn is_payload_less(a: Record, b: Record) -> Bool {
   if a.body + row_size > a.source.size or b.body + row_size > b.source.size {
-    hint.cold_path()
     return is_less(a.payload(), b.payload())
   }
 
@@ -23,7 +21,6 @@ pub inline fn is_payload_less(a: Record, b: Record) -> Bool {
   at_most = bitmask_x32(k => x[k] <= y[k])
   common = min(a.length, b.length)
   if at_least & at_most == u32.max_value() {
-    hint.cold_path()
     if common > row_size {
       return is_less(a.payload()[row_size..], b.payload()[row_size..])
     }
@@ -37,7 +34,4 @@ pub inline fn is_payload_less(a: Record, b: Record) -> Bool {
   lower & (higher -% 1) != 0
 }
 
-fn is_less(a: [u8], b: [u8]) -> Bool {
-  hint.no_inline()
-  a.less(b)
-}
+fn is_less(a: [u8], b: [u8]) -> Bool { a.less(b) }

@@ -1,6 +1,5 @@
 // Sorts an index of records, whose entries are their offsets.
 
-import hint
 import ./records { Format, Record, record_at }
 
 pub const entry_size = 4
@@ -83,7 +82,6 @@ simd fn merge_pass<E>(
   format: any Format,
   before: fn(Record, Record) -> Bool fails E,
 ) fails E {
-  hint.no_inline()
   var start = 0
   while start < from.size {
     end = min(start + 2 * width, from.size)

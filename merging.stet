@@ -1,6 +1,5 @@
 // Merges two sorted runs of records that lie side by side.
 
-import hint
 import ./marks {
   align_marks, mark_at, mark_count, mark_size, marks_before, rotate_marks, walk_marks,
 }
@@ -72,8 +71,9 @@ pub fn merge<E>(
   moved
 }
 
-// Merges runs that are too long for the marks that they have.
-fn merge_with_new_marks<E>(
+// Merges runs that are too long for the marks that they have. Being `simd` keeps it from being
+// inlined, which would put its list in the frame of every level of the recursion.
+simd fn merge_with_new_marks<E>(
   edit bytes: [u8],
   runs: Runs,
   edit marks: [u8],
@@ -81,7 +81,6 @@ fn merge_with_new_marks<E>(
   edit scratch: [u8],
   before: fn(Record, Record) -> Bool fails E,
 ) -> Int fails E {
-  hint.no_inline()  // Otherwise every level of the recursion would have the list in its frame.
   var room = [u8(0); own_marks * mark_size]
   count = walk_marks(bytes[..runs.end], runs.start, format, edit room)
   edit own = room[..count * mark_size]

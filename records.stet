@@ -1,6 +1,5 @@
 // Reads and copies records, in a buffer that has been validated.
 
-import hint
 import leb128
 import ./framing { prefetch_distance }
 
@@ -46,7 +45,6 @@ pub Varint is Format {
   fn read(self, bytes: [u8], start: Int) -> (Size, Size) {
     first = bytes[start]
     if first < 0x80 { return (start + 1, first) }
-    hint.cold_path()
     read_long_varint(bytes, start)
   }
 
@@ -54,7 +52,6 @@ pub Varint is Format {
 }
 
 fn read_long_varint(bytes: [u8], start: Int) -> (Size, Size) {
-  hint.no_inline()
   var at = start
   length = leb128.read(bytes, edit at) else panic("the buffer was validated")
   (at, Int(length))
