@@ -50,7 +50,7 @@ These are message buffers, where most payloads have 8 to 120 bytes and a few hav
 | A timestamp, in eight sorted batches | 21 ms | 18 ms | 66 ms |
 | The whole payload, which begins with a topic | 63 ms | 76 ms | 181 ms |
 
-Those sorts use under 4 KiB of stack. And this is 64 MiB of records in random order, with four-byte keys:
+The sorts in the first row use under 4 KiB of stack. And this is 64 MiB of records in random order, with four-byte keys:
 
 | Memory besides the buffer | Payloads of 4 to 56 bytes | Of 4 to 500 bytes | Moves for each byte |
 |-|-:|-:|-:|
