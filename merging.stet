@@ -3,7 +3,7 @@
 import ./marks {
   align_marks, mark_at, mark_count, mark_size, marks_before, rotate_marks, walk_marks,
 }
-import ./records { Format, Record, record_at }
+import ./records { Format, Record, end_of_low, record_around, record_at }
 import ./rotation { rotate }
 import ./short_merge { Runs, merge_through_scratch }
 
@@ -15,11 +15,9 @@ fn short_run_size(scratch_size: Size) -> Int { min(12 * scratch_size, 4 * scratc
 const min_marks = 4
 const own_marks = 32
 
-// A search usually stops soon, so it asks for memory less far ahead than other walks do.
-const search_prefetch_distance = 1024
-
-// Where two runs are divided. Every record before the cuts goes before every record after them.
-data Cuts { left: Int, right: Int }
+// Where two runs are divided. Every record before the cuts goes before every record after them. The
+// `placed` bytes at the left cut go between the two, so they need no more merging.
+data Cuts { left: Int, right: Int, placed: Int = 0 }
 
 // Merges the runs, keeps their marks at records, and returns how many bytes it copied.
 //
@@ -55,14 +53,20 @@ pub fn merge<E>(
     moved += rotate_between(edit bytes, cuts, rest.middle, edit own, edit scratch)
     split = cuts.left + (cuts.right - rest.middle)
     low = Runs { start: rest.start, middle: cuts.left, end: split }
-    high = Runs { start: split, middle: cuts.right, end: rest.end }
+    high = Runs { start: split + cuts.placed, middle: cuts.right, end: rest.end }
     low_marks = mark_size * marks_before(own, split)
-    if split - rest.start <= rest.end - split {
+    high_marks = if cuts.placed == 0 {
+      low_marks
+    } else {
+      mark_size * marks_before(own, high.start)
+    }
+
+    if low.end - low.start <= high.end - high.start {
       moved += merge(edit bytes, low, edit own[..low_marks], format, edit scratch, before)
       rest = high
-      first += low_marks
+      first += high_marks
     } else {
-      moved += merge(edit bytes, high, edit own[low_marks..], format, edit scratch, before)
+      moved += merge(edit bytes, high, edit own[high_marks..], format, edit scratch, before)
       rest = low
       last = first + low_marks
     }
@@ -130,15 +134,7 @@ inline fn Search.finish<E>(
   format: any Format,
   is_low: fn(Record) -> Bool fails E,
 ) -> Int fails E {
-  var at = @low
-  while at < @next {
-    bytes.prefetch(at + search_prefetch_distance)
-    record = record_at(bytes, format, at)
-    if not is_low(record) { break }
-    at = record.end()
-  }
-
-  at
+  end_of_low(bytes, format, @low, @next, is_low)
 }
 
 // Cuts both runs at a marked record, the pivot, or returns none if no mark is inside a run.
@@ -165,6 +161,10 @@ fn find_cuts<E>(
 
     if is_right { right.advance(marks) } else { left.advance(marks) }
     if not is_far_enough and (left.has_mark() or right.has_mark()) { continue }
+    if not is_far_enough and runs.middle - left.low > 2 * (runs.end - runs.middle) {
+      return cut_unmarked(bytes, runs, left.low, marks, format, before)
+    }
+
     if is_right {
       pivot = record_at(bytes, format, right.low)
       cut = left.finish(bytes, format, record => not before(pivot, record))
@@ -177,4 +177,27 @@ fn find_cuts<E>(
   }
 
   none
+}
+
+// Cuts at the record in the middle of what follows the left run's last mark, and places that
+// record.
+//
+// It's for when those bytes far outweigh the right run, as they do if they have a huge record. A
+// cut at a mark would rotate all of them, and might pass very little of the right run.
+fn cut_unmarked<E>(
+  bytes: [u8],
+  runs: Runs,
+  last_mark: Int,
+  marks: [u8],
+  format: any Format,
+  before: fn(Record, Record) -> Bool fails E,
+) -> Cuts fails E {
+  pivot = record_around(bytes, format, last_mark, last_mark + (runs.middle - last_mark) / 2)
+  var right = Search(marks, marks_before(marks, runs.middle), runs.middle, runs.end)
+  while right.has_mark() and before(record_at(bytes, format, right.next), pivot) {
+    right.advance(marks)
+  }
+
+  cut = right.finish(bytes, format, record => before(record, pivot))
+  Cuts { left: pivot.start, right: cut, placed: pivot.size() }
 }

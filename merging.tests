@@ -44,6 +44,17 @@ test "a huge record that goes last isn't moved again for each mark that it passe
   expect checked_merge([huge], right, marked, 2048) < 4 * huge.size
 }
 
+test "nor for each list of marks that's made, or for each batch that's held" {
+  huge = List.filled(60_000, u8(each(100, 0xff)))
+
+  // In a short merge, a huge record behind small ones does slide once for each batch, as they do.
+  // There are up to 24 batches.
+  (ahead, right_count, moves) = each((0, 200, 3), (0, 1500, 3), (5, 1500, 3), (5, 200, 26))
+  left = sorted_by_first_byte(random_payloads(1, ahead, 9, 3) + [huge])
+  right = sorted_by_first_byte(random_payloads(2, right_count, 20, 200))
+  expect checked_merge(left, right, [], 256) < moves * (huge.size + pack(right, :le16).size)
+}
+
 type Count = Int where 1 <= it <= 60
 type ScratchSize = Int where 0 <= it <= 300
 

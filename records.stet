@@ -93,6 +93,28 @@ pub fn record_around(buffer: [u8], format: any Format, start: Int, target: Int) 
   record
 }
 
+// A search usually stops soon, so it asks for memory less far ahead than other walks do.
+const search_prefetch_distance = 1024
+
+// Returns the first record in start..end that isn't low, or else `end`.
+pub inline fn end_of_low<E>(
+  bytes: [u8],
+  format: any Format,
+  start: Int,
+  end: Int,
+  is_low: fn(Record) -> Bool fails E,
+) -> Int fails E {
+  var at = start
+  while at < end {
+    bytes.prefetch(at + search_prefetch_distance)
+    record = record_at(bytes, format, at)
+    if not is_low(record) { break }
+    at = record.end()
+  }
+
+  at
+}
+
 // Copies `size` bytes from the start of one slice to the start of another. It may overwrite the
 // bytes after those too.
 pub inline fn copy_record(from: [u8], edit to: [u8], size: Int) {

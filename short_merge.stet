@@ -5,7 +5,7 @@
 // before any return, so a comparison that fails loses nothing.
 
 import ./marks { Marker, mark_at, mark_count, mark_size }
-import ./records { Format, Record, record_at, short_record_at, short_size }
+import ./records { Format, Record, end_of_low, record_at, short_record_at, short_size }
 import ./rotation { rotate }
 
 // Two sorted runs, at start..middle and middle..end.
@@ -42,7 +42,6 @@ pub fn merge_through_scratch<E>(
     marker.reach(edit marks, rest.start)
     head = record_at(bytes, format, rest.middle)
     waiting = record_at(bytes, format, rest.start)
-    size = head.size()
     if not before(head, waiting) {
       rest.start = waiting.end()
     } else if rest.middle - rest.start <= scratch.size {
@@ -55,7 +54,8 @@ pub fn merge_through_scratch<E>(
         edit scratch,
         before,
       )
-    } else if size + short_size <= scratch.size {
+    } else if head.size() + short_size <= scratch.size
+        and 2 * waiting.size() <= rest.middle - rest.start {
       moved += merge_holding_right(
         edit bytes,
         edit rest,
@@ -66,13 +66,10 @@ pub fn merge_through_scratch<E>(
         before,
       )
     } else {
-      moved += rotate(
-        edit bytes[rest.start..rest.middle + size],
-        rest.middle - rest.start,
-        edit scratch,
-      )
-      rest.start += size
-      rest.middle += size
+      // Either `head` can't be held, or `waiting` is too large to slide again for each batch.
+      end = end_of_low(bytes, format, head.end(), rest.end, record => before(record, waiting))
+      moved += rotate(edit bytes[rest.start..end], rest.middle - rest.start, edit scratch)
+      rest = Runs { start: rest.start + (end - rest.middle), middle: end, end: rest.end }
     }
   }
 

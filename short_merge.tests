@@ -17,13 +17,16 @@ fn checked_merge(left: Str, right: Str, scratch_size: Size) -> Int {
 }
 
 test checked_merge {
-  "", "a b", 9                     => 0
-  "a1 b1", "b2 c2", 9              => 0   // A tie doesn't cross.
-  "a c e", "b d f", 9              => 12  // c and e go out and back, and b and d move down.
-  "a c e", "b d f", 4              => 12
-  "a c e", "b d f", 2              => 14  // b goes out and back as c and e slide, and then e does as d moves.
-  "c", "bbbbbbb d", 4              => 12  // c goes out and back, and the long record moves down.
-  "c{"-".repeat(199)}", "b d", 130 => 410  // b and d go out and back, and c slides up and then down.
+  "", "a b", 9                                      => 0
+  "a1 b1", "b2 c2", 9                               => 0  // A tie doesn't cross.
+  "a c e", "b d f", 9                               => 12  // c and e go out and back, and b and d move down.
+  "a c e", "b d f", 4                               => 12
+  "a c e", "b d f", 2                               => 14  // b goes out and back as c and e slide, and then e does as d moves.
+  "c", "bbbbbbb d", 4                               => 12  // c goes out and back, and the long record moves down.
+  "c{"-".repeat(199)}", "b d", 130                  => 205  // b goes out and back, and c slides up once.
+
+  // b and d go out and back, and the two c's slide up and then down.
+  "c{"-".repeat(98)} c{"-".repeat(99)}", "b d", 130 => 410
 }
 
 data GaveUp {}
