@@ -1,0 +1,131 @@
+// Measures the stack that a sort uses, and checks it against what README.md says.
+//
+// Each sort runs on a thread whose stack was filled with a pattern, and the lowest byte that has
+// changed shows how deep it went. test/stack.sh builds this with bench/stack.stet.
+#include "stack.h"
+#include <pthread.h>
+#include <stdio.h>
+#include <stdlib.h>
+#include <string.h>
+
+enum { stack_size = 4 << 20, pattern = 0xa5, max_buffer = 48 << 20, KiB = 1 << 10, MiB = 1 << 20 };
+
+static _Alignas(4096) uint8_t thread_stack[stack_size];
+static uint8_t buffer[max_buffer], scratch[64 * KiB];
+static size_t buffer_size, scratch_size, prefix_size;
+static uint8_t *top;
+static int64_t moved;
+static bool has_failed;
+
+static uint32_t below(uint32_t limit) {
+  static uint64_t state = 1;
+  state = state * 6364136223846793005u + 1442695040888963407u;
+  return (state >> 32) % limit;
+}
+
+static void put_le(uint32_t value, size_t size) {
+  for (size_t i = 0; i < size; i++) buffer[buffer_size++] = value >> 8 * i;
+}
+
+static void put_record(uint32_t id, uint32_t length) {
+  put_le(length, prefix_size);
+  put_le(id, 4);
+  buffer_size += length - 4;
+}
+
+static void start_buffer(size_t new_prefix_size) {
+  prefix_size = new_prefix_size;
+  buffer_size = 0;
+}
+
+// The same mix of sizes as in bench/messages.stet, with random ids.
+static void put_messages(size_t size) {
+  while (buffer_size < size) {
+    uint32_t length =
+        below(5000) == 0 ? 8 * KiB + below(52 * KiB) : 8 + below(below(100) == 0 ? 1493 : 113);
+    put_record(below(UINT32_MAX), length);
+  }
+}
+
+static void *run_sort(void *unused) {
+  stack_MutableBytes records = {buffer, buffer_size}, spare = {scratch, scratch_size};
+  top = __builtin_frame_address(0);
+  moved = prefix_size == 2 ? stack_by_id(records, spare) : stack_by_long_id(records, spare);
+  return unused;
+}
+
+static size_t stack_used(size_t new_scratch_size) {
+  scratch_size = new_scratch_size;
+  memset(thread_stack, pattern, stack_size);
+  pthread_attr_t options;
+  pthread_t thread;
+  if (pthread_attr_init(&options) || pthread_attr_setstack(&options, thread_stack, stack_size) ||
+      pthread_create(&thread, &options, run_sort, NULL) || pthread_join(thread, NULL) || moved <= 0) {
+    puts("the sort didn't run");
+    exit(1);
+  }
+
+  uint8_t *lowest = thread_stack;
+  while (*lowest == pattern) lowest++;
+  return top - lowest;
+}
+
+static void check(const char *title, size_t new_scratch_size, size_t limit) {
+  size_t used = stack_used(new_scratch_size);
+  printf("%s, %zu KiB with %zu bytes of scratch: %zu bytes of stack, of %zu allowed\n", title,
+         buffer_size / KiB, new_scratch_size, used, limit);
+  has_failed |= used >= limit;
+}
+
+// README.md's bound for any buffer.
+static size_t logarithmic_limit(void) {
+  size_t limit = 2 * KiB;
+  for (size_t size = KiB; size < buffer_size; size *= 2) limit += 384;
+  return limit;
+}
+
+int main(void) {
+  // The process's first call also sets up the C library's heap, to ask where the thread's stack is.
+  start_buffer(2);
+  put_messages(KiB);
+  stack_used(0);
+
+  const size_t sizes[] = {64 * KiB, MiB, 32 * MiB}, scratch_sizes[] = {512, 4 * KiB, 64 * KiB};
+  const size_t counts[] = {256, 16, 1};
+  for (int i = 0; i < 3; i++) {
+    for (size_t count = 0; count < counts[i]; count++) {
+      start_buffer(2);
+      put_messages(sizes[i]);
+      check("random ids", scratch_sizes[i], 4 * KiB);
+    }
+  }
+
+  for (size_t size = 16 * KiB; size <= 16 * MiB; size *= 4) {
+    start_buffer(4);
+    put_messages(size);
+    check("random ids", 0, logarithmic_limit());
+
+    start_buffer(4);
+    for (uint32_t id = UINT32_MAX; buffer_size < size; id--) put_record(id, 4);
+    check("falling ids", 0, logarithmic_limit());
+
+    start_buffer(4);
+    put_record(UINT32_MAX, 2 * size);
+    for (uint32_t id = 0; id < size / 160; id++) put_record(id, 24);
+    check("a huge record that goes last", 512, logarithmic_limit());
+
+    start_buffer(4);
+    for (uint32_t id = 1; id < size / 160; id++) put_record(id, 24);
+    put_record(0, 2 * size);
+    check("a huge record that goes first", 512, logarithmic_limit());
+
+    start_buffer(4);
+    for (size_t length = size; length > 4; length /= 2) {
+      put_record(below(UINT32_MAX), length);
+      for (int i = 0; i < 500; i++) put_record(below(UINT32_MAX), 8);
+    }
+    check("records that halve in size", 0, logarithmic_limit());
+  }
+
+  return has_failed;
+}

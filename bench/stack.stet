@@ -1,0 +1,14 @@
+// The sorts whose stack bench/stack.c measures. Each returns -1 for a damaged buffer.
+import recordsort
+
+export fn by_id(edit buffer: [u8], edit scratch: [u8]) -> Int {
+  recordsort.sort_by(edit buffer, :le16, edit scratch, payload => payload.load_le32(0)) catch _ {
+    -1
+  }
+}
+
+export fn by_long_id(edit buffer: [u8], edit scratch: [u8]) -> Int {
+  recordsort.sort_by(edit buffer, :le32, edit scratch, payload => payload.load_le32(0)) catch _ {
+    -1
+  }
+}
