@@ -97,3 +97,35 @@ test "no record or mark is lost if the comparison answers at random" (
   expect unpack(bytes, :le16).sorted() == payloads.sorted()
   expect_at_records(marks, bytes)
 }
+
+data GaveUp {}
+
+// With 16 bytes of scratch, these are long merges. They cut at the marks that they're given, at
+// marks of their own, or at the huge record.
+test "no record is lost wherever the comparison fails in a long merge" {
+  (mark_step, huge_size) = each((1, 0), (7, 0), (100, 0), (7, 4000), (100, 4000))
+  huge = List.filled(huge_size, u8(150))
+  left = sorted_by_first_byte(random_payloads(1, 40, 30, 256) + [huge])
+  right = sorted_by_first_byte(random_payloads(2, 40, 30, 256))
+  original = pack(left + right, :le16)
+  starts = record_starts(original, :le16)
+  runs = Runs { start: 0, middle: starts[left.size], end: original.size }
+  all_records = (left + right).sorted()
+  var scratch = [u8(0xff); 16], allowed = 0
+  loop {
+    var bytes = copy original, calls = 0
+    var marks = marks_of(List.filled_by(starts.size / mark_step, i => starts[i * mark_step]))
+    _ = merge(edit bytes, runs, edit marks, Le16 {}, edit scratch, (a, b) => {
+      calls += 1
+      if calls > allowed { fail GaveUp {} }
+      first_byte(a.payload()) < first_byte(b.payload())
+    }) catch GaveUp(_) {
+      expect unpack(bytes, :le16).sorted() == all_records
+      allowed += 1
+      continue
+    }
+
+    expect bytes == pack(sorted_by_first_byte(left + right), :le16)
+    break
+  }
+}

@@ -131,3 +131,29 @@ test "no record is lost in a long merge if the comparison answers at random" {
   _ = sort_records(edit buffer, :be16, edit scratch, (_, _) => rng.below(2) == 0)
   expect unpack(buffer, :be16).sorted() == payloads.sorted()
 }
+
+// With no scratch the merges make their own marks, with 1 KiB they share a list on the stack, and
+// with 2 KiB the list is in the scratch area.
+test "no record is lost if the comparison fails in a sort that has long merges" {
+  scratch_size = each(0, 1024, 2048)
+  var payloads = random_payloads(8, 700, 220, 256)
+  payloads[200] = List.filled(30_000, u8(200))
+  original = pack(payloads, :be16)
+  all_records = payloads.sorted()
+  var scratch = List.filled(scratch_size, u8(0xff)), failures = 0
+  loop {
+    var buffer = copy original, calls = 0
+    _ = sort_records(edit buffer, :be16, edit scratch, (a, b) => {
+      calls += 1
+      if calls > 101 * failures { fail GaveUp {} }
+      first_byte(a.payload()) < first_byte(b.payload())
+    }) catch GaveUp(_) {
+      expect unpack(buffer, :be16).sorted() == all_records
+      failures += 1
+      continue
+    }
+
+    expect failures > 50 and buffer == pack(sorted_by_first_byte(payloads), :be16)
+    break
+  }
+}
