@@ -13,10 +13,26 @@ const prefetch_distance = 2048
 // in their final place (the Gries-Mills rotation).
 pub fn rotate(edit bytes: [u8], middle: Size, edit scratch: [u8]) -> Int {
   require middle <= bytes.size
-  tested claim bytes == (old bytes)[middle..] + (old bytes)[..middle]
+  claim bytes == rotated(old bytes, middle)
+  claim if middle == 0 or middle == bytes.size { result == 0 } else { result >= bytes.size }
+  claim terminates
 
   var start = 0, left: Int = middle, right = bytes.size - middle, moved = 0
   loop {
+    invariant 0 <= start and 0 <= left and 0 <= right and start + left + right <= bytes.size
+    invariant rotated(old bytes, middle)
+      == bytes[..start]
+        + rotated(bytes[start..start + left + right], left)
+        + bytes[start + left + right..]
+    invariant moved >= bytes.size - (left + right)
+    invariant if middle == 0 or middle == bytes.size {
+      moved == 0 and min(left, right) == 0
+    } else {
+      min(left, right) > 0 or moved >= bytes.size
+    }
+
+    decreases left + right
+
     shorter = min(left, right)
     spare = (left - right).abs() + row_size
     if spare <= min(shorter, scratch.size) {
@@ -41,6 +57,14 @@ pub fn rotate(edit bytes: [u8], middle: Size, edit scratch: [u8]) -> Int {
 
 // Sets the shorter side aside, and slides the longer one over.
 fn rotate_through(edit bytes: [u8], left: Size, edit scratch: [u8]) -> Int {
+  require left <= bytes.size, min(left, bytes.size - left) <= scratch.size
+  claim bytes == rotated(old bytes, left)
+  claim if left == 0 or left == bytes.size {
+    result == 0
+  } else {
+    bytes.size <= result <= 2 * bytes.size
+  }
+
   right = bytes.size - left
   if left == 0 or right == 0 { return 0 }
   if left <= right {
@@ -59,6 +83,12 @@ fn rotate_through(edit bytes: [u8], left: Size, edit scratch: [u8]) -> Int {
 // Sets aside the part of the longer side that's next to the middle. The rest trades places with the
 // shorter side in whole rows, which land beside the ones that they replace.
 fn rotate_across(edit bytes: [u8], left: Size, edit scratch: [u8]) -> Int {
+  require left <= bytes.size
+  require (2 * left - bytes.size).abs() + row_size
+    <= min(min(left, bytes.size - left), scratch.size)
+  claim bytes == rotated(old bytes, left)
+  claim bytes.size <= result <= 2 * bytes.size
+
   right = bytes.size - left
   rows = min(left, right) / row_size * row_size
   aside = max(left, right) - rows
@@ -80,9 +110,19 @@ fn rotate_across(edit bytes: [u8], left: Size, edit scratch: [u8]) -> Int {
 // Moves the end of `long` to `short`, and `short` to the start of `long`.
 simd fn trade_forward(edit short: [u8], edit long: [u8]) {
   require short.size <= long.size, short.size % row_size == 0
+  claim short == (old long)[long.size - short.size..], long[..short.size] == old short
+  claim long[short.size..] == (old long)[short.size..]
 
   extra = long.size - short.size
   for row in 0..short.size / row_size {
+    invariant every i in 0..short.size {
+      short[i] == if i < row * row_size { (old long)[extra + i] } else { (old short)[i] }
+    }
+
+    invariant every i in 0..long.size {
+      long[i] == if i < row * row_size { (old short)[i] } else { (old long)[i] }
+    }
+
     at = row * row_size
     short.prefetch(at + prefetch_distance)
     long.prefetch(at + extra + prefetch_distance)
@@ -93,9 +133,19 @@ simd fn trade_forward(edit short: [u8], edit long: [u8]) {
 // Moves the start of `long` to `short`, and `short` to the end of `long`.
 simd fn trade_backward(edit long: [u8], edit short: [u8]) {
   require short.size <= long.size, short.size % row_size == 0
+  claim short == (old long)[..short.size], long[long.size - short.size..] == old short
+  claim long[..long.size - short.size] == (old long)[..long.size - short.size]
 
   extra = long.size - short.size
   for row in reverse 0..short.size / row_size {
+    invariant every i in 0..short.size {
+      short[i] == if i >= row * row_size { (old long)[i] } else { (old short)[i] }
+    }
+
+    invariant every i in 0..long.size {
+      long[i] == if i >= extra + row * row_size { (old short)[i - extra] } else { (old long)[i] }
+    }
+
     at = row * row_size
     short.prefetch(at - prefetch_distance)
     long.prefetch(at - prefetch_distance)
@@ -105,25 +155,55 @@ simd fn trade_backward(edit long: [u8], edit short: [u8]) {
 
 simd fn swap_bytes(edit a: [u8], edit b: [u8]) {
   require a.size == b.size
+  claim a == old b, b == old a
 
   rows = a.size / row_size
   for row in 0..rows {
+    invariant is_swapped_to(a, b, old a, old b, row * row_size)
+
     at = row * row_size
     a.prefetch(at + prefetch_distance)
     b.prefetch(at + prefetch_distance)
     trade_row(edit a, at, edit b, at, at)
   }
 
-  for i in rows * row_size..a.size { (a[i], b[i]) = (b[i], a[i]) }
+  for i in rows * row_size..a.size {
+    invariant is_swapped_to(a, b, old a, old b, i)
+
+    (a[i], b[i]) = (b[i], a[i])
+  }
 }
 
 // Replaces a's row at `at` with b's row at `from`, and puts a's old row in b at `to`.
 inline fn trade_row(edit a: [u8], at: Size, edit b: [u8], from: Size, to: Size) {
   require at + row_size <= a.size, from + row_size <= b.size, to + row_size <= b.size
+  claim every i in 0..a.size {
+    a[i] == if at <= i < at + row_size { (old b)[from + i - at] } else { (old a)[i] }
+  }
+
+  claim every i in 0..b.size {
+    b[i] == if to <= i < to + row_size { (old a)[at + i - to] } else { (old b)[i] }
+  }
 
   var from_a = [u8(0); row_size], from_b = [u8(0); row_size]
   for k in 0..row_size { from_a[k] = a[at + k] }
   for k in 0..row_size { from_b[k] = b[from + k] }
   for k in 0..row_size { a[at + k] = from_b[k] }
   for k in 0..row_size { b[to + k] = from_a[k] }
+}
+
+pub spec fn rotated(bytes: [u8], middle: Int) -> [u8] {
+  require 0 <= middle <= bytes.size
+
+  bytes[middle..] + bytes[..middle]
+}
+
+spec fn is_swapped_to(a: [u8], b: [u8], old_a: [u8], old_b: [u8], end: Int) -> Bool {
+  a.size == b.size == old_a.size == old_b.size and every i in 0..a.size {
+    if i < end {
+      a[i] == old_b[i] and b[i] == old_a[i]
+    } else {
+      a[i] == old_a[i] and b[i] == old_b[i]
+    }
+  }
 }
