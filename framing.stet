@@ -2,6 +2,7 @@
 // payload.
 
 import leb128
+import ./packing { first_size, is_boundary, prefix_size }
 
 // How a record's length is written. `le` is little-endian, `be` is big-endian, and `varint` is
 // LEB128, as in protobuf. `width` is the fewest bytes that the length can take.
@@ -34,6 +35,7 @@ pub const prefetch_distance = 4096
 // Checks that the buffer is whole records from end to end, which the rest of the package assumes.
 pub inline fn validate(buffer: [u8], prefix: Prefix) fails Malformed {
   claim fails == (not is_packed(buffer, prefix, 0))
+  claim if fails problem { is_first_problem(problem, buffer, prefix) }
   claim never panics
   claim terminates
 
@@ -41,10 +43,12 @@ pub inline fn validate(buffer: [u8], prefix: Prefix) fails Malformed {
   while start < buffer.size {
     // The records so far are whole, so the answer depends only on the rest.
     invariant is_packed(buffer, prefix, start) == is_packed(buffer, prefix, 0)
+    invariant is_boundary(buffer, prefix, start)
 
     buffer.prefetch(start + prefetch_distance)
     (payload, length) = read_prefix(buffer, prefix, start) else fail :bad_prefix(start)
     if length > u64(buffer.size - payload) { fail :overrun(start) }
+    proof packing.step(buffer, prefix, start)
     start = payload + Int(length)
   }
 }
@@ -52,6 +56,14 @@ pub inline fn validate(buffer: [u8], prefix: Prefix) fails Malformed {
 // Returns where the payload of the record at `start` begins, and the length that it's said to have.
 inline fn read_prefix(buffer: [u8], prefix: Prefix, start: Size) -> (Size, u64)? {
   require start < buffer.size
+  claim if result is some((payload, length)) {
+    start < payload == start + prefix_size(buffer[start..], prefix)
+      and payload + length == start + first_size(buffer[start..], prefix)
+  } else {
+    prefix_size(buffer[start..], prefix) == 0
+  }
+
+  proof unfold first_size(buffer[start..], prefix)
 
   match prefix {
     :byte => (start + 1, u64(buffer[start]))
@@ -85,4 +97,14 @@ pub spec fn is_packed(bytes: [u8], prefix: Prefix, start: Int) -> Bool {
   }
 
   is_packed(bytes, prefix, start + size)
+}
+
+// Whether whole records lead up to the problem's offset, and the record there has that problem.
+pub spec fn is_first_problem(problem: Malformed, bytes: [u8], prefix: Prefix) -> Bool {
+  match problem {
+    :bad_prefix(at) =>
+      at < bytes.size and is_boundary(bytes, prefix, at) and prefix_size(bytes[at..], prefix) == 0
+    :overrun(at) =>
+      is_boundary(bytes, prefix, at) and at + first_size(bytes[at..], prefix) > bytes.size
+  }
 }

@@ -8,7 +8,7 @@
 pub module
 
 import ./byte_order { is_payload_less }
-import ./framing { is_packed }
+import ./framing { is_first_problem, is_packed }
 import ./sorting
 
 pub type Prefix = framing.Prefix
@@ -18,6 +18,7 @@ pub type Malformed = framing.Malformed
 pub inline fn sort(edit buffer: [u8], prefix: Prefix, edit scratch: [u8]) -> Int fails Malformed {
   claim fails == (not is_packed(old buffer, prefix, 0))
   claim if fails { buffer == old buffer }
+  claim if fails problem { is_first_problem(problem, old buffer, prefix) }
   claim never allocates
 
   framing.validate(buffer, prefix)
@@ -31,7 +32,8 @@ pub inline fn sort_by<K: Ordered, E>(
   edit scratch: [u8],
   key: fn([u8]) -> K fails E,
 ) -> Int fails Malformed | E {
-  claim if not is_packed(old buffer, prefix, 0) { fails and buffer == old buffer }
+  claim if not is_packed(old buffer, prefix, 0) { fails Malformed and buffer == old buffer }
+  claim if fails Malformed(problem) { is_first_problem(problem, old buffer, prefix) }
 
   sort_with(edit buffer, prefix, edit scratch, (a, b) => key(a) < key(b))
 }
@@ -44,7 +46,8 @@ pub inline fn sort_with<E>(
   edit scratch: [u8],
   before: fn([u8], [u8]) -> Bool fails E,
 ) -> Int fails Malformed | E {
-  claim if not is_packed(old buffer, prefix, 0) { fails and buffer == old buffer }
+  claim if not is_packed(old buffer, prefix, 0) { fails Malformed and buffer == old buffer }
+  claim if fails Malformed(problem) { is_first_problem(problem, old buffer, prefix) }
 
   framing.validate(buffer, prefix)
   sorting.sort_records(
