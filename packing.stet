@@ -35,6 +35,13 @@ pub spec fn first_size(bytes: [u8], prefix: Prefix) -> Int {
   }
 }
 
+// Where the record at `at` is said to end, or `at` itself if its length can't be read.
+pub spec fn record_end(bytes: [u8], prefix: Prefix, at: Int) -> Int {
+  opaque
+
+  if 0 <= at <= bytes.size { at + first_size(bytes[at..], prefix) } else { at }
+}
+
 // Whether the bytes are whole records from end to end.
 pub spec fn is_whole(bytes: [u8], prefix: Prefix) -> Bool {
   opaque

@@ -1,17 +1,40 @@
 // Reads and copies records, in a buffer that has been validated.
 
+must only panic explicitly
+
 import leb128
-import ./framing { prefetch_distance }
+import ./framing { Prefix, prefetch_distance }
+import ./packing { first_size, is_boundary, is_whole, prefix_size, record_end }
 
 // A Prefix as a type, so that the sort is compiled for each one and never has to test for it.
-// Each type reads the Prefix of the same name.
 pub trait Format {
+  prefix(self) -> Prefix
+
   // Returns where the payload of the record at `start` begins, and its length.
   read(self, bytes: [u8], start: Int) -> (Size, Size)
+    proved require 0 <= start <= bytes.size, 0 < first_size(bytes[start..], @prefix()) <= max_size
+    claim is_reading(result, bytes, @prefix(), start)
 
   // The same for a record at 0. If that's longer than `short_size`, so is the answer, but it may
   // be wrong.
-  read_short(self, bytes: [u8]) -> (Size, Size) { @read(bytes, 0) }
+  read_short(self, bytes: [u8]) -> (Size, Size) {
+    proved require bytes.size == short_size
+    claim result.0 + result.1 > short_size or is_reading(result, bytes, @prefix(), 0)
+
+    proof unfold first_size(bytes[0..], @prefix())
+    @read(bytes, 0)
+  }
+}
+
+// No buffer is larger than this.
+pub const max_size = 1 << 56
+
+// Whether this is where the payload of the record at `start` begins, and its length, as the check
+// of the buffer read them.
+spec fn is_reading(answer: (Size, Size), bytes: [u8], prefix: Prefix, start: Int) -> Bool {
+  0 <= start <= bytes.size
+    and start < answer.0 == start + prefix_size(bytes[start..], prefix)
+    and answer.0 + answer.1 == start + first_size(bytes[start..], prefix)
 }
 
 pub data Byte {}
@@ -22,26 +45,33 @@ pub data Be32 {}
 pub data Varint {}
 
 pub Byte is Format {
+  fn prefix(self) -> Prefix { :byte }
   fn read(self, bytes: [u8], start: Int) -> (Size, Size) { (start + 1, bytes[start]) }
 }
 
 pub Le16 is Format {
+  fn prefix(self) -> Prefix { :le16 }
   fn read(self, bytes: [u8], start: Int) -> (Size, Size) { (start + 2, bytes.load_le16(start)) }
 }
 
 pub Be16 is Format {
+  fn prefix(self) -> Prefix { :be16 }
   fn read(self, bytes: [u8], start: Int) -> (Size, Size) { (start + 2, bytes.load_be16(start)) }
 }
 
 pub Le32 is Format {
+  fn prefix(self) -> Prefix { :le32 }
   fn read(self, bytes: [u8], start: Int) -> (Size, Size) { (start + 4, bytes.load_le32(start)) }
 }
 
 pub Be32 is Format {
+  fn prefix(self) -> Prefix { :be32 }
   fn read(self, bytes: [u8], start: Int) -> (Size, Size) { (start + 4, bytes.load_be32(start)) }
 }
 
 pub Varint is Format {
+  fn prefix(self) -> Prefix { :varint }
+
   fn read(self, bytes: [u8], start: Int) -> (Size, Size) {
     first = bytes[start]
     if first < 0x80 { return (start + 1, first) }
@@ -52,19 +82,41 @@ pub Varint is Format {
 }
 
 fn read_long_varint(bytes: [u8], start: Int) -> (Size, Size) {
+  proved require 0 <= start <= bytes.size, 0 < first_size(bytes[start..], :varint) <= max_size
+  claim is_reading(result, bytes, :varint, start)
+
   var at = start
-  length = leb128.read(bytes, edit at) else panic("the buffer was validated")
+  length = leb128.read(bytes, edit at) else never
   (at, Int(length))
 }
 
 // A record's place in `source`. Its prefix is at start..body, and its payload at body..end.
-pub data Record { source: [u8], start: Size, body: Size, length: Size }
+pub type Record {
+  pub readonly source: [u8],
+  pub readonly start: Size,
+  pub readonly body: Size,
+  pub readonly length: Size,
+}
+  claim @start < @body and @body + @length <= @source.size
+
+// Whether this is the record at `start` in `source`.
+pub spec fn Record.is_at(self, source: [u8], prefix: Prefix, start: Int) -> Bool {
+  @source == source
+    and @start == start
+    and 0 <= start <= source.size
+    and @body == start + prefix_size(source[start..], prefix)
+    and @body + @length == record_end(source, prefix, start)
+}
 
 pub inline fn Record.end(self) -> Int { @body + @length }
 pub inline fn Record.size(self) -> Int { @end() - @start }
 pub inline fn Record.payload(self) -> [u8] { @source[@body..@end()] }
 
 pub inline fn record_at(source: [u8], format: any Format, start: Int) -> Record {
+  proved require start < record_end(source, format.prefix(), start) <= source.size
+  claim result.is_at(source, format.prefix(), start)
+
+  proof unfold record_end(source, format.prefix(), start)
   (body, length) = format.read(source, start)
   Record { source, start, body, length }
 }
@@ -75,17 +127,27 @@ pub const short_size = 128
 // Returns the record that begins `window`, unless it's longer than that.
 pub inline fn short_record_at(window: [u8], format: any Format) -> Record? {
   require window.size == short_size
+  claim if result is some(record) { record.is_at(window, format.prefix(), 0) }
 
+  proof unfold record_end(window, format.prefix(), 0)
   (body, length) = format.read_short(window)
   if body + length <= short_size { Record { source: window, start: 0, body, length } } else { none }
 }
 
 // Finds the record that holds the byte at `target`, by walking from the one that begins at `start`.
 pub fn record_around(buffer: [u8], format: any Format, start: Int, target: Int) -> Record {
+  spec prefix = format.prefix()
   require start <= target < buffer.size
+  proved require is_whole(buffer, prefix), is_boundary(buffer, prefix, start)
+  claim result.is_at(buffer, prefix, result.start), is_boundary(buffer, prefix, result.start)
+  claim start <= result.start <= target < result.end()
 
   var record = record_at(buffer, format, start)
   while record.end() <= target {
+    invariant record.is_at(buffer, prefix, record.start), is_boundary(buffer, prefix, record.start)
+    invariant start <= record.start <= target
+    decreases buffer.size - record.start
+
     buffer.prefetch(record.end() + prefetch_distance)
     record = record_at(buffer, format, record.end())
   }
@@ -104,8 +166,17 @@ pub inline fn end_of_low<E>(
   end: Int,
   is_low: fn(Record) -> Bool fails E,
 ) -> Int fails E {
+  spec prefix = format.prefix()
+  proved require start <= end, is_boundary(bytes, prefix, start), is_boundary(bytes, prefix, end)
+  claim if succeeds {
+    start <= result <= end and is_boundary(bytes, prefix, result)
+  }
+
   var at = start
   while at < end {
+    invariant start <= at <= end, is_boundary(bytes, prefix, at)
+    decreases end - at
+
     bytes.prefetch(at + search_prefetch_distance)
     record = record_at(bytes, format, at)
     if not is_low(record) { break }
@@ -118,6 +189,9 @@ pub inline fn end_of_low<E>(
 // Copies `size` bytes from the start of one slice to the start of another. It may overwrite the
 // bytes after those too.
 pub inline fn copy_record(from: [u8], edit to: [u8], size: Int) {
+  proved require 0 <= size <= min(from.size, to.size)
+  claim to[..size] == from[..size]
+
   if size <= short_size and from.size >= short_size and to.size >= short_size {
     to[..short_size].copy_from(from[..short_size])
   } else {

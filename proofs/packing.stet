@@ -124,3 +124,26 @@ pub proof fn packed_is_whole(bytes: [u8], prefix: Prefix, start: Int) {
 
   cases prefix
 }
+
+// The prover uses the lemmas that have an `about` by itself.
+
+proof fn end_is_boundary(bytes: [u8], prefix: Prefix) {
+  about is_whole(bytes, prefix)
+  claim is_whole(bytes, prefix) == is_boundary(bytes, prefix, bytes.size)
+
+  unfold is_boundary(bytes, prefix, bytes.size)
+  prove bytes[..bytes.size] == bytes
+}
+
+proof fn record_ends_at_boundary(bytes: [u8], prefix: Prefix, at: Int, end: Int) {
+  about record_end(bytes, prefix, at), is_boundary(bytes, prefix, end)
+  spec next = record_end(bytes, prefix, at)
+  claim if is_boundary(bytes, prefix, at) and is_boundary(bytes, prefix, end) and at < end {
+    at < next <= end and is_boundary(bytes, prefix, next)
+  }
+
+  unfold record_end(bytes, prefix, at)
+  if is_boundary(bytes, prefix, at) and is_boundary(bytes, prefix, end) and at < end {
+    next_boundary(bytes, prefix, at, end)
+  }
+}
