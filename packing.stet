@@ -87,3 +87,19 @@ pub spec fn has_same_records(a: [u8], b: [u8], prefix: Prefix) -> Bool {
     and is_whole(b, prefix)
     and is_permutation(records_in(a, prefix), records_in(b, prefix))
 }
+
+// Whether the records have only changed places within start..end.
+pub spec fn is_rearranged(now: [u8], was: [u8], prefix: Prefix, start: Int, end: Int) -> Bool {
+  has_same_records(now, was, prefix)
+    and (every i in 0..was.size { start <= i < end or now[i] == was[i] })
+    and every at: Int {
+      if is_boundary(was, prefix, at) { start < at < end or is_boundary(now, prefix, at) }
+    }
+}
+
+// The bytes, once start..middle has changed places with middle..end.
+pub spec fn exchanged(bytes: [u8], start: Int, middle: Int, end: Int) -> [u8] {
+  require 0 <= start <= middle <= end <= bytes.size
+
+  bytes[..start] + bytes[middle..end] + bytes[start..middle] + bytes[end..]
+}

@@ -147,3 +147,134 @@ proof fn record_ends_at_boundary(bytes: [u8], prefix: Prefix, at: Int, end: Int)
     next_boundary(bytes, prefix, at, end)
   }
 }
+
+proof fn same_as_itself(bytes: [u8], prefix: Prefix) {
+  about is_whole(bytes, prefix)
+  claim if is_whole(bytes, prefix) { has_same_records(bytes, bytes, prefix) }
+
+  unfold has_same_records(bytes, bytes, prefix)
+}
+
+proof fn same_in_two_steps(a: [u8], b: [u8], c: [u8], prefix: Prefix) {
+  about has_same_records(a, b, prefix), has_same_records(b, c, prefix)
+  claim if has_same_records(a, b, prefix) and has_same_records(b, c, prefix) {
+    has_same_records(a, c, prefix)
+  }
+
+  unfold has_same_records(a, b, prefix)
+  unfold has_same_records(b, c, prefix)
+  unfold has_same_records(a, c, prefix)
+  permutation_transitive(records_in(a, prefix), records_in(b, prefix), records_in(c, prefix))
+}
+
+// The boundaries before a change stay where they are.
+pub proof fn same_start(now: [u8], was: [u8], prefix: Prefix, end: Int) {
+  require 0 <= end <= min(now.size, was.size), now[..end] == was[..end]
+  claim every at: Int {
+    if at <= end { is_boundary(now, prefix, at) == is_boundary(was, prefix, at) }
+  } by {
+    if at >= 0 { prove now[..at] == was[..at] }
+    unfold is_boundary(now, prefix, at)
+    unfold is_boundary(was, prefix, at)
+  }
+}
+
+// Bytes that move from one boundary to another take their own boundaries with them.
+pub proof fn moved_boundaries(now: [u8], was: [u8], prefix: Prefix, to: Int, from: Int, size: Int) {
+  require is_boundary(now, prefix, to), is_boundary(was, prefix, from)
+  require 0 <= size <= min(now.size - to, was.size - from),
+    now[to..to + size] == was[from..from + size]
+  claim every at: Int {
+    if from <= at <= from + size and is_boundary(was, prefix, at) {
+      is_boundary(now, prefix, at - from + to)
+    }
+  } by {
+    between(was, prefix, from, at)
+    between(now, prefix, to, at - from + to)
+    prove now[to..at - from + to] == was[from..at]
+  }
+}
+
+// A buffer's records are those before, between and after two boundaries.
+pub proof fn three_parts(bytes: [u8], prefix: Prefix, start: Int, end: Int) {
+  require is_boundary(bytes, prefix, start),
+    start <= end <= bytes.size,
+    is_whole(bytes[start..end], prefix)
+  claim is_whole(bytes[..start], prefix), is_boundary(bytes, prefix, end)
+  claim is_whole(bytes, prefix) == is_whole(bytes[end..], prefix)
+  claim records_in(bytes, prefix)
+    == records_in(bytes[..start], prefix)
+      + records_in(bytes[start..end], prefix)
+      + records_in(bytes[end..], prefix)
+
+  unfold is_boundary(bytes, prefix, start)
+  between(bytes, prefix, start, end)
+  joined(bytes[start..end], bytes[end..], prefix)
+  joined(bytes[..start], bytes[start..end] + bytes[end..], prefix)
+  prove bytes[..start] + (bytes[start..end] + bytes[end..]) == bytes
+}
+
+// Reordering the records between two boundaries rearranges the buffer.
+pub proof fn replaced(now: [u8], was: [u8], prefix: Prefix, start: Int, end: Int) {
+  require is_whole(was, prefix),
+    is_boundary(was, prefix, start),
+    start <= end <= was.size,
+    now.size == was.size
+  require now[..start] == was[..start], now[end..] == was[end..]
+  require has_same_records(now[start..end], was[start..end], prefix)
+  claim is_rearranged(now, was, prefix, start, end)
+
+  same_start(now, was, prefix, start)
+  three_parts(was, prefix, start, end)
+  three_parts(now, prefix, start, end)
+  prove has_same_records(now, was, prefix) by {
+    unfold has_same_records(now[start..end], was[start..end], prefix)
+    unfold has_same_records(now, was, prefix)
+  }
+
+  moved_boundaries(now, was, prefix, end, end, was.size - end)
+}
+
+// A rotation between boundaries rearranges the buffer, and each side keeps its own boundaries.
+pub proof fn rotation_keeps_records(
+  now: [u8],
+  was: [u8],
+  prefix: Prefix,
+  start: Int,
+  middle: Int,
+  end: Int,
+) {
+  require is_whole(was, prefix), start <= middle <= end
+  require is_boundary(was, prefix, start),
+    is_boundary(was, prefix, middle),
+    is_boundary(was, prefix, end)
+  require now == exchanged(was, start, middle, end)
+  claim is_rearranged(now, was, prefix, start, end)
+  claim is_boundary(now, prefix, start + (end - middle))
+  claim every at: Int {
+    if start <= at <= middle and is_boundary(was, prefix, at) {
+      is_boundary(now, prefix, at + (end - middle))
+    }
+  }
+
+  claim every at: Int {
+    if middle <= at <= end and is_boundary(was, prefix, at) {
+      is_boundary(now, prefix, at - (middle - start))
+    }
+  }
+
+  (left, right) = (was[start..middle], was[middle..end])
+  between(was, prefix, start, middle)
+  between(was, prefix, middle, end)
+  joined(left, right, prefix)
+  joined(right, left, prefix)
+  prove now[start..end] == right + left, was[start..end] == left + right
+  prove has_same_records(right + left, left + right, prefix) by {
+    unfold has_same_records(right + left, left + right, prefix)
+  }
+
+  replaced(now, was, prefix, start, end)
+  moved_boundaries(now, was, prefix, start, middle, end - middle)
+  prove is_boundary(now, prefix, start + (end - middle))
+  moved_boundaries(now, was, prefix, start + (end - middle), start, middle - start)
+}
