@@ -4,12 +4,40 @@
 // records are written straight into that gap. Whatever is still held goes back into the buffer
 // before any return, so a comparison that fails loses nothing.
 
-import ./marks { Marker, mark_at, mark_count, mark_size }
+must only panic explicitly
+
+import ./framing { Prefix }
+import ./marks {
+  Marker, are_in_place, are_marks_of, mark_at, mark_count, mark_size, offsets, same_offsets,
+}
+import ./packing {
+  exchanged, first_size, has_same_records, is_boundary, is_rearranged, is_whole, prefix_size,
+  record_end,
+}
 import ./records { Format, Record, end_of_low, record_at, short_record_at, short_size }
 import ./rotation { rotate }
 
+part proofs/short_merge
+
 // Two sorted runs, at start..middle and middle..end.
 pub data Runs { start: Int, middle: Int, end: Int }
+
+// Whether the buffer is whole records, and each run begins and ends between two of them.
+pub spec fn Runs.are_in(self, bytes: [u8], prefix: Prefix) -> Bool {
+  is_whole(bytes, prefix)
+    and @start <= @middle <= @end
+    and is_boundary(bytes, prefix, @start)
+    and is_boundary(bytes, prefix, @middle)
+    and is_boundary(bytes, prefix, @end)
+}
+
+// Whether these runs are what's left of `was`, once the records before them have been merged.
+spec fn Runs.remain_of(self, bytes: [u8], was: Runs, old_bytes: [u8], prefix: Prefix) -> Bool {
+  @are_in(bytes, prefix)
+    and was.start <= @start < @end == was.end
+    and was.middle <= @middle
+    and is_rearranged(bytes, old_bytes, prefix, was.start, @middle)
+}
 
 // How far a merge has come. `held` is the next record in the scratch area, `next` is the next one
 // in the buffer, and the gap before that is as long as what's still held.
@@ -24,12 +52,29 @@ pub fn merge_through_scratch<E>(
   edit scratch: [u8],
   before: fn(Record, Record) -> Bool fails E,
 ) -> Int fails E {
+  spec prefix = format.prefix()
+  proved require runs.are_in(bytes, prefix),
+    are_marks_of(all_marks, bytes, prefix, runs.start, runs.end)
+  claim has_same_records(bytes, old bytes, prefix)
+  claim if succeeds {
+    is_rearranged(bytes, old bytes, prefix, runs.start, runs.end)
+  }
+
+  claim if succeeds { are_marks_of(all_marks, bytes, prefix, runs.start, runs.end) }
+
   var rest = runs, moved = 0
   if not (rest.start < rest.middle < rest.end) { return 0 }
 
   // The marks show how much of the left run can be passed without a walk.
   var passed = 0
   while passed < mark_count(all_marks) and mark_at(all_marks, passed) < rest.middle {
+    invariant 0 <= passed <= offsets(all_marks).size
+    invariant rest.are_in(bytes, prefix),
+      runs.start <= rest.start,
+      rest.middle == runs.middle,
+      rest.end == runs.end
+    invariant every i in 0..passed { offsets(all_marks)[i] < rest.start }
+
     marked = record_at(bytes, format, mark_at(all_marks, passed))
     if before(record_at(bytes, format, rest.middle), marked) { break }
     rest.start = marked.end()
@@ -37,8 +82,15 @@ pub fn merge_through_scratch<E>(
   }
 
   edit marks = all_marks[passed * mark_size..]
+  proof same_offsets(marks, 0, old all_marks, passed, offsets(marks).size)
   var marker = Marker(marks, rest.start, rest.end)
+  spec (first, first_marker, first_marks) = (rest, marker, marks)
   while rest.start < rest.middle < rest.end {
+    invariant rest.remain_of(bytes, first, old bytes, prefix)
+    invariant marker.has_set(marks, first_marker, first_marks, first.start, rest.start)
+    invariant marker.has_set_boundaries(marks, first_marker, bytes, prefix)
+    decreases rest.end - rest.start
+
     marker.reach(edit marks, rest.start)
     head = record_at(bytes, format, rest.middle)
     waiting = record_at(bytes, format, rest.start)
@@ -68,7 +120,9 @@ pub fn merge_through_scratch<E>(
     } else {
       // Either `head` can't be held, or `waiting` is too large to slide again for each batch.
       end = end_of_low(bytes, format, head.end(), rest.end, record => before(record, waiting))
+      spec was = bytes
       moved += rotate(edit bytes[rest.start..end], rest.middle - rest.start, edit scratch)
+      proof packing.rotation_keeps_records(bytes, was, prefix, rest.start, rest.middle, end)
       rest = Runs { start: rest.start + (end - rest.middle), middle: end, end: rest.end }
     }
   }
@@ -79,6 +133,9 @@ pub fn merge_through_scratch<E>(
     marker.finish_moved(edit marks, rest.start, bytes, format)
   }
 
+  prove are_marks_of(marks, bytes, prefix, first.start, runs.end)
+  proof same_offsets(all_marks, 0, old all_marks, 0, passed)
+  proof same_offsets(all_marks, passed, marks, 0, offsets(marks).size)
   moved
 }
 
@@ -92,9 +149,26 @@ fn merge_holding_left<E>(
   edit scratch: [u8],
   before: fn(Record, Record) -> Bool fails E,
 ) -> Int fails E {
+  spec prefix = format.prefix()
+  proved require runs.are_in(bytes, prefix), runs.start < runs.middle < runs.end
+  proved require marker.fits(marks), marker.end == runs.end
+  proved require runs.middle - runs.start <= scratch.size
+  claim has_same_records(bytes, old bytes, prefix)
+  claim if succeeds {
+    runs.remain_of(bytes, old runs, old bytes, prefix) and runs.start > old runs.start
+  }
+
+  claim if succeeds {
+    marker.has_set(marks, old marker, old marks, old runs.start, runs.start)
+  }
+
+  claim if succeeds { marker.has_set_boundaries(marks, old marker, bytes, prefix) }
+
   size = runs.middle - runs.start
   scratch[..size].copy_from(bytes[runs.start..runs.middle])
   var at = Cursor { held: 0, next: runs.middle }
+  spec held = scratch[..size]
+  proof left_is_held(bytes, held, runs, prefix)
   fill_gap(
     edit bytes,
     edit at,
@@ -104,15 +178,19 @@ fn merge_holding_left<E>(
     edit marker,
     edit marks,
     format,
-    (held, next) => { not before(next, held) },
+    (a, b) => { not before(b, a) },
   ) catch failure {
+    spec filled = bytes
     bytes[at.next - (size - at.held)..at.next].copy_from(scratch[at.held..size])
+    proof left_is_back(bytes, filled, old bytes, held, at.held, at.next, runs, prefix)
     fail failure
   }
 
+  spec filled = bytes
   moved = size + (at.next - runs.start)
   runs = Runs { start: at.next - (size - at.held), middle: at.next, end: runs.end }
   bytes[runs.start..runs.middle].copy_from(scratch[at.held..size])
+  proof left_is_back(bytes, filled, old bytes, held, at.held, at.next, old runs, prefix)
   moved
 }
 
@@ -128,8 +206,39 @@ fn merge_holding_right<E>(
   edit scratch: [u8],
   before: fn(Record, Record) -> Bool fails E,
 ) -> Int fails E {
+  spec prefix = format.prefix()
+  proved require runs.are_in(bytes, prefix), runs.start < runs.middle < runs.end
+  proved require marker.fits(marks), marker.end == runs.end
+  proved require record_end(bytes, prefix, runs.middle) - runs.middle + short_size <= scratch.size
+  claim has_same_records(bytes, old bytes, prefix)
+  claim if succeeds {
+    runs.remain_of(bytes, old runs, old bytes, prefix) and runs.start > old runs.start
+  }
+
+  claim if succeeds {
+    marker.has_set(marks, old marker, old marks, old runs.start, runs.start)
+  }
+
+  claim if succeeds { marker.has_set_boundaries(marks, old marker, bytes, prefix) }
+
   var at = Cursor { held: 0, next: runs.start }, left_end = runs.middle, size = 0, moved = 0
+  prove closed(bytes, scratch[..0], 0, at.next, left_end) == bytes
   loop {
+    spec whole = closed(bytes, scratch[..size], at.held, at.next, left_end)
+    spec rest_size = size - at.held
+
+    invariant 0 <= at.held <= size <= scratch.size, rest_size < scratch.size
+    invariant runs.start + rest_size <= at.next < left_end < runs.end,
+      runs.middle + rest_size <= left_end
+    invariant is_gap(bytes, scratch[..size], at.held, at.next, left_end, prefix)
+    invariant is_rearranged(whole, old bytes, prefix, runs.start, left_end - rest_size)
+    invariant at.next - rest_size > runs.start
+      or (size == 0 and left_end == runs.middle and whole == old bytes)
+    invariant marker.has_set(marks, old marker, old marks, runs.start, at.next - rest_size)
+    invariant marker.has_set_boundaries(marks, old marker, whole, prefix)
+    decreases runs.end - left_end
+
+    spec was_whole = closed(bytes, scratch[..size], at.held, at.next, left_end)
     kept = size - at.held
     batch = min(scratch.size - kept, runs.end - left_end)
     scratch.copy_items(at.held, 0, kept)
@@ -139,6 +248,7 @@ fn merge_holding_right<E>(
     moved += size + (left_end - at.next)
     at = Cursor { held: 0, next: at.next + batch }
     left_end += batch
+    prove closed(bytes, scratch[..size], 0, at.next, left_end) == was_whole
 
     // Stopping short of the batch's end keeps the gap wide enough for the fast copy, and never
     // leaves half of a prefix to be read.
@@ -154,7 +264,7 @@ fn merge_holding_right<E>(
       format,
       before,
     ) catch failure {
-      _ = put_back(edit bytes[..left_end], at.next, scratch[at.held..size])
+      _ = put_back(edit bytes, at.next, left_end, scratch[..size], at.held)
       fail failure
     }
 
@@ -163,18 +273,23 @@ fn merge_holding_right<E>(
 
   kept = size - at.held
   moved += (at.next - kept - runs.start)
-    + put_back(edit bytes[..left_end], at.next, scratch[at.held..size])
+    + put_back(edit bytes, at.next, left_end, scratch[..size], at.held)
   runs = Runs { start: at.next - kept, middle: left_end - kept, end: runs.end }
   moved
 }
 
-// Slides bytes[next..] down over the gap and puts `held` after them, where it rejoins the rest of
-// the right run. Returns how many bytes it copied.
-fn put_back(edit bytes: [u8], next: Int, held: [u8]) -> Int {
-  if held.is_empty() { return 0 }
-  bytes.copy_items(next, next - held.size, bytes.size - next)
-  bytes[bytes.size - held.size..].copy_from(held)
-  bytes.size - next + held.size
+// Slides bytes[next..end] down over the gap and puts held[from..] after them, where it rejoins the
+// rest of the right run. Returns how many bytes it copied.
+fn put_back(edit bytes: [u8], next: Int, end: Int, held: [u8], from: Int) -> Int {
+  proved require has_room(bytes, held, from, next, end)
+  claim bytes == closed(old bytes, held, from, next, end)
+  claim 0 <= result <= bytes.size
+
+  size = held.size - from
+  if size == 0 { return 0 }
+  bytes.copy_items(next, next - size, end - next)
+  bytes[end - size..end].copy_from(held[from..])
+  end - next + size
 }
 
 // Merges the held records that start before `stop` with the buffer's that start before `end`, until
@@ -190,14 +305,64 @@ simd fn fill_gap<E>(
   format: any Format,
   is_held_first: fn(Record, Record) -> Bool fails E,
 ) fails E {
+  spec prefix = format.prefix()
+  spec start = old at.next - (held.size - old at.held)
+  spec first = closed(old bytes, held, old at.held, old at.next, end)
+  proved require is_gap(bytes, held, at.held, at.next, end, prefix)
+  proved require stop + short_size <= held.size
+    or (stop == held.size and is_boundary(first, prefix, end))
+  proved require marker.fits(marks), end <= marker.end
+  claim has_filled(bytes, at.held, at.next, old bytes, old at, held, end, prefix)
+  claim if succeeds {
+    marker.has_set(marks, old marker, old marks, start, at.next - (held.size - at.held))
+  }
+
+  claim if succeeds {
+    marker.has_set_boundaries(marks, old marker, closed(bytes, held, at.held, at.next, end), prefix)
+  }
+
+  claim if succeeds {
+    at.held >= stop
+      or at.next == end
+      or record_end(closed(bytes, held, at.held, at.next, end), prefix, end - (held.size - at.held))
+        > end
+  }
+
+  claim if old at.held < stop and old at.next < end { at.held < held.size or at.next < end }
+
   fast_stop = min(stop, held.size - short_size + 1)
   fast_end = min(end, bytes.size - short_size + 1)
   loop {
+    invariant has_filled(bytes, at.held, at.next, old bytes, old at, held, end, prefix)
+    invariant marker.has_set(marks, old marker, old marks, start, at.next - (held.size - at.held))
+    invariant marker.has_set_boundaries(
+      marks,
+      old marker,
+      closed(bytes, held, at.held, at.next, end),
+      prefix,
+    )
+    invariant if old at.held < stop and old at.next < end { at.held < held.size or at.next < end }
+    decreases (
+      held.size - at.held + end - at.next,
+      Int(marker.due <= at.next - (held.size - at.held)),
+    )
+
     // This loop has no branch that depends on the order. It copies `short_size` bytes for every
     // record, and the surplus lands in the gap.
     due = marker.due
     var from_held: Size = at.held, next: Size = at.next
     while from_held < fast_stop and next < fast_end {
+      invariant at.held <= from_held and at.next <= next
+      invariant has_filled(bytes, from_held, next, old bytes, old at, held, end, prefix)
+      invariant marker.has_set_boundaries(
+        marks,
+        old marker,
+        closed(bytes, held, from_held, next, end),
+        prefix,
+      )
+      invariant if old at.held < stop and old at.next < end { from_held < held.size or next < end }
+      decreases held.size - from_held + end - next
+
       to = next - (held.size - from_held)
       if to >= due { break }
       a = short_record_at(held[from_held..][..short_size], format) else break
@@ -207,6 +372,10 @@ simd fn fill_gap<E>(
         fail failure
       }
 
+      spec (was, was_held, was_next) = (bytes, from_held, next)
+      proof window_has_record(held, from_held, prefix)
+      proof window_has_record(bytes, next, prefix)
+      proof next_is_readable(bytes, held, from_held, next, end, prefix)
       source = if is_held { a.source } else { b.source }
       from_held = if is_held { from_held + a.size() } else { from_held }
       next = if is_held { next } else { next + b.size() }
@@ -214,6 +383,11 @@ simd fn fill_gap<E>(
       for k in 0..short_size { row[k] = source[k] }
       edit target = bytes[to..][..short_size]
       for k in 0..short_size { target[k] = row[k] }
+      proof if is_held {
+        took_held(bytes, was, was_held, next, old bytes, old at, held, end, prefix)
+      } else {
+        took_next(bytes, was, from_held, was_next, old bytes, old at, held, end, prefix)
+      }
     }
 
     at = Cursor { held: from_held, next }
@@ -224,15 +398,21 @@ simd fn fill_gap<E>(
       continue
     }
 
+    proof held_is_readable(bytes, held, at.held, at.next, end, prefix)
+    proof next_is_readable(bytes, held, at.held, at.next, end, prefix)
+    (body, length) = format.read(held, at.held)
+    if body + length > held.size { return }
     a = record_at(held, format, at.held)
     b = record_at(bytes, format, at.next)
-    if a.end() > held.size { return }
+    spec was = bytes
     if is_held_first(a, b) {
       bytes[to..to + a.size()].copy_from(held[at.held..a.end()])
+      proof took_held(bytes, was, at.held, at.next, old bytes, old at, held, end, prefix)
       at.held += a.size()
     } else {
       size = b.size()
       bytes.copy_items(at.next, to, size)
+      proof took_next(bytes, was, at.held, at.next, old bytes, old at, held, end, prefix)
       at.next += size
     }
   }
