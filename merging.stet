@@ -1,8 +1,13 @@
 // Merges two sorted runs of records that lie side by side.
 
+must only panic explicitly
+
+import ./framing { Prefix }
 import ./marks {
-  align_marks, mark_at, mark_count, mark_size, marks_before, rotate_marks, walk_marks,
+  align_marks, are_marks_of, are_readable, is_window, mark_at, mark_count, mark_size, marks_before,
+  offsets, part_of, rotate_marks, walk_marks, window_followed,
 }
+import ./packing { exchanged, has_same_records, is_boundary, is_rearranged }
 import ./records { Format, Record, end_of_low, record_around, record_at }
 import ./rotation { rotate }
 import ./short_merge { Runs, merge_through_scratch }
@@ -19,6 +24,17 @@ const own_marks = 32
 // `placed` bytes at the left cut go between the two, so they need no more merging.
 data Cuts { left: Int, right: Int, placed: Int = 0 }
 
+// Whether the cuts are between records, and leave two merges that are each smaller.
+spec fn Cuts.divide(self, runs: Runs, bytes: [u8], prefix: Prefix) -> Bool {
+  split = @left + (@right - runs.middle)
+  runs.start <= @left <= @left + @placed <= runs.middle <= @right <= runs.end
+    and runs.start < split + @placed
+    and split < runs.end
+    and is_boundary(bytes, prefix, @left)
+    and is_boundary(bytes, prefix, @left + @placed)
+    and is_boundary(bytes, prefix, @right)
+}
+
 // Merges the runs, keeps their marks at records, and returns how many bytes it copied.
 //
 // A long merge cuts both runs, and rotates the left run's high records past the right run's low
@@ -33,42 +49,83 @@ pub fn merge<E>(
   before: fn(Record, Record) -> Bool fails E,
   are_marks_new: Bool = false,
 ) -> Int fails E {
+  spec prefix = format.prefix()
+  proved require runs.are_in(bytes, prefix),
+    are_marks_of(marks, bytes, prefix, runs.start, runs.end)
+  claim has_same_records(bytes, old bytes, prefix)
+  claim if succeeds {
+    is_rearranged(bytes, old bytes, prefix, runs.start, runs.end)
+  }
+
+  claim if succeeds { are_marks_of(marks, bytes, prefix, runs.start, runs.end) }
+  decreases (runs.end - runs.start, if are_marks_new { 0 } else { 2 })
+
   short_run = short_run_size(scratch.size)
   var rest = runs, first = 0, last = marks.size, moved = 0
   while rest.start < rest.middle < rest.end {
+    invariant rest.are_in(bytes, prefix), runs.start <= rest.start, rest.end <= runs.end
+    invariant rest == runs or rest.end - rest.start < runs.end - runs.start
+    invariant is_rearranged(bytes, old bytes, prefix, runs.start, runs.end)
+    invariant are_marks_of(marks, bytes, prefix, runs.start, runs.end)
+    invariant is_window(marks, first, last, rest.start, rest.end)
+    decreases rest.end - rest.start
+
+    spec (was, was_marks) = (bytes, marks)
+    proof part_of(marks, first, last)
     edit own = marks[first..last]
     shorter = min(rest.middle - rest.start, rest.end - rest.middle)
     may_remark = shorter > 2 * short_run and not (are_marks_new and rest == runs)
     can_cut = shorter > short_run and (mark_count(own) >= min_marks or not may_remark)
     cuts = (if can_cut { find_cuts(bytes, rest, own, format, before) } else { none }) else {
-      // allow(may-not-terminate): New marks are used for a cut before any more are made.
-      if may_remark {
-        return moved
-          + merge_with_new_marks(edit bytes, rest, edit own, format, edit scratch, before)
+      moved += if may_remark {
+        merge_with_new_marks(edit bytes, rest, edit own, format, edit scratch, before)
+      } else {
+        merge_through_scratch(edit bytes, rest, edit own, format, edit scratch, before)
       }
 
-      return moved + merge_through_scratch(edit bytes, rest, edit own, format, edit scratch, before)
+      proof window_followed(
+        marks, was_marks, first, last, bytes, was, prefix, runs.start, rest.start, rest.end,
+        runs.end,
+      )
+      return moved
     }
 
-    moved += rotate_between(edit bytes, cuts, rest.middle, edit own, edit scratch)
+    moved += rotate_between(edit bytes, cuts, rest, edit own, format, edit scratch)
     split = cuts.left + (cuts.right - rest.middle)
     low = Runs { start: rest.start, middle: cuts.left, end: split }
     high = Runs { start: split + cuts.placed, middle: cuts.right, end: rest.end }
-    low_marks = mark_size * marks_before(own, split)
-    high_marks = if cuts.placed == 0 {
-      low_marks
+    low_last = first + mark_size * marks_before(own, split)
+    high_first = if cuts.placed == 0 {
+      low_last
     } else {
-      mark_size * marks_before(own, high.start)
+      first + mark_size * marks_before(own, high.start)
     }
 
+    proof window_followed(
+      marks, was_marks, first, last, bytes, was, prefix, runs.start, rest.start, rest.end, runs.end,
+    )
+    proof part_of(marks, first, last)
+    prove is_window(marks, first, low_last, low.start, low.end)
+    prove is_window(marks, high_first, last, high.start, high.end)
+    spec (cut, cut_marks) = (bytes, marks)
     if low.end - low.start <= high.end - high.start {
-      moved += merge(edit bytes, low, edit own[..low_marks], format, edit scratch, before)
+      proof part_of(marks, first, low_last)
+      moved += merge(edit bytes, low, edit marks[first..low_last], format, edit scratch, before)
+      proof window_followed(
+        marks, cut_marks, first, low_last, bytes, cut, prefix, runs.start, low.start, low.end,
+        runs.end,
+      )
       rest = high
-      first += high_marks
+      first = high_first
     } else {
-      moved += merge(edit bytes, high, edit own[high_marks..], format, edit scratch, before)
+      proof part_of(marks, high_first, last)
+      moved += merge(edit bytes, high, edit marks[high_first..last], format, edit scratch, before)
+      proof window_followed(
+        marks, cut_marks, high_first, last, bytes, cut, prefix, runs.start, high.start, high.end,
+        runs.end,
+      )
       rest = low
-      last = first + low_marks
+      last = low_last
     }
   }
 
@@ -85,35 +142,86 @@ simd fn merge_with_new_marks<E>(
   edit scratch: [u8],
   before: fn(Record, Record) -> Bool fails E,
 ) -> Int fails E {
+  spec prefix = format.prefix()
+  proved require runs.are_in(bytes, prefix),
+    are_marks_of(marks, bytes, prefix, runs.start, runs.end)
+  claim has_same_records(bytes, old bytes, prefix)
+  claim if succeeds {
+    is_rearranged(bytes, old bytes, prefix, runs.start, runs.end)
+  }
+
+  claim if succeeds { are_marks_of(marks, bytes, prefix, runs.start, runs.end) }
+  decreases (runs.end - runs.start, 1)
+
   var room = [u8(0); own_marks * mark_size]
+  proof packing.same_start(bytes[..runs.end], bytes, prefix, runs.end)
   count = walk_marks(bytes[..runs.end], runs.start, format, edit room)
+  proof part_of(room, 0, count * mark_size)
   edit own = room[..count * mark_size]
   moved = merge(edit bytes, runs, edit own, format, edit scratch, before, are_marks_new: true)
   align_marks(edit marks, runs.start, runs.end, own)
   moved
 }
 
-// Rotates the bytes between the cuts about `middle`, along with their marks.
+// Rotates the bytes between the cuts about the runs' middle, along with their marks.
 fn rotate_between(
   edit bytes: [u8],
   cuts: Cuts,
-  middle: Int,
+  runs: Runs,
   edit marks: [u8],
+  format: any Format,
   edit scratch: [u8],
 ) -> Int {
-  (left, right) = (middle - cuts.left, cuts.right - middle)
+  spec prefix = format.prefix()
+  spec split = cuts.left + (cuts.right - runs.middle)
+  proved require runs.are_in(bytes, prefix), cuts.divide(runs, bytes, prefix)
+  proved require are_marks_of(marks, bytes, prefix, runs.start, runs.end)
+  claim bytes == exchanged(old bytes, cuts.left, runs.middle, cuts.right)
+  claim is_rearranged(bytes, old bytes, prefix, cuts.left, cuts.right)
+  claim is_boundary(bytes, prefix, split), is_boundary(bytes, prefix, split + cuts.placed)
+  claim are_marks_of(marks, bytes, prefix, runs.start, runs.end)
+
+  (left, right) = (runs.middle - cuts.left, cuts.right - runs.middle)
   if left == 0 or right == 0 { return 0 }
-  edit crossing =
-    marks[mark_size * marks_before(marks, cuts.left)..mark_size * marks_before(marks, cuts.right)]
-  rotate_marks(edit crossing, marks_before(crossing, middle), right, left, edit scratch)
-  rotate(edit bytes[cuts.left..cuts.right], left, edit scratch)
+  first = mark_size * marks_before(marks, cuts.left)
+  last = mark_size * marks_before(marks, cuts.right)
+  prove is_window(marks, first, last, cuts.left, cuts.right)
+  proof part_of(marks, first, last)
+  edit crossing = marks[first..last]
+  rotate_marks(edit crossing, marks_before(crossing, runs.middle), right, left, edit scratch)
+  moved = rotate(edit bytes[cuts.left..cuts.right], left, edit scratch)
+  proof packing.rotation_keeps_records(bytes, old bytes, prefix, cuts.left, runs.middle, cuts.right)
+  prove are_marks_of(crossing, bytes, prefix, cuts.left, cuts.right)
+  proof window_followed(
+    marks,
+    old marks,
+    first,
+    last,
+    bytes,
+    old bytes,
+    prefix,
+    runs.start,
+    cuts.left,
+    cuts.right,
+    runs.end,
+  )
+  moved
 }
 
 // A search through one run. The records before `low` are below the cut, and `next` is the following
 // mark, or else the run's end.
 data Search { low: Int, next: Int, end: Int, index: Int }
 
+spec fn Search.is_in(self, start: Int, end: Int, bytes: [u8], prefix: Prefix) -> Bool {
+  start <= @low < @next <= @end == end
+    and 0 <= @index
+    and is_boundary(bytes, prefix, @low)
+    and is_boundary(bytes, prefix, @next)
+}
+
 inline fn Search.new(marks: [u8], index: Int, start: Int, end: Int) -> Search {
+  proved require 0 <= index, are_readable(marks)
+
   var search = Search { low: start, next: start, end, index }
   search.advance(marks)
   search
@@ -122,6 +230,10 @@ inline fn Search.new(marks: [u8], index: Int, start: Int, end: Int) -> Search {
 inline fn Search.has_mark(self) -> Bool { @next < @end }
 
 inline fn Search.advance(edit self, marks: [u8]) {
+  proved require 0 <= @index, are_readable(marks)
+  claim @low == old @next, @end == old @end, 0 <= @index
+  claim @next == @end or (@low < @next < @end and offsets(marks).has(@next))
+
   @low = @next
   while @index < mark_count(marks) and mark_at(marks, @index) <= @low { @index += 1 }
   @next = if @index < mark_count(marks) { min(mark_at(marks, @index), @end) } else { @end }
@@ -134,6 +246,8 @@ inline fn Search.finish<E>(
   format: any Format,
   is_low: fn(Record) -> Bool fails E,
 ) -> Int fails E {
+  proved require @is_in(@low, @end, bytes, format.prefix())
+
   end_of_low(bytes, format, @low, @next, is_low)
 }
 
@@ -149,9 +263,18 @@ fn find_cuts<E>(
   format: any Format,
   before: fn(Record, Record) -> Bool fails E,
 ) -> Cuts? fails E {
+  spec prefix = format.prefix()
+  proved require runs.are_in(bytes, prefix), runs.start < runs.middle < runs.end
+  proved require are_marks_of(marks, bytes, prefix, runs.start, runs.end)
+  claim if succeeds and result is some(cuts) { cuts.divide(runs, bytes, prefix) }
+
   var left = Search(marks, 0, runs.start, runs.middle)
   var right = Search(marks, marks_before(marks, runs.middle), runs.middle, runs.end)
   while left.has_mark() or right.has_mark() {
+    invariant left.is_in(runs.start, runs.middle, bytes, prefix)
+    invariant right.is_in(runs.middle, runs.end, bytes, prefix)
+    decreases 2 * runs.end - left.low - right.low
+
     // The second test keeps a huge record from being rotated past the right run a mark at a time.
     crossing = right.next - runs.middle
     is_far_enough = crossing >= runs.middle - left.next and 2 * crossing >= runs.middle - left.low
@@ -192,9 +315,18 @@ fn cut_unmarked<E>(
   format: any Format,
   before: fn(Record, Record) -> Bool fails E,
 ) -> Cuts fails E {
+  spec prefix = format.prefix()
+  proved require runs.are_in(bytes, prefix), runs.start <= last_mark < runs.middle < runs.end
+  proved require is_boundary(bytes, prefix, last_mark),
+    are_marks_of(marks, bytes, prefix, runs.start, runs.end)
+  claim if succeeds { result.divide(runs, bytes, prefix) }
+
   pivot = record_around(bytes, format, last_mark, last_mark + (runs.middle - last_mark) / 2)
   var right = Search(marks, marks_before(marks, runs.middle), runs.middle, runs.end)
   while right.has_mark() and before(record_at(bytes, format, right.next), pivot) {
+    invariant right.is_in(runs.middle, runs.end, bytes, prefix)
+    decreases runs.end - right.low
+
     right.advance(marks)
   }
 

@@ -23,3 +23,81 @@ pub proof fn same_offsets(a: [u8], a_first: Int, b: [u8], b_first: Int, count: I
     unfold offsets(b)
   }
 }
+
+// Whether bytes first..last of the list are just those of its marks that are in start..end.
+pub spec fn is_window(marks: [u8], first: Int, last: Int, start: Int, end: Int) -> Bool {
+  0 <= first <= last <= marks.size
+    and first % mark_size == 0
+    and last % mark_size == 0
+    and every i, offset in offsets(marks) {
+      if i < first / mark_size {
+        offset < start
+      } else if i < last / mark_size {
+        start <= offset < end
+      } else {
+        end <= offset
+      }
+    }
+}
+
+pub proof fn part_of(marks: [u8], first: Int, last: Int) {
+  require 0 <= first <= last <= marks.size, first % mark_size == 0, last % mark_size == 0
+  claim offsets(marks[first..last]) == offsets(marks)[first / mark_size..last / mark_size]
+
+  same_offsets(marks[first..last], 0, marks, first / mark_size, (last - first) / mark_size)
+}
+
+// A list whose only changes are in first..last.
+pub proof fn only_part_changed(marks: [u8], was: [u8], first: Int, last: Int) {
+  require 0 <= first <= last <= marks.size == was.size,
+    first % mark_size == 0,
+    last % mark_size == 0
+  require marks[..first] == was[..first], marks[last..] == was[last..]
+  claim every i, offset in offsets(marks) {
+    offset
+      == if first / mark_size <= i < last / mark_size {
+        offsets(marks[first..last])[i - first / mark_size]
+      } else {
+        offsets(was)[i]
+      }
+  }
+
+  part_of(marks, first, last)
+  same_offsets(marks, 0, was, 0, first / mark_size)
+  same_offsets(
+    marks,
+    last / mark_size,
+    was,
+    last / mark_size,
+    marks.size / mark_size - last / mark_size,
+  )
+}
+
+// If a window's marks follow a change to its bytes, all the marks are still in place.
+pub proof fn window_followed(
+  marks: [u8],
+  was_marks: [u8],
+  first: Int,
+  last: Int,
+  bytes: [u8],
+  was: [u8],
+  prefix: Prefix,
+  low: Int,
+  start: Int,
+  end: Int,
+  high: Int,
+) {
+  require are_marks_of(was_marks, was, prefix, low, high),
+    is_window(was_marks, first, last, start, end)
+  require low <= start <= end <= high, is_rearranged(bytes, was, prefix, start, end)
+  require marks.size == was_marks.size,
+    marks[..first] == was_marks[..first],
+    marks[last..] == was_marks[last..]
+  require are_marks_of(marks[first..last], bytes, prefix, start, end)
+  claim are_marks_of(marks, bytes, prefix, low, high), is_window(marks, first, last, start, end)
+  claim every i, offset in offsets(marks) {
+    first / mark_size <= i < last / mark_size or offset == offsets(was_marks)[i]
+  }
+
+  only_part_changed(marks, was_marks, first, last)
+}
