@@ -1,6 +1,12 @@
 // Sorts an index of records, whose entries are their offsets.
 
+must only panic explicitly
+
+import ./framing { Prefix }
+import ./packing { record_end }
 import ./records { Format, Record, record_at }
+
+part proofs/index_sort
 
 pub const entry_size = 4
 
@@ -13,6 +19,44 @@ const block_size = 64
 // It takes this many steps from each end before it looks again.
 const max_steps = 16
 
+// The entries of an index, as numbers.
+pub spec fn entries(index: [u8]) -> [Int] {
+  opaque
+
+  claim result.size == index.size / entry_size
+
+  range_list(0, index.size / entry_size)
+    .map(i => little_endian(index[i * entry_size..(i + 1) * entry_size]))
+}
+
+// Whether each entry is the offset of a record in `bytes`.
+pub spec fn is_index_of(index: [u8], bytes: [u8], prefix: Prefix) -> Bool {
+  index.size % entry_size == 0
+    and every entry in entries(index) { entry < record_end(bytes, prefix, entry) <= bytes.size }
+}
+
+// These two take an entry's position in bytes.
+pub inline fn entry_at(index: [u8], at: Int) -> u32 {
+  proved require 0 <= at <= index.size - entry_size, at % entry_size == 0
+  claim result == entries(index)[at / entry_size]
+
+  proof entry_is_loaded(index, at / entry_size)
+  index.load_le32(at)
+}
+
+pub inline fn set_entry(edit index: [u8], at: Int, entry: u32) {
+  proved require 0 <= at <= index.size - entry_size, at % entry_size == 0
+  claim entries(index) == entries(old index).with_item_at(at / entry_size, entry)
+
+  index.store_le32(at, entry)
+  prove every i in 0..entries(index).size {
+    entries(index)[i] == if i == at / entry_size { Int(entry) } else { entries(old index)[i] }
+  } by {
+    entry_is_loaded(index, i)
+    entry_is_loaded(old index, i)
+  }
+}
+
 // A stable merge sort, whose passes go back and forth between the index and the spare space.
 pub simd fn sort_index<E>(
   edit index: [u8],
@@ -21,14 +65,30 @@ pub simd fn sort_index<E>(
   format: any Format,
   before: fn(Record, Record) -> Bool fails E,
 ) fails E {
+  spec prefix = format.prefix()
   require index.size == spare.size
+  proved require is_index_of(index, bytes, prefix)
+  claim if succeeds { is_permutation(entries(index), entries(old index)) }
 
-  var width = group_size * entry_size
-  for start in 0..index.size by group_size * entry_size {
-    sort_group(edit index[start..min(start + width, index.size)], bytes, format, before)
+  var width = group_size * entry_size, start = 0
+  while start < index.size {
+    invariant 0 <= start <= index.size, start % entry_size == 0
+    invariant is_permutation(entries(index), entries(old index))
+
+    spec was = index
+    end = min(start + width, index.size)
+    proof three_parts(index, start, end)
+    sort_group(edit index[start..end], bytes, format, before)
+    proof three_parts(index, start, end)
+    prove index[..start] == was[..start], index[end..] == was[end..]
+    start = end
   }
 
   while width < index.size {
+    invariant width > 0, width % entry_size == 0
+    invariant is_permutation(entries(index), entries(old index))
+    decreases max(0, index.size - width)
+
     merge_pass(index, edit spare, width, bytes, format, before)
     if 2 * width >= index.size { return index.copy_from(spare) }
     merge_pass(spare, edit index, 2 * width, bytes, format, before)
@@ -44,33 +104,55 @@ inline fn sort_group<E>(
   format: any Format,
   before: fn(Record, Record) -> Bool fails E,
 ) fails E {
+  spec list = entries(old group)
+  proved require is_index_of(group, bytes, format.prefix()),
+    0 < group.size <= group_size * entry_size
+  claim if succeeds { is_permutation(entries(group), list) }
+
   count = group.size / entry_size
-  first = record_at(bytes, format, group.load_le32(0))
-  var entries = [u32(0); group_size], records = [first; group_size], places = [0; group_size]
+  first = record_at(bytes, format, entry_at(group, 0))
+  var offsets = [u32(0); group_size], records = [first; group_size], places = [0; group_size]
   for j in 0..group_size {
+    invariant j <= count
+    invariant every k in 0..j { offsets[k] == list[k] and 0 <= places[k] < j }
+
     if j == count { break }
-    entries[j] = group.load_le32(j * entry_size)
-    records[j] = record_at(bytes, format, entries[j])
+    offsets[j] = entry_at(group, j * entry_size)
+    records[j] = record_at(bytes, format, offsets[j])
     places[j] = j
     for i in 0..j {
-      is_before = Int(before(records[j], records[i]))
-      places[i] += is_before
-      places[j] -= is_before
+      invariant j - i <= places[j] <= j
+      invariant every k in 0..j { 0 <= places[k] < j + Int(k < i) }
+
+      is_lower = Int(before(records[j], records[i]))
+      places[i] += is_lower
+      places[j] -= is_lower
     }
   }
 
   // If `before` contradicts itself, two entries may have the same place.
   var taken = 0
   for j in 0..group_size {
+    invariant j <= count, 0 <= taken < 1 << count
+    invariant every k in 0..count { ((taken >> k) & 1 == 1) == places[..j].has(k) }
+
     if j == count { break }
+    proof one_more_bit(taken, places[j], count)
     taken |= 1 << places[j]
   }
 
+  proof all_bits(taken, count)
   if taken != (1 << count) - 1 { return }
+  proof each_place_once(places[..count])
   for j in 0..group_size {
+    invariant j <= count
+    invariant every k in 0..j { entries(group)[places[k]] == list[k] }
+
     if j == count { break }
-    group.store_le32(places[j] * entry_size, entries[j])
+    set_entry(edit group, places[j] * entry_size, offsets[j])
   }
+
+  proof scattered(entries(group), list, places[..count])
 }
 
 // Merges each pair of neighboring runs, which are `width` bytes long.
@@ -82,15 +164,33 @@ simd fn merge_pass<E>(
   format: any Format,
   before: fn(Record, Record) -> Bool fails E,
 ) fails E {
+  proved require is_index_of(from, bytes, format.prefix()), to.size == from.size
+  proved require 0 < width <= 1 << 58, width % entry_size == 0
+  claim if succeeds { is_permutation(entries(to), entries(from)) }
+
   var start = 0
   while start < from.size {
-    end = min(start + 2 * width, from.size)
-    merge_entries(from[start..end], min(width, end - start), edit to[start..end], (a, b) => {
-      before(record_at(bytes, format, a), record_at(bytes, format, b))
-    })
+    invariant 0 <= start <= from.size, start % entry_size == 0
+    invariant is_permutation(entries(to[..start]), entries(from[..start]))
+    decreases from.size - start
 
+    spec was = to
+    end = min(start + 2 * width, from.size)
+    proof three_parts(from, start, end)
+    merge_entries(
+      from[start..end],
+      min(width, end - start),
+      edit to[start..end],
+      bytes,
+      format,
+      before,
+    )
+    proof three_parts(to, start, end)
+    prove to[..start] == was[..start]
     start = end
   }
+
+  prove to[..start] == to, from[..start] == from
 }
 
 // Merges from both ends at once, since each comparison has to wait for the one before it and the
@@ -100,27 +200,49 @@ inline fn merge_entries<E>(
   from: [u8],
   middle: Size,
   edit to: [u8],
-  before: fn(u32, u32) -> Bool fails E,
+  bytes: [u8],
+  format: any Format,
+  before: fn(Record, Record) -> Bool fails E,
 ) fails E {
   require from.size == to.size, middle <= from.size
+  proved require is_index_of(from, bytes, format.prefix()), middle % entry_size == 0
+  claim if succeeds { is_permutation(entries(to), entries(from)) }
 
   var left = 0, left_end: Int = middle, right: Int = middle, right_end: Int = from.size
   var front = 0, back: Int = from.size
   loop {
+    invariant front <= back
+    invariant has_front(to, from, middle, left, right, front)
+    invariant has_back(to, from, middle, left_end, right_end, back)
+    decreases back - front
+
     shorter = min(left_end - left, right_end - right)
     if shorter <= 0 { break }
     last = block_size - entry_size
+    spec (was, was_front, was_back) = (to, front, back)
     if left_end - left > block_size
-        and not before(from.load_le32(right), from.load_le32(left + last)) {
+        and not is_before(
+          entry_at(from, right),
+          entry_at(from, left + last),
+          bytes,
+          format,
+          before,
+        ) {
       to[front..][..block_size].copy_from(from[left..][..block_size])
+      proof copied(to, was, front, from, left, block_size)
+      proof front_grew(to, was, from, middle, left, right, front, block_size, 0)
+      proof back_stayed(to, was, from, middle, left_end, right_end, back)
       left += block_size
       front += block_size
       continue
     }
 
     if right_end - right > block_size
-        and before(from.load_le32(right + last), from.load_le32(left)) {
+        and is_before(entry_at(from, right + last), entry_at(from, left), bytes, format, before) {
       to[front..][..block_size].copy_from(from[right..][..block_size])
+      proof copied(to, was, front, from, right, block_size)
+      proof front_grew(to, was, from, middle, left, right, front, 0, block_size)
+      proof back_stayed(to, was, from, middle, left_end, right_end, back)
       right += block_size
       front += block_size
       continue
@@ -128,48 +250,117 @@ inline fn merge_entries<E>(
 
     stop = front + min(shorter, max_steps * entry_size)
     while front < stop {
-      to.store_le32(front, take_first(from, edit left, edit right, before))
+      spec steps = stop - front
+
+      invariant was_front <= front <= stop, stop % entry_size == 0, stop + steps <= back
+      invariant left + steps <= middle,
+        right + steps <= from.size,
+        steps <= left_end,
+        middle + steps <= right_end
+      invariant has_front(to, from, middle, left, right, front)
+      invariant has_back(to, from, middle, left_end, right_end, back)
+      invariant back <= was_back
+      decreases stop - front
+
+      spec first = to
+      take_first(from, middle, edit left, edit right, edit to, front, bytes, format, before)
+      proof back_stayed(to, first, from, middle, left_end, right_end, back)
       front += entry_size
+      spec second = to
+      take_last(from, middle, edit left_end, edit right_end, edit to, back, bytes, format, before)
+      proof front_stayed(to, second, from, middle, left, right, front)
       back -= entry_size
-      to.store_le32(back, take_last(from, edit left_end, edit right_end, before))
     }
   }
 
   // If `before` contradicts itself, both ends may have taken one entry, and so lost another.
   if left > left_end or right > right_end { return to.copy_from(from) }
-  if front < back {
-    to[front..back].copy_from(
-      if left < left_end { from[left..left_end] } else { from[right..right_end] }
-    )
-  }
+  spec was = to
+  rest = if left < left_end { left } else { right }
+  if front < back { to[front..back].copy_from(from[rest..rest + (back - front)]) }
+  proof copied(to, was, front, from, rest, back - front)
+  proof front_grew(to, was, from, middle, left, right, front, left_end - left, right_end - right)
+  proof back_stayed(to, was, from, middle, left_end, right_end, back)
+  proof ends_met(to, from, middle, left_end, right_end, back)
 }
 
+inline fn is_before<E>(
+  a: u32,
+  b: u32,
+  bytes: [u8],
+  format: any Format,
+  before: fn(Record, Record) -> Bool fails E,
+) -> Bool fails E {
+  proved require a < record_end(bytes, format.prefix(), a) <= bytes.size
+  proved require b < record_end(bytes, format.prefix(), b) <= bytes.size
+
+  before(record_at(bytes, format, a), record_at(bytes, format, b))
+}
+
+// Writes the first entry that's left of the two runs at `front`.
 inline fn take_first<E>(
   from: [u8],
+  middle: Size,
   edit left: Int,
   edit right: Int,
-  before: fn(u32, u32) -> Bool fails E,
-) -> u32 fails E {
-  a = from.load_le32(left)
-  b = from.load_le32(right)
-  is_right = before(b, a)
+  edit to: [u8],
+  front: Int,
+  bytes: [u8],
+  format: any Format,
+  before: fn(Record, Record) -> Bool fails E,
+) fails E {
+  proved require is_index_of(from, bytes, format.prefix()), left < middle, right < from.size
+  proved require has_front(to, from, middle, left, right, front)
+  claim if succeeds {
+    old left <= left
+      and old right <= right
+      and has_front(to, from, middle, left, right, front + entry_size)
+  }
+
+  claim if succeeds {
+    every i, entry in entries(to) { i == front / entry_size or entry == entries(old to)[i] }
+  }
+
+  a = entry_at(from, left)
+  b = entry_at(from, right)
+  is_right = is_before(b, a, bytes, format, before)
   step = entry_size * Int(is_right)
+  set_entry(edit to, front, if is_right { b } else { a })
+  proof front_grew(to, old to, from, middle, left, right, front, entry_size - step, step)
   left += entry_size - step
   right += step
-  if is_right { b } else { a }
 }
 
+// Writes the last entry that's left of them just before `back`.
 inline fn take_last<E>(
   from: [u8],
+  middle: Size,
   edit left_end: Int,
   edit right_end: Int,
-  before: fn(u32, u32) -> Bool fails E,
-) -> u32 fails E {
-  a = from.load_le32(left_end - entry_size)
-  b = from.load_le32(right_end - entry_size)
-  is_left = before(b, a)
+  edit to: [u8],
+  back: Int,
+  bytes: [u8],
+  format: any Format,
+  before: fn(Record, Record) -> Bool fails E,
+) fails E {
+  proved require is_index_of(from, bytes, format.prefix()), 0 < left_end, middle < right_end
+  proved require has_back(to, from, middle, left_end, right_end, back)
+  claim if succeeds {
+    left_end <= old left_end
+      and right_end <= old right_end
+      and has_back(to, from, middle, left_end, right_end, back - entry_size)
+  }
+
+  claim if succeeds {
+    every i, entry in entries(to) { i == back / entry_size - 1 or entry == entries(old to)[i] }
+  }
+
+  a = entry_at(from, left_end - entry_size)
+  b = entry_at(from, right_end - entry_size)
+  is_left = is_before(b, a, bytes, format, before)
   step = entry_size * Int(is_left)
+  set_entry(edit to, back - entry_size, if is_left { a } else { b })
+  proof back_grew(to, old to, from, middle, left_end, right_end, back, step, entry_size - step)
   left_end -= step
   right_end -= entry_size - step
-  if is_left { a } else { b }
 }
