@@ -1,9 +1,7 @@
 // Sorts an index of records, whose entries are their offsets.
 
-must only panic explicitly
-
 import ./framing { Prefix }
-import ./packing { record_end }
+import ./packing { record_end, record_from }
 import ./records { Format, Record, record_at }
 
 part proofs/index_sort
@@ -33,6 +31,11 @@ pub spec fn entries(index: [u8]) -> [Int] {
 pub spec fn is_index_of(index: [u8], bytes: [u8], prefix: Prefix) -> Bool {
   index.size % entry_size == 0
     and every entry in entries(index) { entry < record_end(bytes, prefix, entry) <= bytes.size }
+}
+
+// The records that a list of entries names.
+pub spec fn indexed(list: [Int], bytes: [u8], prefix: Prefix) -> [[u8]] {
+  list.map(entry => record_from(bytes, prefix, entry))
 }
 
 // These two take an entry's position in bytes.

@@ -4,8 +4,6 @@
 // marks may be the same. They're set as the runs are made, travel with the bytes in a rotation, and
 // are set again as a short merge writes its records, so keeping them takes no walk of its own.
 
-must only panic explicitly
-
 import ./framing { Prefix }
 import ./packing { is_boundary, is_rearranged, is_whole }
 import ./records { Format, max_size, record_around }

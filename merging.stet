@@ -1,7 +1,5 @@
 // Merges two sorted runs of records that lie side by side.
 
-must only panic explicitly
-
 import ./framing { Prefix }
 import ./marks {
   align_marks, are_marks_of, are_readable, is_window, mark_at, mark_count, mark_size, marks_before,

@@ -42,6 +42,12 @@ pub spec fn record_end(bytes: [u8], prefix: Prefix, at: Int) -> Int {
   if 0 <= at <= bytes.size { at + first_size(bytes[at..], prefix) } else { at }
 }
 
+// The record at `at`, with its prefix, or nothing if it isn't all there.
+pub spec fn record_from(bytes: [u8], prefix: Prefix, at: Int) -> [u8] {
+  end = record_end(bytes, prefix, at)
+  if 0 <= at <= end <= bytes.size { bytes[at..end] } else { [] }
+}
+
 // Whether the bytes are whole records from end to end.
 pub spec fn is_whole(bytes: [u8], prefix: Prefix) -> Bool {
   opaque

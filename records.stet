@@ -1,7 +1,5 @@
 // Reads and copies records, in a buffer that has been validated.
 
-must only panic explicitly
-
 import leb128
 import ./framing { Prefix, prefetch_distance }
 import ./packing { first_size, is_boundary, is_whole, prefix_size, record_end }

@@ -9,6 +9,7 @@ pub module
 
 import ./byte_order { is_payload_less }
 import ./framing { is_first_problem, is_packed }
+import ./packing { has_same_records }
 import ./sorting
 
 pub type Prefix = framing.Prefix
@@ -19,9 +20,13 @@ pub inline fn sort(edit buffer: [u8], prefix: Prefix, edit scratch: [u8]) -> Int
   claim fails == (not is_packed(old buffer, prefix, 0))
   claim if fails { buffer == old buffer }
   claim if fails problem { is_first_problem(problem, old buffer, prefix) }
+  claim if is_packed(old buffer, prefix, 0) { has_same_records(buffer, old buffer, prefix) }
+  claim terminates
   claim never allocates
 
   framing.validate(buffer, prefix)
+  proof packing.packed_is_whole(buffer, prefix, 0)
+  prove buffer[0..] == buffer
   sorting.sort_records(edit buffer, prefix, edit scratch, (a, b) => is_payload_less(a, b))
 }
 
@@ -34,6 +39,8 @@ pub inline fn sort_by<K: Ordered, E>(
 ) -> Int fails Malformed | E {
   claim if not is_packed(old buffer, prefix, 0) { fails Malformed and buffer == old buffer }
   claim if fails Malformed(problem) { is_first_problem(problem, old buffer, prefix) }
+  claim if is_packed(old buffer, prefix, 0) { has_same_records(buffer, old buffer, prefix) }
+  claim terminates
 
   sort_with(edit buffer, prefix, edit scratch, (a, b) => key(a) < key(b))
 }
@@ -48,8 +55,12 @@ pub inline fn sort_with<E>(
 ) -> Int fails Malformed | E {
   claim if not is_packed(old buffer, prefix, 0) { fails Malformed and buffer == old buffer }
   claim if fails Malformed(problem) { is_first_problem(problem, old buffer, prefix) }
+  claim if is_packed(old buffer, prefix, 0) { has_same_records(buffer, old buffer, prefix) }
+  claim terminates
 
   framing.validate(buffer, prefix)
+  proof packing.packed_is_whole(buffer, prefix, 0)
+  prove buffer[0..] == buffer
   sorting.sort_records(
     edit buffer,
     prefix,

@@ -1,7 +1,5 @@
 // Moves two neighboring ranges of bytes past one another.
 
-must only panic explicitly
-
 // Long ranges are moved in rows of this many bytes, which the compiler keeps in vectors.
 const row_size = 64
 

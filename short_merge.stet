@@ -4,8 +4,6 @@
 // records are written straight into that gap. Whatever is still held goes back into the buffer
 // before any return, so a comparison that fails loses nothing.
 
-must only panic explicitly
-
 import ./framing { Prefix }
 import ./marks {
   Marker, are_in_place, are_marks_of, mark_at, mark_count, mark_size, offsets, same_offsets,

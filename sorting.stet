@@ -1,8 +1,11 @@
 // The merge sort itself, on a buffer that has been validated.
 
 import ./framing { Prefix, prefetch_distance }
-import ./marks { Marker, mark_count, mark_size, spread_marks }
+import ./marks {
+  Marker, are_in_place, mark_count, mark_size, offsets, only_part_changed, part_of, spread_marks,
+}
 import ./merging { merge }
+import ./packing { has_same_records, is_boundary, is_rearranged, is_whole }
 import ./records { Be16, Be32, Byte, Format, Le16, Le32, Record, Varint, record_at }
 import ./short_merge { Runs }
 import ./stretch { sort_stretch, stretch_limit }
@@ -25,6 +28,50 @@ data Run { start: Int, end: Int, marks_start: Int, marker: Marker }
 
 fn Run.center(self) -> Int { @start + (@end - @start) / 2 }
 
+// Whether the run is between records, is only empty at the end, and has its marks in place.
+spec fn Run.is_in(self, bytes: [u8], marks: [u8], prefix: Prefix) -> Bool {
+  is_whole(bytes, prefix)
+    and is_boundary(bytes, prefix, @start)
+    and is_boundary(bytes, prefix, @end)
+    and (@start < @end or @start == @end == bytes.size)
+    and @marker.fits(marks)
+    and @marker.end == bytes.size
+    and @marks_start % mark_size == 0
+    and are_in_place(
+      offsets(marks),
+      @marks_start / mark_size,
+      @marker.index,
+      bytes,
+      prefix,
+      @start,
+      @end,
+    )
+}
+
+// Whether this run comes after `was`, with its marks in place for the bytes between the two.
+spec fn Run.follows(
+  self,
+  bytes: [u8],
+  marks: [u8],
+  was: Run,
+  old_marks: [u8],
+  prefix: Prefix,
+) -> Bool {
+  @is_in(bytes, marks, prefix)
+    and was.start <= @start
+    and marks.size == old_marks.size
+    and are_in_place(
+      offsets(marks),
+      was.marks_start / mark_size,
+      @marks_start / mark_size,
+      bytes,
+      prefix,
+      was.start,
+      @start,
+    )
+    and every i in 0..was.marks_start / mark_size { offsets(marks)[i] == offsets(old_marks)[i] }
+}
+
 // Sorts all the records, and returns how many bytes it copied. Since it's inlined, a caller whose
 // prefix is a constant gets only the code for that one.
 pub inline fn sort_records<E>(
@@ -33,6 +80,9 @@ pub inline fn sort_records<E>(
   edit scratch: [u8],
   before: fn(Record, Record) -> Bool fails E,
 ) -> Int fails E {
+  proved require is_whole(buffer, prefix)
+  claim has_same_records(buffer, old buffer, prefix)
+
   match prefix {
     :byte => sort_in_format(edit buffer, Byte {}, edit scratch, before)
     :le16 => sort_in_format(edit buffer, Le16 {}, edit scratch, before)
@@ -49,6 +99,9 @@ fn sort_in_format<E>(
   edit scratch: [u8],
   before: fn(Record, Record) -> Bool fails E,
 ) -> Int fails E {
+  proved require is_whole(bytes, format.prefix())
+  claim has_same_records(bytes, old bytes, format.prefix())
+
   var spare = [u8(0); spare_size]
   share = min(scratch.size / marks_share, mark_size * min(bytes.size / min_mark_spacing, max_marks))
   if scratch.size < spare_size {
@@ -67,6 +120,9 @@ fn sort_with_room<E>(
   edit scratch: [u8],
   before: fn(Record, Record) -> Bool fails E,
 ) -> Int fails E {
+  proved require is_whole(bytes, format.prefix())
+  claim has_same_records(bytes, old bytes, format.prefix())
+
   edit marks = room[..mark_size * min(mark_count(room), bytes.size / min_mark_spacing)]
   spread_marks(edit marks, bytes.size)
   var run = Run { start: 0, end: 0, marks_start: 0, marker: Marker(marks, 0, bytes.size) }
@@ -88,6 +144,23 @@ fn sort_span<E>(
   edit scratch: [u8],
   before: fn(Record, Record) -> Bool fails E,
 ) -> Int fails E {
+  spec prefix = format.prefix()
+  proved require run.is_in(bytes, marks, prefix),
+    0 <= low <= run.center(),
+    low <= high <= bytes.size
+  claim has_same_records(bytes, old bytes, prefix)
+  claim if succeeds {
+    is_rearranged(bytes, old bytes, prefix, old run.start, run.end)
+  }
+
+  claim if succeeds {
+    run.follows(bytes, marks, old run, old marks, prefix)
+      and high <= run.center()
+      and old run.end <= run.end
+  }
+
+  decreases high - low
+
   if run.center() >= high { return 0 }
   if run.end >= high {
     return make_next_run(edit bytes, edit run, edit marks, format, edit scratch, before)
@@ -95,13 +168,13 @@ fn sort_span<E>(
 
   (start, marks_start) = (run.start, run.marks_start)
   half = low + (high - low) / 2
-
-  // allow(may-not-terminate): Each span is half of this one, and a span of one byte isn't split.
   var moved = sort_span(edit bytes, edit run, low, half, edit marks, format, edit scratch, before)
   middle = run.start
   moved += sort_span(edit bytes, edit run, half, high, edit marks, format, edit scratch, before)
   runs = Runs { start, middle, end: run.start }
-  moved + merge(
+  spec unmerged_marks = marks
+  proof part_of(marks, marks_start, run.marks_start)
+  moved += merge(
     edit bytes,
     runs,
     edit marks[marks_start..run.marks_start],
@@ -109,6 +182,9 @@ fn sort_span<E>(
     edit scratch,
     before,
   )
+
+  proof only_part_changed(marks, unmerged_marks, marks_start, run.marks_start)
+  moved
 }
 
 // Moves `run` on to the next one, and returns how many bytes it copied. That's the records that are
@@ -122,6 +198,22 @@ fn make_next_run<E>(
   edit scratch: [u8],
   before: fn(Record, Record) -> Bool fails E,
 ) -> Int fails E {
+  spec prefix = format.prefix()
+  proved require is_whole(bytes, prefix), is_boundary(bytes, prefix, run.end)
+  proved require run.marker.fits(marks), run.marker.end == bytes.size
+  claim has_same_records(bytes, old bytes, prefix)
+  claim if succeeds {
+    is_rearranged(bytes, old bytes, prefix, run.start, run.end) and run.is_in(bytes, marks, prefix)
+  }
+
+  claim if succeeds {
+    run.start == old run.end and run.marks_start == mark_size * old run.marker.index
+  }
+
+  claim if succeeds {
+    every i in 0..old run.marker.index { offsets(marks)[i] == offsets(old marks)[i] }
+  }
+
   start = run.end
   var marker = run.marker
   end = end_of_order(bytes, start, edit marker, edit marks, format, before)
@@ -157,9 +249,29 @@ fn end_of_order<E>(
   format: any Format,
   before: fn(Record, Record) -> Bool fails E,
 ) -> Int fails E {
+  spec prefix = format.prefix()
+  proved require is_whole(bytes, prefix), is_boundary(bytes, prefix, start)
+  proved require marker.fits(marks), marker.end == bytes.size
+  claim if succeeds {
+    is_boundary(bytes, prefix, result) and (start < result or start == result == bytes.size)
+  }
+
+  claim if succeeds {
+    marker.has_set(marks, old marker, old marks, start, result - 1)
+  }
+
+  claim if succeeds { marker.has_set_boundaries(marks, old marker, bytes, prefix) }
+
   if start == bytes.size { return start }
   var last = record_at(bytes, format, start)
   loop {
+    invariant last.is_at(bytes, prefix, last.start),
+      start <= last.start,
+      is_boundary(bytes, prefix, last.start)
+    invariant marker.has_set(marks, old marker, old marks, start, last.start)
+    invariant marker.has_set_boundaries(marks, old marker, bytes, prefix)
+    decreases bytes.size - last.start
+
     marker.reach(edit marks, last.start)
     if last.end() == bytes.size { break }
     bytes.prefetch(last.end() + prefetch_distance)

@@ -3,9 +3,10 @@
 // The index has each record's offset, and comes first in the scratch area. The space after it is
 // used to merge the index, and then to gather the records in their new order.
 
-import ./framing { prefetch_distance }
-import ./index_sort { entry_size, sort_index }
-import ./marks { Marker }
+import ./framing { Prefix, prefetch_distance }
+import ./index_sort { entries, entry_at, entry_size, indexed, is_index_of, set_entry, sort_index }
+import ./marks { Marker, offsets }
+import ./packing { has_same_records, is_boundary, is_rearranged, is_whole, record_from, records_in }
 import ./records { Format, Record, copy_record, record_at }
 
 // A longer stretch would fall out of the cache. This also keeps its offsets within 32 bits.
@@ -25,21 +26,56 @@ pub fn sort_stretch<E>(
   edit scratch: [u8],
   before: fn(Record, Record) -> Bool fails E,
 ) -> Int? fails E {
+  spec prefix = format.prefix()
+  proved require is_whole(buffer, prefix), is_boundary(buffer, prefix, start), 0 <= in_order
+  proved require marker.fits(marks), marker.end == buffer.size
+  claim has_same_records(buffer, old buffer, prefix)
+  claim if succeeds {
+    if result is some(size) {
+      in_order < size
+        and is_boundary(buffer, prefix, start + size)
+        and is_rearranged(buffer, old buffer, prefix, start, start + size)
+        and marker.has_set(marks, old marker, old marks, start, start + size - 1)
+        and marker.has_set_boundaries(marks, old marker, buffer, prefix)
+    } else {
+      buffer == old buffer and marks == old marks and identical(marker, old marker)
+    }
+  }
+
+  proof packing.between(buffer, prefix, start, buffer.size)
   edit bytes = buffer[start..]
+  spec was = bytes
   limit = stretch_limit(scratch.size)
   var size = 0, index_size = 0
   while size < bytes.size {
+    spec list = entries(scratch)[..index_size / entry_size]
+
+    invariant 0 <= index_size,
+      index_size % entry_size == 0,
+      index_size + max(index_size, size) <= limit
+    invariant is_boundary(bytes, prefix, size), is_whole(bytes[..size], prefix)
+    invariant every entry in list { entry < packing.record_end(bytes, prefix, entry) <= size }
+    invariant indexed(list, bytes, prefix) == records_in(bytes[..size], prefix)
+    invariant list.sum(entry => record_from(bytes, prefix, entry).size) == size
+    decreases bytes.size - size
+
     bytes.prefetch(size + prefetch_distance)
     end = record_at(bytes, format, size).end()
     next_index_size = index_size + entry_size
     if next_index_size + max(next_index_size, end) > limit { break }
-    scratch.store_le32(index_size, u32(size))
+    spec earlier = entries(scratch)[..index_size / entry_size]
+    set_entry(edit scratch, index_size, u32(size))
+    prove entries(scratch)[..next_index_size / entry_size] == earlier + [size]
+    proof packing.one_more(bytes[..size], bytes, prefix, size)
+    prove bytes[..end] == bytes[..size] + record_from(bytes, prefix, size)
     index_size = next_index_size
     size = end
   }
 
   if size <= in_order { return none }
 
+  proof index_sort.part_of(scratch, 0, index_size)
+  spec unsorted = entries(scratch[..index_size])
   sort_index(
     edit scratch[..index_size],
     edit scratch[index_size..][..index_size],
@@ -48,23 +84,74 @@ pub fn sort_stretch<E>(
     before,
   )
 
+  spec sorted = entries(scratch[..index_size])
+  proof permutation_sum(sorted, unsorted, entry => record_from(bytes, prefix, entry).size)
+  proof permutation_map(sorted, unsorted, entry => record_from(bytes, prefix, entry))
   gather(
     bytes,
     format,
     scratch[..index_size],
     edit scratch[index_size..],
-    offset => marker.reach(edit marks, start + offset),
+    start,
+    edit marker,
+    edit marks,
   )
+  spec gathered = scratch[index_size..][..size]
   bytes[..size].copy_from(scratch[index_size..][..size])
+  prove has_same_records(gathered, was[..size], prefix) by {
+    unfold has_same_records(gathered, was[..size], prefix)
+  }
+
+  prove buffer[start..start + size] == gathered, (old buffer)[start..start + size] == was[..size]
+  proof packing.replaced(buffer, old buffer, prefix, start, start + size)
+  proof packing.moved_boundaries(buffer, gathered, prefix, start, 0, size)
   size
 }
 
-simd fn gather(bytes: [u8], format: any Format, index: [u8], edit to: [u8], note_start: fn(Int)) {
+// Copies the records to `to` in the index's order, and marks them as if `to` began at `start`.
+simd fn gather(
+  bytes: [u8],
+  format: any Format,
+  index: [u8],
+  edit to: [u8],
+  start: Int,
+  edit marker: Marker,
+  edit marks: [u8],
+) {
+  spec prefix = format.prefix()
+  spec list = entries(index)
+  spec size = list.sum(entry => record_from(bytes, prefix, entry).size)
+  proved require is_index_of(index, bytes, prefix), 0 <= size <= to.size
+  proved require marker.fits(marks), 0 <= start, start + size <= marker.end
+  claim is_whole(to[..size], prefix), records_in(to[..size], prefix) == indexed(list, bytes, prefix)
+  claim marker.has_set(marks, old marker, old marks, start, start + size - 1)
+  claim every i in old marker.index..marker.index {
+    is_boundary(to[..size], prefix, offsets(marks)[i] - start)
+  }
+
   var filled = 0
-  for at in 0..index.size by entry_size {
-    record = record_at(bytes, format, index.load_le32(at))
-    note_start(filled)
+  for done in 0..index.size / entry_size {
+    invariant 0 <= filled <= size,
+      filled == list[..done].sum(entry => record_from(bytes, prefix, entry).size)
+    invariant is_whole(to[..filled], prefix),
+      records_in(to[..filled], prefix) == indexed(list[..done], bytes, prefix)
+    invariant marker.has_set(marks, old marker, old marks, start, start + filled - 1)
+    invariant every i in old marker.index..marker.index {
+      is_boundary(to[..filled], prefix, offsets(marks)[i] - start)
+    }
+
+    record = record_at(bytes, format, entry_at(index, done * entry_size))
+    prove list == list[..done] + [list[done]] + list[done + 1..]
+    prove filled + record.size() <= size
+    marker.reach(edit marks, start + filled)
+    spec was = to[..filled]
     copy_record(bytes[record.start..], edit to[filled..], record.size())
     filled += record.size()
+    prove to[..filled] == was + record_from(bytes, prefix, record.start),
+      list[..done + 1] == list[..done] + [list[done]]
+    proof packing.one_more(was, bytes, prefix, record.start)
+    proof packing.same_start(to[..filled], was, prefix, was.size)
   }
+
+  prove list[..list.size] == list
 }

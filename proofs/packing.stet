@@ -278,3 +278,30 @@ pub proof fn rotation_keeps_records(
   prove is_boundary(now, prefix, start + (end - middle))
   moved_boundaries(now, was, prefix, start + (end - middle), start, middle - start)
 }
+
+// A record that's all there is whole by itself.
+pub proof fn one_record(bytes: [u8], prefix: Prefix, at: Int) {
+  spec record = record_from(bytes, prefix, at)
+
+  require at < record_end(bytes, prefix, at) <= bytes.size
+
+  claim 0 <= at, is_whole(record, prefix), records_in(record, prefix) == [record]
+  claim prefix_size(record, prefix) == prefix_size(bytes[at..], prefix)
+
+  unfold record_end(bytes, prefix, at)
+  first_record(bytes[at..], prefix)
+  prove bytes[at..][..record.size] == record
+}
+
+// Adding a record to whole ones.
+pub proof fn one_more(whole: [u8], bytes: [u8], prefix: Prefix, at: Int) {
+  spec record = record_from(bytes, prefix, at)
+
+  require is_whole(whole, prefix), at < record_end(bytes, prefix, at) <= bytes.size
+
+  claim is_whole(whole + record, prefix),
+    records_in(whole + record, prefix) == records_in(whole, prefix) + [record]
+
+  one_record(bytes, prefix, at)
+  joined(whole, record, prefix)
+}
