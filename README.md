@@ -24,7 +24,7 @@ That prints `apple is first, and 30 bytes were moved`. demo/main.stet sorts by a
 | `sort_with(edit buffer, prefix, edit scratch, before)` | `before(a, b)`, which says whether payload a goes strictly before b |
 
 - **`prefix`** is `:byte`, `:le16`, `:be16`, `:le32`, `:be32` or `:varint` (LEB128). A length counts the payload alone, and may be 0.
-- **`scratch`** may be any size, and is overwritten. Below 256 bytes, the sort works in 256 bytes of stack instead. Its other use of the stack grows with the logarithm of the buffer's size.
+- **`scratch`** may be any size, and is overwritten. Below 256 bytes, the sort works in 256 bytes of stack instead. Its other use of the stack grows with the logarithm of the buffer's size, and stayed under 2 KiB plus 384 bytes for each doubling past 1 KiB in the shapes that are measured.
 - **The result** is the number of bytes moved. Every copy counts, so a byte that goes to the scratch area and back counts twice. It's 0 just when the buffer was sorted already.
 - **A damaged buffer** fails with `Malformed` before anything is compared or moved. That's `:overrun(offset)` if a length runs past the end, or `:bad_prefix(offset)` if it can't be read. The offset is where that record starts.
 - **If `key` or `before` fails,** so does the sort, with the same failure. The buffer then has all of its records, in no particular order. The same goes for the buffer if `before` contradicts itself.
@@ -63,15 +63,23 @@ The sorts in the first row use under 4 KiB of stack. And this is 64 MiB of recor
 To measure your own machine, run `stet build bench/messages.stet -o tmp/messages && tmp/messages 5` for the first table, and `stet build bench/main.stet -o tmp/bench && tmp/bench 64` for the second.
 
 ## What's proved
-- `sort` fails just when the buffer isn't whole records from end to end, and then the buffer is unchanged.
-- `sort_by` and `sort_with` also fail on such a buffer, and leave it unchanged. That's proved for the keys and comparisons that this project passes them.
-- The check of the lengths always ends, and no bytes can make it panic.
-- `sort` never allocates. The other two run the same sort, with your function as its comparison.
+- **No record is lost.** Given whole records, each of the three sorts leaves a buffer of the same length with the same records, byte for byte. That holds for any prefix and scratch area, and even if your key or comparison fails or contradicts itself. It says nothing of a call that panics.
+- **Every sort ends,** as long as your key or comparison does.
+- **A damaged buffer is refused and left unchanged.** The failure has the right case, and the offset of the first bad record. `sort` fails on no other buffer.
+- The sort reads each length just as the check did, and only reads one where a record starts.
+- No bytes can make the check of the lengths panic.
+- A rotation exchanges exactly its two ranges.
+- `sort` never allocates. Nor do `sort_by` and `sort_with` with the keys in bench/stack.stet, which run the same code as yours would.
+
+packing.stet defines "whole records" and "the same records" for these claims, and the lemmas are in proofs/. The proofs are checked again for each prefix and each comparison in the project, so a first `stet prove` is slow.
 
 ## What's only tested
-The sorting itself isn't proved, and its indexes and sums are checked at run time.
-- The order, the order of ties and each record's bytes are compared with sorting a list, for every prefix, for scratch areas from none upward, and for records far larger than those. test/large.sh and test/messages.sh do so on up to 32 MiB, in an optimized build.
+- **The order and the order of ties** are compared with sorting a list, for every prefix, for scratch areas from none upward, and for records far larger than those. test/large.sh and test/messages.sh do so on up to 32 MiB, in an optimized build.
 - `sort` compares 32 bytes at a time (byte_order.stet), which is checked against comparing two slices.
-- A comparison that fails or answers at random loses no record.
-- The count of bytes moved matches cases worked by hand, and is never below the number of bytes that changed.
-- A failure has the right case and offset, wherever the buffer is cut.
+- **The count of bytes moved** matches cases worked by hand, is 0 just for a sorted buffer, and is never below the number of bytes that changed.
+- **The bound on moves.** test/lopsided.sh allows log²(buffer ÷ scratch) + 16 moves a byte, on random keys and on 600 random mixes of tiny and huge records. A record of up to 32 MiB that goes after all the others is allowed 2.
+- **The stack.** test/stack.sh measures it from C, on buffers of up to 35 MiB. It's skipped if there's no C compiler.
+- Your own failure reaches you, and nothing is compared in a damaged buffer.
+
+## What's checked at run time
+The sort's indexes and sums keep their guards, which `stet add` counts. It isn't proved that none of them can fail, so a bug there would be a panic.
