@@ -166,7 +166,8 @@ fn merge_holding_left<E>(
   scratch[..size].copy_from(bytes[runs.start..runs.middle])
   var at = Cursor { held: 0, next: runs.middle }
   spec held = scratch[..size]
-  proof left_is_held(bytes, held, runs, prefix)
+  spec fill = Fill { bytes, first: at, end: runs.end, held, stop: size, marker, marks, prefix }
+  proof left_is_held(fill, runs)
   fill_gap(
     edit bytes,
     edit at,
@@ -180,7 +181,7 @@ fn merge_holding_left<E>(
   ) catch failure {
     spec filled = bytes
     bytes[at.next - (size - at.held)..at.next].copy_from(scratch[at.held..size])
-    proof left_is_back(bytes, filled, old bytes, held, at.held, at.next, runs, prefix)
+    proof left_is_back(fill, bytes, filled, at.held, at.next, runs)
     fail failure
   }
 
@@ -188,7 +189,8 @@ fn merge_holding_left<E>(
   moved = size + (at.next - runs.start)
   runs = Runs { start: at.next - (size - at.held), middle: at.next, end: runs.end }
   bytes[runs.start..runs.middle].copy_from(scratch[at.held..size])
-  proof left_is_back(bytes, filled, old bytes, held, at.held, at.next, old runs, prefix)
+  proof left_is_back(fill, bytes, filled, at.held, at.next, old runs)
+  proof unfold fill.is_marked(filled, at.held, at.next, marker, marks)
   moved
 }
 
@@ -251,6 +253,18 @@ fn merge_holding_right<E>(
     // Stopping short of the batch's end keeps the gap wide enough for the fast copy, and never
     // leaves half of a prefix to be read.
     stop = if left_end == runs.end { size } else { size - short_size }
+    spec fill = Fill {
+      bytes,
+      first: at,
+      end: left_end,
+      held: scratch[..size],
+      stop,
+      marker,
+      marks,
+      prefix,
+    }
+
+    prove fill.can_start() by { unfold fill.can_start() }
     fill_gap(
       edit bytes,
       edit at,
@@ -262,10 +276,13 @@ fn merge_holding_right<E>(
       format,
       before,
     ) catch failure {
+      proof unfold fill.has_reached(bytes, at.held, at.next)
       _ = put_back(edit bytes, at.next, left_end, scratch[..size], at.held)
       fail failure
     }
 
+    proof unfold fill.has_reached(bytes, at.held, at.next)
+    proof unfold fill.is_marked(bytes, at.held, at.next, marker, marks)
     if at.next == left_end or left_end == runs.end or at.held == 0 { break }
   }
 
@@ -304,42 +321,28 @@ simd fn fill_gap<E>(
   is_held_first: fn(Record, Record) -> Bool fails E,
 ) fails E {
   spec prefix = format.prefix()
-  spec start = old at.next - (held.size - old at.held)
-  spec first = closed(old bytes, held, old at.held, old at.next, end)
-  proved require is_gap(bytes, held, at.held, at.next, end, prefix)
-  proved require stop + short_size <= held.size
-    or (stop == held.size and is_boundary(first, prefix, end))
-  proved require marker.fits(marks), end <= marker.end
-  claim has_filled(bytes, at.held, at.next, old bytes, old at, held, end, prefix)
-  claim if succeeds {
-    marker.has_set(marks, old marker, old marks, start, at.next - (held.size - at.held))
+  spec fill = Fill {
+    bytes: old bytes,
+    first: old at,
+    end,
+    held,
+    stop,
+    marker: old marker,
+    marks: old marks,
+    prefix,
   }
 
-  claim if succeeds {
-    marker.has_set_boundaries(marks, old marker, closed(bytes, held, at.held, at.next, end), prefix)
-  }
+  proved require fill.can_start()
+  claim fill.has_reached(bytes, at.held, at.next)
+  claim if succeeds { fill.is_marked(bytes, at.held, at.next, marker, marks) }
+  claim if succeeds { fill.has_stopped(bytes, at.held, at.next) }
 
-  claim if succeeds {
-    at.held >= stop
-      or at.next == end
-      or record_end(closed(bytes, held, at.held, at.next, end), prefix, end - (held.size - at.held))
-        > end
-  }
-
-  claim if old at.held < stop and old at.next < end { at.held < held.size or at.next < end }
-
+  proof fill_started(fill)
   fast_stop = min(stop, held.size - short_size + 1)
   fast_end = min(end, bytes.size - short_size + 1)
   loop {
-    invariant has_filled(bytes, at.held, at.next, old bytes, old at, held, end, prefix)
-    invariant marker.has_set(marks, old marker, old marks, start, at.next - (held.size - at.held))
-    invariant marker.has_set_boundaries(
-      marks,
-      old marker,
-      closed(bytes, held, at.held, at.next, end),
-      prefix,
-    )
-    invariant if old at.held < stop and old at.next < end { at.held < held.size or at.next < end }
+    invariant fill.has_reached(bytes, at.held, at.next)
+    invariant fill.is_marked(bytes, at.held, at.next, marker, marks)
     decreases (
       held.size - at.held + end - at.next,
       Int(marker.due <= at.next - (held.size - at.held)),
@@ -351,14 +354,8 @@ simd fn fill_gap<E>(
     var from_held: Size = at.held, next: Size = at.next
     while from_held < fast_stop and next < fast_end {
       invariant at.held <= from_held and at.next <= next
-      invariant has_filled(bytes, from_held, next, old bytes, old at, held, end, prefix)
-      invariant marker.has_set_boundaries(
-        marks,
-        old marker,
-        closed(bytes, held, from_held, next, end),
-        prefix,
-      )
-      invariant if old at.held < stop and old at.next < end { from_held < held.size or next < end }
+      invariant fill.has_reached(bytes, from_held, next)
+      invariant fill.is_marked(bytes, from_held, next, marker, marks)
       decreases held.size - from_held + end - next
 
       to = next - (held.size - from_held)
@@ -370,34 +367,25 @@ simd fn fill_gap<E>(
         fail failure
       }
 
-      spec (was, was_held, was_next) = (bytes, from_held, next)
-      proof window_has_record(held, from_held, prefix)
-      proof window_has_record(bytes, next, prefix)
-      proof next_is_readable(bytes, held, from_held, next, end, prefix)
+      spec (was, was_held, was_next, sizes) = (bytes, from_held, next, (a.size(), b.size()))
       source = if is_held { a.source } else { b.source }
       from_held = if is_held { from_held + a.size() } else { from_held }
       next = if is_held { next } else { next + b.size() }
-      var row = [u8(0); short_size]
-      for k in 0..short_size { row[k] = source[k] }
-      edit target = bytes[to..][..short_size]
-      for k in 0..short_size { target[k] = row[k] }
-      proof if is_held {
-        took_held(bytes, was, was_held, next, old bytes, old at, held, end, prefix)
-      } else {
-        took_next(bytes, was, from_held, was_next, old bytes, old at, held, end, prefix)
-      }
+      store_row(edit bytes, to, load_row(source))
+      proof took_short(fill, bytes, was, was_held, was_next, marker, marks, sizes, is_held)
     }
 
     at = Cursor { held: from_held, next }
     if at.held >= stop or at.next >= end { return }
     to = at.next - (held.size - at.held)
     if to >= due {
+      spec (was_marker, was_marks) = (marker, marks)
       marker.reach(edit marks, to)
+      proof marked_gap(fill, bytes, at.held, at.next, marker, marks, was_marker, was_marks)
       continue
     }
 
-    proof held_is_readable(bytes, held, at.held, at.next, end, prefix)
-    proof next_is_readable(bytes, held, at.held, at.next, end, prefix)
+    proof both_are_readable(fill, bytes, at.held, at.next)
     (body, length) = format.read(held, at.held)
     if body + length > held.size { return }
     a = record_at(held, format, at.held)
@@ -405,13 +393,30 @@ simd fn fill_gap<E>(
     spec was = bytes
     if is_held_first(a, b) {
       bytes[to..to + a.size()].copy_from(held[at.held..a.end()])
-      proof took_held(bytes, was, at.held, at.next, old bytes, old at, held, end, prefix)
+      proof took_held(fill, bytes, was, at.held, at.next, marker, marks)
       at.held += a.size()
     } else {
       size = b.size()
       bytes.copy_items(at.next, to, size)
-      proof took_next(bytes, was, at.held, at.next, old bytes, old at, held, end, prefix)
+      proof took_next(fill, bytes, was, at.held, at.next, marker, marks)
       at.next += size
     }
   }
+}
+
+inline fn load_row(source: [u8]) -> [u8; short_size] {
+  require source.size == short_size
+  claim result[..] == source
+
+  var row = [u8(0); short_size]
+  for k in 0..short_size { row[k] = source[k] }
+  row
+}
+
+inline fn store_row(edit bytes: [u8], to: Int, row: [u8; short_size]) {
+  require 0 <= to <= bytes.size - short_size
+  claim bytes == overwritten(old bytes, to, row)
+
+  edit target = bytes[to..][..short_size]
+  for k in 0..short_size { target[k] = row[k] }
 }

@@ -22,37 +22,6 @@ spec fn is_gap(bytes: [u8], held: [u8], from: Int, next: Int, end: Int, prefix: 
     and is_boundary(whole, prefix, end - (held.size - from))
 }
 
-// Whether the merge has come from `first` to `from` and `next`, by taking whole records.
-spec fn has_filled(
-  bytes: [u8],
-  from: Int,
-  next: Int,
-  old_bytes: [u8],
-  first: Cursor,
-  held: [u8],
-  end: Int,
-  prefix: Prefix,
-) -> Bool {
-  is_gap(bytes, held, from, next, end, prefix)
-    and has_room(old_bytes, held, first.held, first.next, end)
-    and first.held <= from
-    and first.next <= next
-    and bytes.size == old_bytes.size
-    and bytes[next..] == old_bytes[next..]
-    and is_whole(old_bytes[first.next..next], prefix)
-    and is_rearranged(
-      closed(bytes, held, from, next, end),
-      closed(old_bytes, held, first.held, first.next, end),
-      prefix,
-      first.next - (held.size - first.held),
-      end - (held.size - from),
-    )
-    and (first.held < from
-      or first.next < next
-      or closed(bytes, held, from, next, end)
-        == closed(old_bytes, held, first.held, first.next, end))
-}
-
 proof fn window_has_record(bytes: [u8], at: Int, prefix: Prefix) {
   spec window = bytes[at..][..short_size]
 
@@ -101,124 +70,283 @@ proof fn held_is_readable(bytes: [u8], held: [u8], from: Int, next: Int, end: In
   packing.same_prefix(whole[middle..], held[from..], prefix)
 }
 
+spec fn overwritten(bytes: [u8], at: Int, row: [u8]) -> [u8] {
+  require 0 <= at <= bytes.size - row.size
+
+  bytes[..at] + row + bytes[at + row.size..]
+}
+
+// What fill_gap was called with. It's proved again for each prefix and comparison, so its own proof
+// only passes these opaque facts from one lemma to the next.
+spec data Fill {
+  bytes: [u8],
+  first: Cursor,
+  end: Int,
+  held: [u8],
+  stop: Int,
+  marker: Marker,
+  marks: [u8],
+  prefix: Prefix,
+}
+
+// Where the gap begins.
+spec fn Fill.to(self, from: Int, next: Int) -> Int { next - (@held.size - from) }
+
+spec fn Fill.closed(self, bytes: [u8], from: Int, next: Int) -> [u8] {
+  if has_room(bytes, @held, from, next, @end) { closed(bytes, @held, from, next, @end) } else { [] }
+}
+
+spec fn Fill.can_start(self) -> Bool {
+  opaque
+
+  claim if result { @stop <= @held.size and @end <= @marker.end }
+
+  is_gap(@bytes, @held, @first.held, @first.next, @end, @prefix)
+    and (@stop + short_size <= @held.size
+      or (@stop == @held.size
+        and is_boundary(@closed(@bytes, @first.held, @first.next), @prefix, @end)))
+    and @marker.fits(@marks)
+    and @end <= @marker.end
+}
+
+// Whether the merge has come to `from` and `next`, by taking whole records.
+spec fn Fill.has_reached(self, bytes: [u8], from: Int, next: Int) -> Bool {
+  opaque
+
+  claim if result {
+    has_room(bytes, @held, from, next, @end) and @first.held <= from and @first.next <= next
+  }
+
+  (whole, first) = (@closed(bytes, from, next), @closed(@bytes, @first.held, @first.next))
+  @can_start()
+    and is_gap(bytes, @held, from, next, @end, @prefix)
+    and has_room(@bytes, @held, @first.held, @first.next, @end)
+    and @first.held <= from
+    and @first.next <= next
+    and bytes.size == @bytes.size
+    and bytes[next..] == @bytes[next..]
+    and is_whole(@bytes[@first.next..next], @prefix)
+    and is_rearranged(whole, first, @prefix, @to(@first.held, @first.next), @to(from, @end))
+    and (if from == @first.held and next == @first.next {
+      whole == first
+    } else {
+      from < @held.size or next < @end
+    })
+}
+
+spec fn Fill.is_marked(
+  self,
+  bytes: [u8],
+  from: Int,
+  next: Int,
+  marker: Marker,
+  marks: [u8],
+) -> Bool {
+  opaque
+
+  claim if result { marker.fits(marks) and marker.end == @marker.end }
+
+  marker.has_set(marks, @marker, @marks, @to(@first.held, @first.next), @to(from, next))
+    and marker.has_set_boundaries(marks, @marker, @closed(bytes, from, next), @prefix)
+}
+
+spec fn Fill.has_stopped(self, bytes: [u8], from: Int, next: Int) -> Bool {
+  from >= @stop
+    or next == @end
+    or record_end(@closed(bytes, from, next), @prefix, @to(from, @end)) > @end
+}
+
+proof fn fill_started(fill: Fill) {
+  require fill.can_start()
+  claim fill.has_reached(fill.bytes, fill.first.held, fill.first.next)
+  claim fill.is_marked(fill.bytes, fill.first.held, fill.first.next, fill.marker, fill.marks)
+
+  unfold fill.can_start()
+  unfold fill.has_reached(fill.bytes, fill.first.held, fill.first.next)
+  unfold fill.is_marked(fill.bytes, fill.first.held, fill.first.next, fill.marker, fill.marks)
+}
+
+proof fn marked_gap(
+  fill: Fill,
+  bytes: [u8],
+  from: Int,
+  next: Int,
+  marker: Marker,
+  marks: [u8],
+  was_marker: Marker,
+  was_marks: [u8],
+) {
+  require fill.has_reached(bytes, from, next),
+    fill.is_marked(bytes, from, next, was_marker, was_marks)
+  require marker.has_set(marks, was_marker, was_marks, fill.to(from, next), fill.to(from, next))
+  claim fill.is_marked(bytes, from, next, marker, marks)
+
+  unfold fill.has_reached(bytes, from, next)
+  unfold fill.is_marked(bytes, from, next, was_marker, was_marks)
+  unfold fill.is_marked(bytes, from, next, marker, marks)
+}
+
+proof fn both_are_readable(fill: Fill, bytes: [u8], from: Int, next: Int) {
+  spec size = first_size(fill.held[from..], fill.prefix)
+
+  require fill.has_reached(bytes, from, next),
+    from < fill.stop,
+    next < fill.end,
+    from < fill.held.size
+
+  claim next < record_end(bytes, fill.prefix, next) <= fill.end
+  claim 0 < size <= bytes.size, record_end(fill.held, fill.prefix, from) == from + size
+  claim from + size <= fill.held.size or fill.has_stopped(bytes, from, next)
+
+  unfold fill.has_reached(bytes, from, next)
+  unfold fill.can_start()
+  next_is_readable(bytes, fill.held, from, next, fill.end, fill.prefix)
+  held_is_readable(bytes, fill.held, from, next, fill.end, fill.prefix)
+}
+
 // Copying the next record in the buffer to the gap's start.
 proof fn took_next(
+  fill: Fill,
   now: [u8],
   was: [u8],
   from: Int,
   next: Int,
-  old_bytes: [u8],
-  first: Cursor,
-  held: [u8],
-  end: Int,
-  prefix: Prefix,
+  marker: Marker,
+  marks: [u8],
 ) {
-  spec to = next - (held.size - from)
-  spec after = record_end(was, prefix, next)
+  spec to = fill.to(from, next)
+  spec after = record_end(was, fill.prefix, next)
 
-  require has_filled(was, from, next, old_bytes, first, held, end, prefix),
-    next < after <= end,
-    now.size == was.size
+  require fill.has_reached(was, from, next), fill.is_marked(was, from, next, marker, marks)
+  require from < fill.held.size, next < after <= fill.end, now.size == was.size
   require now[..to] == was[..to],
     now[to..to + (after - next)] == was[next..after],
     now[after..] == was[after..]
 
-  claim closed(now, held, from, after, end) == closed(was, held, from, next, end)
-  claim has_filled(now, from, after, old_bytes, first, held, end, prefix)
+  claim fill.has_reached(now, from, after), fill.is_marked(now, from, after, marker, marks)
 
-  next_is_readable(was, held, from, next, end, prefix)
-  prove closed(now, held, from, after, end) == closed(was, held, from, next, end)
-  unfold record_end(was, prefix, next)
-  packing.first_record(was[next..], prefix)
-  packing.joined(old_bytes[first.next..next], was[next..][..after - next], prefix)
-  prove old_bytes[first.next..after] == old_bytes[first.next..next] + was[next..][..after - next]
+  unfold fill.has_reached(was, from, next)
+  next_is_readable(was, fill.held, from, next, fill.end, fill.prefix)
+  prove fill.closed(now, from, after) == fill.closed(was, from, next)
+  packing.one_more(fill.bytes[fill.first.next..next], was, fill.prefix, next)
+  prove fill.bytes[fill.first.next..after] == fill.bytes[fill.first.next..next] + was[next..after]
+  prove fill.has_reached(now, from, after) by { unfold fill.has_reached(now, from, after) }
+  unfold fill.is_marked(was, from, next, marker, marks)
+  unfold fill.is_marked(now, from, after, marker, marks)
 }
 
 // Copying the next held record to the gap's start.
 proof fn took_held(
+  fill: Fill,
   now: [u8],
   was: [u8],
   from: Int,
   next: Int,
-  old_bytes: [u8],
-  first: Cursor,
-  held: [u8],
-  end: Int,
-  prefix: Prefix,
+  marker: Marker,
+  marks: [u8],
 ) {
-  spec to = next - (held.size - from)
-  spec middle = end - (held.size - from)
-  spec after = record_end(held, prefix, from)
-  spec was_whole = closed(was, held, from, next, end)
-  spec whole = closed(now, held, after, next, end)
+  spec (to, middle) = (fill.to(from, next), fill.to(from, fill.end))
+  spec after = record_end(fill.held, fill.prefix, from)
 
-  require has_filled(was, from, next, old_bytes, first, held, end, prefix),
-    from < after <= held.size,
-    now.size == was.size
+  require fill.has_reached(was, from, next), fill.is_marked(was, from, next, marker, marks)
+  require from < after <= fill.held.size, next < fill.end, now.size == was.size
   require now[..to] == was[..to],
-    now[to..to + (after - from)] == held[from..after],
+    now[to..to + (after - from)] == fill.held[from..after],
     now[next..] == was[next..]
 
-  claim record_end(was_whole, prefix, middle) == middle + (after - from)
-  claim whole == exchanged(was_whole, to, middle, middle + (after - from))
-  claim is_rearranged(whole, was_whole, prefix, to, middle + (after - from))
-  claim has_filled(now, after, next, old_bytes, first, held, end, prefix)
+  claim fill.has_reached(now, after, next), fill.is_marked(now, after, next, marker, marks)
 
-  unfold record_end(held, prefix, from)
-  unfold record_end(was_whole, prefix, middle)
-  packing.same_prefix(held[from..], was_whole[middle..], prefix)
-  prove record_end(was_whole, prefix, middle) == middle + (after - from)
-  packing.rotation_keeps_records(whole, was_whole, prefix, to, middle, middle + (after - from))
+  (whole, was_whole) = (fill.closed(now, after, next), fill.closed(was, from, next))
+  unfold fill.has_reached(was, from, next)
+  unfold record_end(fill.held, fill.prefix, from)
+  unfold record_end(was_whole, fill.prefix, middle)
+  packing.same_prefix(fill.held[from..], was_whole[middle..], fill.prefix)
+  prove record_end(was_whole, fill.prefix, middle) == middle + (after - from)
+  packing.rotation_keeps_records(whole, was_whole, fill.prefix, to, middle, middle + (after - from))
+  prove fill.has_reached(now, after, next) by { unfold fill.has_reached(now, after, next) }
+  unfold fill.is_marked(was, from, next, marker, marks)
+  unfold fill.is_marked(now, after, next, marker, marks)
+}
+
+// Copying a whole row that begins with one of those records, whose sizes these are.
+proof fn took_short(
+  fill: Fill,
+  now: [u8],
+  was: [u8],
+  from: Int,
+  next: Int,
+  marker: Marker,
+  marks: [u8],
+  sizes: (Int, Int),
+  is_held: Bool,
+) {
+  spec (a, b) = (fill.held[from..][..short_size], was[next..][..short_size])
+  spec new_from = if is_held { from + sizes.0 } else { from }
+  spec new_next = if is_held { next } else { next + sizes.1 }
+
+  require fill.has_reached(was, from, next), fill.is_marked(was, from, next, marker, marks)
+  require from + short_size <= fill.held.size, next + short_size <= was.size, next < fill.end
+  require sizes.0 == record_end(a, fill.prefix, 0), sizes.1 == record_end(b, fill.prefix, 0)
+  require 0 < sizes.0 <= short_size, 0 < sizes.1 <= short_size
+  require now == overwritten(was, fill.to(from, next), if is_held { a } else { b })
+
+  claim fill.has_reached(now, new_from, new_next),
+    fill.is_marked(now, new_from, new_next, marker, marks)
+
+  window_has_record(fill.held, from, fill.prefix)
+  window_has_record(was, next, fill.prefix)
+  prove next + sizes.1 <= fill.end by {
+    unfold fill.has_reached(was, from, next)
+    next_is_readable(was, fill.held, from, next, fill.end, fill.prefix)
+  }
+
+  if is_held {
+    took_held(fill, now, was, from, next, marker, marks)
+  } else {
+    took_next(fill, now, was, from, next, marker, marks)
+  }
+}
+
+spec fn Fill.holds_left(self, runs: Runs) -> Bool {
+  runs.are_in(@bytes, @prefix)
+    and @held == @bytes[runs.start..runs.middle]
+    and @stop == @held.size
+    and @first.held == 0
+    and @first.next == runs.middle
+    and @end == runs.end
 }
 
 // Holding the left run is like rotating it past the right one.
-proof fn left_is_held(bytes: [u8], held: [u8], runs: Runs, prefix: Prefix) {
-  spec whole = closed(bytes, held, 0, runs.middle, runs.end)
+proof fn left_is_held(fill: Fill, runs: Runs) {
+  spec whole = fill.closed(fill.bytes, 0, runs.middle)
 
-  require runs.are_in(bytes, prefix), held == bytes[runs.start..runs.middle]
+  require fill.holds_left(runs), fill.marker.fits(fill.marks), fill.marker.end == runs.end
 
-  claim is_gap(bytes, held, 0, runs.middle, runs.end, prefix)
-  claim is_rearranged(whole, bytes, prefix, runs.start, runs.end)
+  claim fill.can_start(), is_rearranged(whole, fill.bytes, fill.prefix, runs.start, runs.end)
 
-  packing.rotation_keeps_records(whole, bytes, prefix, runs.start, runs.middle, runs.end)
+  packing.rotation_keeps_records(whole, fill.bytes, fill.prefix, runs.start, runs.middle, runs.end)
+  unfold fill.can_start()
 }
 
 // Filling the gap with the rest of the left run is like rotating that back.
-proof fn left_is_back(
-  now: [u8],
-  filled: [u8],
-  old_bytes: [u8],
-  held: [u8],
-  from: Int,
-  next: Int,
-  runs: Runs,
-  prefix: Prefix,
-) {
-  spec to = next - (held.size - from)
-  spec whole = closed(filled, held, from, next, runs.end)
+proof fn left_is_back(fill: Fill, now: [u8], filled: [u8], from: Int, next: Int, runs: Runs) {
+  spec (to, whole, prefix) = (fill.to(from, next), fill.closed(filled, from, next), fill.prefix)
 
-  require runs.are_in(old_bytes, prefix), held == old_bytes[runs.start..runs.middle]
-  require has_filled(
-    filled,
-    from,
-    next,
-    old_bytes,
-    Cursor { held: 0, next: runs.middle },
-    held,
-    runs.end,
-    prefix,
-  )
-  require now == filled[..to] + held[from..] + filled[next..]
+  require fill.holds_left(runs), fill.marker.end == runs.end, fill.has_reached(filled, from, next)
+  require now == filled[..to] + fill.held[from..] + filled[next..]
 
-  claim is_rearranged(now, old_bytes, prefix, runs.start, next)
+  claim is_rearranged(now, fill.bytes, prefix, runs.start, next)
   claim is_rearranged(now, whole, prefix, to, runs.end)
   claim is_boundary(now, prefix, to),
     is_boundary(now, prefix, next),
-    is_boundary(whole, prefix, runs.end)
+    to < runs.end or to == runs.start
+  claim if fill.has_stopped(filled, from, next) { from == fill.held.size or next == runs.end }
 
-  left_is_held(old_bytes, held, runs, prefix)
-  packing.rotation_keeps_records(now, whole, prefix, to, runs.end - (held.size - from), runs.end)
-  packing.between(old_bytes, prefix, runs.middle, next)
+  unfold fill.has_reached(filled, from, next)
+  unfold fill.can_start()
+  left_is_held(fill, runs)
+  packing.rotation_keeps_records(now, whole, prefix, to, fill.to(from, runs.end), runs.end)
+  packing.between(fill.bytes, prefix, runs.middle, next)
   prove is_boundary(now, prefix, next)
-  packing.moved_boundaries(now, old_bytes, prefix, next, next, now.size - next)
+  packing.moved_boundaries(now, fill.bytes, prefix, next, next, now.size - next)
 }
