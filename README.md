@@ -69,13 +69,13 @@ To measure your own machine, run `stet build bench/messages.stet -o tmp/messages
 - The sort reads each length just as the check did, and only reads one where a record starts.
 - No bytes can make the check of the lengths panic.
 - A rotation exchanges exactly its two ranges.
+- `sort` compares 32 bytes at a time, and always gets the same answer as comparing two slices.
 - `sort` never allocates. Nor do `sort_by` and `sort_with` with the keys in bench/stack.stet, which run the same code as yours would.
 
 packing.stet defines "whole records" and "the same records" for these claims, and the lemmas are in proofs/. The proofs are checked again for each prefix and each comparison in the project, so a first `stet prove` is slow.
 
 ## What's only tested
 - **The order and the order of ties** are compared with sorting a list, for every prefix, for scratch areas from none upward, and for records far larger than those. test/large.sh and test/messages.sh do so on up to 32 MiB, in an optimized build.
-- `sort` compares 32 bytes at a time (byte_order.stet), which is checked against comparing two slices.
 - **The count of bytes moved** matches cases worked by hand, is 0 just for a sorted buffer, and is never below the number of bytes that changed.
 - **The bound on moves.** test/lopsided.sh allows log²(buffer ÷ scratch) + 16 moves a byte, on random keys and on 600 random mixes of tiny and huge records. A record of up to 32 MiB that goes after all the others is allowed 2.
 - **The stack.** test/stack.sh measures it from C, on buffers of up to 35 MiB. It's skipped if there's no C compiler.

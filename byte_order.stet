@@ -3,6 +3,8 @@
 import masks { bitmask_x32 }
 import ./records { Record }
 
+part proofs/byte_order
+
 // This many bytes of each payload are compared at once.
 const row_size = 32
 
@@ -11,6 +13,8 @@ const row_size = 32
 // It reads a whole row even of a shorter payload, and ignores the surplus. Unless the payloads are
 // longer than a row and begin alike, no branch depends on their bytes or their lengths.
 pub inline fn is_payload_less(a: Record, b: Record) -> Bool {
+  claim result == a.payload().less(b.payload())
+
   if a.body + row_size > a.source.size or b.body + row_size > b.source.size {
     return is_less(a.payload(), b.payload())
   }
@@ -22,6 +26,8 @@ pub inline fn is_payload_less(a: Record, b: Record) -> Bool {
   common = min(a.length, b.length)
   if at_least & at_most == u32.max_value() {
     if common > row_size {
+      prove a.payload()[..row_size] == b.payload()[..row_size]
+      proof less_past(a.payload(), b.payload(), row_size)
       return is_less(a.payload()[row_size..], b.payload()[row_size..])
     }
   }
@@ -31,6 +37,7 @@ pub inline fn is_payload_less(a: Record, b: Record) -> Bool {
   in_both = (u64(1) << min(common, row_size)) - 1
   higher = in_both & ~u64(at_most)
   lower = (in_both & ~u64(at_least)) | (u64(a.length < b.length) << row_size)
+  proof bits_decide(a.payload(), b.payload(), lower, higher)
   lower & (higher -% 1) != 0
 }
 
