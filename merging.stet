@@ -1,5 +1,6 @@
 // Merges two sorted runs of records that lie side by side.
 
+import ./counting { changed_count }
 import ./framing { Prefix }
 import ./marks {
   align_marks, are_marks_of, are_readable, is_window, mark_at, mark_count, mark_size, marks_before,
@@ -51,6 +52,7 @@ pub fn merge<E>(
   proved require runs.are_in(bytes, prefix),
     are_marks_of(marks, bytes, prefix, runs.start, runs.end)
   claim has_same_records(bytes, old bytes, prefix)
+  claim if succeeds { changed_count(bytes, old bytes) <= result }
   claim if succeeds {
     is_rearranged(bytes, old bytes, prefix, runs.start, runs.end)
   }
@@ -66,6 +68,7 @@ pub fn merge<E>(
     invariant is_rearranged(bytes, old bytes, prefix, runs.start, runs.end)
     invariant are_marks_of(marks, bytes, prefix, runs.start, runs.end)
     invariant is_window(marks, first, last, rest.start, rest.end)
+    invariant changed_count(bytes, old bytes) <= moved
     decreases rest.end - rest.start
 
     spec (was, was_marks) = (bytes, marks)
@@ -85,10 +88,12 @@ pub fn merge<E>(
         marks, was_marks, first, last, bytes, was, prefix, runs.start, rest.start, rest.end,
         runs.end,
       )
+      proof counting.changes_add_up(bytes, was, old bytes)
       return moved
     }
 
     moved += rotate_between(edit bytes, cuts, rest, edit own, format, edit scratch)
+    proof counting.changes_add_up(bytes, was, old bytes)
     split = cuts.left + (cuts.right - rest.middle)
     low = Runs { start: rest.start, middle: cuts.left, end: split }
     high = Runs { start: split + cuts.placed, middle: cuts.right, end: rest.end }
@@ -125,6 +130,8 @@ pub fn merge<E>(
       rest = low
       last = low_last
     }
+
+    proof counting.changes_add_up(bytes, cut, old bytes)
   }
 
   moved
@@ -144,6 +151,7 @@ simd fn merge_with_new_marks<E>(
   proved require runs.are_in(bytes, prefix),
     are_marks_of(marks, bytes, prefix, runs.start, runs.end)
   claim has_same_records(bytes, old bytes, prefix)
+  claim if succeeds { changed_count(bytes, old bytes) <= result }
   claim if succeeds {
     is_rearranged(bytes, old bytes, prefix, runs.start, runs.end)
   }
@@ -176,6 +184,7 @@ fn rotate_between(
   proved require are_marks_of(marks, bytes, prefix, runs.start, runs.end)
   claim bytes == exchanged(old bytes, cuts.left, runs.middle, cuts.right)
   claim is_rearranged(bytes, old bytes, prefix, cuts.left, cuts.right)
+  claim changed_count(bytes, old bytes) <= result
   claim is_boundary(bytes, prefix, split), is_boundary(bytes, prefix, split + cuts.placed)
   claim are_marks_of(marks, bytes, prefix, runs.start, runs.end)
 
@@ -189,6 +198,7 @@ fn rotate_between(
   rotate_marks(edit crossing, marks_before(crossing, runs.middle), right, left, edit scratch)
   moved = rotate(edit bytes[cuts.left..cuts.right], left, edit scratch)
   proof packing.rotation_keeps_records(bytes, old bytes, prefix, cuts.left, runs.middle, cuts.right)
+  proof counting.changed_only(bytes, old bytes, old bytes, cuts.left, cuts.right)
   prove are_marks_of(crossing, bytes, prefix, cuts.left, cuts.right)
   proof window_followed(
     marks,

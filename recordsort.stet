@@ -8,6 +8,7 @@
 pub module
 
 import ./byte_order { is_payload_less }
+import ./counting { changed_count }
 import ./framing { is_first_problem, is_packed }
 import ./packing { has_same_records }
 import ./sorting
@@ -21,6 +22,7 @@ pub inline fn sort(edit buffer: [u8], prefix: Prefix, edit scratch: [u8]) -> Int
   claim if fails { buffer == old buffer }
   claim if fails problem { is_first_problem(problem, old buffer, prefix) }
   claim if is_packed(old buffer, prefix, 0) { has_same_records(buffer, old buffer, prefix) }
+  claim if succeeds { changed_count(buffer, old buffer) <= result }
   claim terminates
   claim never allocates
 
@@ -40,6 +42,7 @@ pub inline fn sort_by<K: Ordered, E>(
   claim if not is_packed(old buffer, prefix, 0) { fails Malformed and buffer == old buffer }
   claim if fails Malformed(problem) { is_first_problem(problem, old buffer, prefix) }
   claim if is_packed(old buffer, prefix, 0) { has_same_records(buffer, old buffer, prefix) }
+  claim if succeeds { changed_count(buffer, old buffer) <= result }
   claim terminates
 
   sort_with(edit buffer, prefix, edit scratch, (a, b) => key(a) < key(b))
@@ -56,6 +59,7 @@ pub inline fn sort_with<E>(
   claim if not is_packed(old buffer, prefix, 0) { fails Malformed and buffer == old buffer }
   claim if fails Malformed(problem) { is_first_problem(problem, old buffer, prefix) }
   claim if is_packed(old buffer, prefix, 0) { has_same_records(buffer, old buffer, prefix) }
+  claim if succeeds { changed_count(buffer, old buffer) <= result }
   claim terminates
 
   framing.validate(buffer, prefix)

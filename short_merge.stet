@@ -4,6 +4,7 @@
 // records are written straight into that gap. Whatever is still held goes back into the buffer
 // before any return, so a comparison that fails loses nothing.
 
+import ./counting { changed_count }
 import ./framing { Prefix }
 import ./marks {
   Marker, are_in_place, are_marks_of, mark_at, mark_count, mark_size, offsets, same_offsets,
@@ -54,6 +55,7 @@ pub fn merge_through_scratch<E>(
   proved require runs.are_in(bytes, prefix),
     are_marks_of(all_marks, bytes, prefix, runs.start, runs.end)
   claim has_same_records(bytes, old bytes, prefix)
+  claim if succeeds { changed_count(bytes, old bytes) <= result }
   claim if succeeds {
     is_rearranged(bytes, old bytes, prefix, runs.start, runs.end)
   }
@@ -87,8 +89,10 @@ pub fn merge_through_scratch<E>(
     invariant rest.remain_of(bytes, first, old bytes, prefix)
     invariant marker.has_set(marks, first_marker, first_marks, first.start, rest.start)
     invariant marker.has_set_boundaries(marks, first_marker, bytes, prefix)
+    invariant changed_count(bytes, old bytes) <= moved
     decreases rest.end - rest.start
 
+    spec was = bytes
     marker.reach(edit marks, rest.start)
     head = record_at(bytes, format, rest.middle)
     waiting = record_at(bytes, format, rest.start)
@@ -118,11 +122,13 @@ pub fn merge_through_scratch<E>(
     } else {
       // Either `head` can't be held, or `waiting` is too large to slide again for each batch.
       end = end_of_low(bytes, format, head.end(), rest.end, record => before(record, waiting))
-      spec was = bytes
       moved += rotate(edit bytes[rest.start..end], rest.middle - rest.start, edit scratch)
       proof packing.rotation_keeps_records(bytes, was, prefix, rest.start, rest.middle, end)
+      proof counting.changed_only(bytes, was, was, rest.start, end)
       rest = Runs { start: rest.start + (end - rest.middle), middle: end, end: rest.end }
     }
+
+    proof counting.changes_add_up(bytes, was, old bytes)
   }
 
   if rest.start == rest.middle {
@@ -152,6 +158,7 @@ fn merge_holding_left<E>(
   proved require marker.fits(marks), marker.end == runs.end
   proved require runs.middle - runs.start <= scratch.size
   claim has_same_records(bytes, old bytes, prefix)
+  claim if succeeds { changed_count(bytes, old bytes) <= result }
   claim if succeeds {
     runs.remain_of(bytes, old runs, old bytes, prefix) and runs.start > old runs.start
   }
@@ -191,6 +198,7 @@ fn merge_holding_left<E>(
   bytes[runs.start..runs.middle].copy_from(scratch[at.held..size])
   proof left_is_back(fill, bytes, filled, at.held, at.next, old runs)
   proof unfold fill.is_marked(filled, at.held, at.next, marker, marks)
+  proof counting.changed_only(bytes, old bytes, old bytes, old runs.start, at.next)
   moved
 }
 
@@ -211,6 +219,7 @@ fn merge_holding_right<E>(
   proved require marker.fits(marks), marker.end == runs.end
   proved require record_end(bytes, prefix, runs.middle) - runs.middle + short_size <= scratch.size
   claim has_same_records(bytes, old bytes, prefix)
+  claim if succeeds { changed_count(bytes, old bytes) <= result }
   claim if succeeds {
     runs.remain_of(bytes, old runs, old bytes, prefix) and runs.start > old runs.start
   }
@@ -236,6 +245,7 @@ fn merge_holding_right<E>(
       or (size == 0 and left_end == runs.middle and whole == old bytes)
     invariant marker.has_set(marks, old marker, old marks, runs.start, at.next - rest_size)
     invariant marker.has_set_boundaries(marks, old marker, whole, prefix)
+    invariant moved >= left_end - runs.start or (moved == 0 and at.next == runs.start)
     decreases runs.end - left_end
 
     spec was_whole = closed(bytes, scratch[..size], at.held, at.next, left_end)
@@ -289,6 +299,7 @@ fn merge_holding_right<E>(
   kept = size - at.held
   moved += (at.next - kept - runs.start)
     + put_back(edit bytes, at.next, left_end, scratch[..size], at.held)
+  proof counting.changed_only(bytes, old bytes, old bytes, runs.start, left_end - kept)
   runs = Runs { start: at.next - kept, middle: left_end - kept, end: runs.end }
   moved
 }

@@ -1,5 +1,6 @@
 // The merge sort itself, on a buffer that has been validated.
 
+import ./counting { changed_count }
 import ./framing { Prefix, prefetch_distance }
 import ./marks {
   Marker, are_in_place, mark_count, mark_size, offsets, only_part_changed, part_of, spread_marks,
@@ -82,6 +83,7 @@ pub inline fn sort_records<E>(
 ) -> Int fails E {
   proved require is_whole(buffer, prefix)
   claim has_same_records(buffer, old buffer, prefix)
+  claim if succeeds { changed_count(buffer, old buffer) <= result }
 
   match prefix {
     :byte => sort_in_format(edit buffer, Byte {}, edit scratch, before)
@@ -101,6 +103,7 @@ fn sort_in_format<E>(
 ) -> Int fails E {
   proved require is_whole(bytes, format.prefix())
   claim has_same_records(bytes, old bytes, format.prefix())
+  claim if succeeds { changed_count(bytes, old bytes) <= result }
 
   var spare = [u8(0); spare_size]
   share = min(scratch.size / marks_share, mark_size * min(bytes.size / min_mark_spacing, max_marks))
@@ -122,13 +125,17 @@ fn sort_with_room<E>(
 ) -> Int fails E {
   proved require is_whole(bytes, format.prefix())
   claim has_same_records(bytes, old bytes, format.prefix())
+  claim if succeeds { changed_count(bytes, old bytes) <= result }
 
   edit marks = room[..mark_size * min(mark_count(room), bytes.size / min_mark_spacing)]
   spread_marks(edit marks, bytes.size)
   var run = Run { start: 0, end: 0, marks_start: 0, marker: Marker(marks, 0, bytes.size) }
   moved = make_next_run(edit bytes, edit run, edit marks, format, edit scratch, before)
   if run.end == bytes.size { return moved }
-  moved + sort_span(edit bytes, edit run, 0, bytes.size, edit marks, format, edit scratch, before)
+  spec was = bytes
+  more = sort_span(edit bytes, edit run, 0, bytes.size, edit marks, format, edit scratch, before)
+  proof counting.changes_add_up(bytes, was, old bytes)
+  moved + more
 }
 
 // Merges all the runs whose centers are in low..high, of which `run` is the first, and leaves `run`
@@ -149,6 +156,7 @@ fn sort_span<E>(
     0 <= low <= run.center(),
     low <= high <= bytes.size
   claim has_same_records(bytes, old bytes, prefix)
+  claim if succeeds { changed_count(bytes, old bytes) <= result }
   claim if succeeds {
     is_rearranged(bytes, old bytes, prefix, old run.start, run.end)
   }
@@ -169,10 +177,11 @@ fn sort_span<E>(
   (start, marks_start) = (run.start, run.marks_start)
   half = low + (high - low) / 2
   var moved = sort_span(edit bytes, edit run, low, half, edit marks, format, edit scratch, before)
+  spec half_done = bytes
   middle = run.start
   moved += sort_span(edit bytes, edit run, half, high, edit marks, format, edit scratch, before)
   runs = Runs { start, middle, end: run.start }
-  spec unmerged_marks = marks
+  spec (unmerged, unmerged_marks) = (bytes, marks)
   proof part_of(marks, marks_start, run.marks_start)
   moved += merge(
     edit bytes,
@@ -184,6 +193,8 @@ fn sort_span<E>(
   )
 
   proof only_part_changed(marks, unmerged_marks, marks_start, run.marks_start)
+  proof counting.changes_add_up(unmerged, half_done, old bytes)
+  proof counting.changes_add_up(bytes, unmerged, old bytes)
   moved
 }
 
@@ -202,6 +213,7 @@ fn make_next_run<E>(
   proved require is_whole(bytes, prefix), is_boundary(bytes, prefix, run.end)
   proved require run.marker.fits(marks), run.marker.end == bytes.size
   claim has_same_records(bytes, old bytes, prefix)
+  claim if succeeds { changed_count(bytes, old bytes) <= result }
   claim if succeeds {
     is_rearranged(bytes, old bytes, prefix, run.start, run.end) and run.is_in(bytes, marks, prefix)
   }
@@ -231,6 +243,7 @@ fn make_next_run<E>(
       before,
     ) is some(size) {
       run.end = start + size
+      proof counting.changed_only(bytes, old bytes, old bytes, start, run.end)
       return 2 * size
     }
   }
