@@ -2,9 +2,10 @@
 
 import ./framing { Prefix }
 import ./packing { record_end, record_from }
-import ./records { Format, Record, record_at }
+import ./ranking { Order }
+import ./records { Format, Record, agrees, goes_before, record_at }
 
-part proofs/index_sort
+part proofs/index_sort, proofs/index_order
 
 pub const entry_size = 4
 
@@ -38,6 +39,15 @@ pub spec fn indexed(list: [Int], bytes: [u8], prefix: Prefix) -> [[u8]] {
   list.map(entry => record_from(bytes, prefix, entry))
 }
 
+// The records that an index names.
+pub spec fn listed(index: [u8], bytes: [u8], prefix: Prefix) -> [[u8]] {
+  opaque
+
+  claim result.size == index.size / entry_size
+
+  indexed(entries(index), bytes, prefix)
+}
+
 // These two take an entry's position in bytes.
 pub inline fn entry_at(index: [u8], at: Int) -> u32 {
   proved require 0 <= at <= index.size - entry_size, at % entry_size == 0
@@ -69,14 +79,29 @@ pub simd fn sort_index<E>(
   before: fn(Record, Record) -> Bool fails E,
 ) fails E {
   spec prefix = format.prefix()
+  spec unsorted = listed(old index, bytes, prefix)
   require index.size == spare.size
   proved require is_index_of(index, bytes, prefix)
   claim if succeeds { is_permutation(entries(index), entries(old index)) }
+  claim if succeeds {
+    every order: Order {
+      if agrees(before, order, prefix) and order.lowest(unsorted) >= 0 {
+        order.is_sort_of(listed(index, bytes, prefix), unsorted)
+      }
+    }
+  }
 
   var width = group_size * entry_size, start = 0
+  proof no_runs_yet(index[..0], old index, width, bytes, prefix)
   while start < index.size {
     invariant 0 <= start <= index.size, start % entry_size == 0
     invariant is_permutation(entries(index), entries(old index))
+    invariant index[start..] == (old index)[start..]
+    invariant every order: Order {
+      if agrees(before, order, prefix) and order.lowest(unsorted) >= 0 {
+        has_runs(order, listed(index[..start], bytes, prefix), unsorted, width / entry_size)
+      }
+    }
 
     spec was = index
     end = min(start + width, index.size)
@@ -84,17 +109,28 @@ pub simd fn sort_index<E>(
     sort_group(edit index[start..end], bytes, format, before)
     proof three_parts(index, start, end)
     prove index[..start] == was[..start], index[end..] == was[end..]
+    prove was[start..end] == (old index)[start..end]
+    proof run_added(index, was, old index, start, end, width, bytes, prefix)
     start = end
   }
 
+  prove index[..start] == index
   while width < index.size {
     invariant width > 0, width % entry_size == 0
     invariant is_permutation(entries(index), entries(old index))
+    invariant every order: Order {
+      if agrees(before, order, prefix) and order.lowest(unsorted) >= 0 {
+        has_runs(order, listed(index, bytes, prefix), unsorted, width / entry_size)
+      }
+    }
+
     decreases max(0, index.size - width)
 
     merge_pass(index, edit spare, width, bytes, format, before)
+    proof passed(spare, index, old index, width, bytes, prefix)
     if 2 * width >= index.size { return index.copy_from(spare) }
     merge_pass(spare, edit index, 2 * width, bytes, format, before)
+    proof passed(index, spare, old index, 2 * width, bytes, prefix)
     width *= 4
   }
 }
@@ -107,10 +143,18 @@ inline fn sort_group<E>(
   format: any Format,
   before: fn(Record, Record) -> Bool fails E,
 ) fails E {
+  spec prefix = format.prefix()
   spec list = entries(old group)
-  proved require is_index_of(group, bytes, format.prefix()),
-    0 < group.size <= group_size * entry_size
+  spec unsorted = listed(old group, bytes, prefix)
+  proved require is_index_of(group, bytes, prefix), 0 < group.size <= group_size * entry_size
   claim if succeeds { is_permutation(entries(group), list) }
+  claim if succeeds {
+    every order: Order {
+      if agrees(before, order, prefix) and order.lowest(unsorted) >= 0 {
+        order.is_sort_of(listed(group, bytes, prefix), unsorted)
+      }
+    }
+  }
 
   count = group.size / entry_size
   first = record_at(bytes, format, entry_at(group, 0))
@@ -118,18 +162,29 @@ inline fn sort_group<E>(
   for j in 0..group_size {
     invariant j <= count
     invariant every k in 0..j { offsets[k] == list[k] and 0 <= places[k] < j }
+    invariant every k in 0..j { records[k].is_at(bytes, prefix, list[k]) }
+    invariant every order: Order {
+      if agrees(before, order, prefix) { are_counted(order, unsorted, places, j, 0) }
+    }
 
     if j == count { break }
     offsets[j] = entry_at(group, j * entry_size)
     records[j] = record_at(bytes, format, offsets[j])
+    spec counted = places
     places[j] = j
+    proof count_begun(unsorted, places, counted, j)
     for i in 0..j {
       invariant j - i <= places[j] <= j
       invariant every k in 0..j { 0 <= places[k] < j + Int(k < i) }
+      invariant every order: Order {
+        if agrees(before, order, prefix) { are_counted(order, unsorted, places, j + 1, j - i) }
+      }
 
-      is_lower = Int(before(records[j], records[i]))
+      spec was = places
+      is_lower = Int(goes_before(records[j], records[i], format, before))
       places[i] += is_lower
       places[j] -= is_lower
+      proof pair_counted(group, places, was, i, j, is_lower, bytes, prefix)
     }
   }
 
@@ -145,6 +200,7 @@ inline fn sort_group<E>(
   }
 
   proof all_bits(taken, count)
+  proof all_counted(unsorted, places)
   if taken != (1 << count) - 1 { return }
   proof each_place_once(places[..count])
   for j in 0..group_size {
@@ -156,6 +212,7 @@ inline fn sort_group<E>(
   }
 
   proof scattered(entries(group), list, places[..count])
+  proof group_placed(group, old group, places[..count], bytes, prefix)
 }
 
 // Merges each pair of neighboring runs, which are `width` bytes long.
@@ -167,14 +224,30 @@ simd fn merge_pass<E>(
   format: any Format,
   before: fn(Record, Record) -> Bool fails E,
 ) fails E {
-  proved require is_index_of(from, bytes, format.prefix()), to.size == from.size
+  spec prefix = format.prefix()
+  spec runs = listed(from, bytes, prefix)
+  proved require is_index_of(from, bytes, prefix), to.size == from.size
   proved require 0 < width <= 1 << 58, width % entry_size == 0
   claim if succeeds { is_permutation(entries(to), entries(from)) }
+  claim if succeeds {
+    every order: Order {
+      if agrees(before, order, prefix) and are_runs(order, runs, width / entry_size) {
+        has_runs(order, listed(to, bytes, prefix), runs, 2 * width / entry_size)
+      }
+    }
+  }
 
   var start = 0
+  proof no_runs_yet(to[..0], from, 2 * width, bytes, prefix)
   while start < from.size {
     invariant 0 <= start <= from.size, start % entry_size == 0
     invariant is_permutation(entries(to[..start]), entries(from[..start]))
+    invariant every order: Order {
+      if agrees(before, order, prefix) and are_runs(order, runs, width / entry_size) {
+        has_runs(order, listed(to[..start], bytes, prefix), runs, 2 * width / entry_size)
+      }
+    }
+
     decreases from.size - start
 
     spec was = to
@@ -190,6 +263,8 @@ simd fn merge_pass<E>(
     )
     proof three_parts(to, start, end)
     prove to[..start] == was[..start]
+    proof pair_is_sorted(was, from, start, end, width, bytes, prefix)
+    proof run_added(to, was, from, start, end, 2 * width, bytes, prefix)
     start = end
   }
 
@@ -207,16 +282,32 @@ inline fn merge_entries<E>(
   format: any Format,
   before: fn(Record, Record) -> Bool fails E,
 ) fails E {
+  spec prefix = format.prefix()
+  spec pair = Pair { from, middle, bytes, prefix }
   require from.size == to.size, middle <= from.size
-  proved require is_index_of(from, bytes, format.prefix()), middle % entry_size == 0
+  proved require is_index_of(from, bytes, prefix), middle % entry_size == 0
   claim if succeeds { is_permutation(entries(to), entries(from)) }
+  claim if succeeds {
+    every order: Order {
+      if agrees(before, order, prefix) and pair.is_sorted(order) {
+        order.is_sort_of(listed(to, bytes, prefix), listed(from, bytes, prefix))
+      }
+    }
+  }
 
   var left = 0, left_end: Int = middle, right: Int = middle, right_end: Int = from.size
   var front = 0, back: Int = from.size
+  proof ends_begun(pair, to)
   loop {
     invariant front <= back
     invariant has_front(to, from, middle, left, right, front)
     invariant has_back(to, from, middle, left_end, right_end, back)
+    invariant every order: Order {
+      if agrees(before, order, prefix) and pair.is_sorted(order) {
+        pair.has_first(order, to, left, right) and pair.has_last(order, to, left_end, right_end)
+      }
+    }
+
     decreases back - front
 
     shorter = min(left_end - left, right_end - right)
@@ -235,6 +326,8 @@ inline fn merge_entries<E>(
       proof copied(to, was, front, from, left, block_size)
       proof front_grew(to, was, from, middle, left, right, front, block_size, 0)
       proof back_stayed(to, was, from, middle, left_end, right_end, back)
+      proof first_grew(pair, to, was, left, right, block_size, 0)
+      proof last_stayed(pair, to, was, left_end, right_end)
       left += block_size
       front += block_size
       continue
@@ -246,6 +339,8 @@ inline fn merge_entries<E>(
       proof copied(to, was, front, from, right, block_size)
       proof front_grew(to, was, from, middle, left, right, front, 0, block_size)
       proof back_stayed(to, was, from, middle, left_end, right_end, back)
+      proof first_grew(pair, to, was, left, right, 0, block_size)
+      proof last_stayed(pair, to, was, left_end, right_end)
       right += block_size
       front += block_size
       continue
@@ -263,18 +358,28 @@ inline fn merge_entries<E>(
       invariant has_front(to, from, middle, left, right, front)
       invariant has_back(to, from, middle, left_end, right_end, back)
       invariant back <= was_back
+      invariant every order: Order {
+        if agrees(before, order, prefix) and pair.is_sorted(order) {
+          pair.has_first(order, to, left, right) and pair.has_last(order, to, left_end, right_end)
+        }
+      }
+
       decreases stop - front
 
       spec first = to
       take_first(from, middle, edit left, edit right, edit to, front, bytes, format, before)
       proof back_stayed(to, first, from, middle, left_end, right_end, back)
+      proof last_stayed(pair, to, first, left_end, right_end)
       front += entry_size
       spec second = to
       take_last(from, middle, edit left_end, edit right_end, edit to, back, bytes, format, before)
       proof front_stayed(to, second, from, middle, left, right, front)
+      proof first_stayed(pair, to, second, left, right)
       back -= entry_size
     }
   }
+
+  proof ends_are_apart(pair, to, left, right, left_end, right_end)
 
   // If `before` contradicts itself, both ends may have taken one entry, and so lost another.
   if left > left_end or right > right_end { return to.copy_from(from) }
@@ -285,6 +390,9 @@ inline fn merge_entries<E>(
   proof front_grew(to, was, from, middle, left, right, front, left_end - left, right_end - right)
   proof back_stayed(to, was, from, middle, left_end, right_end, back)
   proof ends_met(to, from, middle, left_end, right_end, back)
+  proof first_grew(pair, to, was, left, right, left_end - left, right_end - right)
+  proof last_stayed(pair, to, was, left_end, right_end)
+  proof ends_joined(pair, to, left_end, right_end)
 }
 
 inline fn is_before<E>(
@@ -294,10 +402,18 @@ inline fn is_before<E>(
   format: any Format,
   before: fn(Record, Record) -> Bool fails E,
 ) -> Bool fails E {
-  proved require a < record_end(bytes, format.prefix(), a) <= bytes.size
-  proved require b < record_end(bytes, format.prefix(), b) <= bytes.size
+  spec prefix = format.prefix()
+  proved require a < record_end(bytes, prefix, a) <= bytes.size
+  proved require b < record_end(bytes, prefix, b) <= bytes.size
+  claim if succeeds {
+    every order: Order {
+      if agrees(before, order, prefix) {
+        order.allows(record_from(bytes, prefix, a), record_from(bytes, prefix, b), result)
+      }
+    }
+  }
 
-  before(record_at(bytes, format, a), record_at(bytes, format, b))
+  goes_before(record_at(bytes, format, a), record_at(bytes, format, b), format, before)
 }
 
 // Writes the first entry that's left of the two runs at `front`.
@@ -312,7 +428,9 @@ inline fn take_first<E>(
   format: any Format,
   before: fn(Record, Record) -> Bool fails E,
 ) fails E {
-  proved require is_index_of(from, bytes, format.prefix()), left < middle, right < from.size
+  spec prefix = format.prefix()
+  spec pair = Pair { from, middle, bytes, prefix }
+  proved require is_index_of(from, bytes, prefix), left < middle, right < from.size
   proved require has_front(to, from, middle, left, right, front)
   claim if succeeds {
     old left <= left
@@ -324,12 +442,21 @@ inline fn take_first<E>(
     every i, entry in entries(to) { i == front / entry_size or entry == entries(old to)[i] }
   }
 
+  claim if succeeds {
+    every order: Order {
+      if agrees(before, order, prefix) and pair.has_first(order, old to, old left, old right) {
+        pair.has_first(order, to, left, right)
+      }
+    }
+  }
+
   a = entry_at(from, left)
   b = entry_at(from, right)
   is_right = is_before(b, a, bytes, format, before)
   step = entry_size * Int(is_right)
   set_entry(edit to, front, if is_right { b } else { a })
   proof front_grew(to, old to, from, middle, left, right, front, entry_size - step, step)
+  proof first_grew(pair, to, old to, left, right, entry_size - step, step)
   left += entry_size - step
   right += step
 }
@@ -346,7 +473,9 @@ inline fn take_last<E>(
   format: any Format,
   before: fn(Record, Record) -> Bool fails E,
 ) fails E {
-  proved require is_index_of(from, bytes, format.prefix()), 0 < left_end, middle < right_end
+  spec prefix = format.prefix()
+  spec pair = Pair { from, middle, bytes, prefix }
+  proved require is_index_of(from, bytes, prefix), 0 < left_end, middle < right_end
   proved require has_back(to, from, middle, left_end, right_end, back)
   claim if succeeds {
     left_end <= old left_end
@@ -358,12 +487,22 @@ inline fn take_last<E>(
     every i, entry in entries(to) { i == back / entry_size - 1 or entry == entries(old to)[i] }
   }
 
+  claim if succeeds {
+    every order: Order {
+      if agrees(before, order, prefix)
+          and pair.has_last(order, old to, old left_end, old right_end) {
+        pair.has_last(order, to, left_end, right_end)
+      }
+    }
+  }
+
   a = entry_at(from, left_end - entry_size)
   b = entry_at(from, right_end - entry_size)
   is_left = is_before(b, a, bytes, format, before)
   step = entry_size * Int(is_left)
   set_entry(edit to, back - entry_size, if is_left { a } else { b })
   proof back_grew(to, old to, from, middle, left_end, right_end, back, step, entry_size - step)
+  proof last_grew(pair, to, old to, left_end, right_end, step, entry_size - step)
   left_end -= step
   right_end -= entry_size - step
 }

@@ -2,7 +2,8 @@
 
 import leb128
 import ./framing { Prefix, prefetch_distance }
-import ./packing { first_size, is_boundary, is_whole, prefix_size, record_end }
+import ./packing { first_size, is_boundary, is_whole, prefix_size, record_end, record_from }
+import ./ranking { Order }
 
 // A Prefix as a type, so that the sort is compiled for each one and never has to test for it.
 pub trait Format {
@@ -117,6 +118,46 @@ pub inline fn record_at(source: [u8], format: any Format, start: Int) -> Record 
   proof unfold record_end(source, format.prefix(), start)
   (body, length) = format.read(source, start)
   Record { source, start, body, length }
+}
+
+// Whether this record is where the lengths in its source say that one is.
+pub spec fn Record.is_real(self, prefix: Prefix) -> Bool { @is_at(@source, prefix, @start) }
+
+pub spec fn Record.bytes(self, prefix: Prefix) -> [u8] { record_from(@source, prefix, @start) }
+
+// Whether the order allows every answer that `before` gives.
+pub spec fn agrees<E>(
+  before: fn(Record, Record) -> Bool fails E,
+  order: Order,
+  prefix: Prefix,
+) -> Bool {
+  opaque
+
+  every a: Record {
+    every b: Record {
+      if a.is_real(prefix) and b.is_real(prefix) and before(a, b) returns answer {
+        order.allows(a.bytes(prefix), b.bytes(prefix), answer)
+      }
+    }
+  }
+}
+
+// Calls `before`, and tells the proofs what its answer means.
+pub inline fn goes_before<E>(
+  a: Record,
+  b: Record,
+  format: any Format,
+  before: fn(Record, Record) -> Bool fails E,
+) -> Bool fails E {
+  spec prefix = format.prefix()
+  proved require a.is_real(prefix), b.is_real(prefix)
+  claim if succeeds {
+    every order: Order {
+      if agrees(before, order, prefix) { order.allows(a.bytes(prefix), b.bytes(prefix), result) }
+    }
+  }
+
+  before(a, b)
 }
 
 // A record of up to this size is copied as this many bytes, which is faster than branching on it.
