@@ -4,10 +4,14 @@
 // used to merge the index, and then to gather the records in their new order.
 
 import ./framing { Prefix, prefetch_distance }
-import ./index_sort { entries, entry_at, entry_size, indexed, is_index_of, set_entry, sort_index }
+import ./index_sort {
+  entries, entry_at, entry_size, indexed, is_index_of, listed, set_entry, sort_index,
+}
 import ./marks { Marker, offsets }
+import ./ordering { between, is_sorted_from }
 import ./packing { has_same_records, is_boundary, is_rearranged, is_whole, record_from, records_in }
-import ./records { Format, Record, copy_record, record_at }
+import ./ranking { Order }
+import ./records { Format, Record, agrees, copy_record, record_at }
 
 // A longer stretch would fall out of the cache. This also keeps its offsets within 32 bits.
 const max_stretch = 1 << 20
@@ -39,6 +43,15 @@ pub fn sort_stretch<E>(
         and marker.has_set_boundaries(marks, old marker, buffer, prefix)
     } else {
       buffer == old buffer and marks == old marks and identical(marker, old marker)
+    }
+  }
+
+  claim if succeeds and result is some(size) {
+    every order: Order {
+      if agrees(before, order, prefix)
+          and order.lowest(between(old buffer, prefix, start, start + size)) >= 0 {
+        is_sorted_from(order, buffer, old buffer, prefix, start, start + size)
+      }
     }
   }
 
@@ -75,7 +88,14 @@ pub fn sort_stretch<E>(
   if size <= in_order { return none }
 
   proof index_sort.part_of(scratch, 0, index_size)
-  spec unsorted = entries(scratch[..index_size])
+  spec first_index = scratch[..index_size]
+  spec unsorted = entries(first_index)
+  prove listed(first_index, bytes, prefix) == between(buffer, prefix, start, start + size) by {
+    prove buffer[start..start + size] == bytes[..size]
+    unfold listed(first_index, bytes, prefix)
+    unfold between(buffer, prefix, start, start + size)
+  }
+
   sort_index(
     edit scratch[..index_size],
     edit scratch[index_size..][..index_size],
@@ -84,7 +104,8 @@ pub fn sort_stretch<E>(
     before,
   )
 
-  spec sorted = entries(scratch[..index_size])
+  spec sorted_index = scratch[..index_size]
+  spec sorted = entries(sorted_index)
   proof permutation_sum(sorted, unsorted, entry => record_from(bytes, prefix, entry).size)
   proof permutation_map(sorted, unsorted, entry => record_from(bytes, prefix, entry))
   gather(
@@ -103,6 +124,11 @@ pub fn sort_stretch<E>(
   }
 
   prove buffer[start..start + size] == gathered, (old buffer)[start..start + size] == was[..size]
+  prove between(buffer, prefix, start, start + size) == listed(sorted_index, was, prefix) by {
+    unfold listed(sorted_index, was, prefix)
+    unfold between(buffer, prefix, start, start + size)
+  }
+
   proof packing.replaced(buffer, old buffer, prefix, start, start + size)
   proof packing.moved_boundaries(buffer, gathered, prefix, start, 0, size)
   size

@@ -1,0 +1,28 @@
+// The order of the records in a buffer, in terms of their ranks. Only claims and proofs use this.
+
+import ./framing { Prefix }
+import ./packing { is_boundary, is_whole, record_end, record_from, records_in }
+import ./ranking { Order }
+
+part proofs/ordering
+
+// The records at start..end.
+pub spec fn between(bytes: [u8], prefix: Prefix, start: Int, end: Int) -> [[u8]] {
+  opaque
+
+  claim if start == end { result.size == 0 }
+
+  if 0 <= start <= end <= bytes.size { records_in(bytes[start..end], prefix) } else { [] }
+}
+
+// Whether the records at start..end are those that were there, after a stable sort.
+pub spec fn is_sorted_from(
+  order: Order,
+  now: [u8],
+  was: [u8],
+  prefix: Prefix,
+  start: Int,
+  end: Int,
+) -> Bool {
+  order.is_sort_of(between(now, prefix, start, end), between(was, prefix, start, end))
+}

@@ -1,0 +1,72 @@
+part of ordering
+
+// The records on each side of a boundary.
+pub proof fn split(order: Order, bytes: [u8], prefix: Prefix, start: Int, at: Int, end: Int) {
+  spec (a, b) = (between(bytes, prefix, start, at), between(bytes, prefix, at, end))
+  spec all = between(bytes, prefix, start, end)
+
+  require is_boundary(bytes, prefix, start),
+    is_boundary(bytes, prefix, at),
+    start <= at <= end <= bytes.size
+
+  claim all == a + b
+  claim order.lowest(all) == min(order.lowest(a), order.lowest(b))
+  claim order.highest(all) == max(order.highest(a), order.highest(b))
+  claim order.is_sorted(all)
+    == (order.is_sorted(a) and order.is_sorted(b) and order.highest(a) <= order.lowest(b))
+
+  packing.between(bytes, prefix, start, at)
+  packing.joined(bytes[start..at], bytes[at..end], prefix)
+  prove bytes[start..at] + bytes[at..end] == bytes[start..end]
+  unfold between(bytes, prefix, start, at)
+  unfold between(bytes, prefix, at, end)
+  unfold between(bytes, prefix, start, end)
+  ranking.joined(order, a, b)
+}
+
+// The same bytes are the same records, wherever they are.
+pub proof fn moved(now: [u8], was: [u8], prefix: Prefix, to: Int, start: Int, end: Int) {
+  require 0 <= start <= end <= was.size, 0 <= to <= now.size - (end - start)
+  require now[to..to + (end - start)] == was[start..end]
+  claim between(now, prefix, to, to + (end - start)) == between(was, prefix, start, end)
+
+  unfold between(now, prefix, to, to + (end - start))
+  unfold between(was, prefix, start, end)
+}
+
+// How the record at `at` stands to the others at start..end.
+pub proof fn around(order: Order, bytes: [u8], prefix: Prefix, start: Int, at: Int, end: Int) {
+  spec next = record_end(bytes, prefix, at)
+  spec rank = order.rank(record_from(bytes, prefix, at))
+
+  require is_boundary(bytes, prefix, start),
+    is_boundary(bytes, prefix, at),
+    is_boundary(bytes, prefix, end)
+  require start <= at < end
+
+  claim at < next <= end, is_boundary(bytes, prefix, next)
+  claim order.lowest(between(bytes, prefix, start, end)) <= rank
+  claim order.is_sorted(between(bytes, prefix, start, next))
+    == (order.is_sorted(between(bytes, prefix, start, at))
+      and max(0, order.highest(between(bytes, prefix, start, at))) <= rank)
+  claim if order.is_sorted(between(bytes, prefix, start, next)) {
+    order.highest(between(bytes, prefix, start, next)) == rank
+  }
+
+  claim if order.is_sorted(between(bytes, prefix, start, end)) {
+    order.is_sorted(between(bytes, prefix, start, next))
+      and rank == order.lowest(between(bytes, prefix, at, end))
+      and rank <= order.lowest(between(bytes, prefix, next, end))
+  }
+
+  packing.one_record(bytes, prefix, at)
+  prove between(bytes, prefix, at, next) == [record_from(bytes, prefix, at)] by {
+    unfold between(bytes, prefix, at, next)
+  }
+
+  ranking.single(order, record_from(bytes, prefix, at))
+  split(order, bytes, prefix, start, at, next)
+  split(order, bytes, prefix, start, at, end)
+  split(order, bytes, prefix, start, next, end)
+  split(order, bytes, prefix, at, next, end)
+}
