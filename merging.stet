@@ -252,11 +252,13 @@ inline fn Search.finish<E>(
   self,
   bytes: [u8],
   format: any Format,
-  is_low: fn(Record) -> Bool fails E,
+  pivot: Record,
+  are_ties_low: Bool,
+  before: fn(Record, Record) -> Bool fails E,
 ) -> Int fails E {
-  proved require @is_in(@low, @end, bytes, format.prefix())
+  proved require @is_in(@low, @end, bytes, format.prefix()), pivot.is_real(format.prefix())
 
-  end_of_low(bytes, format, @low, @next, is_low)
+  end_of_low(bytes, format, @low, @next, pivot, are_ties_low, before)
 }
 
 // Cuts both runs at a marked record, the pivot, or returns none if no mark is inside a run.
@@ -298,12 +300,12 @@ fn find_cuts<E>(
 
     if is_right {
       pivot = record_at(bytes, format, right.low)
-      cut = left.finish(bytes, format, record => not before(pivot, record))
+      cut = left.finish(bytes, format, pivot, are_ties_low: true, before)
       return Cuts { left: cut, right: right.low }
     }
 
     pivot = record_at(bytes, format, left.low)
-    cut = right.finish(bytes, format, record => before(record, pivot))
+    cut = right.finish(bytes, format, pivot, are_ties_low: false, before)
     return Cuts { left: left.low, right: cut }
   }
 
@@ -338,6 +340,6 @@ fn cut_unmarked<E>(
     right.advance(marks)
   }
 
-  cut = right.finish(bytes, format, record => before(record, pivot))
+  cut = right.finish(bytes, format, pivot, are_ties_low: false, before)
   Cuts { left: pivot.start, right: cut, placed: pivot.size() }
 }

@@ -26,3 +26,19 @@ pub spec fn is_sorted_from(
 ) -> Bool {
   order.is_sort_of(between(now, prefix, start, end), between(was, prefix, start, end))
 }
+
+// Whether the ranks before `cut` are below `bound` and the others aren't, if start..end is sorted.
+pub spec fn is_cut_below(
+  order: Order,
+  bytes: [u8],
+  prefix: Prefix,
+  start: Int,
+  cut: Int,
+  end: Int,
+  bound: Int,
+) -> Bool {
+  not order.is_sorted(between(bytes, prefix, start, end))
+    or order.highest(between(bytes, prefix, start, cut))
+      < bound
+      <= order.lowest(between(bytes, prefix, cut, end))
+}

@@ -2,6 +2,7 @@
 
 import leb128
 import ./framing { Prefix, prefetch_distance }
+import ./ordering { between, is_cut_below }
 import ./packing { first_size, is_boundary, is_whole, prefix_size, record_end, record_from }
 import ./ranking { Order }
 
@@ -125,6 +126,8 @@ pub spec fn Record.is_real(self, prefix: Prefix) -> Bool { @is_at(@source, prefi
 
 pub spec fn Record.bytes(self, prefix: Prefix) -> [u8] { record_from(@source, prefix, @start) }
 
+pub spec fn Record.rank(self, order: Order, prefix: Prefix) -> Int { order.rank(@bytes(prefix)) }
+
 // Whether the order allows every answer that `before` gives.
 pub spec fn agrees<E>(
   before: fn(Record, Record) -> Bool fails E,
@@ -197,28 +200,64 @@ pub fn record_around(buffer: [u8], format: any Format, start: Int, target: Int) 
 // A search usually stops soon, so it asks for memory less far ahead than other walks do.
 const search_prefetch_distance = 1024
 
-// Returns the first record in start..end that isn't low, or else `end`.
+// Returns the first record in start..end that isn't low, or else `end`. A record is low if it goes
+// before the pivot, or if it ties with that and `are_ties_low`.
 pub inline fn end_of_low<E>(
   bytes: [u8],
   format: any Format,
   start: Int,
   end: Int,
-  is_low: fn(Record) -> Bool fails E,
+  pivot: Record,
+  are_ties_low: Bool,
+  before: fn(Record, Record) -> Bool fails E,
 ) -> Int fails E {
   spec prefix = format.prefix()
   proved require start <= end, is_boundary(bytes, prefix, start), is_boundary(bytes, prefix, end)
+  proved require pivot.is_real(prefix)
   claim if succeeds {
     start <= result <= end and is_boundary(bytes, prefix, result)
+  }
+
+  claim if succeeds {
+    every order: Order {
+      if agrees(before, order, prefix) and pivot.rank(order, prefix) >= 0 {
+        is_cut_below(
+          order,
+          bytes,
+          prefix,
+          start,
+          result,
+          end,
+          pivot.rank(order, prefix) + Int(are_ties_low),
+        )
+      }
+    }
   }
 
   var at = start
   while at < end {
     invariant start <= at <= end, is_boundary(bytes, prefix, at)
+    invariant every order: Order {
+      if agrees(before, order, prefix)
+          and pivot.rank(order, prefix) >= 0
+          and order.is_sorted(between(bytes, prefix, start, end)) {
+        order.highest(between(bytes, prefix, start, at))
+          < pivot.rank(order, prefix) + Int(are_ties_low)
+      }
+    }
+
     decreases end - at
 
     bytes.prefetch(at + search_prefetch_distance)
     record = record_at(bytes, format, at)
-    if not is_low(record) { break }
+    proof ordering.record_in_run(bytes, prefix, start, at, end)
+    is_low = if are_ties_low {
+      not goes_before(pivot, record, format, before)
+    } else {
+      goes_before(record, pivot, format, before)
+    }
+
+    if not is_low { break }
     at = record.end()
   }
 

@@ -9,14 +9,18 @@ import ./framing { Prefix }
 import ./marks {
   Marker, are_in_place, are_marks_of, mark_at, mark_count, mark_size, offsets, same_offsets,
 }
+import ./ordering { between, is_cut_below, is_sorted_from }
 import ./packing {
   exchanged, first_size, has_same_records, is_boundary, is_rearranged, is_whole, prefix_size,
-  record_end,
+  record_end, record_from,
 }
-import ./records { Format, Record, end_of_low, record_at, short_record_at, short_size }
+import ./ranking { Order }
+import ./records {
+  Format, Record, agrees, end_of_low, goes_before, record_at, short_record_at, short_size,
+}
 import ./rotation { rotate }
 
-part proofs/short_merge
+part proofs/short_merge, proofs/merge_order
 
 // Two sorted runs, at start..middle and middle..end.
 pub data Runs { start: Int, middle: Int, end: Int }
@@ -36,6 +40,11 @@ spec fn Runs.remain_of(self, bytes: [u8], was: Runs, old_bytes: [u8], prefix: Pr
     and was.start <= @start < @end == was.end
     and was.middle <= @middle
     and is_rearranged(bytes, old_bytes, prefix, was.start, @middle)
+}
+
+pub spec fn Runs.are_sorted(self, order: Order, bytes: [u8], prefix: Prefix) -> Bool {
+  order.is_sorted(between(bytes, prefix, @start, @middle))
+    and order.is_sorted(between(bytes, prefix, @middle, @end))
 }
 
 // How far a merge has come. `held` is the next record in the scratch area, `next` is the next one
@@ -121,7 +130,7 @@ pub fn merge_through_scratch<E>(
       )
     } else {
       // Either `head` can't be held, or `waiting` is too large to slide again for each batch.
-      end = end_of_low(bytes, format, head.end(), rest.end, record => before(record, waiting))
+      end = end_of_low(bytes, format, head.end(), rest.end, waiting, are_ties_low: false, before)
       moved += rotate(edit bytes[rest.start..end], rest.middle - rest.start, edit scratch)
       proof packing.rotation_keeps_records(bytes, was, prefix, rest.start, rest.middle, end)
       proof counting.changed_only(bytes, was, was, rest.start, end)

@@ -70,3 +70,60 @@ pub proof fn around(order: Order, bytes: [u8], prefix: Prefix, start: Int, at: I
   split(order, bytes, prefix, start, next, end)
   split(order, bytes, prefix, at, next, end)
 }
+
+pub proof fn record_in_run(bytes: [u8], prefix: Prefix, start: Int, at: Int, end: Int) {
+  spec (next, record) = (record_end(bytes, prefix, at), record_from(bytes, prefix, at))
+
+  require is_boundary(bytes, prefix, start),
+    is_boundary(bytes, prefix, at),
+    is_boundary(bytes, prefix, end)
+  require start <= at < end
+
+  claim every order: Order {
+    if order.is_sorted(between(bytes, prefix, start, end)) {
+      0 <= order.rank(record) == order.highest(between(bytes, prefix, start, next))
+        and order.rank(record) == order.lowest(between(bytes, prefix, at, end))
+    }
+  } by {
+    around(order, bytes, prefix, start, at, end)
+  }
+}
+
+// Records that were only reordered at start..end, within low..high.
+pub proof fn changed_inside(
+  order: Order,
+  now: [u8],
+  was: [u8],
+  prefix: Prefix,
+  low: Int,
+  start: Int,
+  end: Int,
+  high: Int,
+) {
+  require low <= start <= end <= high <= was.size == now.size
+  require is_boundary(was, prefix, low),
+    is_boundary(was, prefix, start),
+    is_boundary(was, prefix, end)
+  require is_boundary(now, prefix, low),
+    is_boundary(now, prefix, start),
+    is_boundary(now, prefix, end)
+  require now[..start] == was[..start], now[end..] == was[end..]
+  require order.keeps_ties(between(now, prefix, start, end), between(was, prefix, start, end))
+  claim order.keeps_ties(between(now, prefix, low, high), between(was, prefix, low, high))
+  claim between(now, prefix, low, start) == between(was, prefix, low, start)
+  claim between(now, prefix, end, high) == between(was, prefix, end, high)
+
+  moved(now, was, prefix, low, low, start)
+  moved(now, was, prefix, end, end, high)
+  split(order, now, prefix, low, start, end)
+  split(order, now, prefix, low, end, high)
+  split(order, was, prefix, low, start, end)
+  split(order, was, prefix, low, end, high)
+  ranking.ties_within(
+    order,
+    between(was, prefix, low, start),
+    between(now, prefix, start, end),
+    between(was, prefix, start, end),
+    between(was, prefix, end, high),
+  )
+}

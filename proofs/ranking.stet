@@ -115,25 +115,29 @@ proof fn rank_is_absent(order: Order, list: [[u8]], rank: Int) {
 }
 
 // Records keep their ties if they only pass ones that are strictly higher.
-pub proof fn ties_crossed(order: Order, a: [[u8]], high: [[u8]], low: [[u8]], z: [[u8]]) {
+pub proof fn ties_swapped(order: Order, high: [[u8]], low: [[u8]]) {
+  require order.highest(low) < order.lowest(high)
+  claim order.keeps_ties(low + high, high + low)
+
+  joined(order, low, high)
+  joined(order, high, low)
+  prove every rank in 0..order.limit() {
+    order.with_rank(low + high, rank) == order.with_rank(high + low, rank)
+  } by {
+    rank_joined(order, low, high, rank)
+    rank_joined(order, high, low, rank)
+    rank_is_absent(order, low, rank)
+    rank_is_absent(order, high, rank)
+  }
+
+  unfold order.keeps_ties(low + high, high + low)
+}
+
+proof fn ties_crossed(order: Order, a: [[u8]], high: [[u8]], low: [[u8]], z: [[u8]]) {
   require order.highest(low) < order.lowest(high)
   claim order.keeps_ties(a + low + high + z, a + high + low + z)
 
-  prove order.keeps_ties(low + high, high + low) by {
-    joined(order, low, high)
-    joined(order, high, low)
-    prove every rank in 0..order.limit() {
-      order.with_rank(low + high, rank) == order.with_rank(high + low, rank)
-    } by {
-      rank_joined(order, low, high, rank)
-      rank_joined(order, high, low, rank)
-      rank_is_absent(order, low, rank)
-      rank_is_absent(order, high, rank)
-    }
-
-    unfold order.keeps_ties(low + high, high + low)
-  }
-
+  ties_swapped(order, high, low)
   ties_within(order, a, low + high, high + low, z)
   prove a + (low + high) + z == a + low + high + z, a + (high + low) + z == a + high + low + z
 }

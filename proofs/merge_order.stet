@@ -1,0 +1,346 @@
+part of short_merge
+
+// Whether these are runs inside `runs`, whose records have been reordered without changing a tie.
+spec fn Runs.are_inside(
+  self,
+  order: Order,
+  now: [u8],
+  runs: Runs,
+  was: [u8],
+  prefix: Prefix,
+) -> Bool {
+  @are_in(now, prefix)
+    and runs.are_in(was, prefix)
+    and runs.start <= @start
+    and @end <= runs.end
+    and now.size == was.size
+    and is_boundary(now, prefix, runs.start)
+    and is_boundary(now, prefix, runs.end)
+    and now[..runs.start] == was[..runs.start]
+    and now[runs.end..] == was[runs.end..]
+    and order.keeps_ties(
+      between(now, prefix, runs.start, runs.end),
+      between(was, prefix, runs.start, runs.end),
+    )
+}
+
+// Whether merging these is all that's left to do of merging `runs`.
+pub spec fn Runs.are_left_of(
+  self,
+  order: Order,
+  now: [u8],
+  runs: Runs,
+  was: [u8],
+  prefix: Prefix,
+) -> Bool {
+  opaque
+
+  claim if result { @are_sorted(order, now, prefix) }
+
+  (done, tail) = (between(now, prefix, runs.start, @start), between(now, prefix, @end, runs.end))
+  rest = between(now, prefix, @start, @end)
+  @are_inside(order, now, runs, was, prefix)
+    and @are_sorted(order, now, prefix)
+    and order.is_sorted(done)
+    and order.is_sorted(tail)
+    and order.highest(done) <= min(order.lowest(rest), order.lowest(tail))
+    and order.highest(rest) <= order.lowest(tail)
+}
+
+pub proof fn merge_begun(bytes: [u8], runs: Runs, prefix: Prefix) {
+  require runs.are_in(bytes, prefix)
+  claim every order: Order {
+    if runs.are_sorted(order, bytes, prefix) { runs.are_left_of(order, bytes, runs, bytes, prefix) }
+  } by {
+    ordering.split(order, bytes, prefix, runs.start, runs.middle, runs.end)
+    unfold runs.are_left_of(order, bytes, runs, bytes, prefix)
+  }
+}
+
+// There's nothing to merge once a run is empty.
+pub proof fn merge_ended(now: [u8], rest: Runs, was: [u8], runs: Runs, prefix: Prefix) {
+  require rest.start == rest.middle or rest.middle == rest.end
+  claim every order: Order {
+    if rest.are_left_of(order, now, runs, was, prefix) {
+      is_sorted_from(order, now, was, prefix, runs.start, runs.end)
+    }
+  } by {
+    unfold rest.are_left_of(order, now, runs, was, prefix)
+    ordering.split(order, now, prefix, runs.start, rest.start, rest.end)
+    ordering.split(order, now, prefix, runs.start, rest.end, runs.end)
+  }
+}
+
+pub proof fn merge_went_on(
+  now: [u8],
+  later: Runs,
+  bytes: [u8],
+  rest: Runs,
+  was: [u8],
+  runs: Runs,
+  prefix: Prefix,
+) {
+  claim every order: Order {
+    if rest.are_left_of(order, bytes, runs, was, prefix)
+        and later.are_left_of(order, now, rest, bytes, prefix) {
+      later.are_left_of(order, now, runs, was, prefix)
+    }
+  } by {
+    unfold rest.are_left_of(order, bytes, runs, was, prefix)
+    unfold later.are_left_of(order, now, rest, bytes, prefix)
+    packing.same_start(now, bytes, prefix, rest.start)
+    packing.moved_boundaries(now, bytes, prefix, rest.end, rest.end, now.size - rest.end)
+    prove is_boundary(now, prefix, runs.start), is_boundary(now, prefix, runs.end)
+    ordering.changed_inside(order, now, bytes, prefix, runs.start, rest.start, rest.end, runs.end)
+    ranking.ties_in_two_steps(
+      order,
+      between(now, prefix, runs.start, runs.end),
+      between(bytes, prefix, runs.start, runs.end),
+      between(was, prefix, runs.start, runs.end),
+    )
+    ordering.split(order, now, prefix, runs.start, rest.start, later.start)
+    ordering.split(order, now, prefix, later.end, rest.end, runs.end)
+    ordering.split(order, now, prefix, rest.start, later.start, later.end)
+    ordering.split(order, now, prefix, rest.start, later.end, rest.end)
+    unfold later.are_left_of(order, now, runs, was, prefix)
+  }
+}
+
+// Whether a stable merge has the records before `left` and `right` first, and then `placed` bytes
+// of the left run.
+pub spec fn Runs.are_cut_at(
+  self,
+  order: Order,
+  bytes: [u8],
+  prefix: Prefix,
+  left: Int,
+  right: Int,
+  placed: Int,
+) -> Bool {
+  order.highest(between(bytes, prefix, @start, left + placed))
+      <= order.lowest(between(bytes, prefix, right, @end))
+    and order.highest(between(bytes, prefix, @middle, right))
+      < order.lowest(between(bytes, prefix, left, @middle))
+}
+
+// Whether merging `low` and `high` is all that's left to do of merging these runs.
+pub spec fn Runs.are_divided(
+  self,
+  order: Order,
+  now: [u8],
+  was: [u8],
+  low: Runs,
+  high: Runs,
+  prefix: Prefix,
+) -> Bool {
+  opaque
+
+  claim if result {
+    low.are_sorted(order, now, prefix) and high.are_sorted(order, now, prefix)
+  }
+
+  (first, last) =
+    (between(now, prefix, low.start, low.end), between(now, prefix, high.start, high.end))
+  placed = between(now, prefix, low.end, high.start)
+  low.are_inside(order, now, self, was, prefix)
+    and high.are_in(now, prefix)
+    and low.start == @start
+    and low.end <= high.start
+    and high.end == @end
+    and low.are_sorted(order, now, prefix)
+    and high.are_sorted(order, now, prefix)
+    and order.is_sorted(placed)
+    and order.highest(first) <= min(order.lowest(placed), order.lowest(last))
+    and order.highest(placed) <= order.lowest(last)
+}
+
+// Rotating the records between two cuts leaves two smaller merges.
+pub proof fn merge_divided(
+  now: [u8],
+  was: [u8],
+  runs: Runs,
+  left: Int,
+  right: Int,
+  placed: Int,
+  prefix: Prefix,
+) {
+  spec split = left + (right - runs.middle)
+  spec low = Runs { start: runs.start, middle: left, end: split }
+  spec high = Runs { start: split + placed, middle: right, end: runs.end }
+
+  require runs.are_in(was, prefix),
+    runs.start <= left <= left + placed <= runs.middle <= right <= runs.end
+  require is_boundary(was, prefix, left),
+    is_boundary(was, prefix, left + placed),
+    is_boundary(was, prefix, right)
+  require now == exchanged(was, left, runs.middle, right)
+
+  claim every order: Order {
+    if runs.are_sorted(order, was, prefix)
+        and runs.are_cut_at(order, was, prefix, left, right, placed) {
+      runs.are_divided(order, now, was, low, high, prefix)
+    }
+  } by {
+    (start, middle, end) = (runs.start, runs.middle, runs.end)
+    prove low.are_in(now, prefix), high.are_in(now, prefix) by {
+      packing.rotation_keeps_records(now, was, prefix, left, middle, right)
+    }
+
+    ordering.moved(now, was, prefix, left, middle, right)
+    ordering.moved(now, was, prefix, split, left, middle)
+    ordering.moved(now, was, prefix, split, left, left + placed)
+    ordering.moved(now, was, prefix, split + placed, left + placed, middle)
+    ordering.split(order, was, prefix, left, middle, right)
+    ordering.split(order, now, prefix, left, split, right)
+    ranking.ties_swapped(
+      order,
+      between(was, prefix, left, middle),
+      between(was, prefix, middle, right),
+    )
+    ordering.changed_inside(order, now, was, prefix, start, left, right, end)
+    ordering.split(order, was, prefix, start, left, middle)
+    ordering.split(order, was, prefix, start, left, left + placed)
+    ordering.split(order, was, prefix, left, left + placed, middle)
+    ordering.split(order, was, prefix, middle, right, end)
+    ordering.split(order, now, prefix, start, left, split)
+    ordering.split(order, now, prefix, split + placed, right, end)
+    unfold runs.are_divided(order, now, was, low, high, prefix)
+  }
+}
+
+// Whether `part` is all that may have changed, and it's still between records.
+spec fn Runs.hold_changes(self, now: [u8], was: [u8], prefix: Prefix) -> Bool {
+  is_whole(now, prefix)
+    and now.size == was.size
+    and @start <= @end
+    and is_boundary(now, prefix, @start)
+    and is_boundary(now, prefix, @end)
+    and now[..@start] == was[..@start]
+    and now[@end..] == was[@end..]
+}
+
+pub proof fn low_merged(
+  now: [u8],
+  cut: [u8],
+  was: [u8],
+  runs: Runs,
+  low: Runs,
+  high: Runs,
+  prefix: Prefix,
+) {
+  require low.hold_changes(now, cut, prefix)
+  claim every order: Order {
+    if runs.are_divided(order, cut, was, low, high, prefix)
+        and is_sorted_from(order, now, cut, prefix, low.start, low.end) {
+      high.are_left_of(order, now, runs, was, prefix)
+    }
+  } by {
+    unfold runs.are_divided(order, cut, was, low, high, prefix)
+    packing.moved_boundaries(now, cut, prefix, low.end, low.end, now.size - low.end)
+    prove high.are_in(now, prefix)
+    ordering.changed_inside(order, now, cut, prefix, low.start, low.start, low.end, high.end)
+    ranking.ties_in_two_steps(
+      order,
+      between(now, prefix, runs.start, runs.end),
+      between(cut, prefix, runs.start, runs.end),
+      between(was, prefix, runs.start, runs.end),
+    )
+    ordering.moved(now, cut, prefix, low.end, low.end, high.start)
+    ordering.moved(now, cut, prefix, high.start, high.start, high.middle)
+    ordering.moved(now, cut, prefix, high.middle, high.middle, high.end)
+    ordering.moved(now, cut, prefix, high.start, high.start, high.end)
+    ordering.split(order, now, prefix, low.start, low.end, high.start)
+    unfold high.are_left_of(order, now, runs, was, prefix)
+  }
+}
+
+// A cut at which one of the low runs is empty leaves just one merge.
+proof fn merge_advanced(
+  now: [u8],
+  bytes: [u8],
+  rest: Runs,
+  left: Int,
+  right: Int,
+  was: [u8],
+  runs: Runs,
+  prefix: Prefix,
+) {
+  spec split = left + (right - rest.middle)
+  spec later = Runs { start: split, middle: right, end: rest.end }
+
+  require rest.are_in(bytes, prefix), rest.start <= left <= rest.middle <= right <= rest.end
+  require is_boundary(bytes, prefix, left), is_boundary(bytes, prefix, right)
+  require left == rest.start or right == rest.middle,
+    now == exchanged(bytes, left, rest.middle, right)
+
+  claim every order: Order {
+    if rest.are_left_of(order, bytes, runs, was, prefix)
+        and rest.are_cut_at(order, bytes, prefix, left, right, 0) {
+      later.are_left_of(order, now, runs, was, prefix)
+    }
+  } by {
+    low = Runs { start: rest.start, middle: left, end: split }
+    merge_divided(now, bytes, rest, left, right, 0, prefix)
+    unfold rest.are_divided(order, now, bytes, low, later, prefix)
+    low_merged(now, now, bytes, rest, low, later, prefix)
+    merge_went_on(now, later, bytes, rest, was, runs, prefix)
+  }
+}
+
+// The left run stays where it is, up to a record that the right run's first doesn't go before.
+proof fn left_passed(bytes: [u8], rest: Runs, at: Int, was: [u8], runs: Runs, prefix: Prefix) {
+  spec later = Runs { start: record_end(bytes, prefix, at), middle: rest.middle, end: rest.end }
+
+  require rest.are_in(bytes, prefix),
+    rest.start <= at < rest.middle < rest.end,
+    is_boundary(bytes, prefix, at)
+
+  claim every order: Order {
+    if rest.are_left_of(order, bytes, runs, was, prefix)
+        and order.allows(
+          record_from(bytes, prefix, rest.middle),
+          record_from(bytes, prefix, at),
+          false,
+        ) {
+      later.are_left_of(order, bytes, runs, was, prefix)
+    }
+  } by {
+    ordering.around(order, bytes, prefix, rest.start, at, rest.middle)
+    ordering.around(order, bytes, prefix, rest.middle, rest.middle, rest.end)
+    merge_advanced(bytes, bytes, rest, later.start, rest.middle, was, runs, prefix)
+  }
+}
+
+// The right run's records up to `end` pass the left run, since they go before its first.
+proof fn right_crossed(
+  now: [u8],
+  bytes: [u8],
+  rest: Runs,
+  end: Int,
+  was: [u8],
+  runs: Runs,
+  prefix: Prefix,
+) {
+  spec later = Runs { start: rest.start + (end - rest.middle), middle: end, end: rest.end }
+  spec (waiting, second) =
+    (record_from(bytes, prefix, rest.start), record_end(bytes, prefix, rest.middle))
+
+  require rest.are_in(bytes, prefix), rest.start < rest.middle < second <= end <= rest.end
+  require is_boundary(bytes, prefix, end), now == exchanged(bytes, rest.start, rest.middle, end)
+
+  claim every order: Order {
+    if rest.are_left_of(order, bytes, runs, was, prefix)
+        and order.allows(record_from(bytes, prefix, rest.middle), waiting, true)
+        and (end == second
+          or order.rank(waiting) < 0
+          or is_cut_below(order, bytes, prefix, second, end, rest.end, order.rank(waiting))) {
+      later.are_left_of(order, now, runs, was, prefix)
+    }
+  } by {
+    ordering.around(order, bytes, prefix, rest.start, rest.start, rest.middle)
+    ordering.around(order, bytes, prefix, rest.middle, rest.middle, rest.end)
+    ordering.split(order, bytes, prefix, rest.middle, second, rest.end)
+    ordering.split(order, bytes, prefix, rest.middle, second, end)
+    merge_advanced(now, bytes, rest, rest.start, end, was, runs, prefix)
+  }
+}
