@@ -20,7 +20,7 @@ import ./records {
 }
 import ./rotation { rotate }
 
-part proofs/short_merge, proofs/merge_order
+part proofs/short_merge, proofs/merge_order, proofs/fill_order
 
 // Two sorted runs, at start..middle and middle..end.
 pub data Runs { start: Int, middle: Int, end: Int }
@@ -70,9 +70,20 @@ pub fn merge_through_scratch<E>(
   }
 
   claim if succeeds { are_marks_of(all_marks, bytes, prefix, runs.start, runs.end) }
+  claim if succeeds {
+    every order: Order {
+      if agrees(before, order, prefix) and runs.are_sorted(order, old bytes, prefix) {
+        is_sorted_from(order, bytes, old bytes, prefix, runs.start, runs.end)
+      }
+    }
+  }
 
   var rest = runs, moved = 0
-  if not (rest.start < rest.middle < rest.end) { return 0 }
+  proof merge_begun(bytes, runs, prefix)
+  if not (rest.start < rest.middle < rest.end) {
+    proof merge_ended(bytes, rest, bytes, runs, prefix)
+    return 0
+  }
 
   // The marks show how much of the left run can be passed without a walk.
   var passed = 0
@@ -83,9 +94,15 @@ pub fn merge_through_scratch<E>(
       rest.middle == runs.middle,
       rest.end == runs.end
     invariant every i in 0..passed { offsets(all_marks)[i] < rest.start }
+    invariant every order: Order {
+      if agrees(before, order, prefix) and runs.are_sorted(order, old bytes, prefix) {
+        rest.are_left_of(order, bytes, runs, old bytes, prefix)
+      }
+    }
 
     marked = record_at(bytes, format, mark_at(all_marks, passed))
-    if before(record_at(bytes, format, rest.middle), marked) { break }
+    if goes_before(record_at(bytes, format, rest.middle), marked, format, before) { break }
+    proof left_passed(bytes, runs, marked.start, bytes, runs, prefix)
     rest.start = marked.end()
     passed += 1
   }
@@ -99,13 +116,20 @@ pub fn merge_through_scratch<E>(
     invariant marker.has_set(marks, first_marker, first_marks, first.start, rest.start)
     invariant marker.has_set_boundaries(marks, first_marker, bytes, prefix)
     invariant changed_count(bytes, old bytes) <= moved
+    invariant every order: Order {
+      if agrees(before, order, prefix) and runs.are_sorted(order, old bytes, prefix) {
+        rest.are_left_of(order, bytes, runs, old bytes, prefix)
+      }
+    }
+
     decreases rest.end - rest.start
 
-    spec was = bytes
+    spec (was, was_rest) = (bytes, rest)
     marker.reach(edit marks, rest.start)
     head = record_at(bytes, format, rest.middle)
     waiting = record_at(bytes, format, rest.start)
-    if not before(head, waiting) {
+    if not goes_before(head, waiting, format, before) {
+      proof left_passed(bytes, rest, rest.start, old bytes, runs, prefix)
       rest.start = waiting.end()
     } else if rest.middle - rest.start <= scratch.size {
       moved += merge_holding_left(
@@ -117,6 +141,7 @@ pub fn merge_through_scratch<E>(
         edit scratch,
         before,
       )
+      proof merge_went_on(bytes, rest, was, was_rest, old bytes, runs, prefix)
     } else if head.size() + short_size <= scratch.size
         and 2 * waiting.size() <= rest.middle - rest.start {
       moved += merge_holding_right(
@@ -128,18 +153,21 @@ pub fn merge_through_scratch<E>(
         edit scratch,
         before,
       )
+      proof merge_went_on(bytes, rest, was, was_rest, old bytes, runs, prefix)
     } else {
       // Either `head` can't be held, or `waiting` is too large to slide again for each batch.
       end = end_of_low(bytes, format, head.end(), rest.end, waiting, are_ties_low: false, before)
       moved += rotate(edit bytes[rest.start..end], rest.middle - rest.start, edit scratch)
       proof packing.rotation_keeps_records(bytes, was, prefix, rest.start, rest.middle, end)
       proof counting.changed_only(bytes, was, was, rest.start, end)
+      proof right_crossed(bytes, was, rest, end, old bytes, runs, prefix)
       rest = Runs { start: rest.start + (end - rest.middle), middle: end, end: rest.end }
     }
 
     proof counting.changes_add_up(bytes, was, old bytes)
   }
 
+  proof merge_ended(bytes, rest, old bytes, runs, prefix)
   if rest.start == rest.middle {
     marker.finish_unmoved(edit marks, rest.start)
   } else {
@@ -177,6 +205,13 @@ fn merge_holding_left<E>(
   }
 
   claim if succeeds { marker.has_set_boundaries(marks, old marker, bytes, prefix) }
+  claim if succeeds {
+    every order: Order {
+      if agrees(before, order, prefix) and (old runs).are_sorted(order, old bytes, prefix) {
+        runs.are_left_of(order, bytes, old runs, old bytes, prefix)
+      }
+    }
+  }
 
   size = runs.middle - runs.start
   scratch[..size].copy_from(bytes[runs.start..runs.middle])
@@ -184,6 +219,8 @@ fn merge_holding_left<E>(
   spec held = scratch[..size]
   spec fill = Fill { bytes, first: at, end: runs.end, held, stop: size, marker, marks, prefix }
   proof left_is_held(fill, runs)
+  proof merge_begun(bytes, runs, prefix)
+  prove fill.first_view(:left) == bytes
   fill_gap(
     edit bytes,
     edit at,
@@ -193,6 +230,7 @@ fn merge_holding_left<E>(
     edit marker,
     edit marks,
     format,
+    proof_only(:left),
     (a, b) => { not before(b, a) },
   ) catch failure {
     spec filled = bytes
@@ -206,6 +244,8 @@ fn merge_holding_left<E>(
   runs = Runs { start: at.next - (size - at.held), middle: at.next, end: runs.end }
   bytes[runs.start..runs.middle].copy_from(scratch[at.held..size])
   proof left_is_back(fill, bytes, filled, at.held, at.next, old runs)
+  prove fill.view(:left, filled, at.held, at.next) == bytes
+  proof gap_filled(fill, :left, filled, at.held, at.next, old bytes, old runs)
   proof unfold fill.is_marked(filled, at.held, at.next, marker, marks)
   proof counting.changed_only(bytes, old bytes, old bytes, old runs.start, at.next)
   moved
@@ -238,9 +278,17 @@ fn merge_holding_right<E>(
   }
 
   claim if succeeds { marker.has_set_boundaries(marks, old marker, bytes, prefix) }
+  claim if succeeds {
+    every order: Order {
+      if agrees(before, order, prefix) and (old runs).are_sorted(order, old bytes, prefix) {
+        runs.are_left_of(order, bytes, old runs, old bytes, prefix)
+      }
+    }
+  }
 
   var at = Cursor { held: 0, next: runs.start }, left_end = runs.middle, size = 0, moved = 0
   prove closed(bytes, scratch[..0], 0, at.next, left_end) == bytes
+  proof merge_begun(bytes, runs, prefix)
   loop {
     spec whole = closed(bytes, scratch[..size], at.held, at.next, left_end)
     spec rest_size = size - at.held
@@ -255,6 +303,16 @@ fn merge_holding_right<E>(
     invariant marker.has_set(marks, old marker, old marks, runs.start, at.next - rest_size)
     invariant marker.has_set_boundaries(marks, old marker, whole, prefix)
     invariant moved >= left_end - runs.start or (moved == 0 and at.next == runs.start)
+    invariant every order: Order {
+      if agrees(before, order, prefix) and runs.are_sorted(order, old bytes, prefix) {
+        Runs {
+          start: at.next - rest_size,
+          middle: left_end - rest_size,
+          end: runs.end,
+        }.are_left_of(order, whole, runs, old bytes, prefix)
+      }
+    }
+
     decreases runs.end - left_end
 
     spec was_whole = closed(bytes, scratch[..size], at.held, at.next, left_end)
@@ -293,6 +351,7 @@ fn merge_holding_right<E>(
       edit marker,
       edit marks,
       format,
+      proof_only(:right),
       before,
     ) catch failure {
       proof unfold fill.has_reached(bytes, at.held, at.next)
@@ -302,6 +361,7 @@ fn merge_holding_right<E>(
 
     proof unfold fill.has_reached(bytes, at.held, at.next)
     proof unfold fill.is_marked(bytes, at.held, at.next, marker, marks)
+    proof gap_filled(fill, :right, bytes, at.held, at.next, old bytes, runs)
     if at.next == left_end or left_end == runs.end or at.held == 0 { break }
   }
 
@@ -338,6 +398,7 @@ simd fn fill_gap<E>(
   edit marker: Marker,
   edit marks: [u8],
   format: any Format,
+  side: ProofOnly<Side>,
   is_held_first: fn(Record, Record) -> Bool fails E,
 ) fails E {
   spec prefix = format.prefix()
@@ -356,13 +417,27 @@ simd fn fill_gap<E>(
   claim fill.has_reached(bytes, at.held, at.next)
   claim if succeeds { fill.is_marked(bytes, at.held, at.next, marker, marks) }
   claim if succeeds { fill.has_stopped(bytes, at.held, at.next) }
+  claim if succeeds {
+    every order: Order {
+      if picks_by(is_held_first, side, order, prefix) and fill.can_merge(order, side) {
+        fill.has_merged(order, side, bytes, at.held, at.next)
+      }
+    }
+  }
 
   proof fill_started(fill)
+  proof fill_begun(fill, side)
   fast_stop = min(stop, held.size - short_size + 1)
   fast_end = min(end, bytes.size - short_size + 1)
   loop {
     invariant fill.has_reached(bytes, at.held, at.next)
     invariant fill.is_marked(bytes, at.held, at.next, marker, marks)
+    invariant every order: Order {
+      if picks_by(is_held_first, side, order, prefix) and fill.can_merge(order, side) {
+        fill.has_merged(order, side, bytes, at.held, at.next)
+      }
+    }
+
     decreases (
       held.size - at.held + end - at.next,
       Int(marker.due <= at.next - (held.size - at.held)),
@@ -376,13 +451,19 @@ simd fn fill_gap<E>(
       invariant at.held <= from_held and at.next <= next
       invariant fill.has_reached(bytes, from_held, next)
       invariant fill.is_marked(bytes, from_held, next, marker, marks)
+      invariant every order: Order {
+        if picks_by(is_held_first, side, order, prefix) and fill.can_merge(order, side) {
+          fill.has_merged(order, side, bytes, from_held, next)
+        }
+      }
+
       decreases held.size - from_held + end - next
 
       to = next - (held.size - from_held)
       if to >= due { break }
       a = short_record_at(held[from_held..][..short_size], format) else break
       b = short_record_at(bytes[next..][..short_size], format) else break
-      is_held = is_held_first(a, b) catch failure {
+      is_held = picks_held(a, b, format, side, is_held_first) catch failure {
         at = Cursor { held: from_held, next }
         fail failure
       }
@@ -393,6 +474,7 @@ simd fn fill_gap<E>(
       next = if is_held { next } else { next + b.size() }
       store_row(edit bytes, to, load_row(source))
       proof took_short(fill, bytes, was, was_held, was_next, marker, marks, sizes, is_held)
+      proof picked_short(fill, side, bytes, was, was_held, was_next, sizes, is_held)
     }
 
     at = Cursor { held: from_held, next }
@@ -411,17 +493,40 @@ simd fn fill_gap<E>(
     a = record_at(held, format, at.held)
     b = record_at(bytes, format, at.next)
     spec was = bytes
-    if is_held_first(a, b) {
+    if picks_held(a, b, format, side, is_held_first) {
       bytes[to..to + a.size()].copy_from(held[at.held..a.end()])
       proof took_held(fill, bytes, was, at.held, at.next, marker, marks)
+      proof picked_held(fill, side, bytes, was, at.held, at.next)
       at.held += a.size()
     } else {
       size = b.size()
       bytes.copy_items(at.next, to, size)
       proof took_next(fill, bytes, was, at.held, at.next, marker, marks)
+      proof picked_next(fill, side, bytes, was, at.held, at.next)
       at.next += size
     }
   }
+}
+
+// Calls `is_held_first`, and tells the proofs what its answer means.
+inline fn picks_held<E>(
+  held: Record,
+  next: Record,
+  format: any Format,
+  side: ProofOnly<Side>,
+  is_held_first: fn(Record, Record) -> Bool fails E,
+) -> Bool fails E {
+  spec prefix = format.prefix()
+  proved require held.is_real(prefix), next.is_real(prefix)
+  claim if succeeds {
+    every order: Order {
+      if picks_by(is_held_first, side, order, prefix) {
+        may_pick(order, side, held.bytes(prefix), next.bytes(prefix), result)
+      }
+    }
+  }
+
+  is_held_first(held, next)
 }
 
 inline fn load_row(source: [u8]) -> [u8; short_size] {

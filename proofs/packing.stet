@@ -305,3 +305,19 @@ pub proof fn one_more(whole: [u8], bytes: [u8], prefix: Prefix, at: Int) {
   one_record(bytes, prefix, at)
   joined(whole, record, prefix)
 }
+
+// A record's bytes are that record, wherever they are.
+pub proof fn same_record(a: [u8], at: Int, b: [u8], to: Int, prefix: Prefix) {
+  spec end = record_end(a, prefix, at)
+
+  require 0 <= at < end <= a.size,
+    0 <= to <= b.size - (end - at),
+    b[to..to + (end - at)] == a[at..end]
+
+  claim record_end(b, prefix, to) == to + (end - at),
+    record_from(b, prefix, to) == record_from(a, prefix, at)
+
+  unfold record_end(a, prefix, at)
+  unfold record_end(b, prefix, to)
+  same_prefix(a[at..], b[to..], prefix)
+}
