@@ -6,10 +6,14 @@ import ./marks {
   align_marks, are_marks_of, are_readable, is_window, mark_at, mark_count, mark_size, marks_before,
   offsets, part_of, rotate_marks, walk_marks, window_followed,
 }
-import ./packing { exchanged, has_same_records, is_boundary, is_rearranged }
-import ./records { Format, Record, end_of_low, record_around, record_at }
+import ./ordering { between, is_sorted_from }
+import ./packing { exchanged, has_same_records, is_boundary, is_rearranged, record_from }
+import ./ranking { Order }
+import ./records { Format, Record, agrees, end_of_low, goes_before, record_around, record_at }
 import ./rotation { rotate }
 import ./short_merge { Runs, merge_through_scratch }
+
+part proofs/merging
 
 // A run of up to this size is merged faster through the scratch area than by more rotations. It's
 // relatively more for a small area, where finding a cut costs as much as several slides.
@@ -58,10 +62,19 @@ pub fn merge<E>(
   }
 
   claim if succeeds { are_marks_of(marks, bytes, prefix, runs.start, runs.end) }
+  claim if succeeds {
+    every order: Order {
+      if agrees(before, order, prefix) and runs.are_sorted(order, old bytes, prefix) {
+        is_sorted_from(order, bytes, old bytes, prefix, runs.start, runs.end)
+      }
+    }
+  }
+
   decreases (runs.end - runs.start, if are_marks_new { 0 } else { 2 })
 
   short_run = short_run_size(scratch.size)
   var rest = runs, first = 0, last = marks.size, moved = 0
+  proof short_merge.merge_begun(bytes, runs, prefix)
   while rest.start < rest.middle < rest.end {
     invariant rest.are_in(bytes, prefix), runs.start <= rest.start, rest.end <= runs.end
     invariant rest == runs or rest.end - rest.start < runs.end - runs.start
@@ -69,6 +82,12 @@ pub fn merge<E>(
     invariant are_marks_of(marks, bytes, prefix, runs.start, runs.end)
     invariant is_window(marks, first, last, rest.start, rest.end)
     invariant changed_count(bytes, old bytes) <= moved
+    invariant every order: Order {
+      if agrees(before, order, prefix) and runs.are_sorted(order, old bytes, prefix) {
+        rest.are_left_of(order, bytes, runs, old bytes, prefix)
+      }
+    }
+
     decreases rest.end - rest.start
 
     spec (was, was_marks) = (bytes, marks)
@@ -89,6 +108,7 @@ pub fn merge<E>(
         runs.end,
       )
       proof counting.changes_add_up(bytes, was, old bytes)
+      proof short_merge.rest_merged(bytes, was, rest, old bytes, runs, prefix)
       return moved
     }
 
@@ -110,6 +130,7 @@ pub fn merge<E>(
     proof part_of(marks, first, last)
     prove is_window(marks, first, low_last, low.start, low.end)
     prove is_window(marks, high_first, last, high.start, high.end)
+    proof short_merge.merge_divided(bytes, was, rest, cuts.left, cuts.right, cuts.placed, prefix)
     spec (cut, cut_marks) = (bytes, marks)
     if low.end - low.start <= high.end - high.start {
       proof part_of(marks, first, low_last)
@@ -118,6 +139,8 @@ pub fn merge<E>(
         marks, cut_marks, first, low_last, bytes, cut, prefix, runs.start, low.start, low.end,
         runs.end,
       )
+      proof short_merge.low_merged(bytes, cut, was, rest, low, high, prefix)
+      proof short_merge.merge_went_on(bytes, high, was, rest, old bytes, runs, prefix)
       rest = high
       first = high_first
     } else {
@@ -127,6 +150,8 @@ pub fn merge<E>(
         marks, cut_marks, high_first, last, bytes, cut, prefix, runs.start, high.start, high.end,
         runs.end,
       )
+      proof short_merge.high_merged(bytes, cut, was, rest, low, high, prefix)
+      proof short_merge.merge_went_on(bytes, low, was, rest, old bytes, runs, prefix)
       rest = low
       last = low_last
     }
@@ -134,6 +159,7 @@ pub fn merge<E>(
     proof counting.changes_add_up(bytes, cut, old bytes)
   }
 
+  proof short_merge.merge_ended(bytes, rest, old bytes, runs, prefix)
   moved
 }
 
@@ -157,6 +183,14 @@ simd fn merge_with_new_marks<E>(
   }
 
   claim if succeeds { are_marks_of(marks, bytes, prefix, runs.start, runs.end) }
+  claim if succeeds {
+    every order: Order {
+      if agrees(before, order, prefix) and runs.are_sorted(order, old bytes, prefix) {
+        is_sorted_from(order, bytes, old bytes, prefix, runs.start, runs.end)
+      }
+    }
+  }
+
   decreases (runs.end - runs.start, 1)
 
   var room = [u8(0); own_marks * mark_size]
@@ -277,12 +311,26 @@ fn find_cuts<E>(
   proved require runs.are_in(bytes, prefix), runs.start < runs.middle < runs.end
   proved require are_marks_of(marks, bytes, prefix, runs.start, runs.end)
   claim if succeeds and result is some(cuts) { cuts.divide(runs, bytes, prefix) }
+  claim if succeeds and result is some(cuts) {
+    every order: Order {
+      if agrees(before, order, prefix) and runs.are_sorted(order, bytes, prefix) {
+        runs.are_cut_at(order, bytes, prefix, cuts.left, cuts.right, cuts.placed)
+      }
+    }
+  }
 
   var left = Search(marks, 0, runs.start, runs.middle)
   var right = Search(marks, marks_before(marks, runs.middle), runs.middle, runs.end)
+  proof search_in_run(left, runs.start, bytes, prefix)
   while left.has_mark() or right.has_mark() {
     invariant left.is_in(runs.start, runs.middle, bytes, prefix)
     invariant right.is_in(runs.middle, runs.end, bytes, prefix)
+    invariant every order: Order {
+      if agrees(before, order, prefix) and runs.are_sorted(order, bytes, prefix) {
+        are_in_step(order, left, right, runs, bytes, prefix)
+      }
+    }
+
     decreases 2 * runs.end - left.low - right.low
 
     // The second test keeps a huge record from being rotated past the right run a mark at a time.
@@ -290,9 +338,18 @@ fn find_cuts<E>(
     is_far_enough = crossing >= runs.middle - left.next and 2 * crossing >= runs.middle - left.low
     is_right = not left.has_mark()
       or (right.has_mark()
-        and before(record_at(bytes, format, right.next), record_at(bytes, format, left.next)))
+        and goes_before(
+          record_at(bytes, format, right.next),
+          record_at(bytes, format, left.next),
+          format,
+          before,
+        ))
 
+    proof search_in_run(left, runs.start, bytes, prefix)
+    proof search_in_run(right, runs.middle, bytes, prefix)
     if is_right { right.advance(marks) } else { left.advance(marks) }
+    proof search_in_run(left, runs.start, bytes, prefix)
+    proof search_in_run(right, runs.middle, bytes, prefix)
     if not is_far_enough and (left.has_mark() or right.has_mark()) { continue }
     if not is_far_enough and runs.middle - left.low > 2 * (runs.end - runs.middle) {
       return cut_unmarked(bytes, runs, left.low, marks, format, before)
@@ -301,11 +358,13 @@ fn find_cuts<E>(
     if is_right {
       pivot = record_at(bytes, format, right.low)
       cut = left.finish(bytes, format, pivot, are_ties_low: true, before)
+      proof search_ended(left, runs.start, cut, bytes, prefix)
       return Cuts { left: cut, right: right.low }
     }
 
     pivot = record_at(bytes, format, left.low)
     cut = right.finish(bytes, format, pivot, are_ties_low: false, before)
+    proof search_ended(right, runs.middle, cut, bytes, prefix)
     return Cuts { left: left.low, right: cut }
   }
 
@@ -330,16 +389,35 @@ fn cut_unmarked<E>(
   proved require is_boundary(bytes, prefix, last_mark),
     are_marks_of(marks, bytes, prefix, runs.start, runs.end)
   claim if succeeds { result.divide(runs, bytes, prefix) }
+  claim if succeeds {
+    every order: Order {
+      if agrees(before, order, prefix) and runs.are_sorted(order, bytes, prefix) {
+        runs.are_cut_at(order, bytes, prefix, result.left, result.right, result.placed)
+      }
+    }
+  }
 
   pivot = record_around(bytes, format, last_mark, last_mark + (runs.middle - last_mark) / 2)
   var right = Search(marks, marks_before(marks, runs.middle), runs.middle, runs.end)
-  while right.has_mark() and before(record_at(bytes, format, right.next), pivot) {
+  proof ordering.record_in_run(bytes, prefix, runs.start, pivot.start, runs.middle)
+  while right.has_mark()
+      and goes_before(record_at(bytes, format, right.next), pivot, format, before) {
     invariant right.is_in(runs.middle, runs.end, bytes, prefix)
+    invariant every order: Order {
+      if agrees(before, order, prefix) and runs.are_sorted(order, bytes, prefix) {
+        order.highest(between(bytes, prefix, runs.middle, right.low)) < pivot.rank(order, prefix)
+      }
+    }
+
     decreases runs.end - right.low
 
+    proof search_in_run(right, runs.middle, bytes, prefix)
     right.advance(marks)
+    proof search_in_run(right, runs.middle, bytes, prefix)
   }
 
+  proof search_in_run(right, runs.middle, bytes, prefix)
   cut = right.finish(bytes, format, pivot, are_ties_low: false, before)
+  proof search_ended(right, runs.middle, cut, bytes, prefix)
   Cuts { left: pivot.start, right: cut, placed: pivot.size() }
 }

@@ -254,6 +254,70 @@ pub proof fn low_merged(
   }
 }
 
+pub proof fn high_merged(
+  now: [u8],
+  cut: [u8],
+  was: [u8],
+  runs: Runs,
+  low: Runs,
+  high: Runs,
+  prefix: Prefix,
+) {
+  require high.hold_changes(now, cut, prefix)
+  claim every order: Order {
+    if runs.are_divided(order, cut, was, low, high, prefix)
+        and is_sorted_from(order, now, cut, prefix, high.start, high.end) {
+      low.are_left_of(order, now, runs, was, prefix)
+    }
+  } by {
+    unfold runs.are_divided(order, cut, was, low, high, prefix)
+    packing.same_start(now, cut, prefix, high.start)
+    prove low.are_in(now, prefix)
+    ordering.changed_inside(order, now, cut, prefix, low.start, high.start, high.end, high.end)
+    ranking.ties_in_two_steps(
+      order,
+      between(now, prefix, runs.start, runs.end),
+      between(cut, prefix, runs.start, runs.end),
+      between(was, prefix, runs.start, runs.end),
+    )
+    ordering.moved(now, cut, prefix, low.end, low.end, high.start)
+    ordering.moved(now, cut, prefix, low.start, low.start, low.middle)
+    ordering.moved(now, cut, prefix, low.middle, low.middle, low.end)
+    ordering.moved(now, cut, prefix, low.start, low.start, low.end)
+    ordering.split(order, now, prefix, low.end, high.start, high.end)
+    unfold low.are_left_of(order, now, runs, was, prefix)
+  }
+}
+
+// Merging what's left finishes the merge.
+pub proof fn rest_merged(
+  now: [u8],
+  bytes: [u8],
+  rest: Runs,
+  was: [u8],
+  runs: Runs,
+  prefix: Prefix,
+) {
+  spec none_left = Runs { start: rest.end, middle: rest.end, end: rest.end }
+
+  require rest.hold_changes(now, bytes, prefix)
+
+  claim every order: Order {
+    if rest.are_left_of(order, bytes, runs, was, prefix)
+        and is_sorted_from(order, now, bytes, prefix, rest.start, rest.end) {
+      is_sorted_from(order, now, was, prefix, runs.start, runs.end)
+    }
+  } by {
+    prove rest.are_in(bytes, prefix) by { unfold rest.are_left_of(order, bytes, runs, was, prefix) }
+    prove none_left.are_left_of(order, now, rest, bytes, prefix) by {
+      unfold none_left.are_left_of(order, now, rest, bytes, prefix)
+    }
+
+    merge_went_on(now, none_left, bytes, rest, was, runs, prefix)
+    merge_ended(now, none_left, was, runs, prefix)
+  }
+}
+
 // A cut at which one of the low runs is empty leaves just one merge.
 proof fn merge_advanced(
   now: [u8],
