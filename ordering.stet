@@ -15,6 +15,8 @@ pub spec fn between(bytes: [u8], prefix: Prefix, start: Int, end: Int) -> [[u8]]
   if 0 <= start <= end <= bytes.size { records_in(bytes[start..end], prefix) } else { [] }
 }
 
+pub spec fn all_in(bytes: [u8], prefix: Prefix) -> [[u8]] { between(bytes, prefix, 0, bytes.size) }
+
 // Whether the records at start..end are those that were there, after a stable sort.
 pub spec fn is_sorted_from(
   order: Order,

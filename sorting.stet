@@ -6,8 +6,12 @@ import ./marks {
   Marker, are_in_place, mark_count, mark_size, offsets, only_part_changed, part_of, spread_marks,
 }
 import ./merging { merge }
+import ./ordering { all_in, between }
 import ./packing { has_same_records, is_boundary, is_rearranged, is_whole }
-import ./records { Be16, Be32, Byte, Format, Le16, Le32, Record, Varint, record_at }
+import ./ranking { Order }
+import ./records {
+  Be16, Be32, Byte, Format, Le16, Le32, Record, Varint, agrees, goes_before, record_at,
+}
 import ./short_merge { Runs }
 import ./stretch { sort_stretch, stretch_limit }
 
@@ -73,6 +77,32 @@ spec fn Run.follows(
     and every i in 0..was.marks_start / mark_size { offsets(marks)[i] == offsets(old_marks)[i] }
 }
 
+// Whether every record has a rank, and this run is sorted.
+spec fn Run.is_ready(self, order: Order, bytes: [u8], prefix: Prefix) -> Bool {
+  order.lowest(all_in(bytes, prefix)) >= 0 and order.is_sorted(between(bytes, prefix, @start, @end))
+}
+
+// Whether this run is sorted, as are the records from `was` up to it, and no tie has changed.
+spec fn Run.follows_in_order(
+  self,
+  order: Order,
+  bytes: [u8],
+  was: Run,
+  old_bytes: [u8],
+  prefix: Prefix,
+) -> Bool {
+  order.is_sorted(between(bytes, prefix, was.start, @start))
+    and order.is_sorted(between(bytes, prefix, @start, @end))
+    and order.keeps_ties(all_in(bytes, prefix), all_in(old_bytes, prefix))
+}
+
+// Whether this is what a sort has to leave and return, if the order ranks every record.
+pub spec fn is_outcome(order: Order, now: [u8], moved: Int, was: [u8], prefix: Prefix) -> Bool {
+  order.lowest(all_in(was, prefix)) < 0
+    or (order.is_sort_of(all_in(now, prefix), all_in(was, prefix))
+      and (moved == 0 or not order.is_sorted(all_in(was, prefix))))
+}
+
 // Sorts all the records, and returns how many bytes it copied. Since it's inlined, a caller whose
 // prefix is a constant gets only the code for that one.
 pub inline fn sort_records<E>(
@@ -84,6 +114,11 @@ pub inline fn sort_records<E>(
   proved require is_whole(buffer, prefix)
   claim has_same_records(buffer, old buffer, prefix)
   claim if succeeds { changed_count(buffer, old buffer) <= result }
+  claim if succeeds {
+    every order: Order {
+      if agrees(before, order, prefix) { is_outcome(order, buffer, result, old buffer, prefix) }
+    }
+  }
 
   match prefix {
     :byte => sort_in_format(edit buffer, Byte {}, edit scratch, before)
@@ -101,9 +136,15 @@ fn sort_in_format<E>(
   edit scratch: [u8],
   before: fn(Record, Record) -> Bool fails E,
 ) -> Int fails E {
-  proved require is_whole(bytes, format.prefix())
-  claim has_same_records(bytes, old bytes, format.prefix())
+  spec prefix = format.prefix()
+  proved require is_whole(bytes, prefix)
+  claim has_same_records(bytes, old bytes, prefix)
   claim if succeeds { changed_count(bytes, old bytes) <= result }
+  claim if succeeds {
+    every order: Order {
+      if agrees(before, order, prefix) { is_outcome(order, bytes, result, old bytes, prefix) }
+    }
+  }
 
   var spare = [u8(0); spare_size]
   share = min(scratch.size / marks_share, mark_size * min(bytes.size / min_mark_spacing, max_marks))
@@ -123,9 +164,15 @@ fn sort_with_room<E>(
   edit scratch: [u8],
   before: fn(Record, Record) -> Bool fails E,
 ) -> Int fails E {
-  proved require is_whole(bytes, format.prefix())
-  claim has_same_records(bytes, old bytes, format.prefix())
+  spec prefix = format.prefix()
+  proved require is_whole(bytes, prefix)
+  claim has_same_records(bytes, old bytes, prefix)
   claim if succeeds { changed_count(bytes, old bytes) <= result }
+  claim if succeeds {
+    every order: Order {
+      if agrees(before, order, prefix) { is_outcome(order, bytes, result, old bytes, prefix) }
+    }
+  }
 
   edit marks = room[..mark_size * min(mark_count(room), bytes.size / min_mark_spacing)]
   spread_marks(edit marks, bytes.size)
@@ -135,6 +182,7 @@ fn sort_with_room<E>(
   spec was = bytes
   more = sort_span(edit bytes, edit run, 0, bytes.size, edit marks, format, edit scratch, before)
   proof counting.changes_add_up(bytes, was, old bytes)
+  proof ordering.ties_in_two_steps(bytes, was, old bytes, prefix)
   moved + more
 }
 
@@ -167,6 +215,14 @@ fn sort_span<E>(
       and old run.end <= run.end
   }
 
+  claim if succeeds {
+    every order: Order {
+      if agrees(before, order, prefix) and (old run).is_ready(order, old bytes, prefix) {
+        run.follows_in_order(order, bytes, old run, old bytes, prefix)
+      }
+    }
+  }
+
   decreases high - low
 
   if run.center() >= high { return 0 }
@@ -195,6 +251,11 @@ fn sort_span<E>(
   proof only_part_changed(marks, unmerged_marks, marks_start, run.marks_start)
   proof counting.changes_add_up(unmerged, half_done, old bytes)
   proof counting.changes_add_up(bytes, unmerged, old bytes)
+  proof ordering.unmoved(unmerged, half_done, prefix, start, middle)
+  proof ordering.unmoved(bytes, unmerged, prefix, run.start, run.end)
+  proof ordering.part_was_sorted(bytes, unmerged, prefix, start, run.start)
+  proof ordering.ties_in_two_steps(unmerged, half_done, old bytes, prefix)
+  proof ordering.ties_in_two_steps(bytes, unmerged, old bytes, prefix)
   moved
 }
 
@@ -210,7 +271,9 @@ fn make_next_run<E>(
   before: fn(Record, Record) -> Bool fails E,
 ) -> Int fails E {
   spec prefix = format.prefix()
-  proved require is_whole(bytes, prefix), is_boundary(bytes, prefix, run.end)
+  proved require is_whole(bytes, prefix),
+    is_boundary(bytes, prefix, run.end),
+    0 <= run.start <= run.end
   proved require run.marker.fits(marks), run.marker.end == bytes.size
   claim has_same_records(bytes, old bytes, prefix)
   claim if succeeds { changed_count(bytes, old bytes) <= result }
@@ -224,6 +287,23 @@ fn make_next_run<E>(
 
   claim if succeeds {
     every i in 0..old run.marker.index { offsets(marks)[i] == offsets(old marks)[i] }
+  }
+
+  claim if succeeds {
+    every order: Order {
+      if agrees(before, order, prefix) and (old run).is_ready(order, old bytes, prefix) {
+        run.follows_in_order(order, bytes, old run, old bytes, prefix)
+      }
+    }
+  }
+
+  claim if succeeds {
+    every order: Order {
+      if agrees(before, order, prefix)
+          and order.is_sorted(between(old bytes, prefix, old run.end, bytes.size)) {
+        result == 0 and run.end == bytes.size
+      }
+    }
   }
 
   start = run.end
@@ -244,6 +324,8 @@ fn make_next_run<E>(
     ) is some(size) {
       run.end = start + size
       proof counting.changed_only(bytes, old bytes, old bytes, start, run.end)
+      proof ordering.unmoved(bytes, old bytes, prefix, old run.start, start)
+      proof ordering.part_was_sorted(bytes, old bytes, prefix, start, run.end)
       return 2 * size
     }
   }
@@ -275,21 +357,46 @@ fn end_of_order<E>(
 
   claim if succeeds { marker.has_set_boundaries(marks, old marker, bytes, prefix) }
 
+  claim if succeeds {
+    every order: Order {
+      if agrees(before, order, prefix) and order.lowest(all_in(bytes, prefix)) >= 0 {
+        order.is_sorted(between(bytes, prefix, start, result))
+      }
+    }
+  }
+
+  claim if succeeds {
+    every order: Order {
+      if agrees(before, order, prefix)
+          and order.is_sorted(between(bytes, prefix, start, bytes.size)) {
+        result == bytes.size
+      }
+    }
+  }
+
   if start == bytes.size { return start }
   var last = record_at(bytes, format, start)
+  proof ordering.run_begun(bytes, prefix, start)
   loop {
     invariant last.is_at(bytes, prefix, last.start),
       start <= last.start,
       is_boundary(bytes, prefix, last.start)
     invariant marker.has_set(marks, old marker, old marks, start, last.start)
     invariant marker.has_set_boundaries(marks, old marker, bytes, prefix)
+    invariant every order: Order {
+      if agrees(before, order, prefix) and order.lowest(all_in(bytes, prefix)) >= 0 {
+        order.is_sorted(between(bytes, prefix, start, last.end()))
+      }
+    }
+
     decreases bytes.size - last.start
 
     marker.reach(edit marks, last.start)
     if last.end() == bytes.size { break }
     bytes.prefetch(last.end() + prefetch_distance)
     next = record_at(bytes, format, last.end())
-    if before(next, last) { break }
+    proof ordering.neighbors(bytes, prefix, start, last.start)
+    if goes_before(next, last, format, before) { break }
     last = next
   }
 

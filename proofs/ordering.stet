@@ -127,3 +127,85 @@ pub proof fn changed_inside(
     between(was, prefix, end, high),
   )
 }
+
+pub proof fn unmoved(now: [u8], was: [u8], prefix: Prefix, start: Int, end: Int) {
+  require 0 <= start <= end <= was.size == now.size, now[start..end] == was[start..end]
+  claim between(now, prefix, start, end) == between(was, prefix, start, end)
+
+  moved(now, was, prefix, start, start, end)
+}
+
+pub proof fn ties_in_two_steps(now: [u8], was: [u8], first: [u8], prefix: Prefix) {
+  spec (a, b, c) = (all_in(now, prefix), all_in(was, prefix), all_in(first, prefix))
+
+  claim every order: Order {
+    if order.keeps_ties(a, b) and order.keeps_ties(b, c) { order.keeps_ties(a, c) }
+  } by {
+    ranking.ties_in_two_steps(order, a, b, c)
+  }
+}
+
+// Sorting a part of the buffer keeps all of its ties.
+pub proof fn part_was_sorted(now: [u8], was: [u8], prefix: Prefix, start: Int, end: Int) {
+  require start <= end, now.size == was.size
+  require is_boundary(was, prefix, start), is_boundary(was, prefix, end)
+  require is_boundary(now, prefix, start), is_boundary(now, prefix, end)
+  require now[..start] == was[..start], now[end..] == was[end..]
+  claim every order: Order {
+    order.lowest(all_in(was, prefix)) <= order.lowest(between(was, prefix, start, end))
+  } by {
+    split(order, was, prefix, 0, end, was.size)
+    split(order, was, prefix, 0, start, end)
+  }
+
+  claim every order: Order {
+    if is_sorted_from(order, now, was, prefix, start, end) {
+      order.keeps_ties(all_in(now, prefix), all_in(was, prefix))
+    }
+  } by {
+    changed_inside(order, now, was, prefix, 0, start, end, was.size)
+  }
+}
+
+// One record is a sorted run.
+pub proof fn run_begun(bytes: [u8], prefix: Prefix, start: Int) {
+  require is_whole(bytes, prefix), is_boundary(bytes, prefix, start), start < bytes.size
+  claim every order: Order {
+    if order.lowest(all_in(bytes, prefix)) >= 0 {
+      order.is_sorted(between(bytes, prefix, start, record_end(bytes, prefix, start)))
+    }
+  } by {
+    around(order, bytes, prefix, 0, start, bytes.size)
+    around(order, bytes, prefix, start, start, bytes.size)
+  }
+}
+
+// A sorted run goes on just if the next record doesn't go before its last.
+pub proof fn neighbors(bytes: [u8], prefix: Prefix, start: Int, last: Int) {
+  spec next = record_end(bytes, prefix, last)
+  spec (a, b) = (record_from(bytes, prefix, last), record_from(bytes, prefix, next))
+
+  require is_whole(bytes, prefix),
+    is_boundary(bytes, prefix, start),
+    is_boundary(bytes, prefix, last)
+  require start <= last < next < bytes.size
+
+  claim every order: Order {
+    if order.lowest(all_in(bytes, prefix)) >= 0
+        and order.is_sorted(between(bytes, prefix, start, next))
+        and order.allows(b, a, false) {
+      order.is_sorted(between(bytes, prefix, start, record_end(bytes, prefix, next)))
+    }
+  } by {
+    around(order, bytes, prefix, start, last, bytes.size)
+    around(order, bytes, prefix, 0, next, bytes.size)
+    around(order, bytes, prefix, start, next, bytes.size)
+  }
+
+  claim every order: Order {
+    if order.is_sorted(between(bytes, prefix, start, bytes.size)) { not order.allows(b, a, true) }
+  } by {
+    around(order, bytes, prefix, start, last, bytes.size)
+    around(order, bytes, prefix, start, next, bytes.size)
+  }
+}
