@@ -64,6 +64,8 @@ To measure your own machine, run `stet build bench/messages.stet -o tmp/messages
 
 ## What's proved
 - **No record is lost.** Given whole records, each of the three sorts leaves a buffer of the same length with the same records, byte for byte. That holds for any prefix and scratch area, and even if your key or comparison fails or contradicts itself. It says nothing of a call that panics.
+- **The records come back in order, and ties keep their order.** No record goes before an earlier one, and those that tie with any one record are in the order that they had. That always holds for `sort`. For `sort_by` and `sort_with`, it holds if the call succeeds, and your key or comparison has no effects and doesn't contradict itself on the buffer's records.
+- **The count is honest.** It's never less than the number of bytes that changed, whatever your comparison answers. Where the order is proved, the count is 0 just when the buffer was sorted already.
 - **Every sort ends,** as long as your key or comparison does.
 - **A damaged buffer is refused and left unchanged.** The failure has the right case, and the offset of the first bad record. `sort` fails on no other buffer.
 - The sort reads each length just as the check did, and only reads one where a record starts.
@@ -75,8 +77,8 @@ To measure your own machine, run `stet build bench/messages.stet -o tmp/messages
 packing.stet defines "whole records" and "the same records" for these claims, and the lemmas are in proofs/. The proofs are checked again for each prefix and each comparison in the project, so a first `stet prove` is slow.
 
 ## What's only tested
-- **The order and the order of ties** are compared with sorting a list, for every prefix, for scratch areas from none upward, and for records far larger than those. test/large.sh and test/messages.sh do so on up to 32 MiB, in an optimized build.
-- **The count of bytes moved** matches cases worked by hand, is 0 just for a sorted buffer, and is never below the number of bytes that changed.
+- **The order under a comparison that has effects,** such as one that counts its calls. The built code's results are also compared with sorting a list, for every prefix, for scratch areas from none upward, and for records far larger than those. test/large.sh and test/messages.sh do so on up to 32 MiB, in an optimized build.
+- **The count of bytes moved** matches cases worked by hand. It isn't proved to be the exact number of copies.
 - **The bound on moves.** test/lopsided.sh allows log²(buffer ÷ scratch) + 16 moves a byte, on random keys and on 600 random mixes of tiny and huge records. A record of up to 32 MiB that goes after all the others is allowed 2.
 - **The stack.** test/stack.sh measures it from C, on buffers of up to 35 MiB. It's skipped if there's no C compiler.
 - Your own failure reaches you, and nothing is compared in a damaged buffer.

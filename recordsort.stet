@@ -12,6 +12,7 @@ import ./counting { changed_count }
 import ./framing { is_first_problem, is_packed }
 import ./packing { has_same_records }
 import ./sorting
+import ./stability { has_lower_key, has_same_ties, is_consistent, is_in_order }
 
 pub type Prefix = framing.Prefix
 pub type Malformed = framing.Malformed
@@ -22,6 +23,12 @@ pub inline fn sort(edit buffer: [u8], prefix: Prefix, edit scratch: [u8]) -> Int
   claim if fails { buffer == old buffer }
   claim if fails problem { is_first_problem(problem, old buffer, prefix) }
   claim if is_packed(old buffer, prefix, 0) { has_same_records(buffer, old buffer, prefix) }
+  claim if succeeds {
+    is_in_order(buffer, prefix, (a, b) => a.less(b))
+      and has_same_ties(buffer, old buffer, prefix, (a, b) => a.less(b))
+      and (result == 0) == is_in_order(old buffer, prefix, (a, b) => a.less(b))
+  }
+
   claim if succeeds { changed_count(buffer, old buffer) <= result }
   claim terminates
   claim never allocates
@@ -29,7 +36,10 @@ pub inline fn sort(edit buffer: [u8], prefix: Prefix, edit scratch: [u8]) -> Int
   framing.validate(buffer, prefix)
   proof packing.packed_is_whole(buffer, prefix, 0)
   prove buffer[0..] == buffer
-  sorting.sort_records(edit buffer, prefix, edit scratch, (a, b) => is_payload_less(a, b))
+  proof stability.answers_are_allowed(buffer, prefix, (a, b) => a.less(b))
+  moved = sorting.sort_records(edit buffer, prefix, edit scratch, (a, b) => is_payload_less(a, b))
+  proof stability.sorted_by_ranks(buffer, old buffer, prefix, (a, b) => a.less(b))
+  moved
 }
 
 // Sorts by a key, which is worked out from the payload for each comparison.
@@ -42,6 +52,12 @@ pub inline fn sort_by<K: Ordered, E>(
   claim if not is_packed(old buffer, prefix, 0) { fails Malformed and buffer == old buffer }
   claim if fails Malformed(problem) { is_first_problem(problem, old buffer, prefix) }
   claim if is_packed(old buffer, prefix, 0) { has_same_records(buffer, old buffer, prefix) }
+  claim if succeeds and is_consistent(old buffer, prefix, (a, b) => has_lower_key(a, b, key)) {
+    is_in_order(buffer, prefix, (a, b) => has_lower_key(a, b, key))
+      and has_same_ties(buffer, old buffer, prefix, (a, b) => has_lower_key(a, b, key))
+      and (result == 0) == is_in_order(old buffer, prefix, (a, b) => has_lower_key(a, b, key))
+  }
+
   claim if succeeds { changed_count(buffer, old buffer) <= result }
   claim terminates
 
@@ -59,16 +75,25 @@ pub inline fn sort_with<E>(
   claim if not is_packed(old buffer, prefix, 0) { fails Malformed and buffer == old buffer }
   claim if fails Malformed(problem) { is_first_problem(problem, old buffer, prefix) }
   claim if is_packed(old buffer, prefix, 0) { has_same_records(buffer, old buffer, prefix) }
+  claim if succeeds and is_consistent(old buffer, prefix, before) {
+    is_in_order(buffer, prefix, before)
+      and has_same_ties(buffer, old buffer, prefix, before)
+      and (result == 0) == is_in_order(old buffer, prefix, before)
+  }
+
   claim if succeeds { changed_count(buffer, old buffer) <= result }
   claim terminates
 
   framing.validate(buffer, prefix)
   proof packing.packed_is_whole(buffer, prefix, 0)
   prove buffer[0..] == buffer
-  sorting.sort_records(
+  proof stability.answers_are_allowed(buffer, prefix, before)
+  moved = sorting.sort_records(
     edit buffer,
     prefix,
     edit scratch,
     (a, b) => before(a.payload(), b.payload()),
   )
+  proof stability.sorted_by_ranks(buffer, old buffer, prefix, before)
+  moved
 }

@@ -321,3 +321,12 @@ pub proof fn same_record(a: [u8], at: Int, b: [u8], to: Int, prefix: Prefix) {
   unfold record_end(b, prefix, to)
   same_prefix(a[at..], b[to..], prefix)
 }
+
+pub proof fn records_are_inside(bytes: [u8], prefix: Prefix) {
+  decreases bytes.size
+  claim every record in records_in(bytes, prefix) { record.size <= bytes.size }
+
+  size = first_size(bytes, prefix)
+  unfold records_in(bytes, prefix)
+  if 0 < size <= bytes.size { records_are_inside(bytes[size..], prefix) }
+}

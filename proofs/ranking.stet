@@ -61,6 +61,39 @@ pub proof fn in_order(order: Order, list: [[u8]], i: Int, j: Int) {
   if i < j { around(order, list[..j], i) }
 }
 
+pub proof fn sorted_by_pairs(order: Order, list: [[u8]]) {
+  require every record in list { order.rank(record) >= 0 }
+  decreases list.size
+  claim order.lowest(list) >= 0
+  claim order.is_sorted(list) == every j in 0..list.size {
+    every i in 0..j { order.rank(list[i]) <= order.rank(list[j]) }
+  }
+
+  last = list.size - 1
+  if order.is_sorted(list) {
+    prove every j in 0..list.size {
+      every i in 0..j { order.rank(list[i]) <= order.rank(list[j]) }
+    } by {
+      in_order(order, list, i, j)
+    }
+  } else {
+    sorted_by_pairs(order, list[..last])
+    prove list == list[..last] + [list[last]]
+    single(order, list[last])
+    joined(order, list[..last], [list[last]])
+    if last > 0 {
+      around(order, list[..last], last - 1)
+      prove list[..last][..last] == list[..last]
+    }
+  }
+}
+
+pub proof fn only_listed_have_ranks(order: Order, record: [u8]) {
+  claim order.rank(record) < 0 or order.records.has(record)
+
+  unfold order.rank(record)
+}
+
 proof fn ties_stay(order: Order, now: [[u8]], was: [[u8]]) {
   about order.keeps_ties(now, was)
   claim if now == was { order.keeps_ties(now, was) }

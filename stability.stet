@@ -1,0 +1,86 @@
+// What it means for a buffer to be sorted by a caller's comparison. Only claims and proofs use
+// this.
+
+import ./framing { Prefix }
+import ./ordering { all_in, between }
+import ./packing { has_same_records, prefix_size, record_from, records_in }
+import ./ranking { Order }
+import ./records { Record }
+
+part proofs/stability
+
+pub spec fn payload_of(record: [u8], prefix: Prefix) -> [u8] {
+  record[prefix_size(record, prefix)..]
+}
+
+// Whether `before` says that record a goes before record b. A failure counts as no.
+pub spec fn precedes<E>(
+  a: [u8],
+  b: [u8],
+  prefix: Prefix,
+  before: fn([u8], [u8]) -> Bool fails E,
+) -> Bool {
+  // No buffer is larger than this.
+  if max(a.size, b.size) > Size.max_items() { return false }
+  before(payload_of(a, prefix), payload_of(b, prefix)) catch _ { false }
+}
+
+pub spec fn has_lower_key<K: Ordered, E>(a: [u8], b: [u8], key: fn([u8]) -> K fails E) -> Bool {
+  (key(a) < key(b)) catch _ { false }
+}
+
+// Whether `before` never contradicts itself on this buffer's records.
+pub spec fn is_consistent<E>(
+  bytes: [u8],
+  prefix: Prefix,
+  before: fn([u8], [u8]) -> Bool fails E,
+) -> Bool {
+  is_strict_weak_order(records_in(bytes, prefix), (a, b) => precedes(a, b, prefix, before))
+}
+
+// Whether no record goes before an earlier one.
+pub spec fn is_in_order<E>(
+  bytes: [u8],
+  prefix: Prefix,
+  before: fn([u8], [u8]) -> Bool fails E,
+) -> Bool {
+  records_in(bytes, prefix).sorted((a, b) => precedes(a, b, prefix, before))
+}
+
+// Whether the records that tie with any one record are in the order that they had.
+pub spec fn has_same_ties<E>(
+  now: [u8],
+  was: [u8],
+  prefix: Prefix,
+  before: fn([u8], [u8]) -> Bool fails E,
+) -> Bool {
+  are_ties_equal(
+    records_in(now, prefix),
+    records_in(was, prefix),
+    (a, b) => precedes(a, b, prefix, before),
+  )
+}
+
+spec fn are_ties_equal(now: [[u8]], was: [[u8]], before: fn([u8], [u8]) -> Bool) -> Bool {
+  every one in was {
+    now.filter(other => are_tied(one, other, before))
+      == was.filter(other => are_tied(one, other, before))
+  }
+}
+
+// The condition in `sort_by`'s claim can be met, as it is by these two keys on any buffer.
+pub proof fn keys_are_consistent(bytes: [u8], prefix: Prefix) {
+  require bytes.size <= Size.max_items()
+  claim is_consistent(
+    bytes,
+    prefix,
+    (a, b) => has_lower_key(a, b, payload => payload.first() else 0),
+  )
+  claim is_consistent(
+    bytes,
+    prefix,
+    (a, b) => has_lower_key(a, b, payload => payload.first_items(4)),
+  )
+
+  packing.records_are_inside(bytes, prefix)
+}
