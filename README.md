@@ -69,7 +69,7 @@ To measure your own machine, run `stet build bench/messages.stet -o tmp/messages
 - **Every sort ends,** as long as your key or comparison does.
 - **A damaged buffer is refused and left unchanged.** The failure has the right case, and the offset of the first bad record. `sort` fails on no other buffer.
 - The sort reads each length just as the check did, and only reads one where a record starts.
-- No bytes can make the check of the lengths panic.
+- **`sort` never panics,** whatever the bytes, prefix and scratch area, unless the stack runs out or the count passes 2⁶³.
 - A rotation exchanges exactly its two ranges.
 - `sort` compares 32 bytes at a time, and always gets the same answer as comparing two slices.
 - `sort` never allocates. Nor do `sort_by` and `sort_with` with the keys in bench/stack.stet, which run the same code as yours would.
@@ -84,4 +84,4 @@ packing.stet defines "whole records" and "the same records" for these claims, an
 - Your own failure reaches you, and nothing is compared in a damaged buffer.
 
 ## What's checked at run time
-The sort's indexes and sums keep their guards, which `stet add` counts. It isn't proved that none of them can fail, so a bug there would be a panic.
+The sort's indexes and sums keep their guards, which `stet add` counts. They're proved not to fail in `sort`. `sort_by` and `sort_with` run the same code, but have no such claim, since your key or comparison may panic.

@@ -1,4 +1,12 @@
-// What it means for bytes to have changed. Only claims and proofs use this.
+// The count of bytes moved, and what it means for bytes to have changed.
+
+// Every running count grows here, since this is the one sum that isn't proved to fit. It would take
+// 2^63 bytes of copying to overflow it.
+pub fn add_moves(edit moved: Int, more: Int) {
+  claim moved == old moved + more
+
+  moved += more
+}
 
 // How many places hold another byte than they did.
 pub spec fn changed_count(now: [u8], was: [u8]) -> Int {

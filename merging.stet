@@ -1,6 +1,6 @@
 // Merges two sorted runs of records that lie side by side.
 
-import ./counting { changed_count }
+import ./counting { add_moves, changed_count }
 import ./framing { Prefix }
 import ./marks {
   align_marks, are_marks_of, are_readable, is_window, mark_at, mark_count, mark_size, marks_before,
@@ -97,11 +97,13 @@ pub fn merge<E>(
     may_remark = shorter > 2 * short_run and not (are_marks_new and rest == runs)
     can_cut = shorter > short_run and (mark_count(own) >= min_marks or not may_remark)
     cuts = (if can_cut { find_cuts(bytes, rest, own, format, before) } else { none }) else {
-      moved += if may_remark {
+      more = if may_remark {
         merge_with_new_marks(edit bytes, rest, edit own, format, edit scratch, before)
       } else {
         merge_through_scratch(edit bytes, rest, edit own, format, edit scratch, before)
       }
+
+      add_moves(edit moved, more)
 
       proof window_followed(
         marks, was_marks, first, last, bytes, was, prefix, runs.start, rest.start, rest.end,
@@ -112,7 +114,7 @@ pub fn merge<E>(
       return moved
     }
 
-    moved += rotate_between(edit bytes, cuts, rest, edit own, format, edit scratch)
+    add_moves(edit moved, rotate_between(edit bytes, cuts, rest, edit own, format, edit scratch))
     proof counting.changes_add_up(bytes, was, old bytes)
     split = cuts.left + (cuts.right - rest.middle)
     low = Runs { start: rest.start, middle: cuts.left, end: split }
@@ -134,7 +136,8 @@ pub fn merge<E>(
     spec (cut, cut_marks) = (bytes, marks)
     if low.end - low.start <= high.end - high.start {
       proof part_of(marks, first, low_last)
-      moved += merge(edit bytes, low, edit marks[first..low_last], format, edit scratch, before)
+      more = merge(edit bytes, low, edit marks[first..low_last], format, edit scratch, before)
+      add_moves(edit moved, more)
       proof window_followed(
         marks, cut_marks, first, low_last, bytes, cut, prefix, runs.start, low.start, low.end,
         runs.end,
@@ -145,7 +148,8 @@ pub fn merge<E>(
       first = high_first
     } else {
       proof part_of(marks, high_first, last)
-      moved += merge(edit bytes, high, edit marks[high_first..last], format, edit scratch, before)
+      more = merge(edit bytes, high, edit marks[high_first..last], format, edit scratch, before)
+      add_moves(edit moved, more)
       proof window_followed(
         marks, cut_marks, high_first, last, bytes, cut, prefix, runs.start, high.start, high.end,
         runs.end,

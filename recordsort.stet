@@ -8,7 +8,7 @@
 pub module
 
 import ./byte_order { is_payload_less }
-import ./counting { changed_count }
+import ./counting { add_moves, changed_count }
 import ./framing { is_first_problem, is_packed }
 import ./packing { has_same_records }
 import ./sorting
@@ -31,6 +31,7 @@ pub inline fn sort(edit buffer: [u8], prefix: Prefix, edit scratch: [u8]) -> Int
 
   claim if succeeds { changed_count(buffer, old buffer) <= result }
   claim terminates
+  claim never panics except [add_moves, "deep recursion"]
   claim never allocates
 
   framing.validate(buffer, prefix)

@@ -4,7 +4,7 @@
 // records are written straight into that gap. Whatever is still held goes back into the buffer
 // before any return, so a comparison that fails loses nothing.
 
-import ./counting { changed_count }
+import ./counting { add_moves, changed_count }
 import ./framing { Prefix }
 import ./marks {
   Marker, are_in_place, are_marks_of, mark_at, mark_count, mark_size, offsets, same_offsets,
@@ -132,7 +132,7 @@ pub fn merge_through_scratch<E>(
       proof left_passed(bytes, rest, rest.start, old bytes, runs, prefix)
       rest.start = waiting.end()
     } else if rest.middle - rest.start <= scratch.size {
-      moved += merge_holding_left(
+      more = merge_holding_left(
         edit bytes,
         edit rest,
         edit marker,
@@ -141,10 +141,11 @@ pub fn merge_through_scratch<E>(
         edit scratch,
         before,
       )
+      add_moves(edit moved, more)
       proof merge_went_on(bytes, rest, was, was_rest, old bytes, runs, prefix)
     } else if head.size() + short_size <= scratch.size
         and 2 * waiting.size() <= rest.middle - rest.start {
-      moved += merge_holding_right(
+      more = merge_holding_right(
         edit bytes,
         edit rest,
         edit marker,
@@ -153,11 +154,13 @@ pub fn merge_through_scratch<E>(
         edit scratch,
         before,
       )
+      add_moves(edit moved, more)
       proof merge_went_on(bytes, rest, was, was_rest, old bytes, runs, prefix)
     } else {
       // Either `head` can't be held, or `waiting` is too large to slide again for each batch.
       end = end_of_low(bytes, format, head.end(), rest.end, waiting, are_ties_low: false, before)
-      moved += rotate(edit bytes[rest.start..end], rest.middle - rest.start, edit scratch)
+      more = rotate(edit bytes[rest.start..end], rest.middle - rest.start, edit scratch)
+      add_moves(edit moved, more)
       proof packing.rotation_keeps_records(bytes, was, prefix, rest.start, rest.middle, end)
       proof counting.changed_only(bytes, was, was, rest.start, end)
       proof right_crossed(bytes, was, rest, end, old bytes, runs, prefix)
@@ -322,7 +325,7 @@ fn merge_holding_right<E>(
     scratch[kept..kept + batch].copy_from(bytes[left_end..left_end + batch])
     bytes.copy_items(at.next, at.next + batch, left_end - at.next)
     size = kept + batch
-    moved += size + (left_end - at.next)
+    add_moves(edit moved, size + (left_end - at.next))
     at = Cursor { held: 0, next: at.next + batch }
     left_end += batch
     prove closed(bytes, scratch[..size], 0, at.next, left_end) == was_whole
@@ -366,8 +369,9 @@ fn merge_holding_right<E>(
   }
 
   kept = size - at.held
-  moved += (at.next - kept - runs.start)
+  more = (at.next - kept - runs.start)
     + put_back(edit bytes, at.next, left_end, scratch[..size], at.held)
+  add_moves(edit moved, more)
   proof counting.changed_only(bytes, old bytes, old bytes, runs.start, left_end - kept)
   runs = Runs { start: at.next - kept, middle: left_end - kept, end: runs.end }
   moved

@@ -1,6 +1,6 @@
 // The merge sort itself, on a buffer that has been validated.
 
-import ./counting { changed_count }
+import ./counting { add_moves, changed_count }
 import ./framing { Prefix, prefetch_distance }
 import ./marks {
   Marker, are_in_place, mark_count, mark_size, offsets, only_part_changed, part_of, spread_marks,
@@ -177,13 +177,14 @@ fn sort_with_room<E>(
   edit marks = room[..mark_size * min(mark_count(room), bytes.size / min_mark_spacing)]
   spread_marks(edit marks, bytes.size)
   var run = Run { start: 0, end: 0, marks_start: 0, marker: Marker(marks, 0, bytes.size) }
-  moved = make_next_run(edit bytes, edit run, edit marks, format, edit scratch, before)
+  var moved = make_next_run(edit bytes, edit run, edit marks, format, edit scratch, before)
   if run.end == bytes.size { return moved }
   spec was = bytes
   more = sort_span(edit bytes, edit run, 0, bytes.size, edit marks, format, edit scratch, before)
   proof counting.changes_add_up(bytes, was, old bytes)
   proof ordering.ties_in_two_steps(bytes, was, old bytes, prefix)
-  moved + more
+  add_moves(edit moved, more)
+  moved
 }
 
 // Merges all the runs whose centers are in low..high, of which `run` is the first, and leaves `run`
@@ -235,18 +236,14 @@ fn sort_span<E>(
   var moved = sort_span(edit bytes, edit run, low, half, edit marks, format, edit scratch, before)
   spec half_done = bytes
   middle = run.start
-  moved += sort_span(edit bytes, edit run, half, high, edit marks, format, edit scratch, before)
+  high_moves = sort_span(edit bytes, edit run, half, high, edit marks, format, edit scratch, before)
+  add_moves(edit moved, high_moves)
   runs = Runs { start, middle, end: run.start }
   spec (unmerged, unmerged_marks) = (bytes, marks)
   proof part_of(marks, marks_start, run.marks_start)
-  moved += merge(
-    edit bytes,
-    runs,
-    edit marks[marks_start..run.marks_start],
-    format,
-    edit scratch,
-    before,
-  )
+  merge_moves =
+    merge(edit bytes, runs, edit marks[marks_start..run.marks_start], format, edit scratch, before)
+  add_moves(edit moved, merge_moves)
 
   proof only_part_changed(marks, unmerged_marks, marks_start, run.marks_start)
   proof counting.changes_add_up(unmerged, half_done, old bytes)
