@@ -227,7 +227,8 @@ simd fn merge_pass<E>(
   spec prefix = format.prefix()
   spec runs = listed(from, bytes, prefix)
   proved require is_index_of(from, bytes, prefix), to.size == from.size
-  proved require 0 < width <= 1 << 58, width % entry_size == 0
+  require 0 < width <= 1 << 58
+  proved require width % entry_size == 0
   claim if succeeds { is_permutation(entries(to), entries(from)) }
   claim if succeeds {
     every order: Order {

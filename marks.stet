@@ -58,16 +58,16 @@ pub spec fn are_readable(marks: [u8]) -> Bool {
 
 pub inline fn mark_count(marks: [u8]) -> Int { marks.size / mark_size }
 
-pub inline fn mark_at(marks: [u8], index: Int) -> Int {
-  proved require 0 <= index < offsets(marks).size, offsets(marks)[index] <= max_size
+pub inline fn mark_at(marks: [u8], index: Size) -> Size {
+  proved require index < offsets(marks).size, offsets(marks)[index] <= max_size
   claim result == offsets(marks)[index]
 
   proof offset_is_loaded(marks, index)
   Int(marks.load_le64(index * mark_size))
 }
 
-inline fn set_mark(edit marks: [u8], index: Int, offset: Int) {
-  proved require 0 <= index < offsets(marks).size, 0 <= offset
+inline fn set_mark(edit marks: [u8], index: Size, offset: Size) {
+  proved require index < offsets(marks).size
   claim offsets(marks) == offsets(old marks).with_item_at(index, offset)
 
   marks.store_le64(index * mark_size, u64(offset))
@@ -80,10 +80,10 @@ inline fn set_mark(edit marks: [u8], index: Int, offset: Int) {
 }
 
 // Returns the number of marks that are before `offset`.
-pub fn marks_before(marks: [u8], offset: Int) -> Int {
+pub fn marks_before(marks: [u8], offset: Int) -> Size {
   spec list = offsets(marks)
   proved require are_readable(marks), are_in_order(list, 0, list.size)
-  claim 0 <= result <= marks.size / mark_size
+  claim result <= marks.size / mark_size
   claim every i in 0..list.size { (i < result) == (list[i] < offset) }
 
   var low = 0, count = mark_count(marks)
@@ -115,7 +115,7 @@ pub fn spread_marks(edit marks: [u8], size: Size) {
 
 // Marks records that are spread evenly over bytes[start..], by walking through them. It marks each
 // at most once, and returns how many it marked.
-pub fn walk_marks(bytes: [u8], start: Int, format: any Format, edit marks: [u8]) -> Int {
+pub fn walk_marks(bytes: [u8], start: Size, format: any Format, edit marks: [u8]) -> Int {
   spec prefix = format.prefix()
   proved require is_whole(bytes, prefix), is_boundary(bytes, prefix, start)
   claim 0 <= result <= marks.size / mark_size
@@ -162,13 +162,10 @@ pub fn align_marks(edit marks: [u8], start: Size, end: Size, known: [u8]) {
 
 // Follows a rotation, in which the bytes with the first `count` marks went up by `up`, and those
 // with the others came down by `down`.
-pub fn rotate_marks(edit marks: [u8], count: Size, up: Int, down: Int, edit scratch: [u8]) {
+pub fn rotate_marks(edit marks: [u8], count: Size, up: Size, down: Size, edit scratch: [u8]) {
   spec list = offsets(old marks)
-  proved require marks.size % mark_size == 0,
-    count <= list.size,
-    are_readable(marks),
-    0 <= up <= max_size,
-    0 <= down
+  require count <= marks.size / mark_size
+  proved require marks.size % mark_size == 0, are_readable(marks)
   proved require every i in count..list.size { list[i] >= down }
   claim every i in 0..list.size {
     offsets(marks)[i]
@@ -197,7 +194,7 @@ pub fn rotate_marks(edit marks: [u8], count: Size, up: Int, down: Int, edit scra
 // Sets marks in order, as the records before `end` reach their places. `index` is the next mark,
 // which goes to the first record at or after `due`. That's halfway between its neighbors, which
 // evens out the gaps that rotations leave.
-pub type Marker { pub readonly index: Int, pub readonly due: Int, pub readonly end: Int }
+pub type Marker { pub readonly index: Size, pub readonly due: Int, pub readonly end: Size }
 
 // Whether the marker can go on through this list.
 pub spec fn Marker.fits(self, marks: [u8]) -> Bool {
@@ -244,16 +241,16 @@ pub spec fn Marker.has_set_boundaries(
     and every i in was.index..@index { is_boundary(bytes, prefix, offsets(marks)[i]) }
 }
 
-pub inline fn Marker.new(marks: [u8], start: Int, end: Int) -> Marker {
-  proved require are_readable(marks), 0 <= start <= max_size, 0 <= end <= max_size
+pub inline fn Marker.new(marks: [u8], start: Size, end: Size) -> Marker {
+  proved require are_readable(marks)
   claim result.fits(marks), result.index == 0, result.end == end
 
   Marker { index: 0, due: due_after(marks, 0, start, end), end }
 }
 
 // Notes that a record starts at `offset`.
-pub inline fn Marker.reach(edit self, edit marks: [u8], offset: Int) {
-  proved require @fits(marks), 0 <= offset < @end
+pub inline fn Marker.reach(edit self, edit marks: [u8], offset: Size) {
+  proved require @fits(marks), offset < @end
   claim @has_set(marks, old self, old marks, offset, offset), @due > offset
 
   while @due <= offset {
@@ -267,9 +264,9 @@ pub inline fn Marker.reach(edit self, edit marks: [u8], offset: Int) {
 }
 
 // Sets the remaining marks, given that the records from `offset` on are where they were.
-pub fn Marker.finish_unmoved(self, edit marks: [u8], offset: Int) {
+pub fn Marker.finish_unmoved(self, edit marks: [u8], offset: Size) {
   spec list = offsets(old marks)
-  proved require @fits(marks), 0 <= offset, are_in_order(list, @index, list.size)
+  proved require @fits(marks), are_in_order(list, @index, list.size)
   claim every i in 0..list.size {
     offsets(marks)[i] == if i < @index { list[i] } else { max(list[i], offset) }
   }
@@ -285,7 +282,7 @@ pub fn Marker.finish_unmoved(self, edit marks: [u8], offset: Int) {
 }
 
 // Sets the remaining marks, by walking through the records from `offset` on.
-pub fn Marker.finish_moved(self, edit marks: [u8], offset: Int, bytes: [u8], format: any Format) {
+pub fn Marker.finish_moved(self, edit marks: [u8], offset: Size, bytes: [u8], format: any Format) {
   spec list = offsets(old marks)
   spec prefix = format.prefix()
   proved require @fits(marks), is_whole(bytes, prefix), is_boundary(bytes, prefix, offset)
@@ -304,9 +301,8 @@ pub fn Marker.finish_moved(self, edit marks: [u8], offset: Int, bytes: [u8], for
   }
 }
 
-inline fn due_after(marks: [u8], index: Int, previous: Int, end: Int) -> Int {
-  proved require 0 <= index <= offsets(marks).size, are_readable(marks)
-  proved require 0 <= previous <= max_size, 0 <= end <= max_size
+inline fn due_after(marks: [u8], index: Size, previous: Size, end: Size) -> Int {
+  proved require index <= offsets(marks).size, are_readable(marks)
   claim index < offsets(marks).size or result > max_size
 
   if index == mark_count(marks) { return Int.max_value() }

@@ -25,7 +25,7 @@ const own_marks = 32
 
 // Where two runs are divided. Every record before the cuts goes before every record after them. The
 // `placed` bytes at the left cut go between the two, so they need no more merging.
-data Cuts { left: Int, right: Int, placed: Int = 0 }
+data Cuts { left: Size, right: Size, placed: Size = 0 }
 
 // Whether the cuts are between records, and leave two merges that are each smaller.
 spec fn Cuts.divide(self, runs: Runs, bytes: [u8], prefix: Prefix) -> Bool {
@@ -218,6 +218,7 @@ fn rotate_between(
 ) -> Int {
   spec prefix = format.prefix()
   spec split = cuts.left + (cuts.right - runs.middle)
+  require cuts.left <= runs.middle <= cuts.right <= bytes.size
   proved require runs.are_in(bytes, prefix), cuts.divide(runs, bytes, prefix)
   proved require are_marks_of(marks, bytes, prefix, runs.start, runs.end)
   claim bytes == exchanged(old bytes, cuts.left, runs.middle, cuts.right)
@@ -256,17 +257,16 @@ fn rotate_between(
 
 // A search through one run. The records before `low` are below the cut, and `next` is the following
 // mark, or else the run's end.
-data Search { low: Int, next: Int, end: Int, index: Int }
+data Search { low: Size, next: Size, end: Size, index: Size }
 
 spec fn Search.is_in(self, start: Int, end: Int, bytes: [u8], prefix: Prefix) -> Bool {
   start <= @low < @next <= @end == end
-    and 0 <= @index
     and is_boundary(bytes, prefix, @low)
     and is_boundary(bytes, prefix, @next)
 }
 
-inline fn Search.new(marks: [u8], index: Int, start: Int, end: Int) -> Search {
-  proved require 0 <= index, are_readable(marks)
+inline fn Search.new(marks: [u8], index: Size, start: Size, end: Size) -> Search {
+  proved require are_readable(marks)
 
   var search = Search { low: start, next: start, end, index }
   search.advance(marks)
@@ -276,8 +276,8 @@ inline fn Search.new(marks: [u8], index: Int, start: Int, end: Int) -> Search {
 inline fn Search.has_mark(self) -> Bool { @next < @end }
 
 inline fn Search.advance(edit self, marks: [u8]) {
-  proved require 0 <= @index, are_readable(marks)
-  claim @low == old @next, @end == old @end, 0 <= @index
+  proved require are_readable(marks)
+  claim @low == old @next, @end == old @end
   claim @next == @end or (@low < @next < @end and offsets(marks).has(@next))
 
   @low = @next
@@ -293,7 +293,7 @@ inline fn Search.finish<E>(
   pivot: Record,
   are_ties_low: Bool,
   before: fn(Record, Record) -> Bool fails E,
-) -> Int fails E {
+) -> Size fails E {
   proved require @is_in(@low, @end, bytes, format.prefix()), pivot.is_real(format.prefix())
 
   end_of_low(bytes, format, @low, @next, pivot, are_ties_low, before)
@@ -335,7 +335,8 @@ fn find_cuts<E>(
       }
     }
 
-    decreases 2 * runs.end - left.low - right.low
+    invariant left.low < left.next <= left.end, right.low < right.next <= right.end
+    decreases (left.end - left.low) + (right.end - right.low)
 
     // The second test keeps a huge record from being rotated past the right run a mark at a time.
     crossing = right.next - runs.middle
@@ -383,7 +384,7 @@ fn find_cuts<E>(
 fn cut_unmarked<E>(
   bytes: [u8],
   runs: Runs,
-  last_mark: Int,
+  last_mark: Size,
   marks: [u8],
   format: any Format,
   before: fn(Record, Record) -> Bool fails E,
@@ -413,7 +414,8 @@ fn cut_unmarked<E>(
       }
     }
 
-    decreases runs.end - right.low
+    invariant right.low < right.next <= right.end
+    decreases right.end - right.low
 
     proof search_in_run(right, runs.middle, bytes, prefix)
     right.advance(marks)

@@ -11,14 +11,15 @@ pub trait Format {
   prefix(self) -> Prefix
 
   // Returns where the payload of the record at `start` begins, and its length.
-  read(self, bytes: [u8], start: Int) -> (Size, Size)
-    proved require 0 <= start <= bytes.size, 0 < first_size(bytes[start..], @prefix()) <= max_size
+  read(self, bytes: [u8], start: Size) -> (Size, Size)
+    proved require start <= bytes.size, 0 < first_size(bytes[start..], @prefix()) <= max_size
     claim is_reading(result, bytes, @prefix(), start)
+    claim start < result.0
 
   // The same for a record at 0. If that's longer than `short_size`, so is the answer, but it may
   // be wrong.
   read_short(self, bytes: [u8]) -> (Size, Size) {
-    proved require bytes.size == short_size
+    require bytes.size == short_size
     claim result.0 + result.1 > short_size or is_reading(result, bytes, @prefix(), 0)
 
     proof unfold first_size(bytes[0..], @prefix())
@@ -46,33 +47,33 @@ pub data Varint {}
 
 pub Byte is Format {
   fn prefix(self) -> Prefix { :byte }
-  fn read(self, bytes: [u8], start: Int) -> (Size, Size) { (start + 1, bytes[start]) }
+  fn read(self, bytes: [u8], start: Size) -> (Size, Size) { (start + 1, bytes[start]) }
 }
 
 pub Le16 is Format {
   fn prefix(self) -> Prefix { :le16 }
-  fn read(self, bytes: [u8], start: Int) -> (Size, Size) { (start + 2, bytes.load_le16(start)) }
+  fn read(self, bytes: [u8], start: Size) -> (Size, Size) { (start + 2, bytes.load_le16(start)) }
 }
 
 pub Be16 is Format {
   fn prefix(self) -> Prefix { :be16 }
-  fn read(self, bytes: [u8], start: Int) -> (Size, Size) { (start + 2, bytes.load_be16(start)) }
+  fn read(self, bytes: [u8], start: Size) -> (Size, Size) { (start + 2, bytes.load_be16(start)) }
 }
 
 pub Le32 is Format {
   fn prefix(self) -> Prefix { :le32 }
-  fn read(self, bytes: [u8], start: Int) -> (Size, Size) { (start + 4, bytes.load_le32(start)) }
+  fn read(self, bytes: [u8], start: Size) -> (Size, Size) { (start + 4, bytes.load_le32(start)) }
 }
 
 pub Be32 is Format {
   fn prefix(self) -> Prefix { :be32 }
-  fn read(self, bytes: [u8], start: Int) -> (Size, Size) { (start + 4, bytes.load_be32(start)) }
+  fn read(self, bytes: [u8], start: Size) -> (Size, Size) { (start + 4, bytes.load_be32(start)) }
 }
 
 pub Varint is Format {
   fn prefix(self) -> Prefix { :varint }
 
-  fn read(self, bytes: [u8], start: Int) -> (Size, Size) {
+  fn read(self, bytes: [u8], start: Size) -> (Size, Size) {
     first = bytes[start]
     if first < 0x80 { return (start + 1, first) }
     read_long_varint(bytes, start)
@@ -81,11 +82,12 @@ pub Varint is Format {
   fn read_short(self, bytes: [u8]) -> (Size, Size) { (1, bytes[0]) }
 }
 
-fn read_long_varint(bytes: [u8], start: Int) -> (Size, Size) {
-  proved require 0 <= start <= bytes.size, 0 < first_size(bytes[start..], :varint) <= max_size
+fn read_long_varint(bytes: [u8], start: Size) -> (Size, Size) {
+  proved require start <= bytes.size, 0 < first_size(bytes[start..], :varint) <= max_size
   claim is_reading(result, bytes, :varint, start)
+  claim start < result.0
 
-  var at = start
+  var at: Int = start
   length = leb128.read(bytes, edit at) else never
   (at, Int(length))
 }
@@ -112,7 +114,7 @@ pub inline fn Record.end(self) -> Int { @body + @length }
 pub inline fn Record.size(self) -> Int { @end() - @start }
 pub inline fn Record.payload(self) -> [u8] { @source[@body..@end()] }
 
-pub inline fn record_at(source: [u8], format: any Format, start: Int) -> Record {
+pub inline fn record_at(source: [u8], format: any Format, start: Size) -> Record {
   proved require start < record_end(source, format.prefix(), start) <= source.size
   claim result.is_at(source, format.prefix(), start)
 
@@ -177,7 +179,7 @@ pub inline fn short_record_at(window: [u8], format: any Format) -> Record? {
 }
 
 // Finds the record that holds the byte at `target`, by walking from the one that begins at `start`.
-pub fn record_around(buffer: [u8], format: any Format, start: Int, target: Int) -> Record {
+pub fn record_around(buffer: [u8], format: any Format, start: Size, target: Int) -> Record {
   spec prefix = format.prefix()
   require start <= target < buffer.size
   proved require is_whole(buffer, prefix), is_boundary(buffer, prefix, start)
@@ -205,12 +207,12 @@ const search_prefetch_distance = 1024
 pub inline fn end_of_low<E>(
   bytes: [u8],
   format: any Format,
-  start: Int,
-  end: Int,
+  start: Size,
+  end: Size,
   pivot: Record,
   are_ties_low: Bool,
   before: fn(Record, Record) -> Bool fails E,
-) -> Int fails E {
+) -> Size fails E {
   spec prefix = format.prefix()
   proved require start <= end, is_boundary(bytes, prefix, start), is_boundary(bytes, prefix, end)
   proved require pivot.is_real(prefix)
@@ -266,7 +268,7 @@ pub inline fn end_of_low<E>(
 
 // Copies `size` bytes from the start of one slice to the start of another. It may overwrite the
 // bytes after those too.
-pub inline fn copy_record(from: [u8], edit to: [u8], size: Int) {
+pub inline fn copy_record(from: [u8], edit to: [u8], size: Size) {
   proved require 0 <= size <= min(from.size, to.size)
   claim to[..size] == from[..size]
 

@@ -23,7 +23,7 @@ import ./rotation { rotate }
 part proofs/short_merge, proofs/merge_order, proofs/fill_order
 
 // Two sorted runs, at start..middle and middle..end.
-pub data Runs { start: Int, middle: Int, end: Int }
+pub data Runs { start: Size, middle: Size, end: Size }
 
 // Whether the buffer is whole records, and each run begins and ends between two of them.
 pub spec fn Runs.are_in(self, bytes: [u8], prefix: Prefix) -> Bool {
@@ -49,7 +49,7 @@ pub spec fn Runs.are_sorted(self, order: Order, bytes: [u8], prefix: Prefix) -> 
 
 // How far a merge has come. `held` is the next record in the scratch area, `next` is the next one
 // in the buffer, and the gap before that is as long as what's still held.
-data Cursor { held: Int, next: Int }
+data Cursor { held: Size, next: Size }
 
 // Merges the runs, keeps their marks at records, and returns how many bytes it copied.
 pub fn merge_through_scratch<E>(
@@ -194,9 +194,10 @@ fn merge_holding_left<E>(
   before: fn(Record, Record) -> Bool fails E,
 ) -> Int fails E {
   spec prefix = format.prefix()
-  proved require runs.are_in(bytes, prefix), runs.start < runs.middle < runs.end
+  proved require runs.are_in(bytes, prefix)
   proved require marker.fits(marks), marker.end == runs.end
-  proved require runs.middle - runs.start <= scratch.size
+  require runs.start < runs.middle < runs.end <= bytes.size,
+    runs.middle - runs.start <= scratch.size
   claim has_same_records(bytes, old bytes, prefix)
   claim if succeeds { changed_count(bytes, old bytes) <= result }
   claim if succeeds {
@@ -267,8 +268,9 @@ fn merge_holding_right<E>(
   before: fn(Record, Record) -> Bool fails E,
 ) -> Int fails E {
   spec prefix = format.prefix()
-  proved require runs.are_in(bytes, prefix), runs.start < runs.middle < runs.end
+  proved require runs.are_in(bytes, prefix)
   proved require marker.fits(marks), marker.end == runs.end
+  require runs.start < runs.middle < runs.end <= bytes.size
   proved require record_end(bytes, prefix, runs.middle) - runs.middle + short_size <= scratch.size
   claim has_same_records(bytes, old bytes, prefix)
   claim if succeeds { changed_count(bytes, old bytes) <= result }
@@ -379,8 +381,8 @@ fn merge_holding_right<E>(
 
 // Slides bytes[next..end] down over the gap and puts held[from..] after them, where it rejoins the
 // rest of the right run. Returns how many bytes it copied.
-fn put_back(edit bytes: [u8], next: Int, end: Int, held: [u8], from: Int) -> Int {
-  proved require has_room(bytes, held, from, next, end)
+fn put_back(edit bytes: [u8], next: Size, end: Size, held: [u8], from: Size) -> Int {
+  require from <= held.size, held.size - from <= next <= end <= bytes.size
   claim bytes == closed(old bytes, held, from, next, end)
   claim 0 <= result <= bytes.size
 
@@ -417,8 +419,11 @@ simd fn fill_gap<E>(
     prefix,
   }
 
+  require at.held <= held.size, held.size - at.held <= at.next <= end <= bytes.size
   proved require fill.can_start()
   claim fill.has_reached(bytes, at.held, at.next)
+  claim at.held <= held.size, held.size - at.held <= at.next <= end <= bytes.size
+  claim old at.held <= at.held, old at.next <= at.next
   claim if succeeds { fill.is_marked(bytes, at.held, at.next, marker, marks) }
   claim if succeeds { fill.has_stopped(bytes, at.held, at.next) }
   claim if succeeds {

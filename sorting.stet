@@ -29,7 +29,7 @@ const spare_size = 256
 
 // The records at start..end are sorted, and their marks begin at byte `marks_start` of the list.
 // `marker` has set those, and no later ones.
-data Run { start: Int, end: Int, marks_start: Int, marker: Marker }
+data Run { start: Size, end: Size, marks_start: Size, marker: Marker }
 
 fn Run.center(self) -> Int { @start + (@end - @start) / 2 }
 
@@ -193,17 +193,15 @@ fn sort_with_room<E>(
 fn sort_span<E>(
   edit bytes: [u8],
   edit run: Run,
-  low: Int,
-  high: Int,
+  low: Size,
+  high: Size,
   edit marks: [u8],
   format: any Format,
   edit scratch: [u8],
   before: fn(Record, Record) -> Bool fails E,
 ) -> Int fails E {
   spec prefix = format.prefix()
-  proved require run.is_in(bytes, marks, prefix),
-    0 <= low <= run.center(),
-    low <= high <= bytes.size
+  proved require run.is_in(bytes, marks, prefix), low <= run.center(), low <= high <= bytes.size
   claim has_same_records(bytes, old bytes, prefix)
   claim if succeeds { changed_count(bytes, old bytes) <= result }
   claim if succeeds {
@@ -268,9 +266,7 @@ fn make_next_run<E>(
   before: fn(Record, Record) -> Bool fails E,
 ) -> Int fails E {
   spec prefix = format.prefix()
-  proved require is_whole(bytes, prefix),
-    is_boundary(bytes, prefix, run.end),
-    0 <= run.start <= run.end
+  proved require is_whole(bytes, prefix), is_boundary(bytes, prefix, run.end), run.start <= run.end
   proved require run.marker.fits(marks), run.marker.end == bytes.size
   claim has_same_records(bytes, old bytes, prefix)
   claim if succeeds { changed_count(bytes, old bytes) <= result }
@@ -335,12 +331,12 @@ fn make_next_run<E>(
 // Returns where the records from `start` on stop being in order, and marks them that far.
 fn end_of_order<E>(
   bytes: [u8],
-  start: Int,
+  start: Size,
   edit marker: Marker,
   edit marks: [u8],
   format: any Format,
   before: fn(Record, Record) -> Bool fails E,
-) -> Int fails E {
+) -> Size fails E {
   spec prefix = format.prefix()
   proved require is_whole(bytes, prefix), is_boundary(bytes, prefix, start)
   proved require marker.fits(marks), marker.end == bytes.size

@@ -22,14 +22,14 @@ pub fn stretch_limit(scratch_size: Int) -> Int { min(scratch_size, max_stretch) 
 // byte is copied twice. It returns none if they're all among the first `in_order` bytes.
 pub fn sort_stretch<E>(
   edit buffer: [u8],
-  start: Int,
+  start: Size,
   in_order: Int,
   edit marker: Marker,
   edit marks: [u8],
   format: any Format,
   edit scratch: [u8],
   before: fn(Record, Record) -> Bool fails E,
-) -> Int? fails E {
+) -> Size? fails E {
   spec prefix = format.prefix()
   proved require is_whole(buffer, prefix), is_boundary(buffer, prefix, start), 0 <= in_order
   proved require marker.fits(marks), marker.end == buffer.size
@@ -140,7 +140,7 @@ simd fn gather(
   format: any Format,
   index: [u8],
   edit to: [u8],
-  start: Int,
+  start: Size,
   edit marker: Marker,
   edit marks: [u8],
 ) {
@@ -148,7 +148,7 @@ simd fn gather(
   spec list = entries(index)
   spec size = list.sum(entry => record_from(bytes, prefix, entry).size)
   proved require is_index_of(index, bytes, prefix), 0 <= size <= to.size
-  proved require marker.fits(marks), 0 <= start, start + size <= marker.end
+  proved require marker.fits(marks), start + size <= marker.end
   claim is_whole(to[..size], prefix), records_in(to[..size], prefix) == indexed(list, bytes, prefix)
   claim marker.has_set(marks, old marker, old marks, start, start + size - 1)
   claim every i in old marker.index..marker.index {
