@@ -13,7 +13,7 @@ pub spec fn payload_of(record: [u8], prefix: Prefix) -> [u8] {
   record[prefix_size(record, prefix)..]
 }
 
-// Whether `before` says that record a goes before record b. A failure counts as no.
+// Whether `before` says that record a goes before record b. A failure or a panic counts as no.
 pub spec fn precedes<E>(
   a: [u8],
   b: [u8],
@@ -22,11 +22,13 @@ pub spec fn precedes<E>(
 ) -> Bool {
   // No buffer is larger than this.
   if max(a.size, b.size) > Size.max_items() { return false }
-  before(payload_of(a, prefix), payload_of(b, prefix)) catch _ { false }
+  if before(payload_of(a, prefix), payload_of(b, prefix)) returns answer { return answer }
+  false
 }
 
 pub spec fn has_lower_key<K: Ordered, E>(a: [u8], b: [u8], key: fn([u8]) -> K fails E) -> Bool {
-  (key(a) < key(b)) catch _ { false }
+  if key(a) returns x and key(b) returns y { return x < y }
+  false
 }
 
 // Whether `before` never contradicts itself on this buffer's records.
