@@ -2,6 +2,7 @@
 // The argument says how many random shapes to try after the fixed ones.
 import random
 import recordsort
+import ./keys { be32_key }
 
 const mebibyte = 1 << 20
 
@@ -25,7 +26,7 @@ data TooMuchWork { title: Text, moves: Int, limit: Int }
 // Sorts the records, checks their order, and returns how many times each byte was moved.
 fn moves_for(title: Str, entries: [Entry], scratch_size: Size) -> Int {
   var buffer = pack(entries), scratch = List.filled(scratch_size, u8(0))
-  moved = recordsort.sort_by(edit buffer, :le32, edit scratch, payload => payload.load_be32(0))
+  moved = recordsort.sort_by(edit buffer, :le32, edit scratch, be32_key)
   if buffer != pack(entries.sorted_by(entry => entry.key)) { fail WrongOrder { title } }
   moved.ceil_div(buffer.size)
 }

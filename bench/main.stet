@@ -2,6 +2,7 @@
 // the usual way to do the job, which needs an index of every record and a second buffer.
 import random
 import recordsort
+import ./keys { be32_key }
 
 const mebibyte = 1 << 20
 const scratch_sizes = [0, 4096, 65_536, mebibyte]
@@ -62,7 +63,7 @@ fn run(workload: Workload, size: Int) -> Bool {
   for scratch_size in scratch_sizes {
     var buffer = copy original, scratch = List.filled(scratch_size, u8(0))
     start = Clock.monotonic()
-    moved = recordsort.sort_by(edit buffer, :le32, edit scratch, payload => payload.load_be32(0))
+    moved = recordsort.sort_by(edit buffer, :le32, edit scratch, be32_key)
     label = "scratch of {scratch_size}".pad_end(23)
     Console.print("  {label} {ms_since(start)}, {moved / buffer.size} moves a byte")
     if buffer != expected { return false }

@@ -4,6 +4,7 @@
 import leb128
 import random
 import recordsort { Prefix }
+import ./keys { le32_key }
 
 table Batch | count: Int | size: Int | scratch_size: Int | title: Str {
   small     | 256        | 64 << 10  | 512               | "256 x 64 KiB"
@@ -89,7 +90,7 @@ fn sorted_list(shape: Shape, payloads: [List<u8>]) -> List<List<u8>> {
 
 fn sort_in_place(shape: Shape, edit buffer: [u8], edit scratch: [u8]) -> Int {
   match shape {
-    :ids => recordsort.sort_by(edit buffer, :le16, edit scratch, payload => payload.load_le32(0))
+    :ids => recordsort.sort_by(edit buffer, :le16, edit scratch, le32_key)
     :priorities => recordsort.sort_by(edit buffer, :le16, edit scratch, payload => payload[0])
     :late | :batches =>
       recordsort.sort_by(edit buffer, :le32, edit scratch, payload => payload.load_le64(0))
