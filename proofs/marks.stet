@@ -89,7 +89,7 @@ pub proof fn window_followed(
 ) {
   require are_marks_of(was_marks, was, prefix, low, high),
     is_window(was_marks, first, last, start, end)
-  require low <= start <= end <= high, is_rearranged(bytes, was, prefix, start, end)
+  require low <= start <= end <= high <= max_size, is_rearranged(bytes, was, prefix, start, end)
   require marks.size == was_marks.size,
     marks[..first] == was_marks[..first],
     marks[last..] == was_marks[last..]
@@ -99,5 +99,18 @@ pub proof fn window_followed(
     first / mark_size <= i < last / mark_size or offset == offsets(was_marks)[i]
   }
 
+  (list, old_list) = (offsets(marks), offsets(was_marks))
+  (from, to) = (first / mark_size, last / mark_size)
   only_part_changed(marks, was_marks, first, last)
+
+  // Without these steps, the search is too long for an importer's release.
+  prove every i in from..to {
+    start <= list[i] < end and is_boundary(bytes, prefix, list[i])
+  }
+
+  prove every i in 0..list.size {
+    from <= i < to or (list[i] == old_list[i] and is_boundary(bytes, prefix, old_list[i]))
+  }
+
+  prove are_in_order(list, 0, list.size)
 }
