@@ -64,24 +64,26 @@ To measure your own machine, run `stet build bench/messages.stet -o tmp/messages
 
 ## What's proved
 - **No record is lost.** Given whole records, each of the three sorts leaves a buffer of the same length with the same records, byte for byte. That holds for any prefix and scratch area, and even if your key or comparison fails or contradicts itself. It says nothing of a call that panics.
-- **The records come back in order, and ties keep their order.** No record goes before an earlier one, and those that tie with any one record are in the order that they had. That always holds for `sort`. For `sort_by` and `sort_with`, it holds if the call succeeds, and your key or comparison has no effects and doesn't contradict itself on the buffer's records.
-- **The count is honest.** It's never less than the number of bytes that changed, whatever your comparison answers. Where the order is proved, the count is 0 just when the buffer was sorted already.
+- **The records come back in order, and ties keep their order.** No record goes before an earlier one, and those that tie with any one record are in the order that they had. That holds whenever `sort` returns. For `sort_by` and `sort_with`, it holds if the call succeeds, and your key or comparison has no effects and doesn't contradict itself on the buffer's records.
+- **The count of bytes moved** is never less than the number of bytes that changed, whatever your comparison answers. Where the order is proved, the count is 0 just when the buffer was sorted already.
 - **Every sort ends,** as long as your key or comparison does.
 - **A damaged buffer is refused and left unchanged.** The failure has the right case, and the offset of the first bad record. `sort` fails on no other buffer.
+- **`sort` never panics,** whatever the bytes, prefix and scratch area, unless the stack runs out or the count reaches 2⁶³.
 - The sort reads each length just as the check did, and only reads one where a record starts.
-- **`sort` never panics,** whatever the bytes, prefix and scratch area, unless the stack runs out or the count passes 2⁶³.
 - A rotation exchanges exactly its two ranges.
 - `sort` compares 32 bytes at a time, and always gets the same answer as comparing two slices.
 - `sort` never allocates. Nor do `sort_by` and `sort_with` with the keys in bench/stack.stet, which run the same code as yours would.
 
-packing.stet defines "whole records" and "the same records" for these claims, and the lemmas are in proofs/. The proofs are checked again for each prefix and each comparison in the project, so a first `stet prove` is slow.
+packing.stet defines "whole records" and "the same records" for these claims, stability.stet defines the order, and counting.stet the bytes that changed. The lemmas are in proofs/. `sort_with` is proved for an unknown comparison, and `sort_by` for an unknown key that's an Int, and for the keys in bench/ and demo/. The proofs are checked again for each prefix and each of those, so a first `stet prove` takes about 20 minutes on four cores. A release of your own program proves some of them again for your comparison, which adds a few minutes the first time.
 
 ## What's only tested
-- **The order under a comparison that has effects,** such as one that counts its calls. The built code's results are also compared with sorting a list, for every prefix, for scratch areas from none upward, and for records far larger than those. test/large.sh and test/messages.sh do so on up to 32 MiB, in an optimized build.
-- **The count of bytes moved** matches cases worked by hand. It isn't proved to be the exact number of copies.
+- **The order under a comparison that has effects,** such as one that counts its calls.
+- **The built code.** Its results are compared with sorting a list, for every prefix, for scratch areas from none upward, and for records far larger than those. test/large.sh and test/messages.sh do so on up to 32 MiB, in an optimized build.
+- **The exact count of bytes moved** matches cases worked by hand.
 - **The bound on moves.** test/lopsided.sh allows log²(buffer ÷ scratch) + 16 moves a byte, on random keys and on 600 random mixes of tiny and huge records. A record of up to 32 MiB that goes after all the others is allowed 2.
 - **The stack.** test/stack.sh measures it from C, on buffers of up to 35 MiB. It's skipped if there's no C compiler.
 - Your own failure reaches you, and nothing is compared in a damaged buffer.
+- A program that imports the package can be released. slow/importer.sh tries that, and has to be run by hand.
 
 ## What's checked at run time
-The sort's indexes and sums keep their guards, which `stet add` counts. They're proved not to fail in `sort`. `sort_by` and `sort_with` run the same code, but have no such claim, since your key or comparison may panic.
+`stet add` reports 72 guards that could panic, and 9 loops that may not end, since it counts them without the proofs above. The loops are proved to end in all three sorts, and so are the two recursions that `stet check` warns of. The guards stay in the built code, and all but the count's and the stack's are proved not to fail in `sort`. `sort_by` and `sort_with` run the same code, but have no such claim, since your key or comparison may panic.
