@@ -142,10 +142,14 @@ pub fn align_marks(edit marks: [u8], start: Size, end: Size, known: [u8]) {
   spec list = offsets(old marks)
   proved require are_readable(marks), are_in_order(list, 0, list.size)
   proved require are_in_order(offsets(known), 0, offsets(known).size)
-  proved require are_readable(known), every offset in offsets(known) { start <= offset < end }
+  require every i in 0..known.size / mark_size {
+    u64(start) <= known.load_le64(i * mark_size) < u64(end)
+  }
+
   claim are_in_order(offsets(marks), 0, list.size)
   claim every offset in offsets(marks) { offset == start or offsets(known).has(offset) }
 
+  proof all_are_loaded(known)
   for i in 0..mark_count(marks) {
     invariant every k in i..list.size { offsets(marks)[k] == list[k] }
     invariant every k in 0..i {

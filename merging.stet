@@ -3,8 +3,8 @@
 import ./counting { add_moves, changed_count }
 import ./framing { Prefix }
 import ./marks {
-  align_marks, are_marks_of, are_readable, is_window, mark_at, mark_count, mark_size, marks_before,
-  offsets, part_of, rotate_marks, walk_marks, window_followed,
+  align_marks, all_are_loaded, are_marks_of, are_readable, is_window, mark_at, mark_count,
+  mark_size, marks_before, offsets, part_of, rotate_marks, walk_marks, window_followed,
 }
 import ./ordering { between, is_sorted_from }
 import ./packing { exchanged, has_same_records, is_boundary, is_rearranged, record_from }
@@ -203,6 +203,7 @@ simd fn merge_with_new_marks<E>(
   proof part_of(room, 0, count * mark_size)
   edit own = room[..count * mark_size]
   moved = merge(edit bytes, runs, edit own, format, edit scratch, before, are_marks_new: true)
+  proof all_are_loaded(own)
   align_marks(edit marks, runs.start, runs.end, own)
   moved
 }

@@ -7,6 +7,15 @@ proof fn offset_is_loaded(marks: [u8], i: Int) {
   unfold offsets(marks)
 }
 
+pub proof fn all_are_loaded(marks: [u8]) {
+  require marks.size <= 1 << 48
+  claim every i in 0..marks.size / mark_size {
+    offsets(marks)[i] == marks.load_le64(i * mark_size)
+  } by {
+    offset_is_loaded(marks, i)
+  }
+}
+
 // Where two lists have the same bytes, they have the same marks.
 pub proof fn same_offsets(a: [u8], a_first: Int, b: [u8], b_first: Int, count: Int) {
   require 0 <= count,
