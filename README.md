@@ -24,7 +24,7 @@ That prints `apple is first, and 30 bytes were moved`. demo/main.stet sorts by a
 | `sort_with(edit buffer, prefix, edit scratch, before)` | `before(a, b)`, which says whether payload a goes strictly before b |
 
 - **`prefix`** is `:byte`, `:le16`, `:be16`, `:le32`, `:be32` or `:varint` (LEB128). A length counts the payload alone, and may be 0.
-- **`scratch`** may be any size, and is overwritten. Below 256 bytes, the sort works in 256 bytes of stack instead. Its other use of the stack grows with the logarithm of the buffer's size, and stayed under 2 KiB plus 384 bytes for each doubling past 1 KiB in the shapes that are measured.
+- **`scratch`** may be any size, and is overwritten. Below 256 bytes, the sort works in 256 bytes of stack instead. It also needs about 2 KiB of stack, plus 384 bytes for each doubling of the buffer past 1 KiB. Allow 4 KiB more if tiny and huge records are mixed. Those figures are measured, and not proved.
 - **The result** is the number of bytes moved. Every copy counts, so a byte that goes to the scratch area and back counts twice. It's 0 just when the buffer was sorted already.
 - **A damaged buffer** fails with `Malformed` before anything is compared or moved. That's `:overrun(offset)` if a length runs past the end, or `:bad_prefix(offset)` if it can't be read. The offset is where that record starts.
 - **If `key` or `before` fails,** so does the sort, with the same failure. The buffer then has all of its records, in no particular order. The same goes for the buffer if `before` contradicts itself.
@@ -81,7 +81,7 @@ packing.stet defines "whole records" and "the same records" for these claims, st
 - **The built code.** Its results are compared with sorting a list, for every prefix, for scratch areas from none upward, and for records far larger than those. test/large.sh and test/messages.sh do so on up to 32 MiB, in an optimized build.
 - **The exact count of bytes moved** matches cases worked by hand.
 - **The bound on moves.** test/lopsided.sh allows log²(buffer ÷ scratch) + 16 moves a byte, on random keys and on 600 random mixes of tiny and huge records. A record of up to 32 MiB that goes after all the others is allowed 2.
-- **The stack.** test/stack.sh measures it from C, on buffers of up to 35 MiB. It's skipped if there's no C compiler.
+- **The stack.** test/stack.sh measures it from C, on buffers of up to 35 MiB, including 3,000 random mixes of tiny and huge records. It's skipped if there's no C compiler.
 - Your own failure reaches you, and nothing is compared in a damaged buffer.
 - A program that imports the package can be released. slow/importer.sh tries that, and has to be run by hand.
 

@@ -41,8 +41,8 @@ spec fn Cuts.divide(self, runs: Runs, bytes: [u8], prefix: Prefix) -> Bool {
 // Merges the runs, keeps their marks at records, and returns how many bytes it copied.
 //
 // A long merge cuts both runs, and rotates the left run's high records past the right run's low
-// ones, which leaves two smaller merges. It recurses into the smaller of those, so it stays shallow
-// whatever `before` answers. If `are_marks_new`, it makes no others before its first cut.
+// ones, which leaves two smaller merges. It recurses into the smaller of those, and also for each
+// new list of marks. If `are_marks_new`, it makes no others before its first cut.
 pub fn merge<E>(
   edit bytes: [u8],
   runs: Runs,

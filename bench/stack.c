@@ -47,6 +47,23 @@ static void put_messages(size_t size) {
   }
 }
 
+// A few batches, each with its own count, sizes, range of ids and order, as in bench/lopsided.stet.
+// The last record is the lowest, so there's always something to move.
+static void put_random_shape(void) {
+  for (uint32_t batches = 2 + below(6); batches > 0; batches--) {
+    uint32_t length = 1 << (below(2) == 0 ? 2 + below(7) : 9 + below(13));
+    uint32_t count = 1 + below(1 + (1 << (10 + below(11))) / length);
+    uint32_t lowest = 1 + (below(3) << 20), range = 1 << below(23), order = below(4);
+    for (uint32_t i = 0; i < count; i++) {
+      uint32_t rising = (uint64_t)range * i / count;
+      uint32_t id = order == 0 ? below(range) : order == 1 ? range - rising : rising;
+      put_record(lowest + id, length + below(length));
+    }
+  }
+
+  put_record(0, 4);
+}
+
 static void *run_sort(void *unused) {
   stack_MutableBytes records = {buffer, buffer_size}, spare = {scratch, scratch_size};
   top = __builtin_frame_address(0);
@@ -77,7 +94,7 @@ static void check(const char *title, size_t new_scratch_size, size_t limit) {
   has_failed |= used >= limit;
 }
 
-// README.md's bound for any buffer.
+// README.md's bound, before its allowance for a mix of tiny and huge records.
 static size_t logarithmic_limit(void) {
   size_t limit = 2 * KiB;
   for (size_t size = KiB; size < buffer_size; size *= 2) limit += 384;
@@ -125,6 +142,14 @@ int main(void) {
       for (int i = 0; i < 500; i++) put_record(below(UINT32_MAX), 8);
     }
     check("records that halve in size", 0, logarithmic_limit());
+  }
+
+  // A merge that closes in on a huge record makes a list of marks at each step, and these nest.
+  const size_t small_scratch_sizes[] = {0, 300, 512, 2000};
+  for (int shape = 0; shape < 3000; shape++) {
+    start_buffer(4);
+    put_random_shape();
+    check("a random shape", small_scratch_sizes[below(4)], logarithmic_limit() + 4 * KiB);
   }
 
   return has_failed;
