@@ -70,6 +70,7 @@ pub fn merge<E>(
     }
   }
 
+  claim terminates
   decreases (runs.end - runs.start, if are_marks_new { 0 } else { 2 })
 
   short_run = short_run_size(scratch.size)
@@ -336,8 +337,7 @@ fn find_cuts<E>(
       }
     }
 
-    invariant left.low < left.next <= left.end, right.low < right.next <= right.end
-    decreases (left.end - left.low) + (right.end - right.low)
+    decreases max(0, left.end - left.next) + max(0, right.end - right.next)
 
     // The second test keeps a huge record from being rotated past the right run a mark at a time.
     crossing = right.next - runs.middle
@@ -415,8 +415,7 @@ fn cut_unmarked<E>(
       }
     }
 
-    invariant right.low < right.next <= right.end
-    decreases right.end - right.low
+    decreases right.end - right.next
 
     proof search_in_run(right, runs.middle, bytes, prefix)
     right.advance(marks)

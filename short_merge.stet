@@ -447,10 +447,7 @@ simd fn fill_gap<E>(
       }
     }
 
-    decreases (
-      held.size - at.held + end - at.next,
-      Int(marker.due <= at.next - (held.size - at.held)),
-    )
+    decreases (stop - at.held + end - at.next, Int(marker.due <= at.next - (held.size - at.held)))
 
     // This loop has no branch that depends on the order. It copies `short_size` bytes for every
     // record, and the surplus lands in the gap.

@@ -222,6 +222,7 @@ fn sort_span<E>(
     }
   }
 
+  claim terminates
   decreases high - low
 
   if run.center() >= high { return 0 }
