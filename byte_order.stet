@@ -27,7 +27,6 @@ pub inline fn is_payload_less(a: Record, b: Record) -> Bool {
   if at_least & at_most == u32.max_value() {
     if common > row_size {
       prove a.payload()[..row_size] == b.payload()[..row_size]
-      proof less_past(a.payload(), b.payload(), row_size)
       return is_less(a.payload()[row_size..], b.payload()[row_size..])
     }
   }

@@ -20,18 +20,12 @@ pub spec fn changed_count(now: [u8], was: [u8]) -> Int {
 proof fn none_changed(now: [u8], was: [u8]) {
   about changed_count(now, was)
   claim if now.size == was.size { (changed_count(now, was) == 0) == (now == was) }
-
-  unfold changed_count(now, was)
 }
 
 // A place that changed in two steps changed in one of them.
 pub proof fn changes_add_up(now: [u8], was: [u8], first: [u8]) {
   require was.size == first.size
   claim changed_count(now, first) <= changed_count(was, first) + changed_count(now, was)
-
-  unfold changed_count(now, first)
-  unfold changed_count(was, first)
-  unfold changed_count(now, was)
 }
 
 // A step that only writes start..end changes no more places than that.
@@ -43,8 +37,4 @@ pub proof fn changed_only(now: [u8], was: [u8], first: [u8], start: Int, end: In
   prove every n in 0..was.size + 1 {
     range_list(0, n).count(i => now.get(i) != was.get(i)) <= max(0, min(n, end) - start)
   }
-
-  prove changed_count(now, was) <= end - start by { unfold changed_count(now, was) }
-
-  changes_add_up(now, was, first)
 }

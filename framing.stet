@@ -43,7 +43,6 @@ pub inline fn validate(buffer: [u8], prefix: Prefix) fails Malformed {
   while start < buffer.size {
     // The records so far are whole, so the answer depends only on the rest.
     invariant is_packed(buffer, prefix, start) == is_packed(buffer, prefix, 0)
-    invariant is_boundary(buffer, prefix, start)
 
     buffer.prefetch(start + prefetch_distance)
     (payload, length) = read_prefix(buffer, prefix, start) else fail :bad_prefix(start)
@@ -62,8 +61,6 @@ inline fn read_prefix(buffer: [u8], prefix: Prefix, start: Size) -> (Size, u64)?
   } else {
     prefix_size(buffer[start..], prefix) == 0
   }
-
-  proof unfold first_size(buffer[start..], prefix)
 
   match prefix {
     :byte => (start + 1, u64(buffer[start]))

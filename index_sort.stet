@@ -53,7 +53,6 @@ pub inline fn entry_at(index: [u8], at: Int) -> u32 {
   proved require 0 <= at <= index.size - entry_size, at % entry_size == 0
   claim result == entries(index)[at / entry_size]
 
-  proof entry_is_loaded(index, at / entry_size)
   index.load_le32(at)
 }
 
@@ -62,12 +61,6 @@ pub inline fn set_entry(edit index: [u8], at: Int, entry: u32) {
   claim entries(index) == entries(old index).with_item_at(at / entry_size, entry)
 
   index.store_le32(at, entry)
-  prove every i in 0..entries(index).size {
-    entries(index)[i] == if i == at / entry_size { Int(entry) } else { entries(old index)[i] }
-  } by {
-    entry_is_loaded(index, i)
-    entry_is_loaded(old index, i)
-  }
 }
 
 // A stable merge sort, whose passes go back and forth between the index and the spare space.
@@ -92,7 +85,6 @@ pub simd fn sort_index<E>(
   }
 
   var width = group_size * entry_size, start = 0
-  proof no_runs_yet(index[..0], old index, width, bytes, prefix)
   while start < index.size {
     invariant 0 <= start <= index.size, start % entry_size == 0
     invariant is_permutation(entries(index), entries(old index))
@@ -108,15 +100,12 @@ pub simd fn sort_index<E>(
     proof three_parts(index, start, end)
     sort_group(edit index[start..end], bytes, format, before)
     proof three_parts(index, start, end)
-    prove index[..start] == was[..start], index[end..] == was[end..]
     prove was[start..end] == (old index)[start..end]
     proof run_added(index, was, old index, start, end, width, bytes, prefix)
     start = end
   }
 
-  prove index[..start] == index
   while width < index.size {
-    invariant width > 0, width % entry_size == 0
     invariant is_permutation(entries(index), entries(old index))
     invariant every order: Order {
       if agrees(before, order, prefix) and order.lowest(unsorted) >= 0 {
@@ -130,7 +119,6 @@ pub simd fn sort_index<E>(
     proof passed(spare, index, old index, width, bytes, prefix)
     if 2 * width >= index.size { return index.copy_from(spare) }
     merge_pass(spare, edit index, 2 * width, bytes, format, before)
-    proof passed(index, spare, old index, 2 * width, bytes, prefix)
     width *= 4
   }
 }
@@ -170,9 +158,7 @@ inline fn sort_group<E>(
     if j == count { break }
     offsets[j] = entry_at(group, j * entry_size)
     records[j] = record_at(bytes, format, offsets[j])
-    spec counted = places
     places[j] = j
-    proof count_begun(unsorted, places, counted, j)
     for i in 0..j {
       invariant j - i <= places[j] <= j
       invariant every k in 0..j { 0 <= places[k] < j + Int(k < i) }
@@ -239,9 +225,7 @@ simd fn merge_pass<E>(
   }
 
   var start = 0
-  proof no_runs_yet(to[..0], from, 2 * width, bytes, prefix)
   while start < from.size {
-    invariant 0 <= start <= from.size, start % entry_size == 0
     invariant is_permutation(entries(to[..start]), entries(from[..start]))
     invariant every order: Order {
       if agrees(before, order, prefix) and are_runs(order, runs, width / entry_size) {
@@ -263,13 +247,10 @@ simd fn merge_pass<E>(
       before,
     )
     proof three_parts(to, start, end)
-    prove to[..start] == was[..start]
     proof pair_is_sorted(was, from, start, end, width, bytes, prefix)
     proof run_added(to, was, from, start, end, 2 * width, bytes, prefix)
     start = end
   }
-
-  prove to[..start] == to, from[..start] == from
 }
 
 // Merges from both ends at once, since each comparison has to wait for the one before it and the
@@ -298,7 +279,6 @@ inline fn merge_entries<E>(
 
   var left = 0, left_end: Int = middle, right: Int = middle, right_end: Int = from.size
   var front = 0, back: Int = from.size
-  proof ends_begun(pair, to)
   loop {
     invariant front <= back
     invariant has_front(to, from, middle, left, right, front)
@@ -339,7 +319,6 @@ inline fn merge_entries<E>(
       to[front..][..block_size].copy_from(from[right..][..block_size])
       proof copied(to, was, front, from, right, block_size)
       proof front_grew(to, was, from, middle, left, right, front, 0, block_size)
-      proof back_stayed(to, was, from, middle, left_end, right_end, back)
       proof first_grew(pair, to, was, left, right, 0, block_size)
       proof last_stayed(pair, to, was, left_end, right_end)
       right += block_size
@@ -358,7 +337,6 @@ inline fn merge_entries<E>(
         middle + steps <= right_end
       invariant has_front(to, from, middle, left, right, front)
       invariant has_back(to, from, middle, left_end, right_end, back)
-      invariant back <= was_back
       invariant every order: Order {
         if agrees(before, order, prefix) and pair.is_sorted(order) {
           pair.has_first(order, to, left, right) and pair.has_last(order, to, left_end, right_end)

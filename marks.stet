@@ -71,12 +71,6 @@ inline fn set_mark(edit marks: [u8], index: Size, offset: Size) {
   claim offsets(marks) == offsets(old marks).with_item_at(index, offset)
 
   marks.store_le64(index * mark_size, u64(offset))
-  prove every i in 0..offsets(marks).size {
-    offsets(marks)[i] == if i == index { offset } else { offsets(old marks)[i] }
-  } by {
-    offset_is_loaded(marks, i)
-    offset_is_loaded(old marks, i)
-  }
 }
 
 // Returns the number of marks that are before `offset`.
@@ -149,7 +143,6 @@ pub fn align_marks(edit marks: [u8], start: Size, end: Size, known: [u8]) {
   claim are_in_order(offsets(marks), 0, list.size)
   claim every offset in offsets(marks) { offset == start or offsets(known).has(offset) }
 
-  proof all_are_loaded(known)
   for i in 0..mark_count(marks) {
     invariant every k in i..list.size { offsets(marks)[k] == list[k] }
     invariant every k in 0..i {
@@ -192,7 +185,6 @@ pub fn rotate_marks(edit marks: [u8], count: Size, up: Size, down: Size, edit sc
   spec shifted = marks
   _ = rotate(edit marks, count * mark_size, edit scratch)
   proof same_offsets(marks, 0, shifted, count, list.size - count)
-  proof same_offsets(marks, list.size - count, shifted, 0, count)
 }
 
 // Sets marks in order, as the records before `end` reach their places. `index` is the next mark,
@@ -258,7 +250,6 @@ pub inline fn Marker.reach(edit self, edit marks: [u8], offset: Size) {
   claim @has_set(marks, old self, old marks, offset, offset), @due > offset
 
   while @due <= offset {
-    invariant @has_set(marks, old self, old marks, offset, offset)
     decreases marks.size - @index
 
     set_mark(edit marks, @index, offset)

@@ -233,7 +233,6 @@ fn rotate_between(
   if left == 0 or right == 0 { return 0 }
   first = mark_size * marks_before(marks, cuts.left)
   last = mark_size * marks_before(marks, cuts.right)
-  prove is_window(marks, first, last, cuts.left, cuts.right)
   proof part_of(marks, first, last)
   edit crossing = marks[first..last]
   rotate_marks(edit crossing, marks_before(crossing, runs.middle), right, left, edit scratch)
@@ -352,7 +351,6 @@ fn find_cuts<E>(
         ))
 
     proof search_in_run(left, runs.start, bytes, prefix)
-    proof search_in_run(right, runs.middle, bytes, prefix)
     if is_right { right.advance(marks) } else { left.advance(marks) }
     proof search_in_run(left, runs.start, bytes, prefix)
     proof search_in_run(right, runs.middle, bytes, prefix)
@@ -417,7 +415,6 @@ fn cut_unmarked<E>(
 
     decreases right.end - right.next
 
-    proof search_in_run(right, runs.middle, bytes, prefix)
     right.advance(marks)
     proof search_in_run(right, runs.middle, bytes, prefix)
   }

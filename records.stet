@@ -22,7 +22,6 @@ pub trait Format {
     require bytes.size == short_size
     claim result.0 + result.1 > short_size or is_reading(result, bytes, @prefix(), 0)
 
-    proof unfold first_size(bytes[0..], @prefix())
     @read(bytes, 0)
   }
 }
@@ -118,7 +117,6 @@ pub inline fn record_at(source: [u8], format: any Format, start: Size) -> Record
   proved require start < record_end(source, format.prefix(), start) <= source.size
   claim result.is_at(source, format.prefix(), start)
 
-  proof unfold record_end(source, format.prefix(), start)
   (body, length) = format.read(source, start)
   Record { source, start, body, length }
 }
@@ -173,7 +171,6 @@ pub inline fn short_record_at(window: [u8], format: any Format) -> Record? {
   require window.size == short_size
   claim if result is some(record) { record.is_at(window, format.prefix(), 0) }
 
-  proof unfold record_end(window, format.prefix(), 0)
   (body, length) = format.read_short(window)
   if body + length <= short_size { Record { source: window, start: 0, body, length } } else { none }
 }
@@ -189,7 +186,6 @@ pub fn record_around(buffer: [u8], format: any Format, start: Size, target: Int)
   var record = record_at(buffer, format, start)
   while record.end() <= target {
     invariant record.is_at(buffer, prefix, record.start), is_boundary(buffer, prefix, record.start)
-    invariant start <= record.start <= target
     decreases buffer.size - record.start
 
     buffer.prefetch(record.end() + prefetch_distance)

@@ -87,7 +87,6 @@ pub inline fn sort_with<E>(
 
   framing.validate(buffer, prefix)
   proof packing.packed_is_whole(buffer, prefix, 0)
-  prove buffer[0..] == buffer
   proof stability.answers_are_allowed(buffer, prefix, before)
   moved = sorting.sort_records(
     edit buffer,

@@ -19,7 +19,10 @@ pub fn rotate(edit bytes: [u8], middle: Size, edit scratch: [u8]) -> Int {
 
   var start = 0, left: Int = middle, right = bytes.size - middle, moved = 0
   loop {
+    // The two sides are what's still to be rotated.
     invariant 0 <= start and 0 <= left and 0 <= right and start + left + right <= bytes.size
+
+    // Every byte outside them is in its final place.
     invariant rotated(old bytes, middle)
       == bytes[..start]
         + rotated(bytes[start..start + left + right], left)
@@ -167,11 +170,7 @@ simd fn swap_bytes(edit a: [u8], edit b: [u8]) {
     trade_row(edit a, at, edit b, at, at)
   }
 
-  for i in rows * row_size..a.size {
-    invariant is_swapped_to(a, b, old a, old b, i)
-
-    (a[i], b[i]) = (b[i], a[i])
-  }
+  for i in rows * row_size..a.size { (a[i], b[i]) = (b[i], a[i]) }
 }
 
 // Replaces a's row at `at` with b's row at `from`, and puts a's old row in b at `to`.

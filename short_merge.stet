@@ -434,8 +434,6 @@ simd fn fill_gap<E>(
     }
   }
 
-  proof fill_started(fill)
-  proof fill_begun(fill, side)
   fast_stop = min(stop, held.size - short_size + 1)
   fast_end = min(end, bytes.size - short_size + 1)
   loop {
@@ -457,6 +455,8 @@ simd fn fill_gap<E>(
       invariant at.held <= from_held and at.next <= next
       invariant fill.has_reached(bytes, from_held, next)
       invariant fill.is_marked(bytes, from_held, next, marker, marks)
+
+      // The records that have been written so far are the start of the stable merge.
       invariant every order: Order {
         if picks_by(is_held_first, side, order, prefix) and fill.can_merge(order, side) {
           fill.has_merged(order, side, bytes, from_held, next)

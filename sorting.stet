@@ -181,7 +181,6 @@ fn sort_with_room<E>(
   if run.end == bytes.size { return moved }
   spec was = bytes
   more = sort_span(edit bytes, edit run, 0, bytes.size, edit marks, format, edit scratch, before)
-  proof counting.changes_add_up(bytes, was, old bytes)
   proof ordering.ties_in_two_steps(bytes, was, old bytes, prefix)
   add_moves(edit moved, more)
   moved
@@ -251,7 +250,6 @@ fn sort_span<E>(
   proof ordering.unmoved(bytes, unmerged, prefix, run.start, run.end)
   proof ordering.part_was_sorted(bytes, unmerged, prefix, start, run.start)
   proof ordering.ties_in_two_steps(unmerged, half_done, old bytes, prefix)
-  proof ordering.ties_in_two_steps(bytes, unmerged, old bytes, prefix)
   moved
 }
 

@@ -83,6 +83,4 @@ pub proof fn keys_are_consistent(bytes: [u8], prefix: Prefix) {
     prefix,
     (a, b) => has_lower_key(a, b, payload => payload.first_items(4)),
   )
-
-  packing.records_are_inside(bytes, prefix)
 }

@@ -15,7 +15,6 @@ proof fn bits_decide(a: [u8], b: [u8], lower: u64, higher: u64) {
   claim a.less(b) == (lower & (higher -% 1) != 0)
 
   first = range_list(0, common).find_where(k => a[k] != b[k]) else common
-  prove a[..first] == b[..first]
   less_past(a, b, first)
   first_bit(lower, higher, if first < common { first } else { row_size })
 }

@@ -63,18 +63,6 @@ spec fn Fill.has_merged(self, order: Order, side: Side, bytes: [u8], from: Int, 
     .are_left_of(order, @view(side, bytes, from, next), @runs(side), @first_view(side), @prefix)
 }
 
-proof fn fill_begun(fill: Fill, side: Side) {
-  claim every order: Order {
-    if fill.can_merge(order, side) {
-      fill.has_merged(order, side, fill.bytes, fill.first.held, fill.first.next)
-    }
-  } by {
-    unfold fill.can_merge(order, side)
-    merge_begun(fill.first_view(side), fill.runs(side), fill.prefix)
-    unfold fill.has_merged(order, side, fill.bytes, fill.first.held, fill.first.next)
-  }
-}
-
 // Both of the records that are compared are in the view, each at the start of its run.
 proof fn heads_in_view(fill: Fill, side: Side, bytes: [u8], from: Int, next: Int) {
   spec (view, rest, prefix) =
@@ -93,7 +81,6 @@ proof fn heads_in_view(fill: Fill, side: Side, bytes: [u8], from: Int, next: Int
   claim record_end(view, prefix, held_at) == held_at + (held_end - from)
   claim record_end(view, prefix, next_at) == next_at + (next_end - next)
 
-  prove fill.end <= fill.marker.end by { unfold fill.has_reached(bytes, from, next) }
   packing.same_record(fill.held, from, view, held_at, prefix)
   packing.same_record(bytes, next, view, next_at, prefix)
 }
@@ -131,7 +118,6 @@ proof fn took_first(
 
   claim later.are_left_of(order, now, runs, was, prefix)
 
-  prove rest.are_in(bytes, prefix) by { unfold rest.are_left_of(order, bytes, runs, was, prefix) }
   if is_right {
     right_crossed(now, bytes, rest, end, was, runs, prefix)
   } else {
@@ -164,14 +150,7 @@ proof fn picked_held(fill: Fill, side: Side, now: [u8], was: [u8], from: Int, ne
   } by {
     heads_in_view(fill, side, was, from, next)
     (view, old_view) = (fill.view(side, now, after, next), fill.view(side, was, from, next))
-    middle = fill.to(from, fill.end)
-    if side is :left {
-      prove view == old_view
-    } else {
-      prove view == exchanged(old_view, to, middle, middle + (after - from))
-    }
 
-    unfold fill.has_merged(order, side, was, from, next)
     took_first(
       order,
       view,
@@ -183,7 +162,6 @@ proof fn picked_held(fill: Fill, side: Side, now: [u8], was: [u8], from: Int, ne
       fill.runs(side),
       prefix,
     )
-    unfold fill.has_merged(order, side, now, after, next)
   }
 }
 
@@ -211,13 +189,7 @@ proof fn picked_next(fill: Fill, side: Side, now: [u8], was: [u8], from: Int, ne
   } by {
     heads_in_view(fill, side, was, from, next)
     (view, old_view) = (fill.view(side, now, from, after), fill.view(side, was, from, next))
-    if side is :left {
-      prove view == exchanged(old_view, to, next, after)
-    } else {
-      prove view == old_view
-    }
 
-    unfold fill.has_merged(order, side, was, from, next)
     took_first(
       order,
       view,
@@ -229,7 +201,6 @@ proof fn picked_next(fill: Fill, side: Side, now: [u8], was: [u8], from: Int, ne
       fill.runs(side),
       prefix,
     )
-    unfold fill.has_merged(order, side, now, from, after)
   }
 }
 
@@ -264,7 +235,6 @@ proof fn picked_short(
   packing.same_record(a, 0, fill.held, from, prefix)
   packing.same_record(b, 0, was, next, prefix)
   prove next + sizes.1 <= fill.end by {
-    unfold fill.has_reached(was, from, next)
     next_is_readable(was, fill.held, from, next, fill.end, prefix)
   }
 
@@ -295,9 +265,6 @@ proof fn gap_filled(
           or rest.are_left_of(order, view, runs, was, prefix))
     }
   } by {
-    unfold fill.runs(side).are_left_of(order, fill.first_view(side), runs, was, prefix)
-    unfold fill.can_merge(order, side)
-    unfold fill.has_merged(order, side, bytes, from, next)
     merge_went_on(view, rest, fill.first_view(side), fill.runs(side), was, runs, prefix)
   }
 }

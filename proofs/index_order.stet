@@ -4,10 +4,6 @@ proof fn listed_part(index: [u8], start: Int, end: Int, bytes: [u8], prefix: Pre
   require is_span(index, start, end)
   claim listed(index[start..end], bytes, prefix)
     == listed(index, bytes, prefix)[start / entry_size..end / entry_size]
-
-  part_of(index, start, end)
-  unfold listed(index, bytes, prefix)
-  unfold listed(index[start..end], bytes, prefix)
 }
 
 // How many of the first `count` records go before record k.
@@ -46,16 +42,6 @@ spec fn are_counted(order: Order, list: [[u8]], places: [Int], count: Int, unsee
       })
 }
 
-proof fn count_begun(list: [[u8]], places: [Int], was: [Int], j: Int) {
-  require 0 <= j < min(list.size, was.size), places == was.with_item_at(j, j)
-  claim every order: Order {
-    if are_counted(order, list, was, j, 0) { are_counted(order, list, places, j + 1, j) }
-  } by {
-    unfold are_counted(order, list, was, j, 0)
-    unfold are_counted(order, list, places, j + 1, j)
-  }
-}
-
 proof fn pair_counted(
   group: [u8],
   places: [Int],
@@ -81,11 +67,8 @@ proof fn pair_counted(
       are_counted(order, list, places, j + 1, j - (i + 1))
     }
   } by {
-    unfold listed(group, bytes, prefix)
     ranking.around(order, list, i)
     ranking.around(order, list, j)
-    unfold are_counted(order, list, was, j + 1, j - i)
-    unfold are_counted(order, list, places, j + 1, j - (i + 1))
   }
 }
 
@@ -105,9 +88,7 @@ proof fn all_counted(list: [[u8]], places: [Int]) {
       order.are_places(places[..count], list) and every k in 0..count { places[..count].has(k) }
     }
   } by {
-    unfold are_counted(order, list, places, count, 0)
-    prove every k in 0..count { places[k] == place(order, list, k, count) }
-    prove every k in 0..count { order.rank(list[k]) >= 0 } by { ranking.around(order, list, k) }
+    prove every k in 0..count { order.rank(list[k]) >= 0 }
     prove every j in 0..count {
       every i in 0..j {
         if order.rank(list[i]) <= order.rank(list[j]) {
@@ -122,10 +103,6 @@ proof fn all_counted(list: [[u8]], places: [Int]) {
       } else {
         places_rise(order, list, j, i, count)
       }
-    }
-
-    prove order.are_places(places[..count], list) by {
-      unfold order.are_places(places[..count], list)
     }
 
     prove every k in 0..count { places[..count].has(k) } by {
@@ -145,8 +122,6 @@ proof fn group_placed(now: [u8], was: [u8], places: [Int], bytes: [u8], prefix: 
   claim every order: Order {
     if order.are_places(places, unsorted) { order.is_sort_of(sorted, unsorted) }
   } by {
-    unfold listed(now, bytes, prefix)
-    unfold listed(was, bytes, prefix)
     ranking.placed(order, sorted, unsorted, places)
   }
 }
@@ -190,15 +165,7 @@ proof fn one_more_run(order: Order, done: [[u8]], run: [[u8]], width: Int) {
   decreases done.size
   claim are_runs(order, done + run, width)
 
-  if done.size == 0 {
-    prove done + run == run
-  } else {
-    unfold are_runs(order, done, width)
-    one_more_run(order, done[width..], run, width)
-    prove (done + run)[..width] == done[..width], (done + run)[width..] == done[width..] + run
-    if done.size == width { prove done[..width] == done }
-    unfold are_runs(order, done + run, width)
-  }
+  if done.size == 0 {} else { one_more_run(order, done[width..], run, width) }
 }
 
 proof fn run_at(order: Order, list: [[u8]], width: Int, at: Int) {
@@ -209,13 +176,7 @@ proof fn run_at(order: Order, list: [[u8]], width: Int, at: Int) {
 
   claim order.is_sorted(list[at..end])
 
-  unfold are_runs(order, list, width)
-  if at == 0 {
-    prove list[at..end] == if list.size <= width { list } else { list[..width] }
-  } else if at < list.size {
-    run_at(order, list[width..], width, at - width)
-    prove list[width..][at - width..end - width] == list[at..end]
-  }
+  if at == 0 {} else if at < list.size { run_at(order, list[width..], width, at - width) }
 }
 
 proof fn multiple_of_half(count: Int, width: Int) {
@@ -223,20 +184,7 @@ proof fn multiple_of_half(count: Int, width: Int) {
   decreases max(0, count)
   claim is_multiple(count, width)
 
-  if count > 0 {
-    multiple_of_half(count - 2 * width, width)
-    unfold is_multiple(count, width) 3
-  }
-}
-
-proof fn no_runs_yet(empty: [u8], from: [u8], width: Int, bytes: [u8], prefix: Prefix) {
-  spec (done, was) = (listed(empty, bytes, prefix), listed(from, bytes, prefix))
-
-  require empty.size == 0, width >= entry_size
-
-  claim every order: Order { has_runs(order, done, was, width / entry_size) } by {
-    unfold has_runs(order, done, was, width / entry_size)
-  }
+  if count > 0 { multiple_of_half(count - 2 * width, width) }
 }
 
 // Sorting from[start..end] into the same part of `to`.
@@ -259,10 +207,8 @@ proof fn run_added(
   require width % entry_size == 0, start < end == min(start + width, from.size)
 
   claim every order: Order { order.lowest(unsorted) >= order.lowest(all) } by {
-    listed_part(from, start, end, bytes, prefix)
     ranking.joined(order, all[..last], all[last..])
     ranking.joined(order, all[..first], unsorted)
-    prove all == all[..last] + all[last..], all[..last] == all[..first] + unsorted
   }
 
   claim every order: Order {
@@ -270,15 +216,12 @@ proof fn run_added(
       has_runs(order, listed(to[..end], bytes, prefix), all, count)
     }
   } by {
-    listed_part(from, start, end, bytes, prefix)
     listed_part(to, 0, start, bytes, prefix)
     listed_part(to, 0, end, bytes, prefix)
     listed_part(to, start, end, bytes, prefix)
     prove listed(to[..end], bytes, prefix) == done + run, all[..last] == all[..first] + unsorted
-    unfold has_runs(order, done, all, count)
     one_more_run(order, done, run, count)
     ranking.ties_joined(order, done, run, all[..first], unsorted)
-    unfold has_runs(order, done + run, all, count)
   }
 }
 
@@ -292,11 +235,6 @@ proof fn passed(to: [u8], from: [u8], first: [u8], width: Int, bytes: [u8], pref
     if order.keeps_ties(was, unsorted) and has_runs(order, now, was, count) {
       has_runs(order, now, unsorted, count)
     }
-  } by {
-    ranking.ties_in_two_steps(order, now, was, unsorted)
-    prove unsorted[..now.size] == unsorted
-    unfold has_runs(order, now, was, count)
-    unfold has_runs(order, now, unsorted, count)
   }
 }
 
@@ -377,30 +315,10 @@ proof fn pair_is_sorted(
       pair.is_sorted(order)
     }
   } by {
-    unfold has_runs(order, done, all, 2 * width / entry_size)
     multiple_of_half(first, count)
     listed_part(from, start, end, bytes, prefix)
     run_at(order, all, count, first)
-    prove pair.left() == all[first..min(first + count, all.size)]
-    if first + count < last {
-      run_at(order, all, count, first + count)
-      prove pair.right() == all[first + count..min(first + count + count, all.size)]
-    }
-
-    unfold pair.is_sorted(order)
-  }
-}
-
-proof fn ends_begun(pair: Pair, to: [u8]) {
-  require to.size == pair.from.size
-  claim every order: Order {
-    if pair.is_sorted(order) {
-      pair.has_first(order, to, 0, pair.middle) and pair.has_last(order, to, pair.middle, to.size)
-    }
-  } by {
-    unfold pair.is_sorted(order)
-    unfold pair.has_first(order, to, 0, pair.middle)
-    unfold pair.has_last(order, to, pair.middle, to.size)
+    if first + count < last { run_at(order, all, count, first + count) }
   }
 }
 
@@ -408,8 +326,6 @@ proof fn listed_between(index: [u8], start: Int, end: Int, bytes: [u8], prefix: 
   require 0 <= start <= end <= index.size
   claim listed(index, bytes, prefix)[start / entry_size..end / entry_size]
     == indexed(between(index, start, end), bytes, prefix)
-
-  unfold listed(index, bytes, prefix)
 }
 
 proof fn first_stayed(pair: Pair, to: [u8], was: [u8], left: Int, right: Int) {
@@ -420,11 +336,6 @@ proof fn first_stayed(pair: Pair, to: [u8], was: [u8], left: Int, right: Int) {
 
   claim every order: Order {
     if pair.has_first(order, was, left, right) { pair.has_first(order, to, left, right) }
-  } by {
-    listed_between(to, 0, front, pair.bytes, pair.prefix)
-    listed_between(was, 0, front, pair.bytes, pair.prefix)
-    unfold pair.has_first(order, was, left, right)
-    unfold pair.has_first(order, to, left, right)
   }
 }
 
@@ -436,11 +347,6 @@ proof fn last_stayed(pair: Pair, to: [u8], was: [u8], left: Int, right: Int) {
 
   claim every order: Order {
     if pair.has_last(order, was, left, right) { pair.has_last(order, to, left, right) }
-  } by {
-    listed_between(to, back, to.size, pair.bytes, pair.prefix)
-    listed_between(was, back, was.size, pair.bytes, pair.prefix)
-    unfold pair.has_last(order, was, left, right)
-    unfold pair.has_last(order, to, left, right)
   }
 }
 
@@ -491,10 +397,7 @@ proof fn first_grew(
     }
   } by {
     (a, b) = (pair.left(), pair.right())
-    unfold pair.has_first(order, was, left, right)
     prove order.is_split(a, b, new_i, new_j) by {
-      unfold pair.has_last(order, was, new_left, new_right)
-      unfold listed(pair.from, pair.bytes, pair.prefix)
       ranking.split_moved_on(order, a, b, i, j, new_i, new_j)
     }
 
@@ -503,12 +406,10 @@ proof fn first_grew(
         == done + (a[i..new_i] + b[j..new_j]) by {
       listed_between(to, 0, new_front, pair.bytes, pair.prefix)
       listed_between(was, 0, front, pair.bytes, pair.prefix)
-      listed_between(pair.from, left, new_left, pair.bytes, pair.prefix)
       listed_between(pair.from, right, new_right, pair.bytes, pair.prefix)
     }
 
     ranking.merge_grew_at_end(order, done, a, b, i, j, new_i, new_j)
-    unfold pair.has_first(order, to, new_left, new_right)
   }
 }
 
@@ -557,9 +458,6 @@ proof fn last_grew(
     prove listed(to, pair.bytes, pair.prefix)[new_i + new_j..]
         == (a[new_i..i] + b[new_j..j]) + done by {
       listed_between(to, new_back, to.size, pair.bytes, pair.prefix)
-      listed_between(was, back, was.size, pair.bytes, pair.prefix)
-      listed_between(pair.from, new_left, left, pair.bytes, pair.prefix)
-      listed_between(pair.from, new_right, right, pair.bytes, pair.prefix)
     }
 
     ranking.merge_grew_at_start(order, done, a, b, i, j, new_i, new_j)
@@ -585,8 +483,6 @@ proof fn ends_are_apart(
       left <= left_end and right <= right_end
     }
   } by {
-    unfold pair.has_first(order, to, left, right)
-    unfold pair.has_last(order, to, left_end, right_end)
     ranking.splits_never_cross(order, pair.left(), pair.right(), i, j, last_i, last_j)
   }
 }
@@ -601,9 +497,6 @@ proof fn ends_joined(pair: Pair, to: [u8], left: Int, right: Int) {
       order.is_sort_of(now, was)
     }
   } by {
-    unfold pair.has_first(order, to, left, right)
-    unfold pair.has_last(order, to, left, right)
     ranking.merged_in_parts(order, now[..i + j], now[i + j..], pair.left(), pair.right(), i, j)
-    prove now == now[..i + j] + now[i + j..], was == pair.left() + pair.right()
   }
 }

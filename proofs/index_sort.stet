@@ -1,12 +1,5 @@
 part of index_sort
 
-proof fn entry_is_loaded(index: [u8], i: Int) {
-  require 0 <= i < index.size / entry_size, index.size <= 1 << 48
-  claim entries(index)[i] == index.load_le32(i * entry_size)
-
-  unfold entries(index)
-}
-
 // The entries at bytes start..end of an index.
 spec fn between(index: [u8], start: Int, end: Int) -> [Int] {
   require 0 <= start <= end <= index.size
@@ -21,15 +14,6 @@ spec fn is_span(index: [u8], start: Int, end: Int) -> Bool {
 pub proof fn part_of(index: [u8], start: Int, end: Int) {
   require 0 <= start <= end <= index.size, start % entry_size == 0, end % entry_size == 0
   claim entries(index[start..end]) == entries(index)[start / entry_size..end / entry_size]
-
-  prove every i in 0..(end - start) / entry_size {
-    entries(index[start..end])[i] == entries(index)[start / entry_size + i]
-  } by {
-    prove index[start..end][i * entry_size..(i + 1) * entry_size]
-      == index[(start / entry_size + i) * entry_size..(start / entry_size + i + 1) * entry_size]
-    unfold entries(index)
-    unfold entries(index[start..end])
-  }
 }
 
 proof fn three_parts(index: [u8], start: Int, end: Int) {
@@ -37,11 +21,6 @@ proof fn three_parts(index: [u8], start: Int, end: Int) {
   claim entries(index[..end]) == entries(index[..start]) + entries(index[start..end])
   claim entries(index) == entries(index[..end]) + entries(index[end..])
   claim entries(index[start..end]) == between(index, start, end)
-
-  part_of(index, 0, start)
-  part_of(index, 0, end)
-  part_of(index, start, end)
-  part_of(index, end, index.size)
 }
 
 // Copying whole entries' bytes copies those entries, and changes no others.
@@ -53,13 +32,8 @@ proof fn copied(to: [u8], was: [u8], at: Int, from: [u8], start: Int, size: Int)
   claim entries(to)
     == between(was, 0, at) + between(from, start, start + size) + between(was, at + size, was.size)
 
-  three_parts(to, at, at + size)
   part_of(was, 0, at)
-  part_of(from, start, start + size)
   part_of(was, at + size, was.size)
-  prove to[..at] == was[0..at],
-    to[at..at + size] == from[start..start + size],
-    to[at + size..] == was[at + size..was.size]
 }
 
 proof fn one_more_bit(bits: Int, place: Int, count: Int) {
@@ -86,10 +60,7 @@ proof fn each_place_once(places: [Int]) {
   }
 
   last = places.size - 1
-  if places.find(last) is some(at) {
-    each_place_once(places.without(at))
-    prove range_list(0, places.size) == range_list(0, last) + [last]
-  }
+  if places.find(last) is some(at) { each_place_once(places.without(at)) }
 }
 
 proof fn scattered(now: [Int], was: [Int], places: [Int]) {
@@ -97,7 +68,6 @@ proof fn scattered(now: [Int], was: [Int], places: [Int]) {
   require every k in 0..was.size { 0 <= places[k] < now.size and now[places[k]] == was[k] }
   claim is_permutation(now, was)
 
-  permutation_map(places, range_list(0, places.size), place => now.get(place) else 0)
   prove places.map(place => now.get(place) else 0) == was
   prove range_list(0, places.size).map(place => now.get(place) else 0) == now
 }
@@ -144,11 +114,6 @@ proof fn front_grew(
       + between(from, left, left + of_left)
       + between(from, right, right + of_right)
   claim has_front(to, from, middle, left + of_left, right + of_right, front + of_left + of_right)
-
-  prove between(from, 0, left + of_left)
-    == between(from, 0, left) + between(from, left, left + of_left)
-  prove between(from, middle, right + of_right)
-    == between(from, middle, right) + between(from, right, right + of_right)
 }
 
 proof fn back_grew(
@@ -169,11 +134,6 @@ proof fn back_grew(
       + between(from, right - of_right, right)
       + between(was, back, was.size)
   claim has_back(to, from, middle, left - of_left, right - of_right, back - of_left - of_right)
-
-  prove between(from, left - of_left, middle)
-    == between(from, left - of_left, left) + between(from, left, middle)
-  prove between(from, right - of_right, from.size)
-    == between(from, right - of_right, right) + between(from, right, from.size)
 }
 
 proof fn front_stayed(
@@ -207,11 +167,4 @@ proof fn back_stayed(
 proof fn ends_met(to: [u8], from: [u8], middle: Int, left: Int, right: Int, at: Int) {
   require has_front(to, from, middle, left, right, at), has_back(to, from, middle, left, right, at)
   claim is_permutation(entries(to), entries(from))
-
-  prove entries(to) == between(to, 0, at) + between(to, at, to.size)
-  prove entries(from)
-    == between(from, 0, left)
-      + between(from, left, middle)
-      + between(from, middle, right)
-      + between(from, right, from.size)
 }

@@ -3,17 +3,11 @@ part of marks
 proof fn offset_is_loaded(marks: [u8], i: Int) {
   require 0 <= i < marks.size / mark_size, marks.size <= 1 << 48
   claim offsets(marks)[i] == marks.load_le64(i * mark_size)
-
-  unfold offsets(marks)
 }
 
 pub proof fn all_are_loaded(marks: [u8]) {
   require marks.size <= 1 << 48
-  claim every i in 0..marks.size / mark_size {
-    offsets(marks)[i] == marks.load_le64(i * mark_size)
-  } by {
-    offset_is_loaded(marks, i)
-  }
+  claim every i in 0..marks.size / mark_size { offsets(marks)[i] == marks.load_le64(i * mark_size) }
 }
 
 // Where two lists have the same bytes, they have the same marks.
@@ -24,13 +18,6 @@ pub proof fn same_offsets(a: [u8], a_first: Int, b: [u8], b_first: Int, count: I
   require a[a_first * mark_size..(a_first + count) * mark_size]
     == b[b_first * mark_size..(b_first + count) * mark_size]
   claim offsets(a)[a_first..a_first + count] == offsets(b)[b_first..b_first + count]
-
-  prove every i in 0..count { offsets(a)[a_first + i] == offsets(b)[b_first + i] } by {
-    prove a[(a_first + i) * mark_size..(a_first + i + 1) * mark_size]
-      == b[(b_first + i) * mark_size..(b_first + i + 1) * mark_size]
-    unfold offsets(a)
-    unfold offsets(b)
-  }
 }
 
 // Whether bytes first..last of the list are just those of its marks that are in start..end.
@@ -52,8 +39,6 @@ pub spec fn is_window(marks: [u8], first: Int, last: Int, start: Int, end: Int) 
 pub proof fn part_of(marks: [u8], first: Int, last: Int) {
   require 0 <= first <= last <= marks.size, first % mark_size == 0, last % mark_size == 0
   claim offsets(marks[first..last]) == offsets(marks)[first / mark_size..last / mark_size]
-
-  same_offsets(marks[first..last], 0, marks, first / mark_size, (last - first) / mark_size)
 }
 
 // A list whose only changes are in first..last.
@@ -70,16 +55,6 @@ pub proof fn only_part_changed(marks: [u8], was: [u8], first: Int, last: Int) {
         offsets(was)[i]
       }
   }
-
-  part_of(marks, first, last)
-  same_offsets(marks, 0, was, 0, first / mark_size)
-  same_offsets(
-    marks,
-    last / mark_size,
-    was,
-    last / mark_size,
-    marks.size / mark_size - last / mark_size,
-  )
 }
 
 // If a window's marks follow a change to its bytes, all the marks are still in place.
@@ -112,14 +87,16 @@ pub proof fn window_followed(
   (from, to) = (first / mark_size, last / mark_size)
   only_part_changed(marks, was_marks, first, last)
 
-  // Without these steps, the search is too long for an importer's release.
+  // Without these three steps, the search is too long for an importer's release.
   prove every i in from..to {
     start <= list[i] < end and is_boundary(bytes, prefix, list[i])
   }
 
+  // The marks outside the window haven't changed, and nor have the boundaries that they're at.
   prove every i in 0..list.size {
     from <= i < to or (list[i] == old_list[i] and is_boundary(bytes, prefix, old_list[i]))
   }
 
+  // The window's marks are still between those before it and those after it.
   prove are_in_order(list, 0, list.size)
 }

@@ -51,9 +51,6 @@ pub proof fn merge_begun(bytes: [u8], runs: Runs, prefix: Prefix) {
   require runs.are_in(bytes, prefix)
   claim every order: Order {
     if runs.are_sorted(order, bytes, prefix) { runs.are_left_of(order, bytes, runs, bytes, prefix) }
-  } by {
-    ordering.split(order, bytes, prefix, runs.start, runs.middle, runs.end)
-    unfold runs.are_left_of(order, bytes, runs, bytes, prefix)
   }
 }
 
@@ -65,7 +62,6 @@ pub proof fn merge_ended(now: [u8], rest: Runs, was: [u8], runs: Runs, prefix: P
       is_sorted_from(order, now, was, prefix, runs.start, runs.end)
     }
   } by {
-    unfold rest.are_left_of(order, now, runs, was, prefix)
     ordering.split(order, now, prefix, runs.start, rest.start, rest.end)
     ordering.split(order, now, prefix, runs.start, rest.end, runs.end)
   }
@@ -86,10 +82,6 @@ pub proof fn merge_went_on(
       later.are_left_of(order, now, runs, was, prefix)
     }
   } by {
-    unfold rest.are_left_of(order, bytes, runs, was, prefix)
-    unfold later.are_left_of(order, now, rest, bytes, prefix)
-    packing.same_start(now, bytes, prefix, rest.start)
-    packing.moved_boundaries(now, bytes, prefix, rest.end, rest.end, now.size - rest.end)
     prove is_boundary(now, prefix, runs.start), is_boundary(now, prefix, runs.end)
     ordering.changed_inside(order, now, bytes, prefix, runs.start, rest.start, rest.end, runs.end)
     ranking.ties_in_two_steps(
@@ -102,7 +94,6 @@ pub proof fn merge_went_on(
     ordering.split(order, now, prefix, later.end, rest.end, runs.end)
     ordering.split(order, now, prefix, rest.start, later.start, later.end)
     ordering.split(order, now, prefix, rest.start, later.end, rest.end)
-    unfold later.are_left_of(order, now, runs, was, prefix)
   }
 }
 
@@ -187,7 +178,6 @@ pub proof fn merge_divided(
     }
 
     ordering.moved(now, was, prefix, left, middle, right)
-    ordering.moved(now, was, prefix, split, left, middle)
     ordering.moved(now, was, prefix, split, left, left + placed)
     ordering.moved(now, was, prefix, split + placed, left + placed, middle)
     ordering.split(order, was, prefix, left, middle, right)
@@ -204,7 +194,6 @@ pub proof fn merge_divided(
     ordering.split(order, was, prefix, middle, right, end)
     ordering.split(order, now, prefix, start, left, split)
     ordering.split(order, now, prefix, split + placed, right, end)
-    unfold runs.are_divided(order, now, was, low, high, prefix)
   }
 }
 
@@ -235,7 +224,6 @@ pub proof fn low_merged(
       high.are_left_of(order, now, runs, was, prefix)
     }
   } by {
-    unfold runs.are_divided(order, cut, was, low, high, prefix)
     packing.moved_boundaries(now, cut, prefix, low.end, low.end, now.size - low.end)
     prove high.are_in(now, prefix)
     ordering.changed_inside(order, now, cut, prefix, low.start, low.start, low.end, high.end)
@@ -250,7 +238,6 @@ pub proof fn low_merged(
     ordering.moved(now, cut, prefix, high.middle, high.middle, high.end)
     ordering.moved(now, cut, prefix, high.start, high.start, high.end)
     ordering.split(order, now, prefix, low.start, low.end, high.start)
-    unfold high.are_left_of(order, now, runs, was, prefix)
   }
 }
 
@@ -270,7 +257,6 @@ pub proof fn high_merged(
       low.are_left_of(order, now, runs, was, prefix)
     }
   } by {
-    unfold runs.are_divided(order, cut, was, low, high, prefix)
     packing.same_start(now, cut, prefix, high.start)
     prove low.are_in(now, prefix)
     ordering.changed_inside(order, now, cut, prefix, low.start, high.start, high.end, high.end)
@@ -285,7 +271,6 @@ pub proof fn high_merged(
     ordering.moved(now, cut, prefix, low.middle, low.middle, low.end)
     ordering.moved(now, cut, prefix, low.start, low.start, low.end)
     ordering.split(order, now, prefix, low.end, high.start, high.end)
-    unfold low.are_left_of(order, now, runs, was, prefix)
   }
 }
 
@@ -308,11 +293,6 @@ pub proof fn rest_merged(
       is_sorted_from(order, now, was, prefix, runs.start, runs.end)
     }
   } by {
-    prove rest.are_in(bytes, prefix) by { unfold rest.are_left_of(order, bytes, runs, was, prefix) }
-    prove none_left.are_left_of(order, now, rest, bytes, prefix) by {
-      unfold none_left.are_left_of(order, now, rest, bytes, prefix)
-    }
-
     merge_went_on(now, none_left, bytes, rest, was, runs, prefix)
     merge_ended(now, none_left, was, runs, prefix)
   }
@@ -343,10 +323,7 @@ proof fn merge_advanced(
       later.are_left_of(order, now, runs, was, prefix)
     }
   } by {
-    low = Runs { start: rest.start, middle: left, end: split }
     merge_divided(now, bytes, rest, left, right, 0, prefix)
-    unfold rest.are_divided(order, now, bytes, low, later, prefix)
-    low_merged(now, now, bytes, rest, low, later, prefix)
     merge_went_on(now, later, bytes, rest, was, runs, prefix)
   }
 }

@@ -17,10 +17,6 @@ pub proof fn split(order: Order, bytes: [u8], prefix: Prefix, start: Int, at: In
 
   packing.between(bytes, prefix, start, at)
   packing.joined(bytes[start..at], bytes[at..end], prefix)
-  prove bytes[start..at] + bytes[at..end] == bytes[start..end]
-  unfold between(bytes, prefix, start, at)
-  unfold between(bytes, prefix, at, end)
-  unfold between(bytes, prefix, start, end)
   ranking.joined(order, a, b)
 }
 
@@ -29,9 +25,6 @@ pub proof fn moved(now: [u8], was: [u8], prefix: Prefix, to: Int, start: Int, en
   require 0 <= start <= end <= was.size, 0 <= to <= now.size - (end - start)
   require now[to..to + (end - start)] == was[start..end]
   claim between(now, prefix, to, to + (end - start)) == between(was, prefix, start, end)
-
-  unfold between(now, prefix, to, to + (end - start))
-  unfold between(was, prefix, start, end)
 }
 
 // How the record at `at` stands to the others at start..end.
@@ -60,15 +53,10 @@ pub proof fn around(order: Order, bytes: [u8], prefix: Prefix, start: Int, at: I
   }
 
   packing.one_record(bytes, prefix, at)
-  prove between(bytes, prefix, at, next) == [record_from(bytes, prefix, at)] by {
-    unfold between(bytes, prefix, at, next)
-  }
 
-  ranking.single(order, record_from(bytes, prefix, at))
   split(order, bytes, prefix, start, at, next)
   split(order, bytes, prefix, start, at, end)
   split(order, bytes, prefix, start, next, end)
-  split(order, bytes, prefix, at, next, end)
 }
 
 pub proof fn record_in_run(bytes: [u8], prefix: Prefix, start: Int, at: Int, end: Int) {
@@ -113,8 +101,6 @@ pub proof fn changed_inside(
   claim between(now, prefix, low, start) == between(was, prefix, low, start)
   claim between(now, prefix, end, high) == between(was, prefix, end, high)
 
-  moved(now, was, prefix, low, low, start)
-  moved(now, was, prefix, end, end, high)
   split(order, now, prefix, low, start, end)
   split(order, now, prefix, low, end, high)
   split(order, was, prefix, low, start, end)
@@ -131,8 +117,6 @@ pub proof fn changed_inside(
 pub proof fn unmoved(now: [u8], was: [u8], prefix: Prefix, start: Int, end: Int) {
   require 0 <= start <= end <= was.size == now.size, now[start..end] == was[start..end]
   claim between(now, prefix, start, end) == between(was, prefix, start, end)
-
-  moved(now, was, prefix, start, start, end)
 }
 
 pub proof fn ties_in_two_steps(now: [u8], was: [u8], first: [u8], prefix: Prefix) {
@@ -204,8 +188,5 @@ pub proof fn neighbors(bytes: [u8], prefix: Prefix, start: Int, last: Int) {
 
   claim every order: Order {
     if order.is_sorted(between(bytes, prefix, start, bytes.size)) { not order.allows(b, a, true) }
-  } by {
-    around(order, bytes, prefix, start, last, bytes.size)
-    around(order, bytes, prefix, start, next, bytes.size)
   }
 }

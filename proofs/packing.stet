@@ -4,23 +4,9 @@ proof fn varint_ignores_the_rest(a: [u8], b: [u8], size: Int) {
   require 0 <= size <= min(a.size, b.size), a[..size] == b[..size]
   claim every i in 0..11 {
     if 0 < leb128.end(a, i) <= size { leb128.end(b, i) == leb128.end(a, i) }
-  } by {
-    varint_end(a, b, size, i)
   }
 
   claim every n in 0..size + 1 { leb128.value(a, n) == leb128.value(b, n) }
-}
-
-proof fn varint_end(a: [u8], b: [u8], size: Int, i: Int) {
-  require 0 <= size <= min(a.size, b.size), a[..size] == b[..size], 0 <= i
-  decreases max(0, 10 - i)
-  claim if 0 < leb128.end(a, i) <= size {
-    i < leb128.end(a, i) and leb128.end(b, i) == leb128.end(a, i)
-  }
-
-  claim leb128.end(a, i) == 0 or i < leb128.end(a, i)
-
-  if i < 10 { varint_end(a, b, size, i + 1) }
 }
 
 // A record's size depends only on the bytes of its prefix.
@@ -32,9 +18,6 @@ pub proof fn same_prefix(a: [u8], b: [u8], prefix: Prefix) {
   claim prefix_size(b, prefix) == size, first_size(b, prefix) == first_size(a, prefix)
 
   varint_ignores_the_rest(a, b, size)
-  unfold first_size(a, prefix)
-  unfold first_size(b, prefix)
-  cases prefix
 }
 
 // Whole records don't change how the bytes after them are read.
@@ -44,18 +27,10 @@ pub proof fn joined(a: [u8], b: [u8], prefix: Prefix) {
   claim is_whole(a + b, prefix) == is_whole(b, prefix)
   claim records_in(a + b, prefix) == records_in(a, prefix) + records_in(b, prefix)
 
-  if a.size == 0 {
-    prove a + b == b
-  } else {
+  if a.size == 0 {} else {
     size = first_size(a, prefix)
-    unfold is_whole(a, prefix)
     same_prefix(a, a + b, prefix)
     joined(a[size..], b, prefix)
-    prove (a + b)[size..] == a[size..] + b
-    prove (a + b)[..size] == a[..size]
-    unfold is_whole(a + b, prefix)
-    unfold records_in(a + b, prefix)
-    unfold records_in(a, prefix)
   }
 }
 
@@ -70,8 +45,6 @@ pub proof fn first_record(bytes: [u8], prefix: Prefix) {
     prefix_size(bytes[..size], prefix) == prefix_size(bytes, prefix)
 
   same_prefix(bytes, bytes[..size], prefix)
-  unfold is_whole(bytes[..size], prefix)
-  unfold records_in(bytes[..size], prefix)
 }
 
 // After one boundary, there's another just where the bytes between are whole.
@@ -79,10 +52,7 @@ pub proof fn between(bytes: [u8], prefix: Prefix, start: Int, end: Int) {
   require is_boundary(bytes, prefix, start), start <= end <= bytes.size
   claim is_boundary(bytes, prefix, end) == is_whole(bytes[start..end], prefix)
 
-  unfold is_boundary(bytes, prefix, start)
-  unfold is_boundary(bytes, prefix, end)
   joined(bytes[..start], bytes[start..end], prefix)
-  prove bytes[..start] + bytes[start..end] == bytes[..end]
 }
 
 // A record that starts at a boundary and fits ends at one.
@@ -92,7 +62,6 @@ pub proof fn step(bytes: [u8], prefix: Prefix, at: Int) {
 
   size = first_size(bytes[at..], prefix)
   first_record(bytes[at..], prefix)
-  prove bytes[at..][..size] == bytes[at..at + size]
   between(bytes, prefix, at, at + size)
 }
 
@@ -103,7 +72,6 @@ pub proof fn next_boundary(bytes: [u8], prefix: Prefix, at: Int, end: Int) {
   claim is_boundary(bytes, prefix, at + first_size(bytes[at..], prefix))
 
   between(bytes, prefix, at, end)
-  unfold is_whole(bytes[at..end], prefix)
   same_prefix(bytes[at..end], bytes[at..], prefix)
   step(bytes, prefix, at)
 }
@@ -114,15 +82,7 @@ pub proof fn packed_is_whole(bytes: [u8], prefix: Prefix, start: Int) {
   claim framing.is_packed(bytes, prefix, start) == is_whole(bytes[start..], prefix)
 
   size = first_size(bytes[start..], prefix)
-  unfold is_whole(bytes[start..], prefix)
-  unfold first_size(bytes[start..], prefix)
-  unfold framing.is_packed(bytes, prefix, start) 2
-  if 0 < size <= bytes.size - start {
-    packed_is_whole(bytes, prefix, start + size)
-    prove bytes[start..][size..] == bytes[start + size..]
-  }
-
-  cases prefix
+  if 0 < size <= bytes.size - start { packed_is_whole(bytes, prefix, start + size) }
 }
 
 // The prover uses the lemmas that have an `about` by itself.
@@ -130,9 +90,6 @@ pub proof fn packed_is_whole(bytes: [u8], prefix: Prefix, start: Int) {
 proof fn end_is_boundary(bytes: [u8], prefix: Prefix) {
   about is_whole(bytes, prefix)
   claim is_whole(bytes, prefix) == is_boundary(bytes, prefix, bytes.size)
-
-  unfold is_boundary(bytes, prefix, bytes.size)
-  prove bytes[..bytes.size] == bytes
 }
 
 proof fn record_ends_at_boundary(bytes: [u8], prefix: Prefix, at: Int, end: Int) {
@@ -142,7 +99,6 @@ proof fn record_ends_at_boundary(bytes: [u8], prefix: Prefix, at: Int, end: Int)
     at < next <= end and is_boundary(bytes, prefix, next)
   }
 
-  unfold record_end(bytes, prefix, at)
   if is_boundary(bytes, prefix, at) and is_boundary(bytes, prefix, end) and at < end {
     next_boundary(bytes, prefix, at, end)
   }
@@ -151,8 +107,6 @@ proof fn record_ends_at_boundary(bytes: [u8], prefix: Prefix, at: Int, end: Int)
 proof fn same_as_itself(bytes: [u8], prefix: Prefix) {
   about is_whole(bytes, prefix)
   claim if is_whole(bytes, prefix) { has_same_records(bytes, bytes, prefix) }
-
-  unfold has_same_records(bytes, bytes, prefix)
 }
 
 proof fn same_in_two_steps(a: [u8], b: [u8], c: [u8], prefix: Prefix) {
@@ -160,11 +114,6 @@ proof fn same_in_two_steps(a: [u8], b: [u8], c: [u8], prefix: Prefix) {
   claim if has_same_records(a, b, prefix) and has_same_records(b, c, prefix) {
     has_same_records(a, c, prefix)
   }
-
-  unfold has_same_records(a, b, prefix)
-  unfold has_same_records(b, c, prefix)
-  unfold has_same_records(a, c, prefix)
-  permutation_transitive(records_in(a, prefix), records_in(b, prefix), records_in(c, prefix))
 }
 
 // The boundaries before a change stay where they are.
@@ -172,10 +121,6 @@ pub proof fn same_start(now: [u8], was: [u8], prefix: Prefix, end: Int) {
   require 0 <= end <= min(now.size, was.size), now[..end] == was[..end]
   claim every at: Int {
     if at <= end { is_boundary(now, prefix, at) == is_boundary(was, prefix, at) }
-  } by {
-    if at >= 0 { prove now[..at] == was[..at] }
-    unfold is_boundary(now, prefix, at)
-    unfold is_boundary(was, prefix, at)
   }
 }
 
@@ -190,8 +135,6 @@ pub proof fn moved_boundaries(now: [u8], was: [u8], prefix: Prefix, to: Int, fro
     }
   } by {
     between(was, prefix, from, at)
-    between(now, prefix, to, at - from + to)
-    prove now[to..at - from + to] == was[from..at]
   }
 }
 
@@ -207,11 +150,9 @@ pub proof fn three_parts(bytes: [u8], prefix: Prefix, start: Int, end: Int) {
       + records_in(bytes[start..end], prefix)
       + records_in(bytes[end..], prefix)
 
-  unfold is_boundary(bytes, prefix, start)
   between(bytes, prefix, start, end)
   joined(bytes[start..end], bytes[end..], prefix)
   joined(bytes[..start], bytes[start..end] + bytes[end..], prefix)
-  prove bytes[..start] + (bytes[start..end] + bytes[end..]) == bytes
 }
 
 // Reordering the records between two boundaries rearranges the buffer.
@@ -229,7 +170,6 @@ pub proof fn replaced(now: [u8], was: [u8], prefix: Prefix, start: Int, end: Int
   three_parts(now, prefix, start, end)
   prove has_same_records(now, was, prefix) by {
     unfold has_same_records(now[start..end], was[start..end], prefix)
-    unfold has_same_records(now, was, prefix)
   }
 
   moved_boundaries(now, was, prefix, end, end, was.size - end)
@@ -265,18 +205,12 @@ pub proof fn rotation_keeps_records(
 
   (left, right) = (was[start..middle], was[middle..end])
   between(was, prefix, start, middle)
-  between(was, prefix, middle, end)
   joined(left, right, prefix)
   joined(right, left, prefix)
   prove now[start..end] == right + left, was[start..end] == left + right
-  prove has_same_records(right + left, left + right, prefix) by {
-    unfold has_same_records(right + left, left + right, prefix)
-  }
 
   replaced(now, was, prefix, start, end)
   moved_boundaries(now, was, prefix, start, middle, end - middle)
-  prove is_boundary(now, prefix, start + (end - middle))
-  moved_boundaries(now, was, prefix, start + (end - middle), start, middle - start)
 }
 
 // A record that's all there is whole by itself.
@@ -288,9 +222,7 @@ pub proof fn one_record(bytes: [u8], prefix: Prefix, at: Int) {
   claim 0 <= at, is_whole(record, prefix), records_in(record, prefix) == [record]
   claim prefix_size(record, prefix) == prefix_size(bytes[at..], prefix)
 
-  unfold record_end(bytes, prefix, at)
   first_record(bytes[at..], prefix)
-  prove bytes[at..][..record.size] == record
 }
 
 // Adding a record to whole ones.
@@ -317,8 +249,6 @@ pub proof fn same_record(a: [u8], at: Int, b: [u8], to: Int, prefix: Prefix) {
   claim record_end(b, prefix, to) == to + (end - at),
     record_from(b, prefix, to) == record_from(a, prefix, at)
 
-  unfold record_end(a, prefix, at)
-  unfold record_end(b, prefix, to)
   same_prefix(a[at..], b[to..], prefix)
 }
 
@@ -327,6 +257,5 @@ pub proof fn records_are_inside(bytes: [u8], prefix: Prefix) {
   claim every record in records_in(bytes, prefix) { record.size <= bytes.size }
 
   size = first_size(bytes, prefix)
-  unfold records_in(bytes, prefix)
   if 0 < size <= bytes.size { records_are_inside(bytes[size..], prefix) }
 }

@@ -3,10 +3,6 @@ part of ranking
 pub proof fn single(order: Order, record: [u8]) {
   claim order.lowest([record]) == order.rank(record), order.highest([record]) == order.rank(record)
   claim order.is_sorted([record]) == (order.rank(record) >= 0)
-
-  unfold order.lowest([record])
-  unfold order.highest([record])
-  unfold order.is_sorted([record])
 }
 
 // What's known of two lists gives the same of the one that they make up.
@@ -17,18 +13,7 @@ pub proof fn joined(order: Order, a: [[u8]], b: [[u8]]) {
   claim order.is_sorted(a + b)
     == (order.is_sorted(a) and order.is_sorted(b) and order.highest(a) <= order.lowest(b))
 
-  if a.size == 0 {
-    prove a + b == b
-  } else {
-    joined(order, a[1..], b)
-    prove (a + b)[1..] == a[1..] + b, (a + b)[0] == a[0]
-    unfold order.lowest(a + b)
-    unfold order.highest(a + b)
-    unfold order.is_sorted(a + b)
-    unfold order.lowest(a)
-    unfold order.highest(a)
-    unfold order.is_sorted(a)
-  }
+  if a.size == 0 {} else { joined(order, a[1..], b) }
 }
 
 // How one record stands to those on each side of it.
@@ -43,22 +28,11 @@ pub proof fn around(order: Order, list: [[u8]], at: Int) {
       and order.highest(list[..at + 1]) == rank
       and order.lowest(list[at..]) == rank
   }
-
-  prove list == list[..at] + list[at..], list[at..] == [list[at]] + list[at + 1..]
-  prove list[..at + 1] == list[..at] + [list[at]]
-  single(order, list[at])
-  joined(order, list[..at], list[at..])
-  joined(order, [list[at]], list[at + 1..])
-  joined(order, list[..at], [list[at]])
 }
 
 pub proof fn in_order(order: Order, list: [[u8]], i: Int, j: Int) {
   require order.is_sorted(list), 0 <= i <= j < list.size
   claim 0 <= order.rank(list[i]) <= order.rank(list[j])
-
-  around(order, list, i)
-  around(order, list, j)
-  if i < j { around(order, list[..j], i) }
 }
 
 pub proof fn sorted_by_pairs(order: Order, list: [[u8]]) {
@@ -70,51 +44,24 @@ pub proof fn sorted_by_pairs(order: Order, list: [[u8]]) {
   }
 
   last = list.size - 1
-  if order.is_sorted(list) {
-    prove every j in 0..list.size {
-      every i in 0..j { order.rank(list[i]) <= order.rank(list[j]) }
-    } by {
-      in_order(order, list, i, j)
-    }
-  } else {
-    sorted_by_pairs(order, list[..last])
-    prove list == list[..last] + [list[last]]
-    single(order, list[last])
-    joined(order, list[..last], [list[last]])
-    if last > 0 {
-      around(order, list[..last], last - 1)
-      prove list[..last][..last] == list[..last]
-    }
-  }
+  if order.is_sorted(list) {} else { sorted_by_pairs(order, list[..last]) }
 }
 
 pub proof fn only_listed_have_ranks(order: Order, record: [u8]) {
   claim order.rank(record) < 0 or order.records.has(record)
-
-  unfold order.rank(record)
 }
 
 proof fn ties_stay(order: Order, now: [[u8]], was: [[u8]]) {
   about order.keeps_ties(now, was)
   claim if now == was { order.keeps_ties(now, was) }
-
-  unfold order.keeps_ties(now, was)
 }
 
 pub proof fn ties_in_two_steps(order: Order, a: [[u8]], b: [[u8]], c: [[u8]]) {
   claim if order.keeps_ties(a, b) and order.keeps_ties(b, c) { order.keeps_ties(a, c) }
-
-  unfold order.keeps_ties(a, b)
-  unfold order.keeps_ties(b, c)
-  unfold order.keeps_ties(a, c)
 }
 
 proof fn rank_joined(order: Order, a: [[u8]], b: [[u8]], rank: Int) {
   claim order.with_rank(a + b, rank) == order.with_rank(a, rank) + order.with_rank(b, rank)
-
-  unfold order.with_rank(a + b, rank)
-  unfold order.with_rank(a, rank)
-  unfold order.with_rank(b, rank)
 }
 
 pub proof fn ties_joined(order: Order, a: [[u8]], b: [[u8]], old_a: [[u8]], old_b: [[u8]]) {
@@ -123,28 +70,10 @@ pub proof fn ties_joined(order: Order, a: [[u8]], b: [[u8]], old_a: [[u8]], old_
 
   joined(order, a, b)
   joined(order, old_a, old_b)
-  unfold order.keeps_ties(a, old_a)
-  unfold order.keeps_ties(b, old_b)
-  prove every rank in 0..order.limit() {
-    order.with_rank(a + b, rank) == order.with_rank(old_a + old_b, rank)
-  } by {
-    rank_joined(order, a, b, rank)
-    rank_joined(order, old_a, old_b, rank)
-  }
-
-  unfold order.keeps_ties(a + b, old_a + old_b)
 }
 
 proof fn rank_is_absent(order: Order, list: [[u8]], rank: Int) {
   claim order.lowest(list) <= rank <= order.highest(list) or order.with_rank(list, rank).size == 0
-
-  prove every i in 0..list.size {
-    order.lowest(list) <= order.rank(list[i]) <= order.highest(list)
-  } by {
-    around(order, list, i)
-  }
-
-  unfold order.with_rank(list, rank)
 }
 
 // Records keep their ties if they only pass ones that are strictly higher.
@@ -158,12 +87,8 @@ pub proof fn ties_swapped(order: Order, high: [[u8]], low: [[u8]]) {
     order.with_rank(low + high, rank) == order.with_rank(high + low, rank)
   } by {
     rank_joined(order, low, high, rank)
-    rank_joined(order, high, low, rank)
     rank_is_absent(order, low, rank)
-    rank_is_absent(order, high, rank)
   }
-
-  unfold order.keeps_ties(low + high, high + low)
 }
 
 proof fn ties_crossed(order: Order, a: [[u8]], high: [[u8]], low: [[u8]], z: [[u8]]) {
@@ -172,7 +97,6 @@ proof fn ties_crossed(order: Order, a: [[u8]], high: [[u8]], low: [[u8]], z: [[u
 
   ties_swapped(order, high, low)
   ties_within(order, a, low + high, high + low, z)
-  prove a + (low + high) + z == a + low + high + z, a + (high + low) + z == a + high + low + z
 }
 
 pub proof fn ties_within(order: Order, a: [[u8]], now: [[u8]], was: [[u8]], z: [[u8]]) {
@@ -180,7 +104,6 @@ pub proof fn ties_within(order: Order, a: [[u8]], now: [[u8]], was: [[u8]], z: [
   claim order.keeps_ties(a + now + z, a + was + z)
 
   ties_joined(order, a, now, a, was)
-  ties_joined(order, a + now, z, a + was, z)
 }
 
 // A merge can be made in two parts, one on each side of a split.
@@ -205,8 +128,6 @@ pub proof fn merged_in_parts(
   prove order.highest(a) <= order.lowest(d), order.highest(c) < order.lowest(b) by {
     if i > 0 { around(order, left, i - 1) }
     if j > 0 { around(order, right, j - 1) }
-    if i < left.size { around(order, left, i) }
-    if j < right.size { around(order, right, j) }
   }
 
   joined(order, a, c)
@@ -214,18 +135,11 @@ pub proof fn merged_in_parts(
   joined(order, low, high)
   ties_joined(order, low, high, a + c, b + d)
   ties_crossed(order, a, b, c, d)
-  prove (a + c) + (b + d) == a + c + b + d, left + right == a + b + c + d
-  ties_in_two_steps(order, low + high, a + c + b + d, left + right)
 }
 
 pub proof fn part_is_sorted(order: Order, list: [[u8]], start: Int, end: Int) {
   require order.is_sorted(list), 0 <= start <= end <= list.size
   claim order.is_sorted(list[start..end])
-
-  prove list == list[..end] + list[end..], list[..end] == list[..start] + list[start..end]
-
-  joined(order, list[..end], list[end..])
-  joined(order, list[..start], list[start..end])
 }
 
 // A merge of the lists' starts goes on to a later split, through one of the lists.
@@ -248,9 +162,6 @@ pub proof fn merge_grew_at_end(
   part_is_sorted(order, right, j, new_j)
   part_is_sorted(order, left, 0, new_i)
   part_is_sorted(order, right, 0, new_j)
-  prove more == if i == new_i { right[j..new_j] } else { left[i..new_i] }
-  prove left[..new_i][..i] == left[..i], right[..new_j][..j] == right[..j]
-  prove left[..new_i][i..] + right[..new_j][j..] == more
   merged_in_parts(order, done, more, left[..new_i], right[..new_j], i, j)
 }
 
@@ -274,9 +185,6 @@ pub proof fn merge_grew_at_start(
   part_is_sorted(order, right, new_j, j)
   part_is_sorted(order, left, new_i, left.size)
   part_is_sorted(order, right, new_j, right.size)
-  prove more == if i == new_i { right[new_j..j] } else { left[new_i..i] }
-  prove left[new_i..][i - new_i..] == left[i..], right[new_j..][j - new_j..] == right[j..]
-  prove left[new_i..][..i - new_i] + right[new_j..][..j - new_j] == more
   merged_in_parts(order, more, done, left[new_i..], right[new_j..], i - new_i, j - new_j)
 }
 
@@ -300,11 +208,6 @@ pub proof fn split_moved_on(
   claim if j < new_j and i == new_i < left.size and order.allows(right[new_j - 1], left[i], true) {
     order.is_split(left, right, new_i, new_j)
   }
-
-  if i < left.size { in_order(order, left, i, max(i, new_i - 1)) }
-  if j < right.size { in_order(order, right, j, max(j, new_j - 1)) }
-  if new_i < left.size { in_order(order, left, i, new_i) }
-  if new_j < right.size { in_order(order, right, j, new_j) }
 }
 
 pub proof fn split_moved_back(
@@ -318,9 +221,6 @@ pub proof fn split_moved_back(
   require order.is_split(left, right, i, j), 0 < i, 0 < j
   require order.allows(right[j - 1], left[i - 1], is_left)
   claim order.is_split(left, right, i - Int(is_left), j - Int(not is_left))
-
-  in_order(order, left, max(0, i - 2), i - 1)
-  in_order(order, right, max(0, j - 2), j - 1)
 }
 
 // A merge takes from each list in turn, so one split is never ahead in one list and behind in the
@@ -342,11 +242,6 @@ pub proof fn splits_never_cross(
     in_order(order, left, later_i, i - 1)
     in_order(order, right, j, later_j - 1)
   }
-
-  if later_j < j {
-    in_order(order, right, later_j, j - 1)
-    in_order(order, left, i, later_i - 1)
-  }
 }
 
 // Putting a record after all those that aren't higher.
@@ -361,25 +256,13 @@ proof fn inserted(order: Order, now: [[u8]], was: [[u8]], at: Int) {
   claim order.is_sort_of(now, was)
 
   (a, record, z) = (now[..at], now[at], now[at + 1..])
-  single(order, record)
   joined(order, a, z)
-  if at > 0 {
-    around(order, a, at - 1)
-    prove a[..at] == a
-  }
-
-  if at < last {
-    around(order, z, 0)
-    prove z[0..] == z
-  }
+  if at > 0 { around(order, a, at - 1) }
 
   joined(order, a, [record])
   joined(order, a + [record], z)
   ties_crossed(order, a, z, [record], [])
   ties_joined(order, a + z, [record], was[..last], [record])
-  prove now == a + [record] + z, now == a + [record] + z + [], was == was[..last] + [record]
-  prove a + z + [record] + [] == a + z + [record]
-  ties_in_two_steps(order, now, a + z + [record], was)
 }
 
 // Whether these are places for a list's records, which put every pair in its stable order.
@@ -400,26 +283,15 @@ spec fn without_last(places: [Int]) -> [Int] {
   places[..last].map(place => if place > places[last] { place - 1 } else { place })
 }
 
-proof fn last_place_removed(order: Order, places: [Int], list: [[u8]]) {
-  require order.are_places(places, list), list.size > 0, places.size == list.size
-  claim order.are_places(without_last(places), list[..list.size - 1])
-
-  unfold order.are_places(places, list)
-  unfold order.are_places(without_last(places), list[..list.size - 1])
-}
-
 pub proof fn every_place_is_taken(order: Order, places: [Int], list: [[u8]], place: Int) {
   require order.are_places(places, list), 0 <= place < list.size
   decreases list.size
   claim places.has(place)
 
-  unfold order.are_places(places, list)
   last = list.size - 1
   if place != places[last] {
     smaller = if place > places[last] { place - 1 } else { place }
-    last_place_removed(order, places, list)
     every_place_is_taken(order, without_last(places), list[..last], smaller)
-    if without_last(places).find(smaller) is some(k) { prove places[k] == place }
   }
 }
 
@@ -432,8 +304,6 @@ pub proof fn placed(order: Order, now: [[u8]], was: [[u8]], places: [Int]) {
   if was.size > 0 {
     last = was.size - 1
     at = places[last]
-    unfold order.are_places(places, was)
-    last_place_removed(order, places, was)
     placed(order, now[..at] + now[at + 1..], was[..last], without_last(places))
     if at > 0 { every_place_is_taken(order, places, was, at - 1) }
     if at < last { every_place_is_taken(order, places, was, at + 1) }

@@ -30,9 +30,6 @@ proof fn window_has_record(bytes: [u8], at: Int, prefix: Prefix) {
   claim record_end(bytes, prefix, at) == at + record_end(window, prefix, 0)
   claim prefix_size(bytes[at..], prefix) == prefix_size(window[0..], prefix)
 
-  unfold record_end(window, prefix, 0)
-  unfold record_end(bytes, prefix, at)
-  prove window[0..] == window
   packing.same_prefix(window, bytes[at..], prefix)
 }
 
@@ -47,8 +44,6 @@ proof fn next_is_readable(bytes: [u8], held: [u8], from: Int, next: Int, end: In
 
   whole = closed(bytes, held, from, next, end)
   prove next - gap < record_end(whole, prefix, next - gap) <= end - gap
-  unfold record_end(whole, prefix, next - gap)
-  unfold record_end(bytes, prefix, next)
   packing.same_prefix(whole[next - gap..], bytes[next..], prefix)
 }
 
@@ -65,8 +60,6 @@ proof fn held_is_readable(bytes: [u8], held: [u8], from: Int, next: Int, end: In
   claim record_end(whole, prefix, middle) == middle + first_size(held[from..], prefix)
 
   prove middle < record_end(whole, prefix, middle) <= whole.size
-  unfold record_end(whole, prefix, middle)
-  unfold record_end(held, prefix, from)
   packing.same_prefix(whole[middle..], held[from..], prefix)
 }
 
@@ -156,16 +149,6 @@ spec fn Fill.has_stopped(self, bytes: [u8], from: Int, next: Int) -> Bool {
     or record_end(@closed(bytes, from, next), @prefix, @to(from, @end)) > @end
 }
 
-proof fn fill_started(fill: Fill) {
-  require fill.can_start()
-  claim fill.has_reached(fill.bytes, fill.first.held, fill.first.next)
-  claim fill.is_marked(fill.bytes, fill.first.held, fill.first.next, fill.marker, fill.marks)
-
-  unfold fill.can_start()
-  unfold fill.has_reached(fill.bytes, fill.first.held, fill.first.next)
-  unfold fill.is_marked(fill.bytes, fill.first.held, fill.first.next, fill.marker, fill.marks)
-}
-
 proof fn marked_gap(
   fill: Fill,
   bytes: [u8],
@@ -180,10 +163,6 @@ proof fn marked_gap(
     fill.is_marked(bytes, from, next, was_marker, was_marks)
   require marker.has_set(marks, was_marker, was_marks, fill.to(from, next), fill.to(from, next))
   claim fill.is_marked(bytes, from, next, marker, marks)
-
-  unfold fill.has_reached(bytes, from, next)
-  unfold fill.is_marked(bytes, from, next, was_marker, was_marks)
-  unfold fill.is_marked(bytes, from, next, marker, marks)
 }
 
 proof fn both_are_readable(fill: Fill, bytes: [u8], from: Int, next: Int) {
@@ -198,7 +177,6 @@ proof fn both_are_readable(fill: Fill, bytes: [u8], from: Int, next: Int) {
   claim 0 < size <= bytes.size, record_end(fill.held, fill.prefix, from) == from + size
   claim from + size <= fill.held.size or fill.has_stopped(bytes, from, next)
 
-  unfold fill.has_reached(bytes, from, next)
   unfold fill.can_start()
   next_is_readable(bytes, fill.held, from, next, fill.end, fill.prefix)
   held_is_readable(bytes, fill.held, from, next, fill.end, fill.prefix)
@@ -230,7 +208,6 @@ proof fn took_next(
   prove fill.closed(now, from, after) == fill.closed(was, from, next)
   packing.one_more(fill.bytes[fill.first.next..next], was, fill.prefix, next)
   prove fill.bytes[fill.first.next..after] == fill.bytes[fill.first.next..next] + was[next..after]
-  prove fill.has_reached(now, from, after) by { unfold fill.has_reached(now, from, after) }
   unfold fill.is_marked(was, from, next, marker, marks)
   unfold fill.is_marked(now, from, after, marker, marks)
 }
@@ -296,7 +273,6 @@ proof fn took_short(
   window_has_record(fill.held, from, fill.prefix)
   window_has_record(was, next, fill.prefix)
   prove next + sizes.1 <= fill.end by {
-    unfold fill.has_reached(was, from, next)
     next_is_readable(was, fill.held, from, next, fill.end, fill.prefix)
   }
 
@@ -325,7 +301,6 @@ proof fn left_is_held(fill: Fill, runs: Runs) {
   claim fill.can_start(), is_rearranged(whole, fill.bytes, fill.prefix, runs.start, runs.end)
 
   packing.rotation_keeps_records(whole, fill.bytes, fill.prefix, runs.start, runs.middle, runs.end)
-  unfold fill.can_start()
 }
 
 // Filling the gap with the rest of the left run is like rotating that back.
