@@ -86,4 +86,4 @@ packing.stet defines "whole records" and "the same records" for these claims, st
 - A program that imports the package can be released. slow/importer.sh tries that, and has to be run by hand.
 
 ## What's checked at run time
-`stet add` reports 73 guards that could panic, and 8 loops that may not end, since it counts them without the proofs above. The loops and both recursions are proved to end in all three sorts. How deep the recursions go is only tested, and `stet check` warns of that. The guards stay in the built code, and all but the count's and the stack's are proved not to fail in `sort`. `sort_by` and `sort_with` run the same code, but have no such claim, since your key or comparison may panic.
+`stet add` reports 72 guards that could panic, and 8 loops that may not end, since it counts them without the proofs above. The loops and both recursions are proved to end in all three sorts. How deep the recursions go is only tested, and `stet check` warns of that. The guards stay in the built code, and all but the count's and the stack's are proved not to fail in `sort`. `sort_by` and `sort_with` run the same code, but have no such claim, since your key or comparison may panic.
