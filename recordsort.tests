@@ -33,6 +33,12 @@ test "a key can be a number or a part of the payload, and ties keep their order"
   expect buffer == packed("pear fig kiwi plum apple")
 }
 
+test "a reading that isn't a number goes last, and doesn't upset the others" {
+  var buffer = packed("3 ? 1 2"), scratch = [u8(0); 512]
+  _ = sort_by(edit buffer, :byte, edit scratch, payload => payload.to_float() else F64.nan())
+  expect buffer == packed("1 2 3 ?")
+}
+
 test "sort_with can sort downward, and only touches the slice that it's given" {
   var message = concat(["head", packed("a ccc bb"), "tail"]), scratch = [u8(0); 512]
   _ = sort_with(edit message[4..13], :byte, edit scratch, (a, b) => b.less(a))
