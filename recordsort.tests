@@ -39,6 +39,26 @@ test "a reading that isn't a number goes last, and doesn't upset the others" {
   expect buffer == packed("1 2 3 ?")
 }
 
+const floats = [F64.nan(), -F64.infinity(), -1.5, -0.0, 0.0, 1.5, F64.infinity(), -F64.nan()]
+
+fn float_at(payload: [u8], at: Size) -> F64 { floats[Int(payload[at]) % floats.size] }
+
+fn expect_as_in_a_list<K: Ordered>(payloads: [List<u8>], key: fn([u8]) -> K) {
+  original = pack(payloads, :byte)
+  var buffer = copy original, scratch = List<u8>()
+  moved = sort_by(edit buffer, :byte, edit scratch, key)
+  expect buffer == pack(payloads.sorted_by(payload => key(payload)), :byte)
+  expect (moved == 0) == (buffer == original)
+}
+
+test "sort_by agrees with a list's for each kind of key" (seed: u64, count: u8) {
+  payloads = random_payloads(seed, count, 8, 256).map(payload => payload + [1, 2])
+  expect_as_in_a_list(payloads, payload => float_at(payload, 0))
+  expect_as_in_a_list(payloads, payload => (payload[0] % 3, float_at(payload, 1)))
+  expect_as_in_a_list(payloads, payload => [float_at(payload, 0), float_at(payload, 1)].list())
+  expect_as_in_a_list(payloads, payload => (payload[0] < 128, "{payload[1] % 20}"))
+}
+
 test "sort_with can sort downward, and only touches the slice that it's given" {
   var message = concat(["head", packed("a ccc bb"), "tail"]), scratch = [u8(0); 512]
   _ = sort_with(edit message[4..13], :byte, edit scratch, (a, b) => b.less(a))
