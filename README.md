@@ -20,7 +20,7 @@ That prints `apple is first, and 30 bytes were moved`. demo/main.stet sorts by a
 | Call | It sorts by |
 |-|-|
 | `sort(edit buffer, prefix, edit scratch)` | Whole payloads, a byte at a time |
-| `sort_by(edit buffer, prefix, edit scratch, key)` | `key(payload)`, such as a number or a slice of the payload. It's worked out for each comparison, so keep it cheap |
+| `sort_by(edit buffer, prefix, edit scratch, key)` | `key(payload)`, such as a number or a slice of the payload. It's worked out for each comparison, so keep it cheap. A key that is or contains a NaN goes last |
 | `sort_with(edit buffer, prefix, edit scratch, before)` | `before(a, b)`, which says whether payload a goes strictly before b |
 
 - **`prefix`** is `:byte`, `:le16`, `:be16`, `:le32`, `:be32` or `:varint` (LEB128). A length counts the payload alone, and may be 0.
@@ -65,6 +65,7 @@ To measure your own machine, run `stet build bench/messages.stet -o tmp/messages
 ## What's proved
 - **No record is lost.** Given whole records, each of the three sorts leaves a buffer of the same length with the same records, byte for byte. That holds for any prefix and scratch area, and even if your key or comparison fails or contradicts itself. It says nothing of a call that panics.
 - **The records come back in order, and ties keep their order.** No record goes before an earlier one, and those that tie with any one record are in the order that they had. That holds whenever `sort` returns. For `sort_by` and `sort_with`, it holds if the call succeeds, and your key or comparison has no effects and doesn't contradict itself on the buffer's records.
+- **Float keys don't contradict themselves,** even if some are NaNs. proved.stet shows that for a key that reads any F64: no number comes after a higher one or a NaN.
 - **The count of bytes moved** is never less than the number of bytes that changed, whatever your comparison answers. Where the order is proved, the count is 0 just when the buffer was sorted already.
 - **Every sort ends,** as long as your key or comparison does.
 - **A damaged buffer is refused and left unchanged.** The failure has the right case, and the offset of the first bad record. `sort` fails on no other buffer.
@@ -74,10 +75,11 @@ To measure your own machine, run `stet build bench/messages.stet -o tmp/messages
 - `sort` compares 32 bytes at a time, and always gets the same answer as comparing two slices.
 - `sort` never allocates. Nor do `sort_by` and `sort_with` with the keys in bench/stack.stet, which run the same code as yours would.
 
-packing.stet defines "whole records" and "the same records" for these claims, stability.stet defines the order, and counting.stet the bytes that changed. The lemmas are in proofs/. `sort_with` is proved for an unknown comparison, and `sort_by` for an unknown key that's an Int, and for the keys in bench/ and demo/. The proofs are checked again for each prefix and each of those, so a first `stet prove` takes about 20 minutes on four cores. A release of your own program proves some of them again for your comparison, which adds a few minutes the first time.
+packing.stet defines "whole records" and "the same records" for these claims, stability.stet defines the order, and counting.stet the bytes that changed. The lemmas are in proofs/. `sort_with` is proved for an unknown comparison, and `sort_by` for an unknown key that's an Int or an F64, and for the keys in bench/ and demo/. The proofs are checked again for each prefix and each of those, so a first `stet prove` takes about 20 minutes on four cores. A release of your own program proves some of them again for your comparison, which adds a few minutes the first time.
 
 ## What's only tested
 - **The order under a comparison that has effects,** such as one that counts its calls.
+- **Keys that are tuples, lists or text,** which are compared with a list's `sort_by`.
 - **The built code.** Its results are compared with sorting a list, for every prefix, for scratch areas from none upward, and for records far larger than those. test/large.sh and test/messages.sh do so on up to 32 MiB, in an optimized build.
 - **The exact count of bytes moved** matches cases worked by hand.
 - **The bound on moves.** test/lopsided.sh allows log²(buffer ÷ scratch) + 16 moves a byte, on random keys and on 600 random mixes of tiny and huge records. A record of up to 32 MiB that goes after all the others is allowed 2.

@@ -1,7 +1,17 @@
-// Proves `sort_by` for a float key, which can be a NaN. Its own proof is for an Int.
+// `sort_by` is proved for the types of key that it's given here.
 
-import ./recordsort { Malformed }
-import ./stability { is_in_order }
+import ./recordsort { Malformed, Prefix }
+import ./stability { has_lower_key, is_consistent, is_in_order }
+
+// The key is unknown, and may fail.
+pub fn sort_by_int<E>(
+  edit buffer: [u8],
+  prefix: Prefix,
+  edit scratch: [u8],
+  key: fn([u8]) -> Int fails E,
+) -> Int fails Malformed | E {
+  recordsort.sort_by(edit buffer, prefix, edit scratch, key)
+}
 
 // A float that may be anything, including a NaN.
 fn reading(payload: [u8]) -> F64 { F64.from_bits(payload.le64(0) else 0) }
@@ -14,5 +24,16 @@ spec fn is_lower_reading(a: [u8], b: [u8]) -> Bool {
 pub fn sort_readings(edit buffer: [u8], edit scratch: [u8]) -> Int fails Malformed {
   claim if succeeds { is_in_order(buffer, :byte, is_lower_reading) }
 
-  recordsort.sort_by(edit buffer, :byte, edit scratch, reading)
+  proof readings_have_an_order(buffer)
+  moved = recordsort.sort_by(edit buffer, :byte, edit scratch, reading)
+  proof readings_have_an_order(buffer)
+  moved
+}
+
+proof fn readings_have_an_order(bytes: [u8]) {
+  require bytes.size <= Size.max_items()
+  claim is_consistent(bytes, :byte, (a, b) => has_lower_key(a, b, reading))
+  claim if is_in_order(bytes, :byte, (a, b) => has_lower_key(a, b, reading)) {
+    is_in_order(bytes, :byte, is_lower_reading)
+  }
 }

@@ -43,8 +43,9 @@ pub inline fn sort(edit buffer: [u8], prefix: Prefix, edit scratch: [u8]) -> Int
   moved
 }
 
-// Sorts by a key, which is worked out from the payload for each comparison.
-pub inline fn sort_by<K: Ordered, E>(
+// Sorts by a key, which is worked out from the payload for each comparison. A key that is or
+// contains a NaN goes last, as in a list's `sort_by`.
+pub inline fn sort_by<K: Ordered + Copy, E>(
   edit buffer: [u8],
   prefix: Prefix,
   edit scratch: [u8],
@@ -62,7 +63,15 @@ pub inline fn sort_by<K: Ordered, E>(
   claim if succeeds { changed_count(buffer, old buffer) <= result }
   claim terminates
 
-  sort_with(edit buffer, prefix, edit scratch, (a, b) => key(a) < key(b))
+  sort_with(edit buffer, prefix, edit scratch, (a, b) => is_key_before(key(a), key(b)))
+}
+
+// `<` alone would tie a NaN with every number, and leave the numbers around it out of order. Unlike
+// `a == a`, std's test for a NaN costs nothing if the key's type has no floats.
+inline fn is_key_before<K: Ordered + Copy>(take a: K, take b: K) -> Bool {
+  claim result == if a == a and b == b { a < b } else { a == a }
+
+  [b, a].find_min_by(key => key) == 1
 }
 
 // Sorts by a function that says whether one payload goes strictly before another. If that fails or

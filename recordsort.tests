@@ -43,7 +43,7 @@ const floats = [F64.nan(), -F64.infinity(), -1.5, -0.0, 0.0, 1.5, F64.infinity()
 
 fn float_at(payload: [u8], at: Size) -> F64 { floats[Int(payload[at]) % floats.size] }
 
-fn expect_as_in_a_list<K: Ordered>(payloads: [List<u8>], key: fn([u8]) -> K) {
+fn expect_as_in_a_list<K: Ordered + Copy>(payloads: [List<u8>], key: fn([u8]) -> K) {
   original = pack(payloads, :byte)
   var buffer = copy original, scratch = List<u8>()
   moved = sort_by(edit buffer, :byte, edit scratch, key)
@@ -57,6 +57,15 @@ test "sort_by agrees with a list's for each kind of key" (seed: u64, count: u8) 
   expect_as_in_a_list(payloads, payload => (payload[0] % 3, float_at(payload, 1)))
   expect_as_in_a_list(payloads, payload => [float_at(payload, 0), float_at(payload, 1)].list())
   expect_as_in_a_list(payloads, payload => (payload[0] < 128, "{payload[1] % 20}"))
+}
+
+// Looking for a NaN by `key != key` would read it that often, and run past the test's time limit.
+test "a huge key isn't read in full for each record that it passes" {
+  huge = List.filled(16 << 20, u8(0xff))
+  small = List.filled_by(100_000, i => u32(i).be_bytes().list())
+  var buffer = pack([huge].list() + small, :le32), scratch = List<u8>()
+  _ = sort_by(edit buffer, :le32, edit scratch, payload => payload[1..])
+  expect buffer == pack(small + [huge], :le32)
 }
 
 test "sort_with can sort downward, and only touches the slice that it's given" {

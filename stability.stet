@@ -26,8 +26,12 @@ pub spec fn precedes<E>(
   false
 }
 
+// A key that isn't equal to itself has a NaN. Those are above all the others, and tie.
 pub spec fn has_lower_key<K: Ordered, E>(a: [u8], b: [u8], key: fn([u8]) -> K fails E) -> Bool {
-  if key(a) returns x and key(b) returns y { return x < y }
+  if key(a) returns x and key(b) returns y {
+    return if x == x and y == y { x < y } else { x == x }
+  }
+
   false
 }
 
