@@ -64,6 +64,18 @@ static void put_random_shape(void) {
   put_record(0, 4);
 }
 
+// Some records with the same id and length.
+typedef struct {
+  uint32_t count, id, length;
+} Batch;
+
+static void put_batches(const Batch *batches, size_t count) {
+  start_buffer(4);
+  for (size_t i = 0; i < count; i++) {
+    for (uint32_t k = 0; k < batches[i].count; k++) put_record(batches[i].id, batches[i].length);
+  }
+}
+
 static void *run_sort(void *unused) {
   stack_MutableBytes records = {buffer, buffer_size}, spare = {scratch, scratch_size};
   top = __builtin_frame_address(0);
@@ -151,6 +163,14 @@ int main(void) {
     put_random_shape();
     check("a random shape", small_scratch_sizes[below(4)], logarithmic_limit() + 4 * KiB);
   }
+
+  // Two sorted runs, in which cut after cut leaves a huge record with too few marks.
+  const Batch few_marks[] = {
+      {1, 5, 4},     {1, 6, 7024},  {1, 7, 246},   {1, 8, 5043},   {1, 11, 73337}, {21, 12, 33144},
+      {1, 1, 59230}, {12, 2, 6290}, {1, 3, 6153},  {1, 9, 694250}, {1, 10, 10748}, {16, 13, 4228},
+  };
+  put_batches(few_marks, sizeof few_marks / sizeof *few_marks);
+  check("cuts that leave few marks", 0, logarithmic_limit() + 4 * KiB);
 
   return has_failed;
 }
