@@ -1,6 +1,7 @@
 // Merges two sorted runs of records that lie side by side.
 
 import ./counting { add_moves, changed_count }
+import ./depth { fewer_halvings, halvings }
 import ./framing { Prefix }
 import ./marks {
   align_marks, all_are_loaded, are_marks_of, are_readable, is_window, mark_at, mark_count,
@@ -22,6 +23,16 @@ fn short_run_size(scratch_size: Size) -> Int { min(12 * scratch_size, 4 * scratc
 // A long merge with fewer marks than this makes a list of its own, with `own_marks` in it.
 const min_marks = 4
 const own_marks = 32
+
+// No more than this many of those lists are on the stack at once.
+const max_lists = 5
+type ListCount = Int where 0 <= it <= max_lists
+
+// The most calls that can be nested in a merge of these runs: one each time that it halves, and two
+// for each list of marks. As the recursion's measure, this is proved to limit its depth.
+spec fn depth_limit(runs: Runs, free_lists: ListCount) -> Int {
+  halvings(runs.end - runs.start) + 2 * free_lists
+}
 
 // Where two runs are divided. Every record before the cuts goes before every record after them. The
 // `placed` bytes at the left cut go between the two, so they need no more merging.
@@ -51,6 +62,7 @@ pub fn merge<E>(
   edit scratch: [u8],
   before: fn(Record, Record) -> Bool fails E,
   are_marks_new: Bool = false,
+  free_lists: ListCount = max_lists,
 ) -> Int fails E {
   spec prefix = format.prefix()
   proved require runs.are_in(bytes, prefix),
@@ -71,14 +83,13 @@ pub fn merge<E>(
   }
 
   claim terminates
-  decreases (runs.end - runs.start, if are_marks_new { 0 } else { 2 })
+  decreases depth_limit(runs, free_lists) + 1
 
   short_run = short_run_size(scratch.size)
   var rest = runs, first = 0, last = marks.size, moved = 0
   proof short_merge.merge_begun(bytes, runs, prefix)
   while rest.start < rest.middle < rest.end {
     invariant rest.are_in(bytes, prefix), runs.start <= rest.start, rest.end <= runs.end
-    invariant rest == runs or rest.end - rest.start < runs.end - runs.start
     invariant is_rearranged(bytes, old bytes, prefix, runs.start, runs.end)
     invariant are_marks_of(marks, bytes, prefix, runs.start, runs.end)
     invariant is_window(marks, first, last, rest.start, rest.end)
@@ -92,6 +103,7 @@ pub fn merge<E>(
     decreases rest.end - rest.start
 
     spec (was, was_marks) = (bytes, marks)
+    proof fewer_halvings(rest.end - rest.start, runs.end - runs.start)
     proof part_of(marks, first, last)
     edit own = marks[first..last]
     shorter = min(rest.middle - rest.start, rest.end - rest.middle)
@@ -99,7 +111,7 @@ pub fn merge<E>(
     can_cut = shorter > short_run and (mark_count(own) >= min_marks or not may_remark)
     cuts = (if can_cut { find_cuts(bytes, rest, own, format, before) } else { none }) else {
       more = if may_remark {
-        merge_with_new_marks(edit bytes, rest, edit own, format, edit scratch, before)
+        merge_with_new_marks(edit bytes, rest, edit own, format, edit scratch, before, free_lists)
       } else {
         merge_through_scratch(edit bytes, rest, edit own, format, edit scratch, before)
       }
@@ -136,8 +148,17 @@ pub fn merge<E>(
     proof short_merge.merge_divided(bytes, was, rest, cuts.left, cuts.right, cuts.placed, prefix)
     spec (cut, cut_marks) = (bytes, marks)
     if low.end - low.start <= high.end - high.start {
+      proof fewer_halvings(low.end - low.start, runs.end - runs.start)
       proof part_of(marks, first, low_last)
-      more = merge(edit bytes, low, edit marks[first..low_last], format, edit scratch, before)
+      more = merge(
+        edit bytes,
+        low,
+        edit marks[first..low_last],
+        format,
+        edit scratch,
+        before,
+        free_lists: free_lists,
+      )
       add_moves(edit moved, more)
       proof window_followed(
         marks, cut_marks, first, low_last, bytes, cut, prefix, runs.start, low.start, low.end,
@@ -148,8 +169,17 @@ pub fn merge<E>(
       rest = high
       first = high_first
     } else {
+      proof fewer_halvings(high.end - high.start, runs.end - runs.start)
       proof part_of(marks, high_first, last)
-      more = merge(edit bytes, high, edit marks[high_first..last], format, edit scratch, before)
+      more = merge(
+        edit bytes,
+        high,
+        edit marks[high_first..last],
+        format,
+        edit scratch,
+        before,
+        free_lists: free_lists,
+      )
       add_moves(edit moved, more)
       proof window_followed(
         marks, cut_marks, high_first, last, bytes, cut, prefix, runs.start, high.start, high.end,
@@ -177,8 +207,10 @@ simd fn merge_with_new_marks<E>(
   format: any Format,
   edit scratch: [u8],
   before: fn(Record, Record) -> Bool fails E,
+  free_lists: ListCount,
 ) -> Int fails E {
   spec prefix = format.prefix()
+  proved require free_lists > 0
   proved require runs.are_in(bytes, prefix),
     are_marks_of(marks, bytes, prefix, runs.start, runs.end)
   claim has_same_records(bytes, old bytes, prefix)
@@ -196,14 +228,23 @@ simd fn merge_with_new_marks<E>(
     }
   }
 
-  decreases (runs.end - runs.start, 1)
+  decreases depth_limit(runs, free_lists)
 
   var room = [u8(0); own_marks * mark_size]
   proof packing.same_start(bytes[..runs.end], bytes, prefix, runs.end)
   count = walk_marks(bytes[..runs.end], runs.start, format, edit room)
   proof part_of(room, 0, count * mark_size)
   edit own = room[..count * mark_size]
-  moved = merge(edit bytes, runs, edit own, format, edit scratch, before, are_marks_new: true)
+  moved = merge(
+    edit bytes,
+    runs,
+    edit own,
+    format,
+    edit scratch,
+    before,
+    are_marks_new: true,
+    free_lists: free_lists - 1,
+  )
   proof all_are_loaded(own)
   align_marks(edit marks, runs.start, runs.end, own)
   moved

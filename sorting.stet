@@ -1,6 +1,7 @@
 // The merge sort itself, on a buffer that has been validated.
 
 import ./counting { add_moves, changed_count }
+import ./depth { fewer_halvings, halvings }
 import ./framing { Prefix, prefetch_distance }
 import ./marks {
   Marker, are_in_place, mark_count, mark_size, offsets, only_part_changed, part_of, spread_marks,
@@ -222,7 +223,7 @@ fn sort_span<E>(
   }
 
   claim terminates
-  decreases high - low
+  decreases halvings(high - low - 1)
 
   if run.center() >= high { return 0 }
   if run.end >= high {
@@ -231,6 +232,8 @@ fn sort_span<E>(
 
   (start, marks_start) = (run.start, run.marks_start)
   half = low + (high - low) / 2
+  proof fewer_halvings(half - low - 1, high - low - 1)
+  proof fewer_halvings(high - half - 1, high - low - 1)
   var moved = sort_span(edit bytes, edit run, low, half, edit marks, format, edit scratch, before)
   spec half_done = bytes
   middle = run.start
