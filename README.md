@@ -24,7 +24,7 @@ That prints `apple is first, and 30 bytes were moved`. demo/main.stet sorts by a
 | `sort_with(edit buffer, prefix, edit scratch, before)` | `before(a, b)`, which says whether payload a goes strictly before b |
 
 - **`prefix`** is `:byte`, `:le16`, `:be16`, `:le32`, `:be32` or `:varint` (LEB128). A length counts the payload alone, and may be 0.
-- **`scratch`** may be any size, and is overwritten. Below 256 bytes, the sort works in 256 bytes of stack instead. It also needs about 2 KiB of stack, plus 384 bytes for each doubling of the buffer past 1 KiB. Allow 4 KiB more if tiny and huge records are mixed. Those figures are measured, and not proved.
+- **`scratch`** may be any size, and is overwritten. Below 256 bytes, the sort works in 256 bytes of stack instead. Allow it 6 KiB of stack, plus 384 bytes for each doubling of the buffer past 1 KiB, plus what your key or comparison needs. Most sorts use far less. Those figures are measured, and not proved.
 - **The result** is the number of bytes moved. Every copy counts, so a byte that goes to the scratch area and back counts twice. It's 0 just when the buffer was sorted already.
 - **A damaged buffer** fails with `Malformed` before anything is compared or moved. That's `:overrun(offset)` if a length runs past the end, or `:bad_prefix(offset)` if it can't be read. The offset is where that record starts.
 - **If `key` or `before` fails,** so does the sort, with the same failure. The buffer then has all of its records, in no particular order. The same goes for the buffer if `before` contradicts itself.
@@ -33,7 +33,7 @@ That prints `apple is first, and 30 bytes were moved`. demo/main.stet sorts by a
 1. One walk checks every length (framing.stet).
 2. The buffer is divided into sorted runs (sorting.stet). A run is either records that are in order already, or a stretch that fits in the scratch area with an index of it, and is sorted there (stretch.stet, index_sort.stet).
 3. Two runs are merged by cutting both at a pivot record (merging.stet), and rotating the two inner pieces past one another (rotation.stet). That leaves two smaller merges. Short ones are finished through the scratch area (short_merge.stet).
-4. Records can only be found by walking forward. So the sort keeps a sparse list of boundaries, and searches that first (marks.stet). It takes up to a quarter of a scratch area of over 1 KiB, and otherwise 256 bytes of stack.
+4. Records can only be found by walking forward. So the sort keeps a sparse list of boundaries, and searches that first (marks.stet). It takes up to a quarter of a scratch area of over 1 KiB, and otherwise 256 bytes of stack. A long merge with too few of them makes a short list of its own on the stack, and up to five of those may nest. After that, it finds its pivots by walking.
 
 The sort is compiled for each prefix and comparison (records.stet), so a constant `prefix` keeps your program smaller. Each call in your source adds some seconds to a first build.
 
@@ -68,6 +68,7 @@ To measure your own machine, run `stet build bench/messages.stet -o tmp/messages
 - **Float keys don't contradict themselves,** even if some are NaNs. proved.stet shows that for a key that reads any F64: no number comes after a higher one or a NaN.
 - **The count of bytes moved** is never less than the number of bytes that changed, whatever your comparison answers. Where the order is proved, the count is 0 just when the buffer was sorted already.
 - **Every sort ends,** as long as your key or comparison does.
+- **Both recursions are shallow.** Each goes one call deeper for each doubling of the buffer, and a merge two more for each of its five lists of marks. What a call takes in bytes is only measured.
 - **A damaged buffer is refused and left unchanged.** The failure has the right case, and the offset of the first bad record. `sort` fails on no other buffer.
 - **`sort` never panics,** whatever the bytes, prefix and scratch area, unless the stack runs out or the count reaches 2⁶³.
 - The sort reads each length just as the check did, and only reads one where a record starts.
@@ -88,4 +89,4 @@ packing.stet defines "whole records" and "the same records" for these claims, st
 - A program that imports the package can be released. slow/importer.sh tries that, and has to be run by hand.
 
 ## What's checked at run time
-`stet add` reports 72 guards that could panic, and 8 loops that may not end, since it counts them without the proofs above. The loops and both recursions are proved to end in all three sorts. How deep the recursions go is only tested, and `stet check` warns of that. The guards stay in the built code, and all but the count's and the stack's are proved not to fail in `sort`. `sort_by` and `sort_with` run the same code, but have no such claim, since your key or comparison may panic.
+`stet add` reports 72 guards that could panic, and 8 loops that may not end, since it counts them without the proofs above. The loops and both recursions are proved to end in all three sorts. `stet check` warns that the input decides how deep the recursions go, since it doesn't use the limit that's proved. The guards stay in the built code, and all but the count's and the stack's are proved not to fail in `sort`. `sort_by` and `sort_with` run the same code, but have no such claim, since your key or comparison may panic.

@@ -24,7 +24,8 @@ fn short_run_size(scratch_size: Size) -> Int { min(12 * scratch_size, 4 * scratc
 const min_marks = 4
 const own_marks = 32
 
-// No more than this many of those lists are on the stack at once.
+// No more than this many of those lists are on the stack at once. Each usually serves a tenth as
+// many bytes as the one before, but around a huge record it may serve nearly as many.
 const max_lists = 5
 type ListCount = Int where 0 <= it <= max_lists
 
@@ -107,9 +108,15 @@ pub fn merge<E>(
     proof part_of(marks, first, last)
     edit own = marks[first..last]
     shorter = min(rest.middle - rest.start, rest.end - rest.middle)
-    may_remark = shorter > 2 * short_run and not (are_marks_new and rest == runs)
+    is_long = shorter > 2 * short_run and not (are_marks_new and rest == runs)
+    may_remark = is_long and free_lists > 0
     can_cut = shorter > short_run and (mark_count(own) >= min_marks or not may_remark)
-    cuts = (if can_cut { find_cuts(bytes, rest, own, format, before) } else { none }) else {
+    must_cut = is_long and not may_remark
+    cuts = (if can_cut {
+      find_cuts(bytes, rest, own, must_cut, format, before)
+    } else {
+      none
+    }) else {
       more = if may_remark {
         merge_with_new_marks(edit bytes, rest, edit own, format, edit scratch, before, free_lists)
       } else {
@@ -341,7 +348,8 @@ inline fn Search.finish<E>(
   end_of_low(bytes, format, @low, @next, pivot, are_ties_low, before)
 }
 
-// Cuts both runs at a marked record, the pivot, or returns none if no mark is inside a run.
+// Cuts both runs at a marked record, the pivot. If no mark is inside a run, it returns none, or
+// walks to a pivot if it `must_cut`.
 //
 // It goes through the marked records in their merged order, until about as many bytes are low as
 // the left run has. The two ranges that have to cross are then nearly the same size, which is the
@@ -350,6 +358,7 @@ fn find_cuts<E>(
   bytes: [u8],
   runs: Runs,
   marks: [u8],
+  must_cut: Bool,
   format: any Format,
   before: fn(Record, Record) -> Bool fails E,
 ) -> Cuts? fails E {
@@ -413,14 +422,15 @@ fn find_cuts<E>(
     return Cuts { left: left.low, right: cut }
   }
 
-  none
+  if must_cut { cut_unmarked(bytes, runs, runs.start, marks, format, before) } else { none }
 }
 
 // Cuts at the record in the middle of what follows the left run's last mark, and places that
 // record.
 //
 // It's for when those bytes far outweigh the right run, as they do if they have a huge record. A
-// cut at a mark would rotate all of them, and might pass very little of the right run.
+// cut at a mark would rotate all of them, and might pass very little of the right run. It's also
+// for a long merge that has no marks and may not make any.
 fn cut_unmarked<E>(
   bytes: [u8],
   runs: Runs,

@@ -11,14 +11,26 @@ fn expect_at_records(marks: [u8], bytes: [u8]) {
 }
 
 // Merges two runs that have the given marks, checks the order and the marks, and returns the count.
-fn checked_merge(left: [List<u8>], right: [List<u8>], marked: [Int], scratch_size: Size) -> Int {
+fn checked_merge(
+  left: [List<u8>],
+  right: [List<u8>],
+  marked: [Int],
+  scratch_size: Size,
+  free_lists: ListCount = max_lists,
+) -> Int {
   var bytes = pack(left + right, :le16), scratch = List.filled(scratch_size, u8(0xff))
   old_starts = record_starts(bytes, :le16)
   var marks = marks_of(marked.map(index => old_starts[index]))
   runs = Runs { start: 0, middle: pack(left, :le16).size, end: bytes.size }
-  moved = merge(edit bytes, runs, edit marks, Le16 {}, edit scratch, (a, b) => {
-    first_byte(a.payload()) < first_byte(b.payload())
-  })
+  moved = merge(
+    edit bytes,
+    runs,
+    edit marks,
+    Le16 {},
+    edit scratch,
+    (a, b) => first_byte(a.payload()) < first_byte(b.payload()),
+    free_lists: free_lists,
+  )
 
   expect bytes == pack(sorted_by_first_byte(left + right), :le16)
   expect_at_records(marks, bytes)
@@ -55,6 +67,15 @@ test "nor for each list of marks that's made, or for each batch that's held" {
   expect checked_merge(left, right, [], 256) < moves * (huge.size + pack(right, :le16).size)
 }
 
+// Through the scratch area alone, the first of these would move each byte over 100 times.
+test "a long merge that may make no list of marks is still cut" {
+  (left_count, right_count, huge_size) = each((2000, 2000, 0), (200, 4000, 0), (200, 200, 60_000))
+  huge = List.filled(huge_size, u8(each(0, 100, 0xff)))
+  left = sorted_by_first_byte(random_payloads(1, left_count, 100, 256) + [huge])
+  right = sorted_by_first_byte(random_payloads(2, right_count, 100, 256) + [huge])
+  expect checked_merge(left, right, [], 256, free_lists: 0) < 20 * pack(left + right, :le16).size
+}
+
 type Count = Int where 1 <= it <= 60
 type ScratchSize = Int where 0 <= it <= 300
 
@@ -64,12 +85,13 @@ test "any marks will do, and they end up at records" (
   right_count: Count,
   marked: List<u8>,
   scratch_size: ScratchSize,
+  free_lists: ListCount,
 ) {
   keys = each(3, 256)
   left = sorted_by_first_byte(random_payloads(seed, left_count, 150, keys))
   right = sorted_by_first_byte(random_payloads(~seed, right_count, 150, keys))
   indexes = marked.map(index => Int(index) % (left_count + right_count)).sorted()
-  _ = checked_merge(left, right, indexes, scratch_size)
+  _ = checked_merge(left, right, indexes, scratch_size, free_lists)
 }
 
 test "no record or mark is lost if the comparison answers at random" (
@@ -101,9 +123,10 @@ test "no record or mark is lost if the comparison answers at random" (
 data GaveUp {}
 
 // With 16 bytes of scratch, these are long merges. They cut at the marks that they're given, at
-// marks of their own, or at the huge record.
+// marks of their own, at the huge record, or with no marks at all.
 test "no record is lost wherever the comparison fails in a long merge" {
   (mark_step, huge_size) = each((1, 0), (7, 0), (100, 0), (7, 4000), (100, 4000))
+  free_lists: ListCount = each(0, max_lists)
   huge = List.filled(huge_size, u8(150))
   left = sorted_by_first_byte(random_payloads(1, 40, 30, 256) + [huge])
   right = sorted_by_first_byte(random_payloads(2, 40, 30, 256))
@@ -119,7 +142,7 @@ test "no record is lost wherever the comparison fails in a long merge" {
       calls += 1
       if calls > allowed { fail GaveUp {} }
       first_byte(a.payload()) < first_byte(b.payload())
-    }) catch GaveUp(_) {
+    }, free_lists: free_lists) catch GaveUp(_) {
       expect unpack(bytes, :le16).sorted() == all_records
       allowed += 1
       continue

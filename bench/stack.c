@@ -106,7 +106,7 @@ static void check(const char *title, size_t new_scratch_size, size_t limit) {
   has_failed |= used >= limit;
 }
 
-// README.md's bound, before its allowance for a mix of tiny and huge records.
+// README.md's bound, less the 4 KiB that's needed if five lists of marks nest in a small merge.
 static size_t logarithmic_limit(void) {
   size_t limit = 2 * KiB;
   for (size_t size = KiB; size < buffer_size; size *= 2) limit += 384;
