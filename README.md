@@ -27,7 +27,7 @@ That prints `apple is first, and 30 bytes were moved`. demo/main.stet sorts by a
 - **`scratch`** may be any size, and is overwritten. Below 256 bytes, the sort works in 256 bytes of stack instead. Allow it 6 KiB of stack, plus 384 bytes for each doubling of the buffer past 1 KiB, plus what your key or comparison needs. Most sorts use far less. Those figures are measured, and not proved.
 - **The result** is the number of bytes moved. Every copy counts, so a byte that goes to the scratch area and back counts twice. It's 0 just when the buffer was sorted already.
 - **A damaged buffer** fails with `Malformed` before anything is compared or moved. That's `:overrun(offset)` if a length runs past the end, or `:bad_prefix(offset)` if it can't be read. The offset is where that record starts.
-- **If `key` or `before` fails,** so does the sort, with the same failure. The buffer then has all of its records, in no particular order. The same goes for the buffer if `before` contradicts itself.
+- **If `key` or `before` fails,** so does the sort, with the same failure. The buffer then has all of its records, in no particular order. The same goes for the buffer if `before` contradicts itself. Give your key a failure type of its own, since a `Malformed` from it can't be told from the sort's.
 
 ## How it works
 1. One walk checks every length (framing.stet).

@@ -1,4 +1,4 @@
-import ./model { first_byte, pack, random_payloads, sorted_by_first_byte }
+import ./model { first_byte, pack, random_payloads, sorted_by_first_byte, unpack }
 
 fn packed(words: Str) -> List<u8> { pack(words.split(' ').map(word => word.bytes.list()), :byte) }
 
@@ -107,4 +107,18 @@ test "a key's own failure reaches the caller" {
     edit scratch,
     payload => payload.be16(0) else fail NoKey {},
   ) fails NoKey {}
+}
+
+test "a key's own Malformed isn't the buffer's, and may come after records have moved" {
+  payloads = random_payloads(9, 100, 9, 256).map(payload => payload + [0]) + [[]]
+  original = pack(payloads, :byte)
+  var buffer = copy original, scratch = List<u8>()
+  expect sort_by(
+    edit buffer,
+    :byte,
+    edit scratch,
+    payload => payload.first() else fail Malformed.bad_prefix(0),
+  ) fails Malformed.bad_prefix(0)
+
+  expect buffer != original and unpack(buffer, :byte).sorted() == payloads.sorted()
 }
