@@ -70,7 +70,7 @@ To measure your own machine, run `stet build bench/messages.stet -o tmp/messages
 - **Every sort ends,** as long as your key or comparison does.
 - **Both recursions are shallow.** Each goes one call deeper for each doubling of the buffer, and a merge two more for each of its five lists of marks. What a call takes in bytes is only measured.
 - **A damaged buffer is refused and left unchanged.** The failure has the right case, and the offset of the first bad record. `sort` fails on no other buffer.
-- **`sort` never panics,** whatever the bytes, prefix and scratch area, unless the stack runs out or the count reaches 2⁶³.
+- **`sort` never panics,** whatever the bytes, prefix and scratch area, unless the stack runs out or the count reaches 2⁶³. Nor does `sort_with`, which `sort_by` calls, unless your comparison panics itself. That holds even if it contradicts itself.
 - The sort reads each length just as the check did, and only reads one where a record starts.
 - A rotation exchanges exactly its two ranges.
 - `sort` compares 32 bytes at a time, and always gets the same answer as comparing two slices.
@@ -89,4 +89,4 @@ packing.stet defines "whole records" and "the same records" for these claims, st
 - A program that imports the package can be released. slow/importer.sh tries that, and has to be run by hand.
 
 ## What's checked at run time
-`stet add` reports 72 guards that could panic, and 8 loops that may not end, since it counts them without the proofs above. The loops and both recursions are proved to end in all three sorts. `stet check` warns that the input decides how deep the recursions go, since it doesn't use the limit that's proved. The guards stay in the built code, and all but the count's and the stack's are proved not to fail in `sort`. `sort_by` and `sort_with` run the same code, but have no such claim, since your key or comparison may panic.
+`stet add` reports 72 guards that could panic, and 8 loops that may not end, since it counts them without the proofs above. The loops and both recursions are proved to end in all three sorts. `stet check` warns that the input decides how deep the recursions go, since it doesn't use the limit that's proved. The guards stay in the built code, and all but the count's and the stack's are proved not to fail.

@@ -1,7 +1,20 @@
-// `sort_by` is proved for the types of key that it's given here.
+// Claims that need a caller. `sort_by` is proved for the types of key that it's given here.
 
+import ./counting { add_moves }
 import ./recordsort { Malformed, Prefix }
 import ./stability { has_lower_key, is_consistent, is_in_order }
+
+// Whatever a comparison answers, the sort doesn't panic unless that does.
+pub fn sort_with_any<E>(
+  edit buffer: [u8],
+  prefix: Prefix,
+  edit scratch: [u8],
+  before: fn([u8], [u8]) -> Bool fails E,
+) -> Int fails Malformed | E {
+  claim never panics except [add_moves, "deep recursion"]
+
+  recordsort.sort_with(edit buffer, prefix, edit scratch, before)
+}
 
 // The key is unknown, and may fail.
 pub fn sort_by_int<E>(
