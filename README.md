@@ -28,6 +28,7 @@ That prints `apple is first, and 30 bytes were moved`. demo/main.stet sorts by a
 - **The result** is the number of bytes moved. Every copy counts, so a byte that goes to the scratch area and back counts twice. It's 0 just when the buffer was sorted already.
 - **A damaged buffer** fails with `Malformed` before anything is compared or moved. That's `:overrun(offset)` if a length runs past the end, or `:bad_prefix(offset)` if it can't be read. The offset is where that record starts.
 - **If `key` or `before` fails,** so does the sort, with the same failure. The buffer then has all of its records, in no particular order. The same goes for the buffer if `before` contradicts itself. Give your key a failure type of its own, since a `Malformed` from it can't be told from the sort's.
+- **If `key` or `before` panics,** records may be lost. So fail on a payload that you can't read.
 
 ## How it works
 1. One walk checks every length (framing.stet).
@@ -54,7 +55,7 @@ The sorts in the first row use under 4 KiB of stack. And this is 64 MiB of recor
 
 | Memory besides the buffer | Payloads of 4 to 56 bytes | Of 4 to 500 bytes | Moves for each byte |
 |-|-:|-:|-:|
-| No scratch | 1,430 ms | 1,170 ms | 170 to 193 |
+| No scratch | 1,430 ms | 1,170 ms | 146 to 193 |
 | 4 KiB | 750 ms | 680 ms | 100 |
 | 64 KiB | 480 ms | 370 ms | 45 |
 | 1 MiB | 630 ms | 320 ms | 20 |
