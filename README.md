@@ -85,9 +85,9 @@ packing.stet defines "whole records" and "the same records" for these claims, st
 - **The built code.** Its results are compared with sorting a list, for every prefix, for scratch areas from none upward, and for records far larger than those. test/large.sh and test/messages.sh do so on up to 32 MiB, in an optimized build.
 - **The exact count of bytes moved** matches cases worked by hand.
 - **The bound on moves.** test/lopsided.sh allows log²(buffer ÷ scratch) + 16 moves a byte, on random keys and on 600 random mixes of tiny and huge records. A record of up to 32 MiB that goes after all the others is allowed 2.
-- **The stack.** test/stack.sh measures it from C, on buffers of up to 35 MiB, including 3,000 random mixes of tiny and huge records. It's skipped if there's no C compiler.
+- **The stack.** test/stack.sh measures it from C, on buffers of up to 35 MiB, including 3,000 random mixes of tiny and huge records, and one that uses all five lists of marks. It's skipped if there's no C compiler.
 - Your own failure reaches you, and nothing is compared in a damaged buffer.
 - A program that imports the package can be released. slow/importer.sh tries that, and has to be run by hand.
 
 ## What's checked at run time
-`stet add` reports 72 guards that could panic, and 8 loops that may not end, since it counts them without the proofs above. The loops and both recursions are proved to end in all three sorts. `stet check` warns that the input decides how deep the recursions go, since it doesn't use the limit that's proved. The guards stay in the built code, and all but the count's and the stack's are proved not to fail.
+`stet add` reports 73 guards that could panic, and 8 loops that may not end, since it counts them without the proofs above. The loops and both recursions are proved to end in all three sorts. `stet check` warns that the input decides how deep the recursions go, since it doesn't use the limit that's proved. The guards stay in the built code, and all but the count's and the stack's are proved not to fail.
