@@ -77,7 +77,7 @@ To measure your own machine, run `stet build bench/messages.stet -o tmp/messages
 - `sort` compares 32 bytes at a time, and always gets the same answer as comparing two slices.
 - `sort` never allocates. Nor do `sort_by` and `sort_with` with the keys in bench/stack.stet, which run the same code as yours would.
 
-packing.stet defines "whole records" and "the same records" for these claims, stability.stet defines the order, and counting.stet the bytes that changed. The lemmas are in proofs/. `sort_with` is proved for an unknown comparison, and `sort_by` for an unknown key that's an Int or an F64, and for the keys in bench/ and demo/. The proofs are checked again for each prefix and each of those, so a first `stet prove` takes about 20 minutes on four cores. A release of your own program proves some of them again for your comparison, which adds a few minutes the first time.
+packing.stet defines "whole records" and "the same records" for these claims, stability.stet defines the order, and counting.stet the bytes that changed. The lemmas are in proofs/. `sort_with` is proved for an unknown comparison, and `sort_by` for an unknown key that's an Int, and for the keys in proved.stet, bench/ and demo/. The proofs are checked again for each prefix and each of those, so a first `stet prove` takes about 20 minutes on four cores. A release of your own program proves some of them again for your comparison, which adds a few minutes the first time.
 
 ## What's only tested
 - **The order under a comparison that has effects,** such as one that counts its calls.
