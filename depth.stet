@@ -15,8 +15,6 @@ pub proof fn fewer_halvings(part: Int, whole: Int) {
   claim if part <= whole { halvings(part) <= halvings(whole) }
   claim if 0 < whole and 2 * part <= whole { halvings(part) < halvings(whole) }
 
-  unfold halvings(part)
-  unfold halvings(whole)
   if whole > 0 {
     fewer_halvings(part / 2, whole / 2)
     fewer_halvings(part, whole / 2)

@@ -100,7 +100,6 @@ pub simd fn sort_index<E>(
     proof three_parts(index, start, end)
     sort_group(edit index[start..end], bytes, format, before)
     proof three_parts(index, start, end)
-    prove was[start..end] == (old index)[start..end]
     proof run_added(index, was, old index, start, end, width, bytes, prefix)
     start = end
   }

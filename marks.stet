@@ -122,7 +122,6 @@ pub fn walk_marks(bytes: [u8], start: Size, format: any Format, edit marks: [u8]
     invariant are_in_place(offsets(marks), 0, i, bytes, prefix, start, at)
 
     if at == bytes.size { return i }
-    prove start + (i + 1) * spacing < bytes.size
     record = record_around(bytes, format, at, max(at, start + (i + 1) * spacing))
     set_mark(edit marks, i, record.start)
     at = record.end()

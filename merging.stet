@@ -400,7 +400,6 @@ fn find_cuts<E>(
           before,
         ))
 
-    proof search_in_run(left, runs.start, bytes, prefix)
     if is_right { right.advance(marks) } else { left.advance(marks) }
     proof search_in_run(left, runs.start, bytes, prefix)
     proof search_in_run(right, runs.middle, bytes, prefix)

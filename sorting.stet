@@ -232,6 +232,8 @@ fn sort_span<E>(
 
   (start, marks_start) = (run.start, run.marks_start)
   half = low + (high - low) / 2
+
+  // Each half has one halving fewer to go, which is what limits the depth.
   proof fewer_halvings(half - low - 1, high - low - 1)
   proof fewer_halvings(high - half - 1, high - low - 1)
   var moved = sort_span(edit bytes, edit run, low, half, edit marks, format, edit scratch, before)
@@ -252,7 +254,6 @@ fn sort_span<E>(
   proof ordering.unmoved(unmerged, half_done, prefix, start, middle)
   proof ordering.unmoved(bytes, unmerged, prefix, run.start, run.end)
   proof ordering.part_was_sorted(bytes, unmerged, prefix, start, run.start)
-  proof ordering.ties_in_two_steps(unmerged, half_done, old bytes, prefix)
   moved
 }
 

@@ -317,7 +317,6 @@ proof fn pair_is_sorted(
   } by {
     multiple_of_half(first, count)
     listed_part(from, start, end, bytes, prefix)
-    run_at(order, all, count, first)
     if first + count < last { run_at(order, all, count, first + count) }
   }
 }
@@ -461,7 +460,6 @@ proof fn last_grew(
     }
 
     ranking.merge_grew_at_start(order, done, a, b, i, j, new_i, new_j)
-    unfold pair.has_last(order, to, new_left, new_right)
   }
 }
 

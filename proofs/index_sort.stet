@@ -31,9 +31,6 @@ proof fn copied(to: [u8], was: [u8], at: Int, from: [u8], start: Int, size: Int)
   require to == was[..at] + from[start..start + size] + was[at + size..]
   claim entries(to)
     == between(was, 0, at) + between(from, start, start + size) + between(was, at + size, was.size)
-
-  part_of(was, 0, at)
-  part_of(was, at + size, was.size)
 }
 
 proof fn one_more_bit(bits: Int, place: Int, count: Int) {

@@ -122,7 +122,6 @@ pub proof fn merged_in_parts(
   claim order.is_sort_of(low + high, left + right)
 
   (a, b, c, d) = (left[..i], left[i..], right[..j], right[j..])
-  prove left == a + b, right == c + d
   joined(order, a, b)
   joined(order, c, d)
   prove order.highest(a) <= order.lowest(d), order.highest(c) < order.lowest(b) by {
@@ -237,11 +236,6 @@ pub proof fn splits_never_cross(
   require order.is_split(left, right, i, j), order.is_split(left, right, later_i, later_j)
   require i + j <= later_i + later_j
   claim i <= later_i, j <= later_j
-
-  if later_i < i {
-    in_order(order, left, later_i, i - 1)
-    in_order(order, right, j, later_j - 1)
-  }
 }
 
 // Putting a record after all those that aren't higher.

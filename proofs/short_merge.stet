@@ -208,8 +208,6 @@ proof fn took_next(
   prove fill.closed(now, from, after) == fill.closed(was, from, next)
   packing.one_more(fill.bytes[fill.first.next..next], was, fill.prefix, next)
   prove fill.bytes[fill.first.next..after] == fill.bytes[fill.first.next..next] + was[next..after]
-  unfold fill.is_marked(was, from, next, marker, marks)
-  unfold fill.is_marked(now, from, after, marker, marks)
 }
 
 // Copying the next held record to the gap's start.
