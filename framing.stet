@@ -2,18 +2,8 @@
 // payload.
 
 import leb128
+import ./layouts { Prefix }
 import ./packing { first_size, is_boundary, prefix_size }
-
-// How a record's length is written. `le` is little-endian, `be` is big-endian, and `varint` is
-// LEB128, as in protobuf. `width` is the fewest bytes that the length can take.
-pub table Prefix | width: Size {
-  byte           | 1
-  le16           | 2
-  be16           | 2
-  le32           | 4
-  be32           | 4
-  varint         | 1
-}
 
 // Each case has the offset at which the bad record starts.
 pub type Malformed =

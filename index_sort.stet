@@ -1,6 +1,6 @@
 // Sorts an index of records, whose entries are their offsets.
 
-import ./framing { Prefix }
+import ./layouts { Prefix }
 import ./packing { record_end, record_from }
 import ./ranking { Order }
 import ./records { Format, Record, agrees, goes_before, record_at }

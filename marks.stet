@@ -4,7 +4,7 @@
 // marks may be the same. They're set as the runs are made, travel with the bytes in a rotation, and
 // are set again as a short merge writes its records, so keeping them takes no walk of its own.
 
-import ./framing { Prefix }
+import ./layouts { Prefix }
 import ./packing { is_boundary, is_rearranged, is_whole }
 import ./records { Format, max_size, record_around }
 import ./rotation { rotate, rotated }

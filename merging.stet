@@ -2,7 +2,7 @@
 
 import ./counting { add_moves, changed_count }
 import ./depth { fewer_halvings, halvings }
-import ./framing { Prefix }
+import ./layouts { Prefix }
 import ./marks {
   align_marks, all_are_loaded, are_marks_of, are_readable, is_window, mark_at, mark_count,
   mark_size, marks_before, offsets, part_of, rotate_marks, walk_marks, window_followed,

@@ -1,7 +1,7 @@
 // A plain version of the format and the sort, for the tests to compare with.
 // It calls none of the package's code.
 import random
-import ./framing { Prefix }
+import ./layouts { Prefix }
 
 pub fn pack(payloads: [List<u8>], prefix: Prefix) -> List<u8> {
   var buffer = List<u8>()

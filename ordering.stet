@@ -1,6 +1,6 @@
 // The order of the records in a buffer, in terms of their ranks. Only claims and proofs use this.
 
-import ./framing { Prefix }
+import ./layouts { Prefix }
 import ./packing { is_boundary, is_whole, record_end, record_from, records_in }
 import ./ranking { Order }
 

@@ -1,7 +1,8 @@
 // What it means for bytes to be whole records. Only claims and proofs use this.
 
 import leb128
-import ./framing { Prefix }
+import ./framing
+import ./layouts { Prefix }
 
 part proofs/packing
 

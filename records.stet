@@ -1,7 +1,8 @@
 // Reads and copies records, in a buffer that has been validated.
 
 import leb128
-import ./framing { Prefix, prefetch_distance }
+import ./framing { prefetch_distance }
+import ./layouts { Prefix }
 import ./ordering { between, is_cut_below }
 import ./packing { first_size, is_boundary, is_whole, prefix_size, record_end, record_from }
 import ./ranking { Order }

@@ -10,11 +10,17 @@ pub module
 import ./byte_order { is_payload_less }
 import ./counting { add_moves, changed_count }
 import ./framing { is_first_problem, is_packed }
+import ./layouts
 import ./packing { has_same_records }
 import ./sorting
 import ./stability { has_lower_key, has_same_ties, is_consistent, is_in_order }
 
-pub type Prefix = framing.Prefix
+pub type Alignment = layouts.Alignment
+
+pub type Prefix = layouts.Prefix
+pub type Layout = layouts.Layout
+pub type Origin = layouts.Origin
+pub type BadLayout = layouts.BadLayout
 pub type Malformed = framing.Malformed
 
 // Sorts by whole payloads, a byte at a time. A payload goes before any longer one that it begins.

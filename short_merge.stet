@@ -5,7 +5,7 @@
 // before any return, so a comparison that fails loses nothing.
 
 import ./counting { add_moves, changed_count }
-import ./framing { Prefix }
+import ./layouts { Prefix }
 import ./marks {
   Marker, are_in_place, are_marks_of, mark_at, mark_count, mark_size, offsets, same_offsets,
 }

@@ -2,7 +2,8 @@
 
 import ./counting { add_moves, changed_count }
 import ./depth { fewer_halvings, halvings }
-import ./framing { Prefix, prefetch_distance }
+import ./framing { prefetch_distance }
+import ./layouts { Prefix }
 import ./marks {
   Marker, are_in_place, mark_count, mark_size, offsets, only_part_changed, part_of, spread_marks,
 }

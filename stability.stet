@@ -1,7 +1,7 @@
 // What it means for a buffer to be sorted by a caller's comparison. Only claims and proofs use
 // this.
 
-import ./framing { Prefix }
+import ./layouts { Prefix }
 import ./ordering { all_in, between }
 import ./packing { has_same_records, prefix_size, record_from, records_in }
 import ./ranking { Order }

@@ -3,7 +3,7 @@
 // The index has each record's offset, and comes first in the scratch area. The space after it is
 // used to merge the index, and then to gather the records in their new order.
 
-import ./framing { Prefix, prefetch_distance }
+import ./framing { prefetch_distance }
 import ./index_sort {
   entries, entry_at, entry_size, indexed, is_index_of, listed, set_entry, sort_index,
 }
