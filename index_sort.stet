@@ -1,6 +1,6 @@
 // Sorts an index of records, whose entries are their offsets.
 
-import ./layouts { Prefix }
+import ./layouts { Layout }
 import ./packing { record_end, record_from }
 import ./ranking { Order }
 import ./records { Format, Record, agrees, goes_before, record_at }
@@ -29,23 +29,23 @@ pub spec fn entries(index: [u8]) -> [Int] {
 }
 
 // Whether each entry is the offset of a record in `bytes`.
-pub spec fn is_index_of(index: [u8], bytes: [u8], prefix: Prefix) -> Bool {
+pub spec fn is_index_of(index: [u8], bytes: [u8], layout: Layout) -> Bool {
   index.size % entry_size == 0
-    and every entry in entries(index) { entry < record_end(bytes, prefix, entry) <= bytes.size }
+    and every entry in entries(index) { entry < record_end(bytes, layout, entry) <= bytes.size }
 }
 
 // The records that a list of entries names.
-pub spec fn indexed(list: [Int], bytes: [u8], prefix: Prefix) -> [[u8]] {
-  list.map(entry => record_from(bytes, prefix, entry))
+pub spec fn indexed(list: [Int], bytes: [u8], layout: Layout) -> [[u8]] {
+  list.map(entry => record_from(bytes, layout, entry))
 }
 
 // The records that an index names.
-pub spec fn listed(index: [u8], bytes: [u8], prefix: Prefix) -> [[u8]] {
+pub spec fn listed(index: [u8], bytes: [u8], layout: Layout) -> [[u8]] {
   opaque
 
   claim result.size == index.size / entry_size
 
-  indexed(entries(index), bytes, prefix)
+  indexed(entries(index), bytes, layout)
 }
 
 // These two take an entry's position in bytes.
@@ -71,15 +71,15 @@ pub simd fn sort_index<E>(
   format: any Format,
   before: fn(Record, Record) -> Bool fails E,
 ) fails E {
-  spec prefix = format.prefix()
-  spec unsorted = listed(old index, bytes, prefix)
+  spec layout = format.layout()
+  spec unsorted = listed(old index, bytes, layout)
   require index.size == spare.size
-  proved require is_index_of(index, bytes, prefix)
+  proved require is_index_of(index, bytes, layout)
   claim if succeeds { is_permutation(entries(index), entries(old index)) }
   claim if succeeds {
     every order: Order {
-      if agrees(before, order, prefix) and order.lowest(unsorted) >= 0 {
-        order.is_sort_of(listed(index, bytes, prefix), unsorted)
+      if agrees(before, order, layout) and order.lowest(unsorted) >= 0 {
+        order.is_sort_of(listed(index, bytes, layout), unsorted)
       }
     }
   }
@@ -90,8 +90,8 @@ pub simd fn sort_index<E>(
     invariant is_permutation(entries(index), entries(old index))
     invariant index[start..] == (old index)[start..]
     invariant every order: Order {
-      if agrees(before, order, prefix) and order.lowest(unsorted) >= 0 {
-        has_runs(order, listed(index[..start], bytes, prefix), unsorted, width / entry_size)
+      if agrees(before, order, layout) and order.lowest(unsorted) >= 0 {
+        has_runs(order, listed(index[..start], bytes, layout), unsorted, width / entry_size)
       }
     }
 
@@ -100,22 +100,22 @@ pub simd fn sort_index<E>(
     proof three_parts(index, start, end)
     sort_group(edit index[start..end], bytes, format, before)
     proof three_parts(index, start, end)
-    proof run_added(index, was, old index, start, end, width, bytes, prefix)
+    proof run_added(index, was, old index, start, end, width, bytes, layout)
     start = end
   }
 
   while width < index.size {
     invariant is_permutation(entries(index), entries(old index))
     invariant every order: Order {
-      if agrees(before, order, prefix) and order.lowest(unsorted) >= 0 {
-        has_runs(order, listed(index, bytes, prefix), unsorted, width / entry_size)
+      if agrees(before, order, layout) and order.lowest(unsorted) >= 0 {
+        has_runs(order, listed(index, bytes, layout), unsorted, width / entry_size)
       }
     }
 
     decreases max(0, index.size - width)
 
     merge_pass(index, edit spare, width, bytes, format, before)
-    proof passed(spare, index, old index, width, bytes, prefix)
+    proof passed(spare, index, old index, width, bytes, layout)
     if 2 * width >= index.size { return index.copy_from(spare) }
     merge_pass(spare, edit index, 2 * width, bytes, format, before)
     width *= 4
@@ -130,15 +130,15 @@ inline fn sort_group<E>(
   format: any Format,
   before: fn(Record, Record) -> Bool fails E,
 ) fails E {
-  spec prefix = format.prefix()
+  spec layout = format.layout()
   spec list = entries(old group)
-  spec unsorted = listed(old group, bytes, prefix)
-  proved require is_index_of(group, bytes, prefix), 0 < group.size <= group_size * entry_size
+  spec unsorted = listed(old group, bytes, layout)
+  proved require is_index_of(group, bytes, layout), 0 < group.size <= group_size * entry_size
   claim if succeeds { is_permutation(entries(group), list) }
   claim if succeeds {
     every order: Order {
-      if agrees(before, order, prefix) and order.lowest(unsorted) >= 0 {
-        order.is_sort_of(listed(group, bytes, prefix), unsorted)
+      if agrees(before, order, layout) and order.lowest(unsorted) >= 0 {
+        order.is_sort_of(listed(group, bytes, layout), unsorted)
       }
     }
   }
@@ -149,9 +149,9 @@ inline fn sort_group<E>(
   for j in 0..group_size {
     invariant j <= count
     invariant every k in 0..j { offsets[k] == list[k] and 0 <= places[k] < j }
-    invariant every k in 0..j { records[k].is_at(bytes, prefix, list[k]) }
+    invariant every k in 0..j { records[k].is_at(bytes, layout, list[k]) }
     invariant every order: Order {
-      if agrees(before, order, prefix) { are_counted(order, unsorted, places, j, 0) }
+      if agrees(before, order, layout) { are_counted(order, unsorted, places, j, 0) }
     }
 
     if j == count { break }
@@ -162,14 +162,14 @@ inline fn sort_group<E>(
       invariant j - i <= places[j] <= j
       invariant every k in 0..j { 0 <= places[k] < j + Int(k < i) }
       invariant every order: Order {
-        if agrees(before, order, prefix) { are_counted(order, unsorted, places, j + 1, j - i) }
+        if agrees(before, order, layout) { are_counted(order, unsorted, places, j + 1, j - i) }
       }
 
       spec was = places
       is_lower = Int(goes_before(records[j], records[i], format, before))
       places[i] += is_lower
       places[j] -= is_lower
-      proof pair_counted(group, places, was, i, j, is_lower, bytes, prefix)
+      proof pair_counted(group, places, was, i, j, is_lower, bytes, layout)
     }
   }
 
@@ -197,7 +197,7 @@ inline fn sort_group<E>(
   }
 
   proof scattered(entries(group), list, places[..count])
-  proof group_placed(group, old group, places[..count], bytes, prefix)
+  proof group_placed(group, old group, places[..count], bytes, layout)
 }
 
 // Merges each pair of neighboring runs, which are `width` bytes long.
@@ -209,16 +209,16 @@ simd fn merge_pass<E>(
   format: any Format,
   before: fn(Record, Record) -> Bool fails E,
 ) fails E {
-  spec prefix = format.prefix()
-  spec runs = listed(from, bytes, prefix)
-  proved require is_index_of(from, bytes, prefix), to.size == from.size
+  spec layout = format.layout()
+  spec runs = listed(from, bytes, layout)
+  proved require is_index_of(from, bytes, layout), to.size == from.size
   require 0 < width <= 1 << 58
   proved require width % entry_size == 0
   claim if succeeds { is_permutation(entries(to), entries(from)) }
   claim if succeeds {
     every order: Order {
-      if agrees(before, order, prefix) and are_runs(order, runs, width / entry_size) {
-        has_runs(order, listed(to, bytes, prefix), runs, 2 * width / entry_size)
+      if agrees(before, order, layout) and are_runs(order, runs, width / entry_size) {
+        has_runs(order, listed(to, bytes, layout), runs, 2 * width / entry_size)
       }
     }
   }
@@ -227,8 +227,8 @@ simd fn merge_pass<E>(
   while start < from.size {
     invariant is_permutation(entries(to[..start]), entries(from[..start]))
     invariant every order: Order {
-      if agrees(before, order, prefix) and are_runs(order, runs, width / entry_size) {
-        has_runs(order, listed(to[..start], bytes, prefix), runs, 2 * width / entry_size)
+      if agrees(before, order, layout) and are_runs(order, runs, width / entry_size) {
+        has_runs(order, listed(to[..start], bytes, layout), runs, 2 * width / entry_size)
       }
     }
 
@@ -246,8 +246,8 @@ simd fn merge_pass<E>(
       before,
     )
     proof three_parts(to, start, end)
-    proof pair_is_sorted(was, from, start, end, width, bytes, prefix)
-    proof run_added(to, was, from, start, end, 2 * width, bytes, prefix)
+    proof pair_is_sorted(was, from, start, end, width, bytes, layout)
+    proof run_added(to, was, from, start, end, 2 * width, bytes, layout)
     start = end
   }
 }
@@ -263,15 +263,15 @@ inline fn merge_entries<E>(
   format: any Format,
   before: fn(Record, Record) -> Bool fails E,
 ) fails E {
-  spec prefix = format.prefix()
-  spec pair = Pair { from, middle, bytes, prefix }
+  spec layout = format.layout()
+  spec pair = Pair { from, middle, bytes, layout }
   require from.size == to.size, middle <= from.size
-  proved require is_index_of(from, bytes, prefix), middle % entry_size == 0
+  proved require is_index_of(from, bytes, layout), middle % entry_size == 0
   claim if succeeds { is_permutation(entries(to), entries(from)) }
   claim if succeeds {
     every order: Order {
-      if agrees(before, order, prefix) and pair.is_sorted(order) {
-        order.is_sort_of(listed(to, bytes, prefix), listed(from, bytes, prefix))
+      if agrees(before, order, layout) and pair.is_sorted(order) {
+        order.is_sort_of(listed(to, bytes, layout), listed(from, bytes, layout))
       }
     }
   }
@@ -283,7 +283,7 @@ inline fn merge_entries<E>(
     invariant has_front(to, from, middle, left, right, front)
     invariant has_back(to, from, middle, left_end, right_end, back)
     invariant every order: Order {
-      if agrees(before, order, prefix) and pair.is_sorted(order) {
+      if agrees(before, order, layout) and pair.is_sorted(order) {
         pair.has_first(order, to, left, right) and pair.has_last(order, to, left_end, right_end)
       }
     }
@@ -337,7 +337,7 @@ inline fn merge_entries<E>(
       invariant has_front(to, from, middle, left, right, front)
       invariant has_back(to, from, middle, left_end, right_end, back)
       invariant every order: Order {
-        if agrees(before, order, prefix) and pair.is_sorted(order) {
+        if agrees(before, order, layout) and pair.is_sorted(order) {
           pair.has_first(order, to, left, right) and pair.has_last(order, to, left_end, right_end)
         }
       }
@@ -380,13 +380,13 @@ inline fn is_before<E>(
   format: any Format,
   before: fn(Record, Record) -> Bool fails E,
 ) -> Bool fails E {
-  spec prefix = format.prefix()
-  proved require a < record_end(bytes, prefix, a) <= bytes.size
-  proved require b < record_end(bytes, prefix, b) <= bytes.size
+  spec layout = format.layout()
+  proved require a < record_end(bytes, layout, a) <= bytes.size
+  proved require b < record_end(bytes, layout, b) <= bytes.size
   claim if succeeds {
     every order: Order {
-      if agrees(before, order, prefix) {
-        order.allows(record_from(bytes, prefix, a), record_from(bytes, prefix, b), result)
+      if agrees(before, order, layout) {
+        order.allows(record_from(bytes, layout, a), record_from(bytes, layout, b), result)
       }
     }
   }
@@ -406,9 +406,9 @@ inline fn take_first<E>(
   format: any Format,
   before: fn(Record, Record) -> Bool fails E,
 ) fails E {
-  spec prefix = format.prefix()
-  spec pair = Pair { from, middle, bytes, prefix }
-  proved require is_index_of(from, bytes, prefix), left < middle, right < from.size
+  spec layout = format.layout()
+  spec pair = Pair { from, middle, bytes, layout }
+  proved require is_index_of(from, bytes, layout), left < middle, right < from.size
   proved require has_front(to, from, middle, left, right, front)
   claim if succeeds {
     old left <= left
@@ -422,7 +422,7 @@ inline fn take_first<E>(
 
   claim if succeeds {
     every order: Order {
-      if agrees(before, order, prefix) and pair.has_first(order, old to, old left, old right) {
+      if agrees(before, order, layout) and pair.has_first(order, old to, old left, old right) {
         pair.has_first(order, to, left, right)
       }
     }
@@ -451,9 +451,9 @@ inline fn take_last<E>(
   format: any Format,
   before: fn(Record, Record) -> Bool fails E,
 ) fails E {
-  spec prefix = format.prefix()
-  spec pair = Pair { from, middle, bytes, prefix }
-  proved require is_index_of(from, bytes, prefix), 0 < left_end, middle < right_end
+  spec layout = format.layout()
+  spec pair = Pair { from, middle, bytes, layout }
+  proved require is_index_of(from, bytes, layout), 0 < left_end, middle < right_end
   proved require has_back(to, from, middle, left_end, right_end, back)
   claim if succeeds {
     left_end <= old left_end
@@ -467,7 +467,7 @@ inline fn take_last<E>(
 
   claim if succeeds {
     every order: Order {
-      if agrees(before, order, prefix)
+      if agrees(before, order, layout)
           and pair.has_last(order, old to, old left_end, old right_end) {
         pair.has_last(order, to, left_end, right_end)
       }

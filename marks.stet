@@ -4,7 +4,7 @@
 // marks may be the same. They're set as the runs are made, travel with the bytes in a rotation, and
 // are set again as a short merge writes its records, so keeping them takes no walk of its own.
 
-import ./layouts { Prefix }
+import ./layouts { Layout }
 import ./packing { is_boundary, is_rearranged, is_whole }
 import ./records { Format, max_size, record_around }
 import ./rotation { rotate, rotated }
@@ -30,12 +30,12 @@ pub spec fn are_in_place(
   first: Int,
   last: Int,
   bytes: [u8],
-  prefix: Prefix,
+  layout: Layout,
   low: Int,
   high: Int,
 ) -> Bool {
   are_in_order(list, first, last) and every i in first..last {
-    low <= list[i] < high and is_boundary(bytes, prefix, list[i])
+    low <= list[i] < high and is_boundary(bytes, layout, list[i])
   }
 }
 
@@ -46,9 +46,9 @@ pub spec fn are_in_order(list: [Int], first: Int, last: Int) -> Bool {
 }
 
 // Whether all the marks are in order, and are at records in start..end.
-pub spec fn are_marks_of(marks: [u8], bytes: [u8], prefix: Prefix, start: Int, end: Int) -> Bool {
+pub spec fn are_marks_of(marks: [u8], bytes: [u8], layout: Layout, start: Int, end: Int) -> Bool {
   marks.size % mark_size == 0
-    and are_in_place(offsets(marks), 0, marks.size / mark_size, bytes, prefix, start, end)
+    and are_in_place(offsets(marks), 0, marks.size / mark_size, bytes, layout, start, end)
 }
 
 // Whether no mark is larger than an offset can be, even if it isn't at a record.
@@ -110,16 +110,16 @@ pub fn spread_marks(edit marks: [u8], size: Size) {
 // Marks records that are spread evenly over bytes[start..], by walking through them. It marks each
 // at most once, and returns how many it marked.
 pub fn walk_marks(bytes: [u8], start: Size, format: any Format, edit marks: [u8]) -> Int {
-  spec prefix = format.prefix()
-  proved require is_whole(bytes, prefix), is_boundary(bytes, prefix, start)
+  spec layout = format.layout()
+  proved require is_whole(bytes, layout), is_boundary(bytes, layout, start)
   claim 0 <= result <= marks.size / mark_size
-  claim are_in_place(offsets(marks), 0, result, bytes, prefix, start, bytes.size)
+  claim are_in_place(offsets(marks), 0, result, bytes, layout, start, bytes.size)
 
   spacing = (bytes.size - start) / (mark_count(marks) + 1)
   var at = start
   for i in 0..mark_count(marks) {
-    invariant start <= at and is_boundary(bytes, prefix, at)
-    invariant are_in_place(offsets(marks), 0, i, bytes, prefix, start, at)
+    invariant start <= at and is_boundary(bytes, layout, at)
+    invariant are_in_place(offsets(marks), 0, i, bytes, layout, start, at)
 
     if at == bytes.size { return i }
     record = record_around(bytes, format, at, max(at, start + (i + 1) * spacing))
@@ -229,11 +229,11 @@ pub spec fn Marker.has_set_boundaries(
   marks: [u8],
   was: Marker,
   bytes: [u8],
-  prefix: Prefix,
+  layout: Layout,
 ) -> Bool {
   0 <= was.index
     and @index <= offsets(marks).size
-    and every i in was.index..@index { is_boundary(bytes, prefix, offsets(marks)[i]) }
+    and every i in was.index..@index { is_boundary(bytes, layout, offsets(marks)[i]) }
 }
 
 pub inline fn Marker.new(marks: [u8], start: Size, end: Size) -> Marker {
@@ -278,17 +278,17 @@ pub fn Marker.finish_unmoved(self, edit marks: [u8], offset: Size) {
 // Sets the remaining marks, by walking through the records from `offset` on.
 pub fn Marker.finish_moved(self, edit marks: [u8], offset: Size, bytes: [u8], format: any Format) {
   spec list = offsets(old marks)
-  spec prefix = format.prefix()
-  proved require @fits(marks), is_whole(bytes, prefix), is_boundary(bytes, prefix, offset)
+  spec layout = format.layout()
+  proved require @fits(marks), is_whole(bytes, layout), is_boundary(bytes, layout, offset)
   proved require offset < @end <= bytes.size, every i in @index..list.size { list[i] < @end }
   claim every i in 0..@index { offsets(marks)[i] == list[i] }
-  claim are_in_place(offsets(marks), @index, list.size, bytes, prefix, offset, @end)
+  claim are_in_place(offsets(marks), @index, list.size, bytes, layout, offset, @end)
 
   var at = offset
   for i in @index..mark_count(marks) {
-    invariant offset <= at < @end and is_boundary(bytes, prefix, at)
+    invariant offset <= at < @end and is_boundary(bytes, layout, at)
     invariant every k in 0..list.size { @index <= k < i or offsets(marks)[k] == list[k] }
-    invariant are_in_place(offsets(marks), @index, i, bytes, prefix, offset, at + 1)
+    invariant are_in_place(offsets(marks), @index, i, bytes, layout, offset, at + 1)
 
     at = record_around(bytes, format, at, max(at, mark_at(marks, i))).start
     set_mark(edit marks, i, at)

@@ -2,7 +2,7 @@
 
 import ./counting { add_moves, changed_count }
 import ./depth { fewer_halvings, halvings }
-import ./layouts { Prefix }
+import ./layouts { Layout }
 import ./marks {
   align_marks, all_are_loaded, are_marks_of, are_readable, is_window, mark_at, mark_count,
   mark_size, marks_before, offsets, part_of, rotate_marks, walk_marks, window_followed,
@@ -40,14 +40,14 @@ spec fn depth_limit(runs: Runs, free_lists: ListCount) -> Int {
 data Cuts { left: Size, right: Size, placed: Size = 0 }
 
 // Whether the cuts are between records, and leave two merges that are each smaller.
-spec fn Cuts.divide(self, runs: Runs, bytes: [u8], prefix: Prefix) -> Bool {
+spec fn Cuts.divide(self, runs: Runs, bytes: [u8], layout: Layout) -> Bool {
   split = @left + (@right - runs.middle)
   runs.start <= @left <= @left + @placed <= runs.middle <= @right <= runs.end
     and runs.start < split + @placed
     and split < runs.end
-    and is_boundary(bytes, prefix, @left)
-    and is_boundary(bytes, prefix, @left + @placed)
-    and is_boundary(bytes, prefix, @right)
+    and is_boundary(bytes, layout, @left)
+    and is_boundary(bytes, layout, @left + @placed)
+    and is_boundary(bytes, layout, @right)
 }
 
 // Merges the runs, keeps their marks at records, and returns how many bytes it copied.
@@ -65,20 +65,20 @@ pub fn merge<E>(
   are_marks_new: Bool = false,
   free_lists: ListCount = max_lists,
 ) -> Int fails E {
-  spec prefix = format.prefix()
-  proved require runs.are_in(bytes, prefix),
-    are_marks_of(marks, bytes, prefix, runs.start, runs.end)
-  claim has_same_records(bytes, old bytes, prefix)
+  spec layout = format.layout()
+  proved require runs.are_in(bytes, layout),
+    are_marks_of(marks, bytes, layout, runs.start, runs.end)
+  claim has_same_records(bytes, old bytes, layout)
   claim if succeeds { changed_count(bytes, old bytes) <= result }
   claim if succeeds {
-    is_rearranged(bytes, old bytes, prefix, runs.start, runs.end)
+    is_rearranged(bytes, old bytes, layout, runs.start, runs.end)
   }
 
-  claim if succeeds { are_marks_of(marks, bytes, prefix, runs.start, runs.end) }
+  claim if succeeds { are_marks_of(marks, bytes, layout, runs.start, runs.end) }
   claim if succeeds {
     every order: Order {
-      if agrees(before, order, prefix) and runs.are_sorted(order, old bytes, prefix) {
-        is_sorted_from(order, bytes, old bytes, prefix, runs.start, runs.end)
+      if agrees(before, order, layout) and runs.are_sorted(order, old bytes, layout) {
+        is_sorted_from(order, bytes, old bytes, layout, runs.start, runs.end)
       }
     }
   }
@@ -88,16 +88,16 @@ pub fn merge<E>(
 
   short_run = short_run_size(scratch.size)
   var rest = runs, first = 0, last = marks.size, moved = 0
-  proof short_merge.merge_begun(bytes, runs, prefix)
+  proof short_merge.merge_begun(bytes, runs, layout)
   while rest.start < rest.middle < rest.end {
-    invariant rest.are_in(bytes, prefix), runs.start <= rest.start, rest.end <= runs.end
-    invariant is_rearranged(bytes, old bytes, prefix, runs.start, runs.end)
-    invariant are_marks_of(marks, bytes, prefix, runs.start, runs.end)
+    invariant rest.are_in(bytes, layout), runs.start <= rest.start, rest.end <= runs.end
+    invariant is_rearranged(bytes, old bytes, layout, runs.start, runs.end)
+    invariant are_marks_of(marks, bytes, layout, runs.start, runs.end)
     invariant is_window(marks, first, last, rest.start, rest.end)
     invariant changed_count(bytes, old bytes) <= moved
     invariant every order: Order {
-      if agrees(before, order, prefix) and runs.are_sorted(order, old bytes, prefix) {
-        rest.are_left_of(order, bytes, runs, old bytes, prefix)
+      if agrees(before, order, layout) and runs.are_sorted(order, old bytes, layout) {
+        rest.are_left_of(order, bytes, runs, old bytes, layout)
       }
     }
 
@@ -126,11 +126,11 @@ pub fn merge<E>(
       add_moves(edit moved, more)
 
       proof window_followed(
-        marks, was_marks, first, last, bytes, was, prefix, runs.start, rest.start, rest.end,
+        marks, was_marks, first, last, bytes, was, layout, runs.start, rest.start, rest.end,
         runs.end,
       )
       proof counting.changes_add_up(bytes, was, old bytes)
-      proof short_merge.rest_merged(bytes, was, rest, old bytes, runs, prefix)
+      proof short_merge.rest_merged(bytes, was, rest, old bytes, runs, layout)
       return moved
     }
 
@@ -147,12 +147,12 @@ pub fn merge<E>(
     }
 
     proof window_followed(
-      marks, was_marks, first, last, bytes, was, prefix, runs.start, rest.start, rest.end, runs.end,
+      marks, was_marks, first, last, bytes, was, layout, runs.start, rest.start, rest.end, runs.end,
     )
     proof part_of(marks, first, last)
     prove is_window(marks, first, low_last, low.start, low.end)
     prove is_window(marks, high_first, last, high.start, high.end)
-    proof short_merge.merge_divided(bytes, was, rest, cuts.left, cuts.right, cuts.placed, prefix)
+    proof short_merge.merge_divided(bytes, was, rest, cuts.left, cuts.right, cuts.placed, layout)
     spec (cut, cut_marks) = (bytes, marks)
     if low.end - low.start <= high.end - high.start {
       proof fewer_halvings(low.end - low.start, runs.end - runs.start)
@@ -168,11 +168,11 @@ pub fn merge<E>(
       )
       add_moves(edit moved, more)
       proof window_followed(
-        marks, cut_marks, first, low_last, bytes, cut, prefix, runs.start, low.start, low.end,
+        marks, cut_marks, first, low_last, bytes, cut, layout, runs.start, low.start, low.end,
         runs.end,
       )
-      proof short_merge.low_merged(bytes, cut, was, rest, low, high, prefix)
-      proof short_merge.merge_went_on(bytes, high, was, rest, old bytes, runs, prefix)
+      proof short_merge.low_merged(bytes, cut, was, rest, low, high, layout)
+      proof short_merge.merge_went_on(bytes, high, was, rest, old bytes, runs, layout)
       rest = high
       first = high_first
     } else {
@@ -189,11 +189,11 @@ pub fn merge<E>(
       )
       add_moves(edit moved, more)
       proof window_followed(
-        marks, cut_marks, high_first, last, bytes, cut, prefix, runs.start, high.start, high.end,
+        marks, cut_marks, high_first, last, bytes, cut, layout, runs.start, high.start, high.end,
         runs.end,
       )
-      proof short_merge.high_merged(bytes, cut, was, rest, low, high, prefix)
-      proof short_merge.merge_went_on(bytes, low, was, rest, old bytes, runs, prefix)
+      proof short_merge.high_merged(bytes, cut, was, rest, low, high, layout)
+      proof short_merge.merge_went_on(bytes, low, was, rest, old bytes, runs, layout)
       rest = low
       last = low_last
     }
@@ -201,7 +201,7 @@ pub fn merge<E>(
     proof counting.changes_add_up(bytes, cut, old bytes)
   }
 
-  proof short_merge.merge_ended(bytes, rest, old bytes, runs, prefix)
+  proof short_merge.merge_ended(bytes, rest, old bytes, runs, layout)
   moved
 }
 
@@ -216,21 +216,21 @@ simd fn merge_with_new_marks<E>(
   before: fn(Record, Record) -> Bool fails E,
   free_lists: ListCount,
 ) -> Int fails E {
-  spec prefix = format.prefix()
+  spec layout = format.layout()
   proved require free_lists > 0
-  proved require runs.are_in(bytes, prefix),
-    are_marks_of(marks, bytes, prefix, runs.start, runs.end)
-  claim has_same_records(bytes, old bytes, prefix)
+  proved require runs.are_in(bytes, layout),
+    are_marks_of(marks, bytes, layout, runs.start, runs.end)
+  claim has_same_records(bytes, old bytes, layout)
   claim if succeeds { changed_count(bytes, old bytes) <= result }
   claim if succeeds {
-    is_rearranged(bytes, old bytes, prefix, runs.start, runs.end)
+    is_rearranged(bytes, old bytes, layout, runs.start, runs.end)
   }
 
-  claim if succeeds { are_marks_of(marks, bytes, prefix, runs.start, runs.end) }
+  claim if succeeds { are_marks_of(marks, bytes, layout, runs.start, runs.end) }
   claim if succeeds {
     every order: Order {
-      if agrees(before, order, prefix) and runs.are_sorted(order, old bytes, prefix) {
-        is_sorted_from(order, bytes, old bytes, prefix, runs.start, runs.end)
+      if agrees(before, order, layout) and runs.are_sorted(order, old bytes, layout) {
+        is_sorted_from(order, bytes, old bytes, layout, runs.start, runs.end)
       }
     }
   }
@@ -238,7 +238,7 @@ simd fn merge_with_new_marks<E>(
   decreases depth_limit(runs, free_lists)
 
   var room = [u8(0); own_marks * mark_size]
-  proof packing.same_start(bytes[..runs.end], bytes, prefix, runs.end)
+  proof packing.same_start(bytes[..runs.end], bytes, layout, runs.end)
   count = walk_marks(bytes[..runs.end], runs.start, format, edit room)
   proof part_of(room, 0, count * mark_size)
   edit own = room[..count * mark_size]
@@ -266,16 +266,16 @@ fn rotate_between(
   format: any Format,
   edit scratch: [u8],
 ) -> Int {
-  spec prefix = format.prefix()
+  spec layout = format.layout()
   spec split = cuts.left + (cuts.right - runs.middle)
   require cuts.left <= runs.middle <= cuts.right <= bytes.size
-  proved require runs.are_in(bytes, prefix), cuts.divide(runs, bytes, prefix)
-  proved require are_marks_of(marks, bytes, prefix, runs.start, runs.end)
+  proved require runs.are_in(bytes, layout), cuts.divide(runs, bytes, layout)
+  proved require are_marks_of(marks, bytes, layout, runs.start, runs.end)
   claim bytes == exchanged(old bytes, cuts.left, runs.middle, cuts.right)
-  claim is_rearranged(bytes, old bytes, prefix, cuts.left, cuts.right)
+  claim is_rearranged(bytes, old bytes, layout, cuts.left, cuts.right)
   claim changed_count(bytes, old bytes) <= result
-  claim is_boundary(bytes, prefix, split), is_boundary(bytes, prefix, split + cuts.placed)
-  claim are_marks_of(marks, bytes, prefix, runs.start, runs.end)
+  claim is_boundary(bytes, layout, split), is_boundary(bytes, layout, split + cuts.placed)
+  claim are_marks_of(marks, bytes, layout, runs.start, runs.end)
 
   (left, right) = (runs.middle - cuts.left, cuts.right - runs.middle)
   if left == 0 or right == 0 { return 0 }
@@ -285,9 +285,9 @@ fn rotate_between(
   edit crossing = marks[first..last]
   rotate_marks(edit crossing, marks_before(crossing, runs.middle), right, left, edit scratch)
   moved = rotate(edit bytes[cuts.left..cuts.right], left, edit scratch)
-  proof packing.rotation_keeps_records(bytes, old bytes, prefix, cuts.left, runs.middle, cuts.right)
+  proof packing.rotation_keeps_records(bytes, old bytes, layout, cuts.left, runs.middle, cuts.right)
   proof counting.changed_only(bytes, old bytes, old bytes, cuts.left, cuts.right)
-  prove are_marks_of(crossing, bytes, prefix, cuts.left, cuts.right)
+  prove are_marks_of(crossing, bytes, layout, cuts.left, cuts.right)
   proof window_followed(
     marks,
     old marks,
@@ -295,7 +295,7 @@ fn rotate_between(
     last,
     bytes,
     old bytes,
-    prefix,
+    layout,
     runs.start,
     cuts.left,
     cuts.right,
@@ -308,10 +308,10 @@ fn rotate_between(
 // mark, or else the run's end.
 data Search { low: Size, next: Size, end: Size, index: Size }
 
-spec fn Search.is_in(self, start: Int, end: Int, bytes: [u8], prefix: Prefix) -> Bool {
+spec fn Search.is_in(self, start: Int, end: Int, bytes: [u8], layout: Layout) -> Bool {
   start <= @low < @next <= @end == end
-    and is_boundary(bytes, prefix, @low)
-    and is_boundary(bytes, prefix, @next)
+    and is_boundary(bytes, layout, @low)
+    and is_boundary(bytes, layout, @next)
 }
 
 inline fn Search.new(marks: [u8], index: Size, start: Size, end: Size) -> Search {
@@ -343,7 +343,7 @@ inline fn Search.finish<E>(
   are_ties_low: Bool,
   before: fn(Record, Record) -> Bool fails E,
 ) -> Size fails E {
-  proved require @is_in(@low, @end, bytes, format.prefix()), pivot.is_real(format.prefix())
+  proved require @is_in(@low, @end, bytes, format.layout()), pivot.is_real(format.layout())
 
   end_of_low(bytes, format, @low, @next, pivot, are_ties_low, before)
 }
@@ -362,27 +362,27 @@ fn find_cuts<E>(
   format: any Format,
   before: fn(Record, Record) -> Bool fails E,
 ) -> Cuts? fails E {
-  spec prefix = format.prefix()
-  proved require runs.are_in(bytes, prefix), runs.start < runs.middle < runs.end
-  proved require are_marks_of(marks, bytes, prefix, runs.start, runs.end)
-  claim if succeeds and result is some(cuts) { cuts.divide(runs, bytes, prefix) }
+  spec layout = format.layout()
+  proved require runs.are_in(bytes, layout), runs.start < runs.middle < runs.end
+  proved require are_marks_of(marks, bytes, layout, runs.start, runs.end)
+  claim if succeeds and result is some(cuts) { cuts.divide(runs, bytes, layout) }
   claim if succeeds and result is some(cuts) {
     every order: Order {
-      if agrees(before, order, prefix) and runs.are_sorted(order, bytes, prefix) {
-        runs.are_cut_at(order, bytes, prefix, cuts.left, cuts.right, cuts.placed)
+      if agrees(before, order, layout) and runs.are_sorted(order, bytes, layout) {
+        runs.are_cut_at(order, bytes, layout, cuts.left, cuts.right, cuts.placed)
       }
     }
   }
 
   var left = Search(marks, 0, runs.start, runs.middle)
   var right = Search(marks, marks_before(marks, runs.middle), runs.middle, runs.end)
-  proof search_in_run(left, runs.start, bytes, prefix)
+  proof search_in_run(left, runs.start, bytes, layout)
   while left.has_mark() or right.has_mark() {
-    invariant left.is_in(runs.start, runs.middle, bytes, prefix)
-    invariant right.is_in(runs.middle, runs.end, bytes, prefix)
+    invariant left.is_in(runs.start, runs.middle, bytes, layout)
+    invariant right.is_in(runs.middle, runs.end, bytes, layout)
     invariant every order: Order {
-      if agrees(before, order, prefix) and runs.are_sorted(order, bytes, prefix) {
-        are_in_step(order, left, right, runs, bytes, prefix)
+      if agrees(before, order, layout) and runs.are_sorted(order, bytes, layout) {
+        are_in_step(order, left, right, runs, bytes, layout)
       }
     }
 
@@ -401,8 +401,8 @@ fn find_cuts<E>(
         ))
 
     if is_right { right.advance(marks) } else { left.advance(marks) }
-    proof search_in_run(left, runs.start, bytes, prefix)
-    proof search_in_run(right, runs.middle, bytes, prefix)
+    proof search_in_run(left, runs.start, bytes, layout)
+    proof search_in_run(right, runs.middle, bytes, layout)
     if not is_far_enough and (left.has_mark() or right.has_mark()) { continue }
     if not is_far_enough and runs.middle - left.low > 2 * (runs.end - runs.middle) {
       return cut_unmarked(bytes, runs, left.low, marks, format, before)
@@ -411,13 +411,13 @@ fn find_cuts<E>(
     if is_right {
       pivot = record_at(bytes, format, right.low)
       cut = left.finish(bytes, format, pivot, are_ties_low: true, before)
-      proof search_ended(left, runs.start, cut, bytes, prefix)
+      proof search_ended(left, runs.start, cut, bytes, layout)
       return Cuts { left: cut, right: right.low }
     }
 
     pivot = record_at(bytes, format, left.low)
     cut = right.finish(bytes, format, pivot, are_ties_low: false, before)
-    proof search_ended(right, runs.middle, cut, bytes, prefix)
+    proof search_ended(right, runs.middle, cut, bytes, layout)
     return Cuts { left: left.low, right: cut }
   }
 
@@ -438,39 +438,39 @@ fn cut_unmarked<E>(
   format: any Format,
   before: fn(Record, Record) -> Bool fails E,
 ) -> Cuts fails E {
-  spec prefix = format.prefix()
-  proved require runs.are_in(bytes, prefix), runs.start <= last_mark < runs.middle < runs.end
-  proved require is_boundary(bytes, prefix, last_mark),
-    are_marks_of(marks, bytes, prefix, runs.start, runs.end)
-  claim if succeeds { result.divide(runs, bytes, prefix) }
+  spec layout = format.layout()
+  proved require runs.are_in(bytes, layout), runs.start <= last_mark < runs.middle < runs.end
+  proved require is_boundary(bytes, layout, last_mark),
+    are_marks_of(marks, bytes, layout, runs.start, runs.end)
+  claim if succeeds { result.divide(runs, bytes, layout) }
   claim if succeeds {
     every order: Order {
-      if agrees(before, order, prefix) and runs.are_sorted(order, bytes, prefix) {
-        runs.are_cut_at(order, bytes, prefix, result.left, result.right, result.placed)
+      if agrees(before, order, layout) and runs.are_sorted(order, bytes, layout) {
+        runs.are_cut_at(order, bytes, layout, result.left, result.right, result.placed)
       }
     }
   }
 
   pivot = record_around(bytes, format, last_mark, last_mark + (runs.middle - last_mark) / 2)
   var right = Search(marks, marks_before(marks, runs.middle), runs.middle, runs.end)
-  proof ordering.record_in_run(bytes, prefix, runs.start, pivot.start, runs.middle)
+  proof ordering.record_in_run(bytes, layout, runs.start, pivot.start, runs.middle)
   while right.has_mark()
       and goes_before(record_at(bytes, format, right.next), pivot, format, before) {
-    invariant right.is_in(runs.middle, runs.end, bytes, prefix)
+    invariant right.is_in(runs.middle, runs.end, bytes, layout)
     invariant every order: Order {
-      if agrees(before, order, prefix) and runs.are_sorted(order, bytes, prefix) {
-        order.highest(between(bytes, prefix, runs.middle, right.low)) < pivot.rank(order, prefix)
+      if agrees(before, order, layout) and runs.are_sorted(order, bytes, layout) {
+        order.highest(between(bytes, layout, runs.middle, right.low)) < pivot.rank(order, layout)
       }
     }
 
     decreases right.end - right.next
 
     right.advance(marks)
-    proof search_in_run(right, runs.middle, bytes, prefix)
+    proof search_in_run(right, runs.middle, bytes, layout)
   }
 
-  proof search_in_run(right, runs.middle, bytes, prefix)
+  proof search_in_run(right, runs.middle, bytes, layout)
   cut = right.finish(bytes, format, pivot, are_ties_low: false, before)
-  proof search_ended(right, runs.middle, cut, bytes, prefix)
+  proof search_ended(right, runs.middle, cut, bytes, layout)
   Cuts { left: pivot.start, right: cut, placed: pivot.size() }
 }

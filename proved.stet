@@ -1,6 +1,7 @@
 // Claims that need a caller. `sort_by` is proved for the types of key that it's given here.
 
 import ./counting { add_moves }
+import ./layouts { plain }
 import ./recordsort { Malformed, Prefix }
 import ./stability { has_lower_key, is_consistent, is_in_order }
 
@@ -35,7 +36,7 @@ spec fn is_lower_reading(a: [u8], b: [u8]) -> Bool {
 
 // No number comes after a higher one or a NaN, whatever the readings are.
 pub fn sort_readings(edit buffer: [u8], edit scratch: [u8]) -> Int fails Malformed {
-  claim if succeeds { is_in_order(buffer, :byte, is_lower_reading) }
+  claim if succeeds { is_in_order(buffer, plain(:byte), is_lower_reading) }
 
   proof readings_have_an_order(buffer)
   moved = recordsort.sort_by(edit buffer, :byte, edit scratch, reading)
@@ -45,8 +46,8 @@ pub fn sort_readings(edit buffer: [u8], edit scratch: [u8]) -> Int fails Malform
 
 proof fn readings_have_an_order(bytes: [u8]) {
   require bytes.size <= Size.max_items()
-  claim is_consistent(bytes, :byte, (a, b) => has_lower_key(a, b, reading))
-  claim if is_in_order(bytes, :byte, (a, b) => has_lower_key(a, b, reading)) {
-    is_in_order(bytes, :byte, is_lower_reading)
+  claim is_consistent(bytes, plain(:byte), (a, b) => has_lower_key(a, b, reading))
+  claim if is_in_order(bytes, plain(:byte), (a, b) => has_lower_key(a, b, reading)) {
+    is_in_order(bytes, plain(:byte), is_lower_reading)
   }
 }

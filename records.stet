@@ -1,27 +1,29 @@
 // Reads and copies records, in a buffer that has been validated.
 
 import leb128
-import ./framing { prefetch_distance }
-import ./layouts { Prefix }
+import ./framing { Extent, prefetch_distance }
+import ./layouts { Layout, plain }
 import ./ordering { between, is_cut_below }
-import ./packing { first_size, is_boundary, is_whole, prefix_size, record_end, record_from }
+import ./packing {
+  first_size, header_size, is_boundary, is_whole, payload_size, record_end, record_from,
+}
 import ./ranking { Order }
 
 // A Prefix as a type, so that the sort is compiled for each one and never has to test for it.
 pub trait Format {
-  prefix(self) -> Prefix
+  layout(self) -> Layout
 
-  // Returns where the payload of the record at `start` begins, and its length.
-  read(self, bytes: [u8], start: Size) -> (Size, Size)
-    proved require start <= bytes.size, 0 < first_size(bytes[start..], @prefix()) <= max_size
-    claim is_reading(result, bytes, @prefix(), start)
-    claim start < result.0
+  // Reads the length of the record at `start`, as the check of the buffer did.
+  read(self, bytes: [u8], start: Size) -> Extent
+    proved require start <= bytes.size, 0 < first_size(bytes[start..], @layout()) <= max_size
+    claim result.is_at(bytes, @layout(), start)
+    claim start < result.body
 
   // The same for a record at 0. If that's longer than `short_size`, so is the answer, but it may
   // be wrong.
-  read_short(self, bytes: [u8]) -> (Size, Size) {
+  read_short(self, bytes: [u8]) -> Extent {
     require bytes.size == short_size
-    claim result.0 + result.1 > short_size or is_reading(result, bytes, @prefix(), 0)
+    claim result.end() > short_size or result.is_at(bytes, @layout(), 0)
 
     @read(bytes, 0)
   }
@@ -29,14 +31,6 @@ pub trait Format {
 
 // No buffer is larger than this.
 pub const max_size = 1 << 56
-
-// Whether this is where the payload of the record at `start` begins, and its length, as the check
-// of the buffer read them.
-spec fn is_reading(answer: (Size, Size), bytes: [u8], prefix: Prefix, start: Int) -> Bool {
-  0 <= start <= bytes.size
-    and start < answer.0 == start + prefix_size(bytes[start..], prefix)
-    and answer.0 + answer.1 == start + first_size(bytes[start..], prefix)
-}
 
 pub data Byte {}
 pub data Le16 {}
@@ -46,45 +40,67 @@ pub data Be32 {}
 pub data Varint {}
 
 pub Byte is Format {
-  fn prefix(self) -> Prefix { :byte }
-  fn read(self, bytes: [u8], start: Size) -> (Size, Size) { (start + 1, bytes[start]) }
+  fn layout(self) -> Layout { plain(:byte) }
+
+  fn read(self, bytes: [u8], start: Size) -> Extent {
+    Extent { body: start + 1, length: bytes[start] }
+  }
 }
 
 pub Le16 is Format {
-  fn prefix(self) -> Prefix { :le16 }
-  fn read(self, bytes: [u8], start: Size) -> (Size, Size) { (start + 2, bytes.load_le16(start)) }
+  fn layout(self) -> Layout { plain(:le16) }
+
+  fn read(self, bytes: [u8], start: Size) -> Extent {
+    Extent { body: start + 2, length: bytes.load_le16(start) }
+  }
 }
 
 pub Be16 is Format {
-  fn prefix(self) -> Prefix { :be16 }
-  fn read(self, bytes: [u8], start: Size) -> (Size, Size) { (start + 2, bytes.load_be16(start)) }
+  fn layout(self) -> Layout { plain(:be16) }
+
+  fn read(self, bytes: [u8], start: Size) -> Extent {
+    Extent { body: start + 2, length: bytes.load_be16(start) }
+  }
 }
 
 pub Le32 is Format {
-  fn prefix(self) -> Prefix { :le32 }
-  fn read(self, bytes: [u8], start: Size) -> (Size, Size) { (start + 4, bytes.load_le32(start)) }
+  fn layout(self) -> Layout { plain(:le32) }
+
+  fn read(self, bytes: [u8], start: Size) -> Extent {
+    Extent { body: start + 4, length: bytes.load_le32(start) }
+  }
 }
 
 pub Be32 is Format {
-  fn prefix(self) -> Prefix { :be32 }
-  fn read(self, bytes: [u8], start: Size) -> (Size, Size) { (start + 4, bytes.load_be32(start)) }
+  fn layout(self) -> Layout { plain(:be32) }
+
+  fn read(self, bytes: [u8], start: Size) -> Extent {
+    Extent { body: start + 4, length: bytes.load_be32(start) }
+  }
 }
 
 pub Varint is Format {
-  fn prefix(self) -> Prefix { :varint }
+  fn layout(self) -> Layout { plain(:varint) }
 
-  fn read(self, bytes: [u8], start: Size) -> (Size, Size) {
+  fn read(self, bytes: [u8], start: Size) -> Extent {
     first = bytes[start]
-    if first < 0x80 { return (start + 1, first) }
-    read_long_varint(bytes, start)
+    (body, length) = if first < 0x80 {
+      (start + 1, Int(first))
+    } else {
+      read_long_varint(bytes, start)
+    }
+
+    Extent { body, length }
   }
 
-  fn read_short(self, bytes: [u8]) -> (Size, Size) { (1, bytes[0]) }
+  fn read_short(self, bytes: [u8]) -> Extent { Extent { body: 1, length: bytes[0] } }
 }
 
+// Returns where the varint at `start` ends, and its value.
 fn read_long_varint(bytes: [u8], start: Size) -> (Size, Size) {
-  proved require start <= bytes.size, 0 < first_size(bytes[start..], :varint) <= max_size
-  claim is_reading(result, bytes, :varint, start)
+  proved require start <= bytes.size, leb128.end(bytes[start..], 0) > 0
+  proved require leb128.first(bytes[start..]) <= max_size
+  claim result.0 == start + leb128.end(bytes[start..], 0), result.1 == leb128.first(bytes[start..])
   claim start < result.0
 
   var at: Int = start
@@ -92,55 +108,60 @@ fn read_long_varint(bytes: [u8], start: Size) -> (Size, Size) {
   (at, Int(length))
 }
 
-// A record's place in `source`. Its prefix is at start..body, and its payload at body..end.
+// A record's place in `source`. Its header is at start..body, and its payload is the next `length`
+// bytes.
 pub type Record {
   pub readonly source: [u8],
   pub readonly start: Size,
   pub readonly body: Size,
   pub readonly length: Size,
+  pub readonly trailer_size: u8,
+  pub readonly padding: u8,
 }
-  claim @start < @body and @body + @length <= @source.size
+  claim @start < @body and @body + @length + @trailer_size + @padding <= @source.size
 
 // Whether this is the record at `start` in `source`.
-pub spec fn Record.is_at(self, source: [u8], prefix: Prefix, start: Int) -> Bool {
+pub spec fn Record.is_at(self, source: [u8], layout: Layout, start: Int) -> Bool {
   @source == source
     and @start == start
     and 0 <= start <= source.size
-    and @body == start + prefix_size(source[start..], prefix)
-    and @body + @length == record_end(source, prefix, start)
+    and @body == start + header_size(source[start..], layout)
+    and @length == payload_size(source[start..], layout)
+    and @trailer_size == layout.trailer_size
+    and @end() == record_end(source, layout, start)
 }
 
-pub inline fn Record.end(self) -> Int { @body + @length }
+pub inline fn Record.end(self) -> Int { @body + @length + @trailer_size + @padding }
 pub inline fn Record.size(self) -> Int { @end() - @start }
-pub inline fn Record.payload(self) -> [u8] { @source[@body..@end()] }
+pub inline fn Record.payload(self) -> [u8] { @source[@body..@body + @length] }
 
 pub inline fn record_at(source: [u8], format: any Format, start: Size) -> Record {
-  proved require start < record_end(source, format.prefix(), start) <= source.size
-  claim result.is_at(source, format.prefix(), start)
+  proved require start < record_end(source, format.layout(), start) <= source.size
+  claim result.is_at(source, format.layout(), start)
 
-  (body, length) = format.read(source, start)
-  Record { source, start, body, length }
+  Extent { body, length, trailer_size, padding } = format.read(source, start)
+  Record { source, start, body, length, trailer_size, padding }
 }
 
 // Whether this record is where the lengths in its source say that one is.
-pub spec fn Record.is_real(self, prefix: Prefix) -> Bool { @is_at(@source, prefix, @start) }
+pub spec fn Record.is_real(self, layout: Layout) -> Bool { @is_at(@source, layout, @start) }
 
-pub spec fn Record.bytes(self, prefix: Prefix) -> [u8] { record_from(@source, prefix, @start) }
+pub spec fn Record.bytes(self, layout: Layout) -> [u8] { record_from(@source, layout, @start) }
 
-pub spec fn Record.rank(self, order: Order, prefix: Prefix) -> Int { order.rank(@bytes(prefix)) }
+pub spec fn Record.rank(self, order: Order, layout: Layout) -> Int { order.rank(@bytes(layout)) }
 
 // Whether the order allows every answer that `before` gives.
 pub spec fn agrees<E>(
   before: fn(Record, Record) -> Bool fails E,
   order: Order,
-  prefix: Prefix,
+  layout: Layout,
 ) -> Bool {
   opaque
 
   every a: Record {
     every b: Record {
-      if a.is_real(prefix) and b.is_real(prefix) and before(a, b) returns answer {
-        order.allows(a.bytes(prefix), b.bytes(prefix), answer)
+      if a.is_real(layout) and b.is_real(layout) and before(a, b) returns answer {
+        order.allows(a.bytes(layout), b.bytes(layout), answer)
       }
     }
   }
@@ -153,11 +174,11 @@ pub inline fn goes_before<E>(
   format: any Format,
   before: fn(Record, Record) -> Bool fails E,
 ) -> Bool fails E {
-  spec prefix = format.prefix()
-  proved require a.is_real(prefix), b.is_real(prefix)
+  spec layout = format.layout()
+  proved require a.is_real(layout), b.is_real(layout)
   claim if succeeds {
     every order: Order {
-      if agrees(before, order, prefix) { order.allows(a.bytes(prefix), b.bytes(prefix), result) }
+      if agrees(before, order, layout) { order.allows(a.bytes(layout), b.bytes(layout), result) }
     }
   }
 
@@ -170,23 +191,25 @@ pub const short_size = 128
 // Returns the record that begins `window`, unless it's longer than that.
 pub inline fn short_record_at(window: [u8], format: any Format) -> Record? {
   require window.size == short_size
-  claim if result is some(record) { record.is_at(window, format.prefix(), 0) }
+  claim if result is some(record) { record.is_at(window, format.layout(), 0) }
 
-  (body, length) = format.read_short(window)
-  if body + length <= short_size { Record { source: window, start: 0, body, length } } else { none }
+  extent = format.read_short(window)
+  if extent.end() > short_size { return none }
+  Extent { body, length, trailer_size, padding } = extent
+  Record { source: window, start: 0, body, length, trailer_size, padding }
 }
 
 // Finds the record that holds the byte at `target`, by walking from the one that begins at `start`.
 pub fn record_around(buffer: [u8], format: any Format, start: Size, target: Int) -> Record {
-  spec prefix = format.prefix()
+  spec layout = format.layout()
   require start <= target < buffer.size
-  proved require is_whole(buffer, prefix), is_boundary(buffer, prefix, start)
-  claim result.is_at(buffer, prefix, result.start), is_boundary(buffer, prefix, result.start)
+  proved require is_whole(buffer, layout), is_boundary(buffer, layout, start)
+  claim result.is_at(buffer, layout, result.start), is_boundary(buffer, layout, result.start)
   claim start <= result.start <= target < result.end()
 
   var record = record_at(buffer, format, start)
   while record.end() <= target {
-    invariant record.is_at(buffer, prefix, record.start), is_boundary(buffer, prefix, record.start)
+    invariant record.is_at(buffer, layout, record.start), is_boundary(buffer, layout, record.start)
     decreases buffer.size - record.start
 
     buffer.prefetch(record.end() + prefetch_distance)
@@ -210,24 +233,24 @@ pub inline fn end_of_low<E>(
   are_ties_low: Bool,
   before: fn(Record, Record) -> Bool fails E,
 ) -> Size fails E {
-  spec prefix = format.prefix()
-  proved require start <= end, is_boundary(bytes, prefix, start), is_boundary(bytes, prefix, end)
-  proved require pivot.is_real(prefix)
+  spec layout = format.layout()
+  proved require start <= end, is_boundary(bytes, layout, start), is_boundary(bytes, layout, end)
+  proved require pivot.is_real(layout)
   claim if succeeds {
-    start <= result <= end and is_boundary(bytes, prefix, result)
+    start <= result <= end and is_boundary(bytes, layout, result)
   }
 
   claim if succeeds {
     every order: Order {
-      if agrees(before, order, prefix) and pivot.rank(order, prefix) >= 0 {
+      if agrees(before, order, layout) and pivot.rank(order, layout) >= 0 {
         is_cut_below(
           order,
           bytes,
-          prefix,
+          layout,
           start,
           result,
           end,
-          pivot.rank(order, prefix) + Int(are_ties_low),
+          pivot.rank(order, layout) + Int(are_ties_low),
         )
       }
     }
@@ -235,13 +258,13 @@ pub inline fn end_of_low<E>(
 
   var at = start
   while at < end {
-    invariant start <= at <= end, is_boundary(bytes, prefix, at)
+    invariant start <= at <= end, is_boundary(bytes, layout, at)
     invariant every order: Order {
-      if agrees(before, order, prefix)
-          and pivot.rank(order, prefix) >= 0
-          and order.is_sorted(between(bytes, prefix, start, end)) {
-        order.highest(between(bytes, prefix, start, at))
-          < pivot.rank(order, prefix) + Int(are_ties_low)
+      if agrees(before, order, layout)
+          and pivot.rank(order, layout) >= 0
+          and order.is_sorted(between(bytes, layout, start, end)) {
+        order.highest(between(bytes, layout, start, at))
+          < pivot.rank(order, layout) + Int(are_ties_low)
       }
     }
 
@@ -249,7 +272,7 @@ pub inline fn end_of_low<E>(
 
     bytes.prefetch(at + search_prefetch_distance)
     record = record_at(bytes, format, at)
-    proof ordering.record_in_run(bytes, prefix, start, at, end)
+    proof ordering.record_in_run(bytes, layout, start, at, end)
     is_low = if are_ties_low {
       not goes_before(pivot, record, format, before)
     } else {

@@ -10,7 +10,7 @@ pub module
 import ./byte_order { is_payload_less }
 import ./counting { add_moves, changed_count }
 import ./framing { is_first_problem, is_packed }
-import ./layouts
+import ./layouts { plain }
 import ./packing { has_same_records }
 import ./sorting
 import ./stability { has_lower_key, has_same_ties, is_consistent, is_in_order }
@@ -25,14 +25,16 @@ pub type Malformed = framing.Malformed
 
 // Sorts by whole payloads, a byte at a time. A payload goes before any longer one that it begins.
 pub inline fn sort(edit buffer: [u8], prefix: Prefix, edit scratch: [u8]) -> Int fails Malformed {
-  claim fails == (not is_packed(old buffer, prefix, 0))
+  spec layout = plain(prefix)
+
+  claim fails == (not is_packed(old buffer, layout, 0))
   claim if fails { buffer == old buffer }
-  claim if fails problem { is_first_problem(problem, old buffer, prefix) }
-  claim if is_packed(old buffer, prefix, 0) { has_same_records(buffer, old buffer, prefix) }
+  claim if fails problem { is_first_problem(problem, old buffer, layout) }
+  claim if is_packed(old buffer, layout, 0) { has_same_records(buffer, old buffer, layout) }
   claim if succeeds {
-    is_in_order(buffer, prefix, (a, b) => a.less(b))
-      and has_same_ties(buffer, old buffer, prefix, (a, b) => a.less(b))
-      and (result == 0) == is_in_order(old buffer, prefix, (a, b) => a.less(b))
+    is_in_order(buffer, layout, (a, b) => a.less(b))
+      and has_same_ties(buffer, old buffer, layout, (a, b) => a.less(b))
+      and (result == 0) == is_in_order(old buffer, layout, (a, b) => a.less(b))
   }
 
   claim if succeeds { changed_count(buffer, old buffer) <= result }
@@ -40,12 +42,12 @@ pub inline fn sort(edit buffer: [u8], prefix: Prefix, edit scratch: [u8]) -> Int
   claim never panics except [add_moves, "deep recursion"]
   claim never allocates
 
-  framing.validate(buffer, prefix)
-  proof packing.packed_is_whole(buffer, prefix, 0)
+  framing.validate(buffer, plain(prefix))
+  proof packing.packed_is_whole(buffer, layout, 0)
   prove buffer[0..] == buffer
-  proof stability.answers_are_allowed(buffer, prefix, (a, b) => a.less(b))
+  proof stability.answers_are_allowed(buffer, layout, (a, b) => a.less(b))
   moved = sorting.sort_records(edit buffer, prefix, edit scratch, (a, b) => is_payload_less(a, b))
-  proof stability.sorted_by_ranks(buffer, old buffer, prefix, (a, b) => a.less(b))
+  proof stability.sorted_by_ranks(buffer, old buffer, layout, (a, b) => a.less(b))
   moved
 }
 
@@ -57,13 +59,15 @@ pub inline fn sort_by<K: Ordered + Copy, E>(
   edit scratch: [u8],
   key: fn([u8]) -> K fails E,
 ) -> Int fails Malformed | E {
-  claim if not is_packed(old buffer, prefix, 0) { fails Malformed and buffer == old buffer }
-  claim if fails Malformed(problem) { is_first_problem(problem, old buffer, prefix) }
-  claim if is_packed(old buffer, prefix, 0) { has_same_records(buffer, old buffer, prefix) }
-  claim if succeeds and is_consistent(old buffer, prefix, (a, b) => has_lower_key(a, b, key)) {
-    is_in_order(buffer, prefix, (a, b) => has_lower_key(a, b, key))
-      and has_same_ties(buffer, old buffer, prefix, (a, b) => has_lower_key(a, b, key))
-      and (result == 0) == is_in_order(old buffer, prefix, (a, b) => has_lower_key(a, b, key))
+  spec layout = plain(prefix)
+
+  claim if not is_packed(old buffer, layout, 0) { fails Malformed and buffer == old buffer }
+  claim if fails Malformed(problem) { is_first_problem(problem, old buffer, layout) }
+  claim if is_packed(old buffer, layout, 0) { has_same_records(buffer, old buffer, layout) }
+  claim if succeeds and is_consistent(old buffer, layout, (a, b) => has_lower_key(a, b, key)) {
+    is_in_order(buffer, layout, (a, b) => has_lower_key(a, b, key))
+      and has_same_ties(buffer, old buffer, layout, (a, b) => has_lower_key(a, b, key))
+      and (result == 0) == is_in_order(old buffer, layout, (a, b) => has_lower_key(a, b, key))
   }
 
   claim if succeeds { changed_count(buffer, old buffer) <= result }
@@ -88,27 +92,29 @@ pub inline fn sort_with<E>(
   edit scratch: [u8],
   before: fn([u8], [u8]) -> Bool fails E,
 ) -> Int fails Malformed | E {
-  claim if not is_packed(old buffer, prefix, 0) { fails Malformed and buffer == old buffer }
-  claim if fails Malformed(problem) { is_first_problem(problem, old buffer, prefix) }
-  claim if is_packed(old buffer, prefix, 0) { has_same_records(buffer, old buffer, prefix) }
-  claim if succeeds and is_consistent(old buffer, prefix, before) {
-    is_in_order(buffer, prefix, before)
-      and has_same_ties(buffer, old buffer, prefix, before)
-      and (result == 0) == is_in_order(old buffer, prefix, before)
+  spec layout = plain(prefix)
+
+  claim if not is_packed(old buffer, layout, 0) { fails Malformed and buffer == old buffer }
+  claim if fails Malformed(problem) { is_first_problem(problem, old buffer, layout) }
+  claim if is_packed(old buffer, layout, 0) { has_same_records(buffer, old buffer, layout) }
+  claim if succeeds and is_consistent(old buffer, layout, before) {
+    is_in_order(buffer, layout, before)
+      and has_same_ties(buffer, old buffer, layout, before)
+      and (result == 0) == is_in_order(old buffer, layout, before)
   }
 
   claim if succeeds { changed_count(buffer, old buffer) <= result }
   claim terminates
 
-  framing.validate(buffer, prefix)
-  proof packing.packed_is_whole(buffer, prefix, 0)
-  proof stability.answers_are_allowed(buffer, prefix, before)
+  framing.validate(buffer, plain(prefix))
+  proof packing.packed_is_whole(buffer, layout, 0)
+  proof stability.answers_are_allowed(buffer, layout, before)
   moved = sorting.sort_records(
     edit buffer,
     prefix,
     edit scratch,
     (a, b) => before(a.payload(), b.payload()),
   )
-  proof stability.sorted_by_ranks(buffer, old buffer, prefix, before)
+  proof stability.sorted_by_ranks(buffer, old buffer, layout, before)
   moved
 }

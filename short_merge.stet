@@ -5,13 +5,13 @@
 // before any return, so a comparison that fails loses nothing.
 
 import ./counting { add_moves, changed_count }
-import ./layouts { Prefix }
+import ./layouts { Layout }
 import ./marks {
   Marker, are_in_place, are_marks_of, mark_at, mark_count, mark_size, offsets, same_offsets,
 }
 import ./ordering { between, is_cut_below, is_sorted_from }
 import ./packing {
-  exchanged, first_size, has_same_records, is_boundary, is_rearranged, is_whole, prefix_size,
+  exchanged, first_size, has_same_records, is_boundary, is_rearranged, is_whole, length_end,
   record_end, record_from,
 }
 import ./ranking { Order }
@@ -26,25 +26,25 @@ part proofs/short_merge, proofs/merge_order, proofs/fill_order
 pub data Runs { start: Size, middle: Size, end: Size }
 
 // Whether the buffer is whole records, and each run begins and ends between two of them.
-pub spec fn Runs.are_in(self, bytes: [u8], prefix: Prefix) -> Bool {
-  is_whole(bytes, prefix)
+pub spec fn Runs.are_in(self, bytes: [u8], layout: Layout) -> Bool {
+  is_whole(bytes, layout)
     and @start <= @middle <= @end
-    and is_boundary(bytes, prefix, @start)
-    and is_boundary(bytes, prefix, @middle)
-    and is_boundary(bytes, prefix, @end)
+    and is_boundary(bytes, layout, @start)
+    and is_boundary(bytes, layout, @middle)
+    and is_boundary(bytes, layout, @end)
 }
 
 // Whether these runs are what's left of `was`, once the records before them have been merged.
-spec fn Runs.remain_of(self, bytes: [u8], was: Runs, old_bytes: [u8], prefix: Prefix) -> Bool {
-  @are_in(bytes, prefix)
+spec fn Runs.remain_of(self, bytes: [u8], was: Runs, old_bytes: [u8], layout: Layout) -> Bool {
+  @are_in(bytes, layout)
     and was.start <= @start < @end == was.end
     and was.middle <= @middle
-    and is_rearranged(bytes, old_bytes, prefix, was.start, @middle)
+    and is_rearranged(bytes, old_bytes, layout, was.start, @middle)
 }
 
-pub spec fn Runs.are_sorted(self, order: Order, bytes: [u8], prefix: Prefix) -> Bool {
-  order.is_sorted(between(bytes, prefix, @start, @middle))
-    and order.is_sorted(between(bytes, prefix, @middle, @end))
+pub spec fn Runs.are_sorted(self, order: Order, bytes: [u8], layout: Layout) -> Bool {
+  order.is_sorted(between(bytes, layout, @start, @middle))
+    and order.is_sorted(between(bytes, layout, @middle, @end))
 }
 
 // How far a merge has come. `held` is the next record in the scratch area, `next` is the next one
@@ -60,28 +60,28 @@ pub fn merge_through_scratch<E>(
   edit scratch: [u8],
   before: fn(Record, Record) -> Bool fails E,
 ) -> Int fails E {
-  spec prefix = format.prefix()
-  proved require runs.are_in(bytes, prefix),
-    are_marks_of(all_marks, bytes, prefix, runs.start, runs.end)
-  claim has_same_records(bytes, old bytes, prefix)
+  spec layout = format.layout()
+  proved require runs.are_in(bytes, layout),
+    are_marks_of(all_marks, bytes, layout, runs.start, runs.end)
+  claim has_same_records(bytes, old bytes, layout)
   claim if succeeds { changed_count(bytes, old bytes) <= result }
   claim if succeeds {
-    is_rearranged(bytes, old bytes, prefix, runs.start, runs.end)
+    is_rearranged(bytes, old bytes, layout, runs.start, runs.end)
   }
 
-  claim if succeeds { are_marks_of(all_marks, bytes, prefix, runs.start, runs.end) }
+  claim if succeeds { are_marks_of(all_marks, bytes, layout, runs.start, runs.end) }
   claim if succeeds {
     every order: Order {
-      if agrees(before, order, prefix) and runs.are_sorted(order, old bytes, prefix) {
-        is_sorted_from(order, bytes, old bytes, prefix, runs.start, runs.end)
+      if agrees(before, order, layout) and runs.are_sorted(order, old bytes, layout) {
+        is_sorted_from(order, bytes, old bytes, layout, runs.start, runs.end)
       }
     }
   }
 
   var rest = runs, moved = 0
-  proof merge_begun(bytes, runs, prefix)
+  proof merge_begun(bytes, runs, layout)
   if not (rest.start < rest.middle < rest.end) {
-    proof merge_ended(bytes, rest, bytes, runs, prefix)
+    proof merge_ended(bytes, rest, bytes, runs, layout)
     return 0
   }
 
@@ -89,20 +89,20 @@ pub fn merge_through_scratch<E>(
   var passed = 0
   while passed < mark_count(all_marks) and mark_at(all_marks, passed) < rest.middle {
     invariant 0 <= passed <= offsets(all_marks).size
-    invariant rest.are_in(bytes, prefix),
+    invariant rest.are_in(bytes, layout),
       runs.start <= rest.start,
       rest.middle == runs.middle,
       rest.end == runs.end
     invariant every i in 0..passed { offsets(all_marks)[i] < rest.start }
     invariant every order: Order {
-      if agrees(before, order, prefix) and runs.are_sorted(order, old bytes, prefix) {
-        rest.are_left_of(order, bytes, runs, old bytes, prefix)
+      if agrees(before, order, layout) and runs.are_sorted(order, old bytes, layout) {
+        rest.are_left_of(order, bytes, runs, old bytes, layout)
       }
     }
 
     marked = record_at(bytes, format, mark_at(all_marks, passed))
     if goes_before(record_at(bytes, format, rest.middle), marked, format, before) { break }
-    proof left_passed(bytes, runs, marked.start, bytes, runs, prefix)
+    proof left_passed(bytes, runs, marked.start, bytes, runs, layout)
     rest.start = marked.end()
     passed += 1
   }
@@ -112,13 +112,13 @@ pub fn merge_through_scratch<E>(
   var marker = Marker(marks, rest.start, rest.end)
   spec (first, first_marker, first_marks) = (rest, marker, marks)
   while rest.start < rest.middle < rest.end {
-    invariant rest.remain_of(bytes, first, old bytes, prefix)
+    invariant rest.remain_of(bytes, first, old bytes, layout)
     invariant marker.has_set(marks, first_marker, first_marks, first.start, rest.start)
-    invariant marker.has_set_boundaries(marks, first_marker, bytes, prefix)
+    invariant marker.has_set_boundaries(marks, first_marker, bytes, layout)
     invariant changed_count(bytes, old bytes) <= moved
     invariant every order: Order {
-      if agrees(before, order, prefix) and runs.are_sorted(order, old bytes, prefix) {
-        rest.are_left_of(order, bytes, runs, old bytes, prefix)
+      if agrees(before, order, layout) and runs.are_sorted(order, old bytes, layout) {
+        rest.are_left_of(order, bytes, runs, old bytes, layout)
       }
     }
 
@@ -129,7 +129,7 @@ pub fn merge_through_scratch<E>(
     head = record_at(bytes, format, rest.middle)
     waiting = record_at(bytes, format, rest.start)
     if not goes_before(head, waiting, format, before) {
-      proof left_passed(bytes, rest, rest.start, old bytes, runs, prefix)
+      proof left_passed(bytes, rest, rest.start, old bytes, runs, layout)
       rest.start = waiting.end()
     } else if rest.middle - rest.start <= scratch.size {
       more = merge_holding_left(
@@ -142,7 +142,7 @@ pub fn merge_through_scratch<E>(
         before,
       )
       add_moves(edit moved, more)
-      proof merge_went_on(bytes, rest, was, was_rest, old bytes, runs, prefix)
+      proof merge_went_on(bytes, rest, was, was_rest, old bytes, runs, layout)
     } else if head.size() + short_size <= scratch.size
         and 2 * waiting.size() <= rest.middle - rest.start {
       more = merge_holding_right(
@@ -155,29 +155,29 @@ pub fn merge_through_scratch<E>(
         before,
       )
       add_moves(edit moved, more)
-      proof merge_went_on(bytes, rest, was, was_rest, old bytes, runs, prefix)
+      proof merge_went_on(bytes, rest, was, was_rest, old bytes, runs, layout)
     } else {
       // Either `head` can't be held, or `waiting` is too large to slide again for each batch.
       end = end_of_low(bytes, format, head.end(), rest.end, waiting, are_ties_low: false, before)
       more = rotate(edit bytes[rest.start..end], rest.middle - rest.start, edit scratch)
       add_moves(edit moved, more)
-      proof packing.rotation_keeps_records(bytes, was, prefix, rest.start, rest.middle, end)
+      proof packing.rotation_keeps_records(bytes, was, layout, rest.start, rest.middle, end)
       proof counting.changed_only(bytes, was, was, rest.start, end)
-      proof right_crossed(bytes, was, rest, end, old bytes, runs, prefix)
+      proof right_crossed(bytes, was, rest, end, old bytes, runs, layout)
       rest = Runs { start: rest.start + (end - rest.middle), middle: end, end: rest.end }
     }
 
     proof counting.changes_add_up(bytes, was, old bytes)
   }
 
-  proof merge_ended(bytes, rest, old bytes, runs, prefix)
+  proof merge_ended(bytes, rest, old bytes, runs, layout)
   if rest.start == rest.middle {
     marker.finish_unmoved(edit marks, rest.start)
   } else {
     marker.finish_moved(edit marks, rest.start, bytes, format)
   }
 
-  prove are_marks_of(marks, bytes, prefix, first.start, runs.end)
+  prove are_marks_of(marks, bytes, layout, first.start, runs.end)
   proof same_offsets(all_marks, 0, old all_marks, 0, passed)
   proof same_offsets(all_marks, passed, marks, 0, offsets(marks).size)
   moved
@@ -193,26 +193,26 @@ fn merge_holding_left<E>(
   edit scratch: [u8],
   before: fn(Record, Record) -> Bool fails E,
 ) -> Int fails E {
-  spec prefix = format.prefix()
-  proved require runs.are_in(bytes, prefix)
+  spec layout = format.layout()
+  proved require runs.are_in(bytes, layout)
   proved require marker.fits(marks), marker.end == runs.end
   require runs.start < runs.middle < runs.end <= bytes.size,
     runs.middle - runs.start <= scratch.size
-  claim has_same_records(bytes, old bytes, prefix)
+  claim has_same_records(bytes, old bytes, layout)
   claim if succeeds { changed_count(bytes, old bytes) <= result }
   claim if succeeds {
-    runs.remain_of(bytes, old runs, old bytes, prefix) and runs.start > old runs.start
+    runs.remain_of(bytes, old runs, old bytes, layout) and runs.start > old runs.start
   }
 
   claim if succeeds {
     marker.has_set(marks, old marker, old marks, old runs.start, runs.start)
   }
 
-  claim if succeeds { marker.has_set_boundaries(marks, old marker, bytes, prefix) }
+  claim if succeeds { marker.has_set_boundaries(marks, old marker, bytes, layout) }
   claim if succeeds {
     every order: Order {
-      if agrees(before, order, prefix) and (old runs).are_sorted(order, old bytes, prefix) {
-        runs.are_left_of(order, bytes, old runs, old bytes, prefix)
+      if agrees(before, order, layout) and (old runs).are_sorted(order, old bytes, layout) {
+        runs.are_left_of(order, bytes, old runs, old bytes, layout)
       }
     }
   }
@@ -221,9 +221,9 @@ fn merge_holding_left<E>(
   scratch[..size].copy_from(bytes[runs.start..runs.middle])
   var at = Cursor { held: 0, next: runs.middle }
   spec held = scratch[..size]
-  spec fill = Fill { bytes, first: at, end: runs.end, held, stop: size, marker, marks, prefix }
+  spec fill = Fill { bytes, first: at, end: runs.end, held, stop: size, marker, marks, layout }
   proof left_is_held(fill, runs)
-  proof merge_begun(bytes, runs, prefix)
+  proof merge_begun(bytes, runs, layout)
   prove fill.first_view(:left) == bytes
   fill_gap(
     edit bytes,
@@ -267,33 +267,33 @@ fn merge_holding_right<E>(
   edit scratch: [u8],
   before: fn(Record, Record) -> Bool fails E,
 ) -> Int fails E {
-  spec prefix = format.prefix()
-  proved require runs.are_in(bytes, prefix)
+  spec layout = format.layout()
+  proved require runs.are_in(bytes, layout)
   proved require marker.fits(marks), marker.end == runs.end
   require runs.start < runs.middle < runs.end <= bytes.size
-  proved require record_end(bytes, prefix, runs.middle) - runs.middle + short_size <= scratch.size
-  claim has_same_records(bytes, old bytes, prefix)
+  proved require record_end(bytes, layout, runs.middle) - runs.middle + short_size <= scratch.size
+  claim has_same_records(bytes, old bytes, layout)
   claim if succeeds { changed_count(bytes, old bytes) <= result }
   claim if succeeds {
-    runs.remain_of(bytes, old runs, old bytes, prefix) and runs.start > old runs.start
+    runs.remain_of(bytes, old runs, old bytes, layout) and runs.start > old runs.start
   }
 
   claim if succeeds {
     marker.has_set(marks, old marker, old marks, old runs.start, runs.start)
   }
 
-  claim if succeeds { marker.has_set_boundaries(marks, old marker, bytes, prefix) }
+  claim if succeeds { marker.has_set_boundaries(marks, old marker, bytes, layout) }
   claim if succeeds {
     every order: Order {
-      if agrees(before, order, prefix) and (old runs).are_sorted(order, old bytes, prefix) {
-        runs.are_left_of(order, bytes, old runs, old bytes, prefix)
+      if agrees(before, order, layout) and (old runs).are_sorted(order, old bytes, layout) {
+        runs.are_left_of(order, bytes, old runs, old bytes, layout)
       }
     }
   }
 
   var at = Cursor { held: 0, next: runs.start }, left_end = runs.middle, size = 0, moved = 0
   prove closed(bytes, scratch[..0], 0, at.next, left_end) == bytes
-  proof merge_begun(bytes, runs, prefix)
+  proof merge_begun(bytes, runs, layout)
   loop {
     spec whole = closed(bytes, scratch[..size], at.held, at.next, left_end)
     spec rest_size = size - at.held
@@ -301,20 +301,20 @@ fn merge_holding_right<E>(
     invariant 0 <= at.held <= size <= scratch.size, rest_size < scratch.size
     invariant runs.start + rest_size <= at.next < left_end < runs.end,
       runs.middle + rest_size <= left_end
-    invariant is_gap(bytes, scratch[..size], at.held, at.next, left_end, prefix)
-    invariant is_rearranged(whole, old bytes, prefix, runs.start, left_end - rest_size)
+    invariant is_gap(bytes, scratch[..size], at.held, at.next, left_end, layout)
+    invariant is_rearranged(whole, old bytes, layout, runs.start, left_end - rest_size)
     invariant at.next - rest_size > runs.start
       or (size == 0 and left_end == runs.middle and whole == old bytes)
     invariant marker.has_set(marks, old marker, old marks, runs.start, at.next - rest_size)
-    invariant marker.has_set_boundaries(marks, old marker, whole, prefix)
+    invariant marker.has_set_boundaries(marks, old marker, whole, layout)
     invariant moved >= left_end - runs.start or (moved == 0 and at.next == runs.start)
     invariant every order: Order {
-      if agrees(before, order, prefix) and runs.are_sorted(order, old bytes, prefix) {
+      if agrees(before, order, layout) and runs.are_sorted(order, old bytes, layout) {
         Runs {
           start: at.next - rest_size,
           middle: left_end - rest_size,
           end: runs.end,
-        }.are_left_of(order, whole, runs, old bytes, prefix)
+        }.are_left_of(order, whole, runs, old bytes, layout)
       }
     }
 
@@ -343,7 +343,7 @@ fn merge_holding_right<E>(
       stop,
       marker,
       marks,
-      prefix,
+      layout,
     }
 
     prove fill.can_start() by { unfold fill.can_start() }
@@ -407,7 +407,7 @@ simd fn fill_gap<E>(
   side: ProofOnly<Side>,
   is_held_first: fn(Record, Record) -> Bool fails E,
 ) fails E {
-  spec prefix = format.prefix()
+  spec layout = format.layout()
   spec fill = Fill {
     bytes: old bytes,
     first: old at,
@@ -416,7 +416,7 @@ simd fn fill_gap<E>(
     stop,
     marker: old marker,
     marks: old marks,
-    prefix,
+    layout,
   }
 
   require at.held <= held.size, held.size - at.held <= at.next <= end <= bytes.size
@@ -428,7 +428,7 @@ simd fn fill_gap<E>(
   claim if succeeds { fill.has_stopped(bytes, at.held, at.next) }
   claim if succeeds {
     every order: Order {
-      if picks_by(is_held_first, side, order, prefix) and fill.can_merge(order, side) {
+      if picks_by(is_held_first, side, order, layout) and fill.can_merge(order, side) {
         fill.has_merged(order, side, bytes, at.held, at.next)
       }
     }
@@ -440,7 +440,7 @@ simd fn fill_gap<E>(
     invariant fill.has_reached(bytes, at.held, at.next)
     invariant fill.is_marked(bytes, at.held, at.next, marker, marks)
     invariant every order: Order {
-      if picks_by(is_held_first, side, order, prefix) and fill.can_merge(order, side) {
+      if picks_by(is_held_first, side, order, layout) and fill.can_merge(order, side) {
         fill.has_merged(order, side, bytes, at.held, at.next)
       }
     }
@@ -458,7 +458,7 @@ simd fn fill_gap<E>(
 
       // The records that have been written so far are the start of the stable merge.
       invariant every order: Order {
-        if picks_by(is_held_first, side, order, prefix) and fill.can_merge(order, side) {
+        if picks_by(is_held_first, side, order, layout) and fill.can_merge(order, side) {
           fill.has_merged(order, side, bytes, from_held, next)
         }
       }
@@ -494,8 +494,7 @@ simd fn fill_gap<E>(
     }
 
     proof both_are_readable(fill, bytes, at.held, at.next)
-    (body, length) = format.read(held, at.held)
-    if body + length > held.size { return }
+    if format.read(held, at.held).end() > held.size { return }
     a = record_at(held, format, at.held)
     b = record_at(bytes, format, at.next)
     spec was = bytes
@@ -522,12 +521,12 @@ inline fn picks_held<E>(
   side: ProofOnly<Side>,
   is_held_first: fn(Record, Record) -> Bool fails E,
 ) -> Bool fails E {
-  spec prefix = format.prefix()
-  proved require held.is_real(prefix), next.is_real(prefix)
+  spec layout = format.layout()
+  proved require held.is_real(layout), next.is_real(layout)
   claim if succeeds {
     every order: Order {
-      if picks_by(is_held_first, side, order, prefix) {
-        may_pick(order, side, held.bytes(prefix), next.bytes(prefix), result)
+      if picks_by(is_held_first, side, order, layout) {
+        may_pick(order, side, held.bytes(layout), next.bytes(layout), result)
       }
     }
   }

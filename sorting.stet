@@ -3,7 +3,7 @@
 import ./counting { add_moves, changed_count }
 import ./depth { fewer_halvings, halvings }
 import ./framing { prefetch_distance }
-import ./layouts { Prefix }
+import ./layouts { Layout, Prefix, plain }
 import ./marks {
   Marker, are_in_place, mark_count, mark_size, offsets, only_part_changed, part_of, spread_marks,
 }
@@ -36,10 +36,10 @@ data Run { start: Size, end: Size, marks_start: Size, marker: Marker }
 fn Run.center(self) -> Int { @start + (@end - @start) / 2 }
 
 // Whether the run is between records, is only empty at the end, and has its marks in place.
-spec fn Run.is_in(self, bytes: [u8], marks: [u8], prefix: Prefix) -> Bool {
-  is_whole(bytes, prefix)
-    and is_boundary(bytes, prefix, @start)
-    and is_boundary(bytes, prefix, @end)
+spec fn Run.is_in(self, bytes: [u8], marks: [u8], layout: Layout) -> Bool {
+  is_whole(bytes, layout)
+    and is_boundary(bytes, layout, @start)
+    and is_boundary(bytes, layout, @end)
     and (@start < @end or @start == @end == bytes.size)
     and @marker.fits(marks)
     and @marker.end == bytes.size
@@ -49,7 +49,7 @@ spec fn Run.is_in(self, bytes: [u8], marks: [u8], prefix: Prefix) -> Bool {
       @marks_start / mark_size,
       @marker.index,
       bytes,
-      prefix,
+      layout,
       @start,
       @end,
     )
@@ -62,9 +62,9 @@ spec fn Run.follows(
   marks: [u8],
   was: Run,
   old_marks: [u8],
-  prefix: Prefix,
+  layout: Layout,
 ) -> Bool {
-  @is_in(bytes, marks, prefix)
+  @is_in(bytes, marks, layout)
     and was.start <= @start
     and marks.size == old_marks.size
     and are_in_place(
@@ -72,7 +72,7 @@ spec fn Run.follows(
       was.marks_start / mark_size,
       @marks_start / mark_size,
       bytes,
-      prefix,
+      layout,
       was.start,
       @start,
     )
@@ -80,8 +80,8 @@ spec fn Run.follows(
 }
 
 // Whether every record has a rank, and this run is sorted.
-spec fn Run.is_ready(self, order: Order, bytes: [u8], prefix: Prefix) -> Bool {
-  order.lowest(all_in(bytes, prefix)) >= 0 and order.is_sorted(between(bytes, prefix, @start, @end))
+spec fn Run.is_ready(self, order: Order, bytes: [u8], layout: Layout) -> Bool {
+  order.lowest(all_in(bytes, layout)) >= 0 and order.is_sorted(between(bytes, layout, @start, @end))
 }
 
 // Whether this run is sorted, as are the records from `was` up to it, and no tie has changed.
@@ -91,18 +91,18 @@ spec fn Run.follows_in_order(
   bytes: [u8],
   was: Run,
   old_bytes: [u8],
-  prefix: Prefix,
+  layout: Layout,
 ) -> Bool {
-  order.is_sorted(between(bytes, prefix, was.start, @start))
-    and order.is_sorted(between(bytes, prefix, @start, @end))
-    and order.keeps_ties(all_in(bytes, prefix), all_in(old_bytes, prefix))
+  order.is_sorted(between(bytes, layout, was.start, @start))
+    and order.is_sorted(between(bytes, layout, @start, @end))
+    and order.keeps_ties(all_in(bytes, layout), all_in(old_bytes, layout))
 }
 
 // Whether this is what a sort has to leave and return, if the order ranks every record.
-pub spec fn is_outcome(order: Order, now: [u8], moved: Int, was: [u8], prefix: Prefix) -> Bool {
-  order.lowest(all_in(was, prefix)) < 0
-    or (order.is_sort_of(all_in(now, prefix), all_in(was, prefix))
-      and (moved == 0 or not order.is_sorted(all_in(was, prefix))))
+pub spec fn is_outcome(order: Order, now: [u8], moved: Int, was: [u8], layout: Layout) -> Bool {
+  order.lowest(all_in(was, layout)) < 0
+    or (order.is_sort_of(all_in(now, layout), all_in(was, layout))
+      and (moved == 0 or not order.is_sorted(all_in(was, layout))))
 }
 
 // Sorts all the records, and returns how many bytes it copied. Since it's inlined, a caller whose
@@ -113,12 +113,13 @@ pub inline fn sort_records<E>(
   edit scratch: [u8],
   before: fn(Record, Record) -> Bool fails E,
 ) -> Int fails E {
-  proved require is_whole(buffer, prefix)
-  claim has_same_records(buffer, old buffer, prefix)
+  spec layout = plain(prefix)
+  proved require is_whole(buffer, layout)
+  claim has_same_records(buffer, old buffer, layout)
   claim if succeeds { changed_count(buffer, old buffer) <= result }
   claim if succeeds {
     every order: Order {
-      if agrees(before, order, prefix) { is_outcome(order, buffer, result, old buffer, prefix) }
+      if agrees(before, order, layout) { is_outcome(order, buffer, result, old buffer, layout) }
     }
   }
 
@@ -138,13 +139,13 @@ fn sort_in_format<E>(
   edit scratch: [u8],
   before: fn(Record, Record) -> Bool fails E,
 ) -> Int fails E {
-  spec prefix = format.prefix()
-  proved require is_whole(bytes, prefix)
-  claim has_same_records(bytes, old bytes, prefix)
+  spec layout = format.layout()
+  proved require is_whole(bytes, layout)
+  claim has_same_records(bytes, old bytes, layout)
   claim if succeeds { changed_count(bytes, old bytes) <= result }
   claim if succeeds {
     every order: Order {
-      if agrees(before, order, prefix) { is_outcome(order, bytes, result, old bytes, prefix) }
+      if agrees(before, order, layout) { is_outcome(order, bytes, result, old bytes, layout) }
     }
   }
 
@@ -166,13 +167,13 @@ fn sort_with_room<E>(
   edit scratch: [u8],
   before: fn(Record, Record) -> Bool fails E,
 ) -> Int fails E {
-  spec prefix = format.prefix()
-  proved require is_whole(bytes, prefix)
-  claim has_same_records(bytes, old bytes, prefix)
+  spec layout = format.layout()
+  proved require is_whole(bytes, layout)
+  claim has_same_records(bytes, old bytes, layout)
   claim if succeeds { changed_count(bytes, old bytes) <= result }
   claim if succeeds {
     every order: Order {
-      if agrees(before, order, prefix) { is_outcome(order, bytes, result, old bytes, prefix) }
+      if agrees(before, order, layout) { is_outcome(order, bytes, result, old bytes, layout) }
     }
   }
 
@@ -183,7 +184,7 @@ fn sort_with_room<E>(
   if run.end == bytes.size { return moved }
   spec was = bytes
   more = sort_span(edit bytes, edit run, 0, bytes.size, edit marks, format, edit scratch, before)
-  proof ordering.ties_in_two_steps(bytes, was, old bytes, prefix)
+  proof ordering.ties_in_two_steps(bytes, was, old bytes, layout)
   add_moves(edit moved, more)
   moved
 }
@@ -201,24 +202,24 @@ fn sort_span<E>(
   edit scratch: [u8],
   before: fn(Record, Record) -> Bool fails E,
 ) -> Int fails E {
-  spec prefix = format.prefix()
-  proved require run.is_in(bytes, marks, prefix), low <= run.center(), low <= high <= bytes.size
-  claim has_same_records(bytes, old bytes, prefix)
+  spec layout = format.layout()
+  proved require run.is_in(bytes, marks, layout), low <= run.center(), low <= high <= bytes.size
+  claim has_same_records(bytes, old bytes, layout)
   claim if succeeds { changed_count(bytes, old bytes) <= result }
   claim if succeeds {
-    is_rearranged(bytes, old bytes, prefix, old run.start, run.end)
+    is_rearranged(bytes, old bytes, layout, old run.start, run.end)
   }
 
   claim if succeeds {
-    run.follows(bytes, marks, old run, old marks, prefix)
+    run.follows(bytes, marks, old run, old marks, layout)
       and high <= run.center()
       and old run.end <= run.end
   }
 
   claim if succeeds {
     every order: Order {
-      if agrees(before, order, prefix) and (old run).is_ready(order, old bytes, prefix) {
-        run.follows_in_order(order, bytes, old run, old bytes, prefix)
+      if agrees(before, order, layout) and (old run).is_ready(order, old bytes, layout) {
+        run.follows_in_order(order, bytes, old run, old bytes, layout)
       }
     }
   }
@@ -252,9 +253,9 @@ fn sort_span<E>(
   proof only_part_changed(marks, unmerged_marks, marks_start, run.marks_start)
   proof counting.changes_add_up(unmerged, half_done, old bytes)
   proof counting.changes_add_up(bytes, unmerged, old bytes)
-  proof ordering.unmoved(unmerged, half_done, prefix, start, middle)
-  proof ordering.unmoved(bytes, unmerged, prefix, run.start, run.end)
-  proof ordering.part_was_sorted(bytes, unmerged, prefix, start, run.start)
+  proof ordering.unmoved(unmerged, half_done, layout, start, middle)
+  proof ordering.unmoved(bytes, unmerged, layout, run.start, run.end)
+  proof ordering.part_was_sorted(bytes, unmerged, layout, start, run.start)
   moved
 }
 
@@ -269,13 +270,13 @@ fn make_next_run<E>(
   edit scratch: [u8],
   before: fn(Record, Record) -> Bool fails E,
 ) -> Int fails E {
-  spec prefix = format.prefix()
-  proved require is_whole(bytes, prefix), is_boundary(bytes, prefix, run.end), run.start <= run.end
+  spec layout = format.layout()
+  proved require is_whole(bytes, layout), is_boundary(bytes, layout, run.end), run.start <= run.end
   proved require run.marker.fits(marks), run.marker.end == bytes.size
-  claim has_same_records(bytes, old bytes, prefix)
+  claim has_same_records(bytes, old bytes, layout)
   claim if succeeds { changed_count(bytes, old bytes) <= result }
   claim if succeeds {
-    is_rearranged(bytes, old bytes, prefix, run.start, run.end) and run.is_in(bytes, marks, prefix)
+    is_rearranged(bytes, old bytes, layout, run.start, run.end) and run.is_in(bytes, marks, layout)
   }
 
   claim if succeeds {
@@ -288,16 +289,16 @@ fn make_next_run<E>(
 
   claim if succeeds {
     every order: Order {
-      if agrees(before, order, prefix) and (old run).is_ready(order, old bytes, prefix) {
-        run.follows_in_order(order, bytes, old run, old bytes, prefix)
+      if agrees(before, order, layout) and (old run).is_ready(order, old bytes, layout) {
+        run.follows_in_order(order, bytes, old run, old bytes, layout)
       }
     }
   }
 
   claim if succeeds {
     every order: Order {
-      if agrees(before, order, prefix)
-          and order.is_sorted(between(old bytes, prefix, old run.end, bytes.size)) {
+      if agrees(before, order, layout)
+          and order.is_sorted(between(old bytes, layout, old run.end, bytes.size)) {
         result == 0 and run.end == bytes.size
       }
     }
@@ -321,8 +322,8 @@ fn make_next_run<E>(
     ) is some(size) {
       run.end = start + size
       proof counting.changed_only(bytes, old bytes, old bytes, start, run.end)
-      proof ordering.unmoved(bytes, old bytes, prefix, old run.start, start)
-      proof ordering.part_was_sorted(bytes, old bytes, prefix, start, run.end)
+      proof ordering.unmoved(bytes, old bytes, layout, old run.start, start)
+      proof ordering.part_was_sorted(bytes, old bytes, layout, start, run.end)
       return 2 * size
     }
   }
@@ -341,31 +342,31 @@ fn end_of_order<E>(
   format: any Format,
   before: fn(Record, Record) -> Bool fails E,
 ) -> Size fails E {
-  spec prefix = format.prefix()
-  proved require is_whole(bytes, prefix), is_boundary(bytes, prefix, start)
+  spec layout = format.layout()
+  proved require is_whole(bytes, layout), is_boundary(bytes, layout, start)
   proved require marker.fits(marks), marker.end == bytes.size
   claim if succeeds {
-    is_boundary(bytes, prefix, result) and (start < result or start == result == bytes.size)
+    is_boundary(bytes, layout, result) and (start < result or start == result == bytes.size)
   }
 
   claim if succeeds {
     marker.has_set(marks, old marker, old marks, start, result - 1)
   }
 
-  claim if succeeds { marker.has_set_boundaries(marks, old marker, bytes, prefix) }
+  claim if succeeds { marker.has_set_boundaries(marks, old marker, bytes, layout) }
 
   claim if succeeds {
     every order: Order {
-      if agrees(before, order, prefix) and order.lowest(all_in(bytes, prefix)) >= 0 {
-        order.is_sorted(between(bytes, prefix, start, result))
+      if agrees(before, order, layout) and order.lowest(all_in(bytes, layout)) >= 0 {
+        order.is_sorted(between(bytes, layout, start, result))
       }
     }
   }
 
   claim if succeeds {
     every order: Order {
-      if agrees(before, order, prefix)
-          and order.is_sorted(between(bytes, prefix, start, bytes.size)) {
+      if agrees(before, order, layout)
+          and order.is_sorted(between(bytes, layout, start, bytes.size)) {
         result == bytes.size
       }
     }
@@ -373,16 +374,16 @@ fn end_of_order<E>(
 
   if start == bytes.size { return start }
   var last = record_at(bytes, format, start)
-  proof ordering.run_begun(bytes, prefix, start)
+  proof ordering.run_begun(bytes, layout, start)
   loop {
-    invariant last.is_at(bytes, prefix, last.start),
+    invariant last.is_at(bytes, layout, last.start),
       start <= last.start,
-      is_boundary(bytes, prefix, last.start)
+      is_boundary(bytes, layout, last.start)
     invariant marker.has_set(marks, old marker, old marks, start, last.start)
-    invariant marker.has_set_boundaries(marks, old marker, bytes, prefix)
+    invariant marker.has_set_boundaries(marks, old marker, bytes, layout)
     invariant every order: Order {
-      if agrees(before, order, prefix) and order.lowest(all_in(bytes, prefix)) >= 0 {
-        order.is_sorted(between(bytes, prefix, start, last.end()))
+      if agrees(before, order, layout) and order.lowest(all_in(bytes, layout)) >= 0 {
+        order.is_sorted(between(bytes, layout, start, last.end()))
       }
     }
 
@@ -392,7 +393,7 @@ fn end_of_order<E>(
     if last.end() == bytes.size { break }
     bytes.prefetch(last.end() + prefetch_distance)
     next = record_at(bytes, format, last.end())
-    proof ordering.neighbors(bytes, prefix, start, last.start)
+    proof ordering.neighbors(bytes, layout, start, last.start)
     if goes_before(next, last, format, before) { break }
     last = next
   }

@@ -1,28 +1,29 @@
 // What it means for a buffer to be sorted by a caller's comparison. Only claims and proofs use
 // this.
 
-import ./layouts { Prefix }
+import ./layouts { Layout }
 import ./ordering { all_in, between }
-import ./packing { has_same_records, prefix_size, record_from, records_in }
+import ./packing { has_same_records, header_size, payload_size, record_from, records_in }
 import ./ranking { Order }
 import ./records { Record }
 
 part proofs/stability
 
-pub spec fn payload_of(record: [u8], prefix: Prefix) -> [u8] {
-  record[prefix_size(record, prefix)..]
+pub spec fn payload_of(record: [u8], layout: Layout) -> [u8] {
+  start = header_size(record, layout)
+  record.slice(start, start + payload_size(record, layout)) else []
 }
 
 // Whether `before` says that record a goes before record b. A failure or a panic counts as no.
 pub spec fn precedes<E>(
   a: [u8],
   b: [u8],
-  prefix: Prefix,
+  layout: Layout,
   before: fn([u8], [u8]) -> Bool fails E,
 ) -> Bool {
   // No buffer is larger than this.
   if max(a.size, b.size) > Size.max_items() { return false }
-  if before(payload_of(a, prefix), payload_of(b, prefix)) returns answer { return answer }
+  if before(payload_of(a, layout), payload_of(b, layout)) returns answer { return answer }
   false
 }
 
@@ -38,32 +39,32 @@ pub spec fn has_lower_key<K: Ordered, E>(a: [u8], b: [u8], key: fn([u8]) -> K fa
 // Whether `before` never contradicts itself on this buffer's records.
 pub spec fn is_consistent<E>(
   bytes: [u8],
-  prefix: Prefix,
+  layout: Layout,
   before: fn([u8], [u8]) -> Bool fails E,
 ) -> Bool {
-  is_strict_weak_order(records_in(bytes, prefix), (a, b) => precedes(a, b, prefix, before))
+  is_strict_weak_order(records_in(bytes, layout), (a, b) => precedes(a, b, layout, before))
 }
 
 // Whether no record goes before an earlier one.
 pub spec fn is_in_order<E>(
   bytes: [u8],
-  prefix: Prefix,
+  layout: Layout,
   before: fn([u8], [u8]) -> Bool fails E,
 ) -> Bool {
-  records_in(bytes, prefix).sorted((a, b) => precedes(a, b, prefix, before))
+  records_in(bytes, layout).sorted((a, b) => precedes(a, b, layout, before))
 }
 
 // Whether the records that tie with any one record are in the order that they had.
 pub spec fn has_same_ties<E>(
   now: [u8],
   was: [u8],
-  prefix: Prefix,
+  layout: Layout,
   before: fn([u8], [u8]) -> Bool fails E,
 ) -> Bool {
   are_ties_equal(
-    records_in(now, prefix),
-    records_in(was, prefix),
-    (a, b) => precedes(a, b, prefix, before),
+    records_in(now, layout),
+    records_in(was, layout),
+    (a, b) => precedes(a, b, layout, before),
   )
 }
 
@@ -75,16 +76,16 @@ spec fn are_ties_equal(now: [[u8]], was: [[u8]], before: fn([u8], [u8]) -> Bool)
 }
 
 // The condition in `sort_by`'s claim can be met, as it is by these two keys on any buffer.
-pub proof fn keys_are_consistent(bytes: [u8], prefix: Prefix) {
+pub proof fn keys_are_consistent(bytes: [u8], layout: Layout) {
   require bytes.size <= Size.max_items()
   claim is_consistent(
     bytes,
-    prefix,
+    layout,
     (a, b) => has_lower_key(a, b, payload => payload.first() else 0),
   )
   claim is_consistent(
     bytes,
-    prefix,
+    layout,
     (a, b) => has_lower_key(a, b, payload => payload.first_items(4)),
   )
 }

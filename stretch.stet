@@ -30,17 +30,17 @@ pub fn sort_stretch<E>(
   edit scratch: [u8],
   before: fn(Record, Record) -> Bool fails E,
 ) -> Size? fails E {
-  spec prefix = format.prefix()
-  proved require is_whole(buffer, prefix), is_boundary(buffer, prefix, start), 0 <= in_order
+  spec layout = format.layout()
+  proved require is_whole(buffer, layout), is_boundary(buffer, layout, start), 0 <= in_order
   proved require marker.fits(marks), marker.end == buffer.size
-  claim has_same_records(buffer, old buffer, prefix)
+  claim has_same_records(buffer, old buffer, layout)
   claim if succeeds {
     if result is some(size) {
       in_order < size
-        and is_boundary(buffer, prefix, start + size)
-        and is_rearranged(buffer, old buffer, prefix, start, start + size)
+        and is_boundary(buffer, layout, start + size)
+        and is_rearranged(buffer, old buffer, layout, start, start + size)
         and marker.has_set(marks, old marker, old marks, start, start + size - 1)
-        and marker.has_set_boundaries(marks, old marker, buffer, prefix)
+        and marker.has_set_boundaries(marks, old marker, buffer, layout)
     } else {
       buffer == old buffer and marks == old marks and identical(marker, old marker)
     }
@@ -48,14 +48,14 @@ pub fn sort_stretch<E>(
 
   claim if succeeds and result is some(size) {
     every order: Order {
-      if agrees(before, order, prefix)
-          and order.lowest(between(old buffer, prefix, start, start + size)) >= 0 {
-        is_sorted_from(order, buffer, old buffer, prefix, start, start + size)
+      if agrees(before, order, layout)
+          and order.lowest(between(old buffer, layout, start, start + size)) >= 0 {
+        is_sorted_from(order, buffer, old buffer, layout, start, start + size)
       }
     }
   }
 
-  proof packing.between(buffer, prefix, start, buffer.size)
+  proof packing.between(buffer, layout, start, buffer.size)
   edit bytes = buffer[start..]
   spec was = bytes
   limit = stretch_limit(scratch.size)
@@ -66,10 +66,10 @@ pub fn sort_stretch<E>(
     invariant 0 <= index_size,
       index_size % entry_size == 0,
       index_size + max(index_size, size) <= limit
-    invariant is_boundary(bytes, prefix, size), is_whole(bytes[..size], prefix)
-    invariant every entry in list { entry < packing.record_end(bytes, prefix, entry) <= size }
-    invariant indexed(list, bytes, prefix) == records_in(bytes[..size], prefix)
-    invariant list.sum(entry => record_from(bytes, prefix, entry).size) == size
+    invariant is_boundary(bytes, layout, size), is_whole(bytes[..size], layout)
+    invariant every entry in list { entry < packing.record_end(bytes, layout, entry) <= size }
+    invariant indexed(list, bytes, layout) == records_in(bytes[..size], layout)
+    invariant list.sum(entry => record_from(bytes, layout, entry).size) == size
     decreases bytes.size - size
 
     bytes.prefetch(size + prefetch_distance)
@@ -79,8 +79,8 @@ pub fn sort_stretch<E>(
     spec earlier = entries(scratch)[..index_size / entry_size]
     set_entry(edit scratch, index_size, u32(size))
     prove entries(scratch)[..next_index_size / entry_size] == earlier + [size]
-    proof packing.one_more(bytes[..size], bytes, prefix, size)
-    prove bytes[..end] == bytes[..size] + record_from(bytes, prefix, size)
+    proof packing.one_more(bytes[..size], bytes, layout, size)
+    prove bytes[..end] == bytes[..size] + record_from(bytes, layout, size)
     index_size = next_index_size
     size = end
   }
@@ -90,10 +90,10 @@ pub fn sort_stretch<E>(
   proof index_sort.part_of(scratch, 0, index_size)
   spec first_index = scratch[..index_size]
   spec unsorted = entries(first_index)
-  prove listed(first_index, bytes, prefix) == between(buffer, prefix, start, start + size) by {
+  prove listed(first_index, bytes, layout) == between(buffer, layout, start, start + size) by {
     prove buffer[start..start + size] == bytes[..size]
-    unfold listed(first_index, bytes, prefix)
-    unfold between(buffer, prefix, start, start + size)
+    unfold listed(first_index, bytes, layout)
+    unfold between(buffer, layout, start, start + size)
   }
 
   sort_index(
@@ -106,8 +106,8 @@ pub fn sort_stretch<E>(
 
   spec sorted_index = scratch[..index_size]
   spec sorted = entries(sorted_index)
-  proof permutation_sum(sorted, unsorted, entry => record_from(bytes, prefix, entry).size)
-  proof permutation_map(sorted, unsorted, entry => record_from(bytes, prefix, entry))
+  proof permutation_sum(sorted, unsorted, entry => record_from(bytes, layout, entry).size)
+  proof permutation_map(sorted, unsorted, entry => record_from(bytes, layout, entry))
   gather(
     bytes,
     format,
@@ -119,18 +119,18 @@ pub fn sort_stretch<E>(
   )
   spec gathered = scratch[index_size..][..size]
   bytes[..size].copy_from(scratch[index_size..][..size])
-  prove has_same_records(gathered, was[..size], prefix) by {
-    unfold has_same_records(gathered, was[..size], prefix)
+  prove has_same_records(gathered, was[..size], layout) by {
+    unfold has_same_records(gathered, was[..size], layout)
   }
 
   prove buffer[start..start + size] == gathered, (old buffer)[start..start + size] == was[..size]
-  prove between(buffer, prefix, start, start + size) == listed(sorted_index, was, prefix) by {
-    unfold listed(sorted_index, was, prefix)
-    unfold between(buffer, prefix, start, start + size)
+  prove between(buffer, layout, start, start + size) == listed(sorted_index, was, layout) by {
+    unfold listed(sorted_index, was, layout)
+    unfold between(buffer, layout, start, start + size)
   }
 
-  proof packing.replaced(buffer, old buffer, prefix, start, start + size)
-  proof packing.moved_boundaries(buffer, gathered, prefix, start, 0, size)
+  proof packing.replaced(buffer, old buffer, layout, start, start + size)
+  proof packing.moved_boundaries(buffer, gathered, layout, start, 0, size)
   size
 }
 
@@ -144,26 +144,26 @@ simd fn gather(
   edit marker: Marker,
   edit marks: [u8],
 ) {
-  spec prefix = format.prefix()
+  spec layout = format.layout()
   spec list = entries(index)
-  spec size = list.sum(entry => record_from(bytes, prefix, entry).size)
-  proved require is_index_of(index, bytes, prefix), 0 <= size <= to.size
+  spec size = list.sum(entry => record_from(bytes, layout, entry).size)
+  proved require is_index_of(index, bytes, layout), 0 <= size <= to.size
   proved require marker.fits(marks), start + size <= marker.end
-  claim is_whole(to[..size], prefix), records_in(to[..size], prefix) == indexed(list, bytes, prefix)
+  claim is_whole(to[..size], layout), records_in(to[..size], layout) == indexed(list, bytes, layout)
   claim marker.has_set(marks, old marker, old marks, start, start + size - 1)
   claim every i in old marker.index..marker.index {
-    is_boundary(to[..size], prefix, offsets(marks)[i] - start)
+    is_boundary(to[..size], layout, offsets(marks)[i] - start)
   }
 
   var filled = 0
   for done in 0..index.size / entry_size {
     invariant 0 <= filled <= size,
-      filled == list[..done].sum(entry => record_from(bytes, prefix, entry).size)
-    invariant is_whole(to[..filled], prefix),
-      records_in(to[..filled], prefix) == indexed(list[..done], bytes, prefix)
+      filled == list[..done].sum(entry => record_from(bytes, layout, entry).size)
+    invariant is_whole(to[..filled], layout),
+      records_in(to[..filled], layout) == indexed(list[..done], bytes, layout)
     invariant marker.has_set(marks, old marker, old marks, start, start + filled - 1)
     invariant every i in old marker.index..marker.index {
-      is_boundary(to[..filled], prefix, offsets(marks)[i] - start)
+      is_boundary(to[..filled], layout, offsets(marks)[i] - start)
     }
 
     record = record_at(bytes, format, entry_at(index, done * entry_size))
@@ -173,10 +173,10 @@ simd fn gather(
     spec was = to[..filled]
     copy_record(bytes[record.start..], edit to[filled..], record.size())
     filled += record.size()
-    prove to[..filled] == was + record_from(bytes, prefix, record.start),
+    prove to[..filled] == was + record_from(bytes, layout, record.start),
       list[..done + 1] == list[..done] + [list[done]]
-    proof packing.one_more(was, bytes, prefix, record.start)
-    proof packing.same_start(to[..filled], was, prefix, was.size)
+    proof packing.one_more(was, bytes, layout, record.start)
+    proof packing.same_start(to[..filled], was, layout, was.size)
   }
 
   prove list[..list.size] == list

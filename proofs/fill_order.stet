@@ -16,14 +16,14 @@ spec fn picks_by<E>(
   is_held_first: fn(Record, Record) -> Bool fails E,
   side: Side,
   order: Order,
-  prefix: Prefix,
+  layout: Layout,
 ) -> Bool {
   opaque
 
   every a: Record {
     every b: Record {
-      if a.is_real(prefix) and b.is_real(prefix) and is_held_first(a, b) returns answer {
-        may_pick(order, side, a.bytes(prefix), b.bytes(prefix), answer)
+      if a.is_real(layout) and b.is_real(layout) and is_held_first(a, b) returns answer {
+        may_pick(order, side, a.bytes(layout), b.bytes(layout), answer)
       }
     }
   }
@@ -51,8 +51,8 @@ spec fn Fill.runs(self, side: Side) -> Runs { @rest(side, @first.held, @first.ne
 spec fn Fill.can_merge(self, order: Order, side: Side) -> Bool {
   opaque
 
-  @runs(side).are_in(@first_view(side), @prefix)
-    and @runs(side).are_sorted(order, @first_view(side), @prefix)
+  @runs(side).are_in(@first_view(side), @layout)
+    and @runs(side).are_sorted(order, @first_view(side), @layout)
 }
 
 // Whether the records that have been taken are the start of the merge.
@@ -60,14 +60,14 @@ spec fn Fill.has_merged(self, order: Order, side: Side, bytes: [u8], from: Int, 
   opaque
 
   @rest(side, from, next)
-    .are_left_of(order, @view(side, bytes, from, next), @runs(side), @first_view(side), @prefix)
+    .are_left_of(order, @view(side, bytes, from, next), @runs(side), @first_view(side), @layout)
 }
 
 // Both of the records that are compared are in the view, each at the start of its run.
 proof fn heads_in_view(fill: Fill, side: Side, bytes: [u8], from: Int, next: Int) {
-  spec (view, rest, prefix) =
-    (fill.view(side, bytes, from, next), fill.rest(side, from, next), fill.prefix)
-  spec (held_end, next_end) = (record_end(fill.held, prefix, from), record_end(bytes, prefix, next))
+  spec (view, rest, layout) =
+    (fill.view(side, bytes, from, next), fill.rest(side, from, next), fill.layout)
+  spec (held_end, next_end) = (record_end(fill.held, layout, from), record_end(bytes, layout, next))
   spec held_at = if side is :left { rest.start } else { rest.middle }
   spec next_at = if side is :left { rest.middle } else { rest.start }
 
@@ -76,13 +76,13 @@ proof fn heads_in_view(fill: Fill, side: Side, bytes: [u8], from: Int, next: Int
     next < next_end <= fill.end
 
   claim fill.end <= fill.marker.end
-  claim record_from(view, prefix, held_at) == record_from(fill.held, prefix, from)
-  claim record_from(view, prefix, next_at) == record_from(bytes, prefix, next)
-  claim record_end(view, prefix, held_at) == held_at + (held_end - from)
-  claim record_end(view, prefix, next_at) == next_at + (next_end - next)
+  claim record_from(view, layout, held_at) == record_from(fill.held, layout, from)
+  claim record_from(view, layout, next_at) == record_from(bytes, layout, next)
+  claim record_end(view, layout, held_at) == held_at + (held_end - from)
+  claim record_end(view, layout, next_at) == next_at + (next_end - next)
 
-  packing.same_record(fill.held, from, view, held_at, prefix)
-  packing.same_record(bytes, next, view, next_at, prefix)
+  packing.same_record(fill.held, from, view, held_at, layout)
+  packing.same_record(bytes, next, view, next_at, layout)
 }
 
 // Taking the first record of either run.
@@ -95,15 +95,15 @@ proof fn took_first(
   is_right: Bool,
   was: [u8],
   runs: Runs,
-  prefix: Prefix,
+  layout: Layout,
 ) {
-  spec end = record_end(bytes, prefix, if is_right { rest.middle } else { rest.start })
+  spec end = record_end(bytes, layout, if is_right { rest.middle } else { rest.start })
 
-  require rest.are_left_of(order, bytes, runs, was, prefix),
+  require rest.are_left_of(order, bytes, runs, was, layout),
     0 <= rest.start < rest.middle < rest.end
   require order.allows(
-    record_from(bytes, prefix, rest.middle),
-    record_from(bytes, prefix, rest.start),
+    record_from(bytes, layout, rest.middle),
+    record_from(bytes, layout, rest.start),
     is_right,
   )
   require later.end == rest.end
@@ -116,22 +116,22 @@ proof fn took_first(
     now == bytes and later.start == end and later.middle == rest.middle
   }
 
-  claim later.are_left_of(order, now, runs, was, prefix)
+  claim later.are_left_of(order, now, runs, was, layout)
 
   if is_right {
-    right_crossed(now, bytes, rest, end, was, runs, prefix)
+    right_crossed(now, bytes, rest, end, was, runs, layout)
   } else {
-    left_passed(bytes, rest, rest.start, was, runs, prefix)
+    left_passed(bytes, rest, rest.start, was, runs, layout)
   }
 }
 
 // Copying the next held record to the gap's start.
 proof fn picked_held(fill: Fill, side: Side, now: [u8], was: [u8], from: Int, next: Int) {
-  spec (to, after, prefix) =
-    (fill.to(from, next), record_end(fill.held, fill.prefix, from), fill.prefix)
+  spec (to, after, layout) =
+    (fill.to(from, next), record_end(fill.held, fill.layout, from), fill.layout)
 
   require fill.has_reached(was, from, next), now.size == was.size
-  require from < after <= fill.held.size, next < record_end(was, prefix, next) <= fill.end
+  require from < after <= fill.held.size, next < record_end(was, layout, next) <= fill.end
   require now[..to] == was[..to],
     now[to..to + (after - from)] == fill.held[from..after],
     now[next..] == was[next..]
@@ -141,8 +141,8 @@ proof fn picked_held(fill: Fill, side: Side, now: [u8], was: [u8], from: Int, ne
         and may_pick(
           order,
           side,
-          record_from(fill.held, prefix, from),
-          record_from(was, prefix, next),
+          record_from(fill.held, layout, from),
+          record_from(was, layout, next),
           true,
         ) {
       fill.has_merged(order, side, now, after, next)
@@ -160,17 +160,17 @@ proof fn picked_held(fill: Fill, side: Side, now: [u8], was: [u8], from: Int, ne
       side is :right,
       fill.first_view(side),
       fill.runs(side),
-      prefix,
+      layout,
     )
   }
 }
 
 // Copying the next record in the buffer there.
 proof fn picked_next(fill: Fill, side: Side, now: [u8], was: [u8], from: Int, next: Int) {
-  spec (to, after, prefix) = (fill.to(from, next), record_end(was, fill.prefix, next), fill.prefix)
+  spec (to, after, layout) = (fill.to(from, next), record_end(was, fill.layout, next), fill.layout)
 
   require fill.has_reached(was, from, next), now.size == was.size
-  require from < record_end(fill.held, prefix, from) <= fill.held.size, next < after <= fill.end
+  require from < record_end(fill.held, layout, from) <= fill.held.size, next < after <= fill.end
   require now[..to] == was[..to],
     now[to..to + (after - next)] == was[next..after],
     now[after..] == was[after..]
@@ -180,8 +180,8 @@ proof fn picked_next(fill: Fill, side: Side, now: [u8], was: [u8], from: Int, ne
         and may_pick(
           order,
           side,
-          record_from(fill.held, prefix, from),
-          record_from(was, prefix, next),
+          record_from(fill.held, layout, from),
+          record_from(was, layout, next),
           false,
         ) {
       fill.has_merged(order, side, now, from, after)
@@ -199,7 +199,7 @@ proof fn picked_next(fill: Fill, side: Side, now: [u8], was: [u8], from: Int, ne
       side is :left,
       fill.first_view(side),
       fill.runs(side),
-      prefix,
+      layout,
     )
   }
 }
@@ -215,27 +215,27 @@ proof fn picked_short(
   sizes: (Int, Int),
   is_held: Bool,
 ) {
-  spec (a, b, prefix) = (fill.held[from..][..short_size], was[next..][..short_size], fill.prefix)
+  spec (a, b, layout) = (fill.held[from..][..short_size], was[next..][..short_size], fill.layout)
   spec new_from = if is_held { from + sizes.0 } else { from }
   spec new_next = if is_held { next } else { next + sizes.1 }
 
   require fill.has_reached(was, from, next)
   require from + short_size <= fill.held.size, next + short_size <= was.size, next < fill.end
-  require sizes.0 == record_end(a, prefix, 0), sizes.1 == record_end(b, prefix, 0)
+  require sizes.0 == record_end(a, layout, 0), sizes.1 == record_end(b, layout, 0)
   require 0 < sizes.0 <= short_size, 0 < sizes.1 <= short_size
   require now == overwritten(was, fill.to(from, next), if is_held { a } else { b })
 
   claim every order: Order {
     if fill.has_merged(order, side, was, from, next)
-        and may_pick(order, side, record_from(a, prefix, 0), record_from(b, prefix, 0), is_held) {
+        and may_pick(order, side, record_from(a, layout, 0), record_from(b, layout, 0), is_held) {
       fill.has_merged(order, side, now, new_from, new_next)
     }
   }
 
-  packing.same_record(a, 0, fill.held, from, prefix)
-  packing.same_record(b, 0, was, next, prefix)
+  packing.same_record(a, 0, fill.held, from, layout)
+  packing.same_record(b, 0, was, next, layout)
   prove next + sizes.1 <= fill.end by {
-    next_is_readable(was, fill.held, from, next, fill.end, prefix)
+    next_is_readable(was, fill.held, from, next, fill.end, layout)
   }
 
   if is_held {
@@ -255,16 +255,16 @@ proof fn gap_filled(
   was: [u8],
   runs: Runs,
 ) {
-  spec (view, rest, prefix) =
-    (fill.view(side, bytes, from, next), fill.rest(side, from, next), fill.prefix)
+  spec (view, rest, layout) =
+    (fill.view(side, bytes, from, next), fill.rest(side, from, next), fill.layout)
 
   claim every order: Order {
-    if fill.runs(side).are_left_of(order, fill.first_view(side), runs, was, prefix) {
+    if fill.runs(side).are_left_of(order, fill.first_view(side), runs, was, layout) {
       fill.can_merge(order, side)
         and (not fill.has_merged(order, side, bytes, from, next)
-          or rest.are_left_of(order, view, runs, was, prefix))
+          or rest.are_left_of(order, view, runs, was, layout))
     }
   } by {
-    merge_went_on(view, rest, fill.first_view(side), fill.runs(side), was, runs, prefix)
+    merge_went_on(view, rest, fill.first_view(side), fill.runs(side), was, runs, layout)
   }
 }

@@ -1,9 +1,9 @@
 part of index_sort
 
-proof fn listed_part(index: [u8], start: Int, end: Int, bytes: [u8], prefix: Prefix) {
+proof fn listed_part(index: [u8], start: Int, end: Int, bytes: [u8], layout: Layout) {
   require is_span(index, start, end)
-  claim listed(index[start..end], bytes, prefix)
-    == listed(index, bytes, prefix)[start / entry_size..end / entry_size]
+  claim listed(index[start..end], bytes, layout)
+    == listed(index, bytes, layout)[start / entry_size..end / entry_size]
 }
 
 // How many of the first `count` records go before record k.
@@ -50,9 +50,9 @@ proof fn pair_counted(
   j: Int,
   is_lower: Int,
   bytes: [u8],
-  prefix: Prefix,
+  layout: Layout,
 ) {
-  spec list = listed(group, bytes, prefix)
+  spec list = listed(group, bytes, layout)
 
   require 0 <= i < j < min(entries(group).size, was.size), 0 <= is_lower <= 1
   require places == was.with_item_at(i, was[i] + is_lower).with_item_at(j, was[j] - is_lower)
@@ -60,8 +60,8 @@ proof fn pair_counted(
   claim every order: Order {
     if are_counted(order, list, was, j + 1, j - i)
         and order.allows(
-          named(group, j, bytes, prefix),
-          named(group, i, bytes, prefix),
+          named(group, j, bytes, layout),
+          named(group, i, bytes, layout),
           is_lower == 1,
         ) {
       are_counted(order, list, places, j + 1, j - (i + 1))
@@ -72,10 +72,10 @@ proof fn pair_counted(
   }
 }
 
-spec fn named(index: [u8], i: Int, bytes: [u8], prefix: Prefix) -> [u8] {
+spec fn named(index: [u8], i: Int, bytes: [u8], layout: Layout) -> [u8] {
   require 0 <= i < entries(index).size
 
-  record_from(bytes, prefix, entries(index)[i])
+  record_from(bytes, layout, entries(index)[i])
 }
 
 proof fn all_counted(list: [[u8]], places: [Int]) {
@@ -111,8 +111,8 @@ proof fn all_counted(list: [[u8]], places: [Int]) {
   }
 }
 
-proof fn group_placed(now: [u8], was: [u8], places: [Int], bytes: [u8], prefix: Prefix) {
-  spec (sorted, unsorted) = (listed(now, bytes, prefix), listed(was, bytes, prefix))
+proof fn group_placed(now: [u8], was: [u8], places: [Int], bytes: [u8], layout: Layout) {
+  spec (sorted, unsorted) = (listed(now, bytes, layout), listed(was, bytes, layout))
 
   require now.size == was.size, places.size == entries(was).size
   require every k in 0..places.size {
@@ -196,11 +196,11 @@ proof fn run_added(
   end: Int,
   width: Int,
   bytes: [u8],
-  prefix: Prefix,
+  layout: Layout,
 ) {
-  spec all = listed(from, bytes, prefix)
-  spec (done, run) = (listed(was[..start], bytes, prefix), listed(to[start..end], bytes, prefix))
-  spec unsorted = listed(from[start..end], bytes, prefix)
+  spec all = listed(from, bytes, layout)
+  spec (done, run) = (listed(was[..start], bytes, layout), listed(to[start..end], bytes, layout))
+  spec unsorted = listed(from[start..end], bytes, layout)
   spec (first, last, count) = (start / entry_size, end / entry_size, width / entry_size)
 
   require is_span(from, start, end), to.size == was.size == from.size, to[..start] == was[..start]
@@ -213,21 +213,21 @@ proof fn run_added(
 
   claim every order: Order {
     if has_runs(order, done, all, count) and order.is_sort_of(run, unsorted) {
-      has_runs(order, listed(to[..end], bytes, prefix), all, count)
+      has_runs(order, listed(to[..end], bytes, layout), all, count)
     }
   } by {
-    listed_part(to, 0, start, bytes, prefix)
-    listed_part(to, 0, end, bytes, prefix)
-    listed_part(to, start, end, bytes, prefix)
-    prove listed(to[..end], bytes, prefix) == done + run, all[..last] == all[..first] + unsorted
+    listed_part(to, 0, start, bytes, layout)
+    listed_part(to, 0, end, bytes, layout)
+    listed_part(to, start, end, bytes, layout)
+    prove listed(to[..end], bytes, layout) == done + run, all[..last] == all[..first] + unsorted
     one_more_run(order, done, run, count)
     ranking.ties_joined(order, done, run, all[..first], unsorted)
   }
 }
 
-proof fn passed(to: [u8], from: [u8], first: [u8], width: Int, bytes: [u8], prefix: Prefix) {
-  spec (now, was) = (listed(to, bytes, prefix), listed(from, bytes, prefix))
-  spec (unsorted, count) = (listed(first, bytes, prefix), 2 * width / entry_size)
+proof fn passed(to: [u8], from: [u8], first: [u8], width: Int, bytes: [u8], layout: Layout) {
+  spec (now, was) = (listed(to, bytes, layout), listed(from, bytes, layout))
+  spec (unsorted, count) = (listed(first, bytes, layout), 2 * width / entry_size)
 
   require to.size == from.size == first.size
 
@@ -239,20 +239,20 @@ proof fn passed(to: [u8], from: [u8], first: [u8], width: Int, bytes: [u8], pref
 }
 
 // The two runs that merge_entries was given. Positions in them are in bytes, as they are there.
-spec data Pair { from: [u8], middle: Int, bytes: [u8], prefix: Prefix }
+spec data Pair { from: [u8], middle: Int, bytes: [u8], layout: Layout }
 
 spec fn Pair.is_valid(self) -> Bool { is_span(@from, @middle, @from.size) }
 
 spec fn Pair.left(self) -> [[u8]] {
   require @is_valid()
 
-  listed(@from, @bytes, @prefix)[..@middle / entry_size]
+  listed(@from, @bytes, @layout)[..@middle / entry_size]
 }
 
 spec fn Pair.right(self) -> [[u8]] {
   require @is_valid()
 
-  listed(@from, @bytes, @prefix)[@middle / entry_size..]
+  listed(@from, @bytes, @layout)[@middle / entry_size..]
 }
 
 spec fn Pair.is_sorted(self, order: Order) -> Bool {
@@ -277,7 +277,7 @@ spec fn Pair.has_first(self, order: Order, to: [u8], left: Int, right: Int) -> B
   (i, j) = (left / entry_size, @right_count(right))
   @has_point(to, left, right)
     and order.is_split(@left(), @right(), i, j)
-    and order.is_sort_of(listed(to, @bytes, @prefix)[..i + j], @left()[..i] + @right()[..j])
+    and order.is_sort_of(listed(to, @bytes, @layout)[..i + j], @left()[..i] + @right()[..j])
 }
 
 // Whether it takes those from `left` and `right` on last, and `to` ends with them.
@@ -287,11 +287,11 @@ spec fn Pair.has_last(self, order: Order, to: [u8], left: Int, right: Int) -> Bo
   (i, j) = (left / entry_size, @right_count(right))
   @has_point(to, left, right)
     and order.is_split(@left(), @right(), i, j)
-    and order.is_sort_of(listed(to, @bytes, @prefix)[i + j..], @left()[i..] + @right()[j..])
+    and order.is_sort_of(listed(to, @bytes, @layout)[i + j..], @left()[i..] + @right()[j..])
 }
 
 spec fn Pair.record(self, at: Int) -> [u8] {
-  record_from(@bytes, @prefix, entries(@from).get(at / entry_size) else 0)
+  record_from(@bytes, @layout, entries(@from).get(at / entry_size) else 0)
 }
 
 proof fn pair_is_sorted(
@@ -301,10 +301,10 @@ proof fn pair_is_sorted(
   end: Int,
   width: Int,
   bytes: [u8],
-  prefix: Prefix,
+  layout: Layout,
 ) {
-  spec pair = Pair { from: from[start..end], middle: min(width, end - start), bytes, prefix }
-  spec (all, done) = (listed(from, bytes, prefix), listed(to[..start], bytes, prefix))
+  spec pair = Pair { from: from[start..end], middle: min(width, end - start), bytes, layout }
+  spec (all, done) = (listed(from, bytes, layout), listed(to[..start], bytes, layout))
   spec (first, last, count) = (start / entry_size, end / entry_size, width / entry_size)
 
   require is_span(from, start, end), to.size == from.size
@@ -316,15 +316,15 @@ proof fn pair_is_sorted(
     }
   } by {
     multiple_of_half(first, count)
-    listed_part(from, start, end, bytes, prefix)
+    listed_part(from, start, end, bytes, layout)
     if first + count < last { run_at(order, all, count, first + count) }
   }
 }
 
-proof fn listed_between(index: [u8], start: Int, end: Int, bytes: [u8], prefix: Prefix) {
+proof fn listed_between(index: [u8], start: Int, end: Int, bytes: [u8], layout: Layout) {
   require 0 <= start <= end <= index.size
-  claim listed(index, bytes, prefix)[start / entry_size..end / entry_size]
-    == indexed(between(index, start, end), bytes, prefix)
+  claim listed(index, bytes, layout)[start / entry_size..end / entry_size]
+    == indexed(between(index, start, end), bytes, layout)
 }
 
 proof fn first_stayed(pair: Pair, to: [u8], was: [u8], left: Int, right: Int) {
@@ -400,12 +400,12 @@ proof fn first_grew(
       ranking.split_moved_on(order, a, b, i, j, new_i, new_j)
     }
 
-    done = listed(was, pair.bytes, pair.prefix)[..i + j]
-    prove listed(to, pair.bytes, pair.prefix)[..new_i + new_j]
+    done = listed(was, pair.bytes, pair.layout)[..i + j]
+    prove listed(to, pair.bytes, pair.layout)[..new_i + new_j]
         == done + (a[i..new_i] + b[j..new_j]) by {
-      listed_between(to, 0, new_front, pair.bytes, pair.prefix)
-      listed_between(was, 0, front, pair.bytes, pair.prefix)
-      listed_between(pair.from, right, new_right, pair.bytes, pair.prefix)
+      listed_between(to, 0, new_front, pair.bytes, pair.layout)
+      listed_between(was, 0, front, pair.bytes, pair.layout)
+      listed_between(pair.from, right, new_right, pair.bytes, pair.layout)
     }
 
     ranking.merge_grew_at_end(order, done, a, b, i, j, new_i, new_j)
@@ -449,14 +449,14 @@ proof fn last_grew(
     (a, b) = (pair.left(), pair.right())
     unfold pair.has_last(order, was, left, right)
     prove order.is_split(a, b, new_i, new_j) by {
-      unfold listed(pair.from, pair.bytes, pair.prefix)
+      unfold listed(pair.from, pair.bytes, pair.layout)
       ranking.split_moved_back(order, a, b, i, j, of_left > 0)
     }
 
-    done = listed(was, pair.bytes, pair.prefix)[i + j..]
-    prove listed(to, pair.bytes, pair.prefix)[new_i + new_j..]
+    done = listed(was, pair.bytes, pair.layout)[i + j..]
+    prove listed(to, pair.bytes, pair.layout)[new_i + new_j..]
         == (a[new_i..i] + b[new_j..j]) + done by {
-      listed_between(to, new_back, to.size, pair.bytes, pair.prefix)
+      listed_between(to, new_back, to.size, pair.bytes, pair.layout)
     }
 
     ranking.merge_grew_at_start(order, done, a, b, i, j, new_i, new_j)
@@ -488,7 +488,7 @@ proof fn ends_are_apart(
 proof fn ends_joined(pair: Pair, to: [u8], left: Int, right: Int) {
   spec (i, j) = (left / entry_size, pair.right_count(right))
   spec (now, was) =
-    (listed(to, pair.bytes, pair.prefix), listed(pair.from, pair.bytes, pair.prefix))
+    (listed(to, pair.bytes, pair.layout), listed(pair.from, pair.bytes, pair.layout))
 
   claim every order: Order {
     if pair.has_first(order, to, left, right) and pair.has_last(order, to, left, right) {

@@ -65,20 +65,20 @@ pub proof fn window_followed(
   last: Int,
   bytes: [u8],
   was: [u8],
-  prefix: Prefix,
+  layout: Layout,
   low: Int,
   start: Int,
   end: Int,
   high: Int,
 ) {
-  require are_marks_of(was_marks, was, prefix, low, high),
+  require are_marks_of(was_marks, was, layout, low, high),
     is_window(was_marks, first, last, start, end)
-  require low <= start <= end <= high <= max_size, is_rearranged(bytes, was, prefix, start, end)
+  require low <= start <= end <= high <= max_size, is_rearranged(bytes, was, layout, start, end)
   require marks.size == was_marks.size,
     marks[..first] == was_marks[..first],
     marks[last..] == was_marks[last..]
-  require are_marks_of(marks[first..last], bytes, prefix, start, end)
-  claim are_marks_of(marks, bytes, prefix, low, high), is_window(marks, first, last, start, end)
+  require are_marks_of(marks[first..last], bytes, layout, start, end)
+  claim are_marks_of(marks, bytes, layout, low, high), is_window(marks, first, last, start, end)
   claim every i, offset in offsets(marks) {
     first / mark_size <= i < last / mark_size or offset == offsets(was_marks)[i]
   }
@@ -89,12 +89,12 @@ pub proof fn window_followed(
 
   // Without these three steps, the search is too long for an importer's release.
   prove every i in from..to {
-    start <= list[i] < end and is_boundary(bytes, prefix, list[i])
+    start <= list[i] < end and is_boundary(bytes, layout, list[i])
   }
 
   // The marks outside the window haven't changed, and nor have the boundaries that they're at.
   prove every i in 0..list.size {
-    from <= i < to or (list[i] == old_list[i] and is_boundary(bytes, prefix, old_list[i]))
+    from <= i < to or (list[i] == old_list[i] and is_boundary(bytes, layout, old_list[i]))
   }
 
   // The window's marks are still between those before it and those after it.

@@ -7,20 +7,20 @@ spec fn Runs.are_inside(
   now: [u8],
   runs: Runs,
   was: [u8],
-  prefix: Prefix,
+  layout: Layout,
 ) -> Bool {
-  @are_in(now, prefix)
-    and runs.are_in(was, prefix)
+  @are_in(now, layout)
+    and runs.are_in(was, layout)
     and runs.start <= @start
     and @end <= runs.end
     and now.size == was.size
-    and is_boundary(now, prefix, runs.start)
-    and is_boundary(now, prefix, runs.end)
+    and is_boundary(now, layout, runs.start)
+    and is_boundary(now, layout, runs.end)
     and now[..runs.start] == was[..runs.start]
     and now[runs.end..] == was[runs.end..]
     and order.keeps_ties(
-      between(now, prefix, runs.start, runs.end),
-      between(was, prefix, runs.start, runs.end),
+      between(now, layout, runs.start, runs.end),
+      between(was, layout, runs.start, runs.end),
     )
 }
 
@@ -31,39 +31,39 @@ pub spec fn Runs.are_left_of(
   now: [u8],
   runs: Runs,
   was: [u8],
-  prefix: Prefix,
+  layout: Layout,
 ) -> Bool {
   opaque
 
-  claim if result { @are_sorted(order, now, prefix) }
+  claim if result { @are_sorted(order, now, layout) }
 
-  (done, tail) = (between(now, prefix, runs.start, @start), between(now, prefix, @end, runs.end))
-  rest = between(now, prefix, @start, @end)
-  @are_inside(order, now, runs, was, prefix)
-    and @are_sorted(order, now, prefix)
+  (done, tail) = (between(now, layout, runs.start, @start), between(now, layout, @end, runs.end))
+  rest = between(now, layout, @start, @end)
+  @are_inside(order, now, runs, was, layout)
+    and @are_sorted(order, now, layout)
     and order.is_sorted(done)
     and order.is_sorted(tail)
     and order.highest(done) <= min(order.lowest(rest), order.lowest(tail))
     and order.highest(rest) <= order.lowest(tail)
 }
 
-pub proof fn merge_begun(bytes: [u8], runs: Runs, prefix: Prefix) {
-  require runs.are_in(bytes, prefix)
+pub proof fn merge_begun(bytes: [u8], runs: Runs, layout: Layout) {
+  require runs.are_in(bytes, layout)
   claim every order: Order {
-    if runs.are_sorted(order, bytes, prefix) { runs.are_left_of(order, bytes, runs, bytes, prefix) }
+    if runs.are_sorted(order, bytes, layout) { runs.are_left_of(order, bytes, runs, bytes, layout) }
   }
 }
 
 // There's nothing to merge once a run is empty.
-pub proof fn merge_ended(now: [u8], rest: Runs, was: [u8], runs: Runs, prefix: Prefix) {
+pub proof fn merge_ended(now: [u8], rest: Runs, was: [u8], runs: Runs, layout: Layout) {
   require rest.start == rest.middle or rest.middle == rest.end
   claim every order: Order {
-    if rest.are_left_of(order, now, runs, was, prefix) {
-      is_sorted_from(order, now, was, prefix, runs.start, runs.end)
+    if rest.are_left_of(order, now, runs, was, layout) {
+      is_sorted_from(order, now, was, layout, runs.start, runs.end)
     }
   } by {
-    ordering.split(order, now, prefix, runs.start, rest.start, rest.end)
-    ordering.split(order, now, prefix, runs.start, rest.end, runs.end)
+    ordering.split(order, now, layout, runs.start, rest.start, rest.end)
+    ordering.split(order, now, layout, runs.start, rest.end, runs.end)
   }
 }
 
@@ -74,26 +74,26 @@ pub proof fn merge_went_on(
   rest: Runs,
   was: [u8],
   runs: Runs,
-  prefix: Prefix,
+  layout: Layout,
 ) {
   claim every order: Order {
-    if rest.are_left_of(order, bytes, runs, was, prefix)
-        and later.are_left_of(order, now, rest, bytes, prefix) {
-      later.are_left_of(order, now, runs, was, prefix)
+    if rest.are_left_of(order, bytes, runs, was, layout)
+        and later.are_left_of(order, now, rest, bytes, layout) {
+      later.are_left_of(order, now, runs, was, layout)
     }
   } by {
-    prove is_boundary(now, prefix, runs.start), is_boundary(now, prefix, runs.end)
-    ordering.changed_inside(order, now, bytes, prefix, runs.start, rest.start, rest.end, runs.end)
+    prove is_boundary(now, layout, runs.start), is_boundary(now, layout, runs.end)
+    ordering.changed_inside(order, now, bytes, layout, runs.start, rest.start, rest.end, runs.end)
     ranking.ties_in_two_steps(
       order,
-      between(now, prefix, runs.start, runs.end),
-      between(bytes, prefix, runs.start, runs.end),
-      between(was, prefix, runs.start, runs.end),
+      between(now, layout, runs.start, runs.end),
+      between(bytes, layout, runs.start, runs.end),
+      between(was, layout, runs.start, runs.end),
     )
-    ordering.split(order, now, prefix, runs.start, rest.start, later.start)
-    ordering.split(order, now, prefix, later.end, rest.end, runs.end)
-    ordering.split(order, now, prefix, rest.start, later.start, later.end)
-    ordering.split(order, now, prefix, rest.start, later.end, rest.end)
+    ordering.split(order, now, layout, runs.start, rest.start, later.start)
+    ordering.split(order, now, layout, later.end, rest.end, runs.end)
+    ordering.split(order, now, layout, rest.start, later.start, later.end)
+    ordering.split(order, now, layout, rest.start, later.end, rest.end)
   }
 }
 
@@ -103,15 +103,15 @@ pub spec fn Runs.are_cut_at(
   self,
   order: Order,
   bytes: [u8],
-  prefix: Prefix,
+  layout: Layout,
   left: Int,
   right: Int,
   placed: Int,
 ) -> Bool {
-  order.highest(between(bytes, prefix, @start, left + placed))
-      <= order.lowest(between(bytes, prefix, right, @end))
-    and order.highest(between(bytes, prefix, @middle, right))
-      < order.lowest(between(bytes, prefix, left, @middle))
+  order.highest(between(bytes, layout, @start, left + placed))
+      <= order.lowest(between(bytes, layout, right, @end))
+    and order.highest(between(bytes, layout, @middle, right))
+      < order.lowest(between(bytes, layout, left, @middle))
 }
 
 // Whether merging `low` and `high` is all that's left to do of merging these runs.
@@ -122,24 +122,24 @@ pub spec fn Runs.are_divided(
   was: [u8],
   low: Runs,
   high: Runs,
-  prefix: Prefix,
+  layout: Layout,
 ) -> Bool {
   opaque
 
   claim if result {
-    low.are_sorted(order, now, prefix) and high.are_sorted(order, now, prefix)
+    low.are_sorted(order, now, layout) and high.are_sorted(order, now, layout)
   }
 
   (first, last) =
-    (between(now, prefix, low.start, low.end), between(now, prefix, high.start, high.end))
-  placed = between(now, prefix, low.end, high.start)
-  low.are_inside(order, now, self, was, prefix)
-    and high.are_in(now, prefix)
+    (between(now, layout, low.start, low.end), between(now, layout, high.start, high.end))
+  placed = between(now, layout, low.end, high.start)
+  low.are_inside(order, now, self, was, layout)
+    and high.are_in(now, layout)
     and low.start == @start
     and low.end <= high.start
     and high.end == @end
-    and low.are_sorted(order, now, prefix)
-    and high.are_sorted(order, now, prefix)
+    and low.are_sorted(order, now, layout)
+    and high.are_sorted(order, now, layout)
     and order.is_sorted(placed)
     and order.highest(first) <= min(order.lowest(placed), order.lowest(last))
     and order.highest(placed) <= order.lowest(last)
@@ -153,57 +153,57 @@ pub proof fn merge_divided(
   left: Int,
   right: Int,
   placed: Int,
-  prefix: Prefix,
+  layout: Layout,
 ) {
   spec split = left + (right - runs.middle)
   spec low = Runs { start: runs.start, middle: left, end: split }
   spec high = Runs { start: split + placed, middle: right, end: runs.end }
 
-  require runs.are_in(was, prefix),
+  require runs.are_in(was, layout),
     runs.start <= left <= left + placed <= runs.middle <= right <= runs.end
-  require is_boundary(was, prefix, left),
-    is_boundary(was, prefix, left + placed),
-    is_boundary(was, prefix, right)
+  require is_boundary(was, layout, left),
+    is_boundary(was, layout, left + placed),
+    is_boundary(was, layout, right)
   require now == exchanged(was, left, runs.middle, right)
 
   claim every order: Order {
-    if runs.are_sorted(order, was, prefix)
-        and runs.are_cut_at(order, was, prefix, left, right, placed) {
-      runs.are_divided(order, now, was, low, high, prefix)
+    if runs.are_sorted(order, was, layout)
+        and runs.are_cut_at(order, was, layout, left, right, placed) {
+      runs.are_divided(order, now, was, low, high, layout)
     }
   } by {
     (start, middle, end) = (runs.start, runs.middle, runs.end)
-    prove low.are_in(now, prefix), high.are_in(now, prefix) by {
-      packing.rotation_keeps_records(now, was, prefix, left, middle, right)
+    prove low.are_in(now, layout), high.are_in(now, layout) by {
+      packing.rotation_keeps_records(now, was, layout, left, middle, right)
     }
 
-    ordering.moved(now, was, prefix, left, middle, right)
-    ordering.moved(now, was, prefix, split, left, left + placed)
-    ordering.moved(now, was, prefix, split + placed, left + placed, middle)
-    ordering.split(order, was, prefix, left, middle, right)
-    ordering.split(order, now, prefix, left, split, right)
+    ordering.moved(now, was, layout, left, middle, right)
+    ordering.moved(now, was, layout, split, left, left + placed)
+    ordering.moved(now, was, layout, split + placed, left + placed, middle)
+    ordering.split(order, was, layout, left, middle, right)
+    ordering.split(order, now, layout, left, split, right)
     ranking.ties_swapped(
       order,
-      between(was, prefix, left, middle),
-      between(was, prefix, middle, right),
+      between(was, layout, left, middle),
+      between(was, layout, middle, right),
     )
-    ordering.changed_inside(order, now, was, prefix, start, left, right, end)
-    ordering.split(order, was, prefix, start, left, middle)
-    ordering.split(order, was, prefix, start, left, left + placed)
-    ordering.split(order, was, prefix, left, left + placed, middle)
-    ordering.split(order, was, prefix, middle, right, end)
-    ordering.split(order, now, prefix, start, left, split)
-    ordering.split(order, now, prefix, split + placed, right, end)
+    ordering.changed_inside(order, now, was, layout, start, left, right, end)
+    ordering.split(order, was, layout, start, left, middle)
+    ordering.split(order, was, layout, start, left, left + placed)
+    ordering.split(order, was, layout, left, left + placed, middle)
+    ordering.split(order, was, layout, middle, right, end)
+    ordering.split(order, now, layout, start, left, split)
+    ordering.split(order, now, layout, split + placed, right, end)
   }
 }
 
 // Whether `part` is all that may have changed, and it's still between records.
-spec fn Runs.hold_changes(self, now: [u8], was: [u8], prefix: Prefix) -> Bool {
-  is_whole(now, prefix)
+spec fn Runs.hold_changes(self, now: [u8], was: [u8], layout: Layout) -> Bool {
+  is_whole(now, layout)
     and now.size == was.size
     and @start <= @end
-    and is_boundary(now, prefix, @start)
-    and is_boundary(now, prefix, @end)
+    and is_boundary(now, layout, @start)
+    and is_boundary(now, layout, @end)
     and now[..@start] == was[..@start]
     and now[@end..] == was[@end..]
 }
@@ -215,29 +215,29 @@ pub proof fn low_merged(
   runs: Runs,
   low: Runs,
   high: Runs,
-  prefix: Prefix,
+  layout: Layout,
 ) {
-  require low.hold_changes(now, cut, prefix)
+  require low.hold_changes(now, cut, layout)
   claim every order: Order {
-    if runs.are_divided(order, cut, was, low, high, prefix)
-        and is_sorted_from(order, now, cut, prefix, low.start, low.end) {
-      high.are_left_of(order, now, runs, was, prefix)
+    if runs.are_divided(order, cut, was, low, high, layout)
+        and is_sorted_from(order, now, cut, layout, low.start, low.end) {
+      high.are_left_of(order, now, runs, was, layout)
     }
   } by {
-    packing.moved_boundaries(now, cut, prefix, low.end, low.end, now.size - low.end)
-    prove high.are_in(now, prefix)
-    ordering.changed_inside(order, now, cut, prefix, low.start, low.start, low.end, high.end)
+    packing.moved_boundaries(now, cut, layout, low.end, low.end, now.size - low.end)
+    prove high.are_in(now, layout)
+    ordering.changed_inside(order, now, cut, layout, low.start, low.start, low.end, high.end)
     ranking.ties_in_two_steps(
       order,
-      between(now, prefix, runs.start, runs.end),
-      between(cut, prefix, runs.start, runs.end),
-      between(was, prefix, runs.start, runs.end),
+      between(now, layout, runs.start, runs.end),
+      between(cut, layout, runs.start, runs.end),
+      between(was, layout, runs.start, runs.end),
     )
-    ordering.moved(now, cut, prefix, low.end, low.end, high.start)
-    ordering.moved(now, cut, prefix, high.start, high.start, high.middle)
-    ordering.moved(now, cut, prefix, high.middle, high.middle, high.end)
-    ordering.moved(now, cut, prefix, high.start, high.start, high.end)
-    ordering.split(order, now, prefix, low.start, low.end, high.start)
+    ordering.moved(now, cut, layout, low.end, low.end, high.start)
+    ordering.moved(now, cut, layout, high.start, high.start, high.middle)
+    ordering.moved(now, cut, layout, high.middle, high.middle, high.end)
+    ordering.moved(now, cut, layout, high.start, high.start, high.end)
+    ordering.split(order, now, layout, low.start, low.end, high.start)
   }
 }
 
@@ -248,29 +248,29 @@ pub proof fn high_merged(
   runs: Runs,
   low: Runs,
   high: Runs,
-  prefix: Prefix,
+  layout: Layout,
 ) {
-  require high.hold_changes(now, cut, prefix)
+  require high.hold_changes(now, cut, layout)
   claim every order: Order {
-    if runs.are_divided(order, cut, was, low, high, prefix)
-        and is_sorted_from(order, now, cut, prefix, high.start, high.end) {
-      low.are_left_of(order, now, runs, was, prefix)
+    if runs.are_divided(order, cut, was, low, high, layout)
+        and is_sorted_from(order, now, cut, layout, high.start, high.end) {
+      low.are_left_of(order, now, runs, was, layout)
     }
   } by {
-    packing.same_start(now, cut, prefix, high.start)
-    prove low.are_in(now, prefix)
-    ordering.changed_inside(order, now, cut, prefix, low.start, high.start, high.end, high.end)
+    packing.same_start(now, cut, layout, high.start)
+    prove low.are_in(now, layout)
+    ordering.changed_inside(order, now, cut, layout, low.start, high.start, high.end, high.end)
     ranking.ties_in_two_steps(
       order,
-      between(now, prefix, runs.start, runs.end),
-      between(cut, prefix, runs.start, runs.end),
-      between(was, prefix, runs.start, runs.end),
+      between(now, layout, runs.start, runs.end),
+      between(cut, layout, runs.start, runs.end),
+      between(was, layout, runs.start, runs.end),
     )
-    ordering.moved(now, cut, prefix, low.end, low.end, high.start)
-    ordering.moved(now, cut, prefix, low.start, low.start, low.middle)
-    ordering.moved(now, cut, prefix, low.middle, low.middle, low.end)
-    ordering.moved(now, cut, prefix, low.start, low.start, low.end)
-    ordering.split(order, now, prefix, low.end, high.start, high.end)
+    ordering.moved(now, cut, layout, low.end, low.end, high.start)
+    ordering.moved(now, cut, layout, low.start, low.start, low.middle)
+    ordering.moved(now, cut, layout, low.middle, low.middle, low.end)
+    ordering.moved(now, cut, layout, low.start, low.start, low.end)
+    ordering.split(order, now, layout, low.end, high.start, high.end)
   }
 }
 
@@ -281,20 +281,20 @@ pub proof fn rest_merged(
   rest: Runs,
   was: [u8],
   runs: Runs,
-  prefix: Prefix,
+  layout: Layout,
 ) {
   spec none_left = Runs { start: rest.end, middle: rest.end, end: rest.end }
 
-  require rest.hold_changes(now, bytes, prefix)
+  require rest.hold_changes(now, bytes, layout)
 
   claim every order: Order {
-    if rest.are_left_of(order, bytes, runs, was, prefix)
-        and is_sorted_from(order, now, bytes, prefix, rest.start, rest.end) {
-      is_sorted_from(order, now, was, prefix, runs.start, runs.end)
+    if rest.are_left_of(order, bytes, runs, was, layout)
+        and is_sorted_from(order, now, bytes, layout, rest.start, rest.end) {
+      is_sorted_from(order, now, was, layout, runs.start, runs.end)
     }
   } by {
-    merge_went_on(now, none_left, bytes, rest, was, runs, prefix)
-    merge_ended(now, none_left, was, runs, prefix)
+    merge_went_on(now, none_left, bytes, rest, was, runs, layout)
+    merge_ended(now, none_left, was, runs, layout)
   }
 }
 
@@ -307,48 +307,48 @@ proof fn merge_advanced(
   right: Int,
   was: [u8],
   runs: Runs,
-  prefix: Prefix,
+  layout: Layout,
 ) {
   spec split = left + (right - rest.middle)
   spec later = Runs { start: split, middle: right, end: rest.end }
 
-  require rest.are_in(bytes, prefix), rest.start <= left <= rest.middle <= right <= rest.end
-  require is_boundary(bytes, prefix, left), is_boundary(bytes, prefix, right)
+  require rest.are_in(bytes, layout), rest.start <= left <= rest.middle <= right <= rest.end
+  require is_boundary(bytes, layout, left), is_boundary(bytes, layout, right)
   require left == rest.start or right == rest.middle,
     now == exchanged(bytes, left, rest.middle, right)
 
   claim every order: Order {
-    if rest.are_left_of(order, bytes, runs, was, prefix)
-        and rest.are_cut_at(order, bytes, prefix, left, right, 0) {
-      later.are_left_of(order, now, runs, was, prefix)
+    if rest.are_left_of(order, bytes, runs, was, layout)
+        and rest.are_cut_at(order, bytes, layout, left, right, 0) {
+      later.are_left_of(order, now, runs, was, layout)
     }
   } by {
-    merge_divided(now, bytes, rest, left, right, 0, prefix)
-    merge_went_on(now, later, bytes, rest, was, runs, prefix)
+    merge_divided(now, bytes, rest, left, right, 0, layout)
+    merge_went_on(now, later, bytes, rest, was, runs, layout)
   }
 }
 
 // The left run stays where it is, up to a record that the right run's first doesn't go before.
-proof fn left_passed(bytes: [u8], rest: Runs, at: Int, was: [u8], runs: Runs, prefix: Prefix) {
-  spec later = Runs { start: record_end(bytes, prefix, at), middle: rest.middle, end: rest.end }
+proof fn left_passed(bytes: [u8], rest: Runs, at: Int, was: [u8], runs: Runs, layout: Layout) {
+  spec later = Runs { start: record_end(bytes, layout, at), middle: rest.middle, end: rest.end }
 
-  require rest.are_in(bytes, prefix),
+  require rest.are_in(bytes, layout),
     rest.start <= at < rest.middle < rest.end,
-    is_boundary(bytes, prefix, at)
+    is_boundary(bytes, layout, at)
 
   claim every order: Order {
-    if rest.are_left_of(order, bytes, runs, was, prefix)
+    if rest.are_left_of(order, bytes, runs, was, layout)
         and order.allows(
-          record_from(bytes, prefix, rest.middle),
-          record_from(bytes, prefix, at),
+          record_from(bytes, layout, rest.middle),
+          record_from(bytes, layout, at),
           false,
         ) {
-      later.are_left_of(order, bytes, runs, was, prefix)
+      later.are_left_of(order, bytes, runs, was, layout)
     }
   } by {
-    ordering.around(order, bytes, prefix, rest.start, at, rest.middle)
-    ordering.around(order, bytes, prefix, rest.middle, rest.middle, rest.end)
-    merge_advanced(bytes, bytes, rest, later.start, rest.middle, was, runs, prefix)
+    ordering.around(order, bytes, layout, rest.start, at, rest.middle)
+    ordering.around(order, bytes, layout, rest.middle, rest.middle, rest.end)
+    merge_advanced(bytes, bytes, rest, later.start, rest.middle, was, runs, layout)
   }
 }
 
@@ -360,28 +360,28 @@ proof fn right_crossed(
   end: Int,
   was: [u8],
   runs: Runs,
-  prefix: Prefix,
+  layout: Layout,
 ) {
   spec later = Runs { start: rest.start + (end - rest.middle), middle: end, end: rest.end }
   spec (waiting, second) =
-    (record_from(bytes, prefix, rest.start), record_end(bytes, prefix, rest.middle))
+    (record_from(bytes, layout, rest.start), record_end(bytes, layout, rest.middle))
 
-  require rest.are_in(bytes, prefix), rest.start < rest.middle < second <= end <= rest.end
-  require is_boundary(bytes, prefix, end), now == exchanged(bytes, rest.start, rest.middle, end)
+  require rest.are_in(bytes, layout), rest.start < rest.middle < second <= end <= rest.end
+  require is_boundary(bytes, layout, end), now == exchanged(bytes, rest.start, rest.middle, end)
 
   claim every order: Order {
-    if rest.are_left_of(order, bytes, runs, was, prefix)
-        and order.allows(record_from(bytes, prefix, rest.middle), waiting, true)
+    if rest.are_left_of(order, bytes, runs, was, layout)
+        and order.allows(record_from(bytes, layout, rest.middle), waiting, true)
         and (end == second
           or order.rank(waiting) < 0
-          or is_cut_below(order, bytes, prefix, second, end, rest.end, order.rank(waiting))) {
-      later.are_left_of(order, now, runs, was, prefix)
+          or is_cut_below(order, bytes, layout, second, end, rest.end, order.rank(waiting))) {
+      later.are_left_of(order, now, runs, was, layout)
     }
   } by {
-    ordering.around(order, bytes, prefix, rest.start, rest.start, rest.middle)
-    ordering.around(order, bytes, prefix, rest.middle, rest.middle, rest.end)
-    ordering.split(order, bytes, prefix, rest.middle, second, rest.end)
-    ordering.split(order, bytes, prefix, rest.middle, second, end)
-    merge_advanced(now, bytes, rest, rest.start, end, was, runs, prefix)
+    ordering.around(order, bytes, layout, rest.start, rest.start, rest.middle)
+    ordering.around(order, bytes, layout, rest.middle, rest.middle, rest.end)
+    ordering.split(order, bytes, layout, rest.middle, second, rest.end)
+    ordering.split(order, bytes, layout, rest.middle, second, end)
+    merge_advanced(now, bytes, rest, rest.start, end, was, runs, layout)
   }
 }

@@ -9,253 +9,291 @@ proof fn varint_ignores_the_rest(a: [u8], b: [u8], size: Int) {
   claim every n in 0..size + 1 { leb128.value(a, n) == leb128.value(b, n) }
 }
 
-// A record's size depends only on the bytes of its prefix.
-pub proof fn same_prefix(a: [u8], b: [u8], prefix: Prefix) {
+proof fn prefix_ignores_the_rest(a: [u8], b: [u8], prefix: Prefix) {
   spec size = prefix_size(a, prefix)
 
   require 0 < size <= b.size, a[..size] == b[..size]
 
-  claim prefix_size(b, prefix) == size, first_size(b, prefix) == first_size(a, prefix)
+  claim prefix_size(b, prefix) == size, prefix_value(b, prefix) == prefix_value(a, prefix)
 
   varint_ignores_the_rest(a, b, size)
 }
 
+// A record's sizes depend only on its bytes up to the end of its length.
+pub proof fn same_prefix(a: [u8], b: [u8], layout: Layout) {
+  spec size = length_end(a, layout)
+
+  require 0 < size <= b.size, a[..size] == b[..size]
+
+  claim length_end(b, layout) == size, payload_size(b, layout) == payload_size(a, layout)
+  claim first_size(b, layout) == first_size(a, layout)
+
+  unfold length_end(a, layout)
+  prefix_ignores_the_rest(a[layout.before_length..], b[layout.before_length..], layout.form)
+  unfold length_end(b, layout)
+  unfold payload_size(a, layout)
+  unfold payload_size(b, layout)
+}
+
 // Whole records don't change how the bytes after them are read.
-pub proof fn joined(a: [u8], b: [u8], prefix: Prefix) {
-  require is_whole(a, prefix)
+pub proof fn joined(a: [u8], b: [u8], layout: Layout) {
+  require is_whole(a, layout)
   decreases a.size
-  claim is_whole(a + b, prefix) == is_whole(b, prefix)
-  claim records_in(a + b, prefix) == records_in(a, prefix) + records_in(b, prefix)
+  claim is_whole(a + b, layout) == is_whole(b, layout)
+  claim records_in(a + b, layout) == records_in(a, layout) + records_in(b, layout)
 
   if a.size == 0 {} else {
-    size = first_size(a, prefix)
-    same_prefix(a, a + b, prefix)
-    joined(a[size..], b, prefix)
+    size = first_size(a, layout)
+    same_prefix(a, a + b, layout)
+    joined(a[size..], b, layout)
   }
 }
 
 // The first record is whole by itself.
-pub proof fn first_record(bytes: [u8], prefix: Prefix) {
-  spec size = first_size(bytes, prefix)
+pub proof fn first_record(bytes: [u8], layout: Layout) {
+  spec size = first_size(bytes, layout)
 
   require 0 < size <= bytes.size
 
-  claim is_whole(bytes[..size], prefix), records_in(bytes[..size], prefix) == [bytes[..size]]
-  claim first_size(bytes[..size], prefix) == size,
-    prefix_size(bytes[..size], prefix) == prefix_size(bytes, prefix)
+  claim is_whole(bytes[..size], layout), records_in(bytes[..size], layout) == [bytes[..size]]
+  claim first_size(bytes[..size], layout) == size,
+    length_end(bytes[..size], layout) == length_end(bytes, layout)
 
-  same_prefix(bytes, bytes[..size], prefix)
+  same_prefix(bytes, bytes[..size], layout)
 }
 
 // After one boundary, there's another just where the bytes between are whole.
-pub proof fn between(bytes: [u8], prefix: Prefix, start: Int, end: Int) {
-  require is_boundary(bytes, prefix, start), start <= end <= bytes.size
-  claim is_boundary(bytes, prefix, end) == is_whole(bytes[start..end], prefix)
+pub proof fn between(bytes: [u8], layout: Layout, start: Int, end: Int) {
+  require is_boundary(bytes, layout, start), start <= end <= bytes.size
+  claim is_boundary(bytes, layout, end) == is_whole(bytes[start..end], layout)
 
-  joined(bytes[..start], bytes[start..end], prefix)
+  joined(bytes[..start], bytes[start..end], layout)
 }
 
 // A record that starts at a boundary and fits ends at one.
-pub proof fn step(bytes: [u8], prefix: Prefix, at: Int) {
-  require is_boundary(bytes, prefix, at), 0 < first_size(bytes[at..], prefix) <= bytes.size - at
-  claim is_boundary(bytes, prefix, at + first_size(bytes[at..], prefix))
+pub proof fn step(bytes: [u8], layout: Layout, at: Int) {
+  require is_boundary(bytes, layout, at), 0 < first_size(bytes[at..], layout) <= bytes.size - at
+  claim is_boundary(bytes, layout, at + first_size(bytes[at..], layout))
 
-  size = first_size(bytes[at..], prefix)
-  first_record(bytes[at..], prefix)
-  between(bytes, prefix, at, at + size)
+  size = first_size(bytes[at..], layout)
+  first_record(bytes[at..], layout)
+  between(bytes, layout, at, at + size)
 }
 
 // The record at a boundary never reaches past a later one.
-pub proof fn next_boundary(bytes: [u8], prefix: Prefix, at: Int, end: Int) {
-  require is_boundary(bytes, prefix, at), is_boundary(bytes, prefix, end), at < end
-  claim 0 < first_size(bytes[at..], prefix) <= end - at
-  claim is_boundary(bytes, prefix, at + first_size(bytes[at..], prefix))
+pub proof fn next_boundary(bytes: [u8], layout: Layout, at: Int, end: Int) {
+  require is_boundary(bytes, layout, at), is_boundary(bytes, layout, end), at < end
+  claim 0 < first_size(bytes[at..], layout) <= end - at
+  claim is_boundary(bytes, layout, at + first_size(bytes[at..], layout))
 
-  between(bytes, prefix, at, end)
-  same_prefix(bytes[at..end], bytes[at..], prefix)
-  step(bytes, prefix, at)
+  between(bytes, layout, at, end)
+  same_prefix(bytes[at..end], bytes[at..], layout)
+  step(bytes, layout, at)
 }
 
-pub proof fn packed_is_whole(bytes: [u8], prefix: Prefix, start: Int) {
+// The two accounts of a record's size agree.
+pub proof fn packed_step(bytes: [u8], layout: Layout, start: Int) {
+  spec size = first_size(bytes[start..], layout)
+
+  require 0 <= start < bytes.size
+
+  claim framing.is_packed(bytes, layout, start)
+    == (0 < size <= bytes.size - start and framing.is_packed(bytes, layout, start + size))
+
+  rest = bytes[start..]
+  unpadded = header_size(rest, layout) + payload_size(rest, layout) + layout.trailer_size
+  prove padding_size(unpadded, layout) == (-unpadded).floor_mod(layout.alignment) by {
+    unfold padding_size(unpadded, layout)
+    cases layout.alignment
+  }
+
+  unfold length_end(rest, layout)
+  unfold payload_size(rest, layout)
+  unfold first_size(rest, layout)
+  unfold framing.is_packed(bytes, layout, start)
+}
+
+pub proof fn packed_is_whole(bytes: [u8], layout: Layout, start: Int) {
   require 0 <= start <= bytes.size
   decreases bytes.size - start
-  claim framing.is_packed(bytes, prefix, start) == is_whole(bytes[start..], prefix)
+  claim framing.is_packed(bytes, layout, start) == is_whole(bytes[start..], layout)
 
-  size = first_size(bytes[start..], prefix)
-  if 0 < size <= bytes.size - start { packed_is_whole(bytes, prefix, start + size) }
+  size = first_size(bytes[start..], layout)
+  if start < bytes.size { packed_step(bytes, layout, start) }
+  if 0 < size <= bytes.size - start { packed_is_whole(bytes, layout, start + size) }
 }
 
 // The prover uses the lemmas that have an `about` by itself.
 
-proof fn end_is_boundary(bytes: [u8], prefix: Prefix) {
-  about is_whole(bytes, prefix)
-  claim is_whole(bytes, prefix) == is_boundary(bytes, prefix, bytes.size)
+proof fn end_is_boundary(bytes: [u8], layout: Layout) {
+  about is_whole(bytes, layout)
+  claim is_whole(bytes, layout) == is_boundary(bytes, layout, bytes.size)
 }
 
-proof fn record_ends_at_boundary(bytes: [u8], prefix: Prefix, at: Int, end: Int) {
-  about record_end(bytes, prefix, at), is_boundary(bytes, prefix, end)
-  spec next = record_end(bytes, prefix, at)
-  claim if is_boundary(bytes, prefix, at) and is_boundary(bytes, prefix, end) and at < end {
-    at < next <= end and is_boundary(bytes, prefix, next)
+proof fn record_ends_at_boundary(bytes: [u8], layout: Layout, at: Int, end: Int) {
+  about record_end(bytes, layout, at), is_boundary(bytes, layout, end)
+  spec next = record_end(bytes, layout, at)
+  claim if is_boundary(bytes, layout, at) and is_boundary(bytes, layout, end) and at < end {
+    at < next <= end and is_boundary(bytes, layout, next)
   }
 
-  if is_boundary(bytes, prefix, at) and is_boundary(bytes, prefix, end) and at < end {
-    next_boundary(bytes, prefix, at, end)
+  if is_boundary(bytes, layout, at) and is_boundary(bytes, layout, end) and at < end {
+    next_boundary(bytes, layout, at, end)
   }
 }
 
-proof fn same_as_itself(bytes: [u8], prefix: Prefix) {
-  about is_whole(bytes, prefix)
-  claim if is_whole(bytes, prefix) { has_same_records(bytes, bytes, prefix) }
+proof fn same_as_itself(bytes: [u8], layout: Layout) {
+  about is_whole(bytes, layout)
+  claim if is_whole(bytes, layout) { has_same_records(bytes, bytes, layout) }
 }
 
-proof fn same_in_two_steps(a: [u8], b: [u8], c: [u8], prefix: Prefix) {
-  about has_same_records(a, b, prefix), has_same_records(b, c, prefix)
-  claim if has_same_records(a, b, prefix) and has_same_records(b, c, prefix) {
-    has_same_records(a, c, prefix)
+proof fn same_in_two_steps(a: [u8], b: [u8], c: [u8], layout: Layout) {
+  about has_same_records(a, b, layout), has_same_records(b, c, layout)
+  claim if has_same_records(a, b, layout) and has_same_records(b, c, layout) {
+    has_same_records(a, c, layout)
   }
 }
 
 // The boundaries before a change stay where they are.
-pub proof fn same_start(now: [u8], was: [u8], prefix: Prefix, end: Int) {
+pub proof fn same_start(now: [u8], was: [u8], layout: Layout, end: Int) {
   require 0 <= end <= min(now.size, was.size), now[..end] == was[..end]
   claim every at: Int {
-    if at <= end { is_boundary(now, prefix, at) == is_boundary(was, prefix, at) }
+    if at <= end { is_boundary(now, layout, at) == is_boundary(was, layout, at) }
   }
 }
 
 // Bytes that move from one boundary to another take their own boundaries with them.
-pub proof fn moved_boundaries(now: [u8], was: [u8], prefix: Prefix, to: Int, from: Int, size: Int) {
-  require is_boundary(now, prefix, to), is_boundary(was, prefix, from)
+pub proof fn moved_boundaries(now: [u8], was: [u8], layout: Layout, to: Int, from: Int, size: Int) {
+  require is_boundary(now, layout, to), is_boundary(was, layout, from)
   require 0 <= size <= min(now.size - to, was.size - from),
     now[to..to + size] == was[from..from + size]
   claim every at: Int {
-    if from <= at <= from + size and is_boundary(was, prefix, at) {
-      is_boundary(now, prefix, at - from + to)
+    if from <= at <= from + size and is_boundary(was, layout, at) {
+      is_boundary(now, layout, at - from + to)
     }
   } by {
-    between(was, prefix, from, at)
+    between(was, layout, from, at)
   }
 }
 
 // A buffer's records are those before, between and after two boundaries.
-pub proof fn three_parts(bytes: [u8], prefix: Prefix, start: Int, end: Int) {
-  require is_boundary(bytes, prefix, start),
+pub proof fn three_parts(bytes: [u8], layout: Layout, start: Int, end: Int) {
+  require is_boundary(bytes, layout, start),
     start <= end <= bytes.size,
-    is_whole(bytes[start..end], prefix)
-  claim is_whole(bytes[..start], prefix), is_boundary(bytes, prefix, end)
-  claim is_whole(bytes, prefix) == is_whole(bytes[end..], prefix)
-  claim records_in(bytes, prefix)
-    == records_in(bytes[..start], prefix)
-      + records_in(bytes[start..end], prefix)
-      + records_in(bytes[end..], prefix)
+    is_whole(bytes[start..end], layout)
+  claim is_whole(bytes[..start], layout), is_boundary(bytes, layout, end)
+  claim is_whole(bytes, layout) == is_whole(bytes[end..], layout)
+  claim records_in(bytes, layout)
+    == records_in(bytes[..start], layout)
+      + records_in(bytes[start..end], layout)
+      + records_in(bytes[end..], layout)
 
-  between(bytes, prefix, start, end)
-  joined(bytes[start..end], bytes[end..], prefix)
-  joined(bytes[..start], bytes[start..end] + bytes[end..], prefix)
+  between(bytes, layout, start, end)
+  joined(bytes[start..end], bytes[end..], layout)
+  joined(bytes[..start], bytes[start..end] + bytes[end..], layout)
 }
 
 // Reordering the records between two boundaries rearranges the buffer.
-pub proof fn replaced(now: [u8], was: [u8], prefix: Prefix, start: Int, end: Int) {
-  require is_whole(was, prefix),
-    is_boundary(was, prefix, start),
+pub proof fn replaced(now: [u8], was: [u8], layout: Layout, start: Int, end: Int) {
+  require is_whole(was, layout),
+    is_boundary(was, layout, start),
     start <= end <= was.size,
     now.size == was.size
   require now[..start] == was[..start], now[end..] == was[end..]
-  require has_same_records(now[start..end], was[start..end], prefix)
-  claim is_rearranged(now, was, prefix, start, end)
+  require has_same_records(now[start..end], was[start..end], layout)
+  claim is_rearranged(now, was, layout, start, end)
 
-  same_start(now, was, prefix, start)
-  three_parts(was, prefix, start, end)
-  three_parts(now, prefix, start, end)
-  prove has_same_records(now, was, prefix) by {
-    unfold has_same_records(now[start..end], was[start..end], prefix)
+  same_start(now, was, layout, start)
+  three_parts(was, layout, start, end)
+  three_parts(now, layout, start, end)
+  prove has_same_records(now, was, layout) by {
+    unfold has_same_records(now[start..end], was[start..end], layout)
   }
 
-  moved_boundaries(now, was, prefix, end, end, was.size - end)
+  moved_boundaries(now, was, layout, end, end, was.size - end)
 }
 
 // A rotation between boundaries rearranges the buffer, and each side keeps its own boundaries.
 pub proof fn rotation_keeps_records(
   now: [u8],
   was: [u8],
-  prefix: Prefix,
+  layout: Layout,
   start: Int,
   middle: Int,
   end: Int,
 ) {
-  require is_whole(was, prefix), start <= middle <= end
-  require is_boundary(was, prefix, start),
-    is_boundary(was, prefix, middle),
-    is_boundary(was, prefix, end)
+  require is_whole(was, layout), start <= middle <= end
+  require is_boundary(was, layout, start),
+    is_boundary(was, layout, middle),
+    is_boundary(was, layout, end)
   require now == exchanged(was, start, middle, end)
-  claim is_rearranged(now, was, prefix, start, end)
-  claim is_boundary(now, prefix, start + (end - middle))
+  claim is_rearranged(now, was, layout, start, end)
+  claim is_boundary(now, layout, start + (end - middle))
   claim every at: Int {
-    if start <= at <= middle and is_boundary(was, prefix, at) {
-      is_boundary(now, prefix, at + (end - middle))
+    if start <= at <= middle and is_boundary(was, layout, at) {
+      is_boundary(now, layout, at + (end - middle))
     }
   }
 
   claim every at: Int {
-    if middle <= at <= end and is_boundary(was, prefix, at) {
-      is_boundary(now, prefix, at - (middle - start))
+    if middle <= at <= end and is_boundary(was, layout, at) {
+      is_boundary(now, layout, at - (middle - start))
     }
   }
 
   (left, right) = (was[start..middle], was[middle..end])
-  between(was, prefix, start, middle)
-  joined(left, right, prefix)
-  joined(right, left, prefix)
+  between(was, layout, start, middle)
+  joined(left, right, layout)
+  joined(right, left, layout)
   prove now[start..end] == right + left, was[start..end] == left + right
 
-  replaced(now, was, prefix, start, end)
-  moved_boundaries(now, was, prefix, start, middle, end - middle)
+  replaced(now, was, layout, start, end)
+  moved_boundaries(now, was, layout, start, middle, end - middle)
 }
 
 // A record that's all there is whole by itself.
-pub proof fn one_record(bytes: [u8], prefix: Prefix, at: Int) {
-  spec record = record_from(bytes, prefix, at)
+pub proof fn one_record(bytes: [u8], layout: Layout, at: Int) {
+  spec record = record_from(bytes, layout, at)
 
-  require at < record_end(bytes, prefix, at) <= bytes.size
+  require at < record_end(bytes, layout, at) <= bytes.size
 
-  claim 0 <= at, is_whole(record, prefix), records_in(record, prefix) == [record]
-  claim prefix_size(record, prefix) == prefix_size(bytes[at..], prefix)
+  claim 0 <= at, is_whole(record, layout), records_in(record, layout) == [record]
+  claim length_end(record, layout) == length_end(bytes[at..], layout)
 
-  first_record(bytes[at..], prefix)
+  first_record(bytes[at..], layout)
 }
 
 // Adding a record to whole ones.
-pub proof fn one_more(whole: [u8], bytes: [u8], prefix: Prefix, at: Int) {
-  spec record = record_from(bytes, prefix, at)
+pub proof fn one_more(whole: [u8], bytes: [u8], layout: Layout, at: Int) {
+  spec record = record_from(bytes, layout, at)
 
-  require is_whole(whole, prefix), at < record_end(bytes, prefix, at) <= bytes.size
+  require is_whole(whole, layout), at < record_end(bytes, layout, at) <= bytes.size
 
-  claim is_whole(whole + record, prefix),
-    records_in(whole + record, prefix) == records_in(whole, prefix) + [record]
+  claim is_whole(whole + record, layout),
+    records_in(whole + record, layout) == records_in(whole, layout) + [record]
 
-  one_record(bytes, prefix, at)
-  joined(whole, record, prefix)
+  one_record(bytes, layout, at)
+  joined(whole, record, layout)
 }
 
 // A record's bytes are that record, wherever they are.
-pub proof fn same_record(a: [u8], at: Int, b: [u8], to: Int, prefix: Prefix) {
-  spec end = record_end(a, prefix, at)
+pub proof fn same_record(a: [u8], at: Int, b: [u8], to: Int, layout: Layout) {
+  spec end = record_end(a, layout, at)
 
   require 0 <= at < end <= a.size,
     0 <= to <= b.size - (end - at),
     b[to..to + (end - at)] == a[at..end]
 
-  claim record_end(b, prefix, to) == to + (end - at),
-    record_from(b, prefix, to) == record_from(a, prefix, at)
+  claim record_end(b, layout, to) == to + (end - at),
+    record_from(b, layout, to) == record_from(a, layout, at)
 
-  same_prefix(a[at..], b[to..], prefix)
+  same_prefix(a[at..], b[to..], layout)
 }
 
-pub proof fn records_are_inside(bytes: [u8], prefix: Prefix) {
+pub proof fn records_are_inside(bytes: [u8], layout: Layout) {
   decreases bytes.size
-  claim every record in records_in(bytes, prefix) { record.size <= bytes.size }
+  claim every record in records_in(bytes, layout) { record.size <= bytes.size }
 
-  size = first_size(bytes, prefix)
-  if 0 < size <= bytes.size { records_are_inside(bytes[size..], prefix) }
+  size = first_size(bytes, layout)
+  if 0 < size <= bytes.size { records_are_inside(bytes[size..], layout) }
 }

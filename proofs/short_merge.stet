@@ -14,53 +14,53 @@ spec fn closed(bytes: [u8], held: [u8], from: Int, next: Int, end: Int) -> [u8] 
 }
 
 // Whether the gap and what's held both begin between records.
-spec fn is_gap(bytes: [u8], held: [u8], from: Int, next: Int, end: Int, prefix: Prefix) -> Bool {
+spec fn is_gap(bytes: [u8], held: [u8], from: Int, next: Int, end: Int, layout: Layout) -> Bool {
   if not has_room(bytes, held, from, next, end) { return false }
   whole = closed(bytes, held, from, next, end)
-  is_whole(whole, prefix)
-    and is_boundary(whole, prefix, next - (held.size - from))
-    and is_boundary(whole, prefix, end - (held.size - from))
+  is_whole(whole, layout)
+    and is_boundary(whole, layout, next - (held.size - from))
+    and is_boundary(whole, layout, end - (held.size - from))
 }
 
-proof fn window_has_record(bytes: [u8], at: Int, prefix: Prefix) {
+proof fn window_has_record(bytes: [u8], at: Int, layout: Layout) {
   spec window = bytes[at..][..short_size]
 
-  require 0 <= at <= bytes.size - short_size, record_end(window, prefix, 0) > 0
+  require 0 <= at <= bytes.size - short_size, record_end(window, layout, 0) > 0
 
-  claim record_end(bytes, prefix, at) == at + record_end(window, prefix, 0)
-  claim prefix_size(bytes[at..], prefix) == prefix_size(window[0..], prefix)
+  claim record_end(bytes, layout, at) == at + record_end(window, layout, 0)
+  claim length_end(bytes[at..], layout) == length_end(window[0..], layout)
 
-  packing.same_prefix(window, bytes[at..], prefix)
+  packing.same_prefix(window, bytes[at..], layout)
 }
 
-proof fn next_is_readable(bytes: [u8], held: [u8], from: Int, next: Int, end: Int, prefix: Prefix) {
+proof fn next_is_readable(bytes: [u8], held: [u8], from: Int, next: Int, end: Int, layout: Layout) {
   spec gap = held.size - from
 
-  require is_gap(bytes, held, from, next, end, prefix), next < end
+  require is_gap(bytes, held, from, next, end, layout), next < end
 
-  claim next < record_end(bytes, prefix, next) <= end
-  claim record_end(bytes, prefix, next)
-    == gap + record_end(closed(bytes, held, from, next, end), prefix, next - gap)
+  claim next < record_end(bytes, layout, next) <= end
+  claim record_end(bytes, layout, next)
+    == gap + record_end(closed(bytes, held, from, next, end), layout, next - gap)
 
   whole = closed(bytes, held, from, next, end)
-  prove next - gap < record_end(whole, prefix, next - gap) <= end - gap
-  packing.same_prefix(whole[next - gap..], bytes[next..], prefix)
+  prove next - gap < record_end(whole, layout, next - gap) <= end - gap
+  packing.same_prefix(whole[next - gap..], bytes[next..], layout)
 }
 
 // A held record's length can be read if it's followed by enough bytes, or all that's held is whole.
-proof fn held_is_readable(bytes: [u8], held: [u8], from: Int, next: Int, end: Int, prefix: Prefix) {
+proof fn held_is_readable(bytes: [u8], held: [u8], from: Int, next: Int, end: Int, layout: Layout) {
   spec whole = closed(bytes, held, from, next, end)
   spec middle = end - (held.size - from)
 
-  require is_gap(bytes, held, from, next, end, prefix), from < held.size
-  require from + short_size <= held.size or is_boundary(whole, prefix, end)
+  require is_gap(bytes, held, from, next, end, layout), from < held.size
+  require from + short_size <= held.size or is_boundary(whole, layout, end)
 
-  claim 0 < first_size(held[from..], prefix) <= bytes.size
-  claim record_end(held, prefix, from) == from + first_size(held[from..], prefix)
-  claim record_end(whole, prefix, middle) == middle + first_size(held[from..], prefix)
+  claim 0 < first_size(held[from..], layout) <= bytes.size
+  claim record_end(held, layout, from) == from + first_size(held[from..], layout)
+  claim record_end(whole, layout, middle) == middle + first_size(held[from..], layout)
 
-  prove middle < record_end(whole, prefix, middle) <= whole.size
-  packing.same_prefix(whole[middle..], held[from..], prefix)
+  prove middle < record_end(whole, layout, middle) <= whole.size
+  packing.same_prefix(whole[middle..], held[from..], layout)
 }
 
 spec fn overwritten(bytes: [u8], at: Int, row: [u8]) -> [u8] {
@@ -69,7 +69,7 @@ spec fn overwritten(bytes: [u8], at: Int, row: [u8]) -> [u8] {
   bytes[..at] + row + bytes[at + row.size..]
 }
 
-// What fill_gap was called with. It's proved again for each prefix and comparison, so its own proof
+// What fill_gap was called with. It's proved again for each format and comparison, so its own proof
 // only passes these opaque facts from one lemma to the next.
 spec data Fill {
   bytes: [u8],
@@ -79,7 +79,7 @@ spec data Fill {
   stop: Int,
   marker: Marker,
   marks: [u8],
-  prefix: Prefix,
+  layout: Layout,
 }
 
 // Where the gap begins.
@@ -94,10 +94,10 @@ spec fn Fill.can_start(self) -> Bool {
 
   claim if result { @stop <= @held.size and @end <= @marker.end }
 
-  is_gap(@bytes, @held, @first.held, @first.next, @end, @prefix)
+  is_gap(@bytes, @held, @first.held, @first.next, @end, @layout)
     and (@stop + short_size <= @held.size
       or (@stop == @held.size
-        and is_boundary(@closed(@bytes, @first.held, @first.next), @prefix, @end)))
+        and is_boundary(@closed(@bytes, @first.held, @first.next), @layout, @end)))
     and @marker.fits(@marks)
     and @end <= @marker.end
 }
@@ -112,14 +112,14 @@ spec fn Fill.has_reached(self, bytes: [u8], from: Int, next: Int) -> Bool {
 
   (whole, first) = (@closed(bytes, from, next), @closed(@bytes, @first.held, @first.next))
   @can_start()
-    and is_gap(bytes, @held, from, next, @end, @prefix)
+    and is_gap(bytes, @held, from, next, @end, @layout)
     and has_room(@bytes, @held, @first.held, @first.next, @end)
     and @first.held <= from
     and @first.next <= next
     and bytes.size == @bytes.size
     and bytes[next..] == @bytes[next..]
-    and is_whole(@bytes[@first.next..next], @prefix)
-    and is_rearranged(whole, first, @prefix, @to(@first.held, @first.next), @to(from, @end))
+    and is_whole(@bytes[@first.next..next], @layout)
+    and is_rearranged(whole, first, @layout, @to(@first.held, @first.next), @to(from, @end))
     and (if from == @first.held and next == @first.next {
       whole == first
     } else {
@@ -140,13 +140,13 @@ spec fn Fill.is_marked(
   claim if result { marker.fits(marks) and marker.end == @marker.end }
 
   marker.has_set(marks, @marker, @marks, @to(@first.held, @first.next), @to(from, next))
-    and marker.has_set_boundaries(marks, @marker, @closed(bytes, from, next), @prefix)
+    and marker.has_set_boundaries(marks, @marker, @closed(bytes, from, next), @layout)
 }
 
 spec fn Fill.has_stopped(self, bytes: [u8], from: Int, next: Int) -> Bool {
   from >= @stop
     or next == @end
-    or record_end(@closed(bytes, from, next), @prefix, @to(from, @end)) > @end
+    or record_end(@closed(bytes, from, next), @layout, @to(from, @end)) > @end
 }
 
 proof fn marked_gap(
@@ -166,20 +166,20 @@ proof fn marked_gap(
 }
 
 proof fn both_are_readable(fill: Fill, bytes: [u8], from: Int, next: Int) {
-  spec size = first_size(fill.held[from..], fill.prefix)
+  spec size = first_size(fill.held[from..], fill.layout)
 
   require fill.has_reached(bytes, from, next),
     from < fill.stop,
     next < fill.end,
     from < fill.held.size
 
-  claim next < record_end(bytes, fill.prefix, next) <= fill.end
-  claim 0 < size <= bytes.size, record_end(fill.held, fill.prefix, from) == from + size
+  claim next < record_end(bytes, fill.layout, next) <= fill.end
+  claim 0 < size <= bytes.size, record_end(fill.held, fill.layout, from) == from + size
   claim from + size <= fill.held.size or fill.has_stopped(bytes, from, next)
 
   unfold fill.can_start()
-  next_is_readable(bytes, fill.held, from, next, fill.end, fill.prefix)
-  held_is_readable(bytes, fill.held, from, next, fill.end, fill.prefix)
+  next_is_readable(bytes, fill.held, from, next, fill.end, fill.layout)
+  held_is_readable(bytes, fill.held, from, next, fill.end, fill.layout)
 }
 
 // Copying the next record in the buffer to the gap's start.
@@ -193,7 +193,7 @@ proof fn took_next(
   marks: [u8],
 ) {
   spec to = fill.to(from, next)
-  spec after = record_end(was, fill.prefix, next)
+  spec after = record_end(was, fill.layout, next)
 
   require fill.has_reached(was, from, next), fill.is_marked(was, from, next, marker, marks)
   require from < fill.held.size, next < after <= fill.end, now.size == was.size
@@ -204,9 +204,9 @@ proof fn took_next(
   claim fill.has_reached(now, from, after), fill.is_marked(now, from, after, marker, marks)
 
   unfold fill.has_reached(was, from, next)
-  next_is_readable(was, fill.held, from, next, fill.end, fill.prefix)
+  next_is_readable(was, fill.held, from, next, fill.end, fill.layout)
   prove fill.closed(now, from, after) == fill.closed(was, from, next)
-  packing.one_more(fill.bytes[fill.first.next..next], was, fill.prefix, next)
+  packing.one_more(fill.bytes[fill.first.next..next], was, fill.layout, next)
   prove fill.bytes[fill.first.next..after] == fill.bytes[fill.first.next..next] + was[next..after]
 }
 
@@ -221,7 +221,7 @@ proof fn took_held(
   marks: [u8],
 ) {
   spec (to, middle) = (fill.to(from, next), fill.to(from, fill.end))
-  spec after = record_end(fill.held, fill.prefix, from)
+  spec after = record_end(fill.held, fill.layout, from)
 
   require fill.has_reached(was, from, next), fill.is_marked(was, from, next, marker, marks)
   require from < after <= fill.held.size, next < fill.end, now.size == was.size
@@ -233,11 +233,11 @@ proof fn took_held(
 
   (whole, was_whole) = (fill.closed(now, after, next), fill.closed(was, from, next))
   unfold fill.has_reached(was, from, next)
-  unfold record_end(fill.held, fill.prefix, from)
-  unfold record_end(was_whole, fill.prefix, middle)
-  packing.same_prefix(fill.held[from..], was_whole[middle..], fill.prefix)
-  prove record_end(was_whole, fill.prefix, middle) == middle + (after - from)
-  packing.rotation_keeps_records(whole, was_whole, fill.prefix, to, middle, middle + (after - from))
+  unfold record_end(fill.held, fill.layout, from)
+  unfold record_end(was_whole, fill.layout, middle)
+  packing.same_prefix(fill.held[from..], was_whole[middle..], fill.layout)
+  prove record_end(was_whole, fill.layout, middle) == middle + (after - from)
+  packing.rotation_keeps_records(whole, was_whole, fill.layout, to, middle, middle + (after - from))
   prove fill.has_reached(now, after, next) by { unfold fill.has_reached(now, after, next) }
   unfold fill.is_marked(was, from, next, marker, marks)
   unfold fill.is_marked(now, after, next, marker, marks)
@@ -261,17 +261,17 @@ proof fn took_short(
 
   require fill.has_reached(was, from, next), fill.is_marked(was, from, next, marker, marks)
   require from + short_size <= fill.held.size, next + short_size <= was.size, next < fill.end
-  require sizes.0 == record_end(a, fill.prefix, 0), sizes.1 == record_end(b, fill.prefix, 0)
+  require sizes.0 == record_end(a, fill.layout, 0), sizes.1 == record_end(b, fill.layout, 0)
   require 0 < sizes.0 <= short_size, 0 < sizes.1 <= short_size
   require now == overwritten(was, fill.to(from, next), if is_held { a } else { b })
 
   claim fill.has_reached(now, new_from, new_next),
     fill.is_marked(now, new_from, new_next, marker, marks)
 
-  window_has_record(fill.held, from, fill.prefix)
-  window_has_record(was, next, fill.prefix)
+  window_has_record(fill.held, from, fill.layout)
+  window_has_record(was, next, fill.layout)
   prove next + sizes.1 <= fill.end by {
-    next_is_readable(was, fill.held, from, next, fill.end, fill.prefix)
+    next_is_readable(was, fill.held, from, next, fill.end, fill.layout)
   }
 
   if is_held {
@@ -282,7 +282,7 @@ proof fn took_short(
 }
 
 spec fn Fill.holds_left(self, runs: Runs) -> Bool {
-  runs.are_in(@bytes, @prefix)
+  runs.are_in(@bytes, @layout)
     and @held == @bytes[runs.start..runs.middle]
     and @stop == @held.size
     and @first.held == 0
@@ -296,30 +296,30 @@ proof fn left_is_held(fill: Fill, runs: Runs) {
 
   require fill.holds_left(runs), fill.marker.fits(fill.marks), fill.marker.end == runs.end
 
-  claim fill.can_start(), is_rearranged(whole, fill.bytes, fill.prefix, runs.start, runs.end)
+  claim fill.can_start(), is_rearranged(whole, fill.bytes, fill.layout, runs.start, runs.end)
 
-  packing.rotation_keeps_records(whole, fill.bytes, fill.prefix, runs.start, runs.middle, runs.end)
+  packing.rotation_keeps_records(whole, fill.bytes, fill.layout, runs.start, runs.middle, runs.end)
 }
 
 // Filling the gap with the rest of the left run is like rotating that back.
 proof fn left_is_back(fill: Fill, now: [u8], filled: [u8], from: Int, next: Int, runs: Runs) {
-  spec (to, whole, prefix) = (fill.to(from, next), fill.closed(filled, from, next), fill.prefix)
+  spec (to, whole, layout) = (fill.to(from, next), fill.closed(filled, from, next), fill.layout)
 
   require fill.holds_left(runs), fill.marker.end == runs.end, fill.has_reached(filled, from, next)
   require now == filled[..to] + fill.held[from..] + filled[next..]
 
-  claim is_rearranged(now, fill.bytes, prefix, runs.start, next)
-  claim is_rearranged(now, whole, prefix, to, runs.end)
-  claim is_boundary(now, prefix, to),
-    is_boundary(now, prefix, next),
+  claim is_rearranged(now, fill.bytes, layout, runs.start, next)
+  claim is_rearranged(now, whole, layout, to, runs.end)
+  claim is_boundary(now, layout, to),
+    is_boundary(now, layout, next),
     to < runs.end or to == runs.start
   claim if fill.has_stopped(filled, from, next) { from == fill.held.size or next == runs.end }
 
   unfold fill.has_reached(filled, from, next)
   unfold fill.can_start()
   left_is_held(fill, runs)
-  packing.rotation_keeps_records(now, whole, prefix, to, fill.to(from, runs.end), runs.end)
-  packing.between(fill.bytes, prefix, runs.middle, next)
-  prove is_boundary(now, prefix, next)
-  packing.moved_boundaries(now, fill.bytes, prefix, next, next, now.size - next)
+  packing.rotation_keeps_records(now, whole, layout, to, fill.to(from, runs.end), runs.end)
+  packing.between(fill.bytes, layout, runs.middle, next)
+  prove is_boundary(now, layout, next)
+  packing.moved_boundaries(now, fill.bytes, layout, next, next, now.size - next)
 }

@@ -3,125 +3,125 @@ part of stability
 // Ranks each record by how many others go before it.
 pub spec fn ranked<E>(
   bytes: [u8],
-  prefix: Prefix,
+  layout: Layout,
   before: fn([u8], [u8]) -> Bool fails E,
 ) -> Order {
   opaque
 
-  records = records_in(bytes, prefix)
-  Order { records, ranks: records.map(record => lower_count(records, record, prefix, before)) }
+  records = records_in(bytes, layout)
+  Order { records, ranks: records.map(record => lower_count(records, record, layout, before)) }
 }
 
 spec fn lower_count<E>(
   list: [[u8]],
   record: [u8],
-  prefix: Prefix,
+  layout: Layout,
   before: fn([u8], [u8]) -> Bool fails E,
 ) -> Int {
-  list.count(other => precedes(other, record, prefix, before))
+  list.count(other => precedes(other, record, layout, before))
 }
 
 // Whether the order ranks just these records, and does so as `before` compares them.
 spec fn stands_for<E>(
   order: Order,
   list: [[u8]],
-  prefix: Prefix,
+  layout: Layout,
   before: fn([u8], [u8]) -> Bool fails E,
 ) -> Bool {
   opaque
 
   order.records == list and every a in list {
     order.rank(a) >= 0 and every b in list {
-      precedes(a, b, prefix, before) == (order.rank(a) < order.rank(b))
+      precedes(a, b, layout, before) == (order.rank(a) < order.rank(b))
     }
   }
 }
 
-proof fn ranks_stand_for<E>(bytes: [u8], prefix: Prefix, before: fn([u8], [u8]) -> Bool fails E) {
-  spec (order, list) = (ranked(bytes, prefix, before), records_in(bytes, prefix))
+proof fn ranks_stand_for<E>(bytes: [u8], layout: Layout, before: fn([u8], [u8]) -> Bool fails E) {
+  spec (order, list) = (ranked(bytes, layout, before), records_in(bytes, layout))
 
-  claim if is_consistent(bytes, prefix, before) { stands_for(order, list, prefix, before) } by {
-    unfold ranked(bytes, prefix, before)
-    prove every a in list { order.rank(a) == lower_count(list, a, prefix, before) } by {
-      prove lower_count(list, a, prefix, before) < list.size
+  claim if is_consistent(bytes, layout, before) { stands_for(order, list, layout, before) } by {
+    unfold ranked(bytes, layout, before)
+    prove every a in list { order.rank(a) == lower_count(list, a, layout, before) } by {
+      prove lower_count(list, a, layout, before) < list.size
       unfold order.rank(a)
     }
 
     prove every a in list {
       every b in list {
-        precedes(a, b, prefix, before)
-          == (lower_count(list, a, prefix, before) < lower_count(list, b, prefix, before))
+        precedes(a, b, layout, before)
+          == (lower_count(list, a, layout, before) < lower_count(list, b, layout, before))
       }
     }
 
-    unfold stands_for(order, list, prefix, before)
+    unfold stands_for(order, list, layout, before)
   }
 }
 
 // The sort's own comparison is of Records, and this is what it has to answer.
 pub proof fn answers_are_allowed<E>(
   bytes: [u8],
-  prefix: Prefix,
+  layout: Layout,
   before: fn([u8], [u8]) -> Bool fails E,
 ) {
-  spec order = ranked(bytes, prefix, before)
+  spec order = ranked(bytes, layout, before)
 
   claim every a: Record {
     every b: Record {
-      if is_consistent(bytes, prefix, before)
-          and a.is_real(prefix)
-          and b.is_real(prefix)
+      if is_consistent(bytes, layout, before)
+          and a.is_real(layout)
+          and b.is_real(layout)
           and before(a.payload(), b.payload()) returns answer {
-        order.allows(a.bytes(prefix), b.bytes(prefix), answer)
+        order.allows(a.bytes(layout), b.bytes(layout), answer)
       }
     }
   } by {
-    ranks_stand_for(bytes, prefix, before)
-    unfold stands_for(order, records_in(bytes, prefix), prefix, before)
-    payload_is_read(a, prefix)
-    payload_is_read(b, prefix)
-    ranking.only_listed_have_ranks(order, a.bytes(prefix))
-    ranking.only_listed_have_ranks(order, b.bytes(prefix))
+    ranks_stand_for(bytes, layout, before)
+    unfold stands_for(order, records_in(bytes, layout), layout, before)
+    payload_is_read(a, layout)
+    payload_is_read(b, layout)
+    ranking.only_listed_have_ranks(order, a.bytes(layout))
+    ranking.only_listed_have_ranks(order, b.bytes(layout))
   }
 }
 
-proof fn payload_is_read(record: Record, prefix: Prefix) {
-  claim if record.is_real(prefix) { payload_of(record.bytes(prefix), prefix) == record.payload() }
+proof fn payload_is_read(record: Record, layout: Layout) {
+  claim if record.is_real(layout) { payload_of(record.bytes(layout), layout) == record.payload() }
 
-  if record.is_real(prefix) { packing.one_record(record.source, prefix, record.start) }
+  if record.is_real(layout) { packing.one_record(record.source, layout, record.start) }
 }
 
 // What holds of the ranks holds of the comparison that they stand for.
 pub proof fn sorted_by_ranks<E>(
   now: [u8],
   was: [u8],
-  prefix: Prefix,
+  layout: Layout,
   before: fn([u8], [u8]) -> Bool fails E,
 ) {
-  spec order = ranked(was, prefix, before)
-  spec (a, b) = (records_in(now, prefix), records_in(was, prefix))
+  spec order = ranked(was, layout, before)
+  spec (a, b) = (records_in(now, layout), records_in(was, layout))
 
-  require has_same_records(now, was, prefix)
+  require has_same_records(now, was, layout)
 
-  claim if is_consistent(was, prefix, before) {
-    order.lowest(all_in(was, prefix)) >= 0
-      and order.is_sorted(all_in(was, prefix)) == is_in_order(was, prefix, before)
-      and (not order.is_sort_of(all_in(now, prefix), all_in(was, prefix))
-        or (is_in_order(now, prefix, before) and has_same_ties(now, was, prefix, before)))
+  claim if is_consistent(was, layout, before) {
+    order.lowest(all_in(was, layout)) >= 0
+      and order.is_sorted(all_in(was, layout)) == is_in_order(was, layout, before)
+      and (not order.is_sort_of(all_in(now, layout), all_in(was, layout))
+        or (is_in_order(now, layout, before) and has_same_ties(now, was, layout, before)))
   } by {
-    prove all_in(now, prefix) == a, all_in(was, prefix) == b by {
+    prove all_in(now, layout) == a, all_in(was, layout) == b by {
       prove now[0..now.size] == now, was[0..was.size] == was
-      unfold between(now, prefix, 0, now.size)
-      unfold between(was, prefix, 0, was.size)
+      unfold between(now, layout, 0, now.size)
+      unfold between(was, layout, 0, was.size)
     }
 
-    prove every record in a { b.has(record) } by { unfold has_same_records(now, was, prefix) }
-    ranks_stand_for(was, prefix, before)
-    unfold stands_for(order, b, prefix, before)
+    prove every record in a { b.has(record) } by { unfold has_same_records(now, was, layout) }
+    ranks_stand_for(was, layout, before)
+    unfold stands_for(order, b, layout, before)
     ranking.sorted_by_pairs(order, a)
     ranking.sorted_by_pairs(order, b)
     if order.keeps_ties(a, b) {
-      ties_are_ranks(order, a, b, (x, y) => precedes(x, y, prefix, before))
+      ties_are_ranks(order, a, b, (x, y) => precedes(x, y, layout, before))
     }
   }
 }
