@@ -112,6 +112,23 @@ pub spec fn record_from(bytes: [u8], layout: Layout, at: Int) -> [u8] {
   if 0 <= at <= end <= bytes.size { bytes[at..end] } else { [] }
 }
 
+// These three are the parts of a record that's all there.
+pub spec fn header_of(record: [u8], layout: Layout) -> [u8] {
+  part_at(record, 0, header_size(record, layout))
+}
+
+pub spec fn payload_of(record: [u8], layout: Layout) -> [u8] {
+  part_at(record, header_size(record, layout), payload_size(record, layout))
+}
+
+pub spec fn trailer_of(record: [u8], layout: Layout) -> [u8] {
+  part_at(record, header_size(record, layout) + payload_size(record, layout), layout.trailer_size)
+}
+
+spec fn part_at(record: [u8], at: Int, size: Int) -> [u8] {
+  if 0 <= at <= at + size <= record.size { record[at..at + size] } else { [] }
+}
+
 // Whether the bytes are whole records from end to end.
 pub spec fn is_whole(bytes: [u8], layout: Layout) -> Bool {
   opaque

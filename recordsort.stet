@@ -14,6 +14,7 @@ import ./layouts { plain }
 import ./packing { has_same_records }
 import ./sorting
 import ./stability { has_lower_key, has_same_ties, is_consistent, is_in_order }
+import ./walking
 
 pub type Alignment = layouts.Alignment
 
@@ -22,6 +23,23 @@ pub type Layout = layouts.Layout
 pub type Origin = layouts.Origin
 pub type BadLayout = layouts.BadLayout
 pub type Malformed = framing.Malformed
+pub type Walk = walking.Walk
+pub type PlacedRecord = walking.PlacedRecord
+
+// Goes through the records in order, as in `for record in walk(buffer, :byte)`. In a damaged
+// buffer, it gives the whole records before the damage, and then fails as a sort would.
+pub inline fn walk(buffer: [u8], prefix: Prefix) -> Walk {
+  claim result.buffer == buffer, result.layout == plain(prefix), result.offset == 0
+
+  walking.start(buffer, plain(prefix))
+}
+
+// The same, for records that have a layout.
+pub inline fn walk_framed(buffer: [u8], layout: Layout) -> Walk {
+  claim result.buffer == buffer, result.layout == layout, result.offset == 0
+
+  walking.start(buffer, layout)
+}
 
 // Sorts by whole payloads, a byte at a time. A payload goes before any longer one that it begins.
 pub inline fn sort(edit buffer: [u8], prefix: Prefix, edit scratch: [u8]) -> Int fails Malformed {

@@ -1,4 +1,4 @@
-import ./model { first_byte, pack, random_payloads, sorted_by_first_byte, unpack }
+import ./model { first_byte, hex, pack, random_payloads, sorted_by_first_byte, unpack }
 
 fn packed(words: Str) -> List<u8> { pack(words.split(' ').map(word => word.bytes.list()), :byte) }
 
@@ -121,4 +121,13 @@ test "a key's own Malformed isn't the buffer's, and may come after records have 
   ) fails Malformed.bad_prefix(0)
 
   expect buffer != original and unpack(buffer, :byte).sorted() == payloads.sorted()
+}
+
+test "a walk by a plain prefix fails at the damage, unless the caller stops first" {
+  buffer = hex("01 61 | 02 62")
+  expect walk(buffer, :byte).count() fails Malformed.overrun(2)
+  for record in walk(buffer, :byte) {
+    expect record == PlacedRecord { offset: 0, header: [1], payload: "a", trailer: [] }
+    break
+  }
 }

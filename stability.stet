@@ -3,16 +3,11 @@
 
 import ./layouts { Layout }
 import ./ordering { all_in, between }
-import ./packing { has_same_records, header_size, payload_size, record_from, records_in }
+import ./packing { has_same_records, payload_of, record_from, records_in }
 import ./ranking { Order }
 import ./records { Record }
 
 part proofs/stability
-
-pub spec fn payload_of(record: [u8], layout: Layout) -> [u8] {
-  start = header_size(record, layout)
-  record.slice(start, start + payload_size(record, layout)) else []
-}
 
 // Whether `before` says that record a goes before record b. A failure or a panic counts as no.
 pub spec fn precedes<E>(

@@ -9,11 +9,8 @@ fn put_message(edit outbox: List<u8>, priority: u8, text: Str) {
 }
 
 fn print_messages(outbox: [u8]) {
-  var at = 0
-  while outbox.be16(at) is some(length) {
-    payload = outbox[at + 2..at + 2 + length]
-    Console.print("{payload[0]} {payload[1..].utf8_lossy()}")
-    at += 2 + length
+  for message in recordsort.walk(outbox, :be16) {
+    Console.print("{message.payload[0]} {message.payload[1..].utf8_lossy()}")
   }
 }
 

@@ -263,6 +263,24 @@ pub proof fn one_record(bytes: [u8], layout: Layout, at: Int) {
   first_record(bytes[at..], layout)
 }
 
+// A record's parts are the same whether it's read by itself or where it lies.
+pub proof fn parts_are_read(bytes: [u8], layout: Layout, at: Int) {
+  spec record = record_from(bytes, layout, at)
+  spec body = at + header_size(bytes[at..], layout)
+  spec trailer = body + payload_size(bytes[at..], layout)
+
+  require 0 <= at < record_end(bytes, layout, at) <= bytes.size
+
+  claim trailer + layout.trailer_size <= record_end(bytes, layout, at)
+  claim header_of(record, layout) == bytes[at..body]
+  claim payload_of(record, layout) == bytes[body..trailer]
+  claim trailer_of(record, layout) == bytes[trailer..trailer + layout.trailer_size]
+
+  unfold record_end(bytes, layout, at)
+  unfold first_size(bytes[at..], layout)
+  same_prefix(bytes[at..], record, layout)
+}
+
 // Adding a record to whole ones.
 pub proof fn one_more(whole: [u8], bytes: [u8], layout: Layout, at: Int) {
   spec record = record_from(bytes, layout, at)

@@ -88,7 +88,7 @@ pub proof fn answers_are_allowed<E>(
 proof fn payload_is_read(record: Record, layout: Layout) {
   claim if record.is_real(layout) { payload_of(record.bytes(layout), layout) == record.payload() }
 
-  if record.is_real(layout) { packing.one_record(record.source, layout, record.start) }
+  if record.is_real(layout) { packing.parts_are_read(record.source, layout, record.start) }
 }
 
 // What holds of the ranks holds of the comparison that they stand for.
