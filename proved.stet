@@ -2,7 +2,7 @@
 
 import ./counting { add_moves }
 import ./layouts { plain }
-import ./recordsort { Malformed, Prefix }
+import ./recordsort { Malformed, Prefix, RecordParts }
 import ./stability { has_lower_key, is_consistent, is_in_order }
 
 // Whatever a comparison answers, the sort doesn't panic unless that does.
@@ -30,8 +30,9 @@ pub fn sort_by_int<E>(
 // A float that may be anything, including a NaN.
 fn reading(payload: [u8]) -> F64 { F64.from_bits(payload.le64(0) else 0) }
 
-spec fn is_lower_reading(a: [u8], b: [u8]) -> Bool {
-  reading(a) < reading(b) or (reading(b).is_nan() and not reading(a).is_nan())
+spec fn is_lower_reading(a: RecordParts, b: RecordParts) -> Bool {
+  reading(a.payload) < reading(b.payload)
+    or (reading(b.payload).is_nan() and not reading(a.payload).is_nan())
 }
 
 // No number comes after a higher one or a NaN, whatever the readings are.
@@ -46,8 +47,12 @@ pub fn sort_readings(edit buffer: [u8], edit scratch: [u8]) -> Int fails Malform
 
 proof fn readings_have_an_order(bytes: [u8]) {
   require bytes.size <= Size.max_items()
-  claim is_consistent(bytes, plain(:byte), (a, b) => has_lower_key(a, b, reading))
-  claim if is_in_order(bytes, plain(:byte), (a, b) => has_lower_key(a, b, reading)) {
+  claim is_consistent(bytes, plain(:byte), (a, b) => has_lower_key(a.payload, b.payload, reading))
+  claim if is_in_order(
+    bytes,
+    plain(:byte),
+    (a, b) => has_lower_key(a.payload, b.payload, reading),
+  ) {
     is_in_order(bytes, plain(:byte), is_lower_reading)
   }
 }

@@ -1,7 +1,7 @@
 // Reads and copies records, in a buffer that has been validated.
 
 import leb128
-import ./framing { Extent, prefetch_distance }
+import ./framing { Extent, checked_extent, extent_of, prefetch_distance, read_header }
 import ./layouts { Layout, plain }
 import ./ordering { between, is_cut_below }
 import ./packing {
@@ -9,7 +9,8 @@ import ./packing {
 }
 import ./ranking { Order }
 
-// A Prefix as a type, so that the sort is compiled for each one and never has to test for it.
+// How the sort reads a length. It's compiled for each type that has this trait. Each plain prefix
+// is a type, so that the sort never has to test for it, and all layouts share one.
 pub trait Format {
   layout(self) -> Layout
 
@@ -108,6 +109,23 @@ fn read_long_varint(bytes: [u8], start: Size) -> (Size, Size) {
   (at, Int(length))
 }
 
+pub Layout is Format {
+  fn layout(self) -> Layout { self }
+
+  fn read(self, bytes: [u8], start: Size) -> Extent {
+    proof unfold first_size(bytes[start..], self)
+    (body, length) = read_header(bytes, self, start) else never
+    extent_of(self, start, body, Int(length))
+  }
+
+  fn read_short(self, bytes: [u8]) -> Extent {
+    checked_extent(bytes, self, 0) catch _ { Extent { body: short_size, length: 1 } }
+  }
+}
+
+// What a key or a comparison is given of a record that has a layout. The header has the length too.
+pub data RecordParts { header: [u8], payload: [u8], trailer: [u8] }
+
 // A record's place in `source`. Its header is at start..body, and its payload is the next `length`
 // bytes.
 pub type Record {
@@ -134,6 +152,14 @@ pub spec fn Record.is_at(self, source: [u8], layout: Layout, start: Int) -> Bool
 pub inline fn Record.end(self) -> Int { @body + @length + @trailer_size + @padding }
 pub inline fn Record.size(self) -> Int { @end() - @start }
 pub inline fn Record.payload(self) -> [u8] { @source[@body..@body + @length] }
+
+pub inline fn Record.parts(self) -> RecordParts {
+  RecordParts {
+    header: @source[@start..@body],
+    payload: @payload(),
+    trailer: @source[@body + @length..@body + @length + @trailer_size],
+  }
+}
 
 pub inline fn record_at(source: [u8], format: any Format, start: Size) -> Record {
   proved require start < record_end(source, format.layout(), start) <= source.size

@@ -1,9 +1,11 @@
 // Sorts length-prefixed records inside their own packed buffer, without using the heap.
 //
-// A record is a length and then that many bytes, its payload. Every sort here is stable, and takes
-// a scratch area of any size, whose contents it overwrites. It returns how many bytes of records it
-// copied, counting each time that it copied them. If the buffer isn't whole records from end to
-// end, it fails with Malformed before anything moves.
+// A record is a length and then that many bytes, its payload. With a Layout, it may also have other
+// bytes around the length, a trailer and padding, which all travel with it.
+//
+// Every sort here is stable, and takes a scratch area of any size, whose contents it overwrites. It
+// returns how many bytes of records it copied, counting each time that it copied them. If the
+// buffer isn't whole records from end to end, it fails with Malformed before anything moves.
 
 pub module
 
@@ -12,6 +14,7 @@ import ./counting { add_moves, changed_count }
 import ./framing { is_first_problem, is_packed }
 import ./layouts { plain }
 import ./packing { has_same_records }
+import ./records
 import ./sorting
 import ./stability { has_lower_key, has_same_ties, is_consistent, is_in_order }
 import ./walking
@@ -23,23 +26,9 @@ pub type Layout = layouts.Layout
 pub type Origin = layouts.Origin
 pub type BadLayout = layouts.BadLayout
 pub type Malformed = framing.Malformed
+pub type RecordParts = records.RecordParts
 pub type Walk = walking.Walk
 pub type PlacedRecord = walking.PlacedRecord
-
-// Goes through the records in order, as in `for record in walk(buffer, :byte)`. In a damaged
-// buffer, it gives the whole records before the damage, and then fails as a sort would.
-pub inline fn walk(buffer: [u8], prefix: Prefix) -> Walk {
-  claim result.buffer == buffer, result.layout == plain(prefix), result.offset == 0
-
-  walking.start(buffer, plain(prefix))
-}
-
-// The same, for records that have a layout.
-pub inline fn walk_framed(buffer: [u8], layout: Layout) -> Walk {
-  claim result.buffer == buffer, result.layout == layout, result.offset == 0
-
-  walking.start(buffer, layout)
-}
 
 // Sorts by whole payloads, a byte at a time. A payload goes before any longer one that it begins.
 pub inline fn sort(edit buffer: [u8], prefix: Prefix, edit scratch: [u8]) -> Int fails Malformed {
@@ -50,9 +39,9 @@ pub inline fn sort(edit buffer: [u8], prefix: Prefix, edit scratch: [u8]) -> Int
   claim if fails problem { is_first_problem(problem, old buffer, layout) }
   claim if is_packed(old buffer, layout, 0) { has_same_records(buffer, old buffer, layout) }
   claim if succeeds {
-    is_in_order(buffer, layout, (a, b) => a.less(b))
-      and has_same_ties(buffer, old buffer, layout, (a, b) => a.less(b))
-      and (result == 0) == is_in_order(old buffer, layout, (a, b) => a.less(b))
+    is_in_order(buffer, layout, (a, b) => a.payload.less(b.payload))
+      and has_same_ties(buffer, old buffer, layout, (a, b) => a.payload.less(b.payload))
+      and (result == 0) == is_in_order(old buffer, layout, (a, b) => a.payload.less(b.payload))
   }
 
   claim if succeeds { changed_count(buffer, old buffer) <= result }
@@ -63,9 +52,9 @@ pub inline fn sort(edit buffer: [u8], prefix: Prefix, edit scratch: [u8]) -> Int
   framing.validate(buffer, plain(prefix))
   proof packing.packed_is_whole(buffer, layout, 0)
   prove buffer[0..] == buffer
-  proof stability.answers_are_allowed(buffer, layout, (a, b) => a.less(b))
+  proof stability.answers_are_allowed(buffer, layout, (a, b) => a.payload.less(b.payload))
   moved = sorting.sort_records(edit buffer, prefix, edit scratch, (a, b) => is_payload_less(a, b))
-  proof stability.sorted_by_ranks(buffer, old buffer, layout, (a, b) => a.less(b))
+  proof stability.sorted_by_ranks(buffer, old buffer, layout, (a, b) => a.payload.less(b.payload))
   moved
 }
 
@@ -82,10 +71,17 @@ pub inline fn sort_by<K: Ordered + Copy, E>(
   claim if not is_packed(old buffer, layout, 0) { fails Malformed and buffer == old buffer }
   claim if fails Malformed(problem) { is_first_problem(problem, old buffer, layout) }
   claim if is_packed(old buffer, layout, 0) { has_same_records(buffer, old buffer, layout) }
-  claim if succeeds and is_consistent(old buffer, layout, (a, b) => has_lower_key(a, b, key)) {
-    is_in_order(buffer, layout, (a, b) => has_lower_key(a, b, key))
-      and has_same_ties(buffer, old buffer, layout, (a, b) => has_lower_key(a, b, key))
-      and (result == 0) == is_in_order(old buffer, layout, (a, b) => has_lower_key(a, b, key))
+  claim if succeeds
+      and is_consistent(old buffer, layout, (a, b) => has_lower_key(a.payload, b.payload, key)) {
+    is_in_order(buffer, layout, (a, b) => has_lower_key(a.payload, b.payload, key))
+      and has_same_ties(
+        buffer,
+        old buffer,
+        layout,
+        (a, b) => has_lower_key(a.payload, b.payload, key),
+      )
+      and (result == 0)
+        == is_in_order(old buffer, layout, (a, b) => has_lower_key(a.payload, b.payload, key))
   }
 
   claim if succeeds { changed_count(buffer, old buffer) <= result }
@@ -115,6 +111,92 @@ pub inline fn sort_with<E>(
   claim if not is_packed(old buffer, layout, 0) { fails Malformed and buffer == old buffer }
   claim if fails Malformed(problem) { is_first_problem(problem, old buffer, layout) }
   claim if is_packed(old buffer, layout, 0) { has_same_records(buffer, old buffer, layout) }
+  claim if succeeds and is_consistent(old buffer, layout, (a, b) => before(a.payload, b.payload)) {
+    is_in_order(buffer, layout, (a, b) => before(a.payload, b.payload))
+      and has_same_ties(buffer, old buffer, layout, (a, b) => before(a.payload, b.payload))
+      and (result == 0) == is_in_order(old buffer, layout, (a, b) => before(a.payload, b.payload))
+  }
+
+  claim if succeeds { changed_count(buffer, old buffer) <= result }
+  claim terminates
+
+  framing.validate(buffer, plain(prefix))
+  proof packing.packed_is_whole(buffer, layout, 0)
+  proof stability.answers_are_allowed(buffer, layout, (a, b) => before(a.payload, b.payload))
+  moved = sorting.sort_records(
+    edit buffer,
+    prefix,
+    edit scratch,
+    (a, b) => before(a.payload(), b.payload()),
+  )
+  proof stability.sorted_by_ranks(
+    buffer,
+    old buffer,
+    layout,
+    (a, b) => before(a.payload, b.payload),
+  )
+  moved
+}
+
+// Like `sort`, for records that have a layout. It looks at payloads alone, so headers don't break
+// ties.
+pub fn sort_framed(edit buffer: [u8], layout: Layout, edit scratch: [u8]) -> Int fails Malformed {
+  claim fails == (not is_packed(old buffer, layout, 0))
+  claim if fails { buffer == old buffer }
+  claim if fails problem { is_first_problem(problem, old buffer, layout) }
+  claim if is_packed(old buffer, layout, 0) { has_same_records(buffer, old buffer, layout) }
+  claim if succeeds {
+    is_in_order(buffer, layout, (a, b) => a.payload.less(b.payload))
+      and has_same_ties(buffer, old buffer, layout, (a, b) => a.payload.less(b.payload))
+      and (result == 0) == is_in_order(old buffer, layout, (a, b) => a.payload.less(b.payload))
+  }
+
+  claim if succeeds { changed_count(buffer, old buffer) <= result }
+  claim terminates
+  claim never panics except [add_moves, "deep recursion"]
+  claim never allocates
+
+  framing.validate(buffer, layout)
+  proof packing.packed_is_whole(buffer, layout, 0)
+  prove buffer[0..] == buffer
+  proof stability.answers_are_allowed(buffer, layout, (a, b) => a.payload.less(b.payload))
+  moved = sorting.sort_in_format(edit buffer, layout, edit scratch, (a, b) => is_payload_less(a, b))
+  proof stability.sorted_by_ranks(buffer, old buffer, layout, (a, b) => a.payload.less(b.payload))
+  moved
+}
+
+// Like `sort_by`, with a key that's worked out from a record's header, payload and trailer.
+pub fn sort_framed_by<K: Ordered + Copy, E>(
+  edit buffer: [u8],
+  layout: Layout,
+  edit scratch: [u8],
+  key: fn(RecordParts) -> K fails E,
+) -> Int fails Malformed | E {
+  claim if not is_packed(old buffer, layout, 0) { fails Malformed and buffer == old buffer }
+  claim if fails Malformed(problem) { is_first_problem(problem, old buffer, layout) }
+  claim if is_packed(old buffer, layout, 0) { has_same_records(buffer, old buffer, layout) }
+  claim if succeeds and is_consistent(old buffer, layout, (a, b) => has_lower_key(a, b, key)) {
+    is_in_order(buffer, layout, (a, b) => has_lower_key(a, b, key))
+      and has_same_ties(buffer, old buffer, layout, (a, b) => has_lower_key(a, b, key))
+      and (result == 0) == is_in_order(old buffer, layout, (a, b) => has_lower_key(a, b, key))
+  }
+
+  claim if succeeds { changed_count(buffer, old buffer) <= result }
+  claim terminates
+
+  sort_framed_with(edit buffer, layout, edit scratch, (a, b) => is_key_before(key(a), key(b)))
+}
+
+// Like `sort_with`, with a function that's given each record's header, payload and trailer.
+pub fn sort_framed_with<E>(
+  edit buffer: [u8],
+  layout: Layout,
+  edit scratch: [u8],
+  before: fn(RecordParts, RecordParts) -> Bool fails E,
+) -> Int fails Malformed | E {
+  claim if not is_packed(old buffer, layout, 0) { fails Malformed and buffer == old buffer }
+  claim if fails Malformed(problem) { is_first_problem(problem, old buffer, layout) }
+  claim if is_packed(old buffer, layout, 0) { has_same_records(buffer, old buffer, layout) }
   claim if succeeds and is_consistent(old buffer, layout, before) {
     is_in_order(buffer, layout, before)
       and has_same_ties(buffer, old buffer, layout, before)
@@ -124,15 +206,30 @@ pub inline fn sort_with<E>(
   claim if succeeds { changed_count(buffer, old buffer) <= result }
   claim terminates
 
-  framing.validate(buffer, plain(prefix))
+  framing.validate(buffer, layout)
   proof packing.packed_is_whole(buffer, layout, 0)
   proof stability.answers_are_allowed(buffer, layout, before)
-  moved = sorting.sort_records(
+  moved = sorting.sort_in_format(
     edit buffer,
-    prefix,
+    layout,
     edit scratch,
-    (a, b) => before(a.payload(), b.payload()),
+    (a, b) => before(a.parts(), b.parts()),
   )
   proof stability.sorted_by_ranks(buffer, old buffer, layout, before)
   moved
+}
+
+// Goes through the records in order, as in `for record in walk(buffer, :byte)`. In a damaged
+// buffer, it gives the whole records before the damage, and then fails as a sort would.
+pub inline fn walk(buffer: [u8], prefix: Prefix) -> Walk {
+  claim result.buffer == buffer, result.layout == plain(prefix), result.offset == 0
+
+  walking.start(buffer, plain(prefix))
+}
+
+// The same, for records that have a layout.
+pub inline fn walk_framed(buffer: [u8], layout: Layout) -> Walk {
+  claim result.buffer == buffer, result.layout == layout, result.offset == 0
+
+  walking.start(buffer, layout)
 }

@@ -4,6 +4,7 @@
 // records are written straight into that gap. Whatever is still held goes back into the buffer
 // before any return, so a comparison that fails loses nothing.
 
+import leb128
 import ./counting { add_moves, changed_count }
 import ./layouts { Layout }
 import ./marks {
@@ -50,6 +51,12 @@ pub spec fn Runs.are_sorted(self, order: Order, bytes: [u8], layout: Layout) -> 
 // How far a merge has come. `held` is the next record in the scratch area, `next` is the next one
 // in the buffer, and the gap before that is as long as what's still held.
 data Cursor { held: Size, next: Size }
+
+// A merge stops this far short of a batch's end. That keeps the gap wide enough for the fast copy,
+// and never leaves a length to be read that isn't all in the batch.
+inline fn batch_margin(layout: Layout) -> Int {
+  max(short_size, Int(layout.before_length) + leb128.max_size)
+}
 
 // Merges the runs, keeps their marks at records, and returns how many bytes it copied.
 pub fn merge_through_scratch<E>(
@@ -143,7 +150,7 @@ pub fn merge_through_scratch<E>(
       )
       add_moves(edit moved, more)
       proof merge_went_on(bytes, rest, was, was_rest, old bytes, runs, layout)
-    } else if head.size() + short_size <= scratch.size
+    } else if head.size() + batch_margin(format.layout()) <= scratch.size
         and 2 * waiting.size() <= rest.middle - rest.start {
       more = merge_holding_right(
         edit bytes,
@@ -271,7 +278,8 @@ fn merge_holding_right<E>(
   proved require runs.are_in(bytes, layout)
   proved require marker.fits(marks), marker.end == runs.end
   require runs.start < runs.middle < runs.end <= bytes.size
-  proved require record_end(bytes, layout, runs.middle) - runs.middle + short_size <= scratch.size
+  proved require record_end(bytes, layout, runs.middle) - runs.middle + batch_margin(layout)
+    <= scratch.size
   claim has_same_records(bytes, old bytes, layout)
   claim if succeeds { changed_count(bytes, old bytes) <= result }
   claim if succeeds {
@@ -332,9 +340,7 @@ fn merge_holding_right<E>(
     left_end += batch
     prove closed(bytes, scratch[..size], 0, at.next, left_end) == was_whole
 
-    // Stopping short of the batch's end keeps the gap wide enough for the fast copy, and never
-    // leaves half of a prefix to be read.
-    stop = if left_end == runs.end { size } else { size - short_size }
+    stop = if left_end == runs.end { size } else { size - batch_margin(format.layout()) }
     spec fill = Fill {
       bytes,
       first: at,

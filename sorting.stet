@@ -133,7 +133,8 @@ pub inline fn sort_records<E>(
   }
 }
 
-fn sort_in_format<E>(
+// The same for one format, which may be a layout.
+pub fn sort_in_format<E>(
   edit bytes: [u8],
   format: any Format,
   edit scratch: [u8],

@@ -3,27 +3,37 @@
 
 import ./layouts { Layout }
 import ./ordering { all_in, between }
-import ./packing { has_same_records, payload_of, record_from, records_in }
+import ./packing { has_same_records, header_of, payload_of, record_from, records_in, trailer_of }
 import ./ranking { Order }
-import ./records { Record }
+import ./records { Record, RecordParts }
 
 part proofs/stability
+
+pub spec fn parts_of(record: [u8], layout: Layout) -> RecordParts {
+  require record.size <= Size.max_items()
+
+  RecordParts {
+    header: header_of(record, layout),
+    payload: payload_of(record, layout),
+    trailer: trailer_of(record, layout),
+  }
+}
 
 // Whether `before` says that record a goes before record b. A failure or a panic counts as no.
 pub spec fn precedes<E>(
   a: [u8],
   b: [u8],
   layout: Layout,
-  before: fn([u8], [u8]) -> Bool fails E,
+  before: fn(RecordParts, RecordParts) -> Bool fails E,
 ) -> Bool {
   // No buffer is larger than this.
   if max(a.size, b.size) > Size.max_items() { return false }
-  if before(payload_of(a, layout), payload_of(b, layout)) returns answer { return answer }
+  if before(parts_of(a, layout), parts_of(b, layout)) returns answer { return answer }
   false
 }
 
 // A key that isn't equal to itself has a NaN. Those are above all the others, and tie.
-pub spec fn has_lower_key<K: Ordered, E>(a: [u8], b: [u8], key: fn([u8]) -> K fails E) -> Bool {
+pub spec fn has_lower_key<T, K: Ordered, E>(a: T, b: T, key: fn(T) -> K fails E) -> Bool {
   if key(a) returns x and key(b) returns y {
     return if x == x and y == y { x < y } else { x == x }
   }
@@ -35,7 +45,7 @@ pub spec fn has_lower_key<K: Ordered, E>(a: [u8], b: [u8], key: fn([u8]) -> K fa
 pub spec fn is_consistent<E>(
   bytes: [u8],
   layout: Layout,
-  before: fn([u8], [u8]) -> Bool fails E,
+  before: fn(RecordParts, RecordParts) -> Bool fails E,
 ) -> Bool {
   is_strict_weak_order(records_in(bytes, layout), (a, b) => precedes(a, b, layout, before))
 }
@@ -44,7 +54,7 @@ pub spec fn is_consistent<E>(
 pub spec fn is_in_order<E>(
   bytes: [u8],
   layout: Layout,
-  before: fn([u8], [u8]) -> Bool fails E,
+  before: fn(RecordParts, RecordParts) -> Bool fails E,
 ) -> Bool {
   records_in(bytes, layout).sorted((a, b) => precedes(a, b, layout, before))
 }
@@ -54,7 +64,7 @@ pub spec fn has_same_ties<E>(
   now: [u8],
   was: [u8],
   layout: Layout,
-  before: fn([u8], [u8]) -> Bool fails E,
+  before: fn(RecordParts, RecordParts) -> Bool fails E,
 ) -> Bool {
   are_ties_equal(
     records_in(now, layout),
@@ -76,11 +86,11 @@ pub proof fn keys_are_consistent(bytes: [u8], layout: Layout) {
   claim is_consistent(
     bytes,
     layout,
-    (a, b) => has_lower_key(a, b, payload => payload.first() else 0),
+    (a, b) => has_lower_key(a.payload, b.payload, payload => payload.first() else 0),
   )
   claim is_consistent(
     bytes,
     layout,
-    (a, b) => has_lower_key(a, b, payload => payload.first_items(4)),
+    (a, b) => has_lower_key(a.payload, b.payload, payload => payload.first_items(4)),
   )
 }

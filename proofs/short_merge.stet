@@ -53,7 +53,7 @@ proof fn held_is_readable(bytes: [u8], held: [u8], from: Int, next: Int, end: In
   spec middle = end - (held.size - from)
 
   require is_gap(bytes, held, from, next, end, layout), from < held.size
-  require from + short_size <= held.size or is_boundary(whole, layout, end)
+  require from + batch_margin(layout) <= held.size or is_boundary(whole, layout, end)
 
   claim 0 < first_size(held[from..], layout) <= bytes.size
   claim record_end(held, layout, from) == from + first_size(held[from..], layout)
@@ -95,7 +95,7 @@ spec fn Fill.can_start(self) -> Bool {
   claim if result { @stop <= @held.size and @end <= @marker.end }
 
   is_gap(@bytes, @held, @first.held, @first.next, @end, @layout)
-    and (@stop + short_size <= @held.size
+    and (@stop + batch_margin(@layout) <= @held.size
       or (@stop == @held.size
         and is_boundary(@closed(@bytes, @first.held, @first.next), @layout, @end)))
     and @marker.fits(@marks)

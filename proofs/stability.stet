@@ -4,7 +4,7 @@ part of stability
 pub spec fn ranked<E>(
   bytes: [u8],
   layout: Layout,
-  before: fn([u8], [u8]) -> Bool fails E,
+  before: fn(RecordParts, RecordParts) -> Bool fails E,
 ) -> Order {
   opaque
 
@@ -16,7 +16,7 @@ spec fn lower_count<E>(
   list: [[u8]],
   record: [u8],
   layout: Layout,
-  before: fn([u8], [u8]) -> Bool fails E,
+  before: fn(RecordParts, RecordParts) -> Bool fails E,
 ) -> Int {
   list.count(other => precedes(other, record, layout, before))
 }
@@ -26,7 +26,7 @@ spec fn stands_for<E>(
   order: Order,
   list: [[u8]],
   layout: Layout,
-  before: fn([u8], [u8]) -> Bool fails E,
+  before: fn(RecordParts, RecordParts) -> Bool fails E,
 ) -> Bool {
   opaque
 
@@ -37,7 +37,11 @@ spec fn stands_for<E>(
   }
 }
 
-proof fn ranks_stand_for<E>(bytes: [u8], layout: Layout, before: fn([u8], [u8]) -> Bool fails E) {
+proof fn ranks_stand_for<E>(
+  bytes: [u8],
+  layout: Layout,
+  before: fn(RecordParts, RecordParts) -> Bool fails E,
+) {
   spec (order, list) = (ranked(bytes, layout, before), records_in(bytes, layout))
 
   claim if is_consistent(bytes, layout, before) { stands_for(order, list, layout, before) } by {
@@ -62,7 +66,7 @@ proof fn ranks_stand_for<E>(bytes: [u8], layout: Layout, before: fn([u8], [u8]) 
 pub proof fn answers_are_allowed<E>(
   bytes: [u8],
   layout: Layout,
-  before: fn([u8], [u8]) -> Bool fails E,
+  before: fn(RecordParts, RecordParts) -> Bool fails E,
 ) {
   spec order = ranked(bytes, layout, before)
 
@@ -71,22 +75,24 @@ pub proof fn answers_are_allowed<E>(
       if is_consistent(bytes, layout, before)
           and a.is_real(layout)
           and b.is_real(layout)
-          and before(a.payload(), b.payload()) returns answer {
+          and before(a.parts(), b.parts()) returns answer {
         order.allows(a.bytes(layout), b.bytes(layout), answer)
       }
     }
   } by {
     ranks_stand_for(bytes, layout, before)
     unfold stands_for(order, records_in(bytes, layout), layout, before)
-    payload_is_read(a, layout)
-    payload_is_read(b, layout)
+    parts_are_read(a, layout)
+    parts_are_read(b, layout)
     ranking.only_listed_have_ranks(order, a.bytes(layout))
     ranking.only_listed_have_ranks(order, b.bytes(layout))
   }
 }
 
-proof fn payload_is_read(record: Record, layout: Layout) {
-  claim if record.is_real(layout) { payload_of(record.bytes(layout), layout) == record.payload() }
+proof fn parts_are_read(record: Record, layout: Layout) {
+  claim if record.is_real(layout) {
+    identical(parts_of(record.bytes(layout), layout), record.parts())
+  }
 
   if record.is_real(layout) { packing.parts_are_read(record.source, layout, record.start) }
 }
@@ -96,7 +102,7 @@ pub proof fn sorted_by_ranks<E>(
   now: [u8],
   was: [u8],
   layout: Layout,
-  before: fn([u8], [u8]) -> Bool fails E,
+  before: fn(RecordParts, RecordParts) -> Bool fails E,
 ) {
   spec order = ranked(was, layout, before)
   spec (a, b) = (records_in(now, layout), records_in(was, layout))
