@@ -1,0 +1,157 @@
+// Sorts pcap records and checks the results. Then it times each plain prefix against the layout
+// that describes it. The argument says how many times to sort each, and the fastest time is
+// printed.
+import leb128
+import random
+import recordsort { Layout, Prefix, RecordParts }
+import ./keys { le32_key }
+
+const mebibyte = 1 << 20
+const pcap = Layout(:le32, before_length: 8, after_length: 4)
+
+data WrongResult { title: Text }
+data GaveUp {}
+
+// Many packets have the same time, so the result shows whether ties kept their order.
+fn random_packets(size: Int) -> List<List<u8>> {
+  var packets = List<List<u8>>(), rng = random.new(1), total = 0
+  while total < size {
+    length = if rng.below(2000) == 0 { 65_535 } else { 60 + rng.below(1455) }
+    var packet = List<u8>()
+    for field in [rng.below(300), 20_000 * rng.below(50), length, length + rng.below(9)] {
+      packet.put_le32(u32(field))
+    }
+
+    for _ in 0..length { packet.push(u8(rng.below(256))) }
+    total += packet.size
+    packets.push(packet)
+  }
+
+  packets
+}
+
+fn time_of(header: [u8]) -> (u32, u32) { (header.load_le32(0), header.load_le32(4)) }
+
+// Its key fails once it has been called `allowed` times. Returns how often it was called.
+fn sort_by_time(edit buffer: [u8], scratch_size: Size, allowed: Int) -> Int {
+  var scratch = List.filled(scratch_size, u8(0)), calls = 0
+  _ = recordsort.sort_framed_by(edit buffer, pcap, edit scratch, record => {
+    if calls == allowed { fail GaveUp {} }
+    calls += 1
+    time_of(record.header)
+  })
+
+  calls
+}
+
+fn check_pcap(packets: [List<u8>], scratch_size: Size) {
+  title = "pcap with {scratch_size} bytes of scratch"
+  original = packets.join([])
+  var buffer = copy original
+  start = Clock.monotonic()
+  calls = sort_by_time(edit buffer, scratch_size, Int.max_value())
+  Console.print("{title}: {ms(Clock.monotonic() - start)}")
+  if buffer != packets.sorted_by(packet => time_of(packet)).join([]) { fail WrongResult { title } }
+
+  for sevenths in 1..7 {
+    buffer = copy original
+    _ = sort_by_time(edit buffer, scratch_size, calls * sevenths / 7) catch GaveUp(_) {
+      left =
+        recordsort.walk_framed(buffer, pcap).map(record => concat([record.header, record.payload]))
+      if left.sorted() == packets.sorted() { continue }
+      0
+    }
+
+    fail WrongResult { title: "{title}, whose key fails" }
+  }
+}
+
+// Small records are the hardest case, since reading their lengths is most of the work.
+fn small_records(prefix: Prefix, size: Int) -> List<u8> {
+  var buffer = List<u8>(), rng = random.new(1)
+  while buffer.size < size {
+    length = 4 + rng.below(53)
+    match prefix {
+      :byte => buffer.push(u8(length))
+      :le16 => buffer.put_le16(u16(length))
+      :be16 => buffer.put_be16(u16(length))
+      :le32 => buffer.put_le32(u32(length))
+      :be32 => buffer.put_be32(u32(length))
+      :varint => leb128.put(edit buffer, u64(length))
+    }
+
+    for _ in 0..length { buffer.push(u8(rng.below(256))) }
+  }
+
+  buffer
+}
+
+// Returns the sorted buffer, and the fastest time.
+fn timed(
+  original: [u8],
+  rounds: Int,
+  sort: fn(edit [u8]) -> Int fails recordsort.Malformed,
+) -> (List<u8>, Duration) {
+  var buffer = List<u8>(), fastest = 24h
+  for _ in 0..rounds {
+    buffer = original.list()
+    start = Clock.monotonic()
+    _ = sort(edit buffer)
+    fastest = min(fastest, Clock.monotonic() - start)
+  }
+
+  (buffer, fastest)
+}
+
+fn compare(title: Str, by_prefix: (List<u8>, Duration), by_layout: (List<u8>, Duration)) {
+  if by_prefix.0 != by_layout.0 { fail WrongResult { title } }
+  ratio = by_layout.1.float_seconds() / by_prefix.1.float_seconds()
+  Console.print("{title}: {ms(by_prefix.1)}, or {ratio.to_fixed(2)} times that by a layout")
+}
+
+inline fn id_of(record: RecordParts) -> u32 { le32_key(record.payload) }
+
+fn compare_prefixes(scratch_size: Size, rounds: Int) {
+  var scratch = List.filled(scratch_size, u8(0))
+  for prefix in Prefix.all {
+    (original, layout) = (small_records(prefix, 4 * mebibyte), Layout(prefix))
+    title = "{prefix.name} with {scratch_size} bytes of scratch"
+    compare(
+      "{title}, by payloads",
+      timed(original, rounds, (edit buffer) => recordsort.sort(edit buffer, prefix, edit scratch)),
+      timed(
+        original,
+        rounds,
+        (edit buffer) => recordsort.sort_framed(edit buffer, layout, edit scratch),
+      ),
+    )
+    compare(
+      "{title}, by an id",
+      timed(
+        original,
+        rounds,
+        (edit buffer) => recordsort.sort_by(edit buffer, prefix, edit scratch, le32_key),
+      ),
+      timed(
+        original,
+        rounds,
+        (edit buffer) => recordsort.sort_framed_by(edit buffer, layout, edit scratch, id_of),
+      ),
+    )
+  }
+}
+
+fn ms(time: Duration) -> Text { "{(1000.0 * time.float_seconds()).to_fixed(1)} ms" }
+
+fn main() -> u8 {
+  rounds = Env.args().first()?.to_int() else 0
+  if rounds < 1 {
+    Log.line("usage: layouts ROUNDS")
+    return 2
+  }
+
+  packets = random_packets(16 * mebibyte)
+  for scratch_size in [0, 300, 4096] { check_pcap(packets, scratch_size) }
+  for scratch_size in [0, 4096, 65_536] { compare_prefixes(scratch_size, rounds) }
+  0
+}

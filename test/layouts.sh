@@ -1,0 +1,6 @@
+#!/bin/sh
+# Sorts 16 MiB of pcap records in an optimized build, and small records by each prefix and by the
+# layout that describes it. The benchmark checks every result.
+set -e
+stet build bench/layouts.stet -o tmp/layouts
+tmp/layouts 1
