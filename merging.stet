@@ -1,5 +1,6 @@
 // Merges two sorted runs of records that lie side by side.
 
+import hint
 import ./counting { add_moves, changed_count }
 import ./depth { fewer_halvings, halvings }
 import ./layouts { Layout }
@@ -374,6 +375,8 @@ fn find_cuts<E>(
     }
   }
 
+  // Inlined, this would add to the frame of every level of the recursion, and most for a layout.
+  hint.no_inline()
   var left = Search(marks, 0, runs.start, runs.middle)
   var right = Search(marks, marks_before(marks, runs.middle), runs.middle, runs.end)
   proof search_in_run(left, runs.start, bytes, layout)

@@ -3,8 +3,8 @@
 // printed.
 import leb128
 import random
-import recordsort { Layout, Prefix, RecordParts }
-import ./keys { le32_key }
+import recordsort { Layout, Prefix }
+import ./keys { id_of, le32_key }
 
 const mebibyte = 1 << 20
 const pcap = Layout(:le32, before_length: 8, after_length: 4)
@@ -108,8 +108,6 @@ fn compare(title: Str, by_prefix: (List<u8>, Duration), by_layout: (List<u8>, Du
   ratio = by_layout.1.float_seconds() / by_prefix.1.float_seconds()
   Console.print("{title}: {ms(by_prefix.1)}, or {ratio.to_fixed(2)} times that by a layout")
 }
-
-inline fn id_of(record: RecordParts) -> u32 { le32_key(record.payload) }
 
 fn compare_prefixes(scratch_size: Size, rounds: Int) {
   var scratch = List.filled(scratch_size, u8(0))

@@ -2,6 +2,7 @@
 //
 // Each sort runs on a thread whose stack was filled with a pattern, and the lowest byte that has
 // changed shows how deep it went. test/stack.sh builds this with bench/stack.stet.
+// With the argument "layout", it sorts the same records by a layout.
 #include "stack.h"
 #include <pthread.h>
 #include <stdio.h>
@@ -15,7 +16,7 @@ static uint8_t buffer[max_buffer], scratch[64 * KiB];
 static size_t buffer_size, scratch_size, prefix_size;
 static uint8_t *top;
 static int64_t moved;
-static bool has_failed;
+static bool has_layout, has_failed;
 
 static uint32_t below(uint32_t limit) {
   static uint64_t state = 1;
@@ -79,7 +80,9 @@ static void put_batches(const Batch *batches, size_t count) {
 static void *run_sort(void *unused) {
   stack_MutableBytes records = {buffer, buffer_size}, spare = {scratch, scratch_size};
   top = __builtin_frame_address(0);
-  moved = prefix_size == 2 ? stack_by_id(records, spare) : stack_by_long_id(records, spare);
+  moved = has_layout         ? stack_by_layout(records, prefix_size == 4, spare)
+          : prefix_size == 2 ? stack_by_id(records, spare)
+                             : stack_by_long_id(records, spare);
   return unused;
 }
 
@@ -113,7 +116,9 @@ static size_t logarithmic_limit(void) {
   return limit;
 }
 
-int main(void) {
+int main(int argc, char **argv) {
+  has_layout = argc > 1 && strcmp(argv[1], "layout") == 0;
+
   // The process's first call also sets up the C library's heap, to ask where the thread's stack is.
   start_buffer(2);
   put_messages(KiB);

@@ -12,3 +12,4 @@ stet build bench/stack.stet --lib c -o tmp/stack
 cc -O2 -iquote tmp/stack bench/stack.c tmp/stack/stack_rt.c tmp/stack/libstack.a -pthread \
   -Wl,-z,now -o tmp/stack/measure
 tmp/stack/measure
+tmp/stack/measure layout
