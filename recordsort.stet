@@ -16,14 +16,13 @@ import ./layouts { plain }
 import ./packing { has_same_records }
 import ./records
 import ./sorting
-import ./stability { has_lower_key, has_same_ties, is_consistent, is_in_order }
+import ./stability { by_payloads, has_lower_key, has_same_ties, is_consistent, is_in_order }
 import ./walking
-
-pub type Alignment = layouts.Alignment
 
 pub type Prefix = layouts.Prefix
 pub type Layout = layouts.Layout
 pub type Origin = layouts.Origin
+pub type Alignment = layouts.Alignment
 pub type BadLayout = layouts.BadLayout
 pub type Malformed = framing.Malformed
 pub type RecordParts = records.RecordParts
@@ -111,10 +110,10 @@ pub inline fn sort_with<E>(
   claim if not is_packed(old buffer, layout, 0) { fails Malformed and buffer == old buffer }
   claim if fails Malformed(problem) { is_first_problem(problem, old buffer, layout) }
   claim if is_packed(old buffer, layout, 0) { has_same_records(buffer, old buffer, layout) }
-  claim if succeeds and is_consistent(old buffer, layout, (a, b) => before(a.payload, b.payload)) {
-    is_in_order(buffer, layout, (a, b) => before(a.payload, b.payload))
-      and has_same_ties(buffer, old buffer, layout, (a, b) => before(a.payload, b.payload))
-      and (result == 0) == is_in_order(old buffer, layout, (a, b) => before(a.payload, b.payload))
+  claim if succeeds and is_consistent(old buffer, layout, (a, b) => by_payloads(a, b, before)) {
+    is_in_order(buffer, layout, (a, b) => by_payloads(a, b, before))
+      and has_same_ties(buffer, old buffer, layout, (a, b) => by_payloads(a, b, before))
+      and (result == 0) == is_in_order(old buffer, layout, (a, b) => by_payloads(a, b, before))
   }
 
   claim if succeeds { changed_count(buffer, old buffer) <= result }
@@ -122,19 +121,14 @@ pub inline fn sort_with<E>(
 
   framing.validate(buffer, plain(prefix))
   proof packing.packed_is_whole(buffer, layout, 0)
-  proof stability.answers_are_allowed(buffer, layout, (a, b) => before(a.payload, b.payload))
+  proof stability.answers_are_allowed(buffer, layout, (a, b) => by_payloads(a, b, before))
   moved = sorting.sort_records(
     edit buffer,
     prefix,
     edit scratch,
     (a, b) => before(a.payload(), b.payload()),
   )
-  proof stability.sorted_by_ranks(
-    buffer,
-    old buffer,
-    layout,
-    (a, b) => before(a.payload, b.payload),
-  )
+  proof stability.sorted_by_ranks(buffer, old buffer, layout, (a, b) => by_payloads(a, b, before))
   moved
 }
 

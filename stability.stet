@@ -32,6 +32,16 @@ pub spec fn precedes<E>(
   false
 }
 
+// The same, for a `before` that's only given their payloads.
+pub spec fn by_payloads<E>(
+  a: RecordParts,
+  b: RecordParts,
+  before: fn([u8], [u8]) -> Bool fails E,
+) -> Bool {
+  if before(a.payload, b.payload) returns answer { return answer }
+  false
+}
+
 // A key that isn't equal to itself has a NaN. Those are above all the others, and tie.
 pub spec fn has_lower_key<T, K: Ordered, E>(a: T, b: T, key: fn(T) -> K fails E) -> Bool {
   if key(a) returns x and key(b) returns y {

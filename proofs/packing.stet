@@ -315,3 +315,43 @@ pub proof fn records_are_inside(bytes: [u8], layout: Layout) {
   size = first_size(bytes, layout)
   if 0 < size <= bytes.size { records_are_inside(bytes[size..], layout) }
 }
+
+pub proof fn end_to_end(bytes: [u8], layout: Layout) {
+  require is_whole(bytes, layout)
+  decreases bytes.size
+  claim records_in(bytes, layout).flat_map(record => record) == bytes
+  claim records_in(bytes, layout).sum(record => record.size) == bytes.size
+
+  if bytes.size > 0 {
+    unfold is_whole(bytes, layout)
+    unfold records_in(bytes, layout)
+    end_to_end(bytes[first_size(bytes, layout)..], layout)
+  }
+}
+
+// After the records up to a boundary comes another, or else there are no more.
+pub proof fn read_up_to(bytes: [u8], layout: Layout, at: Int) {
+  spec (done, end) = (records_in(bytes[..at], layout), record_end(bytes, layout, at))
+
+  require is_boundary(bytes, layout, at)
+
+  claim done.sum(record => record.size) == at
+  claim if at < end <= bytes.size {
+    records_in(bytes[..end], layout) == done + [record_from(bytes, layout, at)]
+  } else {
+    records_in(bytes, layout) == done and is_whole(bytes, layout) == (at == bytes.size)
+  }
+
+  unfold is_boundary(bytes, layout, at)
+  end_to_end(bytes[..at], layout)
+  if at < end <= bytes.size {
+    one_more(bytes[..at], bytes, layout, at)
+    prove bytes[..end] == bytes[..at] + record_from(bytes, layout, at)
+  } else {
+    joined(bytes[..at], bytes[at..], layout)
+    prove bytes[..at] + bytes[at..] == bytes
+    unfold record_end(bytes, layout, at)
+    unfold records_in(bytes[at..], layout)
+    unfold is_whole(bytes[at..], layout)
+  }
+}
