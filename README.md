@@ -1,5 +1,5 @@
 # recordsort
-A Stet package that sorts length-prefixed records inside their own packed buffer. It's for when there's no room for an index or a second copy. The sort is stable, uses no heap, and works with whatever scratch area you can spare, even if some records are larger than that.
+A Stet package that sorts length-prefixed records inside their own packed buffer. It's for when there's no room for an index or a second copy. The sort is stable, uses no heap, and works with whatever scratch area you can spare, even if some records are larger than that. Records may have real headers, as in TLV, MQTT or pcap, and the package can walk through them too.
 
 Add it with `stet add DIR local/recordsort`, where DIR is this folder.
 
@@ -15,7 +15,7 @@ fn main() {
   Console.print("{buffer[1..6].utf8_lossy()} is first, and {moved} bytes were moved")
 }
 ```
-That prints `apple is first, and 30 bytes were moved`. demo/main.stet sorts by a key and handles a damaged buffer. Build it with `stet build demo/main.stet -o tmp/demo`.
+That prints `apple is first, and 30 bytes were moved`. demo/main.stet sorts by a key, walks through the result and handles a damaged buffer. Build it with `stet build demo/main.stet -o tmp/demo`.
 
 | Call | It sorts by |
 |-|-|
@@ -30,13 +30,67 @@ That prints `apple is first, and 30 bytes were moved`. demo/main.stet sorts by a
 - **If `key` or `before` fails,** so does the sort, with the same failure. The buffer then has all of its records, in no particular order. The same goes for the buffer if `before` contradicts itself. Give your key a failure type of its own, since a `Malformed` from it can't be told from the sort's.
 - **If `key` or `before` panics,** records may be lost. So fail on a payload that you can't read.
 
+## Records with headers
+A `Layout` describes records that are more than a length and a payload.
+
+```stet
+import local/recordsort { Layout }
+
+// Each record is a type, a one-byte length and then its payload.
+const tlv = Layout(:byte, before_length: 1)
+
+fn main() {
+  var buffer = concat([[9, 4], "pear", [2, 3], "fig", [2, 5], "apple"])
+  var scratch = [u8(0); 4096]
+
+  _ = recordsort.sort_framed_by(edit buffer, tlv, edit scratch, record => record.header[0])
+  for record in recordsort.walk_framed(buffer, tlv) {
+    Console.print("type {record.header[0]} at {record.offset}: {record.payload.utf8_lossy()}")
+  }
+}
+```
+That prints `type 2 at 0: fig`, `type 2 at 5: apple` and `type 9 at 12: pear`.
+
+`Layout` takes the length's form, which is one of the six prefixes, and any of these:
+
+| Option | What it gives | Default |
+|-|-|-|
+| `before_length` | The bytes before the length, from 0 to 255 | 0 |
+| `after_length` | The bytes between the length and the payload, from 0 to 255 | 0 |
+| `counts_from` | Where the length starts counting: at the first byte of the `:payload`, the `:length` or the `:record`. It always counts to the payload's end, and a varint takes as many bytes as it's written in | `:payload` |
+| `trailer_size` | The bytes after the payload, from 0 to 255 | 0 |
+| `alignment` | 1, 2, 4 or 8. After the trailer comes the least padding that makes the record's size a multiple of it | 1 |
+
+It fails with `BadLayout` if a number is outside those limits. A layout may be chosen at run time.
+
+| Format | Layout |
+|-|-|
+| TLV, with a byte each for the type and the length | `Layout(:byte, before_length: 1)` |
+| MQTT packets | `Layout(:varint, before_length: 1)` |
+| pcap packets, after the file's 24-byte header | `Layout(:le32, before_length: 8, after_length: 4)` |
+| netlink messages | `Layout(:le32, after_length: 12, counts_from: :record, alignment: 4)` |
+| netlink attributes | `Layout(:le16, after_length: 2, counts_from: :record, alignment: 4)` |
+| PNG chunks, after the file's 8-byte signature | `Layout(:be32, after_length: 4, trailer_size: 4)` |
+
+pcap and netlink are in the byte order of the machine that wrote them, so use `:be32` or `:be16` for a big-endian one.
+
+`sort_framed`, `sort_framed_by` and `sort_framed_with` take a layout in place of the prefix, and all that's said above holds for them too.
+- **A key or comparison** is given a `RecordParts` for each record, which has its `header`, `payload` and `trailer`. The header is everything before the payload, including the length. `sort_framed` looks at payloads alone, so headers don't break ties.
+- **Headers, trailers and padding** may hold any bytes. They travel with their record unchanged, and count as bytes moved.
+- **It's a `:bad_prefix`** if the buffer ends before the length does, the varint can't be read, or the length is less than the bytes of the header that it counts. Otherwise it's an `:overrun` if any part of the record lies past the end, even the last record's padding.
+
+## Walking
+`walk(buffer, prefix)` and `walk_framed(buffer, layout)` go through the records in order, with no heap and no copying. Each record is a `PlacedRecord`, which has its `offset`, and its `header`, `payload` and `trailer` as slices of the buffer.
+
+In a damaged buffer, the walk gives the whole records before the damage, and then fails with the `Malformed` that a sort would. If you stop before that, you see no failure.
+
 ## How it works
 1. One walk checks every length (framing.stet).
 2. The buffer is divided into sorted runs (sorting.stet). A run is either records that are in order already, or a stretch that fits in the scratch area with an index of it, and is sorted there (stretch.stet, index_sort.stet).
 3. Two runs are merged by cutting both at a pivot record (merging.stet), and rotating the two inner pieces past one another (rotation.stet). That leaves two smaller merges. Short ones are finished through the scratch area (short_merge.stet).
 4. Records can only be found by walking forward. So the sort keeps a sparse list of boundaries, and searches that first (marks.stet). It takes up to a quarter of a scratch area of over 1 KiB, and otherwise 256 bytes of stack. A long merge with too few of them makes a short list of its own on the stack, and up to five of those may nest. After that, it finds its pivots by walking.
 
-The sort is compiled for each prefix and comparison (records.stet), so a constant `prefix` keeps your program smaller. Each call in your source adds some seconds to a first build.
+The sort is compiled for each prefix and comparison (records.stet), so a constant `prefix` keeps your program smaller. All layouts share one more version, which reads the layout as it runs. So choosing among many adds nothing to the sort, though that version is about 250 KiB larger than one prefix's. Each call in your source adds some seconds to a first build.
 
 ## Speed
 Each byte is moved on the order of log²(buffer ÷ scratch) times. All of these times are for one core of a busy, shared Xeon, and a quiet one takes about a third less.
@@ -61,9 +115,12 @@ The sorts in the first row use under 4 KiB of stack. And this is 64 MiB of recor
 | 1 MiB | 630 ms | 320 ms | 20 |
 | Over 64 MiB, for an ordinary sort with an index and a second buffer | 510 ms | 140 ms | 1 |
 
-To measure your own machine, run `stet build bench/messages.stet -o tmp/messages && tmp/messages 5` for the first table, and `stet build bench/main.stet -o tmp/bench && tmp/bench 64` for the second.
+A layout that describes a plain prefix takes 1.1 to 1.7 times as long as that prefix.
+
+To measure your own machine, run `stet build bench/messages.stet -o tmp/messages && tmp/messages 5` for the first table, and `stet build bench/main.stet -o tmp/bench && tmp/bench 64` for the second. `stet build bench/layouts.stet -o tmp/layouts && tmp/layouts 5` compares layouts with prefixes.
 
 ## What's proved
+What this says of `sort`, `sort_by` and `sort_with` is also proved of `sort_framed`, `sort_framed_by` and `sort_framed_with`, for every layout. A record includes its header, trailer and padding.
 - **No record is lost.** Given whole records, each of the three sorts leaves a buffer of the same length with the same records, byte for byte. That holds for any prefix and scratch area, and even if your key or comparison fails or contradicts itself. It says nothing of a call that panics.
 - **The records come back in order, and ties keep their order.** No record goes before an earlier one, and those that tie with any one record are in the order that they had. That holds whenever `sort` returns. For `sort_by` and `sort_with`, it holds if the call succeeds, and your key or comparison has no effects and doesn't contradict itself on the buffer's records.
 - **Float keys don't contradict themselves,** even if some are NaNs. proved.stet shows that for a key that reads any F64: no number comes after a higher one or a NaN.
@@ -72,12 +129,15 @@ To measure your own machine, run `stet build bench/messages.stet -o tmp/messages
 - **Both recursions are shallow.** Each goes one call deeper for each doubling of the buffer, and a merge two more for each of its five lists of marks. What a call takes in bytes is only measured.
 - **A damaged buffer is refused and left unchanged.** The failure has the right case, and the offset of the first bad record. `sort` fails on no other buffer.
 - **`sort` never panics,** whatever the bytes, prefix and scratch area, unless the stack runs out or the count reaches 2⁶³. Nor does `sort_with`, which `sort_by` calls, unless your comparison panics itself. That holds even if it contradicts itself.
+- **The walk and the sorts agree,** whatever the bytes. The walk gives the whole records that the buffer begins with, in order, with their offsets and the parts that the order is judged by. It fails on just the buffers that the sorts refuse, and with the same failure. In any other buffer, those records end to end are all of it.
+- **A step of a walk** never panics or allocates, and always ends.
+- **A layout is refused** just when it's outside the limits, and otherwise has what you gave it.
 - The sort reads each length just as the check did, and only reads one where a record starts.
 - A rotation exchanges exactly its two ranges.
 - `sort` compares 32 bytes at a time, and always gets the same answer as comparing two slices.
 - `sort` never allocates. Nor do `sort_by` and `sort_with` with the keys in bench/stack.stet, which run the same code as yours would.
 
-packing.stet defines "whole records" and "the same records" for these claims, stability.stet defines the order, and counting.stet the bytes that changed. The lemmas are in proofs/. `sort_with` is proved for an unknown comparison, and `sort_by` for an unknown key that's an Int, and for the keys in proved.stet, bench/ and demo/. The proofs are checked again for each prefix and each of those, so a first `stet prove` takes about 20 minutes on four cores. A release of your own program proves some of them again for your comparison, which adds a few minutes the first time.
+packing.stet defines a record's parts, "whole records" and "the same records" for these claims, stability.stet defines the order, and counting.stet the bytes that changed. The lemmas are in proofs/. `sort_with` is proved for an unknown comparison, and `sort_by` for an unknown key that's an Int, and for the keys in proved.stet, bench/ and demo/ that have no effects. The proofs are checked again for each prefix, for layouts and for each of those, so a first `stet prove` takes about 20 minutes on four cores. A release of your own program proves some of them again for your comparison, which adds a few minutes the first time.
 
 ## What's only tested
 - **The order under a comparison that has effects,** such as one that counts its calls.
@@ -85,9 +145,10 @@ packing.stet defines "whole records" and "the same records" for these claims, st
 - **The built code.** Its results are compared with sorting a list, for every prefix, for scratch areas from none upward, and for records far larger than those. test/large.sh and test/messages.sh do so on up to 32 MiB, in an optimized build.
 - **The exact count of bytes moved** matches cases worked by hand.
 - **The bound on moves.** test/lopsided.sh allows log²(buffer ÷ scratch) + 16 moves a byte, on random keys and on 600 random mixes of tiny and huge records. A record of up to 32 MiB that goes after all the others is allowed 2.
-- **The stack.** test/stack.sh measures it from C, on buffers of up to 35 MiB, including 3,000 random mixes of tiny and huge records, and one that uses all five lists of marks. It's skipped if there's no C compiler.
+- **The stack.** test/stack.sh measures it from C, on buffers of up to 35 MiB, including 3,000 random mixes of tiny and huge records, and one that uses all five lists of marks. It does so by a prefix and by a layout. It's skipped if there's no C compiler.
+- **Layouts, in the built code.** Sorts and walks are compared with a plain parser and a list's sort, for random layouts and random damage. test/layouts.sh sorts 16 MiB of pcap records, and has the key fail partway. Each layout in the table above is tried on a sample of its format.
 - Your own failure reaches you, and nothing is compared in a damaged buffer.
 - A program that imports the package can be released. slow/importer.sh tries that, and has to be run by hand.
 
 ## What's checked at run time
-`stet add` reports 73 guards that could panic, and 8 loops that may not end, since it counts them without the proofs above. The loops and both recursions are proved to end in all three sorts. `stet check` warns that the input decides how deep the recursions go, since it doesn't use the limit that's proved. The guards stay in the built code, and all but the count's and the stack's are proved not to fail.
+`stet add` reports 79 guards that could panic, and 9 loops that may not end, since it counts them without the proofs above. The loops and both recursions are proved to end in all six sorts. `stet check` warns that the input decides how deep the recursions go, since it doesn't use the limit that's proved. The guards stay in the built code, and all but the count's and the stack's are proved not to fail.

@@ -1,3 +1,4 @@
+import codec
 import random
 import ./model {
   Piece, first_byte, frame, hex, join, pack, parse, random_damage, random_layout, random_payloads,
@@ -292,4 +293,27 @@ test "a comparison only sees real parts, and loses no record if it answers at ra
   (after, problem) = parse(buffer, layout)
   expect problem is none
   expect after.map(piece => join([piece])).sorted() == pieces.map(piece => join([piece])).sorted()
+}
+
+// Walks a sample of a format, and returns its payloads.
+fn payloads_in(sample: Str, layout: Layout) -> List<Text> {
+  buffer = hex(sample)
+  walk_framed(buffer, layout).map(record => codec.hex(record.payload))
+}
+
+// The tests above have README.md's layouts for TLV, MQTT and netlink attributes.
+test "README.md's layouts read pcap packets, netlink messages and PNG chunks" {
+  // Two bytes were captured of a packet that had 60.
+  packets = "00f15365 40e20100 02000000 3c000000 abcd | 01f15365 00000000 01000000 01000000 ef"
+  expect payloads_in(packets, Layout(:le32, before_length: 8, after_length: 4)) == ["abcd", "ef"]
+
+  // RTM_GETLINK has one byte of payload here, and then comes NLMSG_DONE.
+  messages =
+    "11000000 1200 0103 01000000 00000000 11 000000 | 14000000 0300 0200 01000000 00000000 00000000"
+  netlink = Layout(:le32, after_length: 12, counts_from: :record, alignment: 4)
+  expect payloads_in(messages, netlink) == ["11", "00000000"]
+
+  // These are gAMA and IEND.
+  chunks = "00000004 67414d41 0000b18f 0bfc6105 | 00000000 49454e44 ae426082"
+  expect payloads_in(chunks, Layout(:be32, after_length: 4, trailer_size: 4)) == ["0000b18f", ""]
 }

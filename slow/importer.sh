@@ -23,8 +23,17 @@ fn main() {
     a.less(b)
   })
 
-  Console.print("{buffer[1..6].utf8_lossy()} {moved}")
+  tlv = recordsort.Layout(:byte, before_length: 1)
+  var tagged = concat([[9, 4], "pear", [2, 3], "fig"])
+  _ = recordsort.sort_framed_with(edit tagged, tlv, edit scratch, (a, b) => {
+    calls += 1
+    if calls > 100 { fail NoKey {} }
+    a.header.less(b.header)
+  })
+
+  offsets = recordsort.walk_framed(tagged, tlv).map(record => record.offset)
+  Console.print("{buffer[1..6].utf8_lossy()} {moved} {offsets}")
 }
 PROGRAM
 stet release
-test "$(out/main)" = "apple 30"
+test "$(out/main)" = "apple 30 [0, 5]"
