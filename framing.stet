@@ -51,7 +51,6 @@ pub inline fn validate(buffer: [u8], layout: Layout) fails Malformed {
   while start < buffer.size {
     // The records so far are whole, so the answer depends only on the rest.
     invariant is_packed(buffer, layout, start) == is_packed(buffer, layout, 0)
-    invariant is_boundary(buffer, layout, start)
 
     buffer.prefetch(start + prefetch_distance)
     proof packing.packed_step(buffer, layout, start)
@@ -73,7 +72,6 @@ pub inline fn checked_extent(bytes: [u8], layout: Layout, start: Size) -> Extent
   }
 
   (body, length) = read_header(bytes, layout, start) else fail :bad_prefix(start)
-  proof unfold first_size(bytes[start..], layout)
   if body > bytes.size or length > u64(bytes.size - body) { fail :overrun(start) }
   extent = extent_of(layout, start, body, Int(length))
   if extent.end() > bytes.size { fail :overrun(start) }
@@ -90,10 +88,7 @@ pub inline fn read_header(bytes: [u8], layout: Layout, start: Size) -> (Size, u6
   }
 
   at = start + layout.before_length
-  proof unfold length_end(bytes[start..], layout)
-  proof unfold payload_size(bytes[start..], layout)
   if at >= bytes.size { return none }
-  prove bytes[start..][layout.before_length..] == bytes[at..]
   (end, length) = try read_prefix(bytes, layout.form, at)
   body = end + layout.after_length
   counted = match layout.counts_from {

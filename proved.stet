@@ -63,9 +63,7 @@ pub fn sort_readings(edit buffer: [u8], edit scratch: [u8]) -> Int fails Malform
   claim if succeeds { is_in_order(buffer, plain(:byte), is_lower_reading) }
 
   proof readings_have_an_order(buffer)
-  moved = recordsort.sort_by(edit buffer, :byte, edit scratch, reading)
-  proof readings_have_an_order(buffer)
-  moved
+  recordsort.sort_by(edit buffer, :byte, edit scratch, reading)
 }
 
 proof fn readings_have_an_order(bytes: [u8]) {
@@ -90,12 +88,9 @@ pub fn walk_to_the_end(buffer: [u8], layout: Layout) -> (List<PlacedRecord>, Mal
 
   var walk = recordsort.walk_framed(buffer, layout), seen = List<PlacedRecord>()
   proof packing.packed_is_whole(buffer, layout, 0)
-  prove buffer[0..] == buffer
   loop {
-    spec done = buffer[..walk.offset]
-
-    invariant walk.buffer == buffer, walk.layout == layout
-    invariant are_placed(seen, records_in(done, layout), layout)
+    // What has been seen is the records before the walk's offset.
+    invariant are_placed(seen, records_in(buffer[..walk.offset], layout), layout)
     decreases buffer.size - walk.offset
 
     spec at = walk.offset
@@ -135,9 +130,6 @@ proof fn one_more_placed(
     next.payload == payload_of(last, layout),
     next.trailer == trailer_of(last, layout)
   claim are_placed(seen + [next], records + [last], layout)
-
-  prove every i in 0..records.size + 1 { (records + [last])[..i] == records[..i] }
-  prove records[..records.size] == records
 }
 
 // A buffer has only one first problem, so the walk and the sorts report the same one.
@@ -162,6 +154,5 @@ pub proof fn records_are_the_buffer(buffer: [u8], layout: Layout) {
   claim records_in(buffer, layout).flat_map(record => record) == buffer
 
   packing.packed_is_whole(buffer, layout, 0)
-  prove buffer[0..] == buffer
   packing.end_to_end(buffer, layout)
 }

@@ -113,7 +113,6 @@ pub Layout is Format {
   fn layout(self) -> Layout { self }
 
   fn read(self, bytes: [u8], start: Size) -> Extent {
-    proof unfold first_size(bytes[start..], self)
     (body, length) = read_header(bytes, self, start) else never
     extent_of(self, start, body, Int(length))
   }

@@ -257,7 +257,6 @@ fn merge_holding_left<E>(
   proof left_is_back(fill, bytes, filled, at.held, at.next, old runs)
   prove fill.view(:left, filled, at.held, at.next) == bytes
   proof gap_filled(fill, :left, filled, at.held, at.next, old bytes, old runs)
-  proof unfold fill.is_marked(filled, at.held, at.next, marker, marks)
   proof counting.changed_only(bytes, old bytes, old bytes, old runs.start, at.next)
   moved
 }

@@ -238,7 +238,7 @@ fn sort_span<E>(
 
   // Each half has one halving fewer to go, which is what limits the depth.
   proof fewer_halvings(half - low - 1, high - low - 1)
-  proof fewer_halvings(high - half - 1, high - low - 1)
+  proof fewer_halvings(high - half - 1, high - low - 1)  // The high half.
   var moved = sort_span(edit bytes, edit run, low, half, edit marks, format, edit scratch, before)
   spec half_done = bytes
   middle = run.start

@@ -405,7 +405,6 @@ proof fn first_grew(
         == done + (a[i..new_i] + b[j..new_j]) by {
       listed_between(to, 0, new_front, pair.bytes, pair.layout)
       listed_between(was, 0, front, pair.bytes, pair.layout)
-      listed_between(pair.from, right, new_right, pair.bytes, pair.layout)
     }
 
     ranking.merge_grew_at_end(order, done, a, b, i, j, new_i, new_j)

@@ -28,11 +28,7 @@ pub proof fn same_prefix(a: [u8], b: [u8], layout: Layout) {
   claim length_end(b, layout) == size, payload_size(b, layout) == payload_size(a, layout)
   claim first_size(b, layout) == first_size(a, layout)
 
-  unfold length_end(a, layout)
   prefix_ignores_the_rest(a[layout.before_length..], b[layout.before_length..], layout.form)
-  unfold length_end(b, layout)
-  unfold payload_size(a, layout)
-  unfold payload_size(b, layout)
 }
 
 // Whole records don't change how the bytes after them are read.
@@ -99,18 +95,6 @@ pub proof fn packed_step(bytes: [u8], layout: Layout, start: Int) {
 
   claim framing.is_packed(bytes, layout, start)
     == (0 < size <= bytes.size - start and framing.is_packed(bytes, layout, start + size))
-
-  rest = bytes[start..]
-  unpadded = header_size(rest, layout) + payload_size(rest, layout) + layout.trailer_size
-  prove padding_size(unpadded, layout) == (-unpadded).floor_mod(layout.alignment) by {
-    unfold padding_size(unpadded, layout)
-    cases layout.alignment
-  }
-
-  unfold length_end(rest, layout)
-  unfold payload_size(rest, layout)
-  unfold first_size(rest, layout)
-  unfold framing.is_packed(bytes, layout, start)
 }
 
 pub proof fn packed_is_whole(bytes: [u8], layout: Layout, start: Int) {
@@ -119,7 +103,6 @@ pub proof fn packed_is_whole(bytes: [u8], layout: Layout, start: Int) {
   claim framing.is_packed(bytes, layout, start) == is_whole(bytes[start..], layout)
 
   size = first_size(bytes[start..], layout)
-  if start < bytes.size { packed_step(bytes, layout, start) }
   if 0 < size <= bytes.size - start { packed_is_whole(bytes, layout, start + size) }
 }
 
@@ -276,8 +259,6 @@ pub proof fn parts_are_read(bytes: [u8], layout: Layout, at: Int) {
   claim payload_of(record, layout) == bytes[body..trailer]
   claim trailer_of(record, layout) == bytes[trailer..trailer + layout.trailer_size]
 
-  unfold record_end(bytes, layout, at)
-  unfold first_size(bytes[at..], layout)
   same_prefix(bytes[at..], record, layout)
 }
 
@@ -322,11 +303,7 @@ pub proof fn end_to_end(bytes: [u8], layout: Layout) {
   claim records_in(bytes, layout).flat_map(record => record) == bytes
   claim records_in(bytes, layout).sum(record => record.size) == bytes.size
 
-  if bytes.size > 0 {
-    unfold is_whole(bytes, layout)
-    unfold records_in(bytes, layout)
-    end_to_end(bytes[first_size(bytes, layout)..], layout)
-  }
+  if bytes.size > 0 { end_to_end(bytes[first_size(bytes, layout)..], layout) }
 }
 
 // After the records up to a boundary comes another, or else there are no more.
@@ -342,16 +319,10 @@ pub proof fn read_up_to(bytes: [u8], layout: Layout, at: Int) {
     records_in(bytes, layout) == done and is_whole(bytes, layout) == (at == bytes.size)
   }
 
-  unfold is_boundary(bytes, layout, at)
   end_to_end(bytes[..at], layout)
   if at < end <= bytes.size {
     one_more(bytes[..at], bytes, layout, at)
-    prove bytes[..end] == bytes[..at] + record_from(bytes, layout, at)
   } else {
     joined(bytes[..at], bytes[at..], layout)
-    prove bytes[..at] + bytes[at..] == bytes
-    unfold record_end(bytes, layout, at)
-    unfold records_in(bytes[at..], layout)
-    unfold is_whole(bytes[at..], layout)
   }
 }
