@@ -1,6 +1,5 @@
 // Merges two sorted runs of records that lie side by side.
 
-import hint
 import ./counting { add_moves, changed_count }
 import ./depth { fewer_halvings, halvings }
 import ./layouts { Layout }
@@ -355,7 +354,10 @@ inline fn Search.finish<E>(
 // It goes through the marked records in their merged order, until about as many bytes are low as
 // the left run has. The two ranges that have to cross are then nearly the same size, which is the
 // cheapest rotation. A tie stays on its own run's side of the pivot, which keeps the sort stable.
-fn find_cuts<E>(
+//
+// Being `simd` keeps it from being inlined, which would add to the frame of every level of the
+// recursion, and most for a layout.
+simd fn find_cuts<E>(
   bytes: [u8],
   runs: Runs,
   marks: [u8],
@@ -375,8 +377,6 @@ fn find_cuts<E>(
     }
   }
 
-  // Inlined, this would add to the frame of every level of the recursion, and most for a layout.
-  hint.no_inline()
   var left = Search(marks, 0, runs.start, runs.middle)
   var right = Search(marks, marks_before(marks, runs.middle), runs.middle, runs.end)
   proof search_in_run(left, runs.start, bytes, layout)
