@@ -137,7 +137,7 @@ What this says of `sort`, `sort_by` and `sort_with` is also proved of `sort_fram
 - `sort` compares 32 bytes at a time, and always gets the same answer as comparing two slices.
 - `sort` never allocates. Nor do `sort_by` and `sort_with` with the keys in bench/stack.stet, which run the same code as yours would.
 
-packing.stet defines a record's parts, "whole records" and "the same records" for these claims, stability.stet defines the order, and counting.stet the bytes that changed. The lemmas are in proofs/. `sort_with` is proved for an unknown comparison, and `sort_by` for an unknown key that's an Int, and for the keys in proved.stet, bench/ and demo/ that have no effects. The proofs are checked again for each prefix, for layouts and for each of those, so a first `stet prove` takes about 20 minutes on four cores. A release of your own program proves some of them again for your comparison, which adds a few minutes the first time.
+packing.stet defines a record's parts, "whole records" and "the same records" for these claims, stability.stet defines the order, and counting.stet the bytes that changed. The lemmas are in proofs/. `sort_with` is proved for an unknown comparison, and `sort_by` for an unknown key that's an Int, and for the keys in proved.stet, bench/ and demo/ that have no effects. The proofs are checked again for each prefix, for layouts and for each of those, so a first `stet prove` takes about half an hour on four cores. A release of your own program proves some of them again for your comparison, which adds a few minutes the first time.
 
 ## What's only tested
 - **The order under a comparison that has effects,** such as one that counts its calls.
