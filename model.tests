@@ -110,9 +110,10 @@ pub fn join(pieces: [Piece]) -> List<u8> {
 }
 
 // Returns the whole records that any bytes begin with, and what's wrong with the next one.
-pub fn parse(buffer: [u8], layout: Layout) -> (List<Piece>, Malformed?) {
+pub fn parse(buffer: [u8], layout: Layout, filler: u8? = none) -> (List<Piece>, Malformed?) {
   var pieces = List<Piece>(), start = 0
   while start < buffer.size {
+    if buffer[start..].all(byte => filler == byte) { break }
     at = start + layout.before_length
     (width, length) = length_at(buffer, at, layout.form) else return (pieces, :bad_prefix(start))
     body = at + width + layout.after_length
@@ -242,4 +243,25 @@ pub fn random_damage(layout: Layout, seed: u64) -> List<u8> {
 
   if rng.below(3) == 0 { buffer.truncate(rng.below(buffer.size + 1)) }
   buffer
+}
+
+// Returns a layout, a filler and a page, which may be damaged. Many of its records begin or end
+// with the filler's value, and some have no other.
+pub fn random_page(seed: u64) -> (Layout, u8, List<u8>) {
+  var rng = random.new(seed +% 1)
+  layout = random_layout(seed)
+  filler = u8([0, 0, 1, 0xff, rng.below(256)][rng.below(5)])
+  blank = join(parse(List.filled(1100, filler), layout).0.first_items(1))
+  var page = List<u8>()
+  for piece in parse(frame(random_payloads(seed, rng.below(20), 20, 4), layout, seed), layout).0 {
+    if rng.below(6) == 0 { page.extend(blank) }
+    start = page.size
+    page.extend(join([piece]))
+    if rng.below(3) == 0 { page[start..start + layout.before_length].fill(filler) }
+    if rng.below(3) == 0 { page[start + piece.header.size..].fill(filler) }
+  }
+
+  if rng.below(4) == 0 { page.extend(random_damage(layout, seed)) }
+  page.grow_by([0, 1, rng.below(20), rng.below(600)][rng.below(4)], filler)
+  (layout, filler, page)
 }

@@ -14,6 +14,7 @@ import ./counting { add_moves, changed_count }
 import ./framing { is_first_problem, is_packed }
 import ./layouts { plain }
 import ./packing { has_same_records }
+import ./paging { used_part, used_size }
 import ./records
 import ./sorting
 import ./stability { by_payloads, has_lower_key, has_same_ties, is_consistent, is_in_order }
@@ -27,6 +28,7 @@ pub type BadLayout = layouts.BadLayout
 pub type Malformed = framing.Malformed
 pub type RecordParts = records.RecordParts
 pub type Walk = walking.Walk
+pub type PageWalk = paging.PageWalk
 pub type PlacedRecord = walking.PlacedRecord
 
 // Sorts by whole payloads, a byte at a time. A payload goes before any longer one that it begins.
@@ -226,4 +228,29 @@ pub inline fn walk_framed(buffer: [u8], layout: Layout) -> Walk {
   claim result.buffer == buffer, result.layout == layout, result.offset == 0
 
   walking.start(buffer, layout)
+}
+
+// The same, for a page whose unused end is all `filler`. The walk ends where that begins.
+pub inline fn walk_page(page: [u8], layout: Layout, filler: u8) -> PageWalk {
+  claim result.walk.buffer == page, result.walk.layout == layout, result.walk.offset == 0
+  claim result.filler == filler
+
+  paging.start(page, layout, filler)
+}
+
+// Returns where a page's filler begins, which is where to write the next record. That's the first
+// place where a record would start and every byte from there on is `filler`, so it's the page's
+// size if there's none left.
+pub fn filler_start(page: [u8], layout: Layout, filler: u8) -> Size fails Malformed {
+  claim fails == (not is_packed(used_part(page, layout, filler), layout, 0))
+  claim if fails problem { is_first_problem(problem, page, layout) }
+  claim if succeeds { result == used_size(page, layout, filler) }
+  claim never panics
+  claim never allocates
+  claim terminates
+
+  var records = walk_page(page, layout, filler)
+  while records.next() is not none { decreases page.size - records.walk.offset }
+
+  records.walk.offset
 }
