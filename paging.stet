@@ -2,12 +2,25 @@
 
 import ./framing { Malformed, is_first_problem, is_packed }
 import ./layouts { Layout }
-import ./packing { is_boundary, record_end }
+import ./packing { is_boundary, record_end, records_in }
 import ./walking { PlacedRecord, Walk }
+
+// A sort would have put a record last that has no byte but the filler, and so have lost it.
+pub data BlankGoesLast {}
+
+BlankGoesLast is Shown {
+  fn text(self) -> Text {
+    "the record that goes last is all filler, so it would be lost"
+  }
+}
 
 // Whether every byte is the filler.
 pub spec fn is_blank(bytes: [u8], filler: u8) -> Bool {
   every byte in bytes { byte == filler }
+}
+
+pub spec fn has_blank_record(bytes: [u8], layout: Layout, filler: u8) -> Bool {
+  any record in records_in(bytes, layout) { is_blank(record, filler) }
 }
 
 // Whether a record would start at `at`, and every byte from there on is filler.
@@ -22,10 +35,6 @@ pub spec fn used_size(page: [u8], layout: Layout, filler: u8) -> Int {
   claim 0 <= result <= page.size
 
   range_list(0, page.size).find_where(at => is_unused_from(page, layout, filler, at)) else page.size
-}
-
-pub spec fn used_part(page: [u8], layout: Layout, filler: u8) -> [u8] {
-  page[..used_size(page, layout, filler)]
 }
 
 // `seen_end` is just past the last byte that was seen not to be filler. Records that start before

@@ -6,6 +6,8 @@
 // Every sort here is stable, and takes a scratch area of any size, whose contents it overwrites. It
 // returns how many bytes of records it copied, counting each time that it copied them. If the
 // buffer isn't whole records from end to end, it fails with Malformed before anything moves.
+//
+// A page is a buffer whose unused end is all one byte, the filler, which its sorts leave alone.
 
 pub module
 
@@ -14,7 +16,7 @@ import ./counting { add_moves, changed_count }
 import ./framing { is_first_problem, is_packed }
 import ./layouts { plain }
 import ./packing { has_same_records }
-import ./paging { used_part, used_size }
+import ./paging { has_blank_record, used_size }
 import ./records
 import ./sorting
 import ./stability { by_payloads, has_lower_key, has_same_ties, is_consistent, is_in_order }
@@ -26,6 +28,7 @@ pub type Origin = layouts.Origin
 pub type Alignment = layouts.Alignment
 pub type BadLayout = layouts.BadLayout
 pub type Malformed = framing.Malformed
+pub type BlankGoesLast = paging.BlankGoesLast
 pub type RecordParts = records.RecordParts
 pub type Walk = walking.Walk
 pub type PageWalk = paging.PageWalk
@@ -215,6 +218,134 @@ pub fn sort_framed_with<E>(
   moved
 }
 
+// Like `sort_framed`, for the records in front of a page's filler. A record is blank if all of its
+// bytes are `filler`. If one goes last, it would become part of the filler, so the sort fails with
+// BlankGoesLast. The page then has all of its records, in no particular order.
+pub fn sort_page(edit page: [u8], layout: Layout, filler: u8, edit scratch: [u8]) -> Int
+    fails Malformed | BlankGoesLast {
+  spec end = used_size(old page, layout, filler)
+  spec was = (old page)[..end]
+
+  claim (fails Malformed) == (not is_packed(was, layout, 0))
+  claim if fails Malformed(problem) {
+    is_first_problem(problem, old page, layout) and page == old page
+  }
+
+  claim if is_packed(was, layout, 0) { has_same_records(page[..end], was, layout) }
+  claim used_size(page, layout, filler) == end, page[end..] == (old page)[end..]
+  claim if fails BlankGoesLast(_) { has_blank_record(was, layout, filler) }
+  claim if succeeds {
+    is_in_order(page[..end], layout, (a, b) => a.payload.less(b.payload))
+      and has_same_ties(page[..end], was, layout, (a, b) => a.payload.less(b.payload))
+      and (result == 0) == is_in_order(was, layout, (a, b) => a.payload.less(b.payload))
+  }
+
+  claim if succeeds { changed_count(page[..end], was) <= result }
+  claim terminates
+  claim never panics except [add_moves, "deep recursion"]
+  claim never allocates
+
+  sort_used_part(
+    edit page,
+    layout,
+    filler,
+    (edit used) => sort_framed(edit used, layout, edit scratch),
+  )
+}
+
+// Like `sort_page`, with a key as for `sort_framed_by`.
+pub fn sort_page_by<K: Ordered + Copy, E>(
+  edit page: [u8],
+  layout: Layout,
+  filler: u8,
+  edit scratch: [u8],
+  key: fn(RecordParts) -> K fails E,
+) -> Int fails Malformed | BlankGoesLast | E {
+  spec end = used_size(old page, layout, filler)
+  spec was = (old page)[..end]
+
+  claim if not is_packed(was, layout, 0) { fails Malformed and page == old page }
+  claim if fails Malformed(problem) { is_first_problem(problem, old page, layout) }
+  claim if is_packed(was, layout, 0) { has_same_records(page[..end], was, layout) }
+  claim used_size(page, layout, filler) == end, page[end..] == (old page)[end..]
+  claim if fails BlankGoesLast(_) { has_blank_record(was, layout, filler) }
+  claim if succeeds and is_consistent(was, layout, (a, b) => has_lower_key(a, b, key)) {
+    is_in_order(page[..end], layout, (a, b) => has_lower_key(a, b, key))
+      and has_same_ties(page[..end], was, layout, (a, b) => has_lower_key(a, b, key))
+      and (result == 0) == is_in_order(was, layout, (a, b) => has_lower_key(a, b, key))
+  }
+
+  claim if succeeds { changed_count(page[..end], was) <= result }
+  claim terminates
+
+  sort_used_part(
+    edit page,
+    layout,
+    filler,
+    (edit used) => sort_framed_by(edit used, layout, edit scratch, key),
+  )
+}
+
+// Like `sort_page`, with a comparison as for `sort_framed_with`.
+pub fn sort_page_with<E>(
+  edit page: [u8],
+  layout: Layout,
+  filler: u8,
+  edit scratch: [u8],
+  before: fn(RecordParts, RecordParts) -> Bool fails E,
+) -> Int fails Malformed | BlankGoesLast | E {
+  spec end = used_size(old page, layout, filler)
+  spec was = (old page)[..end]
+
+  claim if not is_packed(was, layout, 0) { fails Malformed and page == old page }
+  claim if fails Malformed(problem) { is_first_problem(problem, old page, layout) }
+  claim if is_packed(was, layout, 0) { has_same_records(page[..end], was, layout) }
+  claim used_size(page, layout, filler) == end, page[end..] == (old page)[end..]
+  claim if fails BlankGoesLast(_) { has_blank_record(was, layout, filler) }
+  claim if succeeds and is_consistent(was, layout, before) {
+    is_in_order(page[..end], layout, before)
+      and has_same_ties(page[..end], was, layout, before)
+      and (result == 0) == is_in_order(was, layout, before)
+  }
+
+  claim if succeeds { changed_count(page[..end], was) <= result }
+  claim terminates
+
+  sort_used_part(
+    edit page,
+    layout,
+    filler,
+    (edit used) => sort_framed_with(edit used, layout, edit scratch, before),
+  )
+}
+
+// Gives a sort just the page's records, and sees that the filler still begins where it did.
+inline fn sort_used_part<E>(
+  edit page: [u8],
+  layout: Layout,
+  filler: u8,
+  sort_all: fn(edit [u8]) -> Int fails E,
+) -> Int fails Malformed | BlankGoesLast | E {
+  end = filler_start(page, layout, filler)
+  moved = sort_all(edit page[..end]) catch problem {
+    // A sort that stops partway may have left any record last.
+    _ = rescue_blanks(edit page[..end], layout, filler)
+    fail problem
+  }
+
+  if rescue_blanks(edit page[..end], layout, filler) { fail BlankGoesLast {} }
+  moved
+}
+
+// If the last of these whole records are blank, moves those to the front and returns true.
+fn rescue_blanks(edit used: [u8], layout: Layout, filler: u8) -> Bool {
+  if used.last() != filler { return false }
+  blanks_start = filler_start(used, layout, filler) catch _ { never }
+  if blanks_start == used.size { return false }
+  used.rotate_left(blanks_start)
+  true
+}
+
 // Goes through the records in order, as in `for record in walk(buffer, :byte)`. In a damaged
 // buffer, it gives the whole records before the damage, and then fails as a sort would.
 pub inline fn walk(buffer: [u8], prefix: Prefix) -> Walk {
@@ -242,7 +373,7 @@ pub inline fn walk_page(page: [u8], layout: Layout, filler: u8) -> PageWalk {
 // place where a record would start and every byte from there on is `filler`, so it's the page's
 // size if there's none left.
 pub fn filler_start(page: [u8], layout: Layout, filler: u8) -> Size fails Malformed {
-  claim fails == (not is_packed(used_part(page, layout, filler), layout, 0))
+  claim fails == (not is_packed(page[..used_size(page, layout, filler)], layout, 0))
   claim if fails problem { is_first_problem(problem, page, layout) }
   claim if succeeds { result == used_size(page, layout, filler) }
   claim never panics
