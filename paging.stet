@@ -2,8 +2,10 @@
 
 import ./framing { Malformed, is_first_problem, is_packed }
 import ./layouts { Layout }
-import ./packing { is_boundary, record_end, records_in }
+import ./packing { first_size, has_same_records, is_boundary, is_whole, record_end, records_in }
 import ./walking { PlacedRecord, Walk }
+
+part proofs/paging
 
 // A sort would have put a record last that has no byte but the filler, and so have lost it.
 pub data BlankGoesLast {}
@@ -33,6 +35,7 @@ pub spec fn used_size(page: [u8], layout: Layout, filler: u8) -> Int {
   opaque
 
   claim 0 <= result <= page.size
+  claim result == page.size or is_unused_from(page, layout, filler, result)
 
   range_list(0, page.size).find_where(at => is_unused_from(page, layout, filler, at)) else page.size
 }
@@ -78,6 +81,7 @@ pub PageWalk is Iterator {
     claim terminates
 
     offset = @walk.offset
+    proof none_earlier(page, layout, @filler, offset)
     if offset >= @seen_end {
       blank_size = try @walk.buffer[offset..].find_where(byte => byte != @filler)
       @seen_end = offset + blank_size + 1

@@ -4,7 +4,8 @@ import ./counting { add_moves }
 import ./framing { is_first_problem, is_packed }
 import ./layouts { plain }
 import ./packing { header_of, is_boundary, payload_of, records_in, trailer_of }
-import ./recordsort { Layout, Malformed, PlacedRecord, Prefix, RecordParts }
+import ./paging { used_size }
+import ./recordsort { BlankGoesLast, Layout, Malformed, PlacedRecord, Prefix, RecordParts }
 import ./stability { has_lower_key, is_consistent, is_in_order }
 
 // Whatever a comparison answers, the sort doesn't panic unless that does.
@@ -48,6 +49,29 @@ pub fn sort_framed_by_int<E>(
   key: fn(RecordParts) -> Int fails E,
 ) -> Int fails Malformed | E {
   recordsort.sort_framed_by(edit buffer, layout, edit scratch, key)
+}
+
+// The same two, with any filler too.
+pub fn sort_page_with_any<E>(
+  edit page: [u8],
+  layout: Layout,
+  filler: u8,
+  edit scratch: [u8],
+  before: fn(RecordParts, RecordParts) -> Bool fails E,
+) -> Int fails Malformed | BlankGoesLast | E {
+  claim never panics except [add_moves, "deep recursion"]
+
+  recordsort.sort_page_with(edit page, layout, filler, edit scratch, before)
+}
+
+pub fn sort_page_by_int<E>(
+  edit page: [u8],
+  layout: Layout,
+  filler: u8,
+  edit scratch: [u8],
+  key: fn(RecordParts) -> Int fails E,
+) -> Int fails Malformed | BlankGoesLast | E {
+  recordsort.sort_page_by(edit page, layout, filler, edit scratch, key)
 }
 
 // A float that may be anything, including a NaN.
@@ -102,6 +126,41 @@ pub fn walk_to_the_end(buffer: [u8], layout: Layout) -> (List<PlacedRecord>, Mal
       record,
       records_in(buffer[..at], layout),
       packing.record_from(buffer, layout, at),
+      layout,
+    )
+    seen.push(record)
+  }
+}
+
+// The same for a page, whose records are those in front of the filler.
+pub fn walk_to_the_filler(
+  page: [u8],
+  layout: Layout,
+  filler: u8,
+) -> (List<PlacedRecord>, Malformed?) {
+  spec used = page[..used_size(page, layout, filler)]
+
+  claim are_placed(result.0, records_in(used, layout), layout)
+  claim (result.1 is none) == is_packed(used, layout, 0)
+  claim if result.1 is some(problem) { is_first_problem(problem, page, layout) }
+  claim terminates
+
+  var records = recordsort.walk_page(page, layout, filler), seen = List<PlacedRecord>()
+  proof paging.used_part_is_whole(page, layout, filler)
+  loop {
+    // What has been seen is the records before the walk's offset.
+    invariant are_placed(seen, records_in(page[..records.walk.offset], layout), layout)
+    decreases page.size - records.walk.offset
+
+    spec at = records.walk.offset
+    proof packing.read_up_to(page, layout, at)
+    next = records.next() catch problem { return (seen, problem) }
+    record = next else return (seen, none)
+    proof one_more_placed(
+      seen,
+      record,
+      records_in(page[..at], layout),
+      packing.record_from(page, layout, at),
       layout,
     )
     seen.push(record)

@@ -15,8 +15,8 @@ import ./byte_order { is_payload_less }
 import ./counting { add_moves, changed_count }
 import ./framing { is_first_problem, is_packed }
 import ./layouts { plain }
-import ./packing { has_same_records }
-import ./paging { has_blank_record, used_size }
+import ./packing { has_same_records, is_whole }
+import ./paging { has_blank_record, is_blank, used_size }
 import ./records
 import ./sorting
 import ./stability { by_payloads, has_lower_key, has_same_ties, is_consistent, is_in_order }
@@ -245,12 +245,13 @@ pub fn sort_page(edit page: [u8], layout: Layout, filler: u8, edit scratch: [u8]
   claim never panics except [add_moves, "deep recursion"]
   claim never allocates
 
-  sort_used_part(
-    edit page,
-    layout,
-    filler,
-    (edit used) => sort_framed(edit used, layout, edit scratch),
-  )
+  size = filler_start(page, layout, filler)
+  moved = sort_framed(edit page[..size], layout, edit scratch)
+  proof paging.same_blanks(page[..end], was, layout, filler)
+  had_blank_last = rescue_blanks(edit page[..size], layout, filler)
+  proof paging.filler_stays(page, old page, layout, filler)
+  if had_blank_last { fail BlankGoesLast {} }
+  moved
 }
 
 // Like `sort_page`, with a key as for `sort_framed_by`.
@@ -278,12 +279,7 @@ pub fn sort_page_by<K: Ordered + Copy, E>(
   claim if succeeds { changed_count(page[..end], was) <= result }
   claim terminates
 
-  sort_used_part(
-    edit page,
-    layout,
-    filler,
-    (edit used) => sort_framed_by(edit used, layout, edit scratch, key),
-  )
+  sort_page_with(edit page, layout, filler, edit scratch, (a, b) => is_key_before(key(a), key(b)))
 }
 
 // Like `sort_page`, with a comparison as for `sort_framed_with`.
@@ -311,38 +307,36 @@ pub fn sort_page_with<E>(
   claim if succeeds { changed_count(page[..end], was) <= result }
   claim terminates
 
-  sort_used_part(
-    edit page,
-    layout,
-    filler,
-    (edit used) => sort_framed_with(edit used, layout, edit scratch, before),
-  )
-}
-
-// Gives a sort just the page's records, and sees that the filler still begins where it did.
-inline fn sort_used_part<E>(
-  edit page: [u8],
-  layout: Layout,
-  filler: u8,
-  sort_all: fn(edit [u8]) -> Int fails E,
-) -> Int fails Malformed | BlankGoesLast | E {
-  end = filler_start(page, layout, filler)
-  moved = sort_all(edit page[..end]) catch problem {
+  size = filler_start(page, layout, filler)
+  moved = sort_framed_with(edit page[..size], layout, edit scratch, before) catch problem {
     // A sort that stops partway may have left any record last.
-    _ = rescue_blanks(edit page[..end], layout, filler)
+    proof paging.same_blanks(page[..end], was, layout, filler)
+    _ = rescue_blanks(edit page[..size], layout, filler)
+    proof paging.filler_stays(page, old page, layout, filler)
     fail problem
   }
 
-  if rescue_blanks(edit page[..end], layout, filler) { fail BlankGoesLast {} }
+  proof paging.same_blanks(page[..end], was, layout, filler)
+  had_blank_last = rescue_blanks(edit page[..size], layout, filler)
+  proof paging.filler_stays(page, old page, layout, filler)
+  if had_blank_last { fail BlankGoesLast {} }
   moved
 }
 
-// If the last of these whole records are blank, moves those to the front and returns true.
+// If the last of these records are blank, moves those to the front, where they can't be taken for
+// filler, and returns true.
 fn rescue_blanks(edit used: [u8], layout: Layout, filler: u8) -> Bool {
+  proved require is_whole(used, layout)
+  claim has_same_records(used, old used, layout)
+  claim if result { has_blank_record(old used, layout, filler) } else { used == old used }
+  claim is_blank(old used, filler) or used_size(used, layout, filler) == used.size
+
   if used.last() != filler { return false }
+  proof paging.used_part_is_whole(used, layout, filler)
   blanks_start = filler_start(used, layout, filler) catch _ { never }
   if blanks_start == used.size { return false }
   used.rotate_left(blanks_start)
+  proof paging.blanks_go_first(used, old used, layout, filler)
   true
 }
 
@@ -380,6 +374,7 @@ pub fn filler_start(page: [u8], layout: Layout, filler: u8) -> Size fails Malfor
   claim never allocates
   claim terminates
 
+  proof paging.used_part_is_whole(page, layout, filler)
   var records = walk_page(page, layout, filler)
   while records.next() is not none { decreases page.size - records.walk.offset }
 
