@@ -1,5 +1,5 @@
 # recordsort
-A Stet package that sorts length-prefixed records inside their own packed buffer. It's for when there's no room for an index or a second copy. The sort is stable, uses no heap, and works with whatever scratch area you can spare, even if some records are larger than that. Records may have real headers, as in TLV, MQTT or pcap, and the package can walk through them too.
+A Stet package that sorts length-prefixed records inside their own packed buffer. It's for when there's no room for an index or a second copy. The sort is stable, uses no heap, and works with whatever scratch area you can spare, even if some records are larger than that. Records may have real headers, as in TLV, MQTT or pcap, and may lie in a page that's only partly used. The package can walk through them too.
 
 Add it with `stet add DIR local/recordsort`, where DIR is this folder.
 
@@ -84,11 +84,55 @@ pcap and netlink are in the byte order of the machine that wrote them, so use `:
 
 In a damaged buffer, the walk gives the whole records before the damage, and then fails with the `Malformed` that a sort would. If you stop before that, you see no failure.
 
+## Pages with an unused end
+A page is a block of fixed size whose unused end is all one byte, the filler, such as the `ff` of erased flash. Its records end at the first place where a record would start and every byte from there on is filler.
+
+```stet
+import local/recordsort { Layout }
+
+const tlv = Layout(:byte, before_length: 1)
+const erased: u8 = 0xff
+
+data PageIsFull {}
+
+fn append(edit page: [u8], record: [u8]) {
+  at = recordsort.filler_start(page, tlv, erased)
+  if record.size > page.size - at { fail PageIsFull {} }
+  page[at..at + record.size].copy_from(record)
+}
+
+fn main() {
+  var page = [erased; 64], scratch = [u8(0); 256]
+  append(edit page, concat([[9, 4], "pear"]))
+  append(edit page, concat([[2, 3], "fig"]))
+
+  _ = recordsort.sort_page_by(edit page, tlv, erased, edit scratch, record => record.header[0])
+  append(edit page, concat([[5, 5], "apple"]))
+  for record in recordsort.walk_page(page, tlv, erased) {
+    Console.print("{record.payload.utf8_lossy()} at {record.offset}")
+  }
+}
+```
+That prints `fig at 0`, `pear at 5` and `apple at 11`.
+
+| Call | What it does |
+|-|-|
+| `sort_page`, `sort_page_by`, `sort_page_with` | Take the filler after the layout, and otherwise do to the records what `sort_framed`, `sort_framed_by` and `sort_framed_with` would, with the same count of bytes moved. The filler is never changed, or given to a key or comparison |
+| `walk_page(page, layout, filler)` | Walks through the records, and ends at the filler |
+| `filler_start(page, layout, filler)` | Returns where the filler begins, or the page's size if there's none left. It walks through the page to find that, so keep count yourself while you add many records |
+
+- **The filler** is a `u8`. There may be any amount of it, whatever the header's size and the alignment. For a plain prefix, use a layout such as `Layout(:byte)`.
+- **A byte with the filler's value** inside a record belongs to that record, even if it's the first or the last.
+- **Damage in front of the filler** is the same `Malformed` from all five calls.
+- **A blank record** has no other byte, as with an empty one after a one-byte length, under the filler `00`. It's only a record while one that isn't blank comes after it, so appending one does nothing. If a sort would put one last, and so lose it, the sort fails with `BlankGoesLast`. The page then has all of its records, in no particular order. To let such records go, sort `page[..filler_start(…)]` with `sort_framed` or its kin.
+
 ## How it works
 1. One walk checks every length (framing.stet).
 2. The buffer is divided into sorted runs (sorting.stet). A run is either records that are in order already, or a stretch that fits in the scratch area with an index of it, and is sorted there (stretch.stet, index_sort.stet).
 3. Two runs are merged by cutting both at a pivot record (merging.stet), and rotating the two inner pieces past one another (rotation.stet). That leaves two smaller merges. Short ones are finished through the scratch area (short_merge.stet).
 4. Records can only be found by walking forward. So the sort keeps a sparse list of boundaries, and searches that first (marks.stet). It takes up to a quarter of a scratch area of over 1 KiB, and otherwise 256 bytes of stack. A long merge with too few of them makes a short list of its own on the stack, and up to five of those may nest. After that, it finds its pivots by walking.
+
+A page's sort first finds the filler, with one more walk (paging.stet), and then sorts what's in front of it.
 
 The sort is compiled for each prefix and comparison (records.stet), so a constant `prefix` keeps your program smaller. All layouts share one more version, which reads the layout as it runs. So choosing among many adds nothing to the sort, though that version is about 250 KiB larger than one prefix's. Each call in your source adds some seconds to a first build.
 
@@ -131,13 +175,15 @@ What this says of `sort`, `sort_by` and `sort_with` is also proved of `sort_fram
 - **`sort` never panics,** whatever the bytes, prefix and scratch area, unless the stack runs out or the count reaches 2⁶³. Nor does `sort_with`, which `sort_by` calls, unless your comparison panics itself. That holds even if it contradicts itself.
 - **The walk and the sorts agree,** whatever the bytes. The walk gives the whole records that the buffer begins with, in order, with their offsets and the parts that the order is judged by. It fails on just the buffers that the sorts refuse, and with the same failure. In any other buffer, those records end to end are all of it.
 - **A step of a walk** never panics or allocates, and always ends.
+- **A page's sorts keep its filler.** Its bytes are unchanged, and it begins where it did, even if the sort fails. What's said above of the sorts holds for the records in front of it, except that a sort may also fail with `BlankGoesLast`. It only does so if the page has a blank record. That it's just when that record goes last is only tested.
+- **`walk_page` and `filler_start` agree with those sorts,** whatever the bytes. The walk gives the records in front of the filler, `filler_start` returns the first place that fits the rule above, and both fail on just the pages that the sorts refuse as damaged, with the same failure. `filler_start` never panics or allocates, and always ends.
 - **A layout is refused** just when it's outside the limits, and otherwise has what you gave it.
 - The sort reads each length just as the check did, and only reads one where a record starts.
 - A rotation exchanges exactly its two ranges.
 - `sort` compares 32 bytes at a time, and always gets the same answer as comparing two slices.
 - `sort` never allocates. Nor do `sort_by` and `sort_with` with the keys in bench/stack.stet, which run the same code as yours would.
 
-packing.stet defines a record's parts, "whole records" and "the same records" for these claims, stability.stet defines the order, and counting.stet the bytes that changed. The lemmas are in proofs/. `sort_with` is proved for an unknown comparison, and `sort_by` for an unknown key that's an Int, and for the keys in proved.stet, bench/ and demo/ that have no effects. The proofs are checked again for each prefix, for layouts and for each of those, so a first `stet prove` takes about half an hour on four cores. A release of your own program proves some of them again for your comparison, which adds a few minutes the first time.
+packing.stet defines a record's parts, "whole records" and "the same records" for these claims, stability.stet defines the order, counting.stet the bytes that changed, and paging.stet where the filler begins. The lemmas are in proofs/. `sort_with` is proved for an unknown comparison, and `sort_by` for an unknown key that's an Int, and for the keys in proved.stet, bench/ and demo/ that have no effects. The proofs are checked again for each prefix, for layouts and for each of those, so a first `stet prove` takes about half an hour on four cores. A release of your own program proves some of them again for your comparison, which adds a few minutes the first time.
 
 ## What's only tested
 - **The order under a comparison that has effects,** such as one that counts its calls.
@@ -147,8 +193,9 @@ packing.stet defines a record's parts, "whole records" and "the same records" fo
 - **The bound on moves.** test/lopsided.sh allows log²(buffer ÷ scratch) + 16 moves a byte, on random keys and on 600 random mixes of tiny and huge records. A record of up to 32 MiB that goes after all the others is allowed 2.
 - **The stack.** test/stack.sh measures it from C, on buffers of up to 35 MiB, including 3,000 random mixes of tiny and huge records, and one that uses all five lists of marks. It does so by a prefix and by a layout. It's skipped if there's no C compiler.
 - **Layouts, in the built code.** Sorts and walks are compared with a plain parser and a list's sort, for random layouts and random damage. test/layouts.sh sorts 16 MiB of pcap records, and has the key fail partway. Each layout in the table above is tried on a sample of its format.
+- **Pages, in the built code.** Their walks are compared with the plain parser, and their sorts with sorting the records alone, for random layouts, fillers and damage. That's the only check that the counts of bytes moved are equal, and that no comparison sees the filler. test/layouts.sh sorts 12 MiB of pcap records in a block of 16 MiB, and has the key fail partway.
 - Your own failure reaches you, and nothing is compared in a damaged buffer.
 - A program that imports the package can be released. slow/importer.sh tries that, and has to be run by hand.
 
 ## What's checked at run time
-`stet add` reports 79 guards that could panic, and 9 loops that may not end, since it counts them without the proofs above. The loops and both recursions are proved to end in all six sorts. `stet check` warns that the input decides how deep the recursions go, since it doesn't use the limit that's proved. The guards stay in the built code, and all but the count's and the stack's are proved not to fail.
+`stet add` reports 84 guards that could panic, and 9 loops that may not end, since it counts them without the proofs above. The loops and both recursions are proved to end in all nine sorts. `stet check` warns that the input decides how deep the recursions go, since it doesn't use the limit that's proved. The guards stay in the built code, and all but the count's and the stack's are proved not to fail.

@@ -32,8 +32,17 @@ fn main() {
   })
 
   offsets = recordsort.walk_framed(tagged, tlv).map(record => record.offset)
-  Console.print("{buffer[1..6].utf8_lossy()} {moved} {offsets}")
+  var page = concat([[9, 4], "pear", [2, 3], "fig", [0xff, 0xff]])
+  _ = recordsort.sort_page_with(edit page, tlv, 0xff, edit scratch, (a, b) => {
+    calls += 1
+    if calls > 100 { fail NoKey {} }
+    a.payload.less(b.payload)
+  })
+
+  first = recordsort.walk_page(page, tlv, 0xff).first()?.payload else []
+  used = recordsort.filler_start(page, tlv, 0xff)
+  Console.print("{buffer[1..6].utf8_lossy()} {moved} {offsets} {first.utf8_lossy()} {used}")
 }
 PROGRAM
 stet release
-test "$(out/main)" = "apple 30 [0, 5]"
+test "$(out/main)" = "apple 30 [0, 5] fig 11"
