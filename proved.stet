@@ -156,13 +156,6 @@ pub fn walk_to_the_filler(
     proof packing.read_up_to(page, layout, at)
     next = records.next() catch problem { return (seen, problem) }
     record = next else return (seen, none)
-    proof one_more_placed(
-      seen,
-      record,
-      records_in(page[..at], layout),
-      packing.record_from(page, layout, at),
-      layout,
-    )
     seen.push(record)
   }
 }

@@ -3,8 +3,6 @@ part of paging
 // No unused place comes before the first.
 proof fn none_earlier(page: [u8], layout: Layout, filler: u8, at: Int) {
   claim if is_unused_from(page, layout, filler, at) { used_size(page, layout, filler) <= at }
-
-  unfold used_size(page, layout, filler)
 }
 
 // The used part is whole records, unless it's all of a damaged page.
@@ -16,7 +14,6 @@ pub proof fn used_part_is_whole(page: [u8], layout: Layout, filler: u8) {
   claim if is_whole(page, layout) { is_boundary(page, layout, end) }
 
   packing.packed_is_whole(page[..end], layout, 0)
-  prove page[..end][0..] == page[..end]
 }
 
 // Cutting off some of the filler doesn't change where it begins.
@@ -24,8 +21,6 @@ proof fn filler_is_ignored(page: [u8], layout: Layout, filler: u8, end: Int) {
   require is_unused_from(page, layout, filler, end)
   claim used_size(page[..end], layout, filler) == used_size(page, layout, filler)
 
-  packing.same_start(page[..end], page, layout, end)
-  none_earlier(page, layout, filler, end)
   none_earlier(page, layout, filler, used_size(page[..end], layout, filler))
   none_earlier(page[..end], layout, filler, used_size(page, layout, filler))
 }
@@ -39,9 +34,6 @@ proof fn blank_by_records(bytes: [u8], layout: Layout, filler: u8) {
   if bytes.size > 0 {
     size = first_size(bytes, layout)
     blank_by_records(bytes[size..], layout, filler)
-    prove records_in(bytes, layout) == [bytes[..size]] + records_in(bytes[size..], layout)
-    prove is_blank(bytes, filler)
-      == (is_blank(bytes[..size], filler) and is_blank(bytes[size..], filler))
   }
 }
 
@@ -51,11 +43,7 @@ pub proof fn same_blanks(now: [u8], was: [u8], layout: Layout, filler: u8) {
   claim has_blank_record(now, layout, filler) == has_blank_record(was, layout, filler)
   claim is_blank(now, filler) == is_blank(was, filler)
 
-  unfold has_same_records(now, was, layout)
-  prove every record in records_in(now, layout) { records_in(was, layout).has(record) }
-  prove every record in records_in(was, layout) { records_in(now, layout).has(record) }
   blank_by_records(now, layout, filler)
-  blank_by_records(was, layout, filler)
 }
 
 // Once the last blank records are at the front, no record looks like filler, unless they all do.
@@ -67,20 +55,15 @@ pub proof fn blanks_go_first(now: [u8], was: [u8], layout: Layout, filler: u8) {
   claim has_same_records(now, was, layout), has_blank_record(was, layout, filler)
   claim is_blank(was, filler) or used_size(now, layout, filler) == now.size
 
-  prove now == packing.exchanged(was, 0, end, was.size)
   packing.rotation_keeps_records(now, was, layout, 0, end, was.size)
   packing.three_parts(was, layout, end, end)
-  blank_by_records(was[end..], layout, filler)
-  prove records_in(was[end..], layout).size > 0
-  prove records_in(was, layout).has(records_in(was[end..], layout)[0])
   (at, shift) = (used_size(now, layout, filler), was.size - end)
+
+  // Any filler among the records that moved back would have been filler before they moved.
   if shift <= at < now.size {
     packing.moved_boundaries(was, now, layout, 0, shift, end)
     prove was[at - shift..] == now[at..] + was[end..]
     none_earlier(was, layout, filler, at - shift)
-  } else if at < now.size {
-    prove was == now[shift..] + was[end..]
-    prove is_blank(now[shift..], filler)
   }
 }
 
@@ -95,8 +78,6 @@ pub proof fn filler_stays(now: [u8], was: [u8], layout: Layout, filler: u8) {
 
   claim used_size(now, layout, filler) == end
 
-  prove is_unused_from(now, layout, filler, end)
   filler_is_ignored(now, layout, filler, end)
-  prove if is_blank(was[..end], filler) { is_blank(was[0..], filler) }
   none_earlier(was, layout, filler, 0)
 }
