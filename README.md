@@ -181,7 +181,7 @@ What this says of `sort`, `sort_by` and `sort_with` is also proved of `sort_fram
 - The sort reads each length just as the check did, and only reads one where a record starts.
 - A rotation exchanges exactly its two ranges.
 - `sort` compares 32 bytes at a time, and always gets the same answer as comparing two slices.
-- `sort` never allocates. Nor do `sort_by` and `sort_with` with the keys in bench/stack.stet, which run the same code as yours would.
+- `sort` and `sort_page` never allocate. Nor do `sort_by` and `sort_with` with the keys in bench/stack.stet, which run the same code as yours would.
 
 packing.stet defines a record's parts, "whole records" and "the same records" for these claims, stability.stet defines the order, counting.stet the bytes that changed, and paging.stet where the filler begins. The lemmas are in proofs/. `sort_with` is proved for an unknown comparison, and `sort_by` for an unknown key that's an Int, and for the keys in proved.stet, bench/ and demo/ that have no effects. The proofs are checked again for each prefix, for layouts and for each of those, so a first `stet prove` takes about half an hour on four cores. A release of your own program proves some of them again for your comparison, which adds a few minutes the first time.
 
