@@ -164,30 +164,33 @@ A layout that describes a plain prefix takes 1.1 to 1.7 times as long as that pr
 To measure your own machine, run `stet build bench/messages.stet -o tmp/messages && tmp/messages 5` for the first table, and `stet build bench/main.stet -o tmp/bench && tmp/bench 64` for the second. `stet build bench/layouts.stet -o tmp/layouts && tmp/layouts 5` compares layouts with prefixes.
 
 ## What's proved
-What this says of `sort`, `sort_by` and `sort_with` is also proved of `sort_framed`, `sort_framed_by` and `sort_framed_with`, for every layout. A record includes its header, trailer and padding.
-- **No record is lost.** Given whole records, each of the three sorts leaves a buffer of the same length with the same records, byte for byte. That holds for any prefix and scratch area, and even if your key or comparison fails or contradicts itself. It says nothing of a call that panics.
+These rules are proved for every prefix and layout, so `sort`, `sort_by` and `sort_with` also stand for `sort_framed`, `sort_framed_by` and `sort_framed_with`. A record includes its header, trailer and padding.
+
+`sort_with` is proved for any comparison, and `sort_by` for any key that's an Int. `sort_by` only hands `sort_with` a comparison of two keys, so no other type of key can lose a record. But that it orders other types correctly, such as slices, tuples and text, is only tested.
+- **No record is lost.** Given whole records, each of the three sorts leaves a buffer of the same length with the same records, byte for byte. That holds for any scratch area, and even if your key or comparison fails or contradicts itself. It says nothing of a call that panics.
 - **The records come back in order, and ties keep their order.** No record goes before an earlier one, and those that tie with any one record are in the order that they had. That holds whenever `sort` returns. For `sort_by` and `sort_with`, it holds if the call succeeds, and your key or comparison has no effects and doesn't contradict itself on the buffer's records.
-- **Float keys don't contradict themselves,** even if some are NaNs. proved.stet shows that for a key that reads any F64: no number comes after a higher one or a NaN.
+- **NaNs go last, and don't upset the other float keys.** That's proved for one example: `sort_by` with the `:byte` prefix, and a key that reads any F64 from the payload.
 - **The count of bytes moved** is never less than the number of bytes that changed, whatever your comparison answers. Where the order is proved, the count is 0 just when the buffer was sorted already.
-- **Every sort ends,** as long as your key or comparison does.
+- **Every sort ends,** as long as your key or comparison does. How long it takes, and how many comparisons it makes, aren't proved.
 - **Both recursions are shallow.** Each goes one call deeper for each doubling of the buffer, and a merge two more for each of its five lists of marks. What a call takes in bytes is only measured.
-- **A damaged buffer is refused and left unchanged.** The failure has the right case, and the offset of the first bad record. `sort` fails on no other buffer.
+- **A damaged buffer is refused and left unchanged.** The failure has the right case, and the offset of the first bad record. `sort` fails on no other buffer. A `Malformed` from your own key or comparison isn't covered: it may come after records have moved, and its offset isn't the buffer's.
 - **`sort` never panics,** whatever the bytes, prefix and scratch area, unless the stack runs out or the count reaches 2⁶³. Nor does `sort_with`, which `sort_by` calls, unless your comparison panics itself. That holds even if it contradicts itself.
 - **The walk and the sorts agree,** whatever the bytes. The walk gives the whole records that the buffer begins with, in order, with their offsets and the parts that the order is judged by. It fails on just the buffers that the sorts refuse, and with the same failure. In any other buffer, those records end to end are all of it.
 - **A step of a walk** never panics or allocates, and always ends.
-- **A page's sorts keep its filler.** Its bytes are unchanged, and it begins where it did, even if the sort fails. What's said above of the sorts holds for the records in front of it, except that a sort may also fail with `BlankGoesLast`. It only does so if the page has a blank record. That it's just when that record goes last is only tested.
-- **`walk_page` and `filler_start` agree with those sorts,** whatever the bytes. The walk gives the records in front of the filler, `filler_start` returns the first place that fits the rule above, and both fail on just the pages that the sorts refuse as damaged, with the same failure. `filler_start` never panics or allocates, and always ends.
+- **A page's sorts keep its filler.** Its bytes are unchanged, and it begins where it did, even if the sort fails. That your key or comparison never sees it is only tested.
+- **The rules above hold for a page's records too,** except that its sorts may also fail with `BlankGoesLast`. It's proved that they only do so if the page has a blank record. That they succeed when that record doesn't go last is only tested.
+- **`walk_page` and `filler_start` agree with those sorts,** whatever the bytes. The walk gives the records in front of the filler, `filler_start` returns the first place where a record would start and only filler is left, and both fail on just the pages that the sorts refuse as damaged, with the same failure. `filler_start` never panics or allocates, and always ends.
 - **A layout is refused** just when it's outside the limits, and otherwise has what you gave it.
 - The sort reads each length just as the check did, and only reads one where a record starts.
 - A rotation exchanges exactly its two ranges.
 - `sort` compares 32 bytes at a time, and always gets the same answer as comparing two slices.
-- `sort` and `sort_page` never allocate. Nor do `sort_by` and `sort_with` with the keys in bench/stack.stet, which run the same code as yours would.
+- `sort` and `sort_page` never allocate. Nor do `sort_by` and `sort_with` with the integer keys in bench/stack.stet. It isn't proved for other keys, or for `sort_page_by` and `sort_page_with`.
 
-packing.stet defines a record's parts, "whole records" and "the same records" for these claims, stability.stet defines the order, counting.stet the bytes that changed, and paging.stet where the filler begins. The lemmas are in proofs/. `sort_with` is proved for an unknown comparison, and `sort_by` for an unknown key that's an Int, and for the keys in proved.stet, bench/ and demo/ that have no effects. The proofs are checked again for each prefix, for layouts and for each of those, so a first `stet prove` takes about half an hour on four cores. A release of your own program proves some of them again for your comparison, which adds a few minutes the first time.
+packing.stet defines a record's parts, "whole records" and "the same records" for these claims, stability.stet defines the order, counting.stet the bytes that changed, and paging.stet where the filler begins. The lemmas are in proofs/. `sort_by` is also proved for the number keys in proved.stet, bench/ and demo/ that have no effects. The proofs are checked again for each prefix, for layouts and for each key, so a first `stet prove` takes about half an hour on four cores. A release of your own program proves some of them again for your comparison, which adds a few minutes the first time.
 
 ## What's only tested
 - **The order under a comparison that has effects,** such as one that counts its calls.
-- **Keys that are tuples, lists or text,** which are compared with a list's `sort_by`.
+- **Keys that are slices, tuples, lists or text,** and F64 keys beyond that one example. Slices are tried on fixed cases, and the rest are compared with a list's `sort_by`.
 - **The built code.** Its results are compared with sorting a list, for every prefix, for scratch areas from none upward, and for records far larger than those. test/large.sh and test/messages.sh do so on up to 32 MiB, in an optimized build.
 - **The exact count of bytes moved** matches cases worked by hand.
 - **The bound on moves.** test/lopsided.sh allows log²(buffer ÷ scratch) + 16 moves a byte, on random keys and on 600 random mixes of tiny and huge records. A record of up to 32 MiB that goes after all the others is allowed 2.
