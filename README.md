@@ -95,19 +95,19 @@ const erased: u8 = 0xff
 
 data PageIsFull {}
 
-fn append(edit page: [u8], record: [u8]) {
-  at = recordsort.filler_start(page, tlv, erased)
+fn append(edit page: [u8], layout: Layout, filler: u8, record: [u8]) {
+  at = recordsort.filler_start(page, layout, filler)
   if record.size > page.size - at { fail PageIsFull {} }
   page[at..at + record.size].copy_from(record)
 }
 
 fn main() {
   var page = [erased; 64], scratch = [u8(0); 256]
-  append(edit page, concat([[9, 4], "pear"]))
-  append(edit page, concat([[2, 3], "fig"]))
+  append(edit page, tlv, erased, concat([[9, 4], "pear"]))
+  append(edit page, tlv, erased, concat([[2, 3], "fig"]))
 
   _ = recordsort.sort_page_by(edit page, tlv, erased, edit scratch, record => record.header[0])
-  append(edit page, concat([[5, 5], "apple"]))
+  append(edit page, tlv, erased, concat([[5, 5], "apple"]))
   for record in recordsort.walk_page(page, tlv, erased) {
     Console.print("{record.payload.utf8_lossy()} at {record.offset}")
   }

@@ -1,0 +1,38 @@
+// Tries the functions that README.md gives callers to copy.
+import ./model { hex }
+import ./recordsort { Layout }
+
+const readme: [u8] = embed "README.md"
+const this_file: [u8] = embed "readme.tests"
+
+test "README.md has these functions, word for word" {
+  name = "append"
+  rest = this_file.cut_bytes("\nfn {name}(").1 else panic("it isn't in this file")
+  expect readme.contains(concat(["\nfn {name}(", rest.cut_bytes("\n}\n").0, "\n}\n"]))
+}
+
+data PageIsFull {}
+
+fn append(edit page: [u8], layout: Layout, filler: u8, record: [u8]) {
+  at = recordsort.filler_start(page, layout, filler)
+  if record.size > page.size - at { fail PageIsFull {} }
+  page[at..at + record.size].copy_from(record)
+}
+
+const tlv = Layout(:byte, before_length: 1)
+
+test "an empty message is refused under the filler 00" {
+  var page = [u8(0); 16]
+  append(edit page, Layout(:varint), 0, hex("01 61"))
+  expect append(edit page, Layout(:varint), 0, hex("00")) fails _
+  expect page[..] == hex("01 61 | {"00".repeat(14)}")
+  append(edit page, Layout(:varint), 0, hex("01 62"))
+  expect page[..] == hex("01 61 | 01 62 | {"00".repeat(12)}")
+}
+
+test "a record may have the filler's value in all but one of its bytes" {
+  var page = List.filled(4096, u8(0xff))
+  expect append(edit page, tlv, 0xff, List.filled(257, u8(0xff))) fails _
+  append(edit page, tlv, 0xff, hex("ff 01 ff"))
+  expect recordsort.filler_start(page, tlv, 0xff) == 3
+}
