@@ -1,6 +1,7 @@
 // Tries the functions that README.md gives callers to copy.
-import ./model { hex }
-import ./recordsort { Layout }
+import random
+import ./model { hex, join, parse, random_page }
+import ./recordsort { Layout, Malformed }
 
 const readme: [u8] = embed "README.md"
 const this_file: [u8] = embed "readme.tests"
@@ -35,4 +36,32 @@ test "a record may have the filler's value in all but one of its bytes" {
   expect append(edit page, tlv, 0xff, List.filled(257, u8(0xff))) fails _
   append(edit page, tlv, 0xff, hex("ff 01 ff"))
   expect recordsort.filler_start(page, tlv, 0xff) == 3
+}
+
+test "an append that succeeds adds just that record, and one that fails changes nothing" (
+  seed: u64,
+) {
+  (layout, filler, source) = random_page(seed)
+  var rng = random.new(seed), added = List<List<u8>>()
+  var page = List.filled(rng.below(2 * source.size + 1), filler)
+  for piece in parse(source, layout).0 {
+    // Some are cut short, or run on into the records that follow.
+    whole = join([piece])
+    size = if rng.below(4) == 0 { rng.below(3 * whole.size) } else { whole.size }
+    record = source[piece.offset..].first_items(size).list()
+    was = copy page
+    if record == whole
+        and record.any(byte => byte != filler)
+        and added.sum(earlier => earlier.size) + record.size <= page.size {
+      append(edit page, layout, filler, record)
+      added.push(record)
+    } else {
+      expect append(edit page, layout, filler, record) fails problem and problem is not Malformed(_)
+      expect page == was
+    }
+
+    starts = recordsort.walk_page(page, layout, filler).map(found => found.offset)
+    cuts = starts + [recordsort.filler_start(page, layout, filler)]
+    expect List.filled_by(starts.size, i => page[cuts[i]..cuts[i + 1]].list()) == added
+  }
 }
