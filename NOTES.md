@@ -14,6 +14,7 @@
 8. A layout that's outside the limits is refused before any buffer is touched.
 9. If I name a filler, the records end at the first place where a record would start and every byte from there on is filler. The filler is never moved or changed, and is never given to my key or comparison.
 10. If I name no filler, my program compiles as it did before there were fillers, and gets the same answers as fast.
+11. If README.md's way of adding a record to a page succeeds, a walk finds that record. If it fails, the page is unchanged.
 
 ## Other rules
 - A varint may be padded with zeros to as many as ten bytes, and keeps its padding. One that's longer, or has over 64 bits, is a `:bad_prefix`.

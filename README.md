@@ -93,9 +93,16 @@ import local/recordsort { Layout }
 const tlv = Layout(:byte, before_length: 1)
 const erased: u8 = 0xff
 
+data NotOneRecord {}
+data AllFiller {}
 data PageIsFull {}
 
 fn append(edit page: [u8], layout: Layout, filler: u8, record: [u8]) {
+  count = recordsort.walk_framed(record, layout).count() catch _ { fail NotOneRecord {} }
+  if count != 1 { fail NotOneRecord {} }
+
+  // No walk would find such a record, and the next would be written over it.
+  if record.all(byte => byte == filler) { fail AllFiller {} }
   at = recordsort.filler_start(page, layout, filler)
   if record.size > page.size - at { fail PageIsFull {} }
   page[at..at + record.size].copy_from(record)
@@ -124,7 +131,7 @@ That prints `fig at 0`, `pear at 5` and `apple at 11`.
 - **The filler** is a `u8`. There may be any amount of it, whatever the header's size and the alignment. For a plain prefix, use a layout such as `Layout(:byte)`.
 - **A byte with the filler's value** inside a record belongs to that record, even if it's the first or the last.
 - **Damage in front of the filler** is the same `Malformed` from all five calls.
-- **A blank record** has no other byte, as with an empty one after a one-byte length, under the filler `00`. It's only a record while one that isn't blank comes after it, so appending one does nothing. If a sort would put one last, and so lose it, the sort fails with `BlankGoesLast`. The page then has all of its records, in no particular order. To let such records go, sort `page[..filler_start(…)]` with `sort_framed` or its kin.
+- **A blank record** has no other byte, as with an empty one after a one-byte length, under the filler `00`. It's only a record while one that isn't blank comes after it, which is why `append` refuses one. If a sort would put one last, and so lose it, the sort fails with `BlankGoesLast`. The page then has all of its records, in no particular order. To let such records go, sort `page[..filler_start(…)]` with `sort_framed` or its kin.
 
 ## How it works
 1. One walk checks every length (framing.stet).

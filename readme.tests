@@ -12,9 +12,16 @@ test "README.md has these functions, word for word" {
   expect readme.contains(concat(["\nfn {name}(", rest.cut_bytes("\n}\n").0, "\n}\n"]))
 }
 
+data NotOneRecord {}
+data AllFiller {}
 data PageIsFull {}
 
 fn append(edit page: [u8], layout: Layout, filler: u8, record: [u8]) {
+  count = recordsort.walk_framed(record, layout).count() catch _ { fail NotOneRecord {} }
+  if count != 1 { fail NotOneRecord {} }
+
+  // No walk would find such a record, and the next would be written over it.
+  if record.all(byte => byte == filler) { fail AllFiller {} }
   at = recordsort.filler_start(page, layout, filler)
   if record.size > page.size - at { fail PageIsFull {} }
   page[at..at + record.size].copy_from(record)
@@ -25,7 +32,7 @@ const tlv = Layout(:byte, before_length: 1)
 test "an empty message is refused under the filler 00" {
   var page = [u8(0); 16]
   append(edit page, Layout(:varint), 0, hex("01 61"))
-  expect append(edit page, Layout(:varint), 0, hex("00")) fails _
+  expect append(edit page, Layout(:varint), 0, hex("00")) fails AllFiller {}
   expect page[..] == hex("01 61 | {"00".repeat(14)}")
   append(edit page, Layout(:varint), 0, hex("01 62"))
   expect page[..] == hex("01 61 | 01 62 | {"00".repeat(12)}")
@@ -33,7 +40,7 @@ test "an empty message is refused under the filler 00" {
 
 test "a record may have the filler's value in all but one of its bytes" {
   var page = List.filled(4096, u8(0xff))
-  expect append(edit page, tlv, 0xff, List.filled(257, u8(0xff))) fails _
+  expect append(edit page, tlv, 0xff, List.filled(257, u8(0xff))) fails AllFiller {}
   append(edit page, tlv, 0xff, hex("ff 01 ff"))
   expect recordsort.filler_start(page, tlv, 0xff) == 3
 }
