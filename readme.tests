@@ -1,6 +1,6 @@
 // Tries the functions that README.md gives callers to copy.
 import random
-import ./model { hex, join, parse, random_page }
+import ./model { hex, join, parse, random_page, unpack }
 import ./recordsort { Layout, Malformed }
 
 const readme: [u8] = embed "README.md"
@@ -71,4 +71,26 @@ test "an append that succeeds adds just that record, and one that fails changes 
     cuts = starts + [recordsort.filler_start(page, layout, filler)]
     expect List.filled_by(starts.size, i => page[cuts[i]..cuts[i + 1]].list()) == added
   }
+}
+
+fn nested_count(payload: [u8]) -> Int { recordsort.walk(payload, :byte).count() }
+
+fn sort_by_nested_count(edit buffer: [u8]) -> Int {
+  var scratch = [u8(0); 256]
+  recordsort.sort_by(edit buffer, :byte, edit scratch, nested_count)
+}
+
+fn nested_records(last: Str) -> List<u8> { hex("04 01 09 01 09 | 02 01 09 |".repeat(30) + last) }
+
+test "damage inside a payload isn't reported as the buffer's" {
+  original = nested_records("02 05 07")
+  var buffer = copy original
+  expect sort_by_nested_count(edit buffer) fails problem and "{problem}" != "{Malformed.overrun(0)}"
+  expect unpack(buffer, :byte).sorted() == unpack(original, :byte).sorted()
+}
+
+test "damage to the buffer is still reported, before anything moves" {
+  var buffer = nested_records("03 05 07")
+  expect sort_by_nested_count(edit buffer) fails Malformed.overrun(240)
+  expect buffer == nested_records("03 05 07")
 }
