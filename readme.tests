@@ -1,6 +1,6 @@
 // Tries the functions that README.md gives callers to copy.
 import random
-import ./model { hex, join, parse, random_page, unpack }
+import ./model { hex, join, pack, parse, random_damage, random_page, unpack }
 import ./recordsort { Layout, Malformed }
 
 const readme: [u8] = embed "README.md"
@@ -93,4 +93,19 @@ test "damage to the buffer is still reported, before anything moves" {
   var buffer = nested_records("03 05 07")
   expect sort_by_nested_count(edit buffer) fails Malformed.overrun(240)
   expect buffer == nested_records("03 05 07")
+}
+
+test "a sort by nested records only fails with a Malformed if that's the buffer's" (seed: u64) {
+  var rng = random.new(seed)
+  payloads = List.filled_by(2 + rng.below(4), i => random_damage(Layout(:byte), seed +% u64(i)))
+  var buffer = pack(payloads, :byte) + random_damage(Layout(:byte), ~seed).first_items(each(0, 1))
+  (pieces, damage) = parse(buffer, Layout(:byte))
+  if damage is some(expected) {
+    expect sort_by_nested_count(edit buffer) fails Malformed(found) and found == expected
+  } else if pieces.any(piece => parse(piece.payload, Layout(:byte)).1 is not none) {
+    expect sort_by_nested_count(edit buffer) fails problem and problem is not Malformed(_)
+  } else {
+    _ = sort_by_nested_count(edit buffer)
+    expect buffer == join(pieces.sorted_by(piece => parse(piece.payload, Layout(:byte)).0.size))
+  }
 }
