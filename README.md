@@ -27,7 +27,7 @@ That prints `apple is first, and 30 bytes were moved`. demo/main.stet sorts by a
 - **`scratch`** may be any size, and is overwritten. Below 256 bytes, the sort works in 256 bytes of stack instead. Allow it 6 KiB of stack, plus 384 bytes for each doubling of the buffer past 1 KiB, plus what your key or comparison needs. Most sorts use far less. Those figures are measured, and not proved.
 - **The result** is the number of bytes moved. Every copy counts, so a byte that goes to the scratch area and back counts twice. It's 0 just when the buffer was sorted already.
 - **A damaged buffer** fails with `Malformed` before anything is compared or moved. That's `:overrun(offset)` if a length runs past the end, or `:bad_prefix(offset)` if it can't be read. The offset is where that record starts.
-- **If `key` or `before` fails,** so does the sort, with the same failure. The buffer then has all of its records, in no particular order. The same goes for the buffer if `before` contradicts itself. Give your key a failure type of its own, since a `Malformed` from it can't be told from the sort's.
+- **If `key` or `before` fails,** so does the sort, with the same failure. The buffer then has all of its records, in no particular order. The same goes for the buffer if `before` contradicts itself. Give your key a failure type of its own, since a `Malformed` from it can't be told from the sort's. "A key that walks", below, shows how.
 - **If `key` or `before` panics,** records may be lost. So fail on a payload that you can't read.
 
 ## Records with headers
@@ -83,6 +83,25 @@ pcap and netlink are in the byte order of the machine that wrote them, so use `:
 `walk(buffer, prefix)` and `walk_framed(buffer, layout)` go through the records in order, with no heap and no copying. Each record is a `PlacedRecord`, which has its `offset`, and its `header`, `payload` and `trailer` as slices of the buffer.
 
 In a damaged buffer, the walk gives the whole records before the damage, and then fails with the `Malformed` that a sort would. If you stop before that, you see no failure.
+
+### A key that walks
+If a key walks records that are nested in its payload, it has to catch the walk's `Malformed`. Otherwise that comes out of the sort as if the buffer were damaged, with an offset in some payload, and perhaps after records have moved. The same goes for a comparison.
+
+```stet
+import local/recordsort { Malformed }
+
+data BadPayload { problem: Malformed }
+
+fn nested_count(payload: [u8]) -> Int fails BadPayload {
+  recordsort.walk(payload, :byte).count() catch problem { fail BadPayload { problem } }
+}
+
+fn sort_by_nested_count(edit buffer: [u8]) -> Int {
+  var scratch = [u8(0); 256]
+  recordsort.sort_by(edit buffer, :byte, edit scratch, nested_count)
+}
+```
+Now a `Malformed` means that the buffer is damaged and nothing has moved. A `BadPayload` means that the buffer is whole, and still has all of its records. Since the key lists its failures, the compiler refuses it if it lets a `Malformed` through.
 
 ## Pages with an unused end
 A page is a block of fixed size whose unused end is all one byte, the filler, such as the `ff` of erased flash. Its records end at the first place where a record would start and every byte from there on is filler.

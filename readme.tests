@@ -7,7 +7,7 @@ const readme: [u8] = embed "README.md"
 const this_file: [u8] = embed "readme.tests"
 
 test "README.md has these functions, word for word" {
-  name = "append"
+  name = each("append", "nested_count", "sort_by_nested_count")
   rest = this_file.cut_bytes("\nfn {name}(").1 else panic("it isn't in this file")
   expect readme.contains(concat(["\nfn {name}(", rest.cut_bytes("\n}\n").0, "\n}\n"]))
 }
@@ -73,7 +73,11 @@ test "an append that succeeds adds just that record, and one that fails changes 
   }
 }
 
-fn nested_count(payload: [u8]) -> Int { recordsort.walk(payload, :byte).count() }
+data BadPayload { problem: Malformed }
+
+fn nested_count(payload: [u8]) -> Int fails BadPayload {
+  recordsort.walk(payload, :byte).count() catch problem { fail BadPayload { problem } }
+}
 
 fn sort_by_nested_count(edit buffer: [u8]) -> Int {
   var scratch = [u8(0); 256]
@@ -85,7 +89,7 @@ fn nested_records(last: Str) -> List<u8> { hex("04 01 09 01 09 | 02 01 09 |".rep
 test "damage inside a payload isn't reported as the buffer's" {
   original = nested_records("02 05 07")
   var buffer = copy original
-  expect sort_by_nested_count(edit buffer) fails problem and "{problem}" != "{Malformed.overrun(0)}"
+  expect sort_by_nested_count(edit buffer) fails BadPayload { problem: :overrun(0) }
   expect unpack(buffer, :byte).sorted() == unpack(original, :byte).sorted()
 }
 
@@ -103,7 +107,7 @@ test "a sort by nested records only fails with a Malformed if that's the buffer'
   if damage is some(expected) {
     expect sort_by_nested_count(edit buffer) fails Malformed(found) and found == expected
   } else if pieces.any(piece => parse(piece.payload, Layout(:byte)).1 is not none) {
-    expect sort_by_nested_count(edit buffer) fails problem and problem is not Malformed(_)
+    expect sort_by_nested_count(edit buffer) fails BadPayload(_)
   } else {
     _ = sort_by_nested_count(edit buffer)
     expect buffer == join(pieces.sorted_by(piece => parse(piece.payload, Layout(:byte)).0.size))
