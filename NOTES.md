@@ -24,4 +24,3 @@
 - If several of a layout's numbers are outside their limits, the first in the record's order is the one that's reported.
 - Padding depends on a record's size alone, and not on where the buffer is in memory.
 - A walk that has failed stays at the damage, and fails in the same way if it's asked again.
-- A record whose length reaches into what looks like filler has those bytes as its own, so a write that was cut short there isn't damage unless the record runs past the buffer's end.

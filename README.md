@@ -141,6 +141,8 @@ fn main() {
 ```
 That prints `fig at 0`, `pear at 5` and `apple at 11`.
 
+**A write that's cut short can read as a whole record.** If the power fails after `09 04 70 65`, the page holds `09 04 70 65 ff ff ff ff`. That's a record with the payload `70 65 ff ff`, so no call here reports any damage, unless the length can't be read or runs past the page's end. Only a check of your own can catch it, such as a checksum in the trailer.
+
 | Call | What it does |
 |-|-|
 | `sort_page`, `sort_page_by`, `sort_page_with` | Take the filler after the layout, and otherwise do to the records what `sort_framed`, `sort_framed_by` and `sort_framed_with` would, with the same count of bytes moved. The filler is never changed, or given to a key or comparison |

@@ -38,6 +38,12 @@ test "a record may begin or end with the filler's value" {
   expect account_of(page, Layout(:byte, before_length: 1), 0xff) == "[0, 3], filler at 7"
 }
 
+test "a write that was cut short takes the rest of its record from the filler" {
+  (page, tlv) = (hex("09 04 70 65 ff ff ff ff"), Layout(:byte, before_length: 1))
+  expect account_of(page, tlv, 0xff) == "[0], filler at 6"
+  expect walk_page(page, tlv, 0xff).map(record => record.payload.list()) == [hex("70 65 ff ff")]
+}
+
 test "the filler may be shorter than a header, and needn't be a multiple of the alignment" {
   layout = Layout(:le16, after_length: 2, counts_from: :record, alignment: 4)
   page = hex("05 00 02 00 41 00 00 00 | 04 00 01 00 | {"00".repeat(each(0..10))}")
