@@ -1,7 +1,7 @@
 # Notes
 
 ## Open questions
-- Should a sort put a blank record last? A record is blank if every byte of it is the filler, as an empty one is under the filler `00`. In `00 | 01 61 | 00 00`, sorting downward gives `01 61 00 00 00`, where the empty record can't be told from the filler, so no walk finds it and the next write goes over it. The ticket asks for that order, but rule 1 outranks it. For now that sort fails with `BlankGoesLast`, and keeps every record.
+None.
 
 ## Rules that must always hold
 1. With any prefix, layout or filler, I get back every record that I passed in, byte for byte with its header, trailer and padding, in a buffer of the same length. That's so even if my comparison fails or contradicts itself, though not if it panics.
@@ -15,6 +15,7 @@
 9. If I name a filler, the records end at the first place where a record would start and every byte from there on is filler. The filler is never moved or changed, and is never given to my key or comparison.
 10. If I name no filler, my program compiles as it did before there were fillers, and gets the same answers as fast.
 11. If README.md's way of adding a record to a page succeeds, a walk finds that record. If it fails, the page is unchanged.
+12. A record is blank if every byte of it is the filler. A sort that would put one last fails with `BlankGoesLast`, and keeps every record.
 
 ## Other rules
 - A varint may be padded with zeros to as many as ten bytes, and keeps its padding. One that's longer, or has over 64 bits, is a `:bad_prefix`.

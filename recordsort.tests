@@ -429,6 +429,13 @@ test "a blank record is sorted like any other, unless it would go last and be lo
   expect "{BlankGoesLast {}}" == "the record that goes last is all filler, so it would be lost"
 }
 
+test "a plain sort fails too if a blank record is the highest, and keeps it" {
+  original = List.filled(256, u8(0xff)) + hex("01 61")
+  var page = copy original
+  expect page_by_payload(edit page, Layout(:byte), 0xff) fails BlankGoesLast {}
+  expect page == original and walk_page(page, Layout(:byte), 0xff).count() == 2
+}
+
 // Checks that the page has the records that it had, and the same filler in the same place.
 fn expect_nothing_lost(page: [u8], original: [u8], layout: Layout, filler: u8) {
   (pieces, was) = (parse(page, layout, filler).0, parse(original, layout, filler).0)
