@@ -1,0 +1,49 @@
+// Counts the calls of a comparison, each of which may read all of a large record.
+import ./model { pack }
+import ./recordsort { Layout }
+
+const mebibyte = 1 << 20
+
+// Sorts by whole payloads, checks the order, and returns how many calls were given a payload of at
+// least `counted_size` bytes.
+fn calls_to_sort(payloads: [List<u8>], scratch_size: Size, counted_size: Size = 0) -> Int {
+  var buffer = pack(payloads, :le32), scratch = List.filled(scratch_size, u8(0)), calls = 0
+  _ = recordsort.sort_with(edit buffer, :le32, edit scratch, (a, b) => {
+    if max(a.size, b.size) >= counted_size { calls += 1 }
+    a.less(b)
+  })
+
+  expect buffer == pack(payloads.sorted(), :le32)
+  calls
+}
+
+// Makes payloads that are all zeros but for their last bytes.
+fn ending_in(last_bytes: [u8], size: Size) -> List<List<u8>> {
+  last_bytes.map(last => List.filled(size - 1, u8(0)) + [last])
+}
+
+test "four large records that begin alike take few calls, with any scratch area" {
+  set_time_limit(120s)
+  expect calls_to_sort(ending_in([1, 2, 4, 3], 16 * mebibyte), each(0, 4, 16) * mebibyte) <= 24
+}
+
+const shuffled: [u8] = [3, 10, 1, 8, 15, 6, 13, 4, 11, 2, 9, 0, 7, 14, 5, 12]
+
+test "so do sixteen" {
+  set_time_limit(120s)
+  expect calls_to_sort(ending_in(shuffled, 4 * mebibyte), each(0, 1, 4, 64) * mebibyte) <= 200
+}
+
+test "so do sixteen in a page" {
+  set_time_limit(120s)
+  filler = List.filled(100, u8(0xff))
+  var page = pack(ending_in(shuffled, 4 * mebibyte), :le32) + filler
+  var scratch = List.filled(each(0, 1, 4) * mebibyte, u8(0)), calls = 0
+  _ = recordsort.sort_page_with(edit page, Layout(:le32), 0xff, edit scratch, (a, b) => {
+    calls += 1
+    a.payload.less(b.payload)
+  })
+
+  expect page == pack(ending_in(shuffled.sorted(), 4 * mebibyte), :le32) + filler
+  expect calls <= 200
+}
