@@ -1,4 +1,5 @@
 // Counts the calls of a comparison, each of which may read all of a large record.
+import random
 import ./model { pack }
 import ./recordsort { Layout }
 
@@ -46,4 +47,17 @@ test "so do sixteen in a page" {
 
   expect page == pack(ending_in(shuffled.sorted(), 4 * mebibyte), :le32) + filler
   expect calls <= 200
+}
+
+// This allows for a merge sort's four calls a record, and for finding runs and comparing all pairs
+// in a small group. It's the same however many bytes there are, and so however many marks.
+test "the calls for a few records are limited by their number, whatever the sizes" (seed: u64) {
+  var rng = random.new(seed)
+  max_size = 1 << rng.below(17)
+  payloads =
+    List.filled_by(rng.below(17), _ => { List.filled(1 + rng.below(max_size), u8(rng.below(256))) })
+
+  for scratch_size in [0, max_size / 4, max_size, 4 * max_size, 32 * max_size] {
+    expect calls_to_sort(payloads, scratch_size) <= 10 * payloads.size
+  }
 }
