@@ -108,9 +108,14 @@ pub fn merge_through_scratch<E>(
     }
 
     marked = record_at(bytes, format, mark_at(all_marks, passed))
-    if goes_before(record_at(bytes, format, rest.middle), marked, format, before) { break }
-    proof left_passed(bytes, runs, marked.start, bytes, runs, layout)
-    rest.start = marked.end()
+
+    // The marks that a long record spans are all at the next one, which is only compared once.
+    if marked.start >= rest.start {
+      if goes_before(record_at(bytes, format, rest.middle), marked, format, before) { break }
+      proof left_passed(bytes, runs, marked.start, bytes, runs, layout)
+      rest.start = marked.end()
+    }
+
     passed += 1
   }
 
