@@ -61,3 +61,24 @@ test "the calls for a few records are limited by their number, whatever the size
     expect calls_to_sort(payloads, scratch_size) <= 10 * payloads.size
   }
 }
+
+fn line(number: Int) -> List<u8> { "line {number.zero_pad(8)}".into_bytes() }
+
+// The last of these can hold the large record.
+const scratch_sizes = [0, 4096, 65_536, 1_000_000, 32 * mebibyte]
+
+test "a large record passes 20,000 lines in few calls" {
+  set_time_limit(120s)
+  large = List.filled(16 * mebibyte, u8('z'))
+  payloads = [large].list() + List.filled_by(20_000, i => line(i))
+  expect calls_to_sort(payloads, each(scratch_sizes), large.size) <= 500
+}
+
+test "or finds its place among shuffled ones, and ten times as many don't take ten times the calls" {
+  set_time_limit(120s)
+  (count, limit) = each((20_000, 500), (200_000, 1000))
+  var payloads = List.filled_by(count, i => line(7919 * i % count)), large = line(10_000)
+  large.grow_to(16 * mebibyte, 'z')
+  payloads.insert(count / 2, large)
+  expect calls_to_sort(payloads, each(scratch_sizes), large.size) <= limit
+}
