@@ -82,3 +82,55 @@ test "or finds its place among shuffled ones, and ten times as many don't take t
   payloads.insert(count / 2, large)
   expect calls_to_sort(payloads, each(scratch_sizes), large.size) <= limit
 }
+
+// Makes a few batches of payloads that begin with a key, each with its own range of keys and order.
+fn small_payloads(count: Size, edit rng: random.Rng) -> List<List<u8>> {
+  var payloads = List<List<u8>>()
+  (batches, max_size) = (1 << rng.below(4), 1 << rng.below(10))
+  for _ in 0..batches {
+    (lowest, range) = (1 + (rng.below(3) << 20), 1 << rng.below(23))
+    var batch = List.filled_by(
+      count / batches,
+      _ => keyed(lowest + rng.below(range), 4 + rng.below(max_size)),
+    )
+    order = rng.below(3)
+    if order > 0 { batch.sort() }
+    if order == 1 { batch.reverse() }
+    payloads.append(batch)
+  }
+
+  payloads
+}
+
+fn keyed(key: Int, size: Size) -> List<u8> {
+  u32(key).be_bytes().list() + List.filled(size - 4, u8(0))
+}
+
+test "each large record takes few calls, wherever it starts and belongs, with any scratch area" {
+  set_time_limit(120s)
+  var rng = random.new(u64(each(0..40)))
+  var payloads = small_payloads(20_000, edit rng)
+
+  // Their sizes tell them apart. The smallest is a record of one byte over 1 MiB.
+  sizes = List.filled_by(1 << rng.below(4), i => (mebibyte << rng.below(3)) - 3 + i)
+  for size in sizes {
+    key = [0, 1 << 30, Int(payloads[rng.below(payloads.size)].load_be32(0))][min(rng.below(4), 2)]
+    payloads.insert(
+      [0, payloads.size, rng.below(payloads.size)][min(rng.below(4), 2)],
+      keyed(key, size),
+    )
+  }
+
+  (original, expected) = (pack(payloads, :le32), pack(payloads.sorted(), :le32))
+  for scratch_size in scratch_sizes {
+    var buffer = copy original, scratch = List.filled(scratch_size, u8(0)), calls = Map<Int, Int>()
+    _ = recordsort.sort_with(edit buffer, :le32, edit scratch, (a, b) => {
+      if sizes.has(a.size) { calls.increment(a.size) }
+      if sizes.has(b.size) { calls.increment(b.size) }
+      a.less(b)
+    })
+
+    expect buffer == expected
+    for _, count in calls { expect count <= 500 }
+  }
+}
