@@ -247,8 +247,24 @@ pub fn record_around(buffer: [u8], format: any Format, start: Size, target: Int)
 // A search usually stops soon, so it asks for memory less far ahead than other walks do.
 const search_prefetch_distance = 1024
 
-// Returns the first record in start..end that isn't low, or else `end`. A record is low if it goes
-// before the pivot, or if it ties with that and `are_ties_low`.
+// A record is low if it goes before the pivot, or if it ties with that and `are_ties_low`.
+inline fn is_low<E>(
+  record: Record,
+  format: any Format,
+  pivot: Record,
+  are_ties_low: Bool,
+  before: fn(Record, Record) -> Bool fails E,
+) -> Bool fails E {
+  proved require record.is_real(format.layout()), pivot.is_real(format.layout())
+
+  if are_ties_low {
+    not goes_before(pivot, record, format, before)
+  } else {
+    goes_before(record, pivot, format, before)
+  }
+}
+
+// Returns the first record in start..end that isn't low, or else `end`.
 pub inline fn end_of_low<E>(
   bytes: [u8],
   format: any Format,
@@ -298,17 +314,35 @@ pub inline fn end_of_low<E>(
     bytes.prefetch(at + search_prefetch_distance)
     record = record_at(bytes, format, at)
     proof ordering.record_in_run(bytes, layout, start, at, end)
-    is_low = if are_ties_low {
-      not goes_before(pivot, record, format, before)
-    } else {
-      goes_before(record, pivot, format, before)
-    }
-
-    if not is_low { break }
+    if not is_low(record, format, pivot, are_ties_low, before) { break }
     at = record.end()
   }
 
   at
+}
+
+// The same, in about two comparisons for each doubling of the bytes that are low. Its steps double
+// until one goes too far, and then they halve.
+pub fn gallop<E>(
+  bytes: [u8],
+  format: any Format,
+  start: Size,
+  end: Size,
+  pivot: Record,
+  are_ties_low: Bool,
+  before: fn(Record, Record) -> Bool fails E,
+) -> Size fails E {
+  var low = start, high = end
+  while low < high {
+    probe = record_around(bytes, format, low, low + min(low - start, (high - low) / 2))
+    if is_low(probe, format, pivot, are_ties_low, before) {
+      low = probe.end()
+    } else {
+      high = probe.start
+    }
+  }
+
+  low
 }
 
 // Copies `size` bytes from the start of one slice to the start of another. It may overwrite the
