@@ -17,6 +17,7 @@ None.
 11. If README.md's way of adding a record to a page succeeds, a walk finds that record. If it fails, the page is unchanged.
 12. A record is blank if every byte of it is the filler. A sort that would put one last fails with `BlankGoesLast`, and keeps every record.
 13. Sparing more scratch never makes a sort of large records many times slower.
+14. A record of over 1 MiB is compared a few hundred times at most among 20,000 small ones, wherever it starts and belongs. Ten times as many small ones at most double that.
 
 ## Other rules
 - A varint may be padded with zeros to as many as ten bytes, and keeps its padding. One that's longer, or has over 64 bits, is a `:bad_prefix`.

@@ -41,13 +41,14 @@ pub spec fn Extent.is_at(self, bytes: [u8], layout: Layout, start: Int) -> Bool 
 }
 
 // Checks that the buffer is whole records from end to end, which the rest of the package assumes.
-pub inline fn validate(buffer: [u8], layout: Layout) fails Malformed {
+// Returns the size of the largest.
+pub inline fn validate(buffer: [u8], layout: Layout) -> Size fails Malformed {
   claim fails == (not is_packed(buffer, layout, 0))
   claim if fails problem { is_first_problem(problem, buffer, layout) }
   claim never panics
   claim terminates
 
-  var start: Size = 0
+  var start: Size = 0, largest: Size = 0
   while start < buffer.size {
     // The records so far are whole, so the answer depends only on the rest.
     invariant is_packed(buffer, layout, start) == is_packed(buffer, layout, 0)
@@ -56,8 +57,11 @@ pub inline fn validate(buffer: [u8], layout: Layout) fails Malformed {
     proof packing.packed_step(buffer, layout, start)
     end = checked_extent(buffer, layout, start).end()
     proof packing.step(buffer, layout, start)
+    largest = max(largest, end - start)
     start = end
   }
+
+  largest
 }
 
 // Reads the record at `start`, and checks that all of it is there.

@@ -20,7 +20,7 @@ test "a buffer may be cut only between records" {
     }
   }
 
-  expect validate(buffer, plain(prefix)) succeeds
+  expect validate(buffer, plain(prefix)) == pack([payloads[2]], prefix).size
 }
 
 test "the largest lengths don't overflow" {
@@ -40,7 +40,7 @@ test "a failure's message says where" {
 }
 
 fn problem_in(buffer: [u8], layout: Layout) -> Malformed? {
-  validate(buffer, layout) catch problem { return problem }
+  _ = validate(buffer, layout) catch problem { return problem }
   none
 }
 

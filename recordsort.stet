@@ -53,11 +53,17 @@ pub inline fn sort(edit buffer: [u8], prefix: Prefix, edit scratch: [u8]) -> Int
   claim never panics except [add_moves, "deep recursion"]
   claim never allocates
 
-  framing.validate(buffer, plain(prefix))
+  largest = framing.validate(buffer, plain(prefix))
   proof packing.packed_is_whole(buffer, layout, 0)
   prove buffer[0..] == buffer
   proof stability.answers_are_allowed(buffer, layout, (a, b) => a.payload.less(b.payload))
-  moved = sorting.sort_records(edit buffer, prefix, edit scratch, (a, b) => is_payload_less(a, b))
+  moved = sorting.sort_records(
+    edit buffer,
+    prefix,
+    largest,
+    edit scratch,
+    (a, b) => is_payload_less(a, b),
+  )
   proof stability.sorted_by_ranks(buffer, old buffer, layout, (a, b) => a.payload.less(b.payload))
   moved
 }
@@ -124,12 +130,13 @@ pub inline fn sort_with<E>(
   claim if succeeds { changed_count(buffer, old buffer) <= result }
   claim terminates
 
-  framing.validate(buffer, plain(prefix))
+  largest = framing.validate(buffer, plain(prefix))
   proof packing.packed_is_whole(buffer, layout, 0)
   proof stability.answers_are_allowed(buffer, layout, (a, b) => by_payloads(a, b, before))
   moved = sorting.sort_records(
     edit buffer,
     prefix,
+    largest,
     edit scratch,
     (a, b) => before(a.payload(), b.payload()),
   )
@@ -155,11 +162,17 @@ pub fn sort_framed(edit buffer: [u8], layout: Layout, edit scratch: [u8]) -> Int
   claim never panics except [add_moves, "deep recursion"]
   claim never allocates
 
-  framing.validate(buffer, layout)
+  largest = framing.validate(buffer, layout)
   proof packing.packed_is_whole(buffer, layout, 0)
   prove buffer[0..] == buffer
   proof stability.answers_are_allowed(buffer, layout, (a, b) => a.payload.less(b.payload))
-  moved = sorting.sort_in_format(edit buffer, layout, edit scratch, (a, b) => is_payload_less(a, b))
+  moved = sorting.sort_in_format(
+    edit buffer,
+    layout,
+    largest,
+    edit scratch,
+    (a, b) => is_payload_less(a, b),
+  )
   proof stability.sorted_by_ranks(buffer, old buffer, layout, (a, b) => a.payload.less(b.payload))
   moved
 }
@@ -205,12 +218,13 @@ pub fn sort_framed_with<E>(
   claim if succeeds { changed_count(buffer, old buffer) <= result }
   claim terminates
 
-  framing.validate(buffer, layout)
+  largest = framing.validate(buffer, layout)
   proof packing.packed_is_whole(buffer, layout, 0)
   proof stability.answers_are_allowed(buffer, layout, before)
   moved = sorting.sort_in_format(
     edit buffer,
     layout,
+    largest,
     edit scratch,
     (a, b) => before(a.parts(), b.parts()),
   )

@@ -3,6 +3,7 @@
 import ./counting { add_moves, changed_count }
 import ./depth { fewer_halvings, halvings }
 import ./framing { prefetch_distance }
+import ./large_merge { merge_with_large }
 import ./layouts { Layout, Prefix, plain }
 import ./marks {
   Marker, are_in_place, mark_count, mark_size, offsets, only_part_changed, part_of, spread_marks,
@@ -28,6 +29,9 @@ const max_marks = 4096
 // A scratch area that's smaller than this is replaced by one on the stack, which otherwise has the
 // marks. With less than this, every merge would be split down to single records.
 const spare_size = 256
+
+// A record over this size is large, and is only compared a few times. No stretch can hold one.
+const max_ordinary_size = 1 << 20
 
 // The records at start..end are sorted, and their marks begin at byte `marks_start` of the list.
 // `marker` has set those, and no later ones.
@@ -105,11 +109,12 @@ pub spec fn is_outcome(order: Order, now: [u8], moved: Int, was: [u8], layout: L
       and (moved == 0 or not order.is_sorted(all_in(was, layout))))
 }
 
-// Sorts all the records, and returns how many bytes it copied. Since it's inlined, a caller whose
-// prefix is a constant gets only the code for that one.
+// Sorts all the records, of which the largest has `largest` bytes, and returns how many bytes it
+// copied. Since it's inlined, a caller whose prefix is a constant gets only the code for that one.
 pub inline fn sort_records<E>(
   edit buffer: [u8],
   prefix: Prefix,
+  largest: Size,
   edit scratch: [u8],
   before: fn(Record, Record) -> Bool fails E,
 ) -> Int fails E {
@@ -124,12 +129,12 @@ pub inline fn sort_records<E>(
   }
 
   match prefix {
-    :byte => sort_in_format(edit buffer, Byte {}, edit scratch, before)
-    :le16 => sort_in_format(edit buffer, Le16 {}, edit scratch, before)
-    :be16 => sort_in_format(edit buffer, Be16 {}, edit scratch, before)
-    :le32 => sort_in_format(edit buffer, Le32 {}, edit scratch, before)
-    :be32 => sort_in_format(edit buffer, Be32 {}, edit scratch, before)
-    :varint => sort_in_format(edit buffer, Varint {}, edit scratch, before)
+    :byte => sort_in_format(edit buffer, Byte {}, largest, edit scratch, before)
+    :le16 => sort_in_format(edit buffer, Le16 {}, largest, edit scratch, before)
+    :be16 => sort_in_format(edit buffer, Be16 {}, largest, edit scratch, before)
+    :le32 => sort_in_format(edit buffer, Le32 {}, largest, edit scratch, before)
+    :be32 => sort_in_format(edit buffer, Be32 {}, largest, edit scratch, before)
+    :varint => sort_in_format(edit buffer, Varint {}, largest, edit scratch, before)
   }
 }
 
@@ -137,6 +142,7 @@ pub inline fn sort_records<E>(
 pub fn sort_in_format<E>(
   edit bytes: [u8],
   format: any Format,
+  largest: Size,
   edit scratch: [u8],
   before: fn(Record, Record) -> Bool fails E,
 ) -> Int fails E {
@@ -153,11 +159,18 @@ pub fn sort_in_format<E>(
   var spare = [u8(0); spare_size]
   share = min(scratch.size / marks_share, mark_size * min(bytes.size / min_mark_spacing, max_marks))
   if scratch.size < spare_size {
-    sort_with_room(edit bytes, edit scratch, format, edit spare, before)
+    sort_with_room(edit bytes, edit scratch, format, largest, edit spare, before)
   } else if share <= spare_size {
-    sort_with_room(edit bytes, edit spare, format, edit scratch, before)
+    sort_with_room(edit bytes, edit spare, format, largest, edit scratch, before)
   } else {
-    sort_with_room(edit bytes, edit scratch[..share], format, edit scratch[share..], before)
+    sort_with_room(
+      edit bytes,
+      edit scratch[..share],
+      format,
+      largest,
+      edit scratch[share..],
+      before,
+    )
   }
 }
 
@@ -165,6 +178,7 @@ fn sort_with_room<E>(
   edit bytes: [u8],
   edit room: [u8],
   format: any Format,
+  largest: Size,
   edit scratch: [u8],
   before: fn(Record, Record) -> Bool fails E,
 ) -> Int fails E {
@@ -184,7 +198,17 @@ fn sort_with_room<E>(
   var moved = make_next_run(edit bytes, edit run, edit marks, format, edit scratch, before)
   if run.end == bytes.size { return moved }
   spec was = bytes
-  more = sort_span(edit bytes, edit run, 0, bytes.size, edit marks, format, edit scratch, before)
+  more = sort_span(
+    edit bytes,
+    edit run,
+    0,
+    bytes.size,
+    edit marks,
+    format,
+    largest,
+    edit scratch,
+    before,
+  )
   proof ordering.ties_in_two_steps(bytes, was, old bytes, layout)
   add_moves(edit moved, more)
   moved
@@ -200,6 +224,7 @@ fn sort_span<E>(
   high: Size,
   edit marks: [u8],
   format: any Format,
+  largest: Size,
   edit scratch: [u8],
   before: fn(Record, Record) -> Bool fails E,
 ) -> Int fails E {
@@ -239,16 +264,23 @@ fn sort_span<E>(
   // Each half has one halving fewer to go, which is what limits the depth.
   proof fewer_halvings(half - low - 1, high - low - 1)
   proof fewer_halvings(high - half - 1, high - low - 1)  // The high half.
-  var moved = sort_span(edit bytes, edit run, low, half, edit marks, format, edit scratch, before)
+  var moved =
+    sort_span(edit bytes, edit run, low, half, edit marks, format, largest, edit scratch, before)
   spec half_done = bytes
   middle = run.start
-  high_moves = sort_span(edit bytes, edit run, half, high, edit marks, format, edit scratch, before)
+  high_moves =
+    sort_span(edit bytes, edit run, half, high, edit marks, format, largest, edit scratch, before)
   add_moves(edit moved, high_moves)
   runs = Runs { start, middle, end: run.start }
   spec (unmerged, unmerged_marks) = (bytes, marks)
   proof part_of(marks, marks_start, run.marks_start)
-  merge_moves =
-    merge(edit bytes, runs, edit marks[marks_start..run.marks_start], format, edit scratch, before)
+  edit own = marks[marks_start..run.marks_start]
+  merge_moves = if largest > max_ordinary_size {
+    merge_with_large(edit bytes, runs, max_ordinary_size, edit own, format, edit scratch, before)
+  } else {
+    merge(edit bytes, runs, edit own, format, edit scratch, before)
+  }
+
   add_moves(edit moved, merge_moves)
 
   proof only_part_changed(marks, unmerged_marks, marks_start, run.marks_start)

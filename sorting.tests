@@ -6,6 +6,10 @@ type MaxSize = Int where 0 <= it <= 160
 type Keys = Int where 1 <= it <= 256
 type ScratchSize = Int where 0 <= it <= 700
 
+fn largest_of(payloads: [List<u8>], prefix: Prefix) -> Size {
+  payloads.map(payload => pack([payload], prefix).size).max() else 0
+}
+
 // Sorts by first bytes, checks the buffer and the count against the model, and returns the count.
 fn checked_sort(payloads: [List<u8>], prefix: Prefix, scratch_size: Size) -> Int {
   original = pack(payloads, prefix)
@@ -13,6 +17,7 @@ fn checked_sort(payloads: [List<u8>], prefix: Prefix, scratch_size: Size) -> Int
   moved = sort_records(
     edit buffer,
     prefix,
+    largest_of(payloads, prefix),
     edit scratch,
     (a, b) => first_byte(a.payload()) < first_byte(b.payload()),
   )
@@ -100,7 +105,7 @@ test "no record is lost if the comparison answers at random, or fails" (
   var rng = random.new(seed)
   var calls_left = rng.below(8 * count + 1)
   yes_in_four = rng.below(5)
-  _ = sort_records(edit buffer, prefix, edit scratch, (a, b) => {
+  _ = sort_records(edit buffer, prefix, largest_of(payloads, prefix), edit scratch, (a, b) => {
     expect payloads.any(payload => payload == a.payload())
       and payloads.any(payload => payload == b.payload())
     if calls_left == 0 { fail GaveUp {} }
@@ -128,7 +133,13 @@ test "a scratch area that's large enough to share with the marks" {
 test "no record is lost in a long merge if the comparison answers at random" {
   payloads = random_payloads(5, 1000, 200, 256)
   var buffer = pack(payloads, :be16), scratch = List.filled(1024, u8(0xff)), rng = random.new(5)
-  _ = sort_records(edit buffer, :be16, edit scratch, (_, _) => rng.below(2) == 0)
+  _ = sort_records(
+    edit buffer,
+    :be16,
+    largest_of(payloads, :be16),
+    edit scratch,
+    (_, _) => rng.below(2) == 0,
+  )
   expect unpack(buffer, :be16).sorted() == payloads.sorted()
 }
 
@@ -143,7 +154,7 @@ test "no record is lost if the comparison fails in a sort that has long merges" 
   var scratch = List.filled(scratch_size, u8(0xff)), failures = 0
   loop {
     var buffer = copy original, calls = 0
-    _ = sort_records(edit buffer, :be16, edit scratch, (a, b) => {
+    _ = sort_records(edit buffer, :be16, largest_of(payloads, :be16), edit scratch, (a, b) => {
       calls += 1
       if calls > 101 * failures { fail GaveUp {} }
       first_byte(a.payload()) < first_byte(b.payload())

@@ -48,12 +48,11 @@ fn in_order(count: Int) -> List<Entry> {
   List.filled_by(count, i => Entry { key: u32(1 + i), size: 24 })
 }
 
-// One huge record has to pass all the small ones. Upward, that takes one rotation. Downward, it
-// takes one for each list of marks, which is up to five here.
+// One huge record has to pass all the small ones. That takes one rotation, either way.
 fn check_one_huge_record(size: Int, count: Int) {
   title = "{size / mebibyte} MiB past {count} records"
   check_work("{title}, upward", [Entry { key: 1 << 30, size }].list() + in_order(count), 512, 2)
-  check_work("{title}, downward", in_order(count) + [Entry { key: 0, size }], 512, 10)
+  check_work("{title}, downward", in_order(count) + [Entry { key: 0, size }], 512, 2)
 }
 
 fn check_random_keys(scratch_size: Size) {
@@ -62,6 +61,21 @@ fn check_random_keys(scratch_size: Size) {
     List.filled_by(200_000, _ => Entry { key: u32(rng.below(1 << 32)), size: 4 + rng.below(53) })
   check_work(
     "random keys, scratch of {scratch_size}",
+    entries,
+    scratch_size,
+    readme_bound(entries, scratch_size),
+  )
+}
+
+// Placing each large record by a rotation would take too many moves, if there's much scratch.
+fn check_many_large_records(scratch_size: Size) {
+  var rng = random.new(1)
+  entries = List.filled_by(20_000, i => {
+    Entry { key: u32(rng.below(1 << 32)), size: if i % 100 == 0 { mebibyte + i } else { 24 } }
+  })
+
+  check_work(
+    "200 large records, scratch of {scratch_size}",
     entries,
     scratch_size,
     readme_bound(entries, scratch_size),
@@ -107,6 +121,7 @@ fn main() -> u8 {
   }
 
   for scratch_size in [0, 512, 4096, 65_536] { check_random_keys(scratch_size) }
+  for mebibytes in [1, 16, 256] { check_many_large_records(mebibytes * mebibyte) }
   for seed in 0..shapes { check_random_shape(seed) }
   0
 }
