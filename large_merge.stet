@@ -3,15 +3,27 @@
 // The other merges step through one run while a record of the other waits, and a key may read all
 // of that record at each step. So this one cuts the runs at pivots, which it places by galloping,
 // until they have no large record or can be merged in blocks.
+//
+// The functions that are `simd` are so to keep them from being inlined, which would add to the
+// frame of every level of a recursion.
 
 import ./block_merge { merge_in_blocks }
-import ./counting { add_moves }
+import ./counting { add_moves, changed_count }
+import ./depth { fewer_halvings, halvings }
 import ./framing { prefetch_distance }
-import ./marks { Marker }
+import ./layouts { Layout }
+import ./marks { Marker, are_marks_of }
 import ./merging { merge }
-import ./records { Format, Record, gallop, record_around, record_at }
+import ./ordering { between, is_cut_below, is_sorted_from }
+import ./packing {
+  exchanged, has_same_records, is_boundary, is_rearranged, record_end, record_from,
+}
+import ./ranking { Order }
+import ./records { Format, Record, agrees, gallop, record_around, record_at }
 import ./rotation { rotate }
 import ./short_merge { Runs }
+
+part proofs/large_merge
 
 // Merges the runs, keeps their marks at records, and returns how many bytes it copied. A record is
 // large if it has over `limit` bytes.
@@ -24,6 +36,24 @@ pub simd fn merge_with_large<E>(
   edit scratch: [u8],
   before: fn(Record, Record) -> Bool fails E,
 ) -> Int fails E {
+  spec layout = format.layout()
+  proved require runs.are_in(bytes, layout)
+  proved require are_marks_of(marks, bytes, layout, runs.start, runs.end)
+  claim has_same_records(bytes, old bytes, layout)
+  claim if succeeds { changed_count(bytes, old bytes) <= result }
+  claim if succeeds {
+    is_rearranged(bytes, old bytes, layout, runs.start, runs.end)
+  }
+
+  claim if succeeds { are_marks_of(marks, bytes, layout, runs.start, runs.end) }
+  claim if succeeds {
+    every order: Order {
+      if agrees(before, order, layout) and runs.are_sorted(order, old bytes, layout) {
+        is_sorted_from(order, bytes, old bytes, layout, runs.start, runs.end)
+      }
+    }
+  }
+
   if not (runs.start < runs.middle < runs.end)
       or find_large(bytes, format, runs.start, runs.end, limit) is none {
     return merge(edit bytes, runs, edit marks, format, edit scratch, before)
@@ -36,8 +66,19 @@ pub simd fn merge_with_large<E>(
 
 // Returns the first record in start..end that has over `limit` bytes.
 fn find_large(bytes: [u8], format: any Format, start: Size, end: Size, limit: Size) -> Record? {
+  spec layout = format.layout()
+  proved require is_boundary(bytes, layout, start), is_boundary(bytes, layout, end)
+  claim if result is some(record) {
+    record.is_at(bytes, layout, record.start)
+      and is_boundary(bytes, layout, record.start)
+      and start <= record.start < end
+  }
+
   var at = start
   while end - at > limit {
+    invariant start <= at, is_boundary(bytes, layout, at)
+    decreases end - at
+
     bytes.prefetch(at + prefetch_distance)
     record = record_at(bytes, format, at)
     if record.size() > limit { return record }
@@ -56,8 +97,40 @@ fn merge_unmarked<E>(
   edit scratch: [u8],
   before: fn(Record, Record) -> Bool fails E,
 ) -> Int fails E {
+  spec layout = format.layout()
+  proved require runs.are_in(bytes, layout)
+  claim has_same_records(bytes, old bytes, layout)
+  claim if succeeds { changed_count(bytes, old bytes) <= result }
+  claim if succeeds {
+    is_rearranged(bytes, old bytes, layout, runs.start, runs.end)
+  }
+
+  claim if succeeds {
+    every order: Order {
+      if agrees(before, order, layout) and runs.are_sorted(order, old bytes, layout) {
+        is_sorted_from(order, bytes, old bytes, layout, runs.start, runs.end)
+      }
+    }
+  }
+
+  claim terminates
+  decreases halvings(runs.end - runs.start)
+
   var rest = runs, moved = 0
+  proof short_merge.merge_begun(bytes, runs, layout)
   while rest.start < rest.middle < rest.end {
+    invariant rest.are_in(bytes, layout), runs.start <= rest.start, rest.end <= runs.end
+    invariant is_rearranged(bytes, old bytes, layout, runs.start, runs.end)
+    invariant changed_count(bytes, old bytes) <= moved
+    invariant every order: Order {
+      if agrees(before, order, layout) and runs.are_sorted(order, old bytes, layout) {
+        rest.are_left_of(order, bytes, runs, old bytes, layout)
+      }
+    }
+
+    decreases rest.end - rest.start
+
+    spec was = bytes
     pivot = choose_pivot(bytes, rest, limit, format)
     can_hold = rest.middle - rest.start <= scratch.size
     at = (if can_hold { none } else { pivot }) else {
@@ -69,22 +142,43 @@ fn merge_unmarked<E>(
       }
 
       add_moves(edit moved, more)
+      proof counting.changes_add_up(bytes, was, old bytes)
+      proof short_merge.rest_merged(bytes, was, rest, old bytes, runs, layout)
       return moved
     }
 
-    (low, high) = place_pivot(edit bytes, rest, at, edit moved, format, edit scratch, before)
-    is_low_smaller = low.end - low.start <= high.end - high.start
-    smaller = if is_low_smaller { low } else { high }
+    (low, high, more) = place_pivot(edit bytes, rest, at, format, edit scratch, before)
+    add_moves(edit moved, more)
+    spec cut = bytes
+    (smaller, larger) = if low.end - low.start <= high.end - high.start {
+      (low, high)
+    } else {
+      (high, low)
+    }
+
+    proof fewer_halvings(smaller.end - smaller.start, runs.end - runs.start)
     add_moves(edit moved, merge_unmarked(edit bytes, smaller, limit, format, edit scratch, before))
-    rest = if is_low_smaller { high } else { low }
+
+    proof counting.changes_add_up(cut, was, old bytes)
+    proof counting.changes_add_up(bytes, cut, old bytes)
+    proof one_side_merged(bytes, cut, was, rest, low, high, smaller, larger, layout)
+    proof short_merge.merge_went_on(bytes, larger, was, rest, old bytes, runs, layout)
+    rest = larger
   }
 
+  proof short_merge.merge_ended(bytes, rest, old bytes, runs, layout)
   moved
 }
 
 // Returns where the pivot starts, or none if no record is large. A lone large record is the pivot,
 // so it only moves once. Among several, the middle of the longer run keeps the cuts even.
 simd fn choose_pivot(bytes: [u8], runs: Runs, limit: Size, format: any Format) -> Size? {
+  spec layout = format.layout()
+  proved require runs.are_in(bytes, layout)
+  claim if result is some(at) {
+    runs.start <= at < runs.end and is_boundary(bytes, layout, at)
+  }
+
   large = try find_large(bytes, format, runs.start, runs.end, limit)
   if find_large(bytes, format, large.end(), runs.end, limit) is none { return large.start }
   is_left_longer = runs.middle - runs.start >= runs.end - runs.middle
@@ -92,16 +186,33 @@ simd fn choose_pivot(bytes: [u8], runs: Runs, limit: Size, format: any Format) -
   record_around(bytes, format, start, start + (end - start) / 2).start
 }
 
-// Rotates the record at `at` to its final place, and returns the merges on each side of it.
+// Rotates the record at `at` to its final place. Returns the merges on each side of it, and how
+// many bytes it copied.
 simd fn place_pivot<E>(
   edit bytes: [u8],
   runs: Runs,
   at: Size,
-  edit moved: Int,
   format: any Format,
   edit scratch: [u8],
   before: fn(Record, Record) -> Bool fails E,
-) -> (Runs, Runs) fails E {
+) -> (Runs, Runs, Int) fails E {
+  spec layout = format.layout()
+  proved require runs.are_in(bytes, layout)
+  proved require runs.start <= at < runs.end, is_boundary(bytes, layout, at)
+  claim has_same_records(bytes, old bytes, layout)
+  claim if succeeds { changed_count(bytes, old bytes) <= result.2 }
+  claim if succeeds {
+    are_sides_of(result.0, result.1, bytes, runs, old bytes, layout)
+  }
+
+  claim if succeeds {
+    every order: Order {
+      if agrees(before, order, layout) and runs.are_sorted(order, old bytes, layout) {
+        runs.are_divided(order, bytes, old bytes, result.0, result.1, layout)
+      }
+    }
+  }
+
   Runs { start, middle, end } = runs
   pivot = record_at(bytes, format, at)
   (left, right) = if at < middle {
@@ -113,6 +224,8 @@ simd fn place_pivot<E>(
   place = if at < middle { at + (right - middle) } else { at - (middle - left) }
   low = Runs { start, middle: left, end: place }
   high = Runs { start: place + pivot.size(), middle: right, end }
-  add_moves(edit moved, rotate(edit bytes[left..right], middle - left, edit scratch))
-  (low, high)
+  moved = rotate(edit bytes[left..right], middle - left, edit scratch)
+  proof counting.changed_only(bytes, old bytes, old bytes, left, right)
+  proof pivot_placed(bytes, old bytes, runs, at, low, high, layout)
+  (low, high, moved)
 }

@@ -332,9 +332,47 @@ pub fn gallop<E>(
   are_ties_low: Bool,
   before: fn(Record, Record) -> Bool fails E,
 ) -> Size fails E {
+  spec layout = format.layout()
+  proved require start <= end, is_boundary(bytes, layout, start), is_boundary(bytes, layout, end)
+  proved require is_whole(bytes, layout), pivot.is_real(layout)
+  claim if succeeds {
+    start <= result <= end and is_boundary(bytes, layout, result)
+  }
+
+  claim if succeeds {
+    every order: Order {
+      if agrees(before, order, layout) and pivot.rank(order, layout) >= 0 {
+        is_cut_below(
+          order,
+          bytes,
+          layout,
+          start,
+          result,
+          end,
+          pivot.rank(order, layout) + Int(are_ties_low),
+        )
+      }
+    }
+  }
+
   var low = start, high = end
   while low < high {
+    invariant start <= low <= high <= end
+    invariant is_boundary(bytes, layout, low), is_boundary(bytes, layout, high)
+    invariant every order: Order {
+      if agrees(before, order, layout)
+          and pivot.rank(order, layout) >= 0
+          and order.is_sorted(between(bytes, layout, start, end)) {
+        order.highest(between(bytes, layout, start, low))
+          < pivot.rank(order, layout) + Int(are_ties_low)
+          <= order.lowest(between(bytes, layout, high, end))
+      }
+    }
+
+    decreases high - low
+
     probe = record_around(bytes, format, low, low + min(low - start, (high - low) / 2))
+    proof ordering.record_in_run(bytes, layout, start, probe.start, end)
     if is_low(probe, format, pivot, are_ties_low, before) {
       low = probe.end()
     } else {

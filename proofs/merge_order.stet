@@ -299,7 +299,7 @@ pub proof fn rest_merged(
 }
 
 // A cut at which one of the low runs is empty leaves just one merge.
-proof fn merge_advanced(
+pub proof fn merge_advanced(
   now: [u8],
   bytes: [u8],
   rest: Runs,
@@ -353,7 +353,7 @@ proof fn left_passed(bytes: [u8], rest: Runs, at: Int, was: [u8], runs: Runs, la
 }
 
 // The right run's records up to `end` pass the left run, since they go before its first.
-proof fn right_crossed(
+pub proof fn right_crossed(
   now: [u8],
   bytes: [u8],
   rest: Runs,
