@@ -48,7 +48,6 @@ pub fn merge_in_blocks<E>(
   scratch[..size].copy_from(bytes[start..runs.middle])
   var rest = Runs { ..runs, start }
   proof left_block_passed(old bytes, runs, start, layout)
-  prove refilled(bytes, rest, scratch[..size]) == old bytes
   loop {
     spec whole = refilled(bytes, rest, scratch[..size])
 
@@ -73,15 +72,12 @@ pub fn merge_in_blocks<E>(
       return size + (rest.middle - start)
     }
 
-    prove refilled(bytes, rest, held) == was
     rest = take_block(edit bytes, rest, held, format, before) catch failure {
       bytes[rest.start..rest.middle].copy_from(held)
-      prove bytes == was
       fail failure
     }
 
     spec now = refilled(bytes, rest, held)
-    prove now == refilled(bytes, rest, scratch[..size])
     proof short_merge.merge_went_on(now, rest, was, was_rest, old bytes, runs, layout)
   }
 }

@@ -284,7 +284,7 @@ fn sort_span<E>(
   add_moves(edit moved, merge_moves)
 
   proof only_part_changed(marks, unmerged_marks, marks_start, run.marks_start)
-  proof counting.changes_add_up(unmerged, half_done, old bytes)
+  proof counting.changes_add_up(unmerged, half_done, old bytes)  // The two halves, then the merge.
   proof counting.changes_add_up(bytes, unmerged, old bytes)
   proof ordering.unmoved(unmerged, half_done, layout, start, middle)
   proof ordering.unmoved(bytes, unmerged, layout, run.start, run.end)

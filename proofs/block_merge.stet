@@ -43,9 +43,6 @@ proof fn same_cut(bytes: [u8], at: Int, run: [u8], start: Int, cut: Int, layout:
   claim between(bytes, layout, at + start, at + run.size) == between(run, layout, start, run.size)
 
   packing.moved_boundaries(bytes, run, layout, at, 0, run.size)
-  ordering.moved(bytes, run, layout, at + start, start, cut)
-  ordering.moved(bytes, run, layout, at + cut, cut, run.size)
-  ordering.moved(bytes, run, layout, at + start, start, run.size)
 }
 
 // The left run stays where it is, as far as the right run's first record doesn't go before it.
@@ -71,8 +68,6 @@ proof fn left_block_passed(bytes: [u8], runs: Runs, cut: Int, layout: Layout) {
     }
   } by {
     ordering.around(order, bytes, layout, runs.middle, runs.middle, runs.end)
-    short_merge.merge_begun(bytes, runs, layout)
-    ordering.split(order, bytes, layout, runs.start, cut, runs.middle)
     short_merge.merge_advanced(bytes, bytes, runs, cut, runs.middle, bytes, runs, layout)
   }
 }
@@ -98,7 +93,6 @@ proof fn right_block_crossed(now: [u8], was: [u8], runs: Runs, cut: Int, layout:
     }
   } by {
     ordering.around(order, was, layout, start, start, middle)
-    short_merge.merge_begun(was, runs, layout)
     short_merge.right_crossed(now, was, runs, cut, was, runs, layout)
   }
 

@@ -64,7 +64,6 @@ proof fn pivot_placed(
   } by {
     ordering.around(order, was, layout, middle, at, end)
     short_merge.merge_divided(now, was, runs, left, right, 0, layout)
-    ordering.unmoved(now, was, layout, start, left)
     packing.same_record(was, at, now, low.end, layout)
     last_is_placed(order, now, was, runs, low, high, layout)
   }
@@ -97,8 +96,6 @@ proof fn last_is_placed(
 
   claim runs.are_divided(order, now, was, low, high, layout)
 
-  unfold runs.are_divided(order, now, was, with_last, high, layout)
-  unfold runs.are_divided(order, now, was, low, high, layout)
   ordering.around(order, now, layout, low.middle, low.end, high.start)
   ordering.split(order, now, layout, low.middle, low.end, high.start)
   ordering.split(order, now, layout, low.start, low.middle, low.end)
