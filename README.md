@@ -20,7 +20,7 @@ That prints `apple is first, and 30 bytes were moved`. demo/main.stet sorts by a
 | Call | It sorts by |
 |-|-|
 | `sort(edit buffer, prefix, edit scratch)` | Whole payloads, a byte at a time |
-| `sort_by(edit buffer, prefix, edit scratch, key)` | `key(payload)`, such as a number or a slice of the payload. It's worked out for each comparison, so keep it cheap. A key that is or contains a NaN goes last |
+| `sort_by(edit buffer, prefix, edit scratch, key)` | `key(payload)`, such as a number or a slice of the payload. It's worked out for each comparison, so keep it cheap (see "Large records"). A key that is or contains a NaN goes last |
 | `sort_with(edit buffer, prefix, edit scratch, before)` | `before(a, b)`, which says whether payload a goes strictly before b |
 
 - **`prefix`** is `:byte`, `:le16`, `:be16`, `:le32`, `:be32` or `:varint` (LEB128). A length counts the payload alone, and may be 0.
@@ -159,6 +159,7 @@ That prints `fig at 0`, `pear at 5` and `apple at 11`.
 2. The buffer is divided into sorted runs (sorting.stet). A run is either records that are in order already, or a stretch that fits in the scratch area with an index of it, and is sorted there (stretch.stet, index_sort.stet).
 3. Two runs are merged by cutting both at a pivot record (merging.stet), and rotating the two inner pieces past one another (rotation.stet). That leaves two smaller merges. Short ones are finished through the scratch area (short_merge.stet).
 4. Records can only be found by walking forward. So the sort keeps a sparse list of boundaries, and searches that first (marks.stet). It takes up to a quarter of a scratch area of over 1 KiB, and otherwise 256 bytes of stack. A long merge with too few of them makes a short list of its own on the stack, and up to five of those may nest. After that, it finds its pivots by walking.
+5. Runs that have a record of over 1 MiB are cut at pivots that are placed by a galloping search, until no such record is left to merge (large_merge.stet). If the scratch area can hold the left run, they're merged in one pass that gallops too (block_merge.stet).
 
 A page's sort first finds the filler, with one more walk (paging.stet), and then sorts what's in front of it.
 
@@ -191,6 +192,13 @@ A layout that describes a plain prefix takes 1.1 to 1.7 times as long as that pr
 
 To measure your own machine, run `stet build bench/messages.stet -o tmp/messages && tmp/messages 5` for the first table, and `stet build bench/main.stet -o tmp/bench && tmp/bench 64` for the second. `stet build bench/layouts.stet -o tmp/layouts && tmp/layouts 5` compares layouts with prefixes.
 
+### Large records
+A key or comparison may read all of a record each time that it's called, so the sort limits how often it's given a large one. **A record of over 1 MiB is compared at most 500 times among 20,000 small ones, and at most 1,000 times among 200,000.** That holds wherever it starts and belongs, and with any scratch area, even one that could hold it. The count grows with the logarithms of the sizes, and is usually under 200.
+
+**That leaves out records of 1 MiB or less,** counting their header, trailer and padding. One of those may be compared with every record that it passes, so if you have some near that size, use a key that reads only what it needs.
+
+More scratch doesn't add many comparisons. Sixteen records of 4 MiB take at most 200 in all, with any scratch area.
+
 ## What's proved
 These rules are proved for every prefix and layout, so `sort`, `sort_by` and `sort_with` also stand for `sort_framed`, `sort_framed_by` and `sort_framed_with`. A record includes its header, trailer and padding.
 
@@ -200,7 +208,7 @@ These rules are proved for every prefix and layout, so `sort`, `sort_by` and `so
 - **NaNs go last, and don't upset the other float keys.** That's proved for one example: `sort_by` with the `:byte` prefix, and a key that reads any F64 from the payload.
 - **The count of bytes moved** is never less than the number of bytes that changed, whatever your comparison answers. Where the order is proved, the count is 0 just when the buffer was sorted already.
 - **Every sort ends,** as long as your key or comparison does. How long it takes, and how many comparisons it makes, aren't proved.
-- **Both recursions are shallow.** Each goes one call deeper for each doubling of the buffer, and a merge two more for each of its five lists of marks. What a call takes in bytes is only measured.
+- **All three recursions are shallow.** Each goes one call deeper for each doubling of the buffer, and a merge two more for each of its five lists of marks. What a call takes in bytes is only measured.
 - **A damaged buffer is refused and left unchanged.** The failure has the right case, and the offset of the first bad record. `sort` fails on no other buffer. A `Malformed` from your own key or comparison isn't covered: it may come after records have moved, and its offset isn't the buffer's.
 - **`sort` never panics,** whatever the bytes, prefix and scratch area, unless the stack runs out or the count reaches 2⁶³. Nor does `sort_with`, which `sort_by` calls, unless your comparison panics itself. That holds even if it contradicts itself.
 - **The walk and the sorts agree,** whatever the bytes. The walk gives the whole records that the buffer begins with, in order, with their offsets and the parts that the order is judged by. It fails on just the buffers that the sorts refuse, and with the same failure. In any other buffer, those records end to end are all of it.
@@ -221,7 +229,9 @@ packing.stet defines a record's parts, "whole records" and "the same records" fo
 - **Keys that are slices, tuples, lists or text,** and F64 keys beyond that one example. Slices are tried on fixed cases, and the rest are compared with a list's `sort_by`.
 - **The built code.** Its results are compared with sorting a list, for every prefix, for scratch areas from none upward, and for records far larger than those. test/large.sh and test/messages.sh do so on up to 32 MiB, in an optimized build.
 - **The exact count of bytes moved** matches cases worked by hand.
-- **The bound on moves.** test/lopsided.sh allows log²(buffer ÷ scratch) + 16 moves a byte, on random keys and on 600 random mixes of tiny and huge records. A record of up to 32 MiB that goes after all the others is allowed 2.
+- **The bound on moves.** test/lopsided.sh allows log²(buffer ÷ scratch) + 16 moves a byte, on random keys, on 200 large records among small ones, and on 600 random mixes of tiny and huge records. A record of up to 32 MiB that passes all the others is allowed 2.
+- **The limits on comparisons.** comparisons.tests counts them for up to eight large records among 20,000 small ones, for one among 200,000, and for up to sixteen records by themselves.
+- **The examples `append` and `nested_count`** are run word for word by readme.tests, on random records and damage.
 - **The stack.** test/stack.sh measures it from C, on buffers of up to 35 MiB, including 3,000 random mixes of tiny and huge records, and one that uses all five lists of marks. It does so by a prefix and by a layout. It's skipped if there's no C compiler.
 - **Layouts, in the built code.** Sorts and walks are compared with a plain parser and a list's sort, for random layouts and random damage. test/layouts.sh sorts 16 MiB of pcap records, and has the key fail partway. Each layout in the table above is tried on a sample of its format.
 - **Pages, in the built code.** Their walks are compared with the plain parser, and their sorts with sorting the records alone, for random layouts, fillers and damage. That's the only check that the counts of bytes moved are equal, and that no comparison sees the filler. test/layouts.sh sorts 12 MiB of pcap records in a block of 16 MiB, and has the key fail partway.
@@ -229,4 +239,4 @@ packing.stet defines a record's parts, "whole records" and "the same records" fo
 - A program that imports the package can be released. slow/importer.sh tries that, and has to be run by hand.
 
 ## What's checked at run time
-`stet add` reports 84 guards that could panic, and 9 loops that may not end, since it counts them without the proofs above. The loops and both recursions are proved to end in all nine sorts. `stet check` warns that the input decides how deep the recursions go, since it doesn't use the limit that's proved. The guards stay in the built code, and all but the count's and the stack's are proved not to fail.
+`stet add` reports 105 guards that could panic, and 12 loops that may not end, since it counts them without the proofs above. The loops and the recursions are proved to end in all nine sorts. `stet check` warns that the input decides how deep the recursions go, since it doesn't use the limit that's proved. The guards stay in the built code, and all but the count's and the stack's are proved not to fail.
