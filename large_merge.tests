@@ -1,7 +1,6 @@
-import random
+import ./helpers { Erratic, GaveUp, by_first_byte }
 import ./model {
-  first_byte, marks_of, offsets_of, pack, random_payloads, record_starts, sorted_by_first_byte,
-  unpack,
+  marks_of, offsets_of, pack, random_payloads, record_starts, sorted_by_first_byte, unpack,
 }
 import ./records { Le16 }
 
@@ -25,17 +24,13 @@ test "it agrees with sorting a list, and leaves the marks at records" (
   var bytes = copy original, scratch = List.filled(scratch_size, u8(0xff))
   var marks = marks_of(record_starts(bytes, :le16).filter(start => start % 3 == 0))
   runs = Runs { start: 0, middle: pack(left, :le16).size, end: bytes.size }
-  moved = merge_with_large(edit bytes, runs, limit, edit marks, Le16 {}, edit scratch, (a, b) => {
-    first_byte(a.payload()) < first_byte(b.payload())
-  })
-
+  moved =
+    merge_with_large(edit bytes, runs, limit, edit marks, Le16 {}, edit scratch, by_first_byte)
   expect bytes == pack(sorted_by_first_byte(left + right), :le16)
   expect (moved == 0) == (bytes == original)
   starts = record_starts(bytes, :le16)
   expect offsets_of(marks).is_sorted() and offsets_of(marks).all(mark => starts.has(mark))
 }
-
-data GaveUp {}
 
 test "no record is lost if the comparison answers at random, or fails" (
   seed: u64,
@@ -46,14 +41,10 @@ test "no record is lost if the comparison answers at random, or fails" (
 ) {
   payloads = random_payloads(seed, left_count + right_count, 60, 256)
   var bytes = pack(payloads, :le16), scratch = List.filled(scratch_size, u8(0xff))
-  var marks = List<u8>(), rng = random.new(seed)
-  var calls_left = rng.below(2 * payloads.size + 1)
-  yes_in_four = rng.below(5)
+  var marks = List<u8>(), erratic = Erratic(seed, 2 * payloads.size)
   runs = Runs { start: 0, middle: pack(payloads[..left_count], :le16).size, end: bytes.size }
   _ = merge_with_large(edit bytes, runs, limit, edit marks, Le16 {}, edit scratch, (_, _) => {
-    if calls_left == 0 { fail GaveUp {} }
-    calls_left -= 1
-    rng.below(4) < yes_in_four
+    erratic.answer()
   }) catch GaveUp(_) {
     0
   }

@@ -1,7 +1,7 @@
 import random
+import ./helpers { by_first_byte, fail_later_and_later }
 import ./model {
-  first_byte, marks_of, offsets_of, pack, random_payloads, record_starts, sorted_by_first_byte,
-  unpack,
+  marks_of, offsets_of, pack, random_payloads, record_starts, sorted_by_first_byte, unpack,
 }
 import ./records { Le16 }
 
@@ -28,10 +28,9 @@ fn checked_merge(
     edit marks,
     Le16 {},
     edit scratch,
-    (a, b) => first_byte(a.payload()) < first_byte(b.payload()),
+    by_first_byte,
     free_lists: free_lists,
   )
-
   expect bytes == pack(sorted_by_first_byte(left + right), :le16)
   expect_at_records(marks, bytes)
   moved
@@ -120,8 +119,6 @@ test "no record or mark is lost if the comparison answers at random" (
   expect_at_records(marks, bytes)
 }
 
-data GaveUp {}
-
 // With 16 bytes of scratch, these are long merges. They cut at the marks that they're given, at
 // marks of their own, at the huge record, or with no marks at all.
 test "no record is lost wherever the comparison fails in a long merge" {
@@ -133,22 +130,9 @@ test "no record is lost wherever the comparison fails in a long merge" {
   original = pack(left + right, :le16)
   starts = record_starts(original, :le16)
   runs = Runs { start: 0, middle: starts[left.size], end: original.size }
-  all_records = (left + right).sorted()
-  var scratch = [u8(0xff); 16], allowed = 0
-  loop {
-    var bytes = copy original, calls = 0
+  var scratch = [u8(0xff); 16]
+  _ = fail_later_and_later(left + right, :le16, (edit bytes, before) => {
     var marks = marks_of(List.filled_by(starts.size / mark_step, i => starts[i * mark_step]))
-    _ = merge(edit bytes, runs, edit marks, Le16 {}, edit scratch, (a, b) => {
-      calls += 1
-      if calls > allowed { fail GaveUp {} }
-      first_byte(a.payload()) < first_byte(b.payload())
-    }, free_lists: free_lists) catch GaveUp(_) {
-      expect unpack(bytes, :le16).sorted() == all_records
-      allowed += 1
-      continue
-    }
-
-    expect bytes == pack(sorted_by_first_byte(left + right), :le16)
-    break
-  }
+    merge(edit bytes, runs, edit marks, Le16 {}, edit scratch, before, free_lists: free_lists)
+  })
 }

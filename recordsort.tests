@@ -1,5 +1,5 @@
 import codec
-import random
+import ./helpers { Erratic, GaveUp, spend_call }
 import ./model {
   Piece, first_byte, frame, hex, join, pack, parse, random_damage, random_layout, random_page,
   random_payloads, sorted_by_first_byte, unpack,
@@ -279,14 +279,12 @@ test "a comparison only sees real parts, and loses no record if it answers at ra
   layout = random_layout(seed)
   var buffer = frame(random_payloads(seed, count / 2, 160, 256), layout, seed)
   pieces = parse(buffer, layout).0
-  var scratch = List.filled(scratch_size, u8(0xff)), rng = random.new(seed)
-  var calls_left = rng.below(8 * pieces.size + 1)
+  var scratch = List.filled(scratch_size, u8(0xff))
+  var erratic = Erratic(seed, 8 * pieces.size, yes_in_four: 2)
   _ = sort_framed_with(edit buffer, layout, edit scratch, (a, b) => {
     expect pieces.any(piece => has_parts(piece, a)) and pieces.any(piece => has_parts(piece, b))
-    if calls_left == 0 { fail NoKey {} }
-    calls_left -= 1
-    rng.below(2) == 0
-  }) catch NoKey(_) {
+    erratic.answer()
+  }) catch GaveUp(_) {
     0
   }
 
@@ -499,13 +497,11 @@ test "a comparison never sees the filler, and loses no record to it by answering
 ) {
   (layout, filler, original) = random_page(seed)
   pieces = parse(original, layout, filler).0
-  var page = copy original, scratch = List.filled(scratch_size, filler), rng = random.new(seed)
-  var calls_left = rng.below(8 * pieces.size + 1)
+  var page = copy original, scratch = List.filled(scratch_size, filler)
+  var erratic = Erratic(seed, 8 * pieces.size, yes_in_four: 2)
   _ = sort_page_with(edit page, layout, filler, edit scratch, (a, b) => {
     expect pieces.any(piece => has_parts(piece, a)) and pieces.any(piece => has_parts(piece, b))
-    if calls_left == 0 { fail NoKey {} }
-    calls_left -= 1
-    rng.below(2) == 0
+    erratic.answer()
   }) catch _ {
     0
   }
@@ -518,8 +514,7 @@ test "a blank record isn't left last, whenever the comparison fails" {
   original = pack(List.filled_by(60, i => [u8(i), 1, 2]) + [[], [9]], :byte) + [0, 0]
   var page = copy original, scratch = List<u8>(), calls_left = each(0..400)
   expect sort_page_with(edit page, Layout(:byte), 0, edit scratch, (a, b) => {
-    if calls_left == 0 { fail NoKey {} }
-    calls_left -= 1
+    spend_call(edit calls_left)
     is_higher(a, b)
   }) fails _
 

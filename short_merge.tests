@@ -1,22 +1,15 @@
-import ./model { first_byte, pack, random_payloads, sorted_by_first_byte, unpack }
+import ./helpers { by_first_byte, fail_later_and_later, merge_words }
+import ./model { pack, random_payloads, sorted_by_first_byte }
 import ./records { Byte, Varint }
 
-// Merges two runs of words by their first letters, checks the order, and returns the count.
-fn checked_merge(left: Str, right: Str, scratch_size: Size) -> Int {
-  payloads = "{left} {right}".words().map(word => word.bytes.list())
-  var bytes = pack(payloads, :byte), scratch = List.filled(scratch_size, u8(0xff))
-  var marks = List<u8>()
-  middle = pack(payloads[..left.words().count()], :byte).size
-  runs = Runs { start: 0, middle, end: bytes.size }
-  moved = merge_through_scratch(edit bytes, runs, edit marks, Byte {}, edit scratch, (a, b) => {
-    first_byte(a.payload()) < first_byte(b.payload())
+fn bytes_moved(left: Str, right: Str, scratch_size: Size) -> Int {
+  var scratch = List.filled(scratch_size, u8(0xff)), marks = List<u8>()
+  merge_words(left, right, (edit bytes, runs) => {
+    merge_through_scratch(edit bytes, runs, edit marks, Byte {}, edit scratch, by_first_byte)
   })
-
-  expect bytes == pack(sorted_by_first_byte(payloads), :byte)
-  moved
 }
 
-test checked_merge {
+test bytes_moved {
   "", "a b", 9                                      => 0
   "a1 b1", "b2 c2", 9                               => 0  // A tie doesn't cross.
   "a c e", "b d f", 9                               => 12  // c and e go out and back, and b and d move down.
@@ -29,29 +22,14 @@ test checked_merge {
   "c{"-".repeat(98)} c{"-".repeat(99)}", "b d", 130 => 410
 }
 
-data GaveUp {}
-
 // The longest records are too large for the fast copy, and then too large to hold.
 test "a merge in many batches is right, and loses nothing wherever its comparison fails" {
   max_size = each(40, 200, 400)
   left = sorted_by_first_byte(random_payloads(1, each(1, 30), max_size, 20))
   right = sorted_by_first_byte(random_payloads(2, 30, max_size, 20))
-  original = pack(left + right, :varint)
-  runs = Runs { start: 0, middle: pack(left, :varint).size, end: original.size }
-  var scratch = [u8(0xff); 300], marks = List<u8>(), allowed = 0
-  loop {
-    var bytes = copy original, calls = 0
-    _ = merge_through_scratch(edit bytes, runs, edit marks, Varint {}, edit scratch, (a, b) => {
-      calls += 1
-      if calls > allowed { fail GaveUp {} }
-      first_byte(a.payload()) < first_byte(b.payload())
-    }) catch GaveUp(_) {
-      expect unpack(bytes, :varint).sorted() == (left + right).sorted()
-      allowed += 1
-      continue
-    }
-
-    expect bytes == pack(sorted_by_first_byte(left + right), :varint)
-    break
-  }
+  runs = Runs { start: 0, middle: pack(left, :varint).size, end: pack(left + right, :varint).size }
+  var scratch = [u8(0xff); 300], marks = List<u8>()
+  _ = fail_later_and_later(left + right, :varint, (edit bytes, before) => {
+    merge_through_scratch(edit bytes, runs, edit marks, Varint {}, edit scratch, before)
+  })
 }

@@ -1,5 +1,6 @@
 import random
-import ./model { first_byte, pack, random_payloads, sorted_by_first_byte, unpack }
+import ./helpers { Erratic, GaveUp, by_first_byte, fail_later_and_later }
+import ./model { pack, random_payloads, sorted_by_first_byte, unpack }
 
 type Count = Int where 0 <= it <= 120
 type MaxSize = Int where 0 <= it <= 160
@@ -14,13 +15,8 @@ fn largest_of(payloads: [List<u8>], prefix: Prefix) -> Size {
 fn checked_sort(payloads: [List<u8>], prefix: Prefix, scratch_size: Size) -> Int {
   original = pack(payloads, prefix)
   var buffer = copy original, scratch = List.filled(scratch_size, u8(0xff))
-  moved = sort_records(
-    edit buffer,
-    prefix,
-    largest_of(payloads, prefix),
-    edit scratch,
-    (a, b) => first_byte(a.payload()) < first_byte(b.payload()),
-  )
+  moved =
+    sort_records(edit buffer, prefix, largest_of(payloads, prefix), edit scratch, by_first_byte)
   expect buffer == pack(sorted_by_first_byte(payloads), prefix)
   expect (moved == 0) == (buffer == original)
   expect moved >= List.filled_by(buffer.size, i => Int(buffer[i] != original[i])).sum()
@@ -91,8 +87,6 @@ test "sorted batches that lie end to end" {
   _ = checked_sort(payloads, :le32, each(0, 200, 1000))
 }
 
-data GaveUp {}
-
 test "no record is lost if the comparison answers at random, or fails" (
   seed: u64,
   count: Count,
@@ -102,15 +96,11 @@ test "no record is lost if the comparison answers at random, or fails" (
 ) {
   payloads = random_payloads(seed, count, max_size, 256)
   var buffer = pack(payloads, prefix), scratch = List.filled(scratch_size, u8(0xff))
-  var rng = random.new(seed)
-  var calls_left = rng.below(8 * count + 1)
-  yes_in_four = rng.below(5)
+  var erratic = Erratic(seed, 8 * count)
   _ = sort_records(edit buffer, prefix, largest_of(payloads, prefix), edit scratch, (a, b) => {
     expect payloads.any(payload => payload == a.payload())
       and payloads.any(payload => payload == b.payload())
-    if calls_left == 0 { fail GaveUp {} }
-    calls_left -= 1
-    rng.below(4) < yes_in_four
+    erratic.answer()
   }) catch GaveUp(_) {
     0
   }
@@ -149,22 +139,10 @@ test "no record is lost if the comparison fails in a sort that has long merges" 
   scratch_size = each(0, 1024, 2048)
   var payloads = random_payloads(8, 700, 220, 256)
   payloads[200] = List.filled(30_000, u8(200))
-  original = pack(payloads, :be16)
-  all_records = payloads.sorted()
-  var scratch = List.filled(scratch_size, u8(0xff)), failures = 0
-  loop {
-    var buffer = copy original, calls = 0
-    _ = sort_records(edit buffer, :be16, largest_of(payloads, :be16), edit scratch, (a, b) => {
-      calls += 1
-      if calls > 101 * failures { fail GaveUp {} }
-      first_byte(a.payload()) < first_byte(b.payload())
-    }) catch GaveUp(_) {
-      expect unpack(buffer, :be16).sorted() == all_records
-      failures += 1
-      continue
-    }
+  var scratch = List.filled(scratch_size, u8(0xff))
+  failures = fail_later_and_later(payloads, :be16, (edit buffer, before) => {
+    sort_records(edit buffer, :be16, largest_of(payloads, :be16), edit scratch, before)
+  }, step: 101)
 
-    expect failures > 50 and buffer == pack(sorted_by_first_byte(payloads), :be16)
-    break
-  }
+  expect failures > 50
 }
