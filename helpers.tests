@@ -9,6 +9,7 @@ pub fn by_first_byte(a: Record, b: Record) -> Bool {
   first_byte(a.payload()) < first_byte(b.payload())
 }
 
+pub data NoKey {}
 pub data GaveUp {}
 
 // Counts a call of a comparison, and fails if it has none left.
