@@ -25,5 +25,9 @@ test "the alignment is 1, 2, 4 or 8" {
 test "the first bad number is reported, with its limits" {
   expect Layout(:byte, before_length: 256, alignment: 3) fails problem
     and "{problem}" == "a layout has 0 to 255 bytes before its length, not 256"
+  expect Layout(:byte, after_length: 256, trailer_size: -1, alignment: 3) fails problem
+    and "{problem}" == "a layout has 0 to 255 bytes after its length, not 256"
+  expect Layout(:byte, trailer_size: -1, alignment: 3) fails problem
+    and "{problem}" == "a layout has 0 to 255 bytes of trailer, not -1"
   expect "{BadLayout.alignment(3)}" == "a layout has an alignment of 1, 2, 4 or 8, not 3"
 }

@@ -1,6 +1,6 @@
 // Tries the sorts of a page that ends in a filler.
 import ./framed_sorts { ScratchSize, by_header_byte, by_payload, expect_refused, has_parts, tlv }
-import ./helpers { Erratic, NoKey, spend_call }
+import ./helpers { Erratic, GaveUp, NoKey, spend_call }
 import ./model { hex, join, pack, parse, random_layout, random_page }
 import ./recordsort {
   BlankGoesLast, Layout, Malformed, RecordParts, filler_start, sort_framed, sort_framed_with,
@@ -37,6 +37,16 @@ test "a page can be sorted, added to and sorted again" {
   expect filler_start(page, tlv, 0xff) == 10
   _ = page_by_header_byte(edit page, tlv, 0xff, 0)
   expect page == hex("01 01 7a | 02 02 62 ff | ff 01 61")
+}
+
+test "NaN keys go last in the order that they had, in front of the filler" {
+  var page = hex("01 01 33 | 02 01 3f | 03 01 31 | 04 01 78 | 05 01 32 | ff ff")
+  var scratch = [u8(0); 512]
+  _ = sort_page_by(edit page, tlv, 0xff, edit scratch, record => {
+    record.payload.to_float() else F64.nan()
+  })
+
+  expect page == hex("03 01 31 | 05 01 32 | 01 01 33 | 02 01 3f | 04 01 78 | ff ff")
 }
 
 test "a record that ends with the filler's value may go last" {
@@ -132,6 +142,17 @@ fn expect_nothing_lost(page: [u8], original: [u8], layout: Layout, filler: u8) {
   expect page[join(was).size..] == original[join(was).size..]
 }
 
+test "two blank records that would go last are both kept" {
+  original = hex("00 | 01 61 | 00 | 02 62 62 | 00 00")
+  var page = copy original, scratch = [u8(0); 512]
+  expect sort_page_with(edit page, Layout(:byte), 0, edit scratch, (a, b) => {
+    a.header[0] > b.header[0]
+  }) fails BlankGoesLast {}
+
+  expect_nothing_lost(page, original, Layout(:byte), 0)
+  expect filler_start(page, Layout(:byte), 0) == 7
+}
+
 // Checks a sort of a page against the same sort of its records alone.
 fn check_page(
   seed: u64,
@@ -210,4 +231,40 @@ test "a blank record isn't left last, whenever the comparison fails" {
   }) fails _
 
   expect_nothing_lost(page, original, Layout(:byte), 0)
+}
+
+// Makes a record with a type, a four-byte length, a trailer of two bytes and an alignment of 8. The
+// tag tells its trailer and padding from the others'.
+fn tagged_record(kind: u8, payload: Str, tag: u8) -> List<u8> {
+  var record = concat([[kind], u32(payload.size).le_bytes(), payload, [tag, tag]])
+  record.grow_to(record.size.round_up(8), ~tag)
+  record
+}
+
+test "a page's large records are sorted, and none is lost wherever the comparison fails" {
+  set_time_limit(120s)
+  layout = Layout(:le32, before_length: 1, trailer_size: 2, alignment: 8)
+  (a, d) = (tagged_record(2, "a".repeat(2 << 20), 1), tagged_record(3, "d".repeat(2 << 20), 2))
+  (b, c) = (tagged_record(1, "b", 3), tagged_record(2, "c", 4))
+  (empty, e) = (tagged_record(2, "", 5), tagged_record(1, "e", 6))
+  filler = List.filled(5, u8(0xff))
+  original = concat([a, b, c, d, empty, e, filler])
+  var scratch = List.filled(each(0, 4096, 8 << 20), u8(0)), failures = 0
+  loop {
+    var page = copy original, calls_left = failures
+    _ = sort_page_with(edit page, layout, 0xff, edit scratch, (x, y) => {
+      spend_call(edit calls_left)
+      x.header[0] > y.header[0]
+    }) catch GaveUp(_) {
+      expect_nothing_lost(page, original, layout, 0xff)
+      expect filler_start(page, layout, 0xff) == 4_194_352
+      failures += 1
+      continue
+    }
+
+    expect failures > 0 and page == concat([d, a, c, empty, b, e, filler])
+    expect walk_page(page, layout, 0xff).map(record => record.offset)
+      == [0, 2_097_160, 4_194_320, 4_194_328, 4_194_336, 4_194_344]
+    break
+  }
 }

@@ -99,6 +99,18 @@ test "a length that runs past the end is reported before anything is compared or
   expect buffer == original and scratch == [7; 512] and comparisons == 0
 }
 
+test "a varint keeps up to ten bytes of padded length, and an eleventh is a bad prefix" {
+  padded = "81 80 80 80 80 80 80 80 80"
+  var buffer = hex("01 62 | {padded} 00 61"), scratch = [u8(0); 512]
+  expect sort(edit buffer, :varint, edit scratch) == 26
+  expect buffer == hex("{padded} 00 61 | 01 62")
+
+  too_long = hex("01 62 | {padded} 80 00 61")
+  buffer = copy too_long
+  expect sort(edit buffer, :varint, edit scratch) fails Malformed.bad_prefix(2)
+  expect buffer == too_long
+}
+
 test "a key's own failure reaches the caller" {
   var buffer = packed("bb a"), scratch = [u8(0); 512]
   expect sort_by(
