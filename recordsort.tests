@@ -61,13 +61,29 @@ test "sort_by agrees with a list's for each kind of key" (seed: u64, count: u8) 
   expect_as_in_a_list(payloads, payload => (payload[0] < 128, "{payload[1] % 20}"))
 }
 
-// Looking for a NaN by `key != key` would read it that often, and run past the test's time limit.
-test "a huge key isn't read in full for each record that it passes" {
-  huge = List.filled(16 << 20, u8(0xff))
-  small = List.filled_by(100_000, i => u32(i).be_bytes().list())
-  var buffer = pack([huge].list() + small, :le32), scratch = List<u8>()
+fn counted_payloads() -> List<List<u8>> { List.filled_by(100_000, i => u32(i).be_bytes().list()) }
+
+test "a key can be a slice of a large record" {
+  (large, small) = (List.filled(16 << 20, u8(0xff)), counted_payloads())
+  var buffer = pack([large].list() + small, :le32), scratch = List<u8>()
   _ = sort_by(edit buffer, :le32, edit scratch, payload => payload[1..])
-  expect buffer == pack(small + [huge], :le32)
+  expect buffer == pack(small + [large], :le32)
+}
+
+// Looking for a NaN by `key == key` would read it that often, and run past the test's time limit.
+// A large record is seldom compared, so the long key stands for an empty one.
+test "a huge key isn't read in full for each record that it passes" {
+  (huge, small) = (List.filled(64 << 20, u8(0xff)), counted_payloads())
+  var buffer = pack([List<u8>()].list() + small, :le32), scratch = List<u8>(), huge_calls = 0
+  _ = sort_by(edit buffer, :le32, edit scratch, payload => {
+    if payload.is_empty() { huge_calls += 1 }
+    if payload.is_empty() { huge[..] } else { payload }
+  })
+
+  expect buffer == pack(small + [[]], :le32)
+
+  // With far fewer comparisons, reading it all would take too little time to be caught.
+  expect huge_calls >= 50_000
 }
 
 test "sort_with can sort downward, and only touches the slice that it's given" {
