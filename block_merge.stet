@@ -11,7 +11,7 @@ import ./packing {
 }
 import ./ranking { Order }
 import ./records { Format, Record, agrees, gallop, record_at }
-import ./short_merge { Runs }
+import ./runs { Runs, merge_advanced, merge_ended, merge_went_on, right_crossed }
 
 part proofs/block_merge
 
@@ -68,7 +68,7 @@ pub fn merge_in_blocks<E>(
       bytes[rest.start..rest.middle].copy_from(held)
       prove bytes == was
       proof counting.changed_only(bytes, old bytes, old bytes, start, rest.middle)
-      proof short_merge.merge_ended(bytes, rest, old bytes, runs, layout)
+      proof merge_ended(bytes, rest, old bytes, runs, layout)
       return size + (rest.middle - start)
     }
 
@@ -78,7 +78,7 @@ pub fn merge_in_blocks<E>(
     }
 
     spec now = refilled(bytes, rest, held)
-    proof short_merge.merge_went_on(now, rest, was, was_rest, old bytes, runs, layout)
+    proof merge_went_on(now, rest, was, was_rest, old bytes, runs, layout)
   }
 }
 

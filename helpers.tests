@@ -3,7 +3,7 @@ import random
 import ./layouts { Prefix }
 import ./model { first_byte, pack, sorted_by_first_byte, unpack }
 import ./records { Record }
-import ./short_merge { Runs }
+import ./runs { Runs }
 
 pub fn by_first_byte(a: Record, b: Record) -> Bool {
   first_byte(a.payload()) < first_byte(b.payload())

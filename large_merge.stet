@@ -21,7 +21,9 @@ import ./packing {
 import ./ranking { Order }
 import ./records { Format, Record, agrees, gallop, record_around, record_at }
 import ./rotation { rotate }
-import ./short_merge { Runs }
+import ./runs {
+  Runs, merge_begun, merge_divided, merge_ended, merge_went_on, one_side_merged, rest_merged,
+}
 
 part proofs/large_merge
 
@@ -117,7 +119,7 @@ fn merge_unmarked<E>(
   decreases halvings(runs.end - runs.start)
 
   var rest = runs, moved = 0
-  proof short_merge.merge_begun(bytes, runs, layout)
+  proof merge_begun(bytes, runs, layout)
   while rest.start < rest.middle < rest.end {
     invariant rest.are_in(bytes, layout), runs.start <= rest.start, rest.end <= runs.end
     invariant is_rearranged(bytes, old bytes, layout, runs.start, runs.end)
@@ -143,7 +145,7 @@ fn merge_unmarked<E>(
 
       add_moves(edit moved, more)
       proof counting.changes_add_up(bytes, was, old bytes)
-      proof short_merge.rest_merged(bytes, was, rest, old bytes, runs, layout)
+      proof rest_merged(bytes, was, rest, old bytes, runs, layout)
       return moved
     }
 
@@ -162,11 +164,11 @@ fn merge_unmarked<E>(
     proof counting.changes_add_up(cut, was, old bytes)
     proof counting.changes_add_up(bytes, cut, old bytes)
     proof one_side_merged(bytes, cut, was, rest, low, high, smaller, larger, layout)
-    proof short_merge.merge_went_on(bytes, larger, was, rest, old bytes, runs, layout)
+    proof merge_went_on(bytes, larger, was, rest, old bytes, runs, layout)
     rest = larger
   }
 
-  proof short_merge.merge_ended(bytes, rest, old bytes, runs, layout)
+  proof merge_ended(bytes, rest, old bytes, runs, layout)
   moved
 }
 

@@ -12,7 +12,11 @@ import ./packing { exchanged, has_same_records, is_boundary, is_rearranged, reco
 import ./ranking { Order }
 import ./records { Format, Record, agrees, end_of_low, goes_before, record_around, record_at }
 import ./rotation { rotate }
-import ./short_merge { Runs, merge_through_scratch }
+import ./runs {
+  Runs, high_merged, low_merged, merge_begun, merge_divided, merge_ended, merge_went_on,
+  rest_merged,
+}
+import ./short_merge { merge_through_scratch }
 
 part proofs/merging
 
@@ -88,7 +92,7 @@ pub fn merge<E>(
 
   short_run = short_run_size(scratch.size)
   var rest = runs, first = 0, last = marks.size, moved = 0
-  proof short_merge.merge_begun(bytes, runs, layout)
+  proof merge_begun(bytes, runs, layout)
   while rest.start < rest.middle < rest.end {
     invariant rest.are_in(bytes, layout), runs.start <= rest.start, rest.end <= runs.end
     invariant is_rearranged(bytes, old bytes, layout, runs.start, runs.end)
@@ -130,7 +134,7 @@ pub fn merge<E>(
         runs.end,
       )
       proof counting.changes_add_up(bytes, was, old bytes)
-      proof short_merge.rest_merged(bytes, was, rest, old bytes, runs, layout)
+      proof rest_merged(bytes, was, rest, old bytes, runs, layout)
       return moved
     }
 
@@ -152,7 +156,7 @@ pub fn merge<E>(
     proof part_of(marks, first, last)
     prove is_window(marks, first, low_last, low.start, low.end)
     prove is_window(marks, high_first, last, high.start, high.end)
-    proof short_merge.merge_divided(bytes, was, rest, cuts.left, cuts.right, cuts.placed, layout)
+    proof merge_divided(bytes, was, rest, cuts.left, cuts.right, cuts.placed, layout)
     spec (cut, cut_marks) = (bytes, marks)
     if low.end - low.start <= high.end - high.start {
       proof fewer_halvings(low.end - low.start, runs.end - runs.start)
@@ -171,8 +175,8 @@ pub fn merge<E>(
         marks, cut_marks, first, low_last, bytes, cut, layout, runs.start, low.start, low.end,
         runs.end,
       )
-      proof short_merge.low_merged(bytes, cut, was, rest, low, high, layout)
-      proof short_merge.merge_went_on(bytes, high, was, rest, old bytes, runs, layout)
+      proof low_merged(bytes, cut, was, rest, low, high, layout)
+      proof merge_went_on(bytes, high, was, rest, old bytes, runs, layout)
       rest = high
       first = high_first
     } else {
@@ -192,8 +196,8 @@ pub fn merge<E>(
         marks, cut_marks, high_first, last, bytes, cut, layout, runs.start, high.start, high.end,
         runs.end,
       )
-      proof short_merge.high_merged(bytes, cut, was, rest, low, high, layout)
-      proof short_merge.merge_went_on(bytes, low, was, rest, old bytes, runs, layout)
+      proof high_merged(bytes, cut, was, rest, low, high, layout)
+      proof merge_went_on(bytes, low, was, rest, old bytes, runs, layout)
       rest = low
       last = low_last
     }
@@ -201,7 +205,7 @@ pub fn merge<E>(
     proof counting.changes_add_up(bytes, cut, old bytes)
   }
 
-  proof short_merge.merge_ended(bytes, rest, old bytes, runs, layout)
+  proof merge_ended(bytes, rest, old bytes, runs, layout)
   moved
 }
 

@@ -20,33 +20,9 @@ import ./records {
   Format, Record, agrees, end_of_low, goes_before, record_at, short_record_at, short_size,
 }
 import ./rotation { rotate }
+import ./runs { Runs, left_passed, merge_begun, merge_ended, merge_went_on, right_crossed }
 
-part proofs/short_merge, proofs/merge_order, proofs/fill_order
-
-// Two sorted runs, at start..middle and middle..end.
-pub data Runs { start: Size, middle: Size, end: Size }
-
-// Whether the buffer is whole records, and each run begins and ends between two of them.
-pub spec fn Runs.are_in(self, bytes: [u8], layout: Layout) -> Bool {
-  is_whole(bytes, layout)
-    and @start <= @middle <= @end
-    and is_boundary(bytes, layout, @start)
-    and is_boundary(bytes, layout, @middle)
-    and is_boundary(bytes, layout, @end)
-}
-
-// Whether these runs are what's left of `was`, once the records before them have been merged.
-spec fn Runs.remain_of(self, bytes: [u8], was: Runs, old_bytes: [u8], layout: Layout) -> Bool {
-  @are_in(bytes, layout)
-    and was.start <= @start < @end == was.end
-    and was.middle <= @middle
-    and is_rearranged(bytes, old_bytes, layout, was.start, @middle)
-}
-
-pub spec fn Runs.are_sorted(self, order: Order, bytes: [u8], layout: Layout) -> Bool {
-  order.is_sorted(between(bytes, layout, @start, @middle))
-    and order.is_sorted(between(bytes, layout, @middle, @end))
-}
+part proofs/short_merge, proofs/fill_order
 
 // How far a merge has come. `held` is the next record in the scratch area, `next` is the next one
 // in the buffer, and the gap before that is as long as what's still held.

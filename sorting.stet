@@ -15,7 +15,7 @@ import ./ranking { Order }
 import ./records {
   Be16, Be32, Byte, Format, Le16, Le32, Record, Varint, agrees, goes_before, record_at,
 }
-import ./short_merge { Runs }
+import ./runs { Runs }
 import ./stretch { sort_stretch, stretch_limit }
 
 // The list of marks takes one part in this many of the scratch area, unless the spare bytes are

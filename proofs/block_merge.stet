@@ -68,7 +68,7 @@ proof fn left_block_passed(bytes: [u8], runs: Runs, cut: Int, layout: Layout) {
     }
   } by {
     ordering.around(order, bytes, layout, runs.middle, runs.middle, runs.end)
-    short_merge.merge_advanced(bytes, bytes, runs, cut, runs.middle, bytes, runs, layout)
+    merge_advanced(bytes, bytes, runs, cut, runs.middle, bytes, runs, layout)
   }
 }
 
@@ -93,7 +93,7 @@ proof fn right_block_crossed(now: [u8], was: [u8], runs: Runs, cut: Int, layout:
     }
   } by {
     ordering.around(order, was, layout, start, start, middle)
-    short_merge.right_crossed(now, was, runs, cut, was, runs, layout)
+    right_crossed(now, was, runs, cut, was, runs, layout)
   }
 
   packing.rotation_keeps_records(now, was, layout, start, middle, cut)

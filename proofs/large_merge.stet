@@ -63,7 +63,7 @@ proof fn pivot_placed(
     }
   } by {
     ordering.around(order, was, layout, middle, at, end)
-    short_merge.merge_divided(now, was, runs, left, right, 0, layout)
+    merge_divided(now, was, runs, left, right, 0, layout)
     packing.same_record(was, at, now, low.end, layout)
     last_is_placed(order, now, was, runs, low, high, layout)
   }
@@ -71,7 +71,7 @@ proof fn pivot_placed(
   packing.rotation_keeps_records(now, was, layout, left, middle, right)
   if at < middle {
     ordering.record_in_run(was, layout, start, at, middle)
-    short_merge.merge_divided(now, was, runs, left, right, next - at, layout)
+    merge_divided(now, was, runs, left, right, next - at, layout)
   } else {
     ordering.record_in_run(was, layout, middle, at, end)
   }
@@ -100,32 +100,4 @@ proof fn last_is_placed(
   ordering.split(order, now, layout, low.middle, low.end, high.start)
   ordering.split(order, now, layout, low.start, low.middle, low.end)
   ordering.split(order, now, layout, low.start, low.end, high.start)
-}
-
-// Merging either side leaves the other.
-proof fn one_side_merged(
-  now: [u8],
-  cut: [u8],
-  was: [u8],
-  runs: Runs,
-  low: Runs,
-  high: Runs,
-  done: Runs,
-  other: Runs,
-  layout: Layout,
-) {
-  require (done == low and other == high) or (done == high and other == low)
-  require done.are_in(cut, layout), is_rearranged(now, cut, layout, done.start, done.end)
-  claim every order: Order {
-    if runs.are_divided(order, cut, was, low, high, layout)
-        and is_sorted_from(order, now, cut, layout, done.start, done.end) {
-      other.are_left_of(order, now, runs, was, layout)
-    }
-  }
-
-  if done == low and other == high {
-    short_merge.low_merged(now, cut, was, runs, low, high, layout)
-  } else {
-    short_merge.high_merged(now, cut, was, runs, low, high, layout)
-  }
 }

@@ -1,4 +1,4 @@
-part of short_merge
+part of runs
 
 // Whether these are runs inside `runs`, whose records have been reordered without changing a tie.
 spec fn Runs.are_inside(
@@ -274,6 +274,34 @@ pub proof fn high_merged(
   }
 }
 
+// Merging either side leaves the other.
+pub proof fn one_side_merged(
+  now: [u8],
+  cut: [u8],
+  was: [u8],
+  runs: Runs,
+  low: Runs,
+  high: Runs,
+  done: Runs,
+  other: Runs,
+  layout: Layout,
+) {
+  require (done == low and other == high) or (done == high and other == low)
+  require done.are_in(cut, layout), is_rearranged(now, cut, layout, done.start, done.end)
+  claim every order: Order {
+    if runs.are_divided(order, cut, was, low, high, layout)
+        and is_sorted_from(order, now, cut, layout, done.start, done.end) {
+      other.are_left_of(order, now, runs, was, layout)
+    }
+  }
+
+  if done == low and other == high {
+    low_merged(now, cut, was, runs, low, high, layout)
+  } else {
+    high_merged(now, cut, was, runs, low, high, layout)
+  }
+}
+
 // Merging what's left finishes the merge.
 pub proof fn rest_merged(
   now: [u8],
@@ -329,7 +357,7 @@ pub proof fn merge_advanced(
 }
 
 // The left run stays where it is, up to a record that the right run's first doesn't go before.
-proof fn left_passed(bytes: [u8], rest: Runs, at: Int, was: [u8], runs: Runs, layout: Layout) {
+pub proof fn left_passed(bytes: [u8], rest: Runs, at: Int, was: [u8], runs: Runs, layout: Layout) {
   spec later = Runs { start: record_end(bytes, layout, at), middle: rest.middle, end: rest.end }
 
   require rest.are_in(bytes, layout),
