@@ -4,8 +4,8 @@ import ./counting { add_moves, changed_count }
 import ./depth { fewer_halvings, halvings }
 import ./layouts { Layout }
 import ./marks {
-  align_marks, all_are_loaded, are_marks_of, are_readable, is_window, mark_at, mark_count,
-  mark_size, marks_before, offsets, part_of, rotate_marks, walk_marks, window_followed,
+  align_marks, all_are_loaded, are_in_order, are_marks_of, are_readable, is_window, mark_at,
+  mark_count, mark_size, marks_before, offsets, part_of, rotate_marks, walk_marks, window_followed,
 }
 import ./ordering { between, is_sorted_from }
 import ./packing { exchanged, has_same_records, is_boundary, is_rearranged, record_from }
@@ -13,8 +13,7 @@ import ./ranking { Order }
 import ./records { Format, Record, agrees, end_of_low, goes_before, record_around, record_at }
 import ./rotation { rotate }
 import ./runs {
-  Runs, high_merged, low_merged, merge_begun, merge_divided, merge_ended, merge_went_on,
-  rest_merged,
+  Runs, merge_begun, merge_divided, merge_ended, merge_went_on, one_side_merged, rest_merged,
 }
 import ./short_merge { merge_through_scratch }
 
@@ -54,6 +53,55 @@ spec fn Cuts.divide(self, runs: Runs, bytes: [u8], layout: Layout) -> Bool {
     and is_boundary(bytes, layout, @right)
 }
 
+// A piece of a merge that's still to do. Its marks are at bytes first..last of the list.
+data Job { runs: Runs, first: Size, last: Size }
+
+// Returns the low and the high job that are left, once the bytes between the cuts have been rotated
+// along with this job's `own` marks.
+inline fn Job.sides(self, cuts: Cuts, own: [u8]) -> (Job, Job) {
+  proved require are_readable(own), are_in_order(offsets(own), 0, offsets(own).size)
+
+  split = cuts.left + (cuts.right - @runs.middle)
+  low = Runs { start: @runs.start, middle: cuts.left, end: split }
+  high = Runs { start: split + cuts.placed, middle: cuts.right, end: @runs.end }
+  low_last = @first + mark_size * marks_before(own, split)
+  high_first = if cuts.placed == 0 {
+    low_last
+  } else {
+    @first + mark_size * marks_before(own, high.start)
+  }
+
+  (Job { ..self, runs: low, last: low_last }, Job { ..self, runs: high, first: high_first })
+}
+
+// What a merge does next. A cut leaves two smaller merges, and each of the others finishes it.
+type Step = cut(Cuts) | make_marks | use_scratch
+
+// A short merge goes through the scratch area, and any other is cut at a mark. If it has no mark to
+// cut at, only a long one is worth making marks for, or else walking to a pivot.
+inline fn next_step<E>(
+  bytes: [u8],
+  runs: Runs,
+  marks: [u8],
+  are_marks_new: Bool,
+  free_lists: ListCount,
+  scratch_size: Size,
+  format: any Format,
+  before: fn(Record, Record) -> Bool fails E,
+) -> Step fails E {
+  proved require runs.are_in(bytes, format.layout()), runs.start < runs.middle < runs.end
+  proved require are_marks_of(marks, bytes, format.layout(), runs.start, runs.end)
+
+  shorter = min(runs.middle - runs.start, runs.end - runs.middle)
+  if shorter <= short_run_size(scratch_size) { return :use_scratch }
+  is_long = shorter > 2 * short_run_size(scratch_size) and not are_marks_new
+  if is_long and free_lists > 0 and mark_count(marks) < min_marks { return :make_marks }
+  if find_cuts(bytes, runs, marks, format, before) is some(cuts) { return :cut(cuts) }
+  if not is_long { return :use_scratch }
+  if free_lists > 0 { return :make_marks }
+  :cut(cut_by_walking(bytes, runs, runs.start, marks, format, before))
+}
+
 // Merges the runs, keeps their marks at records, and returns how many bytes it copied.
 //
 // A long merge cuts both runs, and rotates the left run's high records past the right run's low
@@ -66,8 +114,8 @@ pub fn merge<E>(
   format: any Format,
   edit scratch: [u8],
   before: fn(Record, Record) -> Bool fails E,
-  are_marks_new: Bool = false,
   free_lists: ListCount = max_lists,
+  are_marks_new: Bool = false,
 ) -> Int fails E {
   spec layout = format.layout()
   proved require runs.are_in(bytes, layout),
@@ -90,122 +138,73 @@ pub fn merge<E>(
   claim terminates
   decreases depth_limit(runs, free_lists) + 1
 
-  short_run = short_run_size(scratch.size)
-  var rest = runs, first = 0, last = marks.size, moved = 0
+  var rest = Job { runs, first: 0, last: marks.size }, moved = 0
   proof merge_begun(bytes, runs, layout)
-  while rest.start < rest.middle < rest.end {
-    invariant rest.are_in(bytes, layout), runs.start <= rest.start, rest.end <= runs.end
+  while rest.runs.start < rest.runs.middle < rest.runs.end {
+    invariant rest.runs.are_in(bytes, layout)
+    invariant runs.start <= rest.runs.start, rest.runs.end <= runs.end
     invariant is_rearranged(bytes, old bytes, layout, runs.start, runs.end)
-    invariant are_marks_of(marks, bytes, layout, runs.start, runs.end)
-    invariant is_window(marks, first, last, rest.start, rest.end)
+    invariant are_marks_of(marks, bytes, layout, runs.start, runs.end), rest.has_window(marks)
     invariant changed_count(bytes, old bytes) <= moved
     invariant every order: Order {
       if agrees(before, order, layout) and runs.are_sorted(order, old bytes, layout) {
-        rest.are_left_of(order, bytes, runs, old bytes, layout)
+        rest.runs.are_left_of(order, bytes, runs, old bytes, layout)
       }
     }
 
-    decreases rest.end - rest.start
+    decreases rest.runs.size()
 
     spec (was, was_marks) = (bytes, marks)
-    proof fewer_halvings(rest.end - rest.start, runs.end - runs.start)
-    proof part_of(marks, first, last)
-    edit own = marks[first..last]
-    shorter = min(rest.middle - rest.start, rest.end - rest.middle)
-    is_long = shorter > 2 * short_run and not (are_marks_new and rest == runs)
-    may_remark = is_long and free_lists > 0
-    can_cut = shorter > short_run and (mark_count(own) >= min_marks or not may_remark)
-    must_cut = is_long and not may_remark
-    cuts = (if can_cut {
-      find_cuts(bytes, rest, own, must_cut, format, before)
-    } else {
-      none
-    }) else {
-      more = if may_remark {
-        merge_with_new_marks(edit bytes, rest, edit own, format, edit scratch, before, free_lists)
-      } else {
-        merge_through_scratch(edit bytes, rest, edit own, format, edit scratch, before)
-      }
-
-      add_moves(edit moved, more)
-
-      proof window_followed(
-        marks, was_marks, first, last, bytes, was, layout, runs.start, rest.start, rest.end,
-        runs.end,
+    proof fewer_halvings(rest.runs.size(), runs.size())
+    proof part_of(marks, rest.first, rest.last)
+    edit own = marks[rest.first..rest.last]
+    are_new = are_marks_new and rest.runs == runs
+    step = next_step(bytes, rest.runs, own, are_new, free_lists, scratch.size, format, before)
+    step_moves = match step {
+      :cut(cuts) => rotate_between(edit bytes, cuts, rest.runs, edit own, format, edit scratch)
+      :make_marks => merge_with_new_marks(
+        edit bytes,
+        rest.runs,
+        edit own,
+        format,
+        edit scratch,
+        before,
+        free_lists,
       )
-      proof counting.changes_add_up(bytes, was, old bytes)
-      proof rest_merged(bytes, was, rest, old bytes, runs, layout)
+      :use_scratch =>
+        merge_through_scratch(edit bytes, rest.runs, edit own, format, edit scratch, before)
+    }
+
+    add_moves(edit moved, step_moves)
+    proof counting.changes_add_up(bytes, was, old bytes)
+    proof marks_followed(rest, marks, was_marks, bytes, was, runs, layout)
+    :cut(cuts) = step else {
+      proof rest_merged(bytes, was, rest.runs, old bytes, runs, layout)
       return moved
     }
 
-    add_moves(edit moved, rotate_between(edit bytes, cuts, rest, edit own, format, edit scratch))
-    proof counting.changes_add_up(bytes, was, old bytes)
-    split = cuts.left + (cuts.right - rest.middle)
-    low = Runs { start: rest.start, middle: cuts.left, end: split }
-    high = Runs { start: split + cuts.placed, middle: cuts.right, end: rest.end }
-    low_last = first + mark_size * marks_before(own, split)
-    high_first = if cuts.placed == 0 {
-      low_last
-    } else {
-      first + mark_size * marks_before(own, high.start)
-    }
-
-    proof window_followed(
-      marks, was_marks, first, last, bytes, was, layout, runs.start, rest.start, rest.end, runs.end,
-    )
-    proof part_of(marks, first, last)
-    prove is_window(marks, first, low_last, low.start, low.end)
-    prove is_window(marks, high_first, last, high.start, high.end)
-    proof merge_divided(bytes, was, rest, cuts.left, cuts.right, cuts.placed, layout)
+    (low, high) = rest.sides(cuts, own)
+    proof part_of(marks, rest.first, rest.last)
+    prove low.has_window(marks), high.has_window(marks)
+    proof merge_divided(bytes, was, rest.runs, cuts.left, cuts.right, cuts.placed, layout)
     spec (cut, cut_marks) = (bytes, marks)
-    if low.end - low.start <= high.end - high.start {
-      proof fewer_halvings(low.end - low.start, runs.end - runs.start)
-      proof part_of(marks, first, low_last)
-      more = merge(
-        edit bytes,
-        low,
-        edit marks[first..low_last],
-        format,
-        edit scratch,
-        before,
-        free_lists: free_lists,
-      )
-      add_moves(edit moved, more)
-      proof window_followed(
-        marks, cut_marks, first, low_last, bytes, cut, layout, runs.start, low.start, low.end,
-        runs.end,
-      )
-      proof low_merged(bytes, cut, was, rest, low, high, layout)
-      proof merge_went_on(bytes, high, was, rest, old bytes, runs, layout)
-      rest = high
-      first = high_first
-    } else {
-      proof fewer_halvings(high.end - high.start, runs.end - runs.start)
-      proof part_of(marks, high_first, last)
-      more = merge(
-        edit bytes,
-        high,
-        edit marks[high_first..last],
-        format,
-        edit scratch,
-        before,
-        free_lists: free_lists,
-      )
-      add_moves(edit moved, more)
-      proof window_followed(
-        marks, cut_marks, high_first, last, bytes, cut, layout, runs.start, high.start, high.end,
-        runs.end,
-      )
-      proof high_merged(bytes, cut, was, rest, low, high, layout)
-      proof merge_went_on(bytes, low, was, rest, old bytes, runs, layout)
-      rest = low
-      last = low_last
-    }
 
+    (smaller, larger) = if low.runs.size() <= high.runs.size() { (low, high) } else { (high, low) }
+    proof fewer_halvings(smaller.runs.size(), runs.size())
+    proof part_of(marks, smaller.first, smaller.last)
+    edit its_marks = marks[smaller.first..smaller.last]
+    more = merge(edit bytes, smaller.runs, edit its_marks, format, edit scratch, before, free_lists)
+    add_moves(edit moved, more)
     proof counting.changes_add_up(bytes, cut, old bytes)
+    proof marks_followed(smaller, marks, cut_marks, bytes, cut, runs, layout)
+    proof one_side_merged(
+      bytes, cut, was, rest.runs, low.runs, high.runs, smaller.runs, larger.runs, layout,
+    )
+    proof merge_went_on(bytes, larger.runs, was, rest.runs, old bytes, runs, layout)
+    rest = larger
   }
 
-  proof merge_ended(bytes, rest, old bytes, runs, layout)
+  proof merge_ended(bytes, rest.runs, old bytes, runs, layout)
   moved
 }
 
@@ -253,8 +252,8 @@ simd fn merge_with_new_marks<E>(
     format,
     edit scratch,
     before,
+    free_lists - 1,
     are_marks_new: true,
-    free_lists: free_lists - 1,
   )
   proof all_are_loaded(own)
   align_marks(edit marks, runs.start, runs.end, own)
@@ -352,8 +351,7 @@ inline fn Search.finish<E>(
   end_of_low(bytes, format, @low, @next, pivot, are_ties_low, before)
 }
 
-// Cuts both runs at a marked record, the pivot. If no mark is inside a run, it returns none, or
-// walks to a pivot if it `must_cut`.
+// Cuts both runs at a marked record, the pivot. If no mark is inside a run, it returns none.
 //
 // It goes through the marked records in their merged order, until about as many bytes are low as
 // the left run has. The two ranges that have to cross are then nearly the same size, which is the
@@ -365,7 +363,6 @@ simd fn find_cuts<E>(
   bytes: [u8],
   runs: Runs,
   marks: [u8],
-  must_cut: Bool,
   format: any Format,
   before: fn(Record, Record) -> Bool fails E,
 ) -> Cuts? fails E {
@@ -412,7 +409,7 @@ simd fn find_cuts<E>(
     proof search_in_run(right, runs.middle, bytes, layout)
     if not is_far_enough and (left.has_mark() or right.has_mark()) { continue }
     if not is_far_enough and runs.middle - left.low > 2 * (runs.end - runs.middle) {
-      return cut_unmarked(bytes, runs, left.low, marks, format, before)
+      return cut_by_walking(bytes, runs, left.low, marks, format, before)
     }
 
     if is_right {
@@ -428,7 +425,7 @@ simd fn find_cuts<E>(
     return Cuts { left: left.low, right: cut }
   }
 
-  if must_cut { cut_unmarked(bytes, runs, runs.start, marks, format, before) } else { none }
+  none
 }
 
 // Cuts at the record in the middle of what follows the left run's last mark, and places that
@@ -436,8 +433,9 @@ simd fn find_cuts<E>(
 //
 // It's for when those bytes far outweigh the right run, as they do if they have a huge record. A
 // cut at a mark would rotate all of them, and might pass very little of the right run. It's also
-// for a long merge that has no marks and may not make any.
-fn cut_unmarked<E>(
+// for a long merge that has no marks and may not make any. It's `simd` for the same reason as
+// `find_cuts`.
+simd fn cut_by_walking<E>(
   bytes: [u8],
   runs: Runs,
   last_mark: Size,

@@ -10,6 +10,8 @@ part proofs/runs
 // Two sorted runs, at start..middle and middle..end.
 pub data Runs { start: Size, middle: Size, end: Size }
 
+pub inline fn Runs.size(self) -> Int { @end - @start }
+
 // Whether the buffer is whole records, and each run begins and ends between two of them.
 pub spec fn Runs.are_in(self, bytes: [u8], layout: Layout) -> Bool {
   is_whole(bytes, layout)

@@ -34,8 +34,9 @@ inline fn batch_margin(layout: Layout) -> Int {
   max(short_size, Int(layout.before_length) + leb128.max_size)
 }
 
-// Merges the runs, keeps their marks at records, and returns how many bytes it copied.
-pub fn merge_through_scratch<E>(
+// Merges the runs, keeps their marks at records, and returns how many bytes it copied. Being `simd`
+// keeps it from being inlined, which would add to the frame of every level of `merge`.
+pub simd fn merge_through_scratch<E>(
   edit bytes: [u8],
   runs: Runs,
   edit all_marks: [u8],

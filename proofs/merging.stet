@@ -1,5 +1,36 @@
 part of merging
 
+// Whether the job has just those marks of the list that are in its runs.
+spec fn Job.has_window(self, marks: [u8]) -> Bool {
+  is_window(marks, @first, @last, @runs.start, @runs.end)
+}
+
+// If a job's marks follow a change to its bytes, the whole merge's marks are still in place.
+proof fn marks_followed(
+  job: Job,
+  marks: [u8],
+  was_marks: [u8],
+  bytes: [u8],
+  was: [u8],
+  whole: Runs,
+  layout: Layout,
+) {
+  spec (first, last, start, end) = (job.first, job.last, job.runs.start, job.runs.end)
+
+  require are_marks_of(was_marks, was, layout, whole.start, whole.end), job.has_window(was_marks)
+  require whole.start <= start <= end <= whole.end, is_rearranged(bytes, was, layout, start, end)
+  require marks.size == was_marks.size,
+    marks[..first] == was_marks[..first],
+    marks[last..] == was_marks[last..]
+  require are_marks_of(marks[first..last], bytes, layout, start, end)
+
+  claim are_marks_of(marks, bytes, layout, whole.start, whole.end), job.has_window(marks)
+
+  window_followed(
+    marks, was_marks, first, last, bytes, was, layout, whole.start, start, end, whole.end,
+  )
+}
+
 // Whether a stable merge has the records that each search has passed before the other's next mark.
 spec fn are_in_step(
   order: Order,

@@ -208,7 +208,7 @@ spec fn Runs.hold_changes(self, now: [u8], was: [u8], layout: Layout) -> Bool {
     and now[@end..] == was[@end..]
 }
 
-pub proof fn low_merged(
+proof fn low_merged(
   now: [u8],
   cut: [u8],
   was: [u8],
@@ -241,7 +241,7 @@ pub proof fn low_merged(
   }
 }
 
-pub proof fn high_merged(
+proof fn high_merged(
   now: [u8],
   cut: [u8],
   was: [u8],
