@@ -61,7 +61,7 @@ pub simd fn merge_with_large<E>(
     return merge(edit bytes, runs, edit marks, format, edit scratch, before)
   }
 
-  moved = merge_unmarked(edit bytes, runs, limit, format, edit scratch, before)
+  moved = merge_at_pivots(edit bytes, runs, limit, format, edit scratch, before)
   Marker(marks, runs.start, runs.end).finish_moved(edit marks, runs.start, bytes, format)
   moved
 }
@@ -91,7 +91,7 @@ fn find_large(bytes: [u8], format: any Format, start: Size, end: Size, limit: Si
 }
 
 // Each pivot leaves two smaller merges, and it recurses into the smaller of those.
-fn merge_unmarked<E>(
+fn merge_at_pivots<E>(
   edit bytes: [u8],
   runs: Runs,
   limit: Size,
@@ -133,59 +133,70 @@ fn merge_unmarked<E>(
     decreases rest.end - rest.start
 
     spec was = bytes
-    pivot = choose_pivot(bytes, rest, limit, format)
-    can_hold = rest.middle - rest.start <= scratch.size
-    at = (if can_hold { none } else { pivot }) else {
-      var no_marks = [u8(0); 0]
-      more = if pivot is none {
-        merge(edit bytes, rest, edit no_marks, format, edit scratch, before)
-      } else {
-        merge_in_blocks(edit bytes, rest, format, edit scratch, before)
+    match next_step(bytes, rest, limit, scratch.size, format) {
+      :merge_as_usual => {
+        var no_marks = [u8(0); 0]
+        add_moves(edit moved, merge(edit bytes, rest, edit no_marks, format, edit scratch, before))
+        proof counting.changes_add_up(bytes, was, old bytes)
+        proof rest_merged(bytes, was, rest, old bytes, runs, layout)
+        return moved
       }
-
-      add_moves(edit moved, more)
-      proof counting.changes_add_up(bytes, was, old bytes)
-      proof rest_merged(bytes, was, rest, old bytes, runs, layout)
-      return moved
+      :merge_in_blocks => {
+        add_moves(edit moved, merge_in_blocks(edit bytes, rest, format, edit scratch, before))
+        proof counting.changes_add_up(bytes, was, old bytes)
+        proof rest_merged(bytes, was, rest, old bytes, runs, layout)
+        return moved
+      }
+      :place_pivot(at) => {
+        (low, high, pivot_moves) = place_pivot(edit bytes, rest, at, format, edit scratch, before)
+        add_moves(edit moved, pivot_moves)
+        spec cut = bytes
+        (smaller, larger) = if low.size() <= high.size() { (low, high) } else { (high, low) }
+        proof fewer_halvings(smaller.size(), runs.size())
+        more = merge_at_pivots(edit bytes, smaller, limit, format, edit scratch, before)
+        add_moves(edit moved, more)
+        proof counting.changes_add_up(cut, was, old bytes)
+        proof counting.changes_add_up(bytes, cut, old bytes)
+        proof one_side_merged(bytes, cut, was, rest, low, high, smaller, larger, layout)
+        proof merge_went_on(bytes, larger, was, rest, old bytes, runs, layout)
+        rest = larger
+      }
     }
-
-    (low, high, more) = place_pivot(edit bytes, rest, at, format, edit scratch, before)
-    add_moves(edit moved, more)
-    spec cut = bytes
-    (smaller, larger) = if low.end - low.start <= high.end - high.start {
-      (low, high)
-    } else {
-      (high, low)
-    }
-
-    proof fewer_halvings(smaller.end - smaller.start, runs.end - runs.start)
-    add_moves(edit moved, merge_unmarked(edit bytes, smaller, limit, format, edit scratch, before))
-
-    proof counting.changes_add_up(cut, was, old bytes)
-    proof counting.changes_add_up(bytes, cut, old bytes)
-    proof one_side_merged(bytes, cut, was, rest, low, high, smaller, larger, layout)
-    proof merge_went_on(bytes, larger, was, rest, old bytes, runs, layout)
-    rest = larger
   }
 
   proof merge_ended(bytes, rest, old bytes, runs, layout)
   moved
 }
 
-// Returns where the pivot starts, or none if no record is large. A lone large record is the pivot,
-// so it only moves once. Among several, the middle of the longer run keeps the cuts even.
-simd fn choose_pivot(bytes: [u8], runs: Runs, limit: Size, format: any Format) -> Size? {
+// What a merge does next. Placing the pivot that starts there leaves two smaller merges, and each
+// of the others finishes it.
+type Step = merge_as_usual | merge_in_blocks | place_pivot(Size)
+
+// A lone large record is the pivot, so it only moves once. Among several, the middle of the longer
+// run keeps the cuts even.
+simd fn next_step(
+  bytes: [u8],
+  runs: Runs,
+  limit: Size,
+  scratch_size: Size,
+  format: any Format,
+) -> Step {
   spec layout = format.layout()
   proved require runs.are_in(bytes, layout)
-  claim if result is some(at) {
+  claim if result is :merge_in_blocks { runs.middle - runs.start <= scratch_size }
+  claim if result is :place_pivot(at) {
     runs.start <= at < runs.end and is_boundary(bytes, layout, at)
   }
 
-  large = try find_large(bytes, format, runs.start, runs.end, limit)
-  if find_large(bytes, format, large.end(), runs.end, limit) is none { return large.start }
+  large = find_large(bytes, format, runs.start, runs.end, limit) else return :merge_as_usual
+  if runs.middle - runs.start <= scratch_size { return :merge_in_blocks }
+  if find_large(bytes, format, large.end(), runs.end, limit) is none {
+    return :place_pivot(large.start)
+  }
+
   is_left_longer = runs.middle - runs.start >= runs.end - runs.middle
   (start, end) = if is_left_longer { (runs.start, runs.middle) } else { (runs.middle, runs.end) }
-  record_around(bytes, format, start, start + (end - start) / 2).start
+  :place_pivot(record_around(bytes, format, start, start + (end - start) / 2).start)
 }
 
 // Rotates the record at `at` to its final place. Returns the merges on each side of it, and how
