@@ -42,7 +42,7 @@ pub spec fn Extent.is_at(self, bytes: [u8], layout: Layout, start: Int) -> Bool 
 
 // Checks that the buffer is whole records from end to end, which the rest of the package assumes.
 // Returns the size of the largest.
-pub inline fn validate(buffer: [u8], layout: Layout) -> Size fails Malformed {
+pub inline fn checked_largest_size(buffer: [u8], layout: Layout) -> Size fails Malformed {
   claim fails == (not is_packed(buffer, layout, 0))
   claim if fails problem { is_first_problem(problem, buffer, layout) }
   claim never panics

@@ -8,7 +8,7 @@ test "a buffer may be cut only between records" {
   for index, payload in payloads {
     start = pack(payloads[..index], prefix).size
     end = pack(payloads[..index + 1], prefix).size
-    expect validate(buffer[..start], plain(prefix)) succeeds
+    expect checked_largest_size(buffer[..start], plain(prefix)) succeeds
     for cut in start + 1..end {
       expected: Malformed = if cut < end - payload.size {
         :bad_prefix(start)
@@ -16,22 +16,25 @@ test "a buffer may be cut only between records" {
         :overrun(start)
       }
 
-      expect validate(buffer[..cut], plain(prefix)) fails Malformed(problem) and problem == expected
+      expect checked_largest_size(buffer[..cut], plain(prefix)) fails Malformed(problem)
+        and problem == expected
     }
   }
 
-  expect validate(buffer, plain(prefix)) == pack([payloads[2]], prefix).size
+  expect checked_largest_size(buffer, plain(prefix)) == pack([payloads[2]], prefix).size
 }
 
 test "the largest lengths don't overflow" {
-  expect validate([0, 0, 0, 0, 0xff, 0xff, 0xff, 0xff, 7], plain(:le32)) fails :overrun(4)
+  expect checked_largest_size([0, 0, 0, 0, 0xff, 0xff, 0xff, 0xff, 7], plain(:le32)) fails :overrun(
+    4
+  )
   nine_full_bytes = List.filled(9, u8(0xff))
-  expect validate(nine_full_bytes + [1], plain(:varint)) fails :overrun(0)
-  expect validate(nine_full_bytes + [2], plain(:varint)) fails :bad_prefix(0)
+  expect checked_largest_size(nine_full_bytes + [1], plain(:varint)) fails :overrun(0)
+  expect checked_largest_size(nine_full_bytes + [2], plain(:varint)) fails :bad_prefix(0)
 }
 
 test "a varint may be padded" {
-  expect validate([0x81, 0x80, 0, 'a'], plain(:varint)) succeeds
+  expect checked_largest_size([0x81, 0x80, 0, 'a'], plain(:varint)) succeeds
 }
 
 test "a failure's message says where" {
@@ -40,7 +43,7 @@ test "a failure's message says where" {
 }
 
 fn problem_in(buffer: [u8], layout: Layout) -> Malformed? {
-  _ = validate(buffer, layout) catch problem { return problem }
+  _ = checked_largest_size(buffer, layout) catch problem { return problem }
   none
 }
 

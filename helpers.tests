@@ -38,10 +38,10 @@ pub fn Erratic.answer(edit self) -> Bool {
 // Has `sort` order these records by their first bytes, with a comparison that fails `step` calls
 // later each time. It checks that no failure loses a record, and that the order is right once there
 // are calls enough. Returns how many times it failed.
-pub fn fail_later_and_later(
+pub fn fail_later_and_later<E>(
   payloads: [List<u8>],
   prefix: Prefix,
-  sort: fn(edit [u8], fn(Record, Record) -> Bool fails GaveUp) -> Int fails GaveUp,
+  sort: fn(edit [u8], fn(Record, Record) -> Bool fails GaveUp) -> Int fails GaveUp | E,
   step: Int = 1,
 ) -> Int {
   (original, all_records) = (pack(payloads, prefix), payloads.sorted())

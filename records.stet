@@ -1,4 +1,4 @@
-// Reads and copies records, in a buffer that has been validated.
+// Reads and copies records, in a buffer that has been checked.
 
 import leb128
 import ./framing { Extent, checked_extent, extent_of, prefetch_distance, read_header }

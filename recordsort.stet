@@ -53,17 +53,8 @@ pub inline fn sort(edit buffer: [u8], prefix: Prefix, edit scratch: [u8]) -> Int
   claim never panics except [add_moves, "deep recursion"]
   claim never allocates
 
-  largest = framing.validate(buffer, plain(prefix))
-  proof packing.packed_is_whole(buffer, layout, 0)
-  prove buffer[0..] == buffer
   proof stability.answers_are_allowed(buffer, layout, (a, b) => a.payload.less(b.payload))
-  moved = sorting.sort_records(
-    edit buffer,
-    prefix,
-    largest,
-    edit scratch,
-    (a, b) => is_payload_less(a, b),
-  )
+  moved = sorting.sort_records(edit buffer, prefix, edit scratch, (a, b) => is_payload_less(a, b))
   proof stability.sorted_by_ranks(buffer, old buffer, layout, (a, b) => a.payload.less(b.payload))
   moved
 }
@@ -130,13 +121,10 @@ pub inline fn sort_with<E>(
   claim if succeeds { changed_count(buffer, old buffer) <= result }
   claim terminates
 
-  largest = framing.validate(buffer, plain(prefix))
-  proof packing.packed_is_whole(buffer, layout, 0)
   proof stability.answers_are_allowed(buffer, layout, (a, b) => by_payloads(a, b, before))
   moved = sorting.sort_records(
     edit buffer,
     prefix,
-    largest,
     edit scratch,
     (a, b) => before(a.payload(), b.payload()),
   )
@@ -162,17 +150,8 @@ pub fn sort_framed(edit buffer: [u8], layout: Layout, edit scratch: [u8]) -> Int
   claim never panics except [add_moves, "deep recursion"]
   claim never allocates
 
-  largest = framing.validate(buffer, layout)
-  proof packing.packed_is_whole(buffer, layout, 0)
-  prove buffer[0..] == buffer
   proof stability.answers_are_allowed(buffer, layout, (a, b) => a.payload.less(b.payload))
-  moved = sorting.sort_in_format(
-    edit buffer,
-    layout,
-    largest,
-    edit scratch,
-    (a, b) => is_payload_less(a, b),
-  )
+  moved = sorting.sort_in_format(edit buffer, layout, edit scratch, (a, b) => is_payload_less(a, b))
   proof stability.sorted_by_ranks(buffer, old buffer, layout, (a, b) => a.payload.less(b.payload))
   moved
 }
@@ -218,13 +197,10 @@ pub fn sort_framed_with<E>(
   claim if succeeds { changed_count(buffer, old buffer) <= result }
   claim terminates
 
-  largest = framing.validate(buffer, layout)
-  proof packing.packed_is_whole(buffer, layout, 0)
   proof stability.answers_are_allowed(buffer, layout, before)
   moved = sorting.sort_in_format(
     edit buffer,
     layout,
-    largest,
     edit scratch,
     (a, b) => before(a.parts(), b.parts()),
   )

@@ -1,8 +1,8 @@
-// The merge sort itself, on a buffer that has been validated.
+// Checks a buffer, and then runs the merge sort on it.
 
 import ./counting { add_moves, changed_count }
 import ./depth { fewer_halvings, halvings }
-import ./framing { prefetch_distance }
+import ./framing { Malformed, checked_largest_size, prefetch_distance }
 import ./large_merge { merge_with_large }
 import ./layouts { Layout, Prefix, plain }
 import ./marks {
@@ -11,6 +11,7 @@ import ./marks {
 import ./merging { merge }
 import ./ordering { all_in, between }
 import ./packing { has_same_records, is_boundary, is_rearranged, is_whole }
+import ./promises { is_refused, keeps_records }
 import ./ranking { Order }
 import ./records {
   Be16, Be32, Byte, Format, Le16, Le32, Record, Varint, agrees, goes_before, record_at,
@@ -109,18 +110,18 @@ pub spec fn is_outcome(order: Order, now: [u8], moved: Int, was: [u8], layout: L
       and (moved == 0 or not order.is_sorted(all_in(was, layout))))
 }
 
-// Sorts all the records, of which the largest has `largest` bytes, and returns how many bytes it
-// copied. Since it's inlined, a caller whose prefix is a constant gets only the code for that one.
+// Sorts all the records, unless the buffer is damaged, and returns how many bytes it copied.
+// Since it's inlined, a caller whose prefix is a constant gets only the code for that one.
 pub inline fn sort_records<E>(
   edit buffer: [u8],
   prefix: Prefix,
-  largest: Size,
   edit scratch: [u8],
   before: fn(Record, Record) -> Bool fails E,
-) -> Int fails E {
+) -> Int fails Malformed | E {
   spec layout = plain(prefix)
-  proved require is_whole(buffer, layout)
-  claim has_same_records(buffer, old buffer, layout)
+
+  claim if fails Malformed(problem) { is_refused(problem, buffer, old buffer, layout) }
+  claim (fails Malformed) or keeps_records(buffer, old buffer, layout)
   claim if succeeds { changed_count(buffer, old buffer) <= result }
   claim if succeeds {
     every order: Order {
@@ -129,12 +130,12 @@ pub inline fn sort_records<E>(
   }
 
   match prefix {
-    :byte => sort_in_format(edit buffer, Byte {}, largest, edit scratch, before)
-    :le16 => sort_in_format(edit buffer, Le16 {}, largest, edit scratch, before)
-    :be16 => sort_in_format(edit buffer, Be16 {}, largest, edit scratch, before)
-    :le32 => sort_in_format(edit buffer, Le32 {}, largest, edit scratch, before)
-    :be32 => sort_in_format(edit buffer, Be32 {}, largest, edit scratch, before)
-    :varint => sort_in_format(edit buffer, Varint {}, largest, edit scratch, before)
+    :byte => sort_in_format(edit buffer, Byte {}, edit scratch, before)
+    :le16 => sort_in_format(edit buffer, Le16 {}, edit scratch, before)
+    :be16 => sort_in_format(edit buffer, Be16 {}, edit scratch, before)
+    :le32 => sort_in_format(edit buffer, Le32 {}, edit scratch, before)
+    :be32 => sort_in_format(edit buffer, Be32 {}, edit scratch, before)
+    :varint => sort_in_format(edit buffer, Varint {}, edit scratch, before)
   }
 }
 
@@ -142,13 +143,13 @@ pub inline fn sort_records<E>(
 pub fn sort_in_format<E>(
   edit bytes: [u8],
   format: any Format,
-  largest: Size,
   edit scratch: [u8],
   before: fn(Record, Record) -> Bool fails E,
-) -> Int fails E {
+) -> Int fails Malformed | E {
   spec layout = format.layout()
-  proved require is_whole(bytes, layout)
-  claim has_same_records(bytes, old bytes, layout)
+
+  claim if fails Malformed(problem) { is_refused(problem, bytes, old bytes, layout) }
+  claim (fails Malformed) or keeps_records(bytes, old bytes, layout)
   claim if succeeds { changed_count(bytes, old bytes) <= result }
   claim if succeeds {
     every order: Order {
@@ -156,18 +157,22 @@ pub fn sort_in_format<E>(
     }
   }
 
+  // Knowing that no record is large saves each merge a walk to look for one.
+  has_large = checked_largest_size(bytes, format.layout()) > max_ordinary_size
+  proof packing.packed_is_whole(bytes, layout, 0)
+  prove bytes[0..] == bytes
   var spare = [u8(0); spare_size]
   share = min(scratch.size / marks_share, mark_size * min(bytes.size / min_mark_spacing, max_marks))
   if scratch.size < spare_size {
-    sort_with_room(edit bytes, edit scratch, format, largest, edit spare, before)
+    sort_with_room(edit bytes, edit scratch, format, has_large, edit spare, before)
   } else if share <= spare_size {
-    sort_with_room(edit bytes, edit spare, format, largest, edit scratch, before)
+    sort_with_room(edit bytes, edit spare, format, has_large, edit scratch, before)
   } else {
     sort_with_room(
       edit bytes,
       edit scratch[..share],
       format,
-      largest,
+      has_large,
       edit scratch[share..],
       before,
     )
@@ -178,7 +183,7 @@ fn sort_with_room<E>(
   edit bytes: [u8],
   edit room: [u8],
   format: any Format,
-  largest: Size,
+  has_large: Bool,
   edit scratch: [u8],
   before: fn(Record, Record) -> Bool fails E,
 ) -> Int fails E {
@@ -205,7 +210,7 @@ fn sort_with_room<E>(
     bytes.size,
     edit marks,
     format,
-    largest,
+    has_large,
     edit scratch,
     before,
   )
@@ -224,7 +229,7 @@ fn sort_span<E>(
   high: Size,
   edit marks: [u8],
   format: any Format,
-  largest: Size,
+  has_large: Bool,
   edit scratch: [u8],
   before: fn(Record, Record) -> Bool fails E,
 ) -> Int fails E {
@@ -265,17 +270,17 @@ fn sort_span<E>(
   proof fewer_halvings(half - low - 1, high - low - 1)
   proof fewer_halvings(high - half - 1, high - low - 1)  // The high half.
   var moved =
-    sort_span(edit bytes, edit run, low, half, edit marks, format, largest, edit scratch, before)
+    sort_span(edit bytes, edit run, low, half, edit marks, format, has_large, edit scratch, before)
   spec half_done = bytes
   middle = run.start
   high_moves =
-    sort_span(edit bytes, edit run, half, high, edit marks, format, largest, edit scratch, before)
+    sort_span(edit bytes, edit run, half, high, edit marks, format, has_large, edit scratch, before)
   add_moves(edit moved, high_moves)
   runs = Runs { start, middle, end: run.start }
   spec (unmerged, unmerged_marks) = (bytes, marks)
   proof part_of(marks, marks_start, run.marks_start)
   edit own = marks[marks_start..run.marks_start]
-  merge_moves = if largest > max_ordinary_size {
+  merge_moves = if has_large {
     merge_with_large(edit bytes, runs, max_ordinary_size, edit own, format, edit scratch, before)
   } else {
     merge(edit bytes, runs, edit own, format, edit scratch, before)

@@ -7,16 +7,11 @@ type MaxSize = Int where 0 <= it <= 160
 type Keys = Int where 1 <= it <= 256
 type ScratchSize = Int where 0 <= it <= 700
 
-fn largest_of(payloads: [List<u8>], prefix: Prefix) -> Size {
-  payloads.map(payload => pack([payload], prefix).size).max() else 0
-}
-
 // Sorts by first bytes, checks the buffer and the count against the model, and returns the count.
 fn checked_sort(payloads: [List<u8>], prefix: Prefix, scratch_size: Size) -> Int {
   original = pack(payloads, prefix)
   var buffer = copy original, scratch = List.filled(scratch_size, u8(0xff))
-  moved =
-    sort_records(edit buffer, prefix, largest_of(payloads, prefix), edit scratch, by_first_byte)
+  moved = sort_records(edit buffer, prefix, edit scratch, by_first_byte)
   expect buffer == pack(sorted_by_first_byte(payloads), prefix)
   expect (moved == 0) == (buffer == original)
   expect moved >= List.filled_by(buffer.size, i => Int(buffer[i] != original[i])).sum()
@@ -97,7 +92,7 @@ test "no record is lost if the comparison answers at random, or fails" (
   payloads = random_payloads(seed, count, max_size, 256)
   var buffer = pack(payloads, prefix), scratch = List.filled(scratch_size, u8(0xff))
   var erratic = Erratic(seed, 8 * count)
-  _ = sort_records(edit buffer, prefix, largest_of(payloads, prefix), edit scratch, (a, b) => {
+  _ = sort_records(edit buffer, prefix, edit scratch, (a, b) => {
     expect payloads.any(payload => payload == a.payload())
       and payloads.any(payload => payload == b.payload())
     erratic.answer()
@@ -123,13 +118,7 @@ test "a scratch area that's large enough to share with the marks" {
 test "no record is lost in a long merge if the comparison answers at random" {
   payloads = random_payloads(5, 1000, 200, 256)
   var buffer = pack(payloads, :be16), scratch = List.filled(1024, u8(0xff)), rng = random.new(5)
-  _ = sort_records(
-    edit buffer,
-    :be16,
-    largest_of(payloads, :be16),
-    edit scratch,
-    (_, _) => rng.below(2) == 0,
-  )
+  _ = sort_records(edit buffer, :be16, edit scratch, (_, _) => rng.below(2) == 0)
   expect unpack(buffer, :be16).sorted() == payloads.sorted()
 }
 
@@ -141,7 +130,7 @@ test "no record is lost if the comparison fails in a sort that has long merges" 
   payloads[200] = List.filled(30_000, u8(200))
   var scratch = List.filled(scratch_size, u8(0xff))
   failures = fail_later_and_later(payloads, :be16, (edit buffer, before) => {
-    sort_records(edit buffer, :be16, largest_of(payloads, :be16), edit scratch, before)
+    sort_records(edit buffer, :be16, edit scratch, before)
   }, step: 101)
 
   expect failures > 50
