@@ -27,16 +27,19 @@ import ./runs {
 
 part proofs/large_merge
 
-// Merges the runs, keeps their marks at records, and returns how many bytes it copied. A record is
-// large if it has over `limit` bytes.
+// A record over this size is large.
+pub const max_ordinary_size = 1 << 20
+
+// Merges the runs, keeps their marks at records, and returns how many bytes it copied. Only tests
+// give `max_ordinary`, to have small records count as large.
 pub simd fn merge_with_large<E>(
   edit bytes: [u8],
   runs: Runs,
-  limit: Size,
   edit marks: [u8],
   format: any Format,
   edit scratch: [u8],
   before: fn(Record, Record) -> Bool fails E,
+  max_ordinary: Size = max_ordinary_size,
 ) -> Int fails E {
   spec layout = format.layout()
   proved require runs.are_in(bytes, layout)
@@ -57,17 +60,23 @@ pub simd fn merge_with_large<E>(
   }
 
   if not (runs.start < runs.middle < runs.end)
-      or find_large(bytes, format, runs.start, runs.end, limit) is none {
+      or find_large(bytes, format, runs.start, runs.end, max_ordinary) is none {
     return merge(edit bytes, runs, edit marks, format, edit scratch, before)
   }
 
-  moved = merge_at_pivots(edit bytes, runs, limit, format, edit scratch, before)
+  moved = merge_at_pivots(edit bytes, runs, max_ordinary, format, edit scratch, before)
   Marker(marks, runs.start, runs.end).finish_moved(edit marks, runs.start, bytes, format)
   moved
 }
 
-// Returns the first record in start..end that has over `limit` bytes.
-fn find_large(bytes: [u8], format: any Format, start: Size, end: Size, limit: Size) -> Record? {
+// Returns the first record in start..end that has over `max_ordinary` bytes.
+fn find_large(
+  bytes: [u8],
+  format: any Format,
+  start: Size,
+  end: Size,
+  max_ordinary: Size,
+) -> Record? {
   spec layout = format.layout()
   proved require is_boundary(bytes, layout, start), is_boundary(bytes, layout, end)
   claim if result is some(record) {
@@ -77,13 +86,13 @@ fn find_large(bytes: [u8], format: any Format, start: Size, end: Size, limit: Si
   }
 
   var at = start
-  while end - at > limit {
+  while end - at > max_ordinary {
     invariant start <= at, is_boundary(bytes, layout, at)
     decreases end - at
 
     bytes.prefetch(at + prefetch_distance)
     record = record_at(bytes, format, at)
-    if record.size() > limit { return record }
+    if record.size() > max_ordinary { return record }
     at = record.end()
   }
 
@@ -94,7 +103,7 @@ fn find_large(bytes: [u8], format: any Format, start: Size, end: Size, limit: Si
 fn merge_at_pivots<E>(
   edit bytes: [u8],
   runs: Runs,
-  limit: Size,
+  max_ordinary: Size,
   format: any Format,
   edit scratch: [u8],
   before: fn(Record, Record) -> Bool fails E,
@@ -133,7 +142,7 @@ fn merge_at_pivots<E>(
     decreases rest.end - rest.start
 
     spec was = bytes
-    match next_step(bytes, rest, limit, scratch.size, format) {
+    match next_step(bytes, rest, max_ordinary, scratch.size, format) {
       :merge_as_usual => {
         var no_marks = [u8(0); 0]
         add_moves(edit moved, merge(edit bytes, rest, edit no_marks, format, edit scratch, before))
@@ -153,7 +162,7 @@ fn merge_at_pivots<E>(
         spec cut = bytes
         (smaller, larger) = if low.size() <= high.size() { (low, high) } else { (high, low) }
         proof fewer_halvings(smaller.size(), runs.size())
-        more = merge_at_pivots(edit bytes, smaller, limit, format, edit scratch, before)
+        more = merge_at_pivots(edit bytes, smaller, max_ordinary, format, edit scratch, before)
         add_moves(edit moved, more)
         proof counting.changes_add_up(cut, was, old bytes)
         proof counting.changes_add_up(bytes, cut, old bytes)
@@ -177,7 +186,7 @@ type Step = merge_as_usual | merge_in_blocks | place_pivot(Size)
 simd fn next_step(
   bytes: [u8],
   runs: Runs,
-  limit: Size,
+  max_ordinary: Size,
   scratch_size: Size,
   format: any Format,
 ) -> Step {
@@ -188,9 +197,9 @@ simd fn next_step(
     runs.start <= at < runs.end and is_boundary(bytes, layout, at)
   }
 
-  large = find_large(bytes, format, runs.start, runs.end, limit) else return :merge_as_usual
+  large = find_large(bytes, format, runs.start, runs.end, max_ordinary) else return :merge_as_usual
   if runs.middle - runs.start <= scratch_size { return :merge_in_blocks }
-  if find_large(bytes, format, large.end(), runs.end, limit) is none {
+  if find_large(bytes, format, large.end(), runs.end, max_ordinary) is none {
     return :place_pivot(large.start)
   }
 

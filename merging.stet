@@ -1,4 +1,7 @@
 // Merges two sorted runs of records that lie side by side.
+//
+// A record is dominant if it has most of its run's bytes, and the merge avoids moving one many
+// times. That may be a record of any size. Large ones, of over 1 MiB, are left to large_merge.stet.
 
 import ./counting { add_moves, changed_count }
 import ./depth { fewer_halvings, halvings }
@@ -28,7 +31,7 @@ const min_marks = 4
 const own_marks = 32
 
 // No more than this many of those lists are on the stack at once. Each usually serves a tenth as
-// many bytes as the one before, but around a huge record it may serve nearly as many.
+// many bytes as the one before, but around a dominant record it may serve nearly as many.
 const max_lists = 5
 type ListCount = Int where 0 <= it <= max_lists
 
@@ -392,7 +395,8 @@ simd fn find_cuts<E>(
 
     decreases max(0, left.end - left.next) + max(0, right.end - right.next)
 
-    // The second test keeps a huge record from being rotated past the right run a mark at a time.
+    // The second test keeps a dominant record from being rotated past the right run a mark at a
+    // time.
     crossing = right.next - runs.middle
     is_far_enough = crossing >= runs.middle - left.next and 2 * crossing >= runs.middle - left.low
     is_right = not left.has_mark()
@@ -431,8 +435,8 @@ simd fn find_cuts<E>(
 // Cuts at the record in the middle of what follows the left run's last mark, and places that
 // record.
 //
-// It's for when those bytes far outweigh the right run, as they do if they have a huge record. A
-// cut at a mark would rotate all of them, and might pass very little of the right run. It's also
+// It's for when those bytes far outweigh the right run, as they do if they have a dominant record.
+// A cut at a mark would rotate all of them, and might pass very little of the right run. It's also
 // for a long merge that has no marks and may not make any. It's `simd` for the same reason as
 // `find_cuts`.
 simd fn cut_by_walking<E>(

@@ -48,30 +48,31 @@ test merge_letters {
   "ace", "bd" => 18
 }
 
-test "a huge record that goes last isn't moved again for each mark that it passes" {
-  huge = List.filled(60_000, u8(0xff))
+test "a dominant record that goes last isn't moved again for each mark that it passes" {
+  dominant = List.filled(60_000, u8(0xff))
   right = sorted_by_first_byte(random_payloads(1, 600, 100, 200))
   marked = List.filled_by(30, i => 10 + 20 * i)
-  expect checked_merge([huge], right, marked, 2048) < 4 * huge.size
+  expect checked_merge([dominant], right, marked, 2048) < 4 * dominant.size
 }
 
 test "nor for each list of marks that's made, or for each batch that's held" {
-  huge = List.filled(60_000, u8(each(100, 0xff)))
+  dominant = List.filled(60_000, u8(each(100, 0xff)))
 
-  // In a short merge, a huge record behind small ones does slide once for each batch, as they do.
-  // There are up to 24 batches.
+  // In a short merge, a dominant record behind small ones does slide once for each batch, as they
+  // do. There are up to 24 batches.
   (ahead, right_count, moves) = each((0, 200, 3), (0, 1500, 3), (5, 1500, 3), (5, 200, 26))
-  left = sorted_by_first_byte(random_payloads(1, ahead, 9, 3) + [huge])
+  left = sorted_by_first_byte(random_payloads(1, ahead, 9, 3) + [dominant])
   right = sorted_by_first_byte(random_payloads(2, right_count, 20, 200))
-  expect checked_merge(left, right, [], 256) < moves * (huge.size + pack(right, :le16).size)
+  expect checked_merge(left, right, [], 256) < moves * (dominant.size + pack(right, :le16).size)
 }
 
 // Through the scratch area alone, the first of these would move each byte over 100 times.
 test "a long merge that may make no list of marks is still cut" {
-  (left_count, right_count, huge_size) = each((2000, 2000, 0), (200, 4000, 0), (200, 200, 60_000))
-  huge = List.filled(huge_size, u8(each(0, 100, 0xff)))
-  left = sorted_by_first_byte(random_payloads(1, left_count, 100, 256) + [huge])
-  right = sorted_by_first_byte(random_payloads(2, right_count, 100, 256) + [huge])
+  (left_count, right_count, dominant_size) =
+    each((2000, 2000, 0), (200, 4000, 0), (200, 200, 60_000))
+  dominant = List.filled(dominant_size, u8(each(0, 100, 0xff)))
+  left = sorted_by_first_byte(random_payloads(1, left_count, 100, 256) + [dominant])
+  right = sorted_by_first_byte(random_payloads(2, right_count, 100, 256) + [dominant])
   expect checked_merge(left, right, [], 256, free_lists: 0) < 20 * pack(left + right, :le16).size
 }
 
@@ -120,12 +121,12 @@ test "no record or mark is lost if the comparison answers at random" (
 }
 
 // With 16 bytes of scratch, these are long merges. They cut at the marks that they're given, at
-// marks of their own, at the huge record, or with no marks at all.
+// marks of their own, at the dominant record, or with no marks at all.
 test "no record is lost wherever the comparison fails in a long merge" {
-  (mark_step, huge_size) = each((1, 0), (7, 0), (100, 0), (7, 4000), (100, 4000))
+  (mark_step, dominant_size) = each((1, 0), (7, 0), (100, 0), (7, 4000), (100, 4000))
   free_lists: ListCount = each(0, max_lists)
-  huge = List.filled(huge_size, u8(150))
-  left = sorted_by_first_byte(random_payloads(1, 40, 30, 256) + [huge])
+  dominant = List.filled(dominant_size, u8(150))
+  left = sorted_by_first_byte(random_payloads(1, 40, 30, 256) + [dominant])
   right = sorted_by_first_byte(random_payloads(2, 40, 30, 256))
   original = pack(left + right, :le16)
   starts = record_starts(original, :le16)

@@ -3,7 +3,7 @@
 import ./counting { add_moves, changed_count }
 import ./depth { fewer_halvings, halvings }
 import ./framing { Malformed, checked_largest_size, prefetch_distance }
-import ./large_merge { merge_with_large }
+import ./large_merge { max_ordinary_size, merge_with_large }
 import ./layouts { Layout, Prefix, plain }
 import ./marks {
   Marker, are_in_place, mark_count, mark_size, offsets, only_part_changed, part_of, spread_marks,
@@ -31,8 +31,8 @@ const max_marks = 4096
 // marks. With less than this, every merge would be split down to single records.
 const spare_size = 256
 
-// A record over this size is large, and is only compared a few times. No stretch can hold one.
-const max_ordinary_size = 1 << 20
+// No stretch can hold a large record, since sorting its index might compare that many times.
+claim every scratch_size: Size { stretch_limit(scratch_size) <= max_ordinary_size }
 
 // The records at start..end are sorted, and their marks begin at byte `marks_start` of the list.
 // `marker` has set those, and no later ones.
@@ -281,7 +281,7 @@ fn sort_span<E>(
   proof part_of(marks, marks_start, run.marks_start)
   edit own = marks[marks_start..run.marks_start]
   merge_moves = if has_large {
-    merge_with_large(edit bytes, runs, max_ordinary_size, edit own, format, edit scratch, before)
+    merge_with_large(edit bytes, runs, edit own, format, edit scratch, before)
   } else {
     merge(edit bytes, runs, edit own, format, edit scratch, before)
   }
