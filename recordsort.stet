@@ -8,6 +8,12 @@
 // buffer isn't whole records from end to end, it fails with Malformed before anything moves.
 //
 // A page is a buffer whose unused end is all one byte, the filler, which its sorts leave alone.
+//
+// The nine sorts make the same claims, in the words of promises.stet, apart from these:
+// - The three that take no function always give a stable sort, and never panic or allocate.
+// - The other six obey a key or a comparison. That's the one claim that calls it, so the rest also
+//   hold for one that has effects.
+// - The three for pages also keep the filler, and may fail with BlankGoesLast.
 
 pub module
 
@@ -17,9 +23,10 @@ import ./framing { is_first_problem, is_packed }
 import ./layouts { plain }
 import ./packing { has_same_records, is_whole }
 import ./paging { has_blank_record, is_blank, used_size }
+import ./promises { is_refused, is_stable_sort, keeps_filler, keeps_records, obeys }
 import ./records
 import ./sorting
-import ./stability { by_payloads, has_lower_key, has_same_ties, is_consistent, is_in_order }
+import ./stability { by_payloads, has_lower_key, has_lower_payload }
 import ./walking
 
 pub type Prefix = layouts.Prefix
@@ -38,14 +45,10 @@ pub type PlacedRecord = walking.PlacedRecord
 pub inline fn sort(edit buffer: [u8], prefix: Prefix, edit scratch: [u8]) -> Int fails Malformed {
   spec layout = plain(prefix)
 
-  claim fails == (not is_packed(old buffer, layout, 0))
-  claim if fails { buffer == old buffer }
-  claim if fails problem { is_first_problem(problem, old buffer, layout) }
-  claim if is_packed(old buffer, layout, 0) { has_same_records(buffer, old buffer, layout) }
+  claim if fails Malformed(problem) { is_refused(problem, buffer, old buffer, layout) }
+  claim (fails Malformed) or keeps_records(buffer, old buffer, layout)
   claim if succeeds {
-    is_in_order(buffer, layout, (a, b) => a.payload.less(b.payload))
-      and has_same_ties(buffer, old buffer, layout, (a, b) => a.payload.less(b.payload))
-      and (result == 0) == is_in_order(old buffer, layout, (a, b) => a.payload.less(b.payload))
+    is_stable_sort(buffer, old buffer, result, layout, has_lower_payload)
   }
 
   claim if succeeds { changed_count(buffer, old buffer) <= result }
@@ -53,9 +56,9 @@ pub inline fn sort(edit buffer: [u8], prefix: Prefix, edit scratch: [u8]) -> Int
   claim never panics except [add_moves, "deep recursion"]
   claim never allocates
 
-  proof stability.answers_are_allowed(buffer, layout, (a, b) => a.payload.less(b.payload))
-  moved = sorting.sort_records(edit buffer, prefix, edit scratch, (a, b) => is_payload_less(a, b))
-  proof stability.sorted_by_ranks(buffer, old buffer, layout, (a, b) => a.payload.less(b.payload))
+  proof stability.answers_are_allowed(buffer, layout, has_lower_payload)
+  moved = sorting.sort_records(edit buffer, prefix, edit scratch, is_payload_less)
+  proof stability.sorted_by_ranks(buffer, old buffer, layout, has_lower_payload)
   moved
 }
 
@@ -69,34 +72,16 @@ pub inline fn sort_by<K: Ordered + Copy, E>(
 ) -> Int fails Malformed | E {
   spec layout = plain(prefix)
 
-  claim if not is_packed(old buffer, layout, 0) { fails Malformed and buffer == old buffer }
-  claim if fails Malformed(problem) { is_first_problem(problem, old buffer, layout) }
-  claim if is_packed(old buffer, layout, 0) { has_same_records(buffer, old buffer, layout) }
-  claim if succeeds
-      and is_consistent(old buffer, layout, (a, b) => has_lower_key(a.payload, b.payload, key)) {
-    is_in_order(buffer, layout, (a, b) => has_lower_key(a.payload, b.payload, key))
-      and has_same_ties(
-        buffer,
-        old buffer,
-        layout,
-        (a, b) => has_lower_key(a.payload, b.payload, key),
-      )
-      and (result == 0)
-        == is_in_order(old buffer, layout, (a, b) => has_lower_key(a.payload, b.payload, key))
+  claim if fails Malformed(problem) { is_refused(problem, buffer, old buffer, layout) }
+  claim (fails Malformed) or keeps_records(buffer, old buffer, layout)
+  claim if succeeds {
+    obeys(buffer, old buffer, result, layout, (a, b) => has_lower_key(a.payload, b.payload, key))
   }
 
   claim if succeeds { changed_count(buffer, old buffer) <= result }
   claim terminates
 
   sort_with(edit buffer, prefix, edit scratch, (a, b) => is_key_before(key(a), key(b)))
-}
-
-// `<` alone would tie a NaN with every number, and leave the numbers around it out of order. Unlike
-// `a == a`, std's test for a NaN costs nothing if the key's type has no floats.
-inline fn is_key_before<K: Ordered + Copy>(take a: K, take b: K) -> Bool {
-  claim result == if a == a and b == b { a < b } else { a == a }
-
-  [b, a].find_min_by(key => key) == 1
 }
 
 // Sorts by a function that says whether one payload goes strictly before another. If that fails or
@@ -109,13 +94,10 @@ pub inline fn sort_with<E>(
 ) -> Int fails Malformed | E {
   spec layout = plain(prefix)
 
-  claim if not is_packed(old buffer, layout, 0) { fails Malformed and buffer == old buffer }
-  claim if fails Malformed(problem) { is_first_problem(problem, old buffer, layout) }
-  claim if is_packed(old buffer, layout, 0) { has_same_records(buffer, old buffer, layout) }
-  claim if succeeds and is_consistent(old buffer, layout, (a, b) => by_payloads(a, b, before)) {
-    is_in_order(buffer, layout, (a, b) => by_payloads(a, b, before))
-      and has_same_ties(buffer, old buffer, layout, (a, b) => by_payloads(a, b, before))
-      and (result == 0) == is_in_order(old buffer, layout, (a, b) => by_payloads(a, b, before))
+  claim if fails Malformed(problem) { is_refused(problem, buffer, old buffer, layout) }
+  claim (fails Malformed) or keeps_records(buffer, old buffer, layout)
+  claim if succeeds {
+    obeys(buffer, old buffer, result, layout, (a, b) => by_payloads(a, b, before))
   }
 
   claim if succeeds { changed_count(buffer, old buffer) <= result }
@@ -135,14 +117,10 @@ pub inline fn sort_with<E>(
 // Like `sort`, for records that have a layout. It looks at payloads alone, so headers don't break
 // ties.
 pub fn sort_framed(edit buffer: [u8], layout: Layout, edit scratch: [u8]) -> Int fails Malformed {
-  claim fails == (not is_packed(old buffer, layout, 0))
-  claim if fails { buffer == old buffer }
-  claim if fails problem { is_first_problem(problem, old buffer, layout) }
-  claim if is_packed(old buffer, layout, 0) { has_same_records(buffer, old buffer, layout) }
+  claim if fails Malformed(problem) { is_refused(problem, buffer, old buffer, layout) }
+  claim (fails Malformed) or keeps_records(buffer, old buffer, layout)
   claim if succeeds {
-    is_in_order(buffer, layout, (a, b) => a.payload.less(b.payload))
-      and has_same_ties(buffer, old buffer, layout, (a, b) => a.payload.less(b.payload))
-      and (result == 0) == is_in_order(old buffer, layout, (a, b) => a.payload.less(b.payload))
+    is_stable_sort(buffer, old buffer, result, layout, has_lower_payload)
   }
 
   claim if succeeds { changed_count(buffer, old buffer) <= result }
@@ -150,9 +128,9 @@ pub fn sort_framed(edit buffer: [u8], layout: Layout, edit scratch: [u8]) -> Int
   claim never panics except [add_moves, "deep recursion"]
   claim never allocates
 
-  proof stability.answers_are_allowed(buffer, layout, (a, b) => a.payload.less(b.payload))
-  moved = sorting.sort_in_format(edit buffer, layout, edit scratch, (a, b) => is_payload_less(a, b))
-  proof stability.sorted_by_ranks(buffer, old buffer, layout, (a, b) => a.payload.less(b.payload))
+  proof stability.answers_are_allowed(buffer, layout, has_lower_payload)
+  moved = sorting.sort_in_format(edit buffer, layout, edit scratch, is_payload_less)
+  proof stability.sorted_by_ranks(buffer, old buffer, layout, has_lower_payload)
   moved
 }
 
@@ -163,13 +141,10 @@ pub fn sort_framed_by<K: Ordered + Copy, E>(
   edit scratch: [u8],
   key: fn(RecordParts) -> K fails E,
 ) -> Int fails Malformed | E {
-  claim if not is_packed(old buffer, layout, 0) { fails Malformed and buffer == old buffer }
-  claim if fails Malformed(problem) { is_first_problem(problem, old buffer, layout) }
-  claim if is_packed(old buffer, layout, 0) { has_same_records(buffer, old buffer, layout) }
-  claim if succeeds and is_consistent(old buffer, layout, (a, b) => has_lower_key(a, b, key)) {
-    is_in_order(buffer, layout, (a, b) => has_lower_key(a, b, key))
-      and has_same_ties(buffer, old buffer, layout, (a, b) => has_lower_key(a, b, key))
-      and (result == 0) == is_in_order(old buffer, layout, (a, b) => has_lower_key(a, b, key))
+  claim if fails Malformed(problem) { is_refused(problem, buffer, old buffer, layout) }
+  claim (fails Malformed) or keeps_records(buffer, old buffer, layout)
+  claim if succeeds {
+    obeys(buffer, old buffer, result, layout, (a, b) => has_lower_key(a, b, key))
   }
 
   claim if succeeds { changed_count(buffer, old buffer) <= result }
@@ -185,15 +160,9 @@ pub fn sort_framed_with<E>(
   edit scratch: [u8],
   before: fn(RecordParts, RecordParts) -> Bool fails E,
 ) -> Int fails Malformed | E {
-  claim if not is_packed(old buffer, layout, 0) { fails Malformed and buffer == old buffer }
-  claim if fails Malformed(problem) { is_first_problem(problem, old buffer, layout) }
-  claim if is_packed(old buffer, layout, 0) { has_same_records(buffer, old buffer, layout) }
-  claim if succeeds and is_consistent(old buffer, layout, before) {
-    is_in_order(buffer, layout, before)
-      and has_same_ties(buffer, old buffer, layout, before)
-      and (result == 0) == is_in_order(old buffer, layout, before)
-  }
-
+  claim if fails Malformed(problem) { is_refused(problem, buffer, old buffer, layout) }
+  claim (fails Malformed) or keeps_records(buffer, old buffer, layout)
+  claim if succeeds { obeys(buffer, old buffer, result, layout, before) }
   claim if succeeds { changed_count(buffer, old buffer) <= result }
   claim terminates
 
@@ -216,18 +185,12 @@ pub fn sort_page(edit page: [u8], layout: Layout, filler: u8, edit scratch: [u8]
   spec end = used_size(old page, layout, filler)
   spec was = (old page)[..end]
 
-  claim (fails Malformed) == (not is_packed(was, layout, 0))
-  claim if fails Malformed(problem) {
-    is_first_problem(problem, old page, layout) and page == old page
-  }
-
-  claim if is_packed(was, layout, 0) { has_same_records(page[..end], was, layout) }
-  claim used_size(page, layout, filler) == end, page[end..] == (old page)[end..]
+  claim if fails Malformed(problem) { is_refused(problem, page[..end], was, layout) }
+  claim (fails Malformed) or keeps_records(page[..end], was, layout)
+  claim keeps_filler(page, old page, layout, filler)
   claim if fails BlankGoesLast(_) { has_blank_record(was, layout, filler) }
   claim if succeeds {
-    is_in_order(page[..end], layout, (a, b) => a.payload.less(b.payload))
-      and has_same_ties(page[..end], was, layout, (a, b) => a.payload.less(b.payload))
-      and (result == 0) == is_in_order(was, layout, (a, b) => a.payload.less(b.payload))
+    is_stable_sort(page[..end], was, result, layout, has_lower_payload)
   }
 
   claim if succeeds { changed_count(page[..end], was) <= result }
@@ -255,15 +218,12 @@ pub fn sort_page_by<K: Ordered + Copy, E>(
   spec end = used_size(old page, layout, filler)
   spec was = (old page)[..end]
 
-  claim if not is_packed(was, layout, 0) { fails Malformed and page == old page }
-  claim if fails Malformed(problem) { is_first_problem(problem, old page, layout) }
-  claim if is_packed(was, layout, 0) { has_same_records(page[..end], was, layout) }
-  claim used_size(page, layout, filler) == end, page[end..] == (old page)[end..]
+  claim if fails Malformed(problem) { is_refused(problem, page[..end], was, layout) }
+  claim (fails Malformed) or keeps_records(page[..end], was, layout)
+  claim keeps_filler(page, old page, layout, filler)
   claim if fails BlankGoesLast(_) { has_blank_record(was, layout, filler) }
-  claim if succeeds and is_consistent(was, layout, (a, b) => has_lower_key(a, b, key)) {
-    is_in_order(page[..end], layout, (a, b) => has_lower_key(a, b, key))
-      and has_same_ties(page[..end], was, layout, (a, b) => has_lower_key(a, b, key))
-      and (result == 0) == is_in_order(was, layout, (a, b) => has_lower_key(a, b, key))
+  claim if succeeds {
+    obeys(page[..end], was, result, layout, (a, b) => has_lower_key(a, b, key))
   }
 
   claim if succeeds { changed_count(page[..end], was) <= result }
@@ -283,17 +243,11 @@ pub fn sort_page_with<E>(
   spec end = used_size(old page, layout, filler)
   spec was = (old page)[..end]
 
-  claim if not is_packed(was, layout, 0) { fails Malformed and page == old page }
-  claim if fails Malformed(problem) { is_first_problem(problem, old page, layout) }
-  claim if is_packed(was, layout, 0) { has_same_records(page[..end], was, layout) }
-  claim used_size(page, layout, filler) == end, page[end..] == (old page)[end..]
+  claim if fails Malformed(problem) { is_refused(problem, page[..end], was, layout) }
+  claim (fails Malformed) or keeps_records(page[..end], was, layout)
+  claim keeps_filler(page, old page, layout, filler)
   claim if fails BlankGoesLast(_) { has_blank_record(was, layout, filler) }
-  claim if succeeds and is_consistent(was, layout, before) {
-    is_in_order(page[..end], layout, before)
-      and has_same_ties(page[..end], was, layout, before)
-      and (result == 0) == is_in_order(was, layout, before)
-  }
-
+  claim if succeeds { obeys(page[..end], was, result, layout, before) }
   claim if succeeds { changed_count(page[..end], was) <= result }
   claim terminates
 
@@ -369,4 +323,12 @@ pub fn filler_start(page: [u8], layout: Layout, filler: u8) -> Size fails Malfor
   while records.next() is not none { decreases page.size - records.walk.offset }
 
   records.walk.offset
+}
+
+// `<` alone would tie a NaN with every number, and leave the numbers around it out of order. Unlike
+// `a == a`, std's test for a NaN costs nothing if the key's type has no floats.
+inline fn is_key_before<K: Ordered + Copy>(take a: K, take b: K) -> Bool {
+  claim result == if a == a and b == b { a < b } else { a == a }
+
+  [b, a].find_min_by(key => key) == 1
 }

@@ -42,6 +42,8 @@ pub spec fn by_payloads<E>(
   false
 }
 
+pub spec fn has_lower_payload(a: RecordParts, b: RecordParts) -> Bool { a.payload.less(b.payload) }
+
 // A key that isn't equal to itself has a NaN. Those are above all the others, and tie.
 pub spec fn has_lower_key<T, K: Ordered, E>(a: T, b: T, key: fn(T) -> K fails E) -> Bool {
   if key(a) returns x and key(b) returns y {
