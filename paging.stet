@@ -1,4 +1,5 @@
-// Finds the records in a page, which is a buffer whose unused end is all one byte, the filler.
+// A page is a buffer whose unused end is all one byte, the filler. This finds its records, and
+// keeps a sort from losing any to the filler.
 
 import ./framing { Malformed, is_first_problem, is_packed }
 import ./layouts { Layout }
@@ -89,4 +90,74 @@ pub PageWalk is Iterator {
 
     @walk.next()
   }
+}
+
+// Returns where the filler begins, by walking through the records in front of it.
+pub fn find_filler(page: [u8], layout: Layout, filler: u8) -> Size fails Malformed {
+  claim fails == (not is_packed(page[..used_size(page, layout, filler)], layout, 0))
+  claim if fails problem { is_first_problem(problem, page, layout) }
+  claim if succeeds { result == used_size(page, layout, filler) }
+
+  proof used_part_is_whole(page, layout, filler)
+  var records = start(page, layout, filler)
+  while records.next() is not none { decreases page.size - records.walk.offset }
+
+  records.walk.offset
+}
+
+// Runs `sort` on the records in front of the filler, and returns its count. However that ends, the
+// filler begins where it did. The sorts that call this have the claims.
+pub inline fn sort_used_part<E>(
+  edit page: [u8],
+  layout: Layout,
+  filler: u8,
+  sort: fn(edit [u8]) -> Int fails Malformed | E,
+) -> Int fails Malformed | BlankGoesLast | E {
+  spec was = page
+  size = find_filler(page, layout, filler)
+  moved = sort(edit page[..size]) catch problem {
+    // A sort that stops partway may have left any record last.
+    _ = rescue_blanks(edit page, size, proof_only(was), layout, filler)
+    fail problem
+  }
+
+  if rescue_blanks(edit page, size, proof_only(was), layout, filler) { fail BlankGoesLast {} }
+  moved
+}
+
+// The page is `was`, with the records in its first `size` bytes reordered. If the last of those are
+// blank, this moves them to the front, where they can't be taken for filler, and returns true.
+fn rescue_blanks(
+  edit page: [u8],
+  size: Size,
+  was: ProofOnly<List<u8>>,
+  layout: Layout,
+  filler: u8,
+) -> Bool {
+  proved require size == used_size(was, layout, filler), page.size == was.size
+  proved require has_same_records(page[..size], was[..size], layout), page[size..] == was[size..]
+  claim has_same_records(page[..size], was[..size], layout), page[size..] == was[size..]
+  claim used_size(page, layout, filler) == size
+  claim if result { has_blank_record(was[..size], layout, filler) } else { page == old page }
+
+  proof same_blanks(page[..size], was[..size], layout, filler)
+  had_blank_last = rotate_blanks(edit page[..size], layout, filler)
+  proof filler_stays(page, was, layout, filler)
+  had_blank_last
+}
+
+// Moves any blank records at the end to the front, and returns whether there were any.
+fn rotate_blanks(edit used: [u8], layout: Layout, filler: u8) -> Bool {
+  proved require is_whole(used, layout)
+  claim has_same_records(used, old used, layout)
+  claim if result { has_blank_record(old used, layout, filler) } else { used == old used }
+  claim is_blank(old used, filler) or used_size(used, layout, filler) == used.size
+
+  if used.last() != filler { return false }
+  proof used_part_is_whole(used, layout, filler)
+  blanks_start = find_filler(used, layout, filler) catch _ { never }
+  if blanks_start == used.size { return false }
+  used.rotate_left(blanks_start)
+  proof blanks_go_first(used, old used, layout, filler)
+  true
 }

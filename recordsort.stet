@@ -21,8 +21,7 @@ import ./byte_order { is_payload_less }
 import ./counting { add_moves, changed_count }
 import ./framing { is_first_problem, is_packed }
 import ./layouts { plain }
-import ./packing { has_same_records, is_whole }
-import ./paging { has_blank_record, is_blank, used_size }
+import ./paging { has_blank_record, sort_used_part, used_size }
 import ./promises { is_refused, is_stable_sort, keeps_filler, keeps_records, obeys }
 import ./records
 import ./sorting
@@ -198,13 +197,9 @@ pub fn sort_page(edit page: [u8], layout: Layout, filler: u8, edit scratch: [u8]
   claim never panics except [add_moves, "deep recursion"]
   claim never allocates
 
-  size = filler_start(page, layout, filler)
-  moved = sort_framed(edit page[..size], layout, edit scratch)
-  proof paging.same_blanks(page[..end], was, layout, filler)
-  had_blank_last = rescue_blanks(edit page[..size], layout, filler)
-  proof paging.filler_stays(page, old page, layout, filler)
-  if had_blank_last { fail BlankGoesLast {} }
-  moved
+  sort_used_part(edit page, layout, filler, (edit used) => {
+    sort_framed(edit used, layout, edit scratch)
+  })
 }
 
 // Like `sort_page`, with a key as for `sort_framed_by`.
@@ -251,37 +246,9 @@ pub fn sort_page_with<E>(
   claim if succeeds { changed_count(page[..end], was) <= result }
   claim terminates
 
-  size = filler_start(page, layout, filler)
-  moved = sort_framed_with(edit page[..size], layout, edit scratch, before) catch problem {
-    // A sort that stops partway may have left any record last.
-    proof paging.same_blanks(page[..end], was, layout, filler)
-    _ = rescue_blanks(edit page[..size], layout, filler)
-    proof paging.filler_stays(page, old page, layout, filler)
-    fail problem
-  }
-
-  proof paging.same_blanks(page[..end], was, layout, filler)
-  had_blank_last = rescue_blanks(edit page[..size], layout, filler)
-  proof paging.filler_stays(page, old page, layout, filler)
-  if had_blank_last { fail BlankGoesLast {} }
-  moved
-}
-
-// If the last of these records are blank, moves those to the front, where they can't be taken for
-// filler, and returns true.
-fn rescue_blanks(edit used: [u8], layout: Layout, filler: u8) -> Bool {
-  proved require is_whole(used, layout)
-  claim has_same_records(used, old used, layout)
-  claim if result { has_blank_record(old used, layout, filler) } else { used == old used }
-  claim is_blank(old used, filler) or used_size(used, layout, filler) == used.size
-
-  if used.last() != filler { return false }
-  proof paging.used_part_is_whole(used, layout, filler)
-  blanks_start = filler_start(used, layout, filler) catch _ { never }
-  if blanks_start == used.size { return false }
-  used.rotate_left(blanks_start)
-  proof paging.blanks_go_first(used, old used, layout, filler)
-  true
+  sort_used_part(edit page, layout, filler, (edit used) => {
+    sort_framed_with(edit used, layout, edit scratch, before)
+  })
 }
 
 // Goes through the records in order, as in `for record in walk(buffer, :byte)`. In a damaged
@@ -318,11 +285,7 @@ pub fn filler_start(page: [u8], layout: Layout, filler: u8) -> Size fails Malfor
   claim never allocates
   claim terminates
 
-  proof paging.used_part_is_whole(page, layout, filler)
-  var records = walk_page(page, layout, filler)
-  while records.next() is not none { decreases page.size - records.walk.offset }
-
-  records.walk.offset
+  paging.find_filler(page, layout, filler)
 }
 
 // `<` alone would tie a NaN with every number, and leave the numbers around it out of order. Unlike
