@@ -2,7 +2,9 @@
 //
 // A mark is the offset of a record, and a list of them is kept in order in some spare bytes. Two
 // marks may be the same. They're set as the runs are made, travel with the bytes in a rotation, and
-// are set again as a short merge writes its records, so keeping them takes no walk of its own.
+// are set again as a short merge writes its records. Any that a merge doesn't set in that way
+// take a walk, by `finish_moved`, unless their records stayed in place. That's all of them after a
+// merge of a large record. A merge that has too few marks also walks to make more, by `walk_marks`.
 
 import ./layouts { Layout }
 import ./packing { is_boundary, is_rearranged, is_whole }
@@ -62,7 +64,7 @@ pub inline fn mark_at(marks: [u8], index: Size) -> Size {
   proved require index < offsets(marks).size, offsets(marks)[index] <= max_size
   claim result == offsets(marks)[index]
 
-  proof offset_is_loaded(marks, index)
+  proof all_are_loaded(marks)
   Int(marks.load_le64(index * mark_size))
 }
 

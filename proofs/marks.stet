@@ -1,10 +1,5 @@
 part of marks
 
-proof fn offset_is_loaded(marks: [u8], i: Int) {
-  require 0 <= i < marks.size / mark_size, marks.size <= 1 << 48
-  claim offsets(marks)[i] == marks.load_le64(i * mark_size)
-}
-
 pub proof fn all_are_loaded(marks: [u8]) {
   require marks.size <= 1 << 48
   claim every i in 0..marks.size / mark_size { offsets(marks)[i] == marks.load_le64(i * mark_size) }
