@@ -1,12 +1,11 @@
 // Sorts pcap records, alone and in front of a filler, and checks the results. Then it times each
 // plain prefix against the layout that describes it. The argument says how many times to sort each,
 // and the fastest time is printed.
-import leb128
 import random
 import recordsort { Layout, Prefix }
+import ./common { mebibyte, ms, put_record }
 import ./keys { id_of, le32_key }
 
-const mebibyte = 1 << 20
 const pcap = Layout(:le32, before_length: 8, after_length: 4)
 
 data WrongResult { title: Text }
@@ -115,16 +114,7 @@ fn small_records(prefix: Prefix, size: Int) -> List<u8> {
   var buffer = List<u8>(), rng = random.new(1)
   while buffer.size < size {
     length = 4 + rng.below(53)
-    match prefix {
-      :byte => buffer.push(u8(length))
-      :le16 => buffer.put_le16(u16(length))
-      :be16 => buffer.put_be16(u16(length))
-      :le32 => buffer.put_le32(u32(length))
-      :be32 => buffer.put_be32(u32(length))
-      :varint => leb128.put(edit buffer, u64(length))
-    }
-
-    for _ in 0..length { buffer.push(u8(rng.below(256))) }
+    put_record(edit buffer, prefix, List.filled_by(length, _ => u8(rng.below(256))))
   }
 
   buffer
@@ -182,8 +172,6 @@ fn compare_prefixes(scratch_size: Size, rounds: Int) {
     )
   }
 }
-
-fn ms(time: Duration) -> Text { "{(1000.0 * time.float_seconds()).to_fixed(1)} ms" }
 
 fn main() -> u8 {
   rounds = Env.args().first()?.to_int() else 0

@@ -2,9 +2,8 @@
 // The argument says how many random shapes to try after the fixed ones.
 import random
 import recordsort
+import ./common { keyed_payload, mebibyte, put_record }
 import ./keys { be32_key }
-
-const mebibyte = 1 << 20
 
 // A record's key, and the size of its payload.
 data Entry { key: u32, size: Int }
@@ -12,9 +11,7 @@ data Entry { key: u32, size: Int }
 fn pack(entries: [Entry]) -> List<u8> {
   var buffer = List<u8>()
   for entry in entries {
-    buffer.put_le32(u32(entry.size))
-    buffer.put_be32(entry.key)
-    buffer.grow_by(entry.size - 4, u8.wrap(entry.size))
+    put_record(edit buffer, :le32, keyed_payload(entry.key, entry.size, u8.wrap(entry.size)))
   }
 
   buffer

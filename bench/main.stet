@@ -2,9 +2,9 @@
 // the usual way to do the job, which needs an index of every record and a second buffer.
 import random
 import recordsort
+import ./common { keyed_payload, mebibyte, ms, put_record }
 import ./keys { be32_key }
 
-const mebibyte = 1 << 20
 const scratch_sizes = [0, 4096, 65_536, mebibyte]
 
 // Every payload begins with a four-byte key.
@@ -27,9 +27,7 @@ fn generate(workload: Workload, size: Int) -> List<u8> {
       else => rng.below(1 << 32)
     }
 
-    buffer.put_le32(u32(length))
-    buffer.put_be32(u32(key))
-    buffer.grow_by(length - 4, u8(rng.below(256)))
+    put_record(edit buffer, :le32, keyed_payload(u32(key), length, u8(rng.below(256))))
   }
 
   buffer
@@ -50,22 +48,21 @@ fn sort_with_index(buffer: [u8]) -> List<u8> {
   sorted
 }
 
-fn ms_since(start: MonotonicTime) -> Text { "{(Clock.monotonic() - start).ms()} ms".pad_start(9) }
-
 // Prints a line for each scratch size, and returns whether every result was right.
 fn run(workload: Workload, size: Int) -> Bool {
   original = generate(workload, size)
   Console.print(workload.title)
   index_start = Clock.monotonic()
   expected = sort_with_index(original)
-  Console.print("  index and second buffer {ms_since(index_start)}")
+  Console.print("  index and second buffer {ms(Clock.monotonic() - index_start).pad_start(10)}")
 
   for scratch_size in scratch_sizes {
     var buffer = copy original, scratch = List.filled(scratch_size, u8(0))
     start = Clock.monotonic()
     moved = recordsort.sort_by(edit buffer, :le32, edit scratch, be32_key)
+    time = Clock.monotonic() - start
     label = "scratch of {scratch_size}".pad_end(23)
-    Console.print("  {label} {ms_since(start)}, {moved / buffer.size} moves a byte")
+    Console.print("  {label} {ms(time).pad_start(10)}, {moved / buffer.size} moves a byte")
     if buffer != expected { return false }
   }
 

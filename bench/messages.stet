@@ -1,9 +1,9 @@
 // Times the sort on packed message buffers: three sizes, in each of five shapes. The argument says
 // how many times to sort a fresh copy of each, and the fastest time is printed. Every result is
 // checked against sorting a list.
-import leb128
 import random
 import recordsort { Prefix }
+import ./common { ms, put_record }
 import ./keys { le32_key }
 
 table Batch | count: Int | size: Int | scratch_size: Int | title: Str {
@@ -66,16 +66,7 @@ fn generate(shape: Shape, size: Int, edit rng: random.Rng) -> List<List<u8>> {
 
 fn pack(payloads: [List<u8>], prefix: Prefix) -> List<u8> {
   var buffer = List<u8>()
-  for payload in payloads {
-    match prefix {
-      :le16 => buffer.put_le16(u16(payload.size))
-      :le32 => buffer.put_le32(u32(payload.size))
-      else => leb128.put(edit buffer, u64(payload.size))
-    }
-
-    buffer.extend(payload)
-  }
-
+  for payload in payloads { put_record(edit buffer, prefix, payload) }
   buffer
 }
 
@@ -120,14 +111,9 @@ fn time_batch(shape: Shape, batch: Batch, rounds: Int) -> Duration {
   }
 
   moves = moved / (batch.count * batch.size)
-  Console.print(
-    "{shape.name.pad_end(11)}{batch.title.pad_end(13)}{ms(fastest)}, {moves} moves a byte"
-  )
+  label = "{shape.name.pad_end(11)}{batch.title.pad_end(13)}"
+  Console.print("{label}{ms(fastest).pad_start(10)}, {moves} moves a byte")
   fastest
-}
-
-fn ms(time: Duration) -> Text {
-  "{(1000.0 * time.float_seconds()).to_fixed(1)} ms".pad_start(10)
 }
 
 fn main() -> u8 {
@@ -142,6 +128,6 @@ fn main() -> u8 {
     for batch in Batch.all { total += time_batch(shape, batch, rounds) }
   }
 
-  Console.print("{"total".pad_end(24)}{ms(total)}")
+  Console.print("{"total".pad_end(24)}{ms(total).pad_start(10)}")
   0
 }
