@@ -233,8 +233,8 @@ packing.stet defines a record's parts, "whole records" and "the same records" fo
 - **The limits on comparisons.** comparisons.tests counts them for up to eight large records among 20,000 small ones, for one among 200,000, and for up to sixteen records by themselves.
 - **The examples `append` and `nested_count`** are run word for word by readme.tests, on random records and damage.
 - **The stack.** test/stack.sh measures it from C, on buffers of up to 35 MiB, including 3,000 random mixes of tiny and huge records, and one that uses all five lists of marks. It does so by a prefix and by a layout. It's skipped if there's no C compiler.
-- **Layouts, in the built code.** Sorts and walks are compared with a plain parser and a list's sort, for random layouts and random damage. test/layouts.sh sorts 16 MiB of pcap records, and has the key fail partway. Each layout in the table above is tried on a sample of its format.
-- **Pages, in the built code.** Their walks are compared with the plain parser, and their sorts with sorting the records alone, for random layouts, fillers and damage. That's the only check that the counts of bytes moved are equal, and that no comparison sees the filler. test/layouts.sh sorts 12 MiB of pcap records in a block of 16 MiB, and has the key fail partway.
+- **Layouts, in the built code.** Sorts and walks are compared with a plain parser and a list's sort, for random layouts and random damage. test/pcap.sh sorts 16 MiB of pcap records, and has the key fail partway. Each layout in the table above is tried on a sample of its format.
+- **Pages, in the built code.** Their walks are compared with the plain parser, and their sorts with sorting the records alone, for random layouts, fillers and damage. That's the only check that the counts of bytes moved are equal, and that no comparison sees the filler. test/pcap.sh sorts 12 MiB of pcap records in a block of 16 MiB, and has the key fail partway.
 - Your own failure reaches you, and nothing is compared in a damaged buffer.
 - A program that imports the package can be released. slow/importer.sh tries that, and has to be run by hand.
 
