@@ -92,8 +92,18 @@ inline fn next_step<E>(
   format: any Format,
   before: fn(Record, Record) -> Bool fails E,
 ) -> Step fails E {
-  proved require runs.are_in(bytes, format.layout()), runs.start < runs.middle < runs.end
-  proved require are_marks_of(marks, bytes, format.layout(), runs.start, runs.end)
+  spec layout = format.layout()
+  proved require runs.are_in(bytes, layout), runs.start < runs.middle < runs.end
+  proved require are_marks_of(marks, bytes, layout, runs.start, runs.end)
+  claim if succeeds and result is :make_marks { free_lists > 0 }
+  claim if succeeds and result is :cut(cuts) { cuts.divide(runs, bytes, layout) }
+  claim if succeeds and result is :cut(cuts) {
+    every order: Order {
+      if agrees(before, order, layout) and runs.are_sorted(order, bytes, layout) {
+        runs.are_cut_at(order, bytes, layout, cuts.left, cuts.right, cuts.placed)
+      }
+    }
+  }
 
   shorter = min(runs.middle - runs.start, runs.end - runs.middle)
   if shorter <= short_run_size(scratch_size) { return :use_scratch }
@@ -179,8 +189,7 @@ pub fn merge<E>(
     }
 
     add_moves(edit moved, step_moves)
-    proof counting.changes_add_up(bytes, was, old bytes)
-    proof marks_followed(rest, marks, was_marks, bytes, was, runs, layout)
+    proof job_changed(rest, marks, was_marks, bytes, was, old bytes, runs, layout)
     :cut(cuts) = step else {
       proof rest_merged(bytes, was, rest.runs, old bytes, runs, layout)
       return moved
@@ -193,17 +202,20 @@ pub fn merge<E>(
     spec (cut, cut_marks) = (bytes, marks)
 
     (smaller, larger) = if low.runs.size() <= high.runs.size() { (low, high) } else { (high, low) }
+
+    // Without this step and the loop's last, the search is too long to repeat for each comparison.
+    prove smaller.is_in(bytes, marks, layout), larger.is_in(bytes, marks, layout)
     proof fewer_halvings(smaller.runs.size(), runs.size())
     proof part_of(marks, smaller.first, smaller.last)
     edit its_marks = marks[smaller.first..smaller.last]
     more = merge(edit bytes, smaller.runs, edit its_marks, format, edit scratch, before, free_lists)
     add_moves(edit moved, more)
-    proof counting.changes_add_up(bytes, cut, old bytes)
-    proof marks_followed(smaller, marks, cut_marks, bytes, cut, runs, layout)
+    proof job_changed(smaller, marks, cut_marks, bytes, cut, old bytes, runs, layout)
     proof one_side_merged(
       bytes, cut, was, rest.runs, low.runs, high.runs, smaller.runs, larger.runs, layout,
     )
     proof merge_went_on(bytes, larger.runs, was, rest.runs, old bytes, runs, layout)
+    prove larger.is_in(bytes, marks, layout)  // Merging the smaller side left it alone.
     rest = larger
   }
 

@@ -5,29 +5,42 @@ spec fn Job.has_window(self, marks: [u8]) -> Bool {
   is_window(marks, @first, @last, @runs.start, @runs.end)
 }
 
-// If a job's marks follow a change to its bytes, the whole merge's marks are still in place.
-proof fn marks_followed(
+spec fn Job.is_in(self, bytes: [u8], marks: [u8], layout: Layout) -> Bool {
+  @runs.are_in(bytes, layout) and @has_window(marks)
+}
+
+// A change to one job's bytes and marks, from `was` to `now`, keeps what holds of the whole merge,
+// which began with `original`.
+proof fn job_changed(
   job: Job,
   marks: [u8],
   was_marks: [u8],
-  bytes: [u8],
+  now: [u8],
   was: [u8],
+  original: [u8],
   whole: Runs,
   layout: Layout,
 ) {
   spec (first, last, start, end) = (job.first, job.last, job.runs.start, job.runs.end)
 
+  require is_rearranged(was, original, layout, whole.start, whole.end)
   require are_marks_of(was_marks, was, layout, whole.start, whole.end), job.has_window(was_marks)
-  require whole.start <= start <= end <= whole.end, is_rearranged(bytes, was, layout, start, end)
+  require whole.start <= start <= end <= whole.end, is_rearranged(now, was, layout, start, end)
   require marks.size == was_marks.size,
     marks[..first] == was_marks[..first],
     marks[last..] == was_marks[last..]
-  require are_marks_of(marks[first..last], bytes, layout, start, end)
+  require are_marks_of(marks[first..last], now, layout, start, end)
 
-  claim are_marks_of(marks, bytes, layout, whole.start, whole.end), job.has_window(marks)
+  claim is_rearranged(now, original, layout, whole.start, whole.end)
+  claim changed_count(now, original) <= changed_count(was, original) + changed_count(now, was)
+  claim are_marks_of(marks, now, layout, whole.start, whole.end), job.has_window(marks)
+  claim every i, offset in offsets(marks) {
+    first / mark_size <= i < last / mark_size or offset == offsets(was_marks)[i]
+  }
 
+  counting.changes_add_up(now, was, original)
   window_followed(
-    marks, was_marks, first, last, bytes, was, layout, whole.start, start, end, whole.end,
+    marks, was_marks, first, last, now, was, layout, whole.start, start, end, whole.end,
   )
 }
 

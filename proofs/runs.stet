@@ -166,6 +166,10 @@ pub proof fn merge_divided(
     is_boundary(was, layout, right)
   require now == exchanged(was, left, runs.middle, right)
 
+  claim low.are_in(now, layout), high.are_in(now, layout) by {
+    packing.rotation_keeps_records(now, was, layout, left, runs.middle, right)
+  }
+
   claim every order: Order {
     if runs.are_sorted(order, was, layout)
         and runs.are_cut_at(order, was, layout, left, right, placed) {
