@@ -2,9 +2,11 @@
 //
 // A mark is the offset of a record, and a list of them is kept in order in some spare bytes. Two
 // marks may be the same. They're set as the runs are made, travel with the bytes in a rotation, and
-// are set again as a short merge writes its records. Any that a merge doesn't set in that way
-// take a walk, by `finish_moved`, unless their records stayed in place. That's all of them after a
-// merge of a large record. A merge that has too few marks also walks to make more, by `walk_marks`.
+// are set again as a short merge writes its records. So keeping them usually takes no walk.
+//
+// `finish_moved` does walk, to set the marks that a merge didn't set as it moved their records.
+// After each merge of a large record, that's all of them. `walk_marks` walks too, to make a new
+// list for a merge that has too few.
 
 import ./layouts { Layout }
 import ./packing { is_boundary, is_rearranged, is_whole }

@@ -9,10 +9,10 @@
 //
 // A page is a buffer whose unused end is all one byte, the filler, which its sorts leave alone.
 //
-// The nine sorts make the same claims, in the words of promises.stet, apart from these:
-// - The three that take no function always give a stable sort, and never panic or allocate.
-// - The other six obey a key or a comparison. That's the one claim that calls it, so the rest also
-//   hold for one that has effects.
+// The nine sorts make the same claims, in the words of promises.stet, with these differences:
+// - The three by whole payloads claim `is_stable_sort` outright, and never to panic or allocate.
+// - The six by a key or a comparison claim `obeys` instead. No other claim calls that function, so
+//   the rest hold even if it has effects.
 // - The three for pages also keep the filler, and may fail with BlankGoesLast.
 
 pub module

@@ -38,7 +38,7 @@ proof fn blank_by_records(bytes: [u8], layout: Layout, filler: u8) {
 }
 
 // Whether some or all of the records are blank doesn't depend on their order.
-pub proof fn same_blanks(now: [u8], was: [u8], layout: Layout, filler: u8) {
+proof fn same_blanks(now: [u8], was: [u8], layout: Layout, filler: u8) {
   require has_same_records(now, was, layout)
   claim has_blank_record(now, layout, filler) == has_blank_record(was, layout, filler)
   claim is_blank(now, filler) == is_blank(was, filler)
@@ -47,7 +47,7 @@ pub proof fn same_blanks(now: [u8], was: [u8], layout: Layout, filler: u8) {
 }
 
 // Once the last blank records are at the front, no record looks like filler, unless they all do.
-pub proof fn blanks_go_first(now: [u8], was: [u8], layout: Layout, filler: u8) {
+proof fn blanks_go_first(now: [u8], was: [u8], layout: Layout, filler: u8) {
   spec end = used_size(was, layout, filler)
 
   require is_whole(was, layout), end < was.size, now == was[end..] + was[..end]
@@ -68,7 +68,7 @@ pub proof fn blanks_go_first(now: [u8], was: [u8], layout: Layout, filler: u8) {
 }
 
 // If the records were only reordered, and the last isn't blank, the filler begins where it did.
-pub proof fn filler_stays(now: [u8], was: [u8], layout: Layout, filler: u8) {
+proof fn filler_stays(now: [u8], was: [u8], layout: Layout, filler: u8) {
   spec end = used_size(was, layout, filler)
 
   require now.size == was.size,
