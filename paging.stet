@@ -94,9 +94,14 @@ pub PageWalk is Iterator {
 
 // Returns where the filler begins, by walking through the records in front of it.
 pub fn find_filler(page: [u8], layout: Layout, filler: u8) -> Size fails Malformed {
-  claim fails == (not is_packed(page[..used_size(page, layout, filler)], layout, 0))
-  claim if fails problem { is_first_problem(problem, page, layout) }
-  claim if succeeds { result == used_size(page, layout, filler) }
+  spec end = used_size(page, layout, filler)
+
+  claim fails == (not is_packed(page[..end], layout, 0))
+  claim if fails problem {
+    is_first_problem(problem, page, layout) and page[..end] == page
+  }
+
+  claim if succeeds { result == end }
 
   proof used_part_is_whole(page, layout, filler)
   var records = start(page, layout, filler)
@@ -125,39 +130,54 @@ pub inline fn sort_used_part<E>(
   moved
 }
 
-// The page is `was`, with the records in its first `size` bytes reordered. If the last of those are
-// blank, this moves them to the front, where they can't be taken for filler, and returns true.
+// Whether the records in front of the filler, which was at `size`, have only changed places.
+spec fn is_reordered(now: [u8], was: [u8], size: Int, layout: Layout, filler: u8) -> Bool {
+  size == used_size(was, layout, filler)
+    and now.size == was.size
+    and has_same_records(now[..size], was[..size], layout)
+    and now[size..] == was[size..]
+}
+
+// Once a sort has reordered the page's first `size` bytes, this moves any blank records that it
+// left last to the front, where they can't be taken for filler. Returns whether there were any.
 fn rescue_blanks(
   edit page: [u8],
   size: Size,
   was: ProofOnly<List<u8>>,
   layout: Layout,
   filler: u8,
-) -> Bool {
-  proved require size == used_size(was, layout, filler), page.size == was.size
-  proved require has_same_records(page[..size], was[..size], layout), page[size..] == was[size..]
-  claim has_same_records(page[..size], was[..size], layout), page[size..] == was[size..]
-  claim used_size(page, layout, filler) == size
-  claim if result { has_blank_record(was[..size], layout, filler) } else { page == old page }
+) -> Bool fails Malformed {
+  require size <= page.size
+  claim if is_reordered(old page, was, size, layout, filler) {
+    succeeds
+      and is_reordered(page, was, size, layout, filler)
+      and used_size(page, layout, filler) == size
+      and if result { has_blank_record(was[..size], layout, filler) } else { page == old page }
+  }
 
-  proof same_blanks(page[..size], was[..size], layout, filler)
   had_blank_last = rotate_blanks(edit page[..size], layout, filler)
-  proof filler_stays(page, was, layout, filler)
+  proof if is_reordered(old page, was, size, layout, filler) {
+    same_blanks((old page)[..size], was[..size], layout, filler)
+    filler_stays(page, was, layout, filler)
+  }
+
   had_blank_last
 }
 
-// Moves any blank records at the end to the front, and returns whether there were any.
-fn rotate_blanks(edit used: [u8], layout: Layout, filler: u8) -> Bool {
-  proved require is_whole(used, layout)
-  claim has_same_records(used, old used, layout)
-  claim if result { has_blank_record(old used, layout, filler) } else { used == old used }
-  claim is_blank(old used, filler) or used_size(used, layout, filler) == used.size
+// The same, for those bytes by themselves.
+fn rotate_blanks(edit used: [u8], layout: Layout, filler: u8) -> Bool fails Malformed {
+  claim if is_whole(old used, layout) {
+    succeeds
+      and has_same_records(used, old used, layout)
+      and (is_blank(old used, filler) or used_size(used, layout, filler) == used.size)
+      and if result { has_blank_record(old used, layout, filler) } else { used == old used }
+  }
 
   if used.last() != filler { return false }
   proof used_part_is_whole(used, layout, filler)
-  blanks_start = find_filler(used, layout, filler) catch _ { never }
+  blanks_start = find_filler(used, layout, filler)
   if blanks_start == used.size { return false }
   used.rotate_left(blanks_start)
-  proof blanks_go_first(used, old used, layout, filler)
+  proof if is_whole(old used, layout) { blanks_go_first(used, old used, layout, filler) }
   true
 }
