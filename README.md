@@ -199,7 +199,7 @@ More scratch doesn't add many comparisons. Sixteen records of 4 MiB take at most
 ### Building and releasing your program
 **A program that says `must not panic` can't be released with a sort, but one that says `must only panic explicitly` can.** The first is refused for the recursions' depth, the count's overflow and the package's other guards.
 
-`stet add` reports 105 guards that could panic, and 12 loops that may not end, since it counts them without the proofs. The guards stay in the built code, though all but the count's and the stack's are proved not to fail. `stet check` warns that the input decides how deep the recursions go, since it doesn't use the limit that's proved.
+`stet add` reports 103 guards that could panic, and 12 loops that may not end, since it counts them without the proofs. The guards stay in the built code, though all but the count's and the stack's are proved not to fail. `stet check` warns that the input decides how deep the recursions go, since it doesn't use the limit that's proved.
 
 The sort is compiled for each prefix and comparison, so a constant `prefix` keeps your program smaller. All layouts share one more version, which reads the layout as it runs. So choosing among many adds nothing to the sort, though that version is about 250 KiB larger than one prefix's. Each call in your source adds some seconds to a first build. A release proves some of the package's claims again for your comparison, which adds a few minutes the first time.
 
