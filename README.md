@@ -13,10 +13,11 @@ fn main() {
   var scratch = [u8(0); 4096]
 
   moved = recordsort.sort(edit buffer, :byte, edit scratch)
-  Console.print("{buffer[1..6].utf8_lossy()} is first, and {moved} bytes were moved")
+  for record in recordsort.walk(buffer, :byte) { Console.print(record.payload.utf8_lossy()) }
+  Console.print("{moved} bytes were moved")
 }
 ```
-That prints `apple is first, and 30 bytes were moved`.
+That prints `apple`, `fig`, `pear` and `30 bytes were moved`.
 
 There are nine sorts. Choose the row by how your records are written, and the column by what decides their order.
 
