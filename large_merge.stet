@@ -128,7 +128,6 @@ fn merge_at_pivots<E>(
   decreases halvings(runs.end - runs.start)
 
   var rest = runs, moved = 0
-  proof merge_begun(bytes, runs, layout)
   while rest.start < rest.middle < rest.end {
     invariant rest.are_in(bytes, layout), runs.start <= rest.start, rest.end <= runs.end
     invariant is_rearranged(bytes, old bytes, layout, runs.start, runs.end)

@@ -152,7 +152,6 @@ pub fn merge<E>(
   decreases depth_limit(runs, free_lists) + 1
 
   var rest = Job { runs, first: 0, last: marks.size }, moved = 0
-  proof merge_begun(bytes, runs, layout)
   while rest.runs.start < rest.runs.middle < rest.runs.end {
     invariant rest.runs.are_in(bytes, layout)
     invariant runs.start <= rest.runs.start, rest.runs.end <= runs.end

@@ -160,7 +160,6 @@ pub fn sort_in_format<E>(
   // Knowing that no record is large saves each merge a walk to look for one.
   has_large = checked_largest_size(bytes, format.layout()) > max_ordinary_size
   proof packing.packed_is_whole(bytes, layout, 0)
-  prove bytes[0..] == bytes
   var spare = [u8(0); spare_size]
   share = min(scratch.size / marks_share, mark_size * min(bytes.size / min_mark_spacing, max_marks))
   if scratch.size < spare_size {

@@ -38,7 +38,7 @@ proof fn job_changed(
     first / mark_size <= i < last / mark_size or offset == offsets(was_marks)[i]
   }
 
-  counting.changes_add_up(now, was, original)
+  counting.changes_add_up(now, was, original)  // This gives the claim about the count.
   window_followed(
     marks, was_marks, first, last, now, was, layout, whole.start, start, end, whole.end,
   )

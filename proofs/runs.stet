@@ -177,12 +177,10 @@ pub proof fn merge_divided(
     }
   } by {
     (start, middle, end) = (runs.start, runs.middle, runs.end)
-    prove low.are_in(now, layout), high.are_in(now, layout) by {
-      packing.rotation_keeps_records(now, was, layout, left, middle, right)
-    }
-
-    ordering.moved(now, was, layout, left, middle, right)
+    ordering.moved(now, was, layout, left, middle, right)  // The right run's low records.
     ordering.moved(now, was, layout, split, left, left + placed)
+
+    // The left's high ones.
     ordering.moved(now, was, layout, split + placed, left + placed, middle)
     ordering.split(order, was, layout, left, middle, right)
     ordering.split(order, now, layout, left, split, right)

@@ -81,11 +81,11 @@ pub proof fn answers_are_allowed<E>(
     }
   } by {
     ranks_stand_for(bytes, layout, before)
-    unfold stands_for(order, records_in(bytes, layout), layout, before)
+    unfold stands_for(order, records_in(bytes, layout), layout, before)  // For each pair of them.
     parts_are_read(a, layout)
-    parts_are_read(b, layout)
-    ranking.only_listed_have_ranks(order, a.bytes(layout))
-    ranking.only_listed_have_ranks(order, b.bytes(layout))
+    parts_are_read(b, layout)  // So both have the parts that the ranks go by.
+    ranking.only_listed_have_ranks(order, a.bytes(layout))  // One that isn't listed has no rank.
+    ranking.only_listed_have_ranks(order, b.bytes(layout))  // The same for b.
   }
 }
 
